@@ -1,0 +1,86 @@
+// What each ingredient is made of, and everything that a list of ingredients holds once its sauces
+// are opened up. Ingredients are known by their `key`.
+import unicode
+
+// Names that differ only in case or spacing are the same name.
+pub fn key(name: Str) -> Text { unicode.words(unicode.name_key(name)).join(" ") }
+
+pub type Makeup =
+  | plain                // It has nothing else in it, as a potato hasn't.
+  | made_of(List<Text>)  // Its parts, or a group that it belongs to, as cod does to fish.
+  | unknown
+
+pub data Pantry { makeups: Map<Text, Makeup> = Map() }
+
+// An ingredient that isn't listed could be a sauce, so it isn't taken to be plain.
+pub fn Pantry.is_known(self, food: Str) -> Bool {
+  claim result == (@makeups.get(food) is some(makeup) and makeup is not :unknown)
+
+  match @makeups.get(food) else return false {
+    :plain | :made_of(_) => true
+    :unknown => false
+  }
+}
+
+pub spec fn parts(pantry: Pantry, whole: Text) -> [Text] {
+  if pantry.makeups.get(whole) is some(:made_of(inner)) { inner } else { [] }
+}
+
+// A trail starts at one of the ingredients and goes inward, as in white sauce, butter, milk.
+pub spec fn is_trail(pantry: Pantry, ingredients: [Text], trail: [Text]) -> Bool {
+  trail.size > 0
+    and ingredients.has(trail[0])
+    and every step in 1..trail.size { parts(pantry, trail[step - 1]).has(trail[step]) }
+}
+
+pub spec fn is_complete(pantry: Pantry, ingredients: [Text], found: [Text]) -> Bool {
+  (every food in ingredients { found.has(food) }) and every whole in found {
+    every part in parts(pantry, whole) { found.has(part) }
+  }
+}
+
+// Returns the ingredients, their parts, the parts of those and so on, each once.
+pub fn Pantry.contents(self, ingredients: [Text]) -> List<Text> {
+  // Nothing is missed.
+  claim is_complete(self, ingredients, result)
+
+  // Nothing is made up.
+  claim every at, food in result {
+    ingredients.has(food) or any earlier in 0..at { parts(self, result[earlier]).has(food) }
+  }
+
+  var found = List<Text>(), opened = 0
+  add_new(edit found, ingredients)
+  while opened < found.size {
+    invariant every whole in found[..opened] {
+      every part in parts(self, whole) { found.has(part) }
+    }
+
+    if @makeups.get(found[opened]) is some(:made_of(inner)) { add_new(edit found, inner) }
+    opened += 1
+  }
+
+  found
+}
+
+fn add_new(edit found: List<Text>, foods: [Text]) {
+  claim found.size >= (old found).size and found[..(old found).size] == old found
+  claim every food in foods { found.has(food) }
+  claim every at in (old found).size..found.size { foods.has(found[at]) }
+
+  for food in foods { found.push_unique(food) }
+}
+
+pub proof fn no_depth_hides_a_food(
+  pantry: Pantry,
+  ingredients: [Text],
+  found: [Text],
+  trail: [Text],
+) {
+  require is_complete(pantry, ingredients, found), is_trail(pantry, ingredients, trail)
+  claim found.has(trail[trail.size - 1])
+
+  if trail.size > 1 {
+    no_depth_hides_a_food(pantry, ingredients, found, trail[..trail.size - 1])
+  }
+}
