@@ -33,21 +33,23 @@ pub spec fn is_trail(pantry: Pantry, ingredients: [Text], trail: [Text]) -> Bool
     and every step in 1..trail.size { parts(pantry, trail[step - 1]).has(trail[step]) }
 }
 
+// Nothing is missed.
 pub spec fn is_complete(pantry: Pantry, ingredients: [Text], found: [Text]) -> Bool {
   (every food in ingredients { found.has(food) }) and every whole in found {
     every part in parts(pantry, whole) { found.has(part) }
   }
 }
 
+// Nothing is made up.
+pub spec fn is_grounded(pantry: Pantry, ingredients: [Text], found: [Text]) -> Bool {
+  every at, food in found {
+    ingredients.has(food) or any earlier in 0..at { parts(pantry, found[earlier]).has(food) }
+  }
+}
+
 // Returns the ingredients, their parts, the parts of those and so on, each once.
 pub fn Pantry.contents(self, ingredients: [Text]) -> List<Text> {
-  // Nothing is missed.
-  claim is_complete(self, ingredients, result)
-
-  // Nothing is made up.
-  claim every at, food in result {
-    ingredients.has(food) or any earlier in 0..at { parts(self, result[earlier]).has(food) }
-  }
+  claim is_complete(self, ingredients, result) and is_grounded(self, ingredients, result)
 
   var found = List<Text>(), opened = 0
   add_new(edit found, ingredients)

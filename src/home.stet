@@ -1,0 +1,111 @@
+// The home's dishes and residents, and whether each dish is an option for each resident.
+import ./cycle { Meal }
+import ./pantry { Pantry, is_complete, is_grounded, is_trail, key, no_depth_hides_a_food }
+
+// `ingredients` holds keys. If it's empty, nobody has said what's in the dish.
+pub data Dish { name: Text, meals: List<Meal> = [], ingredients: List<Text> = [] }
+
+// Each list holds the keys of ingredients and of whole dishes.
+pub data Resident {
+  name: Text,
+  likes: List<Text> = [],
+  dislikes: List<Text> = [],
+  avoids: List<Text> = [],
+}
+
+pub table Verdict | is_option: Bool {
+  avoided         | false
+  unknown         | false
+  disliked        | false
+  fine            | true
+  liked           | true
+}
+
+// All that's in a dish, which is worked out once for every resident.
+pub data Analysis { key: Text, contents: List<Text>, is_known: Bool }
+
+pub spec fn describes(analysis: Analysis, pantry: Pantry, dish: Dish) -> Bool {
+  is_complete(pantry, dish.ingredients, analysis.contents)
+    and is_grounded(pantry, dish.ingredients, analysis.contents)
+    and analysis.is_known
+      == (dish.ingredients.size > 0 and every food in analysis.contents { pantry.is_known(food) })
+}
+
+fn analyze(pantry: Pantry, dish: Dish) -> Analysis {
+  claim result.key == key(dish.name) and describes(result, pantry, dish)
+
+  contents = pantry.contents(dish.ingredients)
+  is_known = not dish.ingredients.is_empty() and contents.all(food => pantry.is_known(food))
+  Analysis { key: key(dish.name), contents, is_known }
+}
+
+// What's said of a dish by name comes before what's said of its ingredients, so someone who
+// dislikes onion can still like cottage pie. No liking comes before safety.
+fn judge(resident: Resident, dish: Analysis) -> Verdict {
+  claim result.is_option == is_wanted_and_safe(resident, dish)
+
+  if resident.avoids.any(food => food == dish.key or dish.contents.has(food)) { return :avoided }
+  if not dish.is_known { return :unknown }
+  if resident.dislikes.has(dish.key) { return :disliked }
+  if resident.likes.has(dish.key) { return :liked }
+  if resident.dislikes.any(food => dish.contents.has(food)) { return :disliked }
+  if resident.likes.any(food => dish.contents.has(food)) { :liked } else { :fine }
+}
+
+pub spec fn is_wanted_and_safe(resident: Resident, dish: Analysis) -> Bool {
+  dish.is_known
+    and (every food in dish.contents { not resident.avoids.has(food) })
+    and not resident.avoids.has(dish.key)
+    and not resident.dislikes.has(dish.key)
+    and (resident.likes.has(dish.key)
+      or every food in dish.contents { not resident.dislikes.has(food) })
+}
+
+pub type DishId = index of Home.dishes
+
+// A resident is known by their position in `residents`.
+pub type Home {
+  pub readonly pantry: Pantry,
+  pub readonly dishes: List<Dish>,
+  pub readonly residents: List<Resident>,
+  analyses: List<Analysis>,
+  // A row for each dish, with a verdict for each resident.
+  verdicts: List<List<Verdict>>,
+}
+  claim @analyses.size == @dishes.size and @verdicts.size == @dishes.size
+  claim every at, analysis in @analyses { describes(analysis, @pantry, @dishes[at]) }
+  claim every at, row in @verdicts { is_judged(row, @residents, @analyses[at]) }
+
+spec fn is_judged(row: [Verdict], residents: [Resident], dish: Analysis) -> Bool {
+  row.size == residents.size
+    and every at, verdict in row { verdict.is_option == is_wanted_and_safe(residents[at], dish) }
+}
+
+pub fn Home.new(
+  take pantry: Pantry,
+  take dishes: List<Dish>,
+  take residents: List<Resident>,
+) -> Home {
+  analyses = dishes.map(dish => analyze(pantry, dish))
+  verdicts = analyses.map(dish => residents.map(resident => judge(resident, dish)))
+  Home { pantry, dishes, residents, analyses, verdicts }
+}
+
+pub fn Home.verdict(self, resident: Size, dish: DishId) -> Verdict {
+  claim result.is_option == is_wanted_and_safe(@residents[resident], @analyses[Int(dish)])
+
+  @verdicts[Int(dish)][resident]
+}
+
+// However far you follow a trail into an option, you find nothing that's avoided or unknown.
+pub proof fn an_option_is_safe(home: Home, resident: Size, dish: DishId, trail: [Text]) {
+  require resident < home.residents.size, Int(dish) < home.dishes.size
+  require is_trail(home.pantry, home.dishes[dish].ingredients, trail)
+  claim if home.verdict(resident, dish).is_option {
+    food = trail[trail.size - 1]
+    not home.residents[resident].avoids.has(food) and home.pantry.is_known(food)
+  }
+
+  contents = home.analyses[Int(dish)].contents
+  no_depth_hides_a_food(home.pantry, home.dishes[dish].ingredients, contents, trail)
+}
