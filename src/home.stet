@@ -91,8 +91,15 @@ pub fn Home.new(
   Home { pantry, dishes, residents, analyses, verdicts }
 }
 
+pub spec fn can_have(home: Home, resident: Int, dish: DishId) -> Bool {
+  home.residents.get(resident) is some(person)
+    and home.analyses.get(Int(dish)) is some(analysis)
+    and is_wanted_and_safe(person, analysis)
+}
+
 pub fn Home.verdict(self, resident: Size, dish: DishId) -> Verdict {
-  claim result.is_option == is_wanted_and_safe(@residents[resident], @analyses[Int(dish)])
+  require resident < @residents.size, Int(dish) < @dishes.size
+  claim result.is_option == can_have(self, resident, dish)
 
   @verdicts[Int(dish)][resident]
 }
@@ -101,7 +108,7 @@ pub fn Home.verdict(self, resident: Size, dish: DishId) -> Verdict {
 pub proof fn an_option_is_safe(home: Home, resident: Size, dish: DishId, trail: [Text]) {
   require resident < home.residents.size, Int(dish) < home.dishes.size
   require is_trail(home.pantry, home.dishes[dish].ingredients, trail)
-  claim if home.verdict(resident, dish).is_option {
+  claim if can_have(home, resident, dish) {
     food = trail[trail.size - 1]
     not home.residents[resident].avoids.has(food) and home.pantry.is_known(food)
   }

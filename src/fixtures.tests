@@ -1,0 +1,51 @@
+// A small home for the tests of other modules.
+import ./cycle { Meal, Sitting }
+import ./home { Dish, DishId, Home, Resident }
+import ./menu { Menu }
+import ./pantry { Makeup, Pantry }
+import ./plan { Plan }
+
+pub const omelette = DishId(0)
+pub const fish_pie = DishId(1)
+pub const soup = DishId(2)
+pub const mystery = DishId(3)
+pub const salad = DishId(4)
+
+// Ann avoids milk and Bob avoids fish. Cy dislikes leeks and likes eggs.
+pub const ann = 0
+pub const bob = 1
+pub const cy = 2
+
+pub fn small_home() -> Home {
+  pantry = Pantry {
+    makeups: Map.of_pairs([
+      ("egg", Makeup.plain),
+      ("fish", Makeup.plain),
+      ("leek", Makeup.plain),
+      ("lettuce", Makeup.plain),
+      ("milk", Makeup.plain),
+      ("white sauce", Makeup.made_of(["milk"])),
+    ]),
+  }
+
+  meals: List<Meal> = [:lunch, :supper]
+  dishes: List<Dish> = [
+    Dish { name: "Omelette", meals: copy Meal.all, ingredients: ["egg"] },
+    Dish { name: "Fish pie", meals, ingredients: ["fish", "white sauce"] },
+    Dish { name: "Soup", meals, ingredients: ["leek"] },
+    Dish { name: "Mystery bake", meals, ingredients: ["egg", "packet mix"] },
+    Dish { name: "Salad", meals, ingredients: ["lettuce"] },
+  ]
+
+  Home.new(pantry, dishes, [
+    Resident { name: "Ann", avoids: ["milk"] },
+    Resident { name: "Bob", avoids: ["fish"] },
+    Resident { name: "Cy", likes: ["egg"], dislikes: ["leek"] },
+  ])
+}
+
+pub fn plan_of(offers: List<(Sitting, List<DishId>)>) -> Plan {
+  var menu = Menu.new()
+  for (sitting, offer) in offers { menu.set(sitting, offer) }
+  Plan.new(Frozen.of(small_home()), menu)
+}

@@ -1,0 +1,140 @@
+// A menu set against a home's residents: who has a real choice at each sitting, and whose only
+// option keeps coming round.
+import ./cycle { Sitting, is_near, sittings, within_a_week }
+import ./home { DishId, Home, can_have }
+import ./menu { Menu }
+
+// How a resident fares at a sitting, from worst to best. `repeat` is one option that's also their
+// only option at another sitting within a week.
+pub type Standing = no_option | repeat | one_option | choice
+
+pub type Options = nothing | only(DishId) | several
+
+pub spec fn has_nothing(home: Home, resident: Int, offer: [DishId]) -> Bool {
+  every dish in offer { not can_have(home, resident, dish) }
+}
+
+pub spec fn has_only(home: Home, resident: Int, offer: [DishId], dish: DishId) -> Bool {
+  offer.has(dish)
+    and can_have(home, resident, dish)
+    and every other in offer { other == dish or not can_have(home, resident, other) }
+}
+
+pub spec fn has_choice(home: Home, resident: Int, offer: [DishId]) -> Bool {
+  any first in offer {
+    any second in offer {
+      first != second and can_have(home, resident, first) and can_have(home, resident, second)
+    }
+  }
+}
+
+spec fn sums_up(options: Options, home: Home, resident: Int, offer: [DishId]) -> Bool {
+  match options {
+    :nothing => has_nothing(home, resident, offer)
+    :only(dish) => has_only(home, resident, offer, dish)
+    :several => has_choice(home, resident, offer)
+  }
+}
+
+fn options_in(home: Home, resident: Size, offer: [DishId]) -> Options {
+  claim sums_up(result, home, resident, offer)
+
+  var found = Options.nothing
+  for at, dish in offer {
+    invariant found is not :several and sums_up(found, home, resident, offer[..at])
+
+    if not home.verdict(resident, dish).is_option { continue }
+    if found is :only(first) and first != dish { return :several }
+    found = :only(dish)
+  }
+
+  found
+}
+
+pub type Plan {
+  pub readonly home: Frozen<Home>,
+  pub readonly menu: Menu,
+  // A row for each resident, with their options at each sitting.
+  diaries: List<List<Options>>,
+}
+  claim @diaries.size == @home.residents.size
+  claim every resident, diary in @diaries { is_diary(diary, @home.value, resident, @menu) }
+
+spec fn is_diary(diary: [Options], home: Home, resident: Int, menu: Menu) -> Bool {
+  diary.size == sittings
+    and every sitting, options in diary { sums_up(options, home, resident, menu.offers[sitting]) }
+}
+
+fn diary_of(home: Home, resident: Size, menu: Menu) -> List<Options> {
+  claim is_diary(result, home, resident, menu)
+
+  menu.offers.map(offer => options_in(home, resident, offer))
+}
+
+pub fn Plan.new(home: Frozen<Home>, take menu: Menu) -> Plan {
+  claim identical(result.home, home) and result.menu == menu
+
+  diaries = List.filled_by(home.residents.size, resident => diary_of(home.value, resident, menu))
+  Plan { home, menu, diaries }
+}
+
+pub fn Plan.offer(self, sitting: Sitting) -> [DishId] { @menu.offers[sitting] }
+
+pub fn Plan.options(self, resident: Size, sitting: Sitting) -> Options {
+  claim sums_up(result, @home.value, resident, @menu.offers[sitting])
+
+  @diaries[resident][sitting]
+}
+
+// The dish is the resident's only option at some other sitting within a week of this one.
+pub spec fn comes_round(plan: Plan, resident: Int, sitting: Int, dish: DishId) -> Bool {
+  any other in 0..sittings {
+    other != sitting
+      and within_a_week(sitting, other)
+      and has_only(plan.home.value, resident, plan.menu.offers[other], dish)
+  }
+}
+
+fn Plan.is_repeat(self, resident: Size, sitting: Sitting, dish: DishId) -> Bool {
+  claim result == comes_round(self, resident, sitting, dish)
+
+  for other, options in @diaries[resident] {
+    if options == :only(dish) and other != sitting and is_near(sitting, other) { return true }
+  }
+
+  false
+}
+
+pub spec fn stands(
+  plan: Plan,
+  resident: Int,
+  sitting: Int,
+  offer: [DishId],
+  standing: Standing,
+) -> Bool {
+  match standing {
+    :no_option => has_nothing(plan.home.value, resident, offer)
+    :choice => has_choice(plan.home.value, resident, offer)
+    :repeat | :one_option => any dish in offer {
+      has_only(plan.home.value, resident, offer, dish)
+        and comes_round(plan, resident, sitting, dish) == (standing is :repeat)
+    }
+  }
+}
+
+// How the resident would fare if this sitting offered these dishes, and the others stayed the same.
+pub fn Plan.standing_with(self, resident: Size, sitting: Sitting, offer: [DishId]) -> Standing {
+  claim stands(self, resident, sitting, offer, result)
+
+  match options_in(@home.value, resident, offer) {
+    :nothing => :no_option
+    :only(dish) => if @is_repeat(resident, sitting, dish) { :repeat } else { :one_option }
+    :several => :choice
+  }
+}
+
+pub fn Plan.standing(self, resident: Size, sitting: Sitting) -> Standing {
+  claim stands(self, resident, sitting, @menu.offers[sitting], result)
+
+  @standing_with(resident, sitting, @offer(sitting))
+}
