@@ -1,0 +1,80 @@
+// Reads a spreadsheet that was saved as CSV. It's strict about cells that are out of place, because
+// a food to avoid that slipped into another column would otherwise go unnoticed.
+import csv
+import unicode
+import ./pantry { key }
+
+pub data Problem { file: Text, line: Int, message: Text }
+
+// `cells` are in the order of the columns that were asked for, whatever their order in the file.
+pub data Row { file: Text, line: Int, cells: List<Text> }
+
+pub fn Row.problem(self, message: Str) -> Problem { Problem { file: @file, line: @line, message } }
+
+// A name as it's shown, on one line.
+pub fn tidy(name: Str) -> Text { unicode.words(name).join(" ") }
+
+pub fn read(file: Str, bytes: [u8], columns: [Str]) -> List<Row> {
+  rows = all_rows(file, bytes)
+  expected = "the first row must be {columns.join(",")}"
+  header = rows.first() else fail Problem { file, line: 1, message: expected }
+  headings = header.cells.map(cell => key(cell))
+
+  var positions = List<Size>()
+  for column in columns {
+    at = headings.find(key(column))
+      else fail header.problem("there's no {column} column: {expected}")
+    positions.push(at)
+  }
+
+  for row in rows {
+    for at, cell in row.cells {
+      if not positions.has(at) and not tidy(cell).is_empty() {
+        fail row.problem("\"{tidy(cell)}\" is outside the columns {columns.join(",")}")
+      }
+    }
+
+    if positions.any(at => at >= row.cells.size) {
+      fail row.problem("this row needs {columns.size} cells, even if some are blank")
+    }
+  }
+
+  rows[1..].map(row => Row { ..row, cells: positions.map(at => row.cells[at]) })
+}
+
+// Leaves out rows that are blank.
+fn all_rows(file: Str, bytes: [u8]) -> List<Row> {
+  text = bytes.utf8() else {
+    lines = bytes.split('\n').list()
+    line = lines.find_where(line => line.utf8() is none) else panic("some line isn't UTF-8")
+    fail Problem { file, line: line + 1, message: "this isn't UTF-8: save it as \"CSV UTF-8\"" }
+  }
+
+  var reader = csv.reader(text, ','), rows = List<Row>()
+  loop {
+    has_row = reader.next() catch e {
+      fail Problem { file, line: e.line, message: "{e.kind.message()}" }
+    }
+
+    if not has_row { return rows }
+    if reader.row.any(cell => not tidy(cell).is_empty()) {
+      rows.push(Row { file, line: reader.line, cells: reader.row })
+    }
+  }
+}
+
+// Returns the keys of the names in a cell, which are separated by semicolons, line breaks or
+// commas. A comma may also be part of a known name, as in "Ham, egg and chips".
+pub fn keys_in(cell: Str, known: Set<Text>) -> List<Text> {
+  var keys = List<Text>()
+  for phrase in unicode.split_where(cell, char => char is ';' | '\n' | '\r') {
+    pieces = phrase.split(',').map(piece => key(piece)).filter(piece => not piece.is_empty())
+    if known.has(key(phrase)) and not pieces.all(piece => known.has(piece)) {
+      keys.push_unique(key(phrase))
+    } else {
+      for piece in pieces { keys.push_unique(piece) }
+    }
+  }
+
+  keys
+}

@@ -1,0 +1,31 @@
+fn cells(text: Str) -> List<List<Text>> {
+  read("a.csv", text, ["Resident", "Avoids"]).map(row => row.cells)
+}
+
+fn refusal(bytes: [u8]) -> Text {
+  _ = read("a.csv", bytes, ["Resident", "Avoids"]) catch e { return "{e.line}: {e.message}" }
+  "accepted"
+}
+
+test "a spreadsheet's marks, blank rows and blank columns are ignored" {
+  expect cells("\u{feff}avoids , RESIDENT,\r\n,,\r\n\"milk, egg\",Ann,\r\n")
+    == [["Ann", "milk, egg"]]
+}
+
+test "nothing that's out of place is skipped" {
+  expect refusal("") == "1: the first row must be Resident,Avoids"
+  expect refusal("Resident,Avoid\n").starts_with("1: there's no Avoids column")
+  expect refusal("Resident,Avoids,Allergies\n").starts_with(`1: "Allergies" is outside`)
+  expect refusal("Resident,Avoids,Avoids\n").starts_with(`1: "Avoids" is outside`)
+  expect refusal("Resident,Avoids\n\nAnn,milk,egg\n").starts_with(`3: "egg" is outside`)
+  expect refusal("Resident,Avoids\nAnn\n").starts_with("2: this row needs 2 cells")
+  expect refusal("Resident,Avoids\nAnn,\"milk\n").starts_with("2: ")
+  expect refusal(concat(["Resident,Avoids\nRen", [0xe9], ",\n"])).starts_with("2: this isn't UTF-8")
+}
+
+test "a list is split at a comma unless only the whole is a name" {
+  known = Set.of<Text>(["ham", "egg", "ham, egg", "ham, egg and chips"])
+  expect keys_in(" Milk;; Egg,ham\nmilk ", known) == ["milk", "egg", "ham"]
+  expect keys_in("Ham, egg and chips; egg", known) == ["ham, egg and chips", "egg"]
+  expect keys_in("ham, egg", known) == ["ham", "egg"]
+}
