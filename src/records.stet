@@ -1,0 +1,89 @@
+// Reads the three sheets that the home keeps: its ingredients, dishes and residents.
+import ./cycle { Meal }
+import ./home { Dish, Resident }
+import ./pantry { Makeup, Pantry, key }
+import ./sheet { Row, keys_in, tidy }
+
+pub const ingredients_file = "ingredients.csv"
+pub const dishes_file = "dishes.csv"
+pub const residents_file = "residents.csv"
+
+// A plain ingredient has to say so, since a blank may only mean that nobody has read the packet.
+pub const plain_mark = "nothing else"
+
+// Returns the keys of the first column, in which every row needs a name of its own.
+fn names_of(rows: [Row]) -> Set<Text> {
+  var names = Set<Text>()
+  for row in rows {
+    name = tidy(row.cells[0])
+    if name.is_empty() { fail row.problem("this row has no name") }
+    if not names.add(key(name)) { fail row.problem("\"{name}\" is listed twice") }
+  }
+
+  names
+}
+
+pub fn read_pantry(bytes: [u8]) -> Pantry {
+  rows = sheet.read(ingredients_file, bytes, ["Ingredient", "Contains"])
+  names = names_of(rows)
+  var pantry = Pantry {}
+  for row in rows {
+    pantry.makeups[key(row.cells[0])] = makeup_of(keys_in(row.cells[1], names))
+  }
+
+  // "Gravy contains gravy" says nothing about what's in it, and mustn't pass for an answer.
+  for row in rows {
+    name = key(row.cells[0])
+    if pantry.makeups[name] is :made_of(parts) and pantry.contents(parts).has(name) {
+      fail row.problem("\"{name}\" contains itself: list its parts, or write \"{plain_mark}\"")
+    }
+  }
+
+  pantry
+}
+
+fn makeup_of(take parts: List<Text>) -> Makeup {
+  if parts.is_empty() { :unknown } else if parts == [plain_mark] { :plain } else { :made_of(parts) }
+}
+
+pub fn read_dishes(bytes: [u8], pantry: Pantry) -> List<Dish> {
+  rows = sheet.read(dishes_file, bytes, ["Dish", "Meals", "Ingredients"])
+  _ = names_of(rows)
+  known = Set.of(pantry.makeups.keys())
+  rows.map(row => {
+    meals = keys_in(row.cells[1], Set()).map(name => read_meal(row, name))
+    Dish {
+      name: tidy(row.cells[0]),
+      meals: if meals.is_empty() { copy Meal.all } else { meals },
+      ingredients: keys_in(row.cells[2], known),
+    }
+  })
+}
+
+pub fn read_meal(row: Row, name: Str) -> Meal {
+  Meal.from_name(key(name)) else fail row.problem("\"{name}\" isn't breakfast, lunch or supper")
+}
+
+// The keys of everything that a resident can like, dislike or avoid.
+pub fn food_names(pantry: Pantry, dishes: [Dish]) -> Set<Text> {
+  Set.of(pantry.makeups.keys() + dishes.map(dish => key(dish.name)))
+}
+
+pub fn read_residents(bytes: [u8], foods: Set<Text>) -> List<Resident> {
+  rows = sheet.read(residents_file, bytes, ["Resident", "Likes", "Dislikes", "Avoids"])
+  _ = names_of(rows)
+  rows.map(row => {
+    name = tidy(row.cells[0])
+    avoids = keys_in(row.cells[3], foods)
+
+    // A misspelled food would match nothing, and every dish would look safe.
+    if avoids.first_where(food => not foods.has(food)) is some(food) {
+      fail row.problem(
+        "{name} avoids \"{food}\", which isn't listed: check its spelling, or add it to {ingredients_file}"
+      )
+    }
+
+    likes = keys_in(row.cells[1], foods)
+    Resident { name, likes, dislikes: keys_in(row.cells[2], foods), avoids }
+  })
+}

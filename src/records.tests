@@ -1,0 +1,40 @@
+import ./sheet { Problem }
+
+fn pantry_of(rows: Str) -> Pantry { read_pantry("Ingredient,Contains\n{rows}") }
+fn dishes_of(rows: Str) -> List<Dish> { read_dishes("Dish,Meals,Ingredients\n{rows}", Pantry {}) }
+
+fn residents_of(rows: Str) -> List<Resident> {
+  read_residents("Resident,Likes,Dislikes,Avoids\n{rows}", Set.of<Text>(["egg", "milk"]))
+}
+
+test "only an ingredient that says so is plain" {
+  pantry = pantry_of("Milk,Nothing else\ngravy,\nsauce,\"MILK, flour\"\n")
+  expect pantry.makeups["milk"] == :plain and pantry.makeups["gravy"] == :unknown
+  expect pantry.makeups["sauce"] == :made_of(["milk", "flour"])
+}
+
+test "an ingredient can't be explained by itself" {
+  expect pantry_of("gravy,gravy\n") fails Problem { line: 2, .. }
+  expect pantry_of("pie,gravy\ngravy,stock\nstock,gravy\n") fails Problem { line: 3, .. }
+}
+
+test "a second row can't replace the first" {
+  expect pantry_of("pesto,nuts\nPesto ,nothing else\n") fails Problem { line: 3, .. }
+  expect dishes_of("Pie,,egg\npie,,\n") fails Problem { line: 3, .. }
+  expect residents_of("Ann,,,egg\nANN,,,\n") fails Problem { line: 3, .. }
+  expect residents_of("Ann,,,egg\n,,,milk\n") fails Problem { line: 3, .. }
+}
+
+test "a dish is for the meals that it names, or else for all" {
+  expect dishes_of("Fish  pie,Lunch; supper,Cod; milk\nToast,,\n") == [
+    Dish { name: "Fish pie", meals: [:lunch, :supper], ingredients: ["cod", "milk"] },
+    Dish { name: "Toast", meals: [:breakfast, :lunch, :supper] },
+  ]
+  expect dishes_of("Toast,brunch,\n") fails Problem { line: 2, .. }
+}
+
+test "a food to avoid has to be one that's listed" {
+  expect residents_of("Ann,jam,Egg,Milk\n")
+    == [Resident { name: "Ann", likes: ["jam"], dislikes: ["egg"], avoids: ["milk"] }]
+  expect residents_of("Ann,,,milk; eggs\n") fails Problem { file: "residents.csv", line: 2, .. }
+}
