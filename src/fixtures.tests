@@ -1,4 +1,5 @@
 // A small home for the tests of other modules.
+import system { FakeDisk }
 import ./cycle { Meal, Sitting }
 import ./home { Dish, DishId, Home, Resident }
 import ./menu { Menu }
@@ -48,4 +49,13 @@ pub fn plan_of(offers: List<(Sitting, List<DishId>)>) -> Plan {
   var menu = Menu.new()
   for (sitting, offer) in offers { menu.set(sitting, offer) }
   Plan.new(Frozen.of(small_home()), menu)
+}
+
+const example_files = embed "../example/"
+
+// A disk that has the example in the folder "home".
+pub fn example_disk() -> FakeDisk {
+  var disk = FakeDisk.new()
+  for (name, bytes) in example_files { disk.files["home/{name}"] = copy bytes }
+  disk
 }

@@ -1,0 +1,60 @@
+// The folder that holds a home's sheets. Of those, only the menu is ever written.
+import io
+import ./home { Home }
+import ./menu { Menu }
+import ./menu_sheet { menu_file, read_menu, write_menu }
+import ./plan { Plan }
+import ./records { dishes_file, ingredients_file, residents_file }
+import ./sheet
+
+// How long a save waits for another copy of the program to finish its own.
+const time_to_wait = 2s
+
+pub data Failure { message: Text }
+
+// What the menu's file held when it was last read or written, or none if there was no such file.
+pub type Seen { bytes: List<u8>? }
+
+pub data Loaded { plan: Plan, seen: Seen }
+
+pub fn load(folder: Path) -> Loaded {
+  read_sheets(folder) catch e {
+    fail Failure {
+      message: match e {
+        io.Error(error) => "can't read {error.unquoted()}"
+        sheet.Problem(problem) => "{problem.file}, line {problem.line}: {problem.message}"
+      },
+    }
+  }
+}
+
+fn read_sheets(folder: Path) -> Loaded {
+  pantry = records.read_pantry(io.read("{folder}/{ingredients_file}"))
+  var dishes = records.read_dishes(io.read("{folder}/{dishes_file}"), pantry)
+  foods = records.food_names(pantry, dishes)
+  residents = records.read_residents(io.read("{folder}/{residents_file}"), foods)
+
+  bytes = read_if_there("{folder}/{menu_file}")
+  menu = if bytes is some(saved) { read_menu(saved, edit dishes) } else { Menu.new() }
+  Loaded {
+    plan: Plan.new(Frozen.of(Home.new(pantry, dishes, residents)), menu),
+    seen: Seen { bytes },
+  }
+}
+
+fn read_if_there(path: Path) -> List<u8>? {
+  io.read(path) catch io.Error { reason: :missing, .. } { return none }
+}
+
+// Refuses to write over a menu that a spreadsheet or another copy of the program has changed.
+pub fn save_menu(folder: Path, plan: Plan, edit seen: Seen) {
+  bytes = write_menu(plan.menu, plan.home.dishes).into_bytes()
+  io.update("{folder}/{menu_file}", wait: time_to_wait, current => {
+    if current != seen.bytes { fail Failure { message: "{menu_file} has changed on disk" } }
+    copy bytes
+  }) catch io.Error(error) {
+    fail Failure { message: error.unquoted() }
+  }
+
+  seen.bytes = bytes
+}

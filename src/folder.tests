@@ -1,0 +1,56 @@
+import sim
+import system { FakeLog }
+import tasks
+import ./fixtures { example_disk }
+import ./home { DishId }
+
+with Fs, Disk, FileInfo, FileControl = example_disk(), Log = FakeLog.new()
+
+fn with_first_offer(plan: Plan, dish: Size) -> Plan {
+  var menu = plan.menu
+  menu.set(0, [DishId(dish)])
+  Plan.new(plan.home, menu)
+}
+
+// Returns whether it was saved.
+fn try_save(loaded: Loaded, dish: Size) -> Bool {
+  var seen = copy loaded.seen
+  save_menu("home", with_first_offer(loaded.plan, dish), edit seen) catch _ { return false }
+  true
+}
+
+test "a home starts with an empty menu, which is saved again and again" {
+  _ = Fs.files.swap_remove("home/menu.csv")
+  var loaded = load("home")
+  expect loaded.plan.menu == Menu.new() and loaded.plan.home.residents.size == 10
+  for dish in 0..2 {
+    save_menu("home", with_first_offer(loaded.plan, dish), edit loaded.seen)
+  }
+
+  expect Fs.files["home/menu.csv"] == "Week,Day,Meal,Dish\n1,Monday,breakfast,Toast\n"
+}
+
+test "a failure to load says where to look" {
+  Fs.files["home/menu.csv"] = copy "Week,Day,Meal,Dish\n9,Monday,lunch,Toast\n".bytes
+  expect load("home") fails Failure { message: `menu.csv, line 2: "9" isn't a week from 1 to 4` }
+  expect load("away") fails Failure {
+    message: "can't read away/ingredients.csv: no such file or folder",
+  }
+}
+
+test "of two meetings that save at once, one is told that it didn't" {
+  loaded = load("home")
+  saved = tasks.map([0, 1], dish => try_save(loaded, dish))
+  expect saved[0] != saved[1]
+  expect load("home").plan.offer(0) == [DishId(if saved[0] { 0 } else { 1 })]
+}
+
+test "whatever fails, the menu is the old one or the new, and the new if it was said to be saved" {
+  loaded = load("home")
+  is_saved = simulate(() => sim.with_crashes(() => try_save(loaded, 1)))
+  Disk.restart(Sim.below(9))
+
+  menu = load("home").plan.menu
+  expect menu == with_first_offer(loaded.plan, 1).menu
+    or (not is_saved and menu == loaded.plan.menu)
+}
