@@ -104,6 +104,14 @@ pub fn Home.verdict(self, resident: Size, dish: DishId) -> Verdict {
   @verdicts[Int(dish)][resident]
 }
 
+pub fn Home.dish_names(self, dishes: [DishId]) -> Text {
+  dishes.map(dish => @dishes[dish].name).join(" · ")
+}
+
+pub fn Home.resident_names(self, residents: [Size]) -> Text {
+  residents.map(resident => @residents[resident].name).join(", ")
+}
+
 // However far you follow a trail into an option, you find nothing that's avoided or unknown.
 pub proof fn an_option_is_safe(home: Home, resident: Size, dish: DishId, trail: [Text]) {
   require resident < home.residents.size, Int(dish) < home.dishes.size

@@ -138,3 +138,31 @@ pub fn Plan.standing(self, resident: Size, sitting: Sitting) -> Standing {
 
   @standing_with(resident, sitting, @offer(sitting))
 }
+
+// The residents who stand this way at the sitting.
+pub fn Plan.who(self, sitting: Sitting, standing: Standing) -> List<Size> {
+  claim every resident in 0..@home.residents.size {
+    result.has(resident) == stands(self, resident, sitting, @menu.offers[sitting], standing)
+  }
+
+  var found = List<Size>()
+  for resident in 0..@home.residents.size {
+    if @standing(resident, sitting) == standing { found.push(resident) }
+  }
+
+  found
+}
+
+// The worst that anyone fares at the sitting, and how many fare that way.
+pub fn Plan.worst(self, sitting: Sitting) -> (Standing, Size) {
+  for standing in Standing.all {
+    count = @who(sitting, standing).size
+    if count > 0 { return (standing, count) }
+  }
+
+  (:choice, 0)
+}
+
+pub fn Plan.needs_work(self, sitting: Sitting) -> Bool {
+  @offer(sitting).is_empty() or @worst(sitting).0 is not :choice
+}

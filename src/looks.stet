@@ -1,0 +1,36 @@
+// The words and colors that every page shares. A color never says anything that the words don't.
+import extra/tui { Run, Style }
+import ./cycle { Sitting }
+import ./plan { Plan, Standing }
+
+pub const strong = Style { bold: true }
+pub const muted = Style { dim: true }
+
+pub table style_of(standing: Standing) -> Style {
+  :no_option  => Style { color: :red, bold: true }
+  :repeat     => Style { color: :magenta, bold: true }
+  :one_option => Style { color: :yellow }
+  :choice     => Style { color: :green }
+}
+
+pub table heading_of(standing: Standing) -> Str {
+  :no_option  => "No option"
+  :repeat     => "Same again"
+  :one_option => "One option"
+  :choice     => "A choice"
+}
+
+// A sitting at a glance, as in "2 none".
+pub fn badge(plan: Plan, sitting: Sitting) -> Run {
+  if plan.offer(sitting).is_empty() { return Run { text: "empty", style: muted } }
+
+  (worst, count) = plan.worst(sitting)
+  text: Text = match worst {
+    :no_option => "{count} none"
+    :repeat => "{count} same"
+    :one_option => "{count} one"
+    :choice => "ok"
+  }
+
+  Run { text, style: style_of(worst) }
+}
