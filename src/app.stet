@@ -3,17 +3,25 @@ import ./cycle { Sitting, days_in_week, meals_in_day, sittings, step }
 import ./folder { Loaded }
 import ./plan { Plan }
 
+pub type Page = cycle | sitting
+
 pub data App {
   // The state is copied for every key, so the plan is shared.
   plan: Frozen<Plan>,
+  page: Page = :cycle,
   cursor: Sitting = 0,
+  // A position among the dishes at the cursor.
+  slot: Size = 0,
   // What came of the last key, until the next.
   notice: Text = "",
 }
 
 pub fn App.new(take loaded: Loaded) -> App { App { plan: Frozen.of(loaded.plan) } }
 
-pub fn App.move(edit self, steps: Int) { @cursor = step(@cursor, steps) }
+pub fn App.move(edit self, steps: Int) {
+  @cursor = step(@cursor, steps)
+  @slot = 0
+}
 
 // On the grid, supper is above the next week's breakfast.
 const supper_to_next_week = (days_in_week - 1) * meals_in_day + 1

@@ -45,6 +45,10 @@ pub fn title(sitting: Sitting) -> Text {
   "Week {week_of(sitting)} {weekday_of(sitting).title} {meal_of(sitting).name}"
 }
 
+pub fn short_title(sitting: Sitting) -> Text {
+  "Wk {week_of(sitting)} {weekday_of(sitting).short} {meal_of(sitting).name}"
+}
+
 // Counts forward, or back if `steps` is negative, and carries on across the join.
 pub fn step(sitting: Sitting, steps: Int) -> Sitting { (sitting + steps).floor_mod(sittings) }
 

@@ -68,7 +68,7 @@ pub type Home {
   pub readonly pantry: Pantry,
   pub readonly dishes: List<Dish>,
   pub readonly residents: List<Resident>,
-  analyses: List<Analysis>,
+  pub readonly analyses: List<Analysis>,
   // A row for each dish, with a verdict for each resident.
   verdicts: List<List<Verdict>>,
 }
@@ -102,6 +102,20 @@ pub fn Home.verdict(self, resident: Size, dish: DishId) -> Verdict {
   claim result.is_option == can_have(self, resident, dish)
 
   @verdicts[Int(dish)][resident]
+}
+
+// The residents on whom the dish gets this verdict.
+pub fn Home.who(self, dish: DishId, verdict: Verdict) -> List<Size> {
+  var found = List<Size>()
+  for resident in 0..@residents.size {
+    if @verdict(resident, dish) == verdict { found.push(resident) }
+  }
+
+  found
+}
+
+pub fn Home.count_suited(self, dish: DishId) -> Size {
+  @verdicts[Int(dish)].count(verdict => verdict.is_option)
 }
 
 pub fn Home.dish_names(self, dishes: [DishId]) -> Text {

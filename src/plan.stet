@@ -139,6 +139,20 @@ pub fn Plan.standing(self, resident: Size, sitting: Sitting) -> Standing {
   @standing_with(resident, sitting, @offer(sitting))
 }
 
+// The other sittings within a week at which the dish is the resident's only option, in the order
+// that they're served around this one.
+pub fn Plan.repeats(self, resident: Size, sitting: Sitting, dish: DishId) -> List<Sitting> {
+  var found = List<Sitting>()
+  for steps in -sittings / 2..sittings / 2 {
+    other = cycle.step(sitting, steps)
+    if other != sitting and is_near(sitting, other) and @options(resident, other) == :only(dish) {
+      found.push(other)
+    }
+  }
+
+  found
+}
+
 // The residents who stand this way at the sitting.
 pub fn Plan.who(self, sitting: Sitting, standing: Standing) -> List<Size> {
   claim every resident in 0..@home.residents.size {

@@ -5,6 +5,7 @@ import ./app { App }
 import ./cycle { sittings }
 import ./cycle_page
 import ./looks { strong }
+import ./sitting_page
 
 // This runs several times for each key, so the state may change only inside a handler.
 pub fn show(edit state: App) {
@@ -14,7 +15,11 @@ pub fn show(edit state: App) {
   })
 
   title_bar(state)
-  cycle_page.show(edit state)
+  match state.page {
+    :cycle => cycle_page.show(edit state)
+    :sitting => sitting_page.show(edit state)
+  }
+
   if ui.is_pressed(:char('n'), help: "next problem") { state.move_to_next_problem() }
   if ui.is_pressed(:char('q'), help: "quit") { ui.quit() }
 

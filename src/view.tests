@@ -9,6 +9,7 @@ const up = "\x1b[A"
 const down = "\x1b[B"
 const right = "\x1b[C"
 const left = "\x1b[D"
+const escape = "\x1b"
 
 type Meeting { state: App, session: ui.Session }
 
@@ -45,4 +46,11 @@ test "the arrows follow the grid, and carry on across the join" {
   expect screen_after("{down}{down}{down}{right}").contains("Week 2 Tuesday breakfast")
   expect screen_after(up).contains("Week 4 Monday supper")
   expect screen_after(left).contains("Week 4 Sunday breakfast")
+}
+
+test "a sitting says why each resident is short, and where a repeat is" {
+  screen = screen_after("n\r")
+  expect screen.contains("Fish pie: avoids gluten (in white sauce)")
+  expect screen.contains("Only Omelette, as at Wk 4 Fri lunch")
+  expect screen_after("n\r{escape}").contains("Mon      Tue")
 }

@@ -1,0 +1,42 @@
+// Puts into words why a dish isn't an option.
+import ./home { DishId, Home }
+
+// Names each of these foods that's in the dish, and the ingredient that hides it, if one does.
+fn traces(home: Home, dish: DishId, foods: [Text]) -> Text {
+  analysis = home.analyses[Int(dish)]
+  ingredients = home.dishes[dish].ingredients
+  foods
+    .filter_map(food => {
+      if ingredients.has(food) { return copy food }
+      if analysis.contents.has(food) {
+        carrier = ingredients.first_where(
+          ingredient => home.pantry.contents([ingredient]).has(food)
+        ) else panic("all that's in a dish comes from its ingredients")
+        return "{food} (in {carrier})"
+      }
+
+      if food == analysis.key { "this dish" } else { none }
+    })
+    .join(", ")
+}
+
+// Returns none if everything in the dish is known.
+pub fn what_is_unknown(home: Home, dish: DishId) -> Text? {
+  analysis = home.analyses[Int(dish)]
+  if analysis.is_known { return none }
+  if analysis.contents.is_empty() { return "its ingredients aren't listed" }
+
+  unknown = analysis.contents.filter(food => not home.pantry.is_known(food))
+  "we don't know what's in {traces(home, dish, unknown)}"
+}
+
+// Returns none if the dish is an option for the resident.
+pub fn objection(home: Home, resident: Size, dish: DishId) -> Text? {
+  person = home.residents[resident]
+  match home.verdict(resident, dish) {
+    :avoided => "avoids {traces(home, dish, person.avoids)}"
+    :unknown => what_is_unknown(home, dish)
+    :disliked => "dislikes {traces(home, dish, person.dislikes)}"
+    :fine | :liked => none
+  }
+}

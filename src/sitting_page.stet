@@ -1,0 +1,79 @@
+// One sitting: its dishes, and how each resident fares and why.
+import extra/term_ui as ui
+import ./app { App }
+import ./cycle { Sitting }
+import ./explain
+import ./home { DishId, Home }
+import ./looks { heading_of, muted, strong, style_of }
+import ./plan { Plan, Standing }
+
+const dish_columns = [
+  ui.TableColumn { title: "Dish", width: :at_most(32) },
+  ui.TableColumn { title: "Suits", width: :fixed(5), align: :right },
+  ui.TableColumn { title: "Not for" },
+]
+
+pub fn show(edit state: App) {
+  dishes(edit state)
+  ui.component("{state.cursor}", () => residents(state.plan.value, state.cursor))
+  if ui.is_pressed(:left) { state.move(-1) }
+  if ui.is_pressed(:right) { state.move(1) }
+  if ui.is_pressed(:escape, help: "back") { state.page = :cycle }
+}
+
+fn dishes(edit state: App) {
+  offer = copy state.plan.offer(state.cursor)
+  ui.panel(
+    cycle.title(state.cursor),
+    height: :fixed(min(offer.size, 6) + 4),
+    padding: (1, 0),
+    () => {
+      state.slot = ui.table_list("dishes", dish_columns, offer.size, state.slot, (row, column) => {
+        ui.label(
+          dish_cell(state.plan.home.value, offer[row], column),
+          align: dish_columns[column].align,
+        )
+      })
+    },
+  )
+}
+
+fn dish_cell(home: Home, dish: DishId, column: Size) -> Text {
+  match column {
+    0 => home.dishes[dish].name
+    1 => "{home.count_suited(dish)}"
+    _ if explain.what_is_unknown(home, dish) is some(doubt) => "Anyone: {doubt}"
+    else => home.resident_names((home.who(dish, :avoided) + home.who(dish, :disliked)).sorted())
+  }
+}
+
+fn residents(plan: Plan, sitting: Sitting) {
+  worst_first = Standing.all.flat_map(standing => plan.who(sitting, standing))
+  ui.panel("Residents (Tab to scroll)", padding: (1, 0), () => {
+    ui.scroll_list("residents", worst_first.size, at => resident(plan, sitting, worst_first[at]))
+  })
+}
+
+fn resident(plan: Plan, sitting: Sitting, who: Size) {
+  standing = plan.standing(who, sitting)
+  ui.row(gap: 1, () => {
+    ui.text(plan.home.residents[who].name, style: strong, width: :fixed(14))
+    ui.label(heading_of(standing), style: style_of(standing), width: :fixed(11))
+    ui.column(width: :fill, () => {
+      if standing is not :no_option { ui.text(their_options(plan, sitting, who)) }
+      if standing is :choice { return }
+      for dish in plan.offer(sitting) {
+        reason = explain.objection(plan.home.value, who, dish) else continue
+        ui.text("{plan.home.dishes[dish].name}: {reason}", style: muted)
+      }
+    })
+  })
+}
+
+fn their_options(plan: Plan, sitting: Sitting, who: Size) -> Text {
+  names =
+    plan.home.dish_names(plan.offer(sitting).filter(dish => plan.home.verdict(who, dish).is_option))
+  :only(dish) = plan.options(who, sitting) else return names
+  others = plan.repeats(who, sitting, dish).map(other => cycle.short_title(other))
+  if others.is_empty() { "Only {names}" } else { "Only {names}, as at {others.join(", ")}" }
+}
