@@ -1,13 +1,21 @@
 // The state of the interface, and what the user can do to it.
 import ./cycle { Sitting, days_in_week, meals_in_day, sittings, step }
-import ./folder { Loaded }
+import ./folder { Loaded, Seen }
+import ./home { DishId }
+import ./menu { Menu }
 import ./plan { Plan }
 
 pub type Page = cycle | sitting
 
+// The menu and the cursor as they were before a change.
+pub type Earlier { menu: Frozen<Menu>, cursor: Sitting }
+
 pub data App {
   // The state is copied for every key, so the plan is shared.
   plan: Frozen<Plan>,
+  seen: Frozen<Seen>,
+  history: List<Earlier> = [],
+  copied: List<DishId>? = none,
   page: Page = :cycle,
   cursor: Sitting = 0,
   // A position among the dishes at the cursor.
@@ -16,7 +24,9 @@ pub data App {
   notice: Text = "",
 }
 
-pub fn App.new(take loaded: Loaded) -> App { App { plan: Frozen.of(loaded.plan) } }
+pub fn App.new(take loaded: Loaded) -> App {
+  App { plan: Frozen.of(loaded.plan), seen: Frozen.of(loaded.seen) }
+}
 
 pub fn App.move(edit self, steps: Int) {
   @cursor = step(@cursor, steps)
@@ -40,4 +50,91 @@ pub fn App.move_to_next_problem(edit self) {
   }
 
   @notice = "Everyone has a choice at every sitting."
+}
+
+// Every change to the menu comes through here. It's shown only once it's saved, so there's never
+// anything to lose by quitting. Returns whether it was saved.
+fn App.adopt(edit self, home_folder: Path, take menu: Menu) -> Bool {
+  plan = Plan.new(@plan.home, menu)
+  var seen = @seen.value
+  folder.save_menu(home_folder, plan, edit seen) catch e {
+    @notice = "Couldn't save that change: {e.message}. Press r to reload."
+    return false
+  }
+
+  @plan = Frozen.of(plan)
+  @seen = Frozen.of(seen)
+  true
+}
+
+fn App.change(edit self, home_folder: Path, take menu: Menu, notice: Str) {
+  if menu == @plan.menu { return @notice.add("That changes nothing.") }
+
+  earlier = Earlier { menu: Frozen.of(@plan.menu), cursor: @cursor }
+  if not @adopt(home_folder, menu) { return }
+  @history.push(earlier)
+  @notice = "{notice} Press u to undo."
+}
+
+fn App.change_offer(edit self, home_folder: Path, offer: [DishId], notice: Str) {
+  var menu = @plan.menu
+  menu.set(@cursor, offer)
+  @change(home_folder, menu, notice)
+}
+
+pub fn App.undo(edit self, home_folder: Path) {
+  earlier = @history.last() else return @notice.add("There's nothing to undo.")
+  if not @adopt(home_folder, earlier.menu.value) { return }
+  @cursor = earlier.cursor
+  @notice = "Undone."
+  _ = @history.pop()
+}
+
+pub fn App.remove_dish(edit self, home_folder: Path) {
+  var offer = copy @plan.offer(@cursor)
+  if @slot >= offer.size { return }
+  removed = offer.remove(@slot)
+  @change_offer(home_folder, offer, "Removed {@plan.home.dishes[removed].name}.")
+}
+
+pub fn App.copy_sitting(edit self) {
+  @copied = copy @plan.offer(@cursor)
+  @notice = "Copied {cycle.title(@cursor)}. Press v to paste it."
+}
+
+pub fn App.paste_sitting(edit self, home_folder: Path) {
+  copied = @copied else return @notice.add("Press c to copy a sitting first.")
+  @change_offer(home_folder, copied, "Pasted.")
+}
+
+// Breakfast is often the same every day.
+pub fn App.fill_empty_sittings(edit self, home_folder: Path) {
+  meal = cycle.meal_of(@cursor)
+  var menu = @plan.menu
+  for sitting in 0..sittings {
+    if cycle.meal_of(sitting) == meal and menu.offers[sitting].is_empty() {
+      menu.set(sitting, @plan.offer(@cursor))
+    }
+  }
+
+  @change(home_folder, menu, "Filled every empty {meal.name} with these dishes.")
+}
+
+// Reads the sheets again, and returns whether they could be read.
+pub fn App.reload(edit self, home_folder: Path) -> ignorable Bool {
+  Loaded { plan, seen } = folder.load(home_folder) catch e {
+    @notice = "Couldn't reload, so the screen may be out of date: {e.message}"
+    return false
+  }
+
+  // An id may now stand for another dish, and an undo would take back someone else's changes.
+  if plan.home.dishes != @plan.home.dishes or plan.menu != @plan.menu {
+    @history.clear()
+    @copied = none
+  }
+
+  @plan = Frozen.of(plan)
+  @seen = Frozen.of(seen)
+  @notice = "Reloaded."
+  true
 }

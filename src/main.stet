@@ -20,11 +20,11 @@ Options is cli.Cli { folder as "FOLDER" }
 const time_to_stop = 5s
 
 // Takes over the terminal, runs the view until it ends, and then puts the terminal back.
-fn run_on_screen(edit app: App) -> ui.Ending {
+fn run_on_screen(edit app: App, home_folder: Path) -> ui.Ending {
   (ending, received) = terminal.full_screen(time_to_stop, screen => with ScreenIo = screen.io() {
     options = ui.Options { uses_mouse: false, uses_alt: false }
     ui.run(edit app, options, (edit draft, edit provider) => with ui.View = edit provider {
-      view.show(edit draft)
+      view.show(edit draft, home_folder)
     })
   })
 
@@ -35,12 +35,13 @@ fn run_on_screen(edit app: App) -> ui.Ending {
 
 fn main() -> u8 {
   options = cli.read<Options>("menucycle") catch e { return cli.report(e) }
-  loaded = folder.load(options.folder.path()) catch e {
+  home_folder = options.folder.path()
+  loaded = folder.load(home_folder) catch e {
     return io.report(1, "menucycle: {system.unquoted_line(e.message)}")
   }
 
   var app = App.new(loaded)
-  ending = run_on_screen(edit app) catch e {
+  ending = run_on_screen(edit app, home_folder) catch e {
     return io.report(1, "menucycle: can't use the terminal: {e}")
   }
 

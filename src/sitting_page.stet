@@ -13,15 +13,15 @@ const dish_columns = [
   ui.TableColumn { title: "Not for" },
 ]
 
-pub fn show(edit state: App) {
-  dishes(edit state)
+pub fn show(edit state: App, home_folder: Path) {
+  dishes(edit state, home_folder)
   ui.component("{state.cursor}", () => residents(state.plan.value, state.cursor))
   if ui.is_pressed(:left) { state.move(-1) }
   if ui.is_pressed(:right) { state.move(1) }
   if ui.is_pressed(:escape, help: "back") { state.page = :cycle }
 }
 
-fn dishes(edit state: App) {
+fn dishes(edit state: App, home_folder: Path) {
   offer = copy state.plan.offer(state.cursor)
   ui.panel(
     cycle.title(state.cursor),
@@ -34,6 +34,10 @@ fn dishes(edit state: App) {
           align: dish_columns[column].align,
         )
       })
+
+      if state.slot < offer.size and ui.is_pressed(:char('x'), help: "remove") {
+        state.remove_dish(home_folder)
+      }
     },
   )
 }

@@ -8,7 +8,7 @@ import ./looks { strong }
 import ./sitting_page
 
 // This runs several times for each key, so the state may change only inside a handler.
-pub fn show(edit state: App) {
+pub fn show(edit state: App, home_folder: Path) {
   ui.intercept_keys(_ => {
     state.notice.clear()
     false
@@ -17,10 +17,11 @@ pub fn show(edit state: App) {
   title_bar(state)
   match state.page {
     :cycle => cycle_page.show(edit state)
-    :sitting => sitting_page.show(edit state)
+    :sitting => sitting_page.show(edit state, home_folder)
   }
 
-  if ui.is_pressed(:char('n'), help: "next problem") { state.move_to_next_problem() }
+  menu_keys(edit state, home_folder)
+  if ui.is_pressed(:char('r')) { state.reload(home_folder) }
   if ui.is_pressed(:char('q'), help: "quit") { ui.quit() }
 
   if not state.notice.is_empty() {
@@ -28,6 +29,14 @@ pub fn show(edit state: App) {
   }
 
   ui.key_help()
+}
+
+fn menu_keys(edit state: App, home_folder: Path) {
+  if ui.is_pressed(:char('n'), help: "next problem") { state.move_to_next_problem() }
+  if ui.is_pressed(:char('c')) { state.copy_sitting() }
+  if ui.is_pressed(:char('v')) { state.paste_sitting(home_folder) }
+  if ui.is_pressed(:char('f')) { state.fill_empty_sittings(home_folder) }
+  if ui.is_pressed(:char('u')) { state.undo(home_folder) }
 }
 
 fn title_bar(state: App) {

@@ -1,5 +1,6 @@
 // A Session runs the view with no terminal, on the example home.
 import system { FakeLog }
+import ./cycle { Sitting }
 import ./fixtures { example_disk }
 import ./folder
 
@@ -20,12 +21,23 @@ fn Meeting.new(size: (Int, Int) = (80, 24)) -> Meeting {
 // Returns the text on the screen after these keys are typed.
 fn Meeting.press(edit self, keys: Str) -> Text {
   @session.send_keys(keys, uses_alt: false)
-  @session.render((edit provider) => with ui.View = edit provider { show(edit @state) }).text()
+  @session
+    .render((edit provider) => with ui.View = edit provider { show(edit @state, "home") })
+    .text()
 }
 
 fn screen_after(keys: Str) -> Text {
   var meeting = Meeting.new()
   meeting.press(keys)
+}
+
+fn saved_dishes(sitting: Sitting) -> Text {
+  plan = folder.load("home").plan
+  plan.home.dish_names(plan.offer(sitting))
+}
+
+fn edit_sheet(name: Str, before: Str, after: Str) {
+  Fs.files["home/{name}"] = Fs.files["home/{name}"].replace(before, after)
 }
 
 test "the grid shows who is left short" {
@@ -53,4 +65,56 @@ test "a sitting says why each resident is short, and where a repeat is" {
   expect screen.contains("Fish pie: avoids gluten (in white sauce)")
   expect screen.contains("Only Omelette, as at Wk 4 Fri lunch")
   expect screen_after("n\r{escape}").contains("Mon      Tue")
+}
+
+test "a removal is saved at once, and so is its undo" {
+  original = copy Fs.files["home/menu.csv"]
+  var meeting = Meeting.new()
+  expect meeting.press("n\r{down}x").contains("Removed Fish pie.")
+  expect saved_dishes(1) == "Cottage pie · Omelette"
+  expect meeting.press("{right}u").contains("Week 1 Monday lunch")
+  expect Fs.files["home/menu.csv"] == original
+  expect meeting.press("u").contains("There's nothing to undo.")
+}
+
+test "a sitting is pasted over another, or into all the empty ones of its meal" {
+  expect screen_after("v").contains("Press c to copy")
+  _ = screen_after("nc{right}v")
+  expect saved_dishes(4) == "Cottage pie · Fish pie · Omelette"
+
+  untouched = saved_dishes(7)
+  _ = screen_after("nf")
+  expect saved_dishes(cycle.sitting_at(4, :thursday, :lunch)) == saved_dishes(1)
+  expect saved_dishes(cycle.sitting_at(4, :thursday, :supper)) == ""
+    and saved_dishes(7) == untouched
+}
+
+test "a change that can't be saved isn't shown as made" {
+  Fs.free_bytes = 0
+  screen = screen_after("n\rx")
+  expect screen.contains("Couldn't save that change") and screen.contains("│ Cottage pie")
+}
+
+test "a second meeting can't write over the first's changes" {
+  var first = Meeting.new(), second = Meeting.new()
+  _ = first.press("n\rx")
+  expect second.press("\rx").contains("menu.csv has changed on disk")
+  _ = second.press("rx")
+  expect saved_dishes(0) == "Fruit salad · Boiled eggs" and saved_dishes(1) == "Fish pie · Omelette"
+  expect first.press("ru").contains("There's nothing to undo.")
+}
+
+test "a reload takes in a new food to avoid, or says what's wrong" {
+  var meeting = Meeting.new()
+  edit_sheet("residents.csv", "prunes,milk", "prunes,milk; eggs")
+  expect meeting.press("nr").contains("Couldn't reload")
+  edit_sheet("residents.csv", "eggs", "egg")
+  expect meeting.press("r").contains("No option   Doris")
+}
+
+test "a copy is forgotten if the dishes have moved" {
+  var meeting = Meeting.new()
+  _ = meeting.press("c")
+  edit_sheet("dishes.csv", "Porridge,", "Kippers,,fish\nPorridge,")
+  expect meeting.press("r{right}v").contains("Press c to copy")
 }
