@@ -12,3 +12,5 @@ pub fn Menu.set(edit self, sitting: Sitting, offer: [DishId]) {
 
   @offers[sitting] = copy offer
 }
+
+pub fn Menu.times_served(self, dish: DishId) -> Size { @offers.count(offer => offer.has(dish)) }

@@ -1,0 +1,44 @@
+import ./fixtures { ann, bob, cy, fish_pie, mystery, omelette, plan_of, salad, soup }
+
+const lunch = 1
+
+fn order(plan: Plan, sitting: Sitting, slot: Size) -> List<DishId> {
+  rank(plan, sitting, slot).map(suggestion => suggestion.dish)
+}
+
+test "only dishes for this meal are ranked, and an unknown one comes last" {
+  expect order(plan_of([]), 0, 0) == [omelette]
+  expect order(plan_of([(lunch, [fish_pie])]), lunch, 1) == [omelette, salad, soup, mystery]
+}
+
+test "a favorite gives way if it would be a repeat, even from the last week" {
+  expect order(plan_of([]), lunch, 0)[..2] == [omelette, salad]
+  expect order(plan_of([(83, [omelette])]), lunch, 0)[..2] == [salad, omelette]
+}
+
+test "a replacement can help some and hurt others" {
+  plan = plan_of([(lunch, [salad, fish_pie])])
+  before = standings_with(plan, lunch, plan.offer(lunch))
+  with_soup = rank(plan, lunch, 1).first_where(each => each.dish == soup) else panic("no soup")
+  expect better_off(before, with_soup.standings) == [ann, bob]
+  expect better_off(with_soup.standings, before) == [cy]
+}
+
+type Pick = Int where 0 <= it < 5
+type Day = Int where 0 <= it < 28
+
+test "a forecast is what happens when the change is made" (
+  lunches: List<(Day, List<Pick>)>,
+  day: Day,
+  slot: Pick,
+) {
+  plan = plan_of(lunches.map(((at, picks)) => (at * 3 + lunch, picks.map(pick => DishId(pick)))))
+  sitting = day * 3 + lunch
+  for suggestion in rank(plan, sitting, slot) {
+    var menu = plan.menu
+    menu.set(sitting, suggestion.offer)
+    changed = Plan.new(plan.home, menu)
+    expect suggestion.standings
+      == [ann, bob, cy].map(resident => changed.standing(resident, sitting))
+  }
+}
