@@ -1,14 +1,26 @@
 // The state of the interface, and what the user can do to it.
+import text_search
 import ./cycle { Sitting, days_in_week, meals_in_day, sittings, step }
 import ./folder { Loaded, Seen }
 import ./home { DishId }
 import ./menu { Menu }
-import ./plan { Plan }
+import ./plan { Plan, Standing }
+import ./ranking { Suggestion }
 
 pub type Page = cycle | sitting
 
 // The menu and the cursor as they were before a change.
 pub type Earlier { menu: Frozen<Menu>, cursor: Sitting }
+
+// A dish is being chosen for the sitting at the cursor. The plan doesn't change while this is open.
+pub data Picker {
+  replaces: DishId?,
+  standings_now: List<Standing>,
+  ranked: Frozen<List<Suggestion>>,
+  search: Text = "",
+  // A position among the matches.
+  selected: Size = 0,
+}
 
 pub data App {
   // The state is copied for every key, so the plan is shared.
@@ -18,8 +30,9 @@ pub data App {
   copied: List<DishId>? = none,
   page: Page = :cycle,
   cursor: Sitting = 0,
-  // A position among the dishes at the cursor.
+  // A position among the dishes at the cursor, or the one after them, where a dish is added.
   slot: Size = 0,
+  picker: Picker? = none,
   // What came of the last key, until the next.
   notice: Text = "",
 }
@@ -95,6 +108,33 @@ pub fn App.remove_dish(edit self, home_folder: Path) {
   if @slot >= offer.size { return }
   removed = offer.remove(@slot)
   @change_offer(home_folder, offer, "Removed {@plan.home.dishes[removed].name}.")
+}
+
+pub fn App.open_picker(edit self, slot: Size) {
+  offer = @plan.offer(@cursor)
+  @picker = Picker {
+    replaces: offer.get(slot),
+    standings_now: ranking.standings_with(@plan.value, @cursor, offer),
+    ranked: Frozen.of(ranking.rank(@plan.value, @cursor, slot)),
+  }
+}
+
+pub fn App.open_picker_to_add(edit self) { @open_picker(@plan.offer(@cursor).size) }
+
+// The positions in `ranked` of the dishes whose names have the search in them.
+pub fn Picker.matches(self, plan: Plan) -> List<Size> {
+  wanted = text_search.fold(@search.trim())
+  var found = List<Size>()
+  for at, suggestion in @ranked.value {
+    if text_search.fold(plan.home.dishes[suggestion.dish].name).contains(wanted) { found.push(at) }
+  }
+
+  found
+}
+
+pub fn App.accept(edit self, home_folder: Path, suggestion: Suggestion) {
+  @picker = none
+  @change_offer(home_folder, suggestion.offer, "Put in {@plan.home.dishes[suggestion.dish].name}.")
 }
 
 pub fn App.copy_sitting(edit self) {

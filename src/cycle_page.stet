@@ -6,7 +6,7 @@ import ./app { App }
 import ./cycle {
   Meal, Sitting, Weekday, days_in_week, meal_of, meals_in_day, sitting_at, week_of, weeks,
 }
-import ./looks { badge, heading_of, muted, strong, style_of }
+import ./looks { badge, fact, heading_of, muted, strong, style_of }
 import ./plan { Plan, Standing }
 
 const margin = 17
@@ -81,11 +81,7 @@ fn summary(plan: Plan, sitting: Sitting) {
     ui.text(plan.home.dish_names(offer), style: strong)
     for standing in Standing.all {
       residents = plan.who(sitting, standing)
-      if residents.is_empty() { continue }
-      ui.row(() => {
-        ui.label(heading_of(standing), style: style_of(standing), width: :fixed(12))
-        ui.text(roll_call(plan, sitting, standing, residents), width: :fill)
-      })
+      fact(heading_of(standing), roll_call(plan, sitting, standing, residents), style_of(standing))
     }
   })
 }

@@ -40,3 +40,9 @@ pub fn objection(home: Home, resident: Size, dish: DishId) -> Text? {
     :fine | :liked => none
   }
 }
+
+// Names those for whom the dish isn't an option.
+pub fn not_for(home: Home, dish: DishId) -> Text {
+  if what_is_unknown(home, dish) is some(doubt) { return "Anyone: {doubt}" }
+  home.resident_names((home.who(dish, :avoided) + home.who(dish, :disliked)).sorted())
+}

@@ -1,4 +1,5 @@
 // The words and colors that every page shares. A color never says anything that the words don't.
+import extra/term_ui as ui
 import extra/tui { Run, Style }
 import ./cycle { Sitting }
 import ./plan { Plan, Standing }
@@ -33,4 +34,13 @@ pub fn badge(plan: Plan, sitting: Sitting) -> Run {
   }
 
   Run { text, style: style_of(worst) }
+}
+
+// A heading with its text beside it, or nothing if there's no text.
+pub fn fact(heading: Str, text: Str, style: Style = muted) {
+  if text.is_empty() { return }
+  ui.row(() => {
+    ui.label(heading, style: style, width: :fixed(12))
+    ui.text(text, width: :fill)
+  })
 }

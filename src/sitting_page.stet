@@ -23,31 +23,33 @@ pub fn show(edit state: App, home_folder: Path) {
 
 fn dishes(edit state: App, home_folder: Path) {
   offer = copy state.plan.offer(state.cursor)
-  ui.panel(
-    cycle.title(state.cursor),
-    height: :fixed(min(offer.size, 6) + 4),
-    padding: (1, 0),
-    () => {
-      state.slot = ui.table_list("dishes", dish_columns, offer.size, state.slot, (row, column) => {
-        ui.label(
-          dish_cell(state.plan.home.value, offer[row], column),
-          align: dish_columns[column].align,
-        )
-      })
+  height = ui.Length.fixed(min(offer.size, 6) + 4)
+  ui.panel(cycle.title(state.cursor), height: height, padding: (1, 0), () => {
+    state.slot = ui.table_list(
+      "dishes",
+      dish_columns,
+      offer.size + 1,
+      state.slot,
+      (row, column) => {
+        dish = offer.get(row) else return ui.label(if column == 0 { "+ Add a dish" } else { "" })
+        ui.label(dish_cell(state.plan.home.value, dish, column), align: dish_columns[column].align)
+      },
+    )
 
-      if state.slot < offer.size and ui.is_pressed(:char('x'), help: "remove") {
-        state.remove_dish(home_folder)
-      }
-    },
-  )
+    is_on_dish = state.slot < offer.size
+    if ui.is_pressed(:enter, help: if is_on_dish { "replace" } else { "add" }) {
+      state.open_picker(state.slot)
+    }
+
+    if is_on_dish and ui.is_pressed(:char('x'), help: "remove") { state.remove_dish(home_folder) }
+  })
 }
 
 fn dish_cell(home: Home, dish: DishId, column: Size) -> Text {
   match column {
     0 => home.dishes[dish].name
     1 => "{home.count_suited(dish)}"
-    _ if explain.what_is_unknown(home, dish) is some(doubt) => "Anyone: {doubt}"
-    else => home.resident_names((home.who(dish, :avoided) + home.who(dish, :disliked)).sorted())
+    else => explain.not_for(home, dish)
   }
 }
 

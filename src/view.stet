@@ -5,6 +5,7 @@ import ./app { App }
 import ./cycle { sittings }
 import ./cycle_page
 import ./looks { strong }
+import ./picker_page
 import ./sitting_page
 
 // This runs several times for each key, so the state may change only inside a handler.
@@ -15,14 +16,11 @@ pub fn show(edit state: App, home_folder: Path) {
   })
 
   title_bar(state)
-  match state.page {
-    :cycle => cycle_page.show(edit state)
-    :sitting => sitting_page.show(edit state, home_folder)
+  if state.picker is none {
+    page(edit state, home_folder)
+  } else {
+    picker_page.show(edit state, home_folder)
   }
-
-  menu_keys(edit state, home_folder)
-  if ui.is_pressed(:char('r')) { state.reload(home_folder) }
-  if ui.is_pressed(:char('q'), help: "quit") { ui.quit() }
 
   if not state.notice.is_empty() {
     ui.text(state.notice, style: Style { color: :cyan, bold: true })
@@ -31,7 +29,19 @@ pub fn show(edit state: App, home_folder: Path) {
   ui.key_help()
 }
 
+fn page(edit state: App, home_folder: Path) {
+  match state.page {
+    :cycle => cycle_page.show(edit state)
+    :sitting => sitting_page.show(edit state, home_folder)
+  }
+
+  menu_keys(edit state, home_folder)
+  if ui.is_pressed(:char('r')) { state.reload(home_folder) }
+  if ui.is_pressed(:char('q'), help: "quit") { ui.quit() }
+}
+
 fn menu_keys(edit state: App, home_folder: Path) {
+  if ui.is_pressed(:char('a'), help: "add") { state.open_picker_to_add() }
   if ui.is_pressed(:char('n'), help: "next problem") { state.move_to_next_problem() }
   if ui.is_pressed(:char('c')) { state.copy_sitting() }
   if ui.is_pressed(:char('v')) { state.paste_sitting(home_folder) }

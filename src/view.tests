@@ -118,3 +118,20 @@ test "a copy is forgotten if the dishes have moved" {
   edit_sheet("dishes.csv", "Porridge,", "Kippers,,fish\nPorridge,")
   expect meeting.press("r{right}v").contains("Press c to copy")
 }
+
+test "replacements are ranked, and say whom they help and hurt" {
+  screen = screen_after("n\r{down}\r")
+  expect screen.contains("Replace Fish pie")
+  expect screen.contains("Lentil dal                 0    0    0      0 Beryl, Doris, Edna, Ivor")
+  expect screen_after("n\r{down}\r{down}").contains("Hurts       George (one option)")
+}
+
+test "a dish is found by typing, and letters aren't commands there" {
+  expect screen_after("naQUI").contains("No dish for lunch")
+  expect screen_after("naquq\r{escape}").contains("Cottage pie · Fish pie · Omelette")
+
+  _ = screen_after("nahotp\r")
+  expect saved_dishes(1) == "Cottage pie · Fish pie · Omelette · Lamb hotpot"
+  _ = screen_after("n\r\r{down}{down}dal\r")
+  expect saved_dishes(1) == "Lentil dal · Fish pie · Omelette · Lamb hotpot"
+}

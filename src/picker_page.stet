@@ -1,0 +1,105 @@
+// The dishes that could go into a sitting, the most helpful first.
+import extra/term_ui as ui
+import ./app { App, Picker }
+import ./explain
+import ./home { Home }
+import ./looks { fact, muted, style_of }
+import ./plan { Standing }
+import ./ranking { Suggestion, better_off }
+import ./cycle
+
+const columns = [
+  ui.TableColumn { title: "Dish", width: :at_most(28) },
+  ui.TableColumn { title: "None", width: :fixed(4), align: :right },
+  ui.TableColumn { title: "Same", width: :fixed(4), align: :right },
+  ui.TableColumn { title: "One", width: :fixed(4), align: :right },
+  ui.TableColumn { title: "Hurts", width: :fixed(6), align: :right },
+  ui.TableColumn { title: "Helps" },
+]
+
+pub fn show(edit state: App, home_folder: Path) {
+  plan = copy state.plan
+  edit picker = state.picker else return
+  action: Text = if picker.replaces is some(dish) {
+    "Replace {plan.home.dishes[dish].name}"
+  } else {
+    "Add a dish"
+  }
+
+  var is_entered = false, chosen: Size? = none
+  ui.panel("{cycle.title(state.cursor)}: {action}", padding: (1, 0), () => {
+    is_entered = ui.text_input("search", edit picker.search, placeholder: "Type to find a dish")
+    if ui.has_changed("search", picker.search) { picker.selected = 0 }
+    ui.label(tally(picker.standings_now), style: muted)
+
+    matches = picker.matches(plan.value)
+    picker.selected = ui.table_list(
+      "ranked",
+      columns,
+      matches.size,
+      picker.selected,
+      takes_focus: false,
+      (row, column) => {
+        cell(plan.home.value, picker, picker.ranked.value[matches[row]], column)
+      },
+    )
+    chosen = matches.get(picker.selected)
+  })
+
+  if chosen is some(at) {
+    suggestion = copy picker.ranked.value[at]
+    details(plan.home.value, picker, suggestion)
+    if is_entered { state.accept(home_folder, suggestion) }
+  } else {
+    ui.label("No dish for {cycle.meal_of(state.cursor).name} is left to choose by that name.")
+  }
+
+  if ui.is_pressed(:escape, help: "cancel  ↑↓ choose  enter put it in") { state.picker = none }
+}
+
+fn tally(standings: [Standing]) -> Text {
+  none_count = standings.count(each => each is :no_option)
+  same = standings.count(each => each is :repeat)
+  one = standings.count(each => each is :one_option)
+  "Now: {none_count} none, {same} same again, {one} one option. Each dish would leave:"
+}
+
+fn cell(home: Home, picker: Picker, suggestion: Suggestion, column: Size) {
+  match column {
+    0 => ui.label(home.dishes[suggestion.dish].name)
+    1 => count_cell(suggestion.count(:no_option), :no_option)
+    2 => count_cell(suggestion.count(:repeat), :repeat)
+    3 => count_cell(suggestion.count(:one_option), :one_option)
+    4 => count_cell(better_off(suggestion.standings, picker.standings_now).size, :no_option)
+    _ if explain.what_is_unknown(home, suggestion.dish) is not none =>
+      ui.label("(unknown ingredients)", style: muted)
+    else => ui.label(home.resident_names(better_off(picker.standings_now, suggestion.standings)))
+  }
+}
+
+fn count_cell(count: Size, colored_as: Standing) {
+  ui.label("{count}", style: if count == 0 { muted } else { style_of(colored_as) }, align: :right)
+}
+
+fn details(home: Home, picker: Picker, suggestion: Suggestion) {
+  title = "{home.dishes[suggestion.dish].name}, now served {suggestion.times_served.with_noun("time", "times")} in the cycle"
+  ui.panel(title, height: :percent(30), padding: (1, 0), () => {
+    hurt = better_off(suggestion.standings, picker.standings_now)
+    helped = better_off(picker.standings_now, suggestion.standings)
+    fact("Hurts", outcomes(home, hurt, suggestion), style_of(:no_option))
+    fact("Helps", outcomes(home, helped, suggestion), style_of(:choice))
+    fact("Liked by", home.resident_names(home.who(suggestion.dish, :liked)))
+    fact("Not for", explain.not_for(home, suggestion.dish))
+  })
+}
+
+// Groups the residents by how they would stand, as in "Ann, Bob (a choice)".
+fn outcomes(home: Home, residents: [Size], suggestion: Suggestion) -> Text {
+  Standing.all
+    .filter_map(standing => {
+      group = residents.filter(resident => suggestion.standings[resident] == standing)
+      if group.is_empty() { return none }
+      "{home.resident_names(group)} ({looks.heading_of(standing).lower_ascii()})"
+    })
+    .join(", ")
+}
