@@ -7,7 +7,11 @@ import ./menu { Menu }
 import ./plan { Plan, Standing }
 import ./ranking { Suggestion }
 
-pub type Page = cycle | sitting
+pub table Page | title: Str  | key: Char {
+  cycle        | "Cycle"     | '1'
+  menus        | "Menus"     | '2'
+  residents    | "Residents" | '3'
+}
 
 // The menu and the cursor as they were before a change.
 pub type Earlier { menu: Frozen<Menu>, cursor: Sitting }
@@ -30,15 +34,30 @@ pub data App {
   copied: List<DishId>? = none,
   page: Page = :cycle,
   cursor: Sitting = 0,
+  // The sitting at the cursor covers the page.
+  is_sitting_open: Bool = false,
   // A position among the dishes at the cursor, or the one after them, where a dish is added.
   slot: Size = 0,
   picker: Picker? = none,
+  // The selected row of a page that's a list.
+  row: Size = 0,
   // What came of the last key, until the next.
   notice: Text = "",
 }
 
 pub fn App.new(take loaded: Loaded) -> App {
   App { plan: Frozen.of(loaded.plan), seen: Frozen.of(loaded.seen) }
+}
+
+pub fn App.turn_to(edit self, page: Page) {
+  @page = page
+  @is_sitting_open = false
+  @row = 0
+}
+
+pub fn App.open_sitting(edit self) {
+  @is_sitting_open = true
+  @slot = 0
 }
 
 pub fn App.move(edit self, steps: Int) {
@@ -63,6 +82,17 @@ pub fn App.move_to_next_problem(edit self) {
   }
 
   @notice = "Everyone has a choice at every sitting."
+}
+
+pub fn App.open_next_problem_of(edit self, resident: Size) {
+  for steps in 1..=sittings {
+    if @plan.standing(resident, step(@cursor, steps)) is not :choice {
+      @move(steps)
+      return @open_sitting()
+    }
+  }
+
+  @notice = "{@plan.home.residents[resident].name} has a choice at every sitting."
 }
 
 // Every change to the menu comes through here. It's shown only once it's saved, so there's never

@@ -28,7 +28,7 @@ pub fn show(edit state: App) {
   if ui.is_pressed(:right) { state.move(meals_in_day) }
   if ui.is_pressed(:up) { state.move_up() }
   if ui.is_pressed(:down) { state.move_down() }
-  if ui.is_pressed(:enter, help: "open") { state.page = :sitting }
+  if ui.is_pressed(:enter, help: "open") { state.open_sitting() }
 }
 
 fn draw_grid(edit frame: Frame, state: App, gap: Size) {

@@ -44,3 +44,7 @@ pub fn fact(heading: Str, text: Str, style: Style = muted) {
     ui.text(text, width: :fill)
   })
 }
+
+pub fn count_cell(count: Size, colored_as: Standing) {
+  ui.label("{count}", style: if count == 0 { muted } else { style_of(colored_as) }, align: :right)
+}

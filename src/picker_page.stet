@@ -3,7 +3,7 @@ import extra/term_ui as ui
 import ./app { App, Picker }
 import ./explain
 import ./home { Home }
-import ./looks { fact, muted, style_of }
+import ./looks { count_cell, fact, muted, style_of }
 import ./plan { Standing }
 import ./ranking { Suggestion, better_off }
 import ./cycle
@@ -75,10 +75,6 @@ fn cell(home: Home, picker: Picker, suggestion: Suggestion, column: Size) {
       ui.label("(unknown ingredients)", style: muted)
     else => ui.label(home.resident_names(better_off(picker.standings_now, suggestion.standings)))
   }
-}
-
-fn count_cell(count: Size, colored_as: Standing) {
-  ui.label("{count}", style: if count == 0 { muted } else { style_of(colored_as) }, align: :right)
 }
 
 fn details(home: Home, picker: Picker, suggestion: Suggestion) {

@@ -18,7 +18,7 @@ pub fn show(edit state: App, home_folder: Path) {
   ui.component("{state.cursor}", () => residents(state.plan.value, state.cursor))
   if ui.is_pressed(:left) { state.move(-1) }
   if ui.is_pressed(:right) { state.move(1) }
-  if ui.is_pressed(:escape, help: "back") { state.page = :cycle }
+  if ui.is_pressed(:escape, help: "back") { state.is_sitting_open = false }
 }
 
 fn dishes(edit state: App, home_folder: Path) {

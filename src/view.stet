@@ -1,11 +1,12 @@
 // The frame around the pages, and the keys that work on all of them.
 import extra/term_ui as ui
 import extra/tui { Style }
-import ./app { App }
+import ./app { App, Page }
 import ./cycle { sittings }
 import ./cycle_page
-import ./looks { strong }
+import ./menus_page
 import ./picker_page
+import ./residents_page
 import ./sitting_page
 
 // This runs several times for each key, so the state may change only inside a handler.
@@ -31,11 +32,20 @@ pub fn show(edit state: App, home_folder: Path) {
 
 fn page(edit state: App, home_folder: Path) {
   match state.page {
+    _ if state.is_sitting_open => sitting_page.show(edit state, home_folder)
     :cycle => cycle_page.show(edit state)
-    :sitting => sitting_page.show(edit state, home_folder)
+    :menus => menus_page.show(edit state)
+    :residents => residents_page.show(edit state)
   }
 
-  menu_keys(edit state, home_folder)
+  // These act on the sitting at the cursor, so they work only where that can be seen.
+  if state.is_sitting_open or state.page is :cycle | :menus { menu_keys(edit state, home_folder) }
+
+  for other in Page.all {
+    if ui.is_pressed(:char(other.key)) { state.turn_to(other) }
+  }
+
+  if ui.is_pressed(:char('u')) { state.undo(home_folder) }
   if ui.is_pressed(:char('r')) { state.reload(home_folder) }
   if ui.is_pressed(:char('q'), help: "quit") { ui.quit() }
 }
@@ -46,7 +56,6 @@ fn menu_keys(edit state: App, home_folder: Path) {
   if ui.is_pressed(:char('c')) { state.copy_sitting() }
   if ui.is_pressed(:char('v')) { state.paste_sitting(home_folder) }
   if ui.is_pressed(:char('f')) { state.fill_empty_sittings(home_folder) }
-  if ui.is_pressed(:char('u')) { state.undo(home_folder) }
 }
 
 fn title_bar(state: App) {
@@ -56,7 +65,10 @@ fn title_bar(state: App) {
   }
 
   ui.row(() => {
-    ui.label("Menu cycle", style: strong)
+    for tab in Page.all {
+      ui.label(" {tab.key} {tab.title} ", style: Style { reverse: tab == state.page })
+    }
+
     ui.spacer()
     ui.label("{settled} of {sittings} sittings ok")
   })

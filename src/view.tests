@@ -135,3 +135,16 @@ test "a dish is found by typing, and letters aren't commands there" {
   _ = screen_after("n\r\r{down}{down}dal\r")
   expect saved_dishes(1) == "Lentil dal · Fish pie · Omelette · Lamb hotpot"
 }
+
+test "the menus page names every dish, and shares the grid's cursor" {
+  screen = screen_after("2")
+  expect screen.contains("Wk 1 Mon lunch  4 same") and screen.contains("Cottage pie")
+  expect screen_after("2{down}{right}1").contains("Week 1 Tuesday lunch")
+}
+
+test "residents are listed worst off first, with the dish that they keep getting" {
+  screen = screen_after("3")
+  expect screen.lines()[3].contains("Beryl        4     5     0 Omelette ×5")
+  expect screen.contains("Same again  Omelette: Wk 1 Mon lunch, Wk 1 Fri lunch")
+  expect screen_after("3\r").contains("Week 1 Monday lunch")
+}
