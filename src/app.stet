@@ -1,5 +1,6 @@
 // The state of the interface, and what the user can do to it.
 import text_search
+import ./checks
 import ./cycle { Sitting, days_in_week, meals_in_day, sittings, step }
 import ./folder { Loaded, Seen }
 import ./home { DishId }
@@ -11,6 +12,8 @@ pub table Page | title: Str  | key: Char {
   cycle        | "Cycle"     | '1'
   menus        | "Menus"     | '2'
   residents    | "Residents" | '3'
+  dishes       | "Dishes"    | '4'
+  checks       | "Checks"    | '5'
 }
 
 // The menu and the cursor as they were before a change.
@@ -30,6 +33,7 @@ pub data App {
   // The state is copied for every key, so the plan is shared.
   plan: Frozen<Plan>,
   seen: Frozen<Seen>,
+  doubts: Frozen<List<Text>>,
   history: List<Earlier> = [],
   copied: List<DishId>? = none,
   page: Page = :cycle,
@@ -46,7 +50,14 @@ pub data App {
 }
 
 pub fn App.new(take loaded: Loaded) -> App {
-  App { plan: Frozen.of(loaded.plan), seen: Frozen.of(loaded.seen) }
+  doubts = Frozen.of(checks.doubts(loaded.plan.home.value))
+  notice = doubts_notice(doubts.value)
+  App { plan: Frozen.of(loaded.plan), seen: Frozen.of(loaded.seen), doubts, notice }
+}
+
+fn doubts_notice(doubts: [Text]) -> Text {
+  if doubts.is_empty() { return "" }
+  "Press {Page.checks.key} for {doubts.size.with_noun("thing", "things")} to check in the sheets."
 }
 
 pub fn App.turn_to(edit self, page: Page) {
@@ -203,8 +214,9 @@ pub fn App.reload(edit self, home_folder: Path) -> ignorable Bool {
     @copied = none
   }
 
+  @doubts = Frozen.of(checks.doubts(plan.home.value))
   @plan = Frozen.of(plan)
   @seen = Frozen.of(seen)
-  @notice = "Reloaded."
+  @notice = "Reloaded. {doubts_notice(@doubts.value)}"
   true
 }

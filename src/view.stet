@@ -4,6 +4,7 @@ import extra/tui { Style }
 import ./app { App, Page }
 import ./cycle { sittings }
 import ./cycle_page
+import ./dishes_page
 import ./menus_page
 import ./picker_page
 import ./residents_page
@@ -36,6 +37,8 @@ fn page(edit state: App, home_folder: Path) {
     :cycle => cycle_page.show(edit state)
     :menus => menus_page.show(edit state)
     :residents => residents_page.show(edit state)
+    :dishes => dishes_page.show(edit state)
+    :checks => checks_page(state.doubts.value)
   }
 
   // These act on the sitting at the cursor, so they work only where that can be seen.
@@ -48,6 +51,16 @@ fn page(edit state: App, home_folder: Path) {
   if ui.is_pressed(:char('u')) { state.undo(home_folder) }
   if ui.is_pressed(:char('r')) { state.reload(home_folder) }
   if ui.is_pressed(:char('q'), help: "quit") { ui.quit() }
+}
+
+fn checks_page(doubts: [Text]) {
+  ui.panel("To check in the sheets (press r once they're mended)", padding: (1, 0), () => {
+    if doubts.is_empty() { ui.label("Nothing.") }
+    ui.scroll_list("doubts", doubts.size, at => ui.row(gap: 1, () => {
+      ui.label("•")
+      ui.text(doubts[at], width: :fill)
+    }))
+  })
 }
 
 fn menu_keys(edit state: App, home_folder: Path) {

@@ -148,3 +148,15 @@ test "residents are listed worst off first, with the dish that they keep getting
   expect screen.contains("Same again  Omelette: Wk 1 Mon lunch, Wk 1 Fri lunch")
   expect screen_after("3\r").contains("Week 1 Monday lunch")
 }
+
+test "a dish shows all that's in it, and who can't have it" {
+  screen = screen_after("4")
+  expect screen.contains("Ingredients oats, milk") and screen.contains("Avoided by  Doris, Ivor")
+  expect screen_after("4{down}").contains("Within them flour, milk, gluten")
+}
+
+test "doubts about the sheets are pointed out at the start" {
+  expect screen_after("").contains("Press 5 for 2 things to check")
+  expect screen_after("5")
+    .contains("Chicken casserole suits nobody: we don't know what's in soup powder.")
+}

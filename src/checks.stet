@@ -1,0 +1,94 @@
+// Finds what's doubtful in the sheets, for someone to look into.
+import unicode
+import ./explain
+import ./home { DishId, Home }
+import ./records { dishes_file, food_names }
+
+// The most serious come first.
+pub fn doubts(home: Home) -> List<Text> {
+  lookalikes(home) + unknown_dishes(home) + unlisted_tastes(home)
+}
+
+// Only the sheets say what contains what. If they list "peanut oil" as plain, it isn't ruled out
+// for someone who avoids "peanuts", but the names suggest that it should be.
+fn lookalikes(home: Home) -> List<Text> {
+  var avoiders = Map<Text, List<Size>>(), found = List<Text>()
+  for at, resident in home.residents {
+    for food in resident.avoids { avoiders.get_or_insert(food, []).push(at) }
+  }
+
+  foods = home.pantry.makeups.keys().map(name => Food.new(name, home.pantry.contents([name])))
+    + home.analyses.map(dish => Food.new(dish.key, dish.contents))
+  for avoided, residents in avoiders {
+    stems = words_of(avoided).map(word => singular(word))
+    for food in foods {
+      if food.name != avoided and food.sounds_like(stems) and not food.contents.has(avoided) {
+        question = "Does \"{food.name}\" contain \"{avoided}\"? The sheets don't say that it does"
+        found.push("{question}, and it's avoided by {home.resident_names(residents)}.")
+      }
+    }
+  }
+
+  found
+}
+
+type Food { name: Text, words: List<Text>, contents: List<Text> }
+
+fn Food.new(name: Str, take contents: List<Text>) -> Food {
+  Food { name, words: words_of(name), contents }
+}
+
+// Fishcakes and buttermilk sound like fish and milk, but gluten-free bread doesn't sound like
+// gluten.
+fn Food.sounds_like(self, stems: [Text]) -> Bool {
+  not stems.is_empty() and stems.all(stem => @mentions(stem))
+}
+
+fn Food.mentions(self, stem: Str) -> Bool {
+  for at, word in @words {
+    is_alike = word.starts_with(stem) or singular(word).ends_with(stem)
+    if is_alike and @words.get(at + 1) != "free" { return true }
+  }
+
+  false
+}
+
+fn words_of(name: Str) -> List<Text> {
+  unicode
+    .split_where(name, char => not unicode.is_letter(char) and not unicode.is_digit(char))
+    .filter_map(word => if word.is_empty() { none } else { Text(word) })
+}
+
+// Drops the ending that a singular and its plural don't share, as in anchovy and anchovies.
+fn singular(word: Str) -> Text {
+  for ending in ["ies", "es", "s", "y"] {
+    if word.strip_suffix(ending) is some(stem) and stem.size >= 3 { return stem }
+  }
+
+  word
+}
+
+fn unknown_dishes(home: Home) -> List<Text> {
+  var found = List<Text>()
+  for at, dish in home.dishes {
+    doubt = explain.what_is_unknown(home, DishId(at)) else continue
+    found.push(
+      if dish.meals.is_empty() {
+        "{dish.name} suits nobody: it's on the menu, but not in {dishes_file}."
+      } else {
+        "{dish.name} suits nobody: {doubt}."
+      }
+    )
+  }
+
+  found
+}
+
+fn unlisted_tastes(home: Home) -> List<Text> {
+  foods = food_names(home.pantry, home.dishes)
+  home.residents.flat_map(resident => {
+    (resident.dislikes + resident.likes).filter(food => not foods.has(food)).map(food => {
+      "{resident.name} likes or dislikes \"{food}\", but no ingredient or dish has that name."
+    })
+  })
+}

@@ -1,0 +1,36 @@
+import ./home { Dish, Resident }
+import ./pantry { Makeup, Pantry }
+
+// Whether a plain ingredient is doubted when someone avoids another.
+fn is_doubted(name: Str, avoided: Str) -> Bool {
+  pantry = Pantry {
+    makeups: Map.of_pairs([(Text(name), Makeup.plain), (Text(avoided), Makeup.plain)]),
+  }
+
+  not doubts(Home.new(pantry, [], [Resident { name: "Ann", avoids: [avoided] }])).is_empty()
+}
+
+expect is_doubted("peanut oil", "peanuts") and is_doubted("walnuts", "nut")
+expect is_doubted("eggs", "egg") and is_doubted("anchovy paste", "anchovies")
+expect is_doubted("fishcakes", "fish") and is_doubted("sesame seed buns", "sesame seeds")
+expect not is_doubted("gluten-free bread", "gluten") and not is_doubted("veggie mince", "egg")
+
+test "each kind of doubt is put into words" {
+  pantry = Pantry { makeups: Map.of_pairs([("egg", Makeup.plain), ("bread", Makeup.plain)]) }
+  dishes: List<Dish> = [
+    Dish { name: "Egg sandwich", meals: [:supper], ingredients: ["bread"] },
+    Dish { name: "Boiled eggs", meals: [:supper], ingredients: ["egg"] },
+    Dish { name: "Pasty", meals: [:supper] },
+    Dish { name: "Stew" },
+  ]
+
+  expect doubts(Home.new(pantry, dishes, [
+    Resident { name: "Ann", avoids: ["egg"], dislikes: ["bred"] },
+  ]))
+    == [
+      `Does "egg sandwich" contain "egg"? The sheets don't say that it does, and it's avoided by Ann.`,
+      "Pasty suits nobody: its ingredients aren't listed.",
+      "Stew suits nobody: it's on the menu, but not in dishes.csv.",
+      `Ann likes or dislikes "bred", but no ingredient or dish has that name.`,
+    ]
+}
