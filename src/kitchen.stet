@@ -1,0 +1,51 @@
+// Forecasts who will have which dish at a sitting.
+import ./home { DishId, Home, can_have }
+import ./plan { has_nothing }
+
+// `diners` has the residents who are counted for each dish of the offer. `unserved` has the rest.
+pub data Count { diners: List<List<Size>>, unserved: List<Size> }
+
+// Someone takes a dish that they like if there is one. Otherwise the portions are spread evenly.
+fn likely_slot(home: Home, resident: Size, offer: [DishId], diners: [List<Size>]) -> Size? {
+  claim (result is none) == has_nothing(home, resident, offer)
+  claim if result is some(slot) { slot < offer.size and can_have(home, resident, offer[slot]) }
+
+  var best: Size? = none, best_cost = (false, 0)
+  for slot, dish in offer {
+    verdict = home.verdict(resident, dish)
+    cost = (verdict is not :liked, diners[slot].size)
+    if verdict.is_option and (best is none or cost < best_cost) { (best, best_cost) = (slot, cost) }
+  }
+
+  best
+}
+
+pub fn count(home: Home, offer: [DishId]) -> Count {
+  claim result.diners.size == offer.size
+
+  // Nobody is counted for a dish that they can't have.
+  claim every slot, diners in result.diners {
+    every resident in diners { can_have(home, resident, offer[slot]) }
+  }
+
+  // Everyone is counted once, or else named as having nothing.
+  claim result.diners.sum(diners => diners.size) + result.unserved.size == home.residents.size
+  claim every resident in 0..home.residents.size {
+    if has_nothing(home, resident, offer) {
+      result.unserved.has(resident)
+    } else {
+      any diners in result.diners { diners.has(resident) }
+    }
+  }
+
+  var diners = List.filled(offer.size, List<Size>()), unserved = List<Size>()
+  for resident in 0..home.residents.size {
+    if likely_slot(home, resident, offer, diners) is some(slot) {
+      diners[slot].push(resident)
+    } else {
+      unserved.push(resident)
+    }
+  }
+
+  Count { diners, unserved }
+}
