@@ -104,6 +104,8 @@ pub fn Home.verdict(self, resident: Size, dish: DishId) -> Verdict {
   @verdicts[Int(dish)][resident]
 }
 
+pub fn Home.is_known(self, dish: DishId) -> Bool { @analyses[Int(dish)].is_known }
+
 // The residents on whom the dish gets this verdict.
 pub fn Home.who(self, dish: DishId, verdict: Verdict) -> List<Size> {
   var found = List<Size>()

@@ -71,8 +71,7 @@ fn cell(home: Home, picker: Picker, suggestion: Suggestion, column: Size) {
     2 => count_cell(suggestion.count(:repeat), :repeat)
     3 => count_cell(suggestion.count(:one_option), :one_option)
     4 => count_cell(better_off(suggestion.standings, picker.standings_now).size, :no_option)
-    _ if explain.what_is_unknown(home, suggestion.dish) is not none =>
-      ui.label("(unknown ingredients)", style: muted)
+    _ if not home.is_known(suggestion.dish) => ui.label("(unknown ingredients)", style: muted)
     else => ui.label(home.resident_names(better_off(picker.standings_now, suggestion.standings)))
   }
 }

@@ -1,0 +1,135 @@
+// What's printed, as plain text that's 80 columns wide, with a form feed between pages.
+import printf
+import unicode
+import unicode/wrapping
+import ./cycle { Meal, Sitting, Week, Weekday, days, meals_in_day, sitting_at, weeks }
+import ./explain
+import ./home { DishId, Home }
+import ./kitchen
+import ./plan { Plan }
+
+const page_width = 80
+const day_width = 11
+const meal_width = (page_width - day_width) / meals_in_day
+
+pub type Paper = menus | kitchen
+
+pub fn Paper.render(self, plan: Plan) -> Text {
+  pages = match self {
+    :menus => List.filled_by(weeks, week => week_page(plan, week + 1))
+    :kitchen => List.filled_by(days, day => kitchen_page(plan, day * meals_in_day))
+  }
+
+  pages
+    .map(lines => lines.map(line => "{printf.replace_control_chars(line.trim_end())}\n").join(""))
+    .join("\x0c")
+}
+
+// Wraps the text to a width, with `first` before its first line and as many spaces before the rest.
+fn hanging(first: Str, text: Str, width: Int) -> List<Text> {
+  indent = unicode.display_width(first)
+  var lines =
+    wrapping.at_spaces(text, F64(width - indent), word => F64(unicode.display_width(word)))
+  for at, edit line in lines {
+    line.insert(0, if at == 0 { first } else { " ".repeat(indent) })
+  }
+
+  lines
+}
+
+// This one is for the wall, so it names no resident.
+fn week_page(plan: Plan, week: Week) -> List<Text> {
+  rule = "-".repeat(page_width)
+  var lines: List<Text> = [
+    "MENU FOR WEEK {week}",
+    "",
+    menu_line("", Meal.all.map(meal => Text(meal.title))),
+  ]
+  var has_unknown = false
+  for weekday in Weekday.all {
+    offers = Meal.all.map(meal => copy plan.offer(sitting_at(week, weekday, meal)))
+    has_unknown =
+      has_unknown or offers.any(offer => offer.any(dish => not plan.home.is_known(dish)))
+    cells = offers.map(offer => menu_cell(plan.home.value, offer))
+    lines.push(rule)
+    for row in 0..(cells.map(cell => cell.size).max() else panic("a day has meals")) {
+      day = if row == 0 { weekday.title } else { "" }
+      lines.push(menu_line(day, cells.map(cell => cell.get(row) else "")))
+    }
+  }
+
+  lines.push(rule)
+  if has_unknown { lines.push("* We don't know all that's in this dish.") }
+  lines
+}
+
+fn menu_cell(home: Home, offer: [DishId]) -> List<Text> {
+  if offer.is_empty() { return ["(not planned)"] }
+  offer.flat_map(dish => {
+    hanging(if home.is_known(dish) { "- " } else { "* " }, home.dishes[dish].name, meal_width - 1)
+  })
+}
+
+fn menu_line(day: Str, cells: [Text]) -> Text {
+  unicode.pad_end(day, day_width)
+    + cells.map(cell => unicode.pad_end("{cell} ", meal_width)).join("")
+}
+
+fn kitchen_page(plan: Plan, breakfast: Sitting) -> List<Text> {
+  diners = plan.home.residents.size.with_noun("resident", "residents")
+  day = "week {cycle.week_of(breakfast)}, {cycle.weekday_of(breakfast).title}"
+  var lines: List<Text> = [
+    "KITCHEN COUNTS for {day}: {diners}",
+    "Make: a forecast. Least: those with no other option. Most: all whom it suits.",
+  ]
+
+  for sitting in breakfast..breakfast + meals_in_day {
+    lines.append(kitchen_sitting(plan, sitting))
+  }
+
+  lines
+}
+
+fn kitchen_sitting(plan: Plan, sitting: Sitting) -> List<Text> {
+  home = plan.home.value
+  offer = plan.offer(sitting)
+  count = kitchen.count(home, offer)
+  var lines: List<Text> = ["", cycle.meal_of(sitting).title.upper_ascii()]
+  if not offer.is_empty() { lines.push(figures("Make", "Least", "Most")) }
+
+  for slot, dish in offer {
+    diners = count.diners[slot]
+    stuck = diners.filter(resident => plan.options(resident, sitting) == :only(dish))
+    numbers = figures("{diners.size}", "{stuck.size}", "{home.count_suited(dish)}")
+    lines.append(hanging(numbers, home.dishes[dish].name, page_width))
+    for (heading, text) in dish_notes(home, dish, stuck) {
+      if not text.is_empty() {
+        lines.append(hanging("{figures("", "", "")}  {heading}: ", text, page_width))
+      }
+    }
+  }
+
+  if not count.unserved.is_empty() {
+    lines.append(
+      hanging(
+        "  NO OPTION for {count.unserved.size}: ",
+        home.resident_names(count.unserved),
+        page_width,
+      )
+    )
+  }
+
+  lines
+}
+
+fn figures(make: Str, least: Str, most: Str) -> Text {
+  "{make.pad_start(6)}{least.pad_start(6)}{most.pad_start(6)}  "
+}
+
+fn dish_notes(home: Home, dish: DishId, stuck: [Size]) -> List<(Text, Text)> {
+  [
+    ("FOR NOBODY", explain.what_is_unknown(home, dish) else ""),
+    ("Keep for", home.resident_names(stuck)),
+    ("Never for", home.resident_names(home.who(dish, :avoided))),
+  ]
+}

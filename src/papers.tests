@@ -1,0 +1,67 @@
+import ./fixtures { fish_pie, mystery, omelette, plan_of, soup }
+import ./home { Dish, Resident }
+import ./menu { Menu }
+import ./pantry { Pantry }
+
+fn sample() -> Plan {
+  plan_of([(0, [omelette]), (1, [fish_pie, mystery]), (2, [soup, omelette]), (83, [soup])])
+}
+
+fn pages(paper: Paper) -> List<Text> {
+  paper.render(sample()).split('\x0c').map(page => Text(page))
+}
+
+test "the menus have a page for each week, and name nobody" {
+  expect pages(:menus).size == 4 and not Paper.menus.render(sample()).contains("Ann")
+  expect pages(:menus)[0].lines()[..6] == [
+    "MENU FOR WEEK 1",
+    "",
+    "           Breakfast              Lunch                  Supper",
+    "-".repeat(80),
+    "Monday     - Omelette             - Fish pie             - Soup",
+    "                                  * Mystery bake         - Omelette",
+  ]
+  expect pages(:menus)[0].ends_with("* We don't know all that's in this dish.\n")
+  expect pages(:menus)[3]
+    .contains("Sunday     (not planned)          (not planned)          - Soup")
+}
+
+test "the kitchen has a page for each day" {
+  expect pages(:kitchen).size == 28
+  expect pages(:kitchen)[0] == """
+    KITCHEN COUNTS for week 1, Monday: 3 residents
+    Make: a forecast. Least: those with no other option. Most: all whom it suits.
+
+    BREAKFAST
+      Make Least  Most
+         3     3     3  Omelette
+                          Keep for: Ann, Bob, Cy
+
+    LUNCH
+      Make Least  Most
+         1     1     1  Fish pie
+                          Keep for: Cy
+                          Never for: Ann, Bob
+         0     0     0  Mystery bake
+                          FOR NOBODY: we don't know what's in packet mix
+      NO OPTION for 2: Ann, Bob
+
+    SUPPER
+      Make Least  Most
+         1     0     2  Soup
+         2     1     3  Omelette
+                          Keep for: Cy
+
+    """
+  expect pages(:kitchen)[27].contains("BREAKFAST\n  NO OPTION for 3: Ann, Bob, Cy\n")
+}
+
+test "a long name is wrapped, and can't send codes to the printer" {
+  name = "Slow-cooked lamb with \x1b[2J rosemary and redcurrant gravy, served with seasonal greens"
+  var menu = Menu.new()
+  menu.set(2, [DishId(0)])
+  home = Home.new(Pantry {}, [Dish { name }], [Resident { name }])
+  text = each(Paper.all).render(Plan.new(Frozen.of(home), menu))
+  expect text.contains("greens") and not text.contains("\x1b")
+  expect text.lines().all(line => line.char_count() <= page_width)
+}
