@@ -220,3 +220,15 @@ pub fn App.reload(edit self, home_folder: Path) -> ignorable Bool {
   @notice = "Reloaded. {doubts_notice(@doubts.value)}"
   true
 }
+
+// Reloads first, since a food to avoid may have been added to the sheets during the meeting.
+pub fn App.print(edit self, home_folder: Path) {
+  if not @reload(home_folder) { return @notice.insert(0, "Nothing was printed. ") }
+  folder.save_papers(home_folder, @plan.value) catch e {
+    @notice = "Couldn't print: {e.message}"
+    return
+  }
+
+  @notice =
+    "Wrote menus.txt and kitchen.txt in {folder.printed_folder}/. {doubts_notice(@doubts.value)}"
+}

@@ -3,9 +3,12 @@ import io
 import ./home { Home }
 import ./menu { Menu }
 import ./menu_sheet { menu_file, read_menu, write_menu }
+import ./papers { Paper }
 import ./plan { Plan }
 import ./records { dishes_file, ingredients_file, residents_file }
 import ./sheet
+
+pub const printed_folder = "printed"
 
 // How long a save waits for another copy of the program to finish its own.
 const time_to_wait = 2s
@@ -57,4 +60,15 @@ pub fn save_menu(folder: Path, plan: Plan, edit seen: Seen) {
   }
 
   seen.bytes = bytes
+}
+
+pub fn save_papers(folder: Path, plan: Plan) {
+  {
+    io.make_folders("{folder}/{printed_folder}")
+    for paper in Paper.all {
+      io.save("{folder}/{printed_folder}/{paper.name}.txt", paper.render(plan))
+    }
+  } catch error {
+    fail Failure { message: error.unquoted() }
+  }
 }

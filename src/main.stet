@@ -1,4 +1,4 @@
-// menucycle FOLDER
+// menucycle FOLDER [--print menus|kitchen]
 //
 // Plans a care home's four-week menu, and shows who is left without a real choice.
 import cli
@@ -8,13 +8,19 @@ import system
 import terminal
 import extra/term_ui as ui
 import ./app { App }
+import ./checks
 import ./folder
+import ./papers { Paper }
+import ./plan { Plan }
 import ./view
 
 // Plans a four-week menu. FOLDER holds ingredients.csv, dishes.csv and residents.csv.
-data Options { folder: cli.File }
+data Options {
+  folder: cli.File,
+  print: Paper?,  // print this to standard output, and don't open the screen
+}
 
-Options is cli.Cli { folder as "FOLDER" }
+Options is cli.Cli { folder as "FOLDER", print as "--print" }
 
 // How long the program has to finish after a signal such as SIGTERM.
 const time_to_stop = 5s
@@ -33,12 +39,23 @@ fn run_on_screen(edit app: App, home_folder: Path) -> ui.Ending {
   ending
 }
 
+fn print_paper(paper: Paper, plan: Plan) -> u8 {
+  for doubt in checks.doubts(plan.home.value) {
+    Log.line("menucycle: {system.unquoted_line(doubt)}")
+  }
+
+  io.write_stdout(paper.render(plan)) catch e { return io.report(1, "menucycle: can't print: {e}") }
+  0
+}
+
 fn main() -> u8 {
   options = cli.read<Options>("menucycle") catch e { return cli.report(e) }
   home_folder = options.folder.path()
   loaded = folder.load(home_folder) catch e {
     return io.report(1, "menucycle: {system.unquoted_line(e.message)}")
   }
+
+  if options.print is some(paper) { return print_paper(paper, loaded.plan) }
 
   var app = App.new(loaded)
   ending = run_on_screen(edit app, home_folder) catch e {

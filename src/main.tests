@@ -44,3 +44,11 @@ test "it doesn't start if someone avoids a food that can't be checked" {
   expect main() == 1
   expect Log.lines[0].starts_with(`menucycle: residents.csv, line 2: Ann avoids "peenuts"`)
 }
+
+test "--print needs no terminal, and warns of what's doubtful" {
+  run_as_written()
+  Terminal.attached = false
+  Env.arguments = ["home", "--print", "kitchen"]
+  expect main() == 0 and Stdout.out.starts_with("KITCHEN COUNTS for week 1, Monday: 10 residents")
+  expect Log.lines[0].starts_with("menucycle: Chicken casserole suits nobody")
+}

@@ -50,6 +50,7 @@ fn page(edit state: App, home_folder: Path) {
 
   if ui.is_pressed(:char('u')) { state.undo(home_folder) }
   if ui.is_pressed(:char('r')) { state.reload(home_folder) }
+  if ui.is_pressed(:char('p'), help: "print") { state.print(home_folder) }
   if ui.is_pressed(:char('q'), help: "quit") { ui.quit() }
 }
 

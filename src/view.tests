@@ -160,3 +160,23 @@ test "doubts about the sheets are pointed out at the start" {
   expect screen_after("5")
     .contains("Chicken casserole suits nobody: we don't know what's in soup powder.")
 }
+
+test "what's printed follows the sheets as they are now" {
+  var meeting = Meeting.new()
+  edit_sheet("residents.csv", "prunes,milk", "prunes,milk; eggs")
+  expect meeting.press("p").contains("Nothing was printed.")
+  expect not Fs.files.has("home/printed/kitchen.txt")
+
+  edit_sheet("residents.csv", "eggs", "egg")
+  expect meeting.press("p").contains("Wrote menus.txt and kitchen.txt")
+  expect Fs.files["home/printed/kitchen.txt"].contains("NO OPTION for 1: Doris")
+  expect Fs.files["home/printed/menus.txt"].starts_with("MENU FOR WEEK 1")
+
+  Fs.free_bytes = 0
+  expect meeting.press("p").contains("Couldn't print")
+}
+
+test "printing doesn't stop a change from being undone" {
+  _ = screen_after("n\rxpu")
+  expect saved_dishes(1) == "Cottage pie · Fish pie · Omelette"
+}
