@@ -43,6 +43,7 @@ pub data App {
   // A position among the dishes at the cursor, or the one after them, where a dish is added.
   slot: Size = 0,
   picker: Picker? = none,
+  is_help_open: Bool = false,
   // The selected row of a page that's a list.
   row: Size = 0,
   // What came of the last key, until the next.

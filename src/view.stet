@@ -5,6 +5,7 @@ import ./app { App, Page }
 import ./cycle { sittings }
 import ./cycle_page
 import ./dishes_page
+import ./help
 import ./menus_page
 import ./picker_page
 import ./residents_page
@@ -29,6 +30,7 @@ pub fn show(edit state: App, home_folder: Path) {
   }
 
   ui.key_help()
+  if state.is_help_open { help.show(edit state) }
 }
 
 fn page(edit state: App, home_folder: Path) {
@@ -51,6 +53,7 @@ fn page(edit state: App, home_folder: Path) {
   if ui.is_pressed(:char('u')) { state.undo(home_folder) }
   if ui.is_pressed(:char('r')) { state.reload(home_folder) }
   if ui.is_pressed(:char('p'), help: "print") { state.print(home_folder) }
+  if ui.is_pressed(:char('?'), help: "help") { state.is_help_open = true }
   if ui.is_pressed(:char('q'), help: "quit") { ui.quit() }
 }
 
@@ -66,7 +69,7 @@ fn checks_page(doubts: [Text]) {
 
 fn menu_keys(edit state: App, home_folder: Path) {
   if ui.is_pressed(:char('a'), help: "add") { state.open_picker_to_add() }
-  if ui.is_pressed(:char('n'), help: "next problem") { state.move_to_next_problem() }
+  if ui.is_pressed(:char('n'), help: "next") { state.move_to_next_problem() }
   if ui.is_pressed(:char('c')) { state.copy_sitting() }
   if ui.is_pressed(:char('v')) { state.paste_sitting(home_folder) }
   if ui.is_pressed(:char('f')) { state.fill_empty_sittings(home_folder) }

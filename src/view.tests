@@ -180,3 +180,56 @@ test "printing doesn't stop a change from being undone" {
   _ = screen_after("n\rxpu")
   expect saved_dishes(1) == "Cottage pie · Fish pie · Omelette"
 }
+
+test "help explains the grid, and takes every key until it's closed" {
+  expect screen_after("?n").contains("everyone has a real choice")
+  expect screen_after("?n{escape}").contains("Week 1 Monday breakfast")
+}
+
+const any_keys = [
+  up,
+  down,
+  left,
+  right,
+  escape,
+  "\r",
+  "\t",
+  "a",
+  "x",
+  "c",
+  "v",
+  "f",
+  "n",
+  "u",
+  "r",
+  "1",
+  "2",
+  "3",
+  "4",
+  "5",
+  "?",
+]
+
+type Keys = List<u8> where it.size <= 30
+
+test "whatever is pressed on any screen, the menu is saved and can be undone" (
+  keys: Keys,
+  columns: u8,
+  rows: u8,
+) {
+  set_time_limit(120s)
+  var meeting = Meeting.new((Int(columns), Int(rows) % 50))
+  original = copy meeting.state.plan.menu
+  for key in keys { _ = meeting.press(any_keys[key % any_keys.size]) }
+  expect meeting.state.plan.menu == folder.load("home").plan.menu
+
+  _ = meeting.press(escape + escape + "u".repeat(meeting.state.history.size))
+  expect folder.load("home").plan.menu == original
+}
+
+test "a home with no residents or dishes can be looked around" {
+  Fs.files["home/residents.csv"] = copy "Resident,Likes,Dislikes,Avoids".bytes
+  Fs.files["home/dishes.csv"] = copy "Dish,Meals,Ingredients".bytes
+  _ = Fs.files.swap_remove("home/menu.csv")
+  expect screen_after("n\rx\r\r{escape}fp2\r3{down}\r4{down}5").contains("Nothing.")
+}
