@@ -1,0 +1,99 @@
+#!/usr/bin/env python3
+"""Runs the built program on a very large home, and checks its kitchen counts against a plain model."""
+import csv
+import functools
+import os
+import random
+import re
+import subprocess
+
+DAYS = "Monday Tuesday Wednesday Thursday Friday Saturday Sunday".split()
+MEALS = ["breakfast", "lunch", "supper"]
+rng = random.Random(1)
+
+# Each sauce is made of earlier foods, so sauces nest deeply. A few foods are unknown.
+plain = [f"food {n:04}" for n in range(300)]
+parts = {}
+for n in range(1200):
+    pool = plain + list(parts) + ["blank", "unlisted"] * 3
+    parts[f"sauce {n:04}"] = rng.sample(pool, 2)
+foods = plain + list(parts)
+dishes = {f"dish {n:04}": rng.sample(foods, rng.randrange(6)) for n in range(1000)}
+residents = {
+    f"R{n}": {
+        "likes": rng.sample(foods, 5) + rng.sample(list(dishes), 50),
+        "dislikes": rng.sample(plain, 5) + rng.sample(list(dishes), 50),
+        "avoids": rng.sample(foods, rng.randrange(40)),
+    }
+    for n in range(500)
+}
+sittings = [(week, day, meal) for week in range(1, 5) for day in DAYS for meal in MEALS]
+menu = {sitting: rng.sample(list(dishes)[:30], rng.randrange(6)) for sitting in sittings}
+
+
+def write(name, header, rows):
+    with open(f"home/{name}.csv", "w", newline="", encoding="utf-8-sig") as file:
+        csv.writer(file).writerows([header.split(), *rows])
+
+
+def cell(names):
+    return rng.choice([", ", ";"]).join(rng.choice([name, name.upper()]) for name in names)
+
+
+os.mkdir("home")
+write(
+    "ingredients",
+    "Ingredient Contains",
+    [[food, "nothing else"] for food in plain]
+    + [[sauce, cell(inner)] for sauce, inner in parts.items()]
+    + [["blank", ""]],
+)
+write("dishes", "Dish Meals Ingredients", [[dish, "", cell(inner)] for dish, inner in dishes.items()])
+write(
+    "residents",
+    "Resident Likes Dislikes Avoids",
+    [[name, *map(cell, tastes.values())] for name, tastes in residents.items()],
+)
+write("menu", "Week Day Meal Dish", [[*at, dish] for at, offer in menu.items() for dish in offer])
+
+
+@functools.cache
+def inside(name):
+    return {name}.union(*map(inside, dishes.get(name) or parts.get(name, [])))
+
+
+def avoids(resident, dish):
+    return bool(inside(dish) & set(residents[resident]["avoids"]))
+
+
+def can_have(resident, dish):
+    tastes = residents[resident]
+    if not dishes[dish] or inside(dish) & {"blank", "unlisted"} or avoids(resident, dish):
+        return False
+    if dish in tastes["dislikes"]:
+        return False
+    return dish in tastes["likes"] or not inside(dish) & set(tastes["dislikes"])
+
+
+def named(heading, text):
+    found = re.search(heading + r": ((?:R\d+,?\s*)+)", text)
+    return re.findall(r"R\d+", found[1]) if found else []
+
+
+command = [os.environ["PROGRAM"], "home", "--print", "kitchen"]
+printed = subprocess.run(command, check=True, capture_output=True, text=True).stdout
+sections = re.split(r"\n(?:BREAKFAST|LUNCH|SUPPER)\n", printed)[1:]
+for offer, section in zip(menu.values(), sections, strict=True):
+    options = {who: [dish for dish in offer if can_have(who, dish)] for who in residents}
+    unserved = [who for who in residents if not options[who]]
+    assert named(r"NO OPTION for \d+", section) == unserved, section
+
+    total = 0
+    for dish, block in zip(offer, re.split(r"\n(?= +\d+ +\d+ +\d+  dish)", section)[1:], strict=True):
+        make, least, most = map(int, block.split()[:3])
+        stuck = [who for who in residents if options[who] == [dish]]
+        assert dish in block and least == len(stuck) and named("Keep for", block) == stuck, block
+        assert least <= make <= most == sum(dish in options[who] for who in residents), block
+        assert named("Never for", block) == [who for who in residents if avoids(who, dish)], block
+        total += make
+    assert total + len(unserved) == len(residents), section
