@@ -64,14 +64,15 @@ fn all_rows(file: Str, bytes: [u8]) -> List<Row> {
 }
 
 // Returns the keys of the names in a cell, which are separated by semicolons, line breaks or
-// commas. A comma may also be part of a known name, as in "Ham, egg and chips".
+// commas. A comma may also be part of a known name, as in "Ham, egg and chips". If it can be
+// read either way it's read both ways, so that no food is missed.
 pub fn keys_in(cell: Str, known: Set<Text>) -> List<Text> {
   var keys = List<Text>()
   for phrase in unicode.split_where(cell, char => char is ';' | '\n' | '\r') {
     pieces = phrase.split(',').map(piece => key(piece)).filter(piece => not piece.is_empty())
-    if known.has(key(phrase)) and not pieces.all(piece => known.has(piece)) {
-      keys.push_unique(key(phrase))
-    } else {
+    is_one_name = known.has(key(phrase))
+    if is_one_name { keys.push_unique(key(phrase)) }
+    if not is_one_name or pieces.all(piece => known.has(piece)) {
       for piece in pieces { keys.push_unique(piece) }
     }
   }

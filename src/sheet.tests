@@ -23,9 +23,9 @@ test "nothing that's out of place is skipped" {
   expect refusal(concat(["Resident,Avoids\nRen", [0xe9], ",\n"])).starts_with("2: this isn't UTF-8")
 }
 
-test "a list is split at a comma unless only the whole is a name" {
+test "a comma separates names, or is part of one, or both" {
   known = Set.of<Text>(["ham", "egg", "ham, egg", "ham, egg and chips"])
   expect keys_in(" Milk;; Egg,ham\nmilk ", known) == ["milk", "egg", "ham"]
   expect keys_in("Ham, egg and chips; egg", known) == ["ham, egg and chips", "egg"]
-  expect keys_in("ham, egg", known) == ["ham", "egg"]
+  expect keys_in("ham, egg", known) == ["ham, egg", "ham", "egg"]
 }
