@@ -81,6 +81,7 @@ fn details(home: Home, picker: Picker, suggestion: Suggestion) {
   ui.panel(title, height: :percent(30), padding: (1, 0), () => {
     hurt = better_off(suggestion.standings, picker.standings_now)
     helped = better_off(picker.standings_now, suggestion.standings)
+    fact("No option", home.resident_names(suggestion.who(:no_option)), style_of(:no_option))
     fact("Hurts", outcomes(home, hurt, suggestion), style_of(:no_option))
     fact("Helps", outcomes(home, helped, suggestion), style_of(:choice))
     fact("Liked by", home.resident_names(home.who(suggestion.dish, :liked)))

@@ -34,6 +34,15 @@ pub fn Suggestion.count(self, standing: Standing) -> Size {
   @standings.count(each => each == standing)
 }
 
+pub fn Suggestion.who(self, standing: Standing) -> List<Size> {
+  var found = List<Size>()
+  for resident, theirs in @standings {
+    if theirs == standing { found.push(resident) }
+  }
+
+  found
+}
+
 pub fn standings_with(plan: Plan, sitting: Sitting, offer: [DishId]) -> List<Standing> {
   claim is_forecast(result, plan, sitting, offer)
 

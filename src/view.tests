@@ -126,6 +126,11 @@ test "replacements are ranked, and say whom they help and hurt" {
   expect screen_after("n\r{down}\r{down}").contains("Hurts       George (one option)")
 }
 
+test "a replacement says who would still have nothing" {
+  screen = screen_after("{down.repeat(4)}{right}{right}\r\rjacket")
+  expect screen.contains("Replace Chicken casserole") and screen.contains("No option   Ivor")
+}
+
 test "a dish is found by typing, and letters aren't commands there" {
   expect screen_after("naQUI").contains("No dish for lunch")
   expect screen_after("naquq\r{escape}").contains("Cottage pie · Fish pie · Omelette")
