@@ -86,6 +86,9 @@ pub fn Home.new(
   take dishes: List<Dish>,
   take residents: List<Resident>,
 ) -> Home {
+  claim identical(result.pantry, pantry) and result.dishes == dishes
+  claim result.residents == residents
+
   analyses = dishes.map(dish => analyze(pantry, dish))
   verdicts = analyses.map(dish => residents.map(resident => judge(resident, dish)))
   Home { pantry, dishes, residents, analyses, verdicts }

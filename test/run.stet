@@ -1,6 +1,6 @@
 // Types into the built program, PROGRAM, on a terminal of its own, and checks what it draws.
 //
-// Keep this to starting, a key or two and quitting. Test whole screens with a ui.Session.
+// It adds a dish, prints and quits. Whole screens are tested in src/view.tests.
 import exec
 import io
 import net
@@ -36,9 +36,15 @@ fn main() {
   wait_for(terminal, edit screen, "Week 1 Monday breakfast")
   terminal.add("n".bytes)
   wait_for(terminal, edit screen, "Week 1 Monday lunch")
-  terminal.add("q".bytes)
+  terminal.add("adal\r".bytes)
+  wait_for(terminal, edit screen, "Put in Lentil dal.")
+  terminal.add("pq".bytes)
 
   // Read to the end, since it can't end while the terminal's buffer is full.
   while tasks.limit_waits(10s, () => terminal.next()) is not none {}
   if not exec.wait_for_end(child) is :exited(0) { panic("it didn't end cleanly") }
+
+  menu = io.read_text("home/menu.csv")
+  if not menu.contains("1,Monday,lunch,Lentil dal") { panic("it didn't save the new dish") }
+  if not io.exists("home/printed/kitchen.txt") { panic("it didn't print") }
 }
