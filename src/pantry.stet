@@ -54,6 +54,7 @@ pub fn Pantry.contents(self, ingredients: [Text]) -> List<Text> {
   var found = List<Text>(), opened = 0
   add_new(edit found, ingredients)
   while opened < found.size {
+    // The foods before `opened` have had their parts added.
     invariant every whole in found[..opened] {
       every part in parts(self, whole) { found.has(part) }
     }
