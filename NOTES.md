@@ -22,3 +22,24 @@ SPEC.md is a short brief. These were decided without the owner.
 5. The replacement at the top leaves the fewest of us with nothing, and really helps whom it names.
 6. The kitchen counts each of us once, for a dish that we can have, or names us as having none.
 7. The menu that we agreed is never lost or silently written over.
+
+## Other rules
+- A dislike reaches into sauces, as an avoided food does. Liking a dish by name outweighs disliking
+  one of its ingredients, but never an avoided or unknown one.
+- An empty sitting leaves everyone with no option, and counts that way in a resident's totals.
+- Each sitting on the grid shows only its worst case: none, then same again, then one option.
+- A replacement helps someone who moves up that order, and hurts someone who moves down it.
+- Tied replacements go by how many like the dish, then how many it suits, then which is served least.
+- The kitchen's forecast gives a resident a dish that they like if there is one, and otherwise the
+  option that has the fewest portions so far.
+- The wall menus name no resident, and star a dish whose ingredients aren't all known.
+- A sheet is refused, with its line, for a missing or extra column, a short row, a name that's listed
+  twice, or an ingredient that contains itself. A failed reload keeps what was on the screen.
+- A name that sounds like an avoided food, as "peanut oil" does like "peanuts", is raised as a doubt
+  if the sheets don't link them. It doesn't rule the dish out.
+- A dish that's on the menu but no longer in dishes.csv stays there, and suits nobody.
+- A change that can't be saved isn't made. That includes when menu.csv has changed on disk since it
+  was read.
+- Printing with `p` reloads the sheets first, and prints nothing if they can't be read.
+- A reload that finds different dishes or a different menu forgets the undo history and the copy.
+- Quitting exits with 0, Ctrl-C with 130, a bad command line with 2, and any other failure with 1.
