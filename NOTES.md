@@ -10,6 +10,10 @@ SPEC.md is a short brief. These were decided without the owner.
 - **When is an ingredient unknown?** Whenever the home hasn't said what's in it. A name that isn't
   on the ingredient list could be a sauce, so it's never taken to be plain. Such a dish is an option
   for nobody, even a resident who avoids nothing.
+- **Are a dish and an ingredient with one name the same food?** Yes, since that's the safe reading.
+  Each holds all that either row lists, and a doubt is raised if the rows disagree. So the dish
+  `Rice,,rice; butter` puts butter in everything with rice, until it's renamed "Buttered rice". If
+  the ingredient is unknown, so is the dish. A dish with no ingredients adds nothing to its namesake.
 - **Which sittings are there?** Breakfast, lunch and supper, with one course each.
 - **What's a kitchen count, when nobody has ordered yet?** A forecast of one portion for each
   resident, beside the fewest and the most that could be asked for.

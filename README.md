@@ -50,6 +50,8 @@ names in a cell with semicolons or commas. Case doesn't matter.
   write `cod,fish`. For a mixture, list all that it may hold: `mixed nuts,almond; peanut`.
 - Likes, dislikes and foods to avoid can name ingredients or whole dishes. A food to avoid that
   isn't listed is refused, since a misspelling would match nothing.
+- A dish and an ingredient with the same name are one food, which holds all that either row lists.
+  Give them different names if they differ.
 - A dish whose Meals is blank is suggested for any meal.
 
 ## What's proved

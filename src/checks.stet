@@ -6,7 +6,7 @@ import ./records { dishes_file, food_names }
 
 // The most serious come first.
 pub fn doubts(home: Home) -> List<Text> {
-  lookalikes(home) + unknown_dishes(home) + unlisted_tastes(home)
+  lookalikes(home) + namesakes(home) + unknown_dishes(home) + unlisted_tastes(home)
 }
 
 // Only the sheets say what contains what. If they list "peanut oil" as plain, it isn't ruled out
@@ -17,7 +17,7 @@ fn lookalikes(home: Home) -> List<Text> {
     for food in resident.avoids { avoiders.get_or_insert(food, []).push(at) }
   }
 
-  foods = home.pantry.makeups.keys().map(name => Food.new(name, home.pantry.contents([name])))
+  foods = home.pantry.makeups.keys().map(name => Food.new(name, home.linked.contents([name])))
     + home.analyses.map(dish => Food.new(dish.key, dish.contents))
   for avoided, residents in avoiders {
     stems = words_of(avoided).map(word => singular(word))
@@ -66,6 +66,27 @@ fn singular(word: Str) -> Text {
   }
 
   word
+}
+
+// A dish and an ingredient with one name are taken to be one food. If their rows disagree, either
+// one is wrong or they're two foods, and then people are kept from dishes that they could have.
+fn namesakes(home: Home) -> List<Text> {
+  var found = List<Text>()
+  for at, dish in home.dishes {
+    name = home.analyses[at].key
+    if dish.ingredients.is_empty() or not home.pantry.is_known(name) { continue }
+
+    as_dish = home.pantry.contents(dish.ingredients)
+    as_ingredient = home.pantry.contents([name])
+    disputed = (as_dish + as_ingredient).filter(
+      food => food != name and as_dish.has(food) != as_ingredient.has(food)
+    )
+    if disputed.is_empty() { continue }
+    doubt = "{dish.name} is both a dish and an ingredient, but only one has {disputed.join(", ")}"
+    found.push("{doubt}. Both are taken to, until they agree or one is renamed.")
+  }
+
+  found
 }
 
 fn unknown_dishes(home: Home) -> List<Text> {

@@ -34,3 +34,24 @@ test "each kind of doubt is put into words" {
       `Ann likes or dislikes "bred", but no ingredient or dish has that name.`,
     ]
 }
+
+fn doubts_of_custard(as_ingredient: List<Text>, as_dish: List<Text>) -> List<Text> {
+  pantry = Pantry {
+    makeups: Map.of_pairs([
+      ("egg", Makeup.plain),
+      ("milk", Makeup.plain),
+      ("custard", Makeup.made_of(as_ingredient)),
+    ]),
+  }
+
+  doubts(Home.new(pantry, [Dish { name: "Custard", meals: [:supper], ingredients: as_dish }], []))
+}
+
+test "a dish and an ingredient with one name are doubted only if they disagree" {
+  doubt = "Custard is both a dish and an ingredient, but only one has milk."
+    + " Both are taken to, until they agree or one is renamed."
+  expect doubts_of_custard(["egg"], ["milk", "egg"]) == [doubt]
+  expect doubts_of_custard(["egg", "milk"], ["egg"]) == [doubt]
+  expect doubts_of_custard(["egg", "milk"], ["milk", "egg"]) == []
+  expect doubts_of_custard(["egg", "milk"], ["custard"]) == []
+}

@@ -4,13 +4,12 @@ import ./home { DishId, Home }
 // Names each of these foods that's in the dish, and the ingredient that hides it, if one does.
 fn traces(home: Home, dish: DishId, foods: [Text]) -> Text {
   analysis = home.analyses[Int(dish)]
-  ingredients = home.dishes[dish].ingredients
   foods
     .filter_map(food => {
-      if ingredients.has(food) { return copy food }
+      if analysis.sources.has(food) { return copy food }
       if analysis.contents.has(food) {
-        carrier = ingredients.first_where(
-          ingredient => home.pantry.contents([ingredient]).has(food)
+        carrier = analysis.sources.first_where(
+          ingredient => home.linked.contents([ingredient]).has(food)
         ) else panic("all that's in a dish comes from its ingredients")
         return "{food} (in {carrier})"
       }
@@ -24,7 +23,7 @@ fn traces(home: Home, dish: DishId, foods: [Text]) -> Text {
 pub fn what_is_unknown(home: Home, dish: DishId) -> Text? {
   analysis = home.analyses[Int(dish)]
   if analysis.is_known { return none }
-  if analysis.contents.is_empty() { return "its ingredients aren't listed" }
+  if home.dishes[dish].ingredients.is_empty() { return "its ingredients aren't listed" }
 
   unknown = analysis.contents.filter(food => not home.pantry.is_known(food))
   "we don't know what's in {traces(home, dish, unknown)}"

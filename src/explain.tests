@@ -1,6 +1,6 @@
 import ./fixtures { ann, bob, cy, fish_pie, mystery, omelette, small_home, soup }
 import ./home { Dish, Resident }
-import ./pantry { Pantry }
+import ./pantry { Makeup, Pantry }
 
 expect objection(small_home(), ann, fish_pie) == "avoids milk (in white sauce)"
 expect objection(small_home(), bob, fish_pie) == "avoids fish"
@@ -13,4 +13,23 @@ test "a dish with no ingredients can still be avoided by name" {
   home = Home.new(Pantry {}, [Dish { name: "Stew" }], residents)
   expect objection(home, 0, DishId(0)) == "avoids this dish"
   expect objection(home, 1, DishId(0)) == "its ingredients aren't listed"
+}
+
+test "a food that comes by a shared name is traced to that name" {
+  pantry = Pantry {
+    makeups: Map.of_pairs([
+      ("egg", Makeup.plain),
+      ("milk", Makeup.plain),
+      ("custard", Makeup.made_of(["milk"])),
+    ]),
+  }
+
+  dishes: List<Dish> = [
+    Dish { name: "Custard", ingredients: ["egg"] },
+    Dish { name: "Trifle", ingredients: ["custard"] },
+  ]
+
+  home = Home.new(pantry, dishes, [Resident { name: "Ann", avoids: ["milk", "egg"] }])
+  expect objection(home, 0, DishId(0)) == "avoids milk (in custard), egg"
+  expect objection(home, 0, DishId(1)) == "avoids milk (in custard), egg (in custard)"
 }

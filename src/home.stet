@@ -21,12 +21,26 @@ pub table Verdict | is_option: Bool {
   liked           | true
 }
 
-// All that's in a dish, which is worked out once for every resident.
-pub data Analysis { key: Text, contents: List<Text>, is_known: Bool }
+// A name that's both a dish and an ingredient is one food, which holds all that either sheet says.
+fn link(pantry: Pantry, dishes: [Dish]) -> Pantry {
+  var linked = copy pantry
+  for dish in dishes { linked.add_parts(key(dish.name), dish.ingredients) }
+  linked
+}
+
+// All that's in a dish, which is worked out once for every resident. `sources` is where the search
+// for `contents` starts: the dish's ingredients, and any ingredient that has the dish's name.
+pub data Analysis { key: Text, sources: List<Text>, contents: List<Text>, is_known: Bool }
 
 pub spec fn describes(analysis: Analysis, pantry: Pantry, dish: Dish) -> Bool {
-  is_complete(pantry, dish.ingredients, analysis.contents)
-    and is_grounded(pantry, dish.ingredients, analysis.contents)
+  analysis.sources
+      == (if pantry.makeups.has(analysis.key) {
+        dish.ingredients + [analysis.key]
+      } else {
+        dish.ingredients
+      })
+    and is_complete(pantry, analysis.sources, analysis.contents)
+    and is_grounded(pantry, analysis.sources, analysis.contents)
     and analysis.is_known
       == (dish.ingredients.size > 0 and every food in analysis.contents { pantry.is_known(food) })
 }
@@ -34,9 +48,12 @@ pub spec fn describes(analysis: Analysis, pantry: Pantry, dish: Dish) -> Bool {
 fn analyze(pantry: Pantry, dish: Dish) -> Analysis {
   claim result.key == key(dish.name) and describes(result, pantry, dish)
 
-  contents = pantry.contents(dish.ingredients)
+  name = key(dish.name)
+  var sources = copy dish.ingredients
+  if pantry.makeups.has(name) { sources.push(name) }
+  contents = pantry.contents(sources)
   is_known = not dish.ingredients.is_empty() and contents.all(food => pantry.is_known(food))
-  Analysis { key: key(dish.name), contents, is_known }
+  Analysis { key: name, sources, contents, is_known }
 }
 
 // What's said of a dish by name comes before what's said of its ingredients, so someone who
@@ -66,6 +83,8 @@ pub type DishId = index of Home.dishes
 // A resident is known by their position in `residents`.
 pub type Home {
   pub readonly pantry: Pantry,
+  // The pantry, with what the dishes add to the ingredients that share their names.
+  pub readonly linked: Pantry,
   pub readonly dishes: List<Dish>,
   pub readonly residents: List<Resident>,
   pub readonly analyses: List<Analysis>,
@@ -73,7 +92,7 @@ pub type Home {
   verdicts: List<List<Verdict>>,
 }
   claim @analyses.size == @dishes.size and @verdicts.size == @dishes.size
-  claim every at, analysis in @analyses { describes(analysis, @pantry, @dishes[at]) }
+  claim every at, analysis in @analyses { describes(analysis, @linked, @dishes[at]) }
   claim every at, row in @verdicts { is_judged(row, @residents, @analyses[at]) }
 
 spec fn is_judged(row: [Verdict], residents: [Resident], dish: Analysis) -> Bool {
@@ -89,9 +108,10 @@ pub fn Home.new(
   claim identical(result.pantry, pantry) and result.dishes == dishes
   claim result.residents == residents
 
-  analyses = dishes.map(dish => analyze(pantry, dish))
+  linked = link(pantry, dishes)
+  analyses = dishes.map(dish => analyze(linked, dish))
   verdicts = analyses.map(dish => residents.map(resident => judge(resident, dish)))
-  Home { pantry, dishes, residents, analyses, verdicts }
+  Home { pantry, linked, dishes, residents, analyses, verdicts }
 }
 
 pub spec fn can_have(home: Home, resident: Int, dish: DishId) -> Bool {
@@ -134,12 +154,12 @@ pub fn Home.resident_names(self, residents: [Size]) -> Text {
 // However far you follow a trail into an option, you find nothing that's avoided or unknown.
 pub proof fn an_option_is_safe(home: Home, resident: Size, dish: DishId, trail: [Text]) {
   require resident < home.residents.size, Int(dish) < home.dishes.size
-  require is_trail(home.pantry, home.dishes[dish].ingredients, trail)
+  require is_trail(home.linked, home.analyses[Int(dish)].sources, trail)
   claim if can_have(home, resident, dish) {
     food = trail[trail.size - 1]
-    not home.residents[resident].avoids.has(food) and home.pantry.is_known(food)
+    not home.residents[resident].avoids.has(food) and home.linked.is_known(food)
   }
 
   contents = home.analyses[Int(dish)].contents
-  no_depth_hides_a_food(home.pantry, home.dishes[dish].ingredients, contents, trail)
+  no_depth_hides_a_food(home.linked, home.analyses[Int(dish)].sources, contents, trail)
 }

@@ -45,3 +45,31 @@ test "what's said of the dish comes before what's said of its ingredients" {
   expect verdict_on(pie, Resident { ..ann, likes: ["fish pie"], dislikes: ["fish pie"] })
     == :disliked
 }
+
+// How someone who avoids milk fares with Custard, and with a Trifle that has custard in it.
+fn custard_and_trifle(as_ingredient: Makeup, as_dish: List<Text>) -> List<Verdict> {
+  var pantry = copy larder
+  pantry.makeups["egg"] = :plain
+  pantry.makeups["custard"] = as_ingredient
+  dishes: List<Dish> = [
+    Dish { name: "Custard", ingredients: as_dish },
+    Dish { name: "Trifle", ingredients: ["custard"] },
+  ]
+
+  home = Home.new(pantry, dishes, [Resident { ..ann, avoids: ["milk"] }])
+  [0, 1].map(dish => home.verdict(0, DishId(dish)))
+}
+
+test "a name that's both a dish and an ingredient holds what either row says" {
+  expect custard_and_trifle(:made_of(["egg"]), ["milk", "egg"]) == [:avoided, :avoided]
+  expect custard_and_trifle(:made_of(["egg", "milk"]), ["egg"]) == [:avoided, :avoided]
+  expect custard_and_trifle(:plain, ["custard", "butter"]) == [:avoided, :avoided]
+  expect custard_and_trifle(:made_of(["egg"]), ["egg"]) == [:fine, :fine]
+  expect custard_and_trifle(:plain, ["custard"]) == [:fine, :fine]
+}
+
+test "sharing a name makes nothing known that wasn't" {
+  expect custard_and_trifle(:unknown, ["egg"]) == [:unknown, :unknown]
+  expect custard_and_trifle(:made_of(["egg"]), ["gravy"]) == [:unknown, :unknown]
+  expect custard_and_trifle(:made_of(["egg"]), []) == [:unknown, :fine]
+}

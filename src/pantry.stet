@@ -26,6 +26,16 @@ pub spec fn parts(pantry: Pantry, whole: Text) -> [Text] {
   if pantry.makeups.get(whole) is some(:made_of(inner)) { inner } else { [] }
 }
 
+// Adds to what's in a food. One that's unknown stays so.
+pub fn Pantry.add_parts(edit self, whole: Text, more: [Text]) {
+  edit makeup = @makeups.get(whole) else return
+  makeup = match makeup {
+    :plain => :made_of(copy more)
+    :made_of(inner) => :made_of(inner + more)
+    :unknown => :unknown
+  }
+}
+
 // A trail starts at one of the ingredients and goes inward, as in white sauce, butter, milk.
 pub spec fn is_trail(pantry: Pantry, ingredients: [Text], trail: [Text]) -> Bool {
   trail.size > 0
