@@ -1,6 +1,6 @@
 // The home's dishes and residents, and whether each dish is an option for each resident.
 import ./cycle { Meal }
-import ./pantry { Pantry, is_complete, is_grounded, is_trail, key, no_depth_hides_a_food }
+import ./pantry { Pantry, is_complete, is_grounded, key, parts }
 
 // `ingredients` holds keys. If it's empty, nobody has said what's in the dish.
 pub data Dish { name: Text, meals: List<Meal> = [], ingredients: List<Text> = [] }
@@ -21,10 +21,37 @@ pub table Verdict | is_option: Bool {
   liked           | true
 }
 
+// A row of either sheet, for an ingredient or for a dish, has `part` in `whole`.
+pub spec fn is_listed_in(pantry: Pantry, dishes: [Dish], whole: Text, part: Text) -> Bool {
+  parts(pantry, whole).has(part)
+    or any dish in dishes { key(dish.name) == whole and dish.ingredients.has(part) }
+}
+
+// The same ingredients are listed and known, and those that are known have both sheets' parts.
+spec fn is_linked(linked: Pantry, pantry: Pantry, dishes: [Dish]) -> Bool {
+  (every food: Text {
+    linked.makeups.has(food) == pantry.makeups.has(food)
+      and linked.is_known(food) == pantry.is_known(food)
+  })
+    and every whole: Text {
+      every part: Text {
+        parts(linked, whole).has(part)
+          == (pantry.is_known(whole) and is_listed_in(pantry, dishes, whole, part))
+      }
+    }
+}
+
 // A name that's both a dish and an ingredient is one food, which holds all that either sheet says.
 fn link(pantry: Pantry, dishes: [Dish]) -> Pantry {
+  claim is_linked(result, pantry, dishes)
+
   var linked = copy pantry
-  for dish in dishes { linked.add_parts(key(dish.name), dish.ingredients) }
+  for at, dish in dishes {
+    invariant is_linked(linked, pantry, dishes[..at])
+
+    linked.add_parts(key(dish.name), dish.ingredients)
+  }
+
   linked
 }
 
@@ -92,6 +119,8 @@ pub type Home {
   verdicts: List<List<Verdict>>,
 }
   claim @analyses.size == @dishes.size and @verdicts.size == @dishes.size
+  claim is_linked(@linked, @pantry, @dishes)
+  claim every at, analysis in @analyses { analysis.key == key(@dishes[at].name) }
   claim every at, analysis in @analyses { describes(analysis, @linked, @dishes[at]) }
   claim every at, row in @verdicts { is_judged(row, @residents, @analyses[at]) }
 
@@ -151,15 +180,41 @@ pub fn Home.resident_names(self, residents: [Size]) -> Text {
   residents.map(resident => @residents[resident].name).join(", ")
 }
 
+// Start at one of a dish's ingredients, or at an ingredient that has its name, and go inward by any
+// row of either sheet, as in trifle, custard, milk.
+spec fn leads_into(home: Home, dish: Dish, trail: [Text]) -> Bool {
+  trail.size > 0
+    and (dish.ingredients.has(trail[0])
+      or (trail[0] == key(dish.name) and home.pantry.makeups.has(trail[0])))
+    and every step in 1..trail.size {
+      is_listed_in(home.pantry, home.dishes, trail[step - 1], trail[step])
+    }
+}
+
 // However far you follow a trail into an option, you find nothing that's avoided or unknown.
 pub proof fn an_option_is_safe(home: Home, resident: Size, dish: DishId, trail: [Text]) {
   require resident < home.residents.size, Int(dish) < home.dishes.size
-  require is_trail(home.linked, home.analyses[Int(dish)].sources, trail)
+  require leads_into(home, home.dishes[dish], trail)
   claim if can_have(home, resident, dish) {
     food = trail[trail.size - 1]
-    not home.residents[resident].avoids.has(food) and home.linked.is_known(food)
+    home.analyses[Int(dish)].contents.has(food)
+      and not home.residents[resident].avoids.has(food)
+      and home.pantry.is_known(food)
   }
 
-  contents = home.analyses[Int(dish)].contents
-  no_depth_hides_a_food(home.linked, home.analyses[Int(dish)].sources, contents, trail)
+  if trail.size > 1 {
+    an_option_is_safe(home, resident, dish, trail[..trail.size - 1])
+  }
+}
+
+// Nor is anyone counted for a dish that they refuse by name, or whose ingredients aren't listed.
+pub proof fn an_option_is_not_refused(home: Home, resident: Size, dish: DishId) {
+  require resident < home.residents.size, Int(dish) < home.dishes.size
+  claim if can_have(home, resident, dish) {
+    person = home.residents[resident]
+    name = key(home.dishes[dish].name)
+    not person.avoids.has(name)
+      and not person.dislikes.has(name)
+      and home.dishes[dish].ingredients.size > 0
+  }
 }

@@ -28,19 +28,26 @@ pub spec fn parts(pantry: Pantry, whole: Text) -> [Text] {
 
 // Adds to what's in a food. One that's unknown stays so.
 pub fn Pantry.add_parts(edit self, whole: Text, more: [Text]) {
+  claim every food: Text {
+    @makeups.has(food) == (old self).makeups.has(food)
+      and @is_known(food) == (old self).is_known(food)
+  }
+
+  claim every food: Text {
+    parts(self, food)
+      == if food == whole and (old self).is_known(food) {
+        parts(old self, food) + more
+      } else {
+        parts(old self, food)
+      }
+  }
+
   edit makeup = @makeups.get(whole) else return
   makeup = match makeup {
     :plain => :made_of(copy more)
     :made_of(inner) => :made_of(inner + more)
     :unknown => :unknown
   }
-}
-
-// A trail starts at one of the ingredients and goes inward, as in white sauce, butter, milk.
-pub spec fn is_trail(pantry: Pantry, ingredients: [Text], trail: [Text]) -> Bool {
-  trail.size > 0
-    and ingredients.has(trail[0])
-    and every step in 1..trail.size { parts(pantry, trail[step - 1]).has(trail[step]) }
 }
 
 // Nothing is missed.
@@ -82,18 +89,4 @@ fn add_new(edit found: List<Text>, foods: [Text]) {
   claim every at in (old found).size..found.size { foods.has(found[at]) }
 
   for food in foods { found.push_unique(food) }
-}
-
-pub proof fn no_depth_hides_a_food(
-  pantry: Pantry,
-  ingredients: [Text],
-  found: [Text],
-  trail: [Text],
-) {
-  require is_complete(pantry, ingredients, found), is_trail(pantry, ingredients, trail)
-  claim found.has(trail[trail.size - 1])
-
-  if trail.size > 1 {
-    no_depth_hides_a_food(pantry, ingredients, found, trail[..trail.size - 1])
-  }
 }
