@@ -86,7 +86,7 @@ fn analyze(pantry: Pantry, dish: Dish) -> Analysis {
 // What's said of a dish by name comes before what's said of its ingredients, so someone who
 // dislikes onion can still like cottage pie. No liking comes before safety.
 fn judge(resident: Resident, dish: Analysis) -> Verdict {
-  claim result.is_option == is_wanted_and_safe(resident, dish)
+  claim is_fair(result, resident, dish)
 
   if resident.avoids.any(food => food == dish.key or dish.contents.has(food)) { return :avoided }
   if not dish.is_known { return :unknown }
@@ -103,6 +103,19 @@ pub spec fn is_wanted_and_safe(resident: Resident, dish: Analysis) -> Bool {
     and not resident.dislikes.has(dish.key)
     and (resident.likes.has(dish.key)
       or every food in dish.contents { not resident.dislikes.has(food) })
+}
+
+// The dish is on this list of foods, or something in it is.
+spec fn is_among(foods: [Text], dish: Analysis) -> Bool {
+  foods.has(dish.key) or any food in dish.contents { foods.has(food) }
+}
+
+// Exactly one verdict is fair. Someone who must avoid a dish is said to, even if it's also unknown.
+spec fn is_fair(verdict: Verdict, resident: Resident, dish: Analysis) -> Bool {
+  verdict.is_option == is_wanted_and_safe(resident, dish)
+    and (verdict is :avoided) == is_among(resident.avoids, dish)
+    and (verdict is :unknown) == (not dish.is_known and not is_among(resident.avoids, dish))
+    and (verdict is :liked) == (verdict.is_option and is_among(resident.likes, dish))
 }
 
 pub type DishId = index of Home.dishes
@@ -125,8 +138,7 @@ pub type Home {
   claim every at, row in @verdicts { is_judged(row, @residents, @analyses[at]) }
 
 spec fn is_judged(row: [Verdict], residents: [Resident], dish: Analysis) -> Bool {
-  row.size == residents.size
-    and every at, verdict in row { verdict.is_option == is_wanted_and_safe(residents[at], dish) }
+  row.size == residents.size and every at, verdict in row { is_fair(verdict, residents[at], dish) }
 }
 
 pub fn Home.new(
@@ -152,6 +164,7 @@ pub spec fn can_have(home: Home, resident: Int, dish: DishId) -> Bool {
 pub fn Home.verdict(self, resident: Size, dish: DishId) -> Verdict {
   require resident < @residents.size, Int(dish) < @dishes.size
   claim result.is_option == can_have(self, resident, dish)
+  claim is_fair(result, @residents[resident], @analyses[Int(dish)])
 
   @verdicts[Int(dish)][resident]
 }
@@ -160,6 +173,13 @@ pub fn Home.is_known(self, dish: DishId) -> Bool { @analyses[Int(dish)].is_known
 
 // The residents on whom the dish gets this verdict.
 pub fn Home.who(self, dish: DishId, verdict: Verdict) -> List<Size> {
+  require Int(dish) < @dishes.size
+  claim result == range_list(0, @residents.size)
+    .filter(resident => is_fair(verdict, @residents[resident], @analyses[Int(dish)]))
+  claim every resident, person in @residents {
+    result.has(resident) == is_fair(verdict, person, @analyses[Int(dish)])
+  }
+
   var found = List<Size>()
   for resident in 0..@residents.size {
     if @verdict(resident, dish) == verdict { found.push(resident) }
@@ -169,6 +189,9 @@ pub fn Home.who(self, dish: DishId, verdict: Verdict) -> List<Size> {
 }
 
 pub fn Home.count_suited(self, dish: DishId) -> Size {
+  require Int(dish) < @dishes.size
+  claim result == range_list(0, @residents.size).count(resident => can_have(self, resident, dish))
+
   @verdicts[Int(dish)].count(verdict => verdict.is_option)
 }
 
@@ -217,4 +240,27 @@ pub proof fn an_option_is_not_refused(home: Home, resident: Size, dish: DishId) 
       and not person.dislikes.has(name)
       and home.dishes[dish].ingredients.size > 0
   }
+}
+
+// The kitchen's "Never for" line misses nobody who avoids something in the dish, at any depth.
+pub proof fn the_kitchen_is_warned(home: Home, resident: Size, dish: DishId, trail: [Text]) {
+  require resident < home.residents.size, Int(dish) < home.dishes.size
+  require leads_into(home, home.dishes[dish], trail)
+  require every step in 0..trail.size - 1 { home.pantry.is_known(trail[step]) }
+  claim if home.residents[resident].avoids.has(trail[trail.size - 1]) {
+    home.who(dish, :avoided).has(resident)
+  }
+
+  no_depth_hides_a_food(home, dish, trail)
+  prove if home.residents[resident].avoids.has(trail[trail.size - 1]) {
+    is_fair(:avoided, home.residents[resident], home.analyses[Int(dish)])
+  }
+}
+
+proof fn no_depth_hides_a_food(home: Home, dish: DishId, trail: [Text]) {
+  require Int(dish) < home.dishes.size, leads_into(home, home.dishes[dish], trail)
+  require every step in 0..trail.size - 1 { home.pantry.is_known(trail[step]) }
+  claim home.analyses[Int(dish)].contents.has(trail[trail.size - 1])
+
+  if trail.size > 1 { no_depth_hides_a_food(home, dish, trail[..trail.size - 1]) }
 }
