@@ -5,7 +5,7 @@ import ./cycle { Sitting, days_in_week, meals_in_day, sittings, step }
 import ./folder { Loaded, Seen }
 import ./home { DishId }
 import ./menu { Menu }
-import ./plan { Plan, Standing }
+import ./plan { Plan, Standing, is_settled }
 import ./ranking { Suggestion }
 
 pub table Page | title: Str  | key: Char {
@@ -88,8 +88,28 @@ pub fn App.move_up(edit self) {
   @move(if cycle.meal_of(@cursor) is :breakfast { -supper_to_next_week } else { -1 })
 }
 
+// Going forward, and across the join. Coming back to the same sitting takes a whole cycle.
+spec fn steps_to(from: Int, to: Int) -> Int {
+  if to > from { to - from } else { to + sittings - from }
+}
+
 pub fn App.move_to_next_problem(edit self) {
-  for steps in 1..=sittings {
+  // It stops at a sitting that needs work if there is one, and passes over none.
+  claim if any sitting in 0..sittings { not is_settled(old @plan.value, sitting) } {
+    not is_settled(old @plan.value, @cursor)
+  }
+
+  claim every sitting in 0..sittings {
+    if steps_to(old @cursor, sitting) < steps_to(old @cursor, @cursor) {
+      is_settled(old @plan.value, sitting)
+    }
+  }
+
+  for steps in 1..sittings + 1 {
+    invariant every sitting in 0..sittings {
+      if steps_to(@cursor, sitting) < steps { is_settled(@plan.value, sitting) }
+    }
+
     if @plan.needs_work(step(@cursor, steps)) { return @move(steps) }
   }
 

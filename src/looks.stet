@@ -2,7 +2,7 @@
 import extra/term_ui as ui
 import extra/tui { Run, Style }
 import ./cycle { Sitting }
-import ./plan { Plan, Standing }
+import ./plan { Plan, Standing, is_settled }
 
 pub const strong = Style { bold: true }
 pub const muted = Style { dim: true }
@@ -23,6 +23,8 @@ pub table heading_of(standing: Standing) -> Str {
 
 // A sitting at a glance, as in "2 none".
 pub fn badge(plan: Plan, sitting: Sitting) -> Run {
+  claim (result.text == "ok") == is_settled(plan, sitting)
+
   if plan.offer(sitting).is_empty() { return Run { text: "empty", style: muted } }
 
   (worst, count) = plan.worst(sitting)

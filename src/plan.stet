@@ -155,6 +155,8 @@ pub fn Plan.repeats(self, resident: Size, sitting: Sitting, dish: DishId) -> Lis
 
 // The residents who stand this way at the sitting.
 pub fn Plan.who(self, sitting: Sitting, standing: Standing) -> List<Size> {
+  claim result == range_list(0, @home.residents.size)
+    .filter(resident => stands(self, resident, sitting, @menu.offers[sitting], standing))
   claim every resident in 0..@home.residents.size {
     result.has(resident) == stands(self, resident, sitting, @menu.offers[sitting], standing)
   }
@@ -167,8 +169,32 @@ pub fn Plan.who(self, sitting: Sitting, standing: Standing) -> List<Size> {
   found
 }
 
+pub spec fn how_many_stand(plan: Plan, sitting: Int, standing: Standing) -> Int {
+  range_list(0, plan.home.residents.size)
+    .count(resident => stands(plan, resident, sitting, plan.menu.offers[sitting], standing))
+}
+
+// There's something on offer, and everyone has a choice.
+pub spec fn is_settled(plan: Plan, sitting: Int) -> Bool {
+  offer = plan.menu.offers[sitting]
+  offer.size > 0 and every resident in 0..plan.home.residents.size {
+    has_choice(plan.home.value, resident, offer)
+  }
+}
+
 // The worst that anyone fares at the sitting, and how many fare that way.
 pub fn Plan.worst(self, sitting: Sitting) -> (Standing, Size) {
+  claim result.1 == how_many_stand(self, sitting, result.0)
+  claim result.1 > 0 or (@home.residents.size == 0 and result.0 is :choice)
+  claim every worse: Standing {
+    if Int(worse) < Int(result.0) { how_many_stand(self, sitting, worse) == 0 }
+  }
+
+  // Nobody who is left short is hidden behind an "ok".
+  claim (result.0 is :choice) == every resident in 0..@home.residents.size {
+    has_choice(@home.value, resident, @menu.offers[sitting])
+  }
+
   for standing in Standing.all {
     count = @who(sitting, standing).size
     if count > 0 { return (standing, count) }
@@ -178,5 +204,18 @@ pub fn Plan.worst(self, sitting: Sitting) -> (Standing, Size) {
 }
 
 pub fn Plan.needs_work(self, sitting: Sitting) -> Bool {
+  claim result == not is_settled(self, sitting)
+
   @offer(sitting).is_empty() or @worst(sitting).0 is not :choice
+}
+
+pub fn Plan.count_settled(self) -> Size {
+  claim result == range_list(0, sittings).count(sitting => is_settled(self, sitting))
+
+  var settled = 0
+  for sitting in 0..sittings {
+    if not @needs_work(sitting) { settled += 1 }
+  }
+
+  settled
 }

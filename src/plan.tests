@@ -1,5 +1,5 @@
 import ./cycle { sitting_at }
-import ./fixtures { ann, bob, cy, fish_pie, mystery, omelette, plan_of, soup }
+import ./fixtures { ann, bob, cy, fish_pie, mystery, omelette, plan_of, salad, soup }
 
 fn standings(offer: List<DishId>) -> List<Standing> {
   plan = plan_of([(1, offer)])
@@ -36,4 +36,10 @@ test "any two sittings agree with a calendar" {
 
 test "two different dishes in a row aren't a repeat" {
   expect plan_of([(1, [soup]), (2, [omelette])]).standing(ann, 1) == :one_option
+}
+
+test "a sitting is as bad as its worst case, and only those with that case are counted" {
+  plan = plan_of([(1, [fish_pie]), (2, [omelette, soup]), (40, [omelette, salad])])
+  expect plan.worst(1) == (:no_option, 2) and plan.worst(2) == (:one_option, 1)
+  expect plan.worst(40) == (:choice, 3) and plan.count_settled() == 1
 }

@@ -76,17 +76,12 @@ fn menu_keys(edit state: App, home_folder: Path) {
 }
 
 fn title_bar(state: App) {
-  var settled = 0
-  for sitting in 0..sittings {
-    if not state.plan.needs_work(sitting) { settled += 1 }
-  }
-
   ui.row(() => {
     for tab in Page.all {
       ui.label(" {tab.key} {tab.title} ", style: Style { reverse: tab == state.page })
     }
 
     ui.spacer()
-    ui.label("{settled} of {sittings} sittings ok")
+    ui.label("{state.plan.count_settled()} of {sittings} sittings ok")
   })
 }
