@@ -88,11 +88,13 @@ pub fn Plan.options(self, resident: Size, sitting: Sitting) -> Options {
 
 // The dish is the resident's only option at some other sitting within a week of this one.
 pub spec fn comes_round(plan: Plan, resident: Int, sitting: Int, dish: DishId) -> Bool {
-  any other in 0..sittings {
-    other != sitting
-      and within_a_week(sitting, other)
-      and has_only(plan.home.value, resident, plan.menu.offers[other], dish)
-  }
+  any other in 0..sittings { comes_round_at(plan, resident, sitting, dish, other) }
+}
+
+spec fn comes_round_at(plan: Plan, resident: Int, sitting: Int, dish: DishId, other: Int) -> Bool {
+  other != sitting
+    and within_a_week(sitting, other)
+    and has_only(plan.home.value, resident, plan.menu.offers[other], dish)
 }
 
 fn Plan.is_repeat(self, resident: Size, sitting: Sitting, dish: DishId) -> Bool {
@@ -139,11 +141,38 @@ pub fn Plan.standing(self, resident: Size, sitting: Sitting) -> Standing {
   @standing_with(resident, sitting, @offer(sitting))
 }
 
+// How many sittings later `other` is, by the shorter way round. It's negative if that's earlier.
+spec fn offset(sitting: Int, other: Int) -> Int {
+  gap = other - sitting
+  if gap >= sittings / 2 {
+    gap - sittings
+  } else if gap < -sittings / 2 {
+    gap + sittings
+  } else {
+    gap
+  }
+}
+
 // The other sittings within a week at which the dish is the resident's only option, in the order
 // that they're served around this one.
 pub fn Plan.repeats(self, resident: Size, sitting: Sitting, dish: DishId) -> List<Sitting> {
+  claim every other in 0..sittings {
+    result.has(other) == comes_round_at(self, resident, sitting, dish, other)
+  }
+
+  claim every later in 0..result.size {
+    every earlier in 0..later {
+      offset(sitting, result[earlier]) < offset(sitting, result[later])
+    }
+  }
+
   var found = List<Sitting>()
   for steps in -sittings / 2..sittings / 2 {
+    invariant every other in 0..sittings {
+      found.has(other)
+        == (offset(sitting, other) < steps and comes_round_at(self, resident, sitting, dish, other))
+    }
+
     other = cycle.step(sitting, steps)
     if other != sitting and is_near(sitting, other) and @options(resident, other) == :only(dish) {
       found.push(other)

@@ -43,3 +43,8 @@ test "a sitting is as bad as its worst case, and only those with that case are c
   expect plan.worst(1) == (:no_option, 2) and plan.worst(2) == (:one_option, 1)
   expect plan.worst(40) == (:choice, 3) and plan.count_settled() == 1
 }
+
+test "the other sittings of a repeat are named in the order that they're served" {
+  plan = plan_of([(1, [soup]), (2, [soup, omelette]), (23, [soup]), (24, [soup]), (83, [soup])])
+  expect plan.repeats(ann, 1, soup) == [83, 23]
+}
