@@ -6,7 +6,7 @@ import ./folder { Loaded, Seen }
 import ./home { DishId }
 import ./menu { Menu }
 import ./plan { Plan, Standing, is_settled }
-import ./ranking { Suggestion }
+import ./ranking { Suggestion, better_off, is_forecast, is_honest, is_no_worse }
 
 pub table Page | title: Str  | key: Char {
   cycle        | "Cycle"     | '1'
@@ -173,6 +173,14 @@ pub fn App.remove_dish(edit self, home_folder: Path) {
 }
 
 pub fn App.open_picker(edit self, slot: Size) {
+  // The picker is about the sitting at the cursor, as it stands now.
+  claim @picker is some(picker)
+    and is_forecast(picker.standings_now, @plan.value, @cursor, @plan.menu.offers[@cursor])
+    and every suggestion in picker.ranked.value {
+      is_honest(suggestion, @plan.value, @cursor, slot)
+        and is_no_worse(picker.ranked.value[picker.selected], suggestion)
+    }
+
   offer = @plan.offer(@cursor)
   @picker = Picker {
     replaces: offer.get(slot),
@@ -182,6 +190,22 @@ pub fn App.open_picker(edit self, slot: Size) {
 }
 
 pub fn App.open_picker_to_add(edit self) { @open_picker(@plan.offer(@cursor).size) }
+
+pub fn Picker.helped_by(self, suggestion: Suggestion) -> List<Size> {
+  claim every resident, now in @standings_now {
+    result.has(resident) == (Int(suggestion.standings[resident]) > Int(now))
+  }
+
+  better_off(@standings_now, suggestion.standings)
+}
+
+pub fn Picker.hurt_by(self, suggestion: Suggestion) -> List<Size> {
+  claim every resident, now in @standings_now {
+    result.has(resident) == (Int(suggestion.standings[resident]) < Int(now))
+  }
+
+  better_off(suggestion.standings, @standings_now)
+}
 
 // The positions in `ranked` of the dishes whose names have the search in them.
 pub fn Picker.matches(self, plan: Plan) -> List<Size> {

@@ -5,7 +5,7 @@ import ./explain
 import ./home { Home }
 import ./looks { count_cell, fact, muted, style_of }
 import ./plan { Standing }
-import ./ranking { Suggestion, better_off }
+import ./ranking { Suggestion }
 import ./cycle
 
 const columns = [
@@ -70,17 +70,17 @@ fn cell(home: Home, picker: Picker, suggestion: Suggestion, column: Size) {
     1 => count_cell(suggestion.count(:no_option), :no_option)
     2 => count_cell(suggestion.count(:repeat), :repeat)
     3 => count_cell(suggestion.count(:one_option), :one_option)
-    4 => count_cell(better_off(suggestion.standings, picker.standings_now).size, :no_option)
+    4 => count_cell(picker.hurt_by(suggestion).size, :no_option)
     _ if not home.is_known(suggestion.dish) => ui.label("(unknown ingredients)", style: muted)
-    else => ui.label(home.resident_names(better_off(picker.standings_now, suggestion.standings)))
+    else => ui.label(home.resident_names(picker.helped_by(suggestion)))
   }
 }
 
 fn details(home: Home, picker: Picker, suggestion: Suggestion) {
   title = "{home.dishes[suggestion.dish].name}, now served {suggestion.times_served.with_noun("time", "times")} in the cycle"
   ui.panel(title, height: :percent(30), padding: (1, 0), () => {
-    hurt = better_off(suggestion.standings, picker.standings_now)
-    helped = better_off(picker.standings_now, suggestion.standings)
+    hurt = picker.hurt_by(suggestion)
+    helped = picker.helped_by(suggestion)
     fact("No option", home.resident_names(suggestion.who(:no_option)), style_of(:no_option))
     fact("Hurts", outcomes(home, hurt, suggestion), style_of(:no_option))
     fact("Helps", outcomes(home, helped, suggestion), style_of(:choice))

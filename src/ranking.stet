@@ -1,5 +1,5 @@
 // Ranks the dishes that could go into a sitting, by how the residents would then fare.
-import ./cycle { Sitting, meal_of }
+import ./cycle { Sitting, meal_of, sittings }
 import ./home { DishId }
 import ./plan { Plan, Standing, stands }
 
@@ -35,6 +35,9 @@ pub fn Suggestion.count(self, standing: Standing) -> Size {
 }
 
 pub fn Suggestion.who(self, standing: Standing) -> List<Size> {
+  claim result
+    == range_list(0, @standings.size).filter(resident => @standings[resident] == standing)
+
   var found = List<Size>()
   for resident, theirs in @standings {
     if theirs == standing { found.push(resident) }
@@ -49,7 +52,7 @@ pub fn standings_with(plan: Plan, sitting: Sitting, offer: [DishId]) -> List<Sta
   List.filled_by(plan.home.residents.size, resident => plan.standing_with(resident, sitting, offer))
 }
 
-spec fn is_forecast(standings: [Standing], plan: Plan, sitting: Int, offer: [DishId]) -> Bool {
+pub spec fn is_forecast(standings: [Standing], plan: Plan, sitting: Int, offer: [DishId]) -> Bool {
   standings.size == plan.home.residents.size
     and every resident, standing in standings { stands(plan, resident, sitting, offer, standing) }
 }
@@ -57,6 +60,8 @@ spec fn is_forecast(standings: [Standing], plan: Plan, sitting: Int, offer: [Dis
 // The residents who stand better in `after` than in `before`.
 pub fn better_off(before: [Standing], after: [Standing]) -> List<Size> {
   require before.size == after.size
+  claim result
+    == range_list(0, before.size).filter(resident => Int(after[resident]) > Int(before[resident]))
   claim every resident in 0..before.size {
     result.has(resident) == (Int(after[resident]) > Int(before[resident]))
   }
@@ -69,7 +74,7 @@ pub fn better_off(before: [Standing], after: [Standing]) -> List<Size> {
   found
 }
 
-spec fn is_honest(suggestion: Suggestion, plan: Plan, sitting: Int, slot: Int) -> Bool {
+pub spec fn is_honest(suggestion: Suggestion, plan: Plan, sitting: Int, slot: Int) -> Bool {
   current = plan.menu.offers[sitting]
   is_swap(suggestion.offer, current, slot, suggestion.dish)
     and is_forecast(suggestion.standings, plan, sitting, suggestion.offer)
@@ -83,7 +88,7 @@ spec fn how_many(suggestion: Suggestion, standing: Standing) -> Int {
 }
 
 // One resident with nothing to eat outweighs any number with one option.
-spec fn is_no_worse(first: Suggestion, second: Suggestion) -> Bool {
+pub spec fn is_no_worse(first: Suggestion, second: Suggestion) -> Bool {
   if how_many(first, :no_option) != how_many(second, :no_option) {
     how_many(first, :no_option) < how_many(second, :no_option)
   } else if how_many(first, :choice) != how_many(second, :choice) {
@@ -118,6 +123,15 @@ pub fn rank(plan: Plan, sitting: Sitting, slot: Size) -> List<Suggestion> {
     every earlier in 0..later { is_no_worse(result[earlier], result[later]) }
   }
 
+  // Nothing else is listed, and nothing twice.
+  claim every suggestion in result {
+    plan.home.dishes.get(Int(suggestion.dish)) is some(dish)
+      and dish.meals.has(meal_of(sitting))
+      and not plan.menu.offers[sitting].has(suggestion.dish)
+  }
+
+  claim result.all_distinct(suggestion => suggestion.dish)
+
   claim every id: DishId {
     if plan.home.dishes.get(Int(id)) is some(dish) and dish.meals.has(meal_of(sitting)) {
       plan.menu.offers[sitting].has(id) or any suggestion in result { suggestion.dish == id }
@@ -126,6 +140,9 @@ pub fn rank(plan: Plan, sitting: Sitting, slot: Size) -> List<Suggestion> {
 
   var suggestions = List<Suggestion>()
   for at, dish in plan.home.dishes {
+    invariant suggestions.all_distinct(suggestion => suggestion.dish)
+    invariant every suggestion in suggestions { Int(suggestion.dish) < at }
+
     if dish.meals.has(meal_of(sitting)) and not plan.offer(sitting).has(DishId(at)) {
       suggestions.push(suggest(plan, sitting, slot, DishId(at)))
     }
@@ -133,4 +150,22 @@ pub fn rank(plan: Plan, sitting: Sitting, slot: Size) -> List<Suggestion> {
 
   suggestions.sort_by(suggestion => suggestion.cost)
   suggestions
+}
+
+// A forecast comes true: once the change is made, each resident stands as it said they would.
+pub proof fn a_forecast_comes_true(
+  before: Plan,
+  after: Plan,
+  sitting: Sitting,
+  slot: Size,
+  suggestion: Suggestion,
+  resident: Size,
+) {
+  require is_honest(suggestion, before, sitting, slot), resident < before.home.residents.size
+  require identical(after.home, before.home), after.menu.offers[sitting] == suggestion.offer
+  require every other in 0..sittings {
+    other == sitting or after.menu.offers[other] == before.menu.offers[other]
+  }
+
+  claim stands(after, resident, sitting, after.menu.offers[sitting], suggestion.standings[resident])
 }

@@ -1,4 +1,6 @@
-import ./fixtures { ann, bob, cy, fish_pie, mystery, omelette, plan_of, salad, soup }
+import ./fixtures { ann, bob, cy, fish_pie, mystery, omelette, plan_of, salad, small_home, soup }
+import ./home { Dish, Home, Resident }
+import ./menu { Menu }
 
 const lunch = 1
 
@@ -22,6 +24,22 @@ test "a replacement can help some and hurt others" {
   with_soup = rank(plan, lunch, 1).first_where(each => each.dish == soup) else panic("no soup")
   expect better_off(before, with_soup.standings) == [ann, bob]
   expect better_off(with_soup.standings, before) == [cy]
+}
+
+test "ties go by how many like a dish, then how many it suits, then which is served least" {
+  names = ["a", "b", "suits fewer", "served", "unserved", "liked"]
+  dishes = names.map(name => Dish { name, meals: [:lunch], ingredients: ["egg"] })
+  home = Home.new(small_home().pantry, dishes, [
+    Resident { name: "Ann", dislikes: ["suits fewer", "liked"] },
+    Resident { name: "Bob", likes: ["liked"] },
+  ])
+
+  // Everyone already has a choice, so no dish helps more than another.
+  var menu = Menu.new()
+  menu.set(lunch, [DishId(0), DishId(1)])
+  menu.set(40, [DishId(3)])
+  expect order(Plan.new(Frozen.of(home), menu), lunch, 2).map(dish => names[Int(dish)])
+    == ["liked", "unserved", "served", "suits fewer"]
 }
 
 type Pick = Int where 0 <= it < 5
