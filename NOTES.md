@@ -44,6 +44,8 @@ SPEC.md is a short brief. These were decided without the owner.
 - A dish that's on the menu but no longer in dishes.csv stays there, and suits nobody.
 - A change that can't be saved isn't made. That includes when menu.csv has changed on disk since it
   was read.
+- If menu.csv goes missing during a meeting, then `r`, `p` or quitting puts it back and says so. To
+  start again from an empty menu, remove it while the program isn't running.
 - Printing with `p` reloads the sheets first, and prints nothing if they can't be read.
 - A reload that finds different dishes or a different menu forgets the undo history and the copy.
 - Quitting exits with 0, Ctrl-C with 130, a bad command line with 2, and any other failure with 1.

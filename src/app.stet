@@ -246,12 +246,25 @@ pub fn App.fill_empty_sittings(edit self, home_folder: Path) {
   @change(home_folder, menu, "Filled every empty {meal.name} with these dishes.")
 }
 
-// Reads the sheets again, and returns whether they could be read.
-pub fn App.reload(edit self, home_folder: Path) -> ignorable Bool {
-  Loaded { plan, seen } = folder.load(home_folder) catch e {
+pub fn App.reload(edit self, home_folder: Path) {
+  loaded = @read_again(home_folder) else return
+  @take_in(loaded)
+  @notice.add("Reloaded. {doubts_notice(@doubts.value)}")
+}
+
+// Returns none, and says why, if the sheets can't be read.
+fn App.read_again(edit self, home_folder: Path) -> Loaded? {
+  (loaded, is_put_back) = folder.reload(home_folder, @seen.value) catch e {
     @notice = "Couldn't reload, so the screen may be out of date: {e.message}"
-    return false
+    return none
   }
+
+  @notice = if is_put_back { "{folder.put_back_notice} " } else { "" }
+  loaded
+}
+
+fn App.take_in(edit self, take loaded: Loaded) {
+  Loaded { plan, seen } = take loaded
 
   // An id may now stand for another dish, and an undo would take back someone else's changes.
   if plan.home.dishes != @plan.home.dishes or plan.menu != @plan.menu {
@@ -262,18 +275,17 @@ pub fn App.reload(edit self, home_folder: Path) -> ignorable Bool {
   @doubts = Frozen.of(checks.doubts(plan.home.value))
   @plan = Frozen.of(plan)
   @seen = Frozen.of(seen)
-  @notice = "Reloaded. {doubts_notice(@doubts.value)}"
-  true
 }
 
 // Reloads first, since a food to avoid may have been added to the sheets during the meeting.
 pub fn App.print(edit self, home_folder: Path) {
-  if not @reload(home_folder) { return @notice.insert(0, "Nothing was printed. ") }
+  loaded = @read_again(home_folder) else return @notice.insert(0, "Nothing was printed. ")
+  @take_in(loaded)
   folder.save_papers(home_folder, @plan.value) catch e {
-    @notice = "Couldn't print: {e.message}"
-    return
+    return @notice.add("Couldn't print: {e.message}")
   }
 
-  @notice =
+  @notice.add(
     "Wrote menus.txt and kitchen.txt in {folder.printed_folder}/. {doubts_notice(@doubts.value)}"
+  )
 }

@@ -31,6 +31,38 @@ pub fn load(folder: Path) -> Loaded {
   }
 }
 
+// Loads the sheets during a meeting, and says whether the menu's file had to be put back. A missing
+// file is an empty menu only in a home that hasn't had one.
+pub fn reload(folder: Path, seen: Seen) -> (Loaded, Bool) {
+  claim if succeeds and seen.bytes is not none { result.0.seen.bytes is not none }
+
+  loaded = load(folder)
+  if loaded.seen.bytes is not none or seen.bytes is none { return (loaded, false) }
+
+  is_put_back = put_menu_back(folder, seen)
+  again = load(folder)
+  if again.seen.bytes is none { fail Failure { message: "{menu_file} is missing" } }
+  (again, is_put_back)
+}
+
+pub const put_back_notice = "{menu_file} had gone missing, and has been put back."
+
+// Writes the menu's file as it was last seen, if it has gone missing. Returns whether it had.
+pub fn put_menu_back(folder: Path, seen: Seen) -> Bool {
+  bytes = seen.bytes else return false
+  path: Path = "{folder}/{menu_file}"
+  {
+    if io.exists(path) { return false }
+    io.save_new(path, bytes)
+  } catch error {
+    fail Failure {
+      message: "{menu_file} may be missing, and can't be put back: {error.unquoted()}",
+    }
+  }
+
+  true
+}
+
 fn read_sheets(folder: Path) -> Loaded {
   pantry = records.read_pantry(io.read("{folder}/{ingredients_file}"))
   var dishes = records.read_dishes(io.read("{folder}/{dishes_file}"), pantry)

@@ -62,6 +62,15 @@ fn main() -> u8 {
     return io.report(1, "menucycle: can't use the terminal: {e}")
   }
 
+  // If the file went missing during the meeting, this is the last chance to keep the menu.
+  is_put_back = folder.put_menu_back(home_folder, app.seen.value) catch e {
+    return io.report(1, "menucycle: {system.unquoted_line(e.message)}")
+  }
+
+  if is_put_back {
+    Log.line("menucycle: {system.unquoted_line(folder.put_back_notice)}")
+  }
+
   match ending {
     :quit => 0
     :interrupted => 130  // as a shell reports Ctrl-C

@@ -1,6 +1,7 @@
 // These tests run the real main on a fake terminal. Time is simulated, so waiting takes no time.
 import sockets { FakeSignals }
 import system { FakeEnv, FakeLog, FakeStdin, FakeStdout }
+import tasks
 import unix { FakeTerminal }
 import ./fixtures { example_disk }
 
@@ -31,6 +32,21 @@ test "the terminal is put back after SIGTERM" {
   Signals.after(1s, :term)
   _ = main()
   expect Terminal.mode is :normal and Signals.exit_signal == :term
+}
+
+fn lose_the_menu() {
+  _ = tasks.sleep(1s)
+  io.remove("home/menu.csv")
+}
+
+test "a menu whose file goes missing is put back on the way out" {
+  run_as_written()
+  agreed = copy Fs.files["home/menu.csv"]
+  (keys, expected) = each(("q", 0), ("\x03", 130))
+  Stdin.after(2s, keys)
+  (code, _) = tasks.all(() => main(), () => lose_the_menu())
+  expect code == expected and Fs.files["home/menu.csv"] == agreed
+  expect Log.lines == ["menucycle: menu.csv had gone missing, and has been put back."]
 }
 
 test "it says so if there's no terminal" {

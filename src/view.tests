@@ -186,6 +186,34 @@ test "printing doesn't stop a change from being undone" {
   expect saved_dishes(1) == "Cottage pie · Fish pie · Omelette"
 }
 
+test "a menu whose file goes missing is put back, and can still be printed and undone" {
+  var meeting = Meeting.new()
+  _ = meeting.press("n\rxp")
+  agreed = copy Fs.files["home/menu.csv"]
+  printed = copy Fs.files["home/printed/menus.txt"]
+  _ = Fs.files.swap_remove("home/menu.csv")
+
+  screen = meeting.press(each("p", "r", "xr"))
+  expect screen.contains("menu.csv had gone missing") and screen.contains("│ Fish pie")
+  expect Fs.files["home/menu.csv"] == agreed and Fs.files["home/printed/menus.txt"] == printed
+  _ = meeting.press("u")
+  expect saved_dishes(1) == "Cottage pie · Fish pie · Omelette"
+}
+
+test "a menu that can't be put back stays on the screen until it can" {
+  var meeting = Meeting.new()
+  agreed = copy Fs.files["home/menu.csv"]
+  room = Fs.free_bytes
+  _ = Fs.files.swap_remove("home/menu.csv")
+  Fs.free_bytes = 0
+  screen = meeting.press("p")
+  expect screen.contains("Nothing was printed.") and screen.contains("57 of 84 sittings ok")
+
+  Fs.free_bytes = room
+  _ = meeting.press("r")
+  expect Fs.files["home/menu.csv"] == agreed
+}
+
 test "help explains the grid, and takes every key until it's closed" {
   expect screen_after("?n").contains("everyone has a real choice")
   expect screen_after("?n{escape}").contains("Week 1 Monday breakfast")
