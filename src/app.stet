@@ -5,6 +5,7 @@ import ./cycle { Sitting, days_in_week, meals_in_day, sittings, step }
 import ./folder { Loaded, Seen }
 import ./home { DishId }
 import ./menu { Menu }
+import ./menu_sheet { menu_file }
 import ./plan { Plan, Standing, is_settled }
 import ./ranking { Suggestion, better_off, is_forecast, is_honest, is_no_worse }
 
@@ -248,8 +249,19 @@ pub fn App.fill_empty_sittings(edit self, home_folder: Path) {
 
 pub fn App.reload(edit self, home_folder: Path) {
   loaded = @read_again(home_folder) else return
+  if loaded.plan.has_same_menu(@plan.value) {
+    @notice.add("Reloaded. ")
+  } else {
+    // A spreadsheet may have saved a stale menu, and then the screen has the only agreed one.
+    folder.keep_menu(home_folder, @plan.value) catch e {
+      return @notice.add("Couldn't reload, as the menu on the screen can't be kept: {e.message}")
+    }
+
+    @notice.add("Reloaded a different menu. The one before is in {folder.kept_menu_file}. ")
+  }
+
   @take_in(loaded)
-  @notice.add("Reloaded. {doubts_notice(@doubts.value)}")
+  @notice.add(doubts_notice(@doubts.value))
 }
 
 // Returns none, and says why, if the sheets can't be read.
@@ -280,6 +292,15 @@ fn App.take_in(edit self, take loaded: Loaded) {
 // Reloads first, since a food to avoid may have been added to the sheets during the meeting.
 pub fn App.print(edit self, home_folder: Path) {
   loaded = @read_again(home_folder) else return @notice.insert(0, "Nothing was printed. ")
+  if not loaded.plan.has_same_menu(@plan.value) {
+    return @notice.add("Nothing was printed. {menu_file} has changed on disk. Press r to reload.")
+  }
+
+  // The printed menus may be all that's left of a menu whose file was lost.
+  if loaded.plan.menu.is_empty() {
+    return @notice.add("Nothing was printed. The menu is empty.")
+  }
+
   @take_in(loaded)
   folder.save_papers(home_folder, @plan.value) catch e {
     return @notice.add("Couldn't print: {e.message}")

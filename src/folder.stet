@@ -9,6 +9,7 @@ import ./records { dishes_file, ingredients_file, residents_file }
 import ./sheet
 
 pub const printed_folder = "printed"
+pub const kept_menu_file = "menu-before-reload.csv"
 
 // How long a save waits for another copy of the program to finish its own.
 const time_to_wait = 2s
@@ -92,6 +93,13 @@ pub fn save_menu(folder: Path, plan: Plan, edit seen: Seen) {
   }
 
   seen.bytes = bytes
+}
+
+// Keeps a copy of a menu that something else has written over.
+pub fn keep_menu(folder: Path, plan: Plan) {
+  io.save("{folder}/{kept_menu_file}", write_menu(plan.menu, plan.home.dishes)) catch error {
+    fail Failure { message: error.unquoted() }
+  }
 }
 
 pub fn save_papers(folder: Path, plan: Plan) {

@@ -14,3 +14,5 @@ pub fn Menu.set(edit self, sitting: Sitting, offer: [DishId]) {
 }
 
 pub fn Menu.times_served(self, dish: DishId) -> Size { @offers.count(offer => offer.has(dish)) }
+
+pub fn Menu.is_empty(self) -> Bool { @offers.all(offer => offer.is_empty()) }

@@ -248,3 +248,16 @@ pub fn Plan.count_settled(self) -> Size {
 
   settled
 }
+
+// The keys of the dishes on offer. Unlike their ids, these survive an edit of the sheets.
+fn Plan.offered_keys(self, sitting: Sitting) -> List<Text> {
+  @offer(sitting).map(dish => @home.analyses[Int(dish)].key)
+}
+
+pub fn Plan.has_same_menu(self, other: Plan) -> Bool {
+  for sitting in 0..sittings {
+    if @offered_keys(sitting) != other.offered_keys(sitting) { return false }
+  }
+
+  true
+}

@@ -214,6 +214,53 @@ test "a menu that can't be put back stays on the screen until it can" {
   expect Fs.files["home/menu.csv"] == agreed
 }
 
+test "a menu that was changed on disk isn't printed unseen" {
+  var meeting = Meeting.new()
+  _ = meeting.press("n\rxp")
+  printed = copy Fs.files["home/printed/menus.txt"]
+  Fs.files["home/menu.csv"] =
+    copy each("Week,Day,Meal,Dish", "Week,Day,Meal,Dish\n1,Monday,lunch,Toast").bytes
+
+  screen = meeting.press("p")
+  expect screen.contains("Nothing was printed. menu.csv has changed on disk.")
+  expect screen.contains("│ Fish pie") and Fs.files["home/printed/menus.txt"] == printed
+}
+
+test "the same menu is printed, however its sheets were saved again" {
+  var meeting = Meeting.new()
+  edit_sheet("menu.csv", "Porridge\n", "PORRIDGE\r\n")
+  edit_sheet("dishes.csv", "Porridge,", "Kippers,,fish\nporridge,")
+  expect meeting.press("p").contains("Wrote menus.txt")
+  expect meeting.press("r").contains("Reloaded. ")
+    and not Fs.files.has("home/menu-before-reload.csv")
+}
+
+test "an empty menu isn't printed over the last one" {
+  _ = screen_after("p")
+  printed = copy Fs.files["home/printed/menus.txt"]
+  _ = Fs.files.swap_remove("home/menu.csv")
+  expect screen_after("p").contains("Nothing was printed. The menu is empty.")
+  expect Fs.files["home/printed/menus.txt"] == printed
+}
+
+test "a spreadsheet that saves a stale menu doesn't lose the meeting's" {
+  stale = copy Fs.files["home/menu.csv"]
+  var meeting = Meeting.new()
+  _ = meeting.press("n\rx")
+  agreed = copy Fs.files["home/menu.csv"]
+  Fs.files["home/menu.csv"] = stale
+
+  room = Fs.free_bytes
+  Fs.free_bytes = 0
+  refused = meeting.press("r")
+  expect refused.contains("Couldn't reload") and not refused.contains("│ Cottage pie")
+
+  Fs.free_bytes = room
+  screen = meeting.press("r")
+  expect screen.contains("Reloaded a different menu.") and screen.contains("│ Cottage pie")
+  expect Fs.files["home/menu-before-reload.csv"] == agreed
+}
+
 test "help explains the grid, and takes every key until it's closed" {
   expect screen_after("?n").contains("everyone has a real choice")
   expect screen_after("?n{escape}").contains("Week 1 Monday breakfast")
