@@ -6,7 +6,7 @@ import ./folder { Loaded, Seen }
 import ./home { DishId }
 import ./menu { Menu }
 import ./menu_sheet { menu_file }
-import ./plan { Plan, Standing, is_settled }
+import ./plan { Plan, Standing, is_same_menu, is_settled }
 import ./ranking { Suggestion, better_off, is_forecast, is_honest, is_no_worse }
 
 pub table Page | title: Str  | key: Char {
@@ -131,6 +131,12 @@ pub fn App.open_next_problem_of(edit self, resident: Size) {
 // Every change to the menu comes through here. It's shown only once it's saved, so there's never
 // anything to lose by quitting. Returns whether it was saved.
 fn App.adopt(edit self, home_folder: Path, take menu: Menu) -> Bool {
+  claim if result {
+    @plan.menu == menu and any folder.save_menu(_, saved, _) returned _ { saved.menu == menu }
+  } else {
+    identical(@plan, old @plan) and identical(@seen, old @seen)
+  }
+
   plan = Plan.new(@plan.home, menu)
   var seen = @seen.value
   folder.save_menu(home_folder, plan, edit seen) catch e {
@@ -248,6 +254,10 @@ pub fn App.fill_empty_sittings(edit self, home_folder: Path) {
 }
 
 pub fn App.reload(edit self, home_folder: Path) {
+  // The menu on the screen stays, or else a copy of it has been saved.
+  claim is_same_menu(@plan.value, old @plan.value)
+    or any folder.keep_menu(_, kept) returned _ { identical(kept, old @plan.value) }
+
   loaded = @read_again(home_folder) else return
   if loaded.plan.has_same_menu(@plan.value) {
     @notice.add("Reloaded. ")
@@ -291,6 +301,11 @@ fn App.take_in(edit self, take loaded: Loaded) {
 
 // Reloads first, since a food to avoid may have been added to the sheets during the meeting.
 pub fn App.print(edit self, home_folder: Path) {
+  claim is_same_menu(@plan.value, old @plan.value)
+  claim before folder.save_papers(_, printed) {
+    is_same_menu(printed, old @plan.value) and any offer in printed.menu.offers { offer.size > 0 }
+  }
+
   loaded = @read_again(home_folder) else return @notice.insert(0, "Nothing was printed. ")
   if not loaded.plan.has_same_menu(@plan.value) {
     return @notice.add("Nothing was printed. {menu_file} has changed on disk. Press r to reload.")

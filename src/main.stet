@@ -14,6 +14,15 @@ import ./papers { Paper }
 import ./plan { Plan }
 import ./view
 
+// Nothing else can write to the home's folder.
+claim never uses files except [
+  files.read,
+  folder.save_menu,
+  folder.put_menu_back,
+  folder.keep_menu,
+  folder.save_papers,
+]
+
 // Plans a four-week menu. FOLDER holds ingredients.csv, dishes.csv and residents.csv.
 data Options {
   folder: cli.File,

@@ -249,12 +249,24 @@ pub fn Plan.count_settled(self) -> Size {
   settled
 }
 
-// The keys of the dishes on offer. Unlike their ids, these survive an edit of the sheets.
+// The dishes on offer by their keys, which unlike their ids survive an edit of the sheets.
+spec fn offered(plan: Plan, sitting: Int) -> [Text] {
+  plan.menu.offers[sitting].map(dish => plan.home.analyses.get(Int(dish))?.key else "")
+}
+
+pub spec fn is_same_menu(first: Plan, second: Plan) -> Bool {
+  every sitting in 0..sittings { offered(first, sitting) == offered(second, sitting) }
+}
+
 fn Plan.offered_keys(self, sitting: Sitting) -> List<Text> {
+  claim result == offered(self, sitting)
+
   @offer(sitting).map(dish => @home.analyses[Int(dish)].key)
 }
 
 pub fn Plan.has_same_menu(self, other: Plan) -> Bool {
+  claim result == is_same_menu(self, other)
+
   for sitting in 0..sittings {
     if @offered_keys(sitting) != other.offered_keys(sitting) { return false }
   }
