@@ -2,7 +2,7 @@
 import ./cycle { Meal }
 import ./home { Dish, Resident }
 import ./pantry { Makeup, Pantry, key }
-import ./sheet { Row, keys_in, tidy }
+import ./sheet { Names, Row, keys_in, tidy }
 
 pub const ingredients_file = "ingredients.csv"
 pub const dishes_file = "dishes.csv"
@@ -25,7 +25,7 @@ fn names_of(rows: [Row]) -> Set<Text> {
 
 pub fn read_pantry(bytes: [u8]) -> Pantry {
   rows = sheet.read(ingredients_file, bytes, ["Ingredient", "Contains"])
-  names = names_of(rows)
+  names = Names.new(names_of(rows).keys())
   var pantry = Pantry {}
   for row in rows {
     pantry.makeups[key(row.cells[0])] = makeup_of(keys_in(row.cells[1], names))
@@ -49,9 +49,9 @@ fn makeup_of(take parts: List<Text>) -> Makeup {
 pub fn read_dishes(bytes: [u8], pantry: Pantry) -> List<Dish> {
   rows = sheet.read(dishes_file, bytes, ["Dish", "Meals", "Ingredients"])
   _ = names_of(rows)
-  known = Set.of(pantry.makeups.keys())
+  known = Names.new(pantry.makeups.keys())
   rows.map(row => {
-    meals = keys_in(row.cells[1], Set()).map(name => read_meal(row, name))
+    meals = keys_in(row.cells[1], Names.new([])).map(name => read_meal(row, name))
     Dish {
       name: tidy(row.cells[0]),
       meals: if meals.is_empty() { copy Meal.all } else { meals },
@@ -65,11 +65,11 @@ pub fn read_meal(row: Row, name: Str) -> Meal {
 }
 
 // The keys of everything that a resident can like, dislike or avoid.
-pub fn food_names(pantry: Pantry, dishes: [Dish]) -> Set<Text> {
-  Set.of(pantry.makeups.keys() + dishes.map(dish => key(dish.name)))
+pub fn food_names(pantry: Pantry, dishes: [Dish]) -> Names {
+  Names.new(pantry.makeups.keys() + dishes.map(dish => key(dish.name)))
 }
 
-pub fn read_residents(bytes: [u8], foods: Set<Text>) -> List<Resident> {
+pub fn read_residents(bytes: [u8], foods: Names) -> List<Resident> {
   rows = sheet.read(residents_file, bytes, ["Resident", "Likes", "Dislikes", "Avoids"])
   _ = names_of(rows)
   rows.map(row => {

@@ -4,7 +4,7 @@ fn pantry_of(rows: Str) -> Pantry { read_pantry("Ingredient,Contains\n{rows}") }
 fn dishes_of(rows: Str) -> List<Dish> { read_dishes("Dish,Meals,Ingredients\n{rows}", Pantry {}) }
 
 fn residents_of(rows: Str) -> List<Resident> {
-  read_residents("Resident,Likes,Dislikes,Avoids\n{rows}", Set.of<Text>(["egg", "milk"]))
+  read_residents("Resident,Likes,Dislikes,Avoids\n{rows}", Names.new(["egg", "milk"]))
 }
 
 test "only an ingredient that says so is plain" {

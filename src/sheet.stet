@@ -63,17 +63,45 @@ fn all_rows(file: Str, bytes: [u8]) -> List<Row> {
   }
 }
 
+// The keys that a cell may name. Those that have commas are also kept with their pieces.
+pub type Names { keys: Set<Text>, with_commas: List<(Text, List<Text>)> }
+
+pub fn Names.new(keys: [Text]) -> Names {
+  with_commas = keys.filter(name => name.has(',')).map(name => (copy name, pieces_of(name)))
+  Names { keys: Set.of(keys), with_commas }
+}
+
+pub fn Names.has(self, name: Str) -> Bool { @keys.has(name) }
+
+fn pieces_of(phrase: Str) -> List<Text> {
+  phrase.split(',').map(piece => key(piece)).filter(piece => not piece.is_empty())
+}
+
+fn has_run(pieces: [Text], run: [Text]) -> Bool {
+  if run.is_empty() { return false }
+  for start in 0..=pieces.size - run.size {
+    if pieces[start..start + run.size] == run { return true }
+  }
+
+  false
+}
+
 // Returns the keys of the names in a cell, which are separated by semicolons, line breaks or
 // commas. A comma may also be part of a known name, as in "Ham, egg and chips". If it can be
 // read either way it's read both ways, so that no food is missed.
-pub fn keys_in(cell: Str, known: Set<Text>) -> List<Text> {
+pub fn keys_in(cell: Str, known: Names) -> List<Text> {
   var keys = List<Text>()
   for phrase in unicode.split_where(cell, char => char is ';' | '\n' | '\r') {
-    pieces = phrase.split(',').map(piece => key(piece)).filter(piece => not piece.is_empty())
+    pieces = pieces_of(phrase)
     is_one_name = known.has(key(phrase))
     if is_one_name { keys.push_unique(key(phrase)) }
     if not is_one_name or pieces.all(piece => known.has(piece)) {
       for piece in pieces { keys.push_unique(piece) }
+    }
+
+    // "stock, chicken, rice" may be "stock, chicken" and rice.
+    for (name, run) in known.with_commas {
+      if has_run(pieces, run) { keys.push_unique(name) }
     }
   }
 
