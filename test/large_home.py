@@ -19,6 +19,10 @@ for n in range(1200):
     parts[f"sauce {n:04}"] = rng.sample(pool, 2)
 foods = plain + list(parts)
 dishes = {f"dish {n:04}": rng.sample(foods, rng.randrange(6)) for n in range(1000)}
+# Some dishes are also ingredients of other dishes, and their two rows disagree.
+for n in range(0, 30, 5):
+    parts[f"dish {n:04}"] = rng.sample(plain, 2)
+    dishes[f"dish {n + 1:04}"].append(f"dish {n:04}")
 residents = {
     f"R{n}": {
         "likes": rng.sample(foods, 5) + rng.sample(list(dishes), 50),
@@ -59,7 +63,7 @@ write("menu", "Week Day Meal Dish", [[*at, dish] for at, offer in menu.items() f
 
 @functools.cache
 def inside(name):
-    return {name}.union(*map(inside, dishes.get(name) or parts.get(name, [])))
+    return {name}.union(*map(inside, dishes.get(name, []) + parts.get(name, [])))
 
 
 def avoids(resident, dish):
