@@ -54,3 +54,32 @@ test "whatever fails, the menu is the old one or the new, and the new if it was 
   expect menu == with_first_offer(loaded.plan, 1).menu
     or (not is_saved and menu == loaded.plan.menu)
 }
+
+test "whatever fails, a missing menu is put back whole or not at all, and is never taken as empty" {
+  loaded = load("home")
+  io.remove("home/menu.csv")
+  is_put_back = simulate(() => sim.with_crashes(() => {
+    (again, is_said) = reload("home", loaded.seen) catch _ { return false }
+    expect again.plan.menu == loaded.plan.menu
+    is_said
+  }))
+
+  Disk.restart(Sim.below(9))
+
+  // Only a reload that says it put the file back has synced it. One that just read it hasn't.
+  saved = read_if_there("home/menu.csv")
+  expect saved == loaded.seen.bytes or (not is_put_back and saved is none)
+}
+
+test "of two meetings that put a menu back at once, one does, and neither writes over it" {
+  first = load("home")
+  expect try_save(first, 1)
+  seen = [first.seen, load("home").seen]
+  io.remove("home/menu.csv")
+  did = simulate(only: [], () => tasks.map(seen, each => put_menu_back("home", each) catch _ {
+    false
+  }))
+
+  expect did[0] != did[1]
+  expect read_if_there("home/menu.csv") == seen[if did[0] { 0 } else { 1 }].bytes
+}

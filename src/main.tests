@@ -49,6 +49,32 @@ test "a menu whose file goes missing is put back on the way out" {
   expect Log.lines == ["menucycle: menu.csv had gone missing, and has been put back."]
 }
 
+test "quitting isn't a success if a missing menu can't be put back" {
+  run_as_written()
+  Stdin.after(2s, "q")
+  (code, _) = tasks.all(
+    () => main(),
+    () => {
+      lose_the_menu()
+      Fs.free_bytes = 0
+    },
+  )
+  expect code == 1 and Log.lines[0].contains("can't be put back")
+}
+
+test "a home that has no menu yet is left without one" {
+  run_as_written()
+  io.remove("home/menu.csv")
+  Stdin.after(1s, "rq")
+  expect main() == 0 and Log.lines.is_empty() and not Fs.files.has("home/menu.csv")
+}
+
+test "a bad command line exits with 2" {
+  run_as_written()
+  Env.arguments = ["home", "--print", "bills"]
+  expect main() == 2
+}
+
 test "it says so if there's no terminal" {
   Terminal.attached = false
   expect main() == 1 and Log.lines.any(line => line.contains("can't use the terminal"))

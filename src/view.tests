@@ -95,6 +95,19 @@ test "a change that can't be saved isn't shown as made" {
   expect screen.contains("Couldn't save that change") and screen.contains("│ Cottage pie")
 }
 
+test "an undo that can't be saved isn't made, and can be tried again" {
+  var meeting = Meeting.new()
+  _ = meeting.press("n\rx")
+  room = Fs.free_bytes
+  Fs.free_bytes = 0
+  screen = meeting.press("u")
+  expect screen.contains("Couldn't save that change") and not screen.contains("│ Cottage pie")
+
+  Fs.free_bytes = room
+  expect meeting.press("u").contains("Undone.")
+  expect saved_dishes(1) == "Cottage pie · Fish pie · Omelette"
+}
+
 test "a second meeting can't write over the first's changes" {
   var first = Meeting.new(), second = Meeting.new()
   _ = first.press("n\rx")
