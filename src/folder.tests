@@ -45,8 +45,17 @@ test "of two meetings that save at once, one is told that it didn't" {
   expect load("home").plan.offer(0) == [DishId(if saved[0] { 0 } else { 1 })]
 }
 
+// A simulation loads the sheets for every fault, so with short ones it has time for more faults.
+fn load_a_tiny_home() -> Loaded {
+  Fs.files["home/ingredients.csv"] = copy "Ingredient,Contains".bytes
+  Fs.files["home/dishes.csv"] = copy "Dish,Meals,Ingredients\nPorridge,,\nToast,,".bytes
+  Fs.files["home/residents.csv"] = copy "Resident,Likes,Dislikes,Avoids".bytes
+  Fs.files["home/menu.csv"] = copy "Week,Day,Meal,Dish\n1,Monday,lunch,Porridge".bytes
+  load("home")
+}
+
 test "whatever fails, the menu is the old one or the new, and the new if it was said to be saved" {
-  loaded = load("home")
+  loaded = load_a_tiny_home()
   is_saved = simulate(() => sim.with_crashes(() => try_save(loaded, 1)))
   Disk.restart(Sim.below(9))
 
@@ -56,7 +65,7 @@ test "whatever fails, the menu is the old one or the new, and the new if it was 
 }
 
 test "whatever fails, a missing menu is put back whole or not at all, and is never taken as empty" {
-  loaded = load("home")
+  loaded = load_a_tiny_home()
   io.remove("home/menu.csv")
   is_put_back = simulate(() => sim.with_crashes(() => {
     (again, is_said) = reload("home", loaded.seen) catch _ { return false }
