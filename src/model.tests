@@ -5,6 +5,7 @@ import system { FakeDisk, FakeLog }
 import extra/term_ui as ui
 import ./app { App }
 import ./folder
+import ./papers { Paper }
 import ./view
 
 with Fs, Disk, FileInfo, FileControl = FakeDisk.new(), Log = FakeLog.new()
@@ -120,6 +121,8 @@ fn Model.ratings(self, person: Person) -> List<Text> {
   })
 }
 
+fn Model.all_ratings(self) -> List<List<Text>> { @residents.map(person => @ratings(person)) }
+
 fn who(ratings: [List<Text>], sitting: Size, word: Str) -> List<Text> {
   var names = List<Text>()
   for at, name in people {
@@ -139,9 +142,17 @@ fn badge(model: Model, ratings: [List<Text>], sitting: Size) -> Text {
   "ok"
 }
 
+// Starts the program on the model's sheets, at the first sitting that has a dish.
+fn Model.open(self) -> App {
+  @write_sheets()
+  var state = App.new(folder.load("home"))
+  state.cursor = @menu.find_where(offer => not offer.is_empty()) else 0
+  state
+}
+
 // The lines of the screen, with no borders and with one space between words.
 fn lines_of(edit state: App) -> List<Text> {
-  var session = ui.Session.new((80, 24))
+  var session = ui.Session.new((100, 40))
   screen = session
     .render((edit provider) => with ui.View = edit provider { view.show(edit state, "home") })
     .text()
@@ -151,17 +162,16 @@ fn lines_of(edit state: App) -> List<Text> {
 test "the grid, its summary and the residents' totals agree with a model" (seed: u64) {
   set_time_limit(120s)
   model = Model.new(seed)
-  model.write_sheets()
-  ratings = model.residents.map(person => model.ratings(person))
+  ratings = model.all_ratings()
   badges = List.filled_by(84, sitting => badge(model, ratings, sitting))
 
-  var state = App.new(folder.load("home"))
-  state.cursor = model.menu.find_where(offer => not offer.is_empty()) else 0
+  var state = model.open()
   grid = lines_of(edit state)
   expect grid[0].ends_with(" {badges.count(each => each == "ok")} of 84 sittings ok")
+  rows = grid.filter(line => not line.is_empty())[2..]
   for row in 0..12 {
     cells = List.filled_by(7, day => badges[row / 3 * 21 + day * 3 + row % 3])
-    expect grid[2 + row].ends_with("{meals[row % 3]} {cells.join(" ")}")
+    expect rows[row].ends_with("{meals[row % 3]} {cells.join(" ")}")
   }
 
   if not model.menu[state.cursor].is_empty() {
@@ -177,4 +187,117 @@ test "the grid, its summary and the residents' totals agree with a model" (seed:
     counts = ["none", "same", "one"].map(word => "{ratings[at].count(each => each == word)}")
     expect totals.any(line => "{line} ".starts_with("{name} {counts.join(" ")} "))
   }
+}
+
+test "an open sitting gives each resident's options, as the model does" (seed: u64) {
+  set_time_limit(120s)
+  model = Model.new(seed)
+  var state = model.open()
+  state.open_sitting()
+  lines = lines_of(edit state)
+  offer = model.menu[state.cursor]
+  for at, person in model.residents {
+    options = offer.filter(dish => model.can_have(person, dish))
+    line = lines.first_where(each => each.starts_with(people[at])) else panic("no such resident")
+    match options[..] {
+      [] => expect line.starts_with("{people[at]} No option")
+      [dish] => expect line.cut(',').0.ends_with(" Only {dish}")
+      else => expect line == "{people[at]} A choice {options.join(" · ")}"
+    }
+
+    for dish in offer {
+      row = lines.first_where(each => each.starts_with("{dish} ")) else panic("no such dish")
+      expect (row.contains(people[at]) or row.contains("Anyone")) == not options.has(dish)
+    }
+  }
+}
+
+const worst_to_best: List<Text> = ["none", "same", "one", "ok"]
+
+fn moved_up(before: [List<Text>], after: [List<Text>], sitting: Size) -> List<Text> {
+  var names = List<Text>()
+  for at, name in people {
+    from = worst_to_best.find(before[at][sitting]) else panic("no such rating")
+    if worst_to_best[from + 1..].has(after[at][sitting]) { names.push(name) }
+  }
+
+  names
+}
+
+fn named_in(line: Str) -> List<Text> { people.filter(name => line.contains(name)) }
+
+test "each replacement on the screen does what it would do to the model" (
+  seed: u64,
+  is_searched: Bool,
+) {
+  set_time_limit(120s)
+  model = Model.new(seed)
+  var state = model.open()
+  sitting = state.cursor
+  search = if is_searched { "s" } else { "" }
+  state.open_picker(0)
+  if edit state.picker is some(picker) { picker.search = search }
+  lines = lines_of(edit state)
+
+  before = model.all_ratings()
+  now = worst_to_best.map(word => who(before, sitting, word).size)
+  expect lines.any(
+    line => line.starts_with("Now: {now[0]} none, {now[1]} same again, {now[2]} one ")
+  )
+
+  rows = lines.filter(line => dish_names.has(line.cut(' ').0))
+  expect rows.map(row => Text(row.cut(' ').0)).sorted()
+    == dish_names
+      .filter(dish => dish.contains(search) and not model.menu[sitting].has(dish))
+      .sorted()
+
+  var left_with_nothing = List<Size>()
+  for place, row in rows {
+    dish = row.cut(' ').0
+    var changed = copy model
+    if changed.menu[sitting].is_empty() {
+      changed.menu[sitting].push(dish)
+    } else {
+      changed.menu[sitting][0] = dish
+    }
+
+    after = changed.all_ratings()
+    counts = worst_to_best.map(word => who(after, sitting, word).size)
+    hurt = moved_up(after, before, sitting)
+    helped = moved_up(before, after, sitting)
+    expect row.starts_with("{dish} {counts[0]} {counts[1]} {counts[2]} {hurt.size}")
+    expect named_in(row) == helped
+    left_with_nothing.push(counts[0])
+
+    if place > 0 { continue }
+    for (heading, names) in [
+      ("No option", who(after, sitting, "none")),
+      ("Hurts", hurt),
+      ("Helps", helped),
+    ] {
+      expect named_in(lines.first_where(line => line.starts_with(heading)) else "") == names
+    }
+  }
+
+  expect left_with_nothing.is_sorted()
+}
+
+test "the wall menus have each dish under its own week, day and meal" (seed: u64) {
+  model = Model.new(seed)
+  var printed = List.filled(84, List<Text>())
+  for week, page in Paper.menus.render(model.open().plan.value).split('\x0c').list() {
+    for day, block in page.split_text("-".repeat(80) + "\n").list()[1..8] {
+      expect block.starts_with(days[day])
+      for line in block.lines() {
+        for meal in 0..3 {
+          cell = line.pad_end(80)[11 + 23 * meal..34 + 23 * meal].trim()
+          if cell.starts_with("- ") or cell.starts_with("* ") {
+            printed[week * 21 + day * 3 + meal].push(cell[2..])
+          }
+        }
+      }
+    }
+  }
+
+  expect printed == model.menu
 }
