@@ -58,24 +58,43 @@ names in a cell with semicolons or commas. Case doesn't matter.
 
 ## What's proved
 
-These hold for the ingredients, dishes, residents and menu as they were read.
+These hold for the ingredients, dishes, residents and menu as they were read. They say nothing of a
+call that crashes, and they take on trust which spellings are the same name.
 
 - A dish is never an option for someone who avoids one of its ingredients, however deep in a sauce.
-  It's nobody's option if any of them is unknown, or if it lists none. Otherwise it is an option,
-  unless the resident dislikes it or avoids it by name.
+  Where a dish and an ingredient share a name, that goes for what either row lists. It's nobody's
+  option if any ingredient is unknown, or if it lists none. Otherwise it is an option, unless the
+  resident dislikes it or avoids it by name.
+- The residents who are found for the kitchen's "Never for" are exactly those who avoid the dish or
+  something that it's known to hold. Its "Most" is the number for whom the dish is an option.
 - A resident is rated as having no option, one option or a choice exactly when that's so. A choice
-  is two different dishes.
+  is two different dishes. Their totals for the cycle count each rating correctly.
 - Their one option is rated a repeat exactly when it's also their only one at another sitting within
-  seven days, including across the join between the last week and the first.
-- Every dish for the meal that the sitting doesn't already offer is ranked, with a true forecast for
-  each resident. The order is: fewest left with nothing, then most with a choice, then fewest repeats.
+  seven days, including across the join between the last week and the first. The list of those other
+  sittings has every one of them, once, and no others.
+- A sitting's cell says "ok", and it's counted as ok, exactly when it has a dish and everyone has a
+  choice. Its worst rating, and how many residents have that, are worked out correctly. The search
+  that `n` makes stops at the next sitting that isn't ok, if there is one.
+- The ranking has each dish for the meal that the sitting doesn't already offer, once, and no other.
+  The order is: fewest left with nothing, then most with a choice, then fewest repeats. Each forecast
+  is how the residents would then stand at that sitting, and those whom it helps or hurts are exactly
+  those whose rating would rise or fall.
 - The kitchen's forecast counts each resident once, for a dish that they can have, or else lists
   them as having nothing.
+- Printing leaves the menu on the screen as it is, and prints no other menu, nor an empty one. A
+  reload changes the menu only once its copy of the old one has been saved. The step that makes a
+  change shows it only if the save succeeded. What a save leaves on the disk is only tested.
 
 ## What's only tested
 
-Reading the sheets and matching names; the screen, its keys and its totals; the order of tied
-replacements; which of their options a resident is forecast to take; the doubts on page 5; the
-printed pages; and saving, which is tried against crashes, failing disks and two meetings at once.
-The printed kitchen counts are compared with a separate model for 500 residents and 1,000 dishes.
-At that size, loading or printing takes about a second, and other keys about 50 ms or less.
+- **Reading the sheets,** and matching names.
+- **The screen and the printed pages:** that the proved answers are drawn in the right places, and
+  that each key does its job. The grid, an open sitting, the residents' totals, the replacements and
+  the wall menus are compared with a separate model, on small random homes. The printed kitchen
+  counts are compared with another, for 500 residents and 1,000 dishes. At that size, loading or
+  printing takes a second or two, and other keys about 50 ms or less.
+- **Saving,** and putting back a menu.csv that has gone missing. Both are tried against crashes,
+  failing disks and two meetings at once. Each save checks first that the file hasn't changed.
+- The order of tied replacements, which of their options a resident is forecast to take, the
+  kitchen's "Least" and "Keep for", the dishes that a resident is "left with", and the doubts on
+  page 5.
