@@ -252,9 +252,6 @@ pub proof fn the_kitchen_is_warned(home: Home, resident: Size, dish: DishId, tra
   }
 
   no_depth_hides_a_food(home, dish, trail)
-  prove if home.residents[resident].avoids.has(trail[trail.size - 1]) {
-    is_fair(:avoided, home.residents[resident], home.analyses[Int(dish)])
-  }
 }
 
 proof fn no_depth_hides_a_food(home: Home, dish: DishId, trail: [Text]) {
