@@ -274,6 +274,18 @@ test "a spreadsheet that saves a stale menu doesn't lose the meeting's" {
   expect Fs.files["home/menu-before-reload.csv"] == agreed
 }
 
+test "a spreadsheet that saves twice doesn't lose the meeting's menu either" {
+  stale = copy Fs.files["home/menu.csv"]
+  var meeting = Meeting.new()
+  _ = meeting.press("n\rx")
+  agreed = copy Fs.files["home/menu.csv"]
+  Fs.files["home/menu.csv"] = stale
+  _ = meeting.press("r")
+  edit_sheet("menu.csv", "Porridge", "Toast")
+  expect meeting.press("r").contains("Reloaded a different menu.")
+  expect Fs.files.any((_, bytes) => bytes == agreed)
+}
+
 test "help explains the grid, and takes every key until it's closed" {
   expect screen_after("?n").contains("everyone has a real choice")
   expect screen_after("?n{escape}").contains("Week 1 Monday breakfast")
