@@ -97,6 +97,10 @@ pub fn save_menu(folder: Path, plan: Plan, edit seen: Seen) {
 
 // Keeps a copy of a menu that something else has written over.
 pub fn keep_menu(folder: Path, plan: Plan) {
+  // It writes over nothing, since any file may be the last copy of another menu.
+  claim never uses files except [io.save_new]
+  claim if succeeds { io.save_new returned _ }
+
   io.save("{folder}/{kept_menu_file}", write_menu(plan.menu, plan.home.dishes)) catch error {
     fail Failure { message: error.unquoted() }
   }
