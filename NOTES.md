@@ -50,7 +50,7 @@ SPEC.md is a short brief. These were decided without the owner.
   start again from an empty menu, remove it while the program isn't running.
 - Printing with `p` reloads the sheets first, and prints nothing if they can't be read, if the menu
   on disk isn't the one on the screen, or if the menu is empty.
-- Before `r` takes in a different menu, it saves the one on the screen as menu-before-reload.csv, in
-  place of any earlier one. If that can't be saved, it doesn't reload.
+- Before `r` takes in a different menu, it saves the one on the screen as menu-kept-N.csv, with the
+  first number that's free. If that can't be saved, it doesn't reload. No copy is ever removed.
 - A reload that finds different dishes or a different menu forgets the undo history and the copy.
 - Quitting exits with 0, Ctrl-C with 130, a bad command line with 2, and any other failure with 1.

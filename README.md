@@ -33,7 +33,7 @@ and prints the menus and the kitchen's counts.
 
 Each change is saved in the folder's menu.csv as it's made. If that file goes missing during a
 meeting, it's put back. If something else writes over it, `r` keeps the menu that was on the screen
-as menu-before-reload.csv. Rename that to menu.csv to go back to it.
+in a new file, such as menu-kept-1.csv. Rename that to menu.csv to go back to it.
 
 ## The home's sheets
 

@@ -263,11 +263,11 @@ pub fn App.reload(edit self, home_folder: Path) {
     @notice.add("Reloaded. ")
   } else {
     // A spreadsheet may have saved a stale menu, and then the screen has the only agreed one.
-    folder.keep_menu(home_folder, @plan.value) catch e {
+    kept_in = folder.keep_menu(home_folder, @plan.value) catch e {
       return @notice.add("Couldn't reload, as the menu on the screen can't be kept: {e.message}")
     }
 
-    @notice.add("Reloaded a different menu. The one before is in {folder.kept_menu_file}. ")
+    @notice.add("Reloaded a different menu. The one before is in {kept_in}. ")
   }
 
   @take_in(loaded)

@@ -9,7 +9,6 @@ import ./records { dishes_file, ingredients_file, residents_file }
 import ./sheet
 
 pub const printed_folder = "printed"
-pub const kept_menu_file = "menu-before-reload.csv"
 
 // How long a save waits for another copy of the program to finish its own.
 const time_to_wait = 2s
@@ -95,14 +94,23 @@ pub fn save_menu(folder: Path, plan: Plan, edit seen: Seen) {
   seen.bytes = bytes
 }
 
-// Keeps a copy of a menu that something else has written over.
-pub fn keep_menu(folder: Path, plan: Plan) {
+// Keeps a copy of a menu that something else has written over. Returns the name of the new file.
+pub fn keep_menu(folder: Path, plan: Plan) -> Text {
   // It writes over nothing, since any file may be the last copy of another menu.
   claim never uses files except [io.save_new]
   claim if succeeds { io.save_new returned _ }
 
-  io.save("{folder}/{kept_menu_file}", write_menu(plan.menu, plan.home.dishes)) catch error {
-    fail Failure { message: error.unquoted() }
+  text = write_menu(plan.menu, plan.home.dishes)
+  var number = 0
+  loop {
+    number += 1
+    name = "menu-kept-{number}.csv"
+    io.save_new("{folder}/{name}", text, wait: time_to_wait) catch error {
+      if error.reason is :exists { continue }
+      fail Failure { message: error.unquoted() }
+    }
+
+    return name
   }
 }
 

@@ -92,3 +92,12 @@ test "of two meetings that put a menu back at once, one does, and neither writes
   expect did[0] != did[1]
   expect read_if_there("home/menu.csv") == seen[if did[0] { 0 } else { 1 }].bytes
 }
+
+test "two meetings that keep their menus at once each get a file of their own" {
+  plan = load_a_tiny_home().plan
+  plans = [with_first_offer(plan, 0), with_first_offer(plan, 1)]
+  names = simulate(only: [], () => tasks.map(plans, each => keep_menu("home", each)))
+  for at, name in names {
+    expect Fs.files["home/{name}"] == write_menu(plans[at].menu, plan.home.dishes)
+  }
+}

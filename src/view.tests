@@ -244,8 +244,7 @@ test "the same menu is printed, however its sheets were saved again" {
   edit_sheet("menu.csv", "Porridge\n", "PORRIDGE\r\n")
   edit_sheet("dishes.csv", "Porridge,", "Kippers,,fish\nporridge,")
   expect meeting.press("p").contains("Wrote menus.txt")
-  expect meeting.press("r").contains("Reloaded. ")
-    and not Fs.files.has("home/menu-before-reload.csv")
+  expect meeting.press("r").contains("Reloaded. ") and not Fs.files.has("home/menu-kept-1.csv")
 }
 
 test "an empty menu isn't printed over the last one" {
@@ -271,7 +270,7 @@ test "a spreadsheet that saves a stale menu doesn't lose the meeting's" {
   Fs.free_bytes = room
   screen = meeting.press("r")
   expect screen.contains("Reloaded a different menu.") and screen.contains("│ Cottage pie")
-  expect Fs.files["home/menu-before-reload.csv"] == agreed
+  expect Fs.files["home/menu-kept-1.csv"] == agreed
 }
 
 test "a spreadsheet that saves twice doesn't lose the meeting's menu either" {
@@ -282,8 +281,8 @@ test "a spreadsheet that saves twice doesn't lose the meeting's menu either" {
   Fs.files["home/menu.csv"] = stale
   _ = meeting.press("r")
   edit_sheet("menu.csv", "Porridge", "Toast")
-  expect meeting.press("r").contains("Reloaded a different menu.")
-  expect Fs.files.any((_, bytes) => bytes == agreed)
+  expect meeting.press("r").contains("The one before is in menu-kept-2.csv.")
+  expect Fs.files["home/menu-kept-1.csv"] == agreed
 }
 
 test "help explains the grid, and takes every key until it's closed" {
