@@ -62,6 +62,24 @@ test "quitting isn't a success if a missing menu can't be put back" {
   expect code == 1 and Log.lines[0].contains("can't be put back")
 }
 
+test "quitting doesn't lose a menu that a spreadsheet has written over" {
+  run_as_written()
+  stale = copy Fs.files["home/menu.csv"]
+  agreed = stale.replace("1,Monday,breakfast,Porridge\n", "")
+  Stdin.after(500ms, "\rx")
+  Stdin.after(2s, "q")
+  (code, _) = tasks.all(
+    () => main(),
+    () => {
+      _ = tasks.sleep(1s)
+      expect Fs.files["home/menu.csv"] == agreed
+      io.save("home/menu.csv", stale)
+    },
+  )
+  expect code == 0 and Fs.files["home/menu.csv"] == stale
+  expect Fs.files.get("home/menu-kept-1.csv") == agreed
+}
+
 test "a home that has no menu yet is left without one" {
   run_as_written()
   io.remove("home/menu.csv")
