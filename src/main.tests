@@ -80,6 +80,52 @@ test "quitting doesn't lose a menu that a spreadsheet has written over" {
   expect Fs.files.get("home/menu-kept-1.csv") == agreed
 }
 
+// What may happen to menu.csv, or be pressed, once the menu is agreed.
+type Incident = removed | stale | cut_short(u8) | not_text | reload | print
+type Incidents = List<Incident> where it.size <= 6
+type Exit = quit | ctrl_c | terminated | hung_up
+
+const stale_menu = "Week,Day,Meal,Dish\n1,Monday,breakfast,Porridge\n1,Monday,breakfast,Toast\n"
+const agreed_menu = "Week,Day,Meal,Dish\n1,Monday,breakfast,Toast\n"
+
+// There's an incident each second.
+fn meddle(incidents: [Incident]) {
+  for incident in incidents {
+    _ = tasks.sleep(1s)
+    match incident {
+      :removed => io.remove("home/menu.csv")
+      :stale => io.save("home/menu.csv", stale_menu)
+      :cut_short(size) => io.save("home/menu.csv", agreed_menu[..size % (agreed_menu.size - 1)])
+      :not_text => io.save("home/menu.csv", [0xff])
+      :reload | :print => {}
+    }
+  }
+}
+
+test "whatever befalls its file, and however the meeting ends, the agreed menu is in the folder" (
+  incidents: Incidents,
+  exit: Exit,
+) {
+  set_time_limit(120s)
+  run_as_written()
+  Fs.files["home/menu.csv"] = copy stale_menu.bytes
+  Stdin.after(500ms, "\rx")
+  for at, incident in incidents {
+    if incident is :reload { Stdin.after(1s * (at + 1), "r") }
+    if incident is :print { Stdin.after(1s * (at + 1), "p") }
+  }
+
+  match exit {
+    :quit => Stdin.after(10s, "q")
+    :ctrl_c => Stdin.after(10s, "\x03")
+    :terminated => Signals.after(10s, :term)
+    :hung_up => Signals.after(10s, :hup)
+  }
+
+  _ = tasks.all(() => main(), () => meddle(incidents))
+  expect Fs.files.any((_, bytes) => bytes == agreed_menu)
+}
+
 test "a home that has no menu yet is left without one" {
   run_as_written()
   io.remove("home/menu.csv")
