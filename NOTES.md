@@ -52,5 +52,7 @@ SPEC.md is a short brief. These were decided without the owner.
   on disk isn't the one on the screen, or if the menu is empty.
 - Before `r` takes in a different menu, it saves the one on the screen as menu-kept-N.csv, with the
   first number that's free. If that can't be saved, it doesn't reload. No copy is ever removed.
+- However a meeting ends, the menu on the screen is kept in the same way if menu.csv no longer holds
+  it or can't be read, unless it's empty. The program says so, and exits with 1 if it couldn't.
 - A reload that finds different dishes or a different menu forgets the undo history and the copy.
 - Quitting exits with 0, Ctrl-C with 130, a bad command line with 2, and any other failure with 1.

@@ -32,8 +32,8 @@ and prints the menus and the kitchen's counts.
 | `?`, Esc, `q` | Help, back, quit |
 
 Each change is saved in the folder's menu.csv as it's made. If that file goes missing during a
-meeting, it's put back. If something else writes over it, `r` keeps the menu that was on the screen
-in a new file, such as menu-kept-1.csv. Rename that to menu.csv to go back to it.
+meeting, it's put back. If something else writes over it, `r` or quitting keeps the menu that was on
+the screen in a new file, such as menu-kept-1.csv. Rename that to menu.csv to go back to it.
 
 ## The home's sheets
 

@@ -48,7 +48,7 @@ pub fn reload(folder: Path, seen: Seen) -> (Loaded, Bool) {
 pub const put_back_notice = "{menu_file} had gone missing, and has been put back."
 
 // Writes the menu's file as it was last seen, if it has gone missing. Returns whether it had.
-pub fn put_menu_back(folder: Path, seen: Seen) -> Bool {
+fn put_menu_back(folder: Path, seen: Seen) -> Bool {
   bytes = seen.bytes else return false
   path: Path = "{folder}/{menu_file}"
   {
@@ -112,6 +112,34 @@ pub fn keep_menu(folder: Path, plan: Plan) -> Text {
 
     return name
   }
+}
+
+// The end of a meeting is the last chance to keep its menu. Says what that took, if anything.
+pub fn leave_menu(folder: Path, plan: Plan, seen: Seen) -> Text? {
+  claim if succeeds and any offer in plan.menu.offers { offer.size > 0 } {
+    (any is_on_disk(_, found) returned true { identical(found, plan) })
+      or any keep_menu(_, kept) returned _ { identical(kept, plan) }
+  }
+
+  // If it can't be put back, as when another meeting got there first, a copy will do.
+  is_put_back = put_menu_back(folder, seen) catch _ { false }
+  if plan.menu.is_empty() or is_on_disk(folder, plan) {
+    return if is_put_back { put_back_notice } else { none }
+  }
+
+  warning = "{menu_file} no longer holds the menu that was on the screen"
+  kept_in = keep_menu(folder, plan) catch e {
+    fail Failure { message: "{warning}, and a copy can't be saved: {e.message}" }
+  }
+
+  "{warning}, so that's been kept in {kept_in}."
+}
+
+// Whether the menu's file can be read and has this menu, however it's been saved since.
+fn is_on_disk(folder: Path, plan: Plan) -> Bool {
+  var dishes = copy plan.home.dishes
+  saved = read_menu(io.read("{folder}/{menu_file}"), edit dishes) catch _ { return false }
+  saved == plan.menu
 }
 
 pub fn save_papers(folder: Path, plan: Plan) {

@@ -101,3 +101,38 @@ test "two meetings that keep their menus at once each get a file of their own" {
     expect Fs.files["home/{name}"] == write_menu(plans[at].menu, plan.home.dishes)
   }
 }
+
+test "no copy is left of a menu that was only saved again, or that's empty" {
+  loaded = load_a_tiny_home()
+  io.save("home/menu.csv", "\u{feff}Week,Day,Meal,Dish\r\n1,monday,Lunch,PORRIDGE\r\n")
+  plan = each(loaded.plan, Plan.new(loaded.plan.home, Menu.new()))
+  expect leave_menu("home", plan, loaded.seen) is none and not io.exists("home/menu-kept-1.csv")
+}
+
+test "whatever fails, a menu that's said to have been left is on the disk" {
+  loaded = load_a_tiny_home()
+  io.save("home/menu.csv", "Week,Day")
+  is_left = simulate(() => sim.with_crashes(() => {
+    _ = leave_menu("home", loaded.plan, loaded.seen) catch _ { return false }
+    true
+  }))
+
+  Disk.restart(Sim.below(9))
+  agreed = write_menu(loaded.plan.menu, loaded.plan.home.dishes)
+  expect not is_left or Fs.files.any((_, bytes) => bytes == agreed)
+}
+
+test "two meetings that end at once, with menu.csv missing, both keep their menus" {
+  first = load_a_tiny_home()
+  expect try_save(first, 1)
+  meetings = [first, load("home")]
+  io.remove("home/menu.csv")
+  _ = simulate(
+    only: [],
+    () => tasks.map(meetings, each => leave_menu("home", each.plan, each.seen)),
+  )
+  for meeting in meetings {
+    text = write_menu(meeting.plan.menu, meeting.plan.home.dishes)
+    expect Fs.files.any((_, bytes) => bytes.trim() == text.trim())
+  }
+}

@@ -48,6 +48,30 @@ fn run_on_screen(edit app: App, home_folder: Path) -> ui.Ending {
   ending
 }
 
+// Returns the exit code.
+fn hold_meeting(edit app: App, home_folder: Path) -> u8 {
+  // However it ends, the menu on the screen is seen to, or else that's reported as a failure.
+  claim folder.leave_menu called
+  claim result == 1
+    or any folder.leave_menu(_, left, _) returned _ { identical(left, app.plan.value) }
+
+  exit_code: u8 = {
+    match run_on_screen(edit app, home_folder) {
+      :quit => 0
+      :interrupted => 130  // as a shell reports Ctrl-C
+    }
+  } catch e {
+    io.report(1, "menucycle: can't use the terminal: {e}")
+  }
+
+  notice = folder.leave_menu(home_folder, app.plan.value, app.seen.value) catch e {
+    return io.report(1, "menucycle: {system.unquoted_line(e.message)}")
+  }
+
+  if notice is some(text) { Log.line("menucycle: {system.unquoted_line(text)}") }
+  exit_code
+}
+
 fn print_paper(paper: Paper, plan: Plan) -> u8 {
   for doubt in checks.doubts(plan.home.value) {
     Log.line("menucycle: {system.unquoted_line(doubt)}")
@@ -67,21 +91,5 @@ fn main() -> u8 {
   if options.print is some(paper) { return print_paper(paper, loaded.plan) }
 
   var app = App.new(loaded)
-  ending = run_on_screen(edit app, home_folder) catch e {
-    return io.report(1, "menucycle: can't use the terminal: {e}")
-  }
-
-  // If the file went missing during the meeting, this is the last chance to keep the menu.
-  is_put_back = folder.put_menu_back(home_folder, app.seen.value) catch e {
-    return io.report(1, "menucycle: {system.unquoted_line(e.message)}")
-  }
-
-  if is_put_back {
-    Log.line("menucycle: {system.unquoted_line(folder.put_back_notice)}")
-  }
-
-  match ending {
-    :quit => 0
-    :interrupted => 130  // as a shell reports Ctrl-C
-  }
+  hold_meeting(edit app, home_folder)
 }

@@ -59,7 +59,7 @@ test "quitting isn't a success if a missing menu can't be put back" {
       Fs.free_bytes = 0
     },
   )
-  expect code == 1 and Log.lines[0].contains("can't be put back")
+  expect code == 1 and Log.lines[0].contains("a copy can't be saved")
 }
 
 test "quitting doesn't lose a menu that a spreadsheet has written over" {
@@ -78,6 +78,7 @@ test "quitting doesn't lose a menu that a spreadsheet has written over" {
   )
   expect code == 0 and Fs.files["home/menu.csv"] == stale
   expect Fs.files.get("home/menu-kept-1.csv") == agreed
+  expect Log.lines[0].ends_with("on the screen, so that's been kept in menu-kept-1.csv.")
 }
 
 // What may happen to menu.csv, or be pressed, once the menu is agreed.
