@@ -213,6 +213,16 @@ test "a menu whose file goes missing is put back, and can still be printed and u
   expect saved_dishes(1) == "Cottage pie · Fish pie · Omelette"
 }
 
+test "a missing menu is put back even while another sheet has a mistake" {
+  var meeting = Meeting.new()
+  agreed = copy Fs.files["home/menu.csv"]
+  _ = Fs.files.swap_remove("home/menu.csv")
+  edit_sheet("residents.csv", "prunes,milk", "prunes,mlik")
+  screen = meeting.press(each("r", "p"))
+  expect Fs.files.get("home/menu.csv") == agreed
+  expect screen.contains("menu.csv had gone missing") and screen.contains("mlik")
+}
+
 test "a menu that can't be put back stays on the screen until it can" {
   var meeting = Meeting.new()
   agreed = copy Fs.files["home/menu.csv"]
