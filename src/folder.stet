@@ -36,6 +36,9 @@ pub fn load(folder: Path) -> Loaded {
 pub fn reload(folder: Path, seen: Seen) -> (Loaded, Bool) {
   claim if succeeds and seen.bytes is not none { result.0.seen.bytes is not none }
 
+  // Nothing that's wrong with the sheets can stop it from seeing to the menu.
+  claim if fails { put_menu_back called }
+
   loaded = load(folder)
   if loaded.seen.bytes is not none or seen.bytes is none { return (loaded, false) }
 
