@@ -39,13 +39,16 @@ pub fn reload(folder: Path, seen: Seen) -> (Loaded, Bool) {
   // Nothing that's wrong with the sheets can stop it from seeing to the menu.
   claim if fails { put_menu_back called }
 
-  loaded = load(folder)
-  if loaded.seen.bytes is not none or seen.bytes is none { return (loaded, false) }
-
   is_put_back = put_menu_back(folder, seen)
-  again = load(folder)
-  if again.seen.bytes is none { fail Failure { message: "{menu_file} is missing" } }
-  (again, is_put_back)
+  loaded = load(folder) catch e {
+    fail if is_put_back { Failure { message: "{e.message}. {put_back_notice}" } } else { e }
+  }
+
+  if loaded.seen.bytes is none and seen.bytes is not none {
+    fail Failure { message: "{menu_file} is missing" }
+  }
+
+  (loaded, is_put_back)
 }
 
 pub const put_back_notice = "{menu_file} had gone missing, and has been put back."
