@@ -73,3 +73,16 @@ test "sharing a name makes nothing known that wasn't" {
   expect custard_and_trifle(:made_of(["egg"]), ["gravy"]) == [:unknown, :unknown]
   expect custard_and_trifle(:made_of(["egg"]), []) == [:unknown, :fine]
 }
+
+test "what a dish lists counts in another dish, even if the ingredients' sheet doesn't know it" {
+  expect custard_and_trifle(:unknown, ["butter"]) == [:avoided, :avoided]
+
+  dishes: List<Dish> = [
+    Dish { name: "Custard", ingredients: ["butter"] },
+    Dish { name: "Trifle", ingredients: ["custard"] },
+  ]
+
+  home = Home.new(larder, dishes, [Resident { ..ann, avoids: ["milk"] }, Resident { name: "Bob" }])
+  expect home.who(DishId(1), :avoided) == [0] and home.who(DishId(1), :unknown) == [1]
+  expect home.verdict(1, DishId(0)) == :fine
+}
