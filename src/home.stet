@@ -246,7 +246,6 @@ pub proof fn an_option_is_not_refused(home: Home, resident: Size, dish: DishId) 
 pub proof fn the_kitchen_is_warned(home: Home, resident: Size, dish: DishId, trail: [Text]) {
   require resident < home.residents.size, Int(dish) < home.dishes.size
   require leads_into(home, home.dishes[dish], trail)
-  require every step in 0..trail.size - 1 { home.pantry.is_known(trail[step]) }
   claim if home.residents[resident].avoids.has(trail[trail.size - 1]) {
     home.who(dish, :avoided).has(resident)
   }
@@ -256,7 +255,6 @@ pub proof fn the_kitchen_is_warned(home: Home, resident: Size, dish: DishId, tra
 
 proof fn no_depth_hides_a_food(home: Home, dish: DishId, trail: [Text]) {
   require Int(dish) < home.dishes.size, leads_into(home, home.dishes[dish], trail)
-  require every step in 0..trail.size - 1 { home.pantry.is_known(trail[step]) }
   claim home.analyses[Int(dish)].contents.has(trail[trail.size - 1])
 
   if trail.size > 1 { no_depth_hides_a_food(home, dish, trail[..trail.size - 1]) }
