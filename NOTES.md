@@ -28,6 +28,8 @@ SPEC.md is a short brief. These were decided without the owner.
 7. The menu that we agreed is never lost or silently written over.
 
 ## Other rules
+- A dish that's named among another's ingredients is unknown there, unless it's also in
+  ingredients.csv. What it lists still counts against the other, for "Never for".
 - A dislike reaches into sauces, as an avoided food does. Liking a dish by name outweighs disliking
   one of its ingredients, but never an avoided or unknown one.
 - An empty sitting leaves everyone with no option, and counts that way in a resident's totals.

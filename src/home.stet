@@ -27,18 +27,13 @@ pub spec fn is_listed_in(pantry: Pantry, dishes: [Dish], whole: Text, part: Text
     or any dish in dishes { key(dish.name) == whole and dish.ingredients.has(part) }
 }
 
-// The same ingredients are listed and known, and those that are known have both sheets' parts.
+// The same foods are known, and every food has both sheets' parts.
 spec fn is_linked(linked: Pantry, pantry: Pantry, dishes: [Dish]) -> Bool {
-  (every food: Text {
-    linked.makeups.has(food) == pantry.makeups.has(food)
-      and linked.is_known(food) == pantry.is_known(food)
-  })
-    and every whole: Text {
-      every part: Text {
-        parts(linked, whole).has(part)
-          == (pantry.is_known(whole) and is_listed_in(pantry, dishes, whole, part))
-      }
+  (every food: Text { linked.is_known(food) == pantry.is_known(food) }) and every whole: Text {
+    every part: Text {
+      parts(linked, whole).has(part) == is_listed_in(pantry, dishes, whole, part)
     }
+  }
 }
 
 // A name that's both a dish and an ingredient is one food, which holds all that either sheet says.
@@ -59,26 +54,26 @@ fn link(pantry: Pantry, dishes: [Dish]) -> Pantry {
 // for `contents` starts: the dish's ingredients, and any ingredient that has the dish's name.
 pub data Analysis { key: Text, sources: List<Text>, contents: List<Text>, is_known: Bool }
 
-pub spec fn describes(analysis: Analysis, pantry: Pantry, dish: Dish) -> Bool {
+pub spec fn describes(analysis: Analysis, pantry: Pantry, linked: Pantry, dish: Dish) -> Bool {
   analysis.sources
       == (if pantry.makeups.has(analysis.key) {
         dish.ingredients + [analysis.key]
       } else {
         dish.ingredients
       })
-    and is_complete(pantry, analysis.sources, analysis.contents)
-    and is_grounded(pantry, analysis.sources, analysis.contents)
+    and is_complete(linked, analysis.sources, analysis.contents)
+    and is_grounded(linked, analysis.sources, analysis.contents)
     and analysis.is_known
       == (dish.ingredients.size > 0 and every food in analysis.contents { pantry.is_known(food) })
 }
 
-fn analyze(pantry: Pantry, dish: Dish) -> Analysis {
-  claim result.key == key(dish.name) and describes(result, pantry, dish)
+fn analyze(pantry: Pantry, linked: Pantry, dish: Dish) -> Analysis {
+  claim result.key == key(dish.name) and describes(result, pantry, linked, dish)
 
   name = key(dish.name)
   var sources = copy dish.ingredients
   if pantry.makeups.has(name) { sources.push(name) }
-  contents = pantry.contents(sources)
+  contents = linked.contents(sources)
   is_known = not dish.ingredients.is_empty() and contents.all(food => pantry.is_known(food))
   Analysis { key: name, sources, contents, is_known }
 }
@@ -123,7 +118,7 @@ pub type DishId = index of Home.dishes
 // A resident is known by their position in `residents`.
 pub type Home {
   pub readonly pantry: Pantry,
-  // The pantry, with what the dishes add to the ingredients that share their names.
+  // The pantry, with what each dish lists added under its name.
   pub readonly linked: Pantry,
   pub readonly dishes: List<Dish>,
   pub readonly residents: List<Resident>,
@@ -134,7 +129,7 @@ pub type Home {
   claim @analyses.size == @dishes.size and @verdicts.size == @dishes.size
   claim is_linked(@linked, @pantry, @dishes)
   claim every at, analysis in @analyses { analysis.key == key(@dishes[at].name) }
-  claim every at, analysis in @analyses { describes(analysis, @linked, @dishes[at]) }
+  claim every at, analysis in @analyses { describes(analysis, @pantry, @linked, @dishes[at]) }
   claim every at, row in @verdicts { is_judged(row, @residents, @analyses[at]) }
 
 spec fn is_judged(row: [Verdict], residents: [Resident], dish: Analysis) -> Bool {
@@ -150,7 +145,7 @@ pub fn Home.new(
   claim result.residents == residents
 
   linked = link(pantry, dishes)
-  analyses = dishes.map(dish => analyze(linked, dish))
+  analyses = dishes.map(dish => analyze(pantry, linked, dish))
   verdicts = analyses.map(dish => residents.map(resident => judge(resident, dish)))
   Home { pantry, linked, dishes, residents, analyses, verdicts }
 }

@@ -6,47 +6,41 @@ import unicode
 pub fn key(name: Str) -> Text { unicode.words(unicode.name_key(name)).join(" ") }
 
 pub type Makeup =
-  | plain                // It has nothing else in it, as a potato hasn't.
-  | made_of(List<Text>)  // Its parts, or a group that it belongs to, as cod does to fish.
+  | plain                 // It has nothing else in it, as a potato hasn't.
+  | made_of(List<Text>)   // Its parts, or a group that it belongs to, as cod does to fish.
+  | at_least(List<Text>)  // It has these in it, and nobody has said what else.
   | unknown
 
 pub data Pantry { makeups: Map<Text, Makeup> = Map() }
 
 // An ingredient that isn't listed could be a sauce, so it isn't taken to be plain.
 pub fn Pantry.is_known(self, food: Str) -> Bool {
-  claim result == (@makeups.get(food) is some(makeup) and makeup is not :unknown)
+  claim result == (@makeups.get(food) is some(makeup) and makeup is :plain | :made_of(_))
 
   match @makeups.get(food) else return false {
     :plain | :made_of(_) => true
-    :unknown => false
+    :at_least(_) | :unknown => false
   }
 }
 
 pub spec fn parts(pantry: Pantry, whole: Text) -> [Text] {
-  if pantry.makeups.get(whole) is some(:made_of(inner)) { inner } else { [] }
+  if pantry.makeups.get(whole) is some(:made_of(inner) | :at_least(inner)) { inner } else { [] }
 }
 
-// Adds to what's in a food. One that's unknown stays so.
+// Adds to what's in a food. One that's unknown, or isn't listed, stays unknown.
 pub fn Pantry.add_parts(edit self, whole: Text, more: [Text]) {
-  claim every food: Text {
-    @makeups.has(food) == (old self).makeups.has(food)
-      and @is_known(food) == (old self).is_known(food)
-  }
-
+  claim every food: Text { @is_known(food) == (old self).is_known(food) }
   claim every food: Text {
     parts(self, food)
-      == if food == whole and (old self).is_known(food) {
-        parts(old self, food) + more
-      } else {
-        parts(old self, food)
-      }
+      == if food == whole { parts(old self, food) + more } else { parts(old self, food) }
   }
 
-  edit makeup = @makeups.get(whole) else return
+  edit makeup = @makeups.get_or_insert(whole, :unknown)
   makeup = match makeup {
     :plain => :made_of(copy more)
     :made_of(inner) => :made_of(inner + more)
-    :unknown => :unknown
+    :at_least(inner) => :at_least(inner + more)
+    :unknown => :at_least(copy more)
   }
 }
 
@@ -76,7 +70,10 @@ pub fn Pantry.contents(self, ingredients: [Text]) -> List<Text> {
       every part in parts(self, whole) { found.has(part) }
     }
 
-    if @makeups.get(found[opened]) is some(:made_of(inner)) { add_new(edit found, inner) }
+    if @makeups.get(found[opened]) is some(:made_of(inner) | :at_least(inner)) {
+      add_new(edit found, inner)
+    }
+
     opened += 1
   }
 

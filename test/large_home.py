@@ -23,6 +23,10 @@ dishes = {f"dish {n:04}": rng.sample(foods, rng.randrange(6)) for n in range(100
 for n in range(0, 30, 5):
     parts[f"dish {n:04}"] = rng.sample(plain, 2)
     dishes[f"dish {n + 1:04}"].append(f"dish {n:04}")
+# And some have no row as an ingredient, so what's made with them is unknown.
+for n in range(2, 30, 10):
+    dishes[f"dish {n + 1:04}"].append(f"dish {n:04}")
+only_dishes = {f"dish {n:04}" for n in range(2, 30, 10)}
 residents = {
     f"R{n}": {
         "likes": rng.sample(foods, 5) + rng.sample(list(dishes), 50),
@@ -73,6 +77,8 @@ def avoids(resident, dish):
 def can_have(resident, dish):
     tastes = residents[resident]
     if not dishes[dish] or inside(dish) & {"blank", "unlisted"} or avoids(resident, dish):
+        return False
+    if (inside(dish) - {dish}) & only_dishes:
         return False
     if dish in tastes["dislikes"]:
         return False
