@@ -38,3 +38,8 @@ test "a food to avoid has to be one that's listed" {
     == [Resident { name: "Ann", likes: ["jam"], dislikes: ["egg"], avoids: ["milk"] }]
   expect residents_of("Ann,,,milk; eggs\n") fails Problem { file: "residents.csv", line: 2, .. }
 }
+
+test "a comma without quotes can't turn a food to avoid into a like" {
+  typed = "Resident,Avoids,Likes,Dislikes\nAnn,milk, egg,,\n"
+  expect read_residents(typed, Names.new(["egg", "milk"])) fails Problem { line: 2, .. }
+}
