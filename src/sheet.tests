@@ -37,3 +37,18 @@ test "a name with a comma is found in a longer list, and however it's spaced" {
   expect keys_in("stock, rice, chicken", known) == ["stock", "rice", "chicken"]
   expect keys_in("stock; chicken", known) == ["stock", "chicken"]
 }
+
+type Typed = blank | one_name | quoted_list | bare_list
+
+test "a row is read as it was typed, or else refused" (typed: [Typed; 3], has_spare_column: Bool) {
+  (written, meant) =
+    (["", "egg", `"milk, egg"`, "milk, egg"], ["", "egg", "milk, egg", "milk, egg"])
+  spare = if has_spare_column { "," } else { "" }
+  text = "Name,A,B,C{spare}\nAnn,{typed.map(cell => written[Int(cell)]).join(",")}{spare}\n"
+  rows = read("a.csv", text, ["Name", "A", "B", "C"]) catch e {
+    expect typed.has(:bare_list) and e.line == 2
+    return
+  }
+
+  expect rows[0].cells[1..] == typed.map(cell => Text(meant[Int(cell)]))
+}
