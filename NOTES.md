@@ -39,8 +39,8 @@ SPEC.md is a short brief. These were decided without the owner.
 - The kitchen's forecast gives a resident a dish that they like if there is one, and otherwise the
   option that has the fewest portions so far.
 - The wall menus name no resident, and star a dish whose ingredients aren't all known.
-- A sheet is refused, with its line, for a missing or extra column, a short row, a name that's listed
-  twice, or an ingredient that contains itself. A failed reload keeps what was on the screen.
+- A sheet is refused, with its line, for a missing or extra column, a short row, a row with more
+  cells than the first, a name that's listed twice, or an ingredient that contains itself. A failed reload keeps what was on the screen.
 - If the commas in a cell could be part of a listed name, as "stock, chicken" is in "stock, chicken,
   rice", the cell is read both ways. Semicolons are never part of a name in a cell.
 - A name that sounds like an avoided food, as "peanut oil" does like "peanuts", is raised as a doubt

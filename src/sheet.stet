@@ -37,6 +37,13 @@ pub fn read(file: Str, bytes: [u8], columns: [Str]) -> List<Row> {
     if positions.any(at => at >= row.cells.size) {
       fail row.problem("this row needs {columns.size} cells, even if some are blank")
     }
+
+    // Even a blank that's pushed off the end means that the cells before it have moved along.
+    if row.cells.size > header.cells.size {
+      fail row.problem(
+        "this row has more cells than the first: put quotes round a cell with commas"
+      )
+    }
   }
 
   rows[1..].map(row => Row { ..row, cells: positions.map(at => row.cells[at]) })
