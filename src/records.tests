@@ -43,3 +43,11 @@ test "a comma without quotes can't turn a food to avoid into a like" {
   typed = "Resident,Avoids,Likes,Dislikes\nAnn,milk, egg,,\n"
   expect read_residents(typed, Names.new(["egg", "milk"])) fails Problem { line: 2, .. }
 }
+
+test "an ingredient can't have a name that a cell would split in two" {
+  name = each("\"butter\nbeans\"", "butter; beans")
+  expect pantry_of("butter,nothing else\nbeans,nothing else\n{name},soya\n") fails Problem {
+    line: 4,
+    ..,
+  }
+}
