@@ -51,3 +51,26 @@ test "an ingredient can't have a name that a cell would split in two" {
     ..,
   }
 }
+
+const joints = [" ", ",", ";", "\n", "\r\n", "\t", "-", "\u{a0}"]
+
+type Joints = List<u8> where it.size <= 3
+
+fn joined_by(picks: [u8]) -> Text { picks.map(pick => joints[pick % joints.size]).join("") }
+
+test "an ingredient that's accepted is found wherever its name is copied" (
+  before: Joints,
+  between: Joints,
+  after: Joints,
+) {
+  name = "{joined_by(before)}Butter{joined_by(between)}beans{joined_by(after)}"
+  pantry = pantry_of("butter,nothing else\nbeans,nothing else\n\"{name}\",soya\n") catch e {
+    expect e.line == 4 and (name.has(';') or name.trim().has('\n'))
+    return
+  }
+
+  for cell in [name, "beans; {name}", "beans, {name}, butter", "{name}\nbutter"] {
+    dishes = read_dishes("Dish,Meals,Ingredients\nStew,,\"{cell}\"", pantry)
+    expect pantry.contents(dishes[0].ingredients).has("soya")
+  }
+}
