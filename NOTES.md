@@ -42,7 +42,8 @@ SPEC.md is a short brief. These were decided without the owner.
 - A sheet is refused, with its line, for a missing or extra column, a short row, a row with more
   cells than the first, a name that's listed twice, or an ingredient that contains itself. A failed reload keeps what was on the screen.
 - If the commas in a cell could be part of a listed name, as "stock, chicken" is in "stock, chicken,
-  rice", the cell is read both ways. Semicolons are never part of a name in a cell.
+  rice", the cell is read both ways. Semicolons and line breaks always separate names, so an
+  ingredient whose own name has one is refused, and a dish's is read in pieces.
 - A name that sounds like an avoided food, as "peanut oil" does like "peanuts", is raised as a doubt
   if the sheets don't link them. It doesn't rule the dish out.
 - A dish that's on the menu but no longer in dishes.csv stays there, and suits nobody.

@@ -38,7 +38,7 @@ the screen in a new file, such as menu-kept-1.csv. Rename that to menu.csv to go
 ## The home's sheets
 
 Keep three sheets in one folder, saved as "CSV UTF-8". example/ has a set to start from. Separate the
-names in a cell with semicolons or commas. Case doesn't matter.
+names in a cell with semicolons, commas or line breaks. Case doesn't matter.
 
 | File | Columns | A row |
 |-|-|-|

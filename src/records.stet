@@ -2,7 +2,7 @@
 import ./cycle { Meal }
 import ./home { Dish, Resident }
 import ./pantry { Makeup, Pantry, key }
-import ./sheet { Names, Row, keys_in, tidy }
+import ./sheet { Names, Row, keys_in, phrases_of, tidy }
 
 pub const ingredients_file = "ingredients.csv"
 pub const dishes_file = "dishes.csv"
@@ -28,7 +28,14 @@ pub fn read_pantry(bytes: [u8]) -> Pantry {
   names = Names.new(names_of(rows).keys())
   var pantry = Pantry {}
   for row in rows {
-    pantry.makeups[key(row.cells[0])] = makeup_of(keys_in(row.cells[1], names))
+    name = key(row.cells[0])
+
+    // Copied into a dish, it would be read as two other foods.
+    if not phrases_of(row.cells[0]).any(phrase => key(phrase) == name) {
+      fail row.problem("\"{name}\" has a semicolon or a line break in it, which separate names")
+    }
+
+    pantry.makeups[name] = makeup_of(keys_in(row.cells[1], names))
   }
 
   // "Gravy contains gravy" says nothing about what's in it, and mustn't pass for an answer.

@@ -80,6 +80,11 @@ pub fn Names.new(keys: [Text]) -> Names {
 
 pub fn Names.has(self, name: Str) -> Bool { @keys.has(name) }
 
+// The parts of a cell that no name can run across.
+pub fn phrases_of(cell: Str) -> List<Str> {
+  unicode.split_where(cell, char => char is ';' | '\n' | '\r')
+}
+
 fn pieces_of(phrase: Str) -> List<Text> {
   phrase.split(',').map(piece => key(piece)).filter(piece => not piece.is_empty())
 }
@@ -98,7 +103,7 @@ fn has_run(pieces: [Text], run: [Text]) -> Bool {
 // read either way it's read both ways, so that no food is missed.
 pub fn keys_in(cell: Str, known: Names) -> List<Text> {
   var keys = List<Text>()
-  for phrase in unicode.split_where(cell, char => char is ';' | '\n' | '\r') {
+  for phrase in phrases_of(cell) {
     pieces = pieces_of(phrase)
     is_one_name = known.has(key(phrase))
     if is_one_name { keys.push_unique(key(phrase)) }
