@@ -14,6 +14,8 @@ expect is_doubted("peanut oil", "peanuts") and is_doubted("walnuts", "nut")
 expect is_doubted("eggs", "egg") and is_doubted("anchovy paste", "anchovies")
 expect is_doubted("fishcakes", "fish") and is_doubted("sesame seed buns", "sesame seeds")
 expect not is_doubted("gluten-free bread", "gluten") and not is_doubted("veggie mince", "egg")
+expect is_doubted("eggs (free range)", "egg")
+expect is_doubted("creme fraiche", "crème")
 
 test "each kind of doubt is put into words" {
   pantry = Pantry { makeups: Map.of_pairs([("egg", Makeup.plain), ("bread", Makeup.plain)]) }
