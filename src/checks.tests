@@ -17,6 +17,34 @@ expect not is_doubted("gluten-free bread", "gluten") and not is_doubted("veggie 
 expect is_doubted("eggs (free range)", "egg")
 expect is_doubted("creme fraiche", "crème")
 
+// An avoided food, and how a supplier might write it.
+const spellings = [
+  ("egg", "eggs"),
+  ("pâté", "pate"),
+  ("jalapeno", "jalapeños"),
+  ("sugar-free jelly", "sugar free jelly"),
+]
+
+test "a food is doubted however a supplier describes it, unless it's said to be absent" {
+  (avoided, written) = each(spellings)
+  (description, is_present) = each(
+    ("fresh #", true),
+    ("free-range #", true),
+    ("# free range", true),
+    ("# free-range", true),
+    ("#, free roaming", true),
+    ("# (free run)", true),
+    ("# free from lactose", true),
+    ("# free of additives", true),
+    ("gluten-free #", true),
+    ("#-free pie with # glaze", true),
+    ("#-free pie", false),
+    ("# free pie", false),
+    ("pie (# free)", false),
+  )
+  expect is_doubted(description.replace("#", written), avoided) == is_present
+}
+
 test "each kind of doubt is put into words" {
   pantry = Pantry { makeups: Map.of_pairs([("egg", Makeup.plain), ("bread", Makeup.plain)]) }
   dishes: List<Dish> = [
