@@ -45,7 +45,8 @@ SPEC.md is a short brief. These were decided without the owner.
   rice", the cell is read both ways. Semicolons and line breaks always separate names, so an
   ingredient whose own name has one is refused, and a dish's is read in pieces.
 - A name that sounds like an avoided food, as "peanut oil" does like "peanuts", is raised as a doubt
-  if the sheets don't link them. It doesn't rule the dish out.
+  if the sheets don't link them. It doesn't rule the dish out. Accents are ignored for this, and
+  "egg-free" doesn't sound like egg, though "egg, free range" does.
 - A dish that's on the menu but no longer in dishes.csv stays there, and suits nobody.
 - A change that can't be saved isn't made. That includes when menu.csv has changed on disk since it
   was read.

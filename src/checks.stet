@@ -1,4 +1,5 @@
 // Finds what's doubtful in the sheets, for someone to look into.
+import text_search
 import unicode
 import ./explain
 import ./home { DishId, Home }
@@ -20,7 +21,7 @@ fn lookalikes(home: Home) -> List<Text> {
   foods = home.pantry.makeups.keys().map(name => Food.new(name, home.linked.contents([name])))
     + home.analyses.map(dish => Food.new(dish.key, dish.contents))
   for avoided, residents in avoiders {
-    stems = words_of(avoided).map(word => singular(word))
+    stems = words_of(avoided).map(word => Word { ..word, text: singular(word.text) })
     for food in foods {
       if food.name != avoided and food.sounds_like(stems) and not food.contents.has(avoided) {
         question = "Does \"{food.name}\" contain \"{avoided}\"? The sheets don't say that it does"
@@ -32,7 +33,10 @@ fn lookalikes(home: Home) -> List<Text> {
   found
 }
 
-type Food { name: Text, words: List<Text>, contents: List<Text> }
+// In "gluten-free bread", gluten is absent.
+type Word { text: Text, is_absent: Bool }
+
+type Food { name: Text, words: List<Word>, contents: List<Text> }
 
 fn Food.new(name: Str, take contents: List<Text>) -> Food {
   Food { name, words: words_of(name), contents }
@@ -40,23 +44,32 @@ fn Food.new(name: Str, take contents: List<Text>) -> Food {
 
 // Fishcakes and buttermilk sound like fish and milk, but gluten-free bread doesn't sound like
 // gluten.
-fn Food.sounds_like(self, stems: [Text]) -> Bool {
+fn Food.sounds_like(self, stems: [Word]) -> Bool {
   not stems.is_empty() and stems.all(stem => @mentions(stem))
 }
 
-fn Food.mentions(self, stem: Str) -> Bool {
-  for at, word in @words {
-    is_alike = word.starts_with(stem) or singular(word).ends_with(stem)
-    if is_alike and @words.get(at + 1) != "free" { return true }
-  }
-
-  false
+fn Food.mentions(self, stem: Word) -> Bool {
+  @words.any(word => {
+    is_alike = word.text.starts_with(stem.text) or singular(word.text).ends_with(stem.text)
+    is_alike and (stem.is_absent or not word.is_absent)
+  })
 }
 
-fn words_of(name: Str) -> List<Text> {
-  unicode
-    .split_where(name, char => not unicode.is_letter(char) and not unicode.is_digit(char))
-    .filter_map(word => if word.is_empty() { none } else { Text(word) })
+// Leaves out accents, since people often do.
+fn words_of(name: Str) -> List<Word> {
+  folded = text_search.fold(name)
+  words = unicode
+    .split_where(folded, char => not unicode.is_letter(char) and not unicode.is_digit(char))
+    .filter(word => not word.is_empty())
+  List.filled_by(words.size, at => {
+    text = words[at]
+
+    // There's egg in "egg, free run" and "egg free range", and milk in "milk free from lactose".
+    is_absent = words.get(at + 1) == "free"
+      and (folded.contains("{text}-free") or folded.contains("{text} free"))
+      and words.get(at + 2) is not some("range" | "from" | "of")
+    Word { text, is_absent }
+  })
 }
 
 // Drops the ending that a singular and its plural don't share, as in anchovy and anchovies.
