@@ -199,6 +199,12 @@ test "printing doesn't stop a change from being undone" {
   expect saved_dishes(1) == "Cottage pie · Fish pie · Omelette"
 }
 
+test "nor does it when the change took off a dish that's no longer listed" {
+  edit_sheet("menu.csv", "1,Monday,lunch,Cottage pie", "1,Monday,lunch,Shepherd's pie")
+  expect screen_after("n\rxpu").contains("Undone.")
+  expect saved_dishes(1) == "Shepherd's pie · Fish pie · Omelette"
+}
+
 test "a menu whose file goes missing is put back, and can still be printed and undone" {
   var meeting = Meeting.new()
   _ = meeting.press("n\rxp")
