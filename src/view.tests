@@ -353,3 +353,32 @@ test "a home with no residents or dishes can be looked around" {
   _ = Fs.files.swap_remove("home/menu.csv")
   expect screen_after("n\rx\r\r{escape}fp2\r3{down}\r4{down}5").contains("Nothing.")
 }
+
+const changing_keys = ["x", "x", down, left, right, "c", "v", "f", "a\r", "u", "r", "p"]
+
+test "while nobody touches the sheets, every change can be undone, whichever dishes are listed" (
+  is_listed: [Bool; 3],
+  keys: Keys,
+) {
+  set_time_limit(120s)
+  var dishes = "Dish,Meals,Ingredients\nToast,,bread\n"
+  for at, name in ["Pie", "Soup", "Stew"] {
+    if is_listed[at] { dishes.add("{name},,beef\n") }
+  }
+
+  original = "Week,Day,Meal,Dish\n1,Monday,breakfast,Pie\n1,Monday,breakfast,Soup\n"
+    + "1,Monday,lunch,Stew\n1,Monday,supper,Pie\n"
+  Fs.files["home/dishes.csv"] = dishes.into_bytes()
+  Fs.files["home/residents.csv"] = copy "Resident,Likes,Dislikes,Avoids\nAnn,,,beef".bytes
+  Fs.files["home/menu.csv"] = copy original.bytes
+
+  var meeting = Meeting.new()
+  _ = meeting.press("\r")
+  for key in keys {
+    _ = meeting.press(changing_keys[key % changing_keys.size])
+    if meeting.state.picker is not none { _ = meeting.press(escape) }
+  }
+
+  _ = meeting.press("u".repeat(keys.size))
+  expect Fs.files["home/menu.csv"] == original
+}
