@@ -58,5 +58,6 @@ SPEC.md is a short brief. These were decided without the owner.
   first number that's free. If that can't be saved, it doesn't reload. No copy is ever removed.
 - However a meeting ends, the menu on the screen is kept in the same way if menu.csv no longer holds
   it or can't be read, unless it's empty. The program says so, and exits with 1 if it couldn't.
-- A reload that finds different dishes or a different menu forgets the undo history and the copy.
+- A reload that finds a change in dishes.csv, or a different menu, forgets the undo history and the
+  copied sitting.
 - Quitting exits with 0, Ctrl-C with 130, a bad command line with 2, and any other failure with 1.

@@ -3,7 +3,7 @@ import text_search
 import ./checks
 import ./cycle { Sitting, days_in_week, meals_in_day, sittings, step }
 import ./folder { Loaded, Seen }
-import ./home { DishId }
+import ./home { DishId, Home }
 import ./menu { Menu }
 import ./menu_sheet { menu_file }
 import ./plan { Plan, Standing, is_same_menu, is_settled }
@@ -286,17 +286,25 @@ fn App.read_again(edit self, home_folder: Path) -> Loaded? {
 }
 
 fn App.take_in(edit self, take loaded: Loaded) {
-  Loaded { plan, seen } = take loaded
+  claim is_same_menu(@plan.value, loaded.plan)
 
-  // An id may now stand for another dish, and an undo would take back someone else's changes.
-  if plan.home.dishes != @plan.home.dishes or plan.menu != @plan.menu {
+  Loaded { plan, seen } = take loaded
+  @doubts = Frozen.of(checks.doubts(plan.home.value))
+  @seen = Frozen.of(seen)
+
+  if plan.home.listed_dishes() != @plan.home.listed_dishes()
+      or not plan.has_same_menu(@plan.value) {
+    // An id may now stand for another dish, and an undo would take back someone else's changes.
     @history.clear()
     @copied = none
+  } else if plan.home.dishes != @plan.home.dishes {
+    // The unlisted dishes have moved or left the menu, but an undo or a paste needs their ids.
+    home = Home.new(plan.home.pantry, @plan.home.dishes, plan.home.residents)
+    @plan = Frozen.of(Plan.new(Frozen.of(home), copy @plan.menu))
+    return
   }
 
-  @doubts = Frozen.of(checks.doubts(plan.home.value))
   @plan = Frozen.of(plan)
-  @seen = Frozen.of(seen)
 }
 
 // Reloads first, since a food to avoid may have been added to the sheets during the meeting.

@@ -107,10 +107,10 @@ fn unknown_dishes(home: Home) -> List<Text> {
   for at, dish in home.dishes {
     doubt = explain.what_is_unknown(home, DishId(at)) else continue
     found.push(
-      if dish.meals.is_empty() {
-        "{dish.name} suits nobody: it's on the menu, but not in {dishes_file}."
-      } else {
+      if dish.is_listed() {
         "{dish.name} suits nobody: {doubt}."
+      } else {
+        "{dish.name} suits nobody: it's on the menu, but not in {dishes_file}."
       }
     )
   }

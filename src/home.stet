@@ -5,6 +5,9 @@ import ./pantry { Pantry, is_complete, is_grounded, key, parts }
 // `ingredients` holds keys. If it's empty, nobody has said what's in the dish.
 pub data Dish { name: Text, meals: List<Meal> = [], ingredients: List<Text> = [] }
 
+// A dish that's on the menu but has no row in the dishes' sheet isn't for any meal.
+pub fn Dish.is_listed(self) -> Bool { not @meals.is_empty() }
+
 // Each list holds the keys of ingredients and of whole dishes.
 pub data Resident {
   name: Text,
@@ -189,6 +192,8 @@ pub fn Home.count_suited(self, dish: DishId) -> Size {
 
   @verdicts[Int(dish)].count(verdict => verdict.is_option)
 }
+
+pub fn Home.listed_dishes(self) -> List<Dish> { @dishes.filter(dish => dish.is_listed()) }
 
 pub fn Home.dish_names(self, dishes: [DishId]) -> Text {
   dishes.map(dish => @dishes[dish].name).join(" · ")

@@ -205,6 +205,15 @@ test "nor does it when the change took off a dish that's no longer listed" {
   expect saved_dishes(1) == "Shepherd's pie · Fish pie · Omelette"
 }
 
+test "a new food to avoid is taken in after an unlisted dish has left the menu" {
+  edit_sheet("menu.csv", "1,Monday,lunch,Cottage pie", "1,Monday,lunch,Shepherd's pie")
+  var meeting = Meeting.new()
+  _ = meeting.press("n\rx{escape}")
+  edit_sheet("residents.csv", "prunes,milk", "prunes,milk; lettuce")
+  edit_sheet("ingredients.csv", "vegetable oil,nothing else", "vegetable oil,lettuce")
+  expect meeting.press("r").contains("No option   Doris")
+}
+
 test "a menu whose file goes missing is put back, and can still be printed and undone" {
   var meeting = Meeting.new()
   _ = meeting.press("n\rxp")
