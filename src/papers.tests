@@ -65,3 +65,15 @@ test "a long name is wrapped, and can't send codes to the printer" {
   expect text.contains("greens") and not text.contains("\x1b")
   expect text.lines().all(line => line.char_count() <= page_width)
 }
+
+test "a name with no spaces stays in its own column, and none of it is lost" {
+  name = each("Porridge/cornflakes/muesli/bran/granola/grapefruit", "Z".repeat(90))
+  var menu = Menu.new()
+  menu.set(0, [DishId(0)])
+  menu.set(1, [DishId(1)])
+  plan = Plan.new(Frozen.of(Home.new(Pantry {}, [Dish { name }, Dish { name: "Pie" }], [])), menu)
+  monday = Paper.menus.render(plan).split_text("-".repeat(80) + "\n").list()[1].lines()
+  expect monday[0][34..].starts_with("* Pie")
+  expect monday.map(line => Text(line.pad_end(34)[13..34].trim())).join("") == name
+  expect Paper.kitchen.render(plan).lines().all(line => line.size <= page_width)
+}
