@@ -54,6 +54,7 @@ names in a cell with semicolons, commas or line breaks. Case doesn't matter.
   isn't listed is refused, since a misspelling would match nothing.
 - A dish and an ingredient with the same name are one food, which holds all that either row lists.
   Give them different names if they differ.
+- In a text editor, put quotes round a cell that has commas.
 - A dish whose Meals is blank is suggested for any meal.
 
 ## What's proved
@@ -64,9 +65,10 @@ call that crashes, and they take on trust which spellings are the same name.
 - A dish is never an option for someone who avoids one of its ingredients, however deep in a sauce.
   Where a dish and an ingredient share a name, that goes for what either row lists. It's nobody's
   option if any ingredient is unknown, or if it lists none. Otherwise it is an option, unless the
-  resident dislikes it or avoids it by name.
+  resident avoids or dislikes it by name, or dislikes something in it and doesn't like it by name.
 - The residents who are found for the kitchen's "Never for" are exactly those who avoid the dish or
-  something that it's known to hold. Its "Most" is the number for whom the dish is an option.
+  something that either sheet lists in it, at any depth. Its "Most" is the number for whom the dish
+  is an option.
 - A resident is rated as having no option, one option or a choice exactly when that's so. A choice
   is two different dishes. Their totals for the cycle count each rating correctly.
 - Their one option is rated a repeat exactly when it's also their only one at another sitting within
@@ -76,14 +78,17 @@ call that crashes, and they take on trust which spellings are the same name.
   choice. Its worst rating, and how many residents have that, are worked out correctly. The search
   that `n` makes stops at the next sitting that isn't ok, if there is one.
 - The ranking has each dish for the meal that the sitting doesn't already offer, once, and no other.
-  The order is: fewest left with nothing, then most with a choice, then fewest repeats. Each forecast
-  is how the residents would then stand at that sitting, and those whom it helps or hurts are exactly
-  those whose rating would rise or fall.
+  The order is: fewest left with nothing, then most with a choice, then fewest repeats. Each
+  forecast is how the residents would then stand at that sitting, and those whom it helps or hurts
+  are exactly those whose rating would rise or fall.
 - The kitchen's forecast counts each resident once, for a dish that they can have, or else lists
   them as having nothing.
-- Printing leaves the menu on the screen as it is, and prints no other menu, nor an empty one. A
-  reload changes the menu only once its copy of the old one has been saved. The step that makes a
-  change shows it only if the save succeeded. What a save leaves on the disk is only tested.
+- `p` leaves the menu on the screen as it is, and prints no other menu, nor an empty one. A reload
+  changes the menu only once its copy of the old one has been saved, and that copy is always a new
+  file. The step that makes a change shows it only if the save succeeded.
+- When a meeting ends, the program looks for the screen's menu in menu.csv, unless it's empty. If it
+  doesn't find it there, it saves a copy or reports a failure. That look, and what any save leaves
+  on the disk, are only tested.
 
 ## What's only tested
 
@@ -95,6 +100,7 @@ call that crashes, and they take on trust which spellings are the same name.
   printing takes a second or two, and other keys about 50 ms or less.
 - **Saving,** and putting back a menu.csv that has gone missing. Both are tried against crashes,
   failing disks and two meetings at once. Each save checks first that the file hasn't changed.
+- **Undo,** and that `r` and `p` take in what has changed in the sheets.
 - The order of tied replacements, which of their options a resident is forecast to take, the
   kitchen's "Least" and "Keep for", the dishes that a resident is "left with", and the doubts on
   page 5.
