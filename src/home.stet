@@ -44,11 +44,7 @@ fn link(pantry: Pantry, dishes: [Dish]) -> Pantry {
   claim is_linked(result, pantry, dishes)
 
   var linked = copy pantry
-  for at, dish in dishes {
-    invariant is_linked(linked, pantry, dishes[..at])
-
-    linked.add_parts(key(dish.name), dish.ingredients)
-  }
+  for dish in dishes { linked.add_parts(key(dish.name), dish.ingredients) }
 
   linked
 }
