@@ -1,7 +1,7 @@
 // What's printed, as plain text that's 80 columns wide, with a form feed between pages.
 import printf
 import unicode
-import extra/ucd/breaks
+import extra/tui { Run }
 import ./cycle { Meal, Sitting, Week, Weekday, days, meals_in_day, sitting_at, weeks }
 import ./explain
 import ./home { DishId, Home }
@@ -28,9 +28,8 @@ pub fn Paper.render(self, plan: Plan) -> Text {
 // Wraps the text to a width, with `first` before its first line and as many spaces before the rest.
 fn hanging(first: Str, text: Str, width: Int) -> List<Text> {
   indent = unicode.display_width(first)
-  var lines = breaks
-    .wrap_with_measure(text, F64(width - indent), word => F64(unicode.display_width(word)))
-    .map(row => row.to_text())
+  var lines = tui.wrap([Run { text }], width - indent)
+    .map(row => Text(row.map(run => run.text).join("").trim_end()))
   for at, edit line in lines {
     line.insert(0, if at == 0 { first } else { " ".repeat(indent) })
   }
