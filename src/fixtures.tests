@@ -51,6 +51,20 @@ pub fn plan_of(offers: List<(Sitting, List<DishId>)>) -> Plan {
   Plan.new(Frozen.of(small_home()), menu)
 }
 
+pub const grouped_ingredients = """
+  Ingredient,Contains,Kind of
+  flour,nothing else,
+  nuts,nothing else,
+  almond,nothing else,nuts
+  walnut,nothing else,nuts
+  praline,nuts,
+  fish,nothing else,
+  white fish,nothing else,fish
+  cod,nothing else,white fish
+  salmon,nothing else,fish
+
+  """
+
 const example_files = embed "../example/"
 
 // A disk that has the example in the folder "home".

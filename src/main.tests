@@ -3,7 +3,7 @@ import sockets { FakeSignals }
 import system { FakeEnv, FakeLog, FakeStdin, FakeStdout }
 import tasks
 import unix { FakeTerminal }
-import ./fixtures { example_disk }
+import ./fixtures { example_disk, grouped_ingredients }
 
 with Env = FakeEnv { vars: Map(), arguments: ["home"] },
   Fs, Disk, FileInfo, FileControl = example_disk(),
@@ -150,6 +150,24 @@ test "it doesn't start if someone avoids a food that can't be checked" {
   Fs.files["home/residents.csv"] = copy "Resident,Likes,Dislikes,Avoids\nAnn,,,peenuts\n".bytes
   expect main() == 1
   expect Log.lines[0].starts_with(`menucycle: residents.csv, line 2: Ann avoids "peenuts"`)
+}
+
+test "--print refuses a group that has no row, or that's a kind of itself" {
+  run_as_written()
+  (sheet, message) = each(
+    (
+      "{grouped_ingredients}hake,nothing else,seafood\n",
+      `line 11: "hake" is a kind of "seafood", which has no row of its own`,
+    ),
+    (
+      grouped_ingredients.replace("\nfish,nothing else,", "\nfish,nothing else,cod"),
+      `line 7: "fish" is a kind of itself`,
+    ),
+  )
+  Fs.files["home/ingredients.csv"] = copy sheet.bytes
+  Env.arguments = ["home", "--print", "kitchen"]
+  expect main() == 1 and Stdout.out.is_empty()
+  expect Log.lines == ["menucycle: ingredients.csv, {message}"]
 }
 
 test "--print needs no terminal, and warns of what's doubtful" {

@@ -1,17 +1,18 @@
 // What each ingredient is made of, and everything that a list of ingredients holds once its sauces
 // are opened up. Ingredients are known by their `key`.
 import unicode
+import ./groups { Groups }
 
 // Names that differ only in case or spacing are the same name.
 pub fn key(name: Str) -> Text { unicode.words(unicode.name_key(name)).join(" ") }
 
 pub type Makeup =
   | plain                 // It has nothing else in it, as a potato hasn't.
-  | made_of(List<Text>)   // Its parts, or a group that it belongs to, as cod does to fish.
+  | made_of(List<Text>)   // Its parts, as milk is of butter.
   | at_least(List<Text>)  // It has these in it, and nobody has said what else.
   | unknown
 
-pub data Pantry { makeups: Map<Text, Makeup> = Map() }
+pub data Pantry { makeups: Map<Text, Makeup> = Map(), groups: Groups = Groups.new() }
 
 // An ingredient that isn't listed could be a sauce, so it isn't taken to be plain.
 pub fn Pantry.is_known(self, food: Str) -> Bool {
@@ -58,7 +59,7 @@ pub spec fn is_grounded(pantry: Pantry, ingredients: [Text], found: [Text]) -> B
   }
 }
 
-// Returns the ingredients, their parts, the parts of those and so on, each once.
+// Returns the ingredients, their parts, their groups, those of these and so on, each once.
 pub fn Pantry.contents(self, ingredients: [Text]) -> List<Text> {
   claim is_complete(self, ingredients, result) and is_grounded(self, ingredients, result)
 
@@ -74,6 +75,7 @@ pub fn Pantry.contents(self, ingredients: [Text]) -> List<Text> {
       add_new(edit found, inner)
     }
 
+    add_new(edit found, @groups.above(found[opened]))
     opened += 1
   }
 

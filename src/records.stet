@@ -1,5 +1,6 @@
 // Reads the three sheets that the home keeps: its ingredients, dishes and residents.
 import ./cycle { Meal }
+import ./groups { Groups }
 import ./home { Dish, Resident }
 import ./pantry { Makeup, Pantry, key }
 import ./sheet { Names, Row, keys_in, phrases_of, tidy }
@@ -24,7 +25,7 @@ fn names_of(rows: [Row]) -> Set<Text> {
 }
 
 pub fn read_pantry(bytes: [u8]) -> Pantry {
-  rows = sheet.read(ingredients_file, bytes, ["Ingredient", "Contains"])
+  rows = sheet.read(ingredients_file, bytes, ["Ingredient", "Contains"], optional: ["Kind of"])
   names = Names.new(names_of(rows).keys())
   var pantry = Pantry {}
   for row in rows {
@@ -38,7 +39,8 @@ pub fn read_pantry(bytes: [u8]) -> Pantry {
     pantry.makeups[name] = makeup_of(keys_in(row.cells[1], names))
   }
 
-  // "Gravy contains gravy" says nothing about what's in it, and mustn't pass for an answer.
+  // "Gravy contains gravy" says nothing about what's in it, and mustn't pass for an answer. This
+  // comes before the groups are read, since brittle may contain nuts and be a kind of nuts too.
   for row in rows {
     name = key(row.cells[0])
     if pantry.makeups[name] is :made_of(parts) and pantry.contents(parts).has(name) {
@@ -46,7 +48,29 @@ pub fn read_pantry(bytes: [u8]) -> Pantry {
     }
   }
 
+  pantry.groups = groups_of(rows, names)
   pantry
+}
+
+fn groups_of(rows: [Row], names: Names) -> Groups {
+  var groups = Groups.new()
+  for row in rows {
+    name = key(row.cells[0])
+    for group in keys_in(row.cells[2], names) {
+      if not names.has(group) {
+        fail row.problem("\"{name}\" is a kind of \"{group}\", which has no row of its own")
+      }
+
+      groups.add(name, group)
+    }
+  }
+
+  for row in rows {
+    name = key(row.cells[0])
+    if groups.is_kind_of_itself(name) { fail row.problem("\"{name}\" is a kind of itself") }
+  }
+
+  groups
 }
 
 fn makeup_of(take parts: List<Text>) -> Makeup {

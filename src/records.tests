@@ -74,3 +74,34 @@ test "an ingredient that's accepted is found wherever its name is copied" (
     expect pantry.contents(dishes[0].ingredients).has("soya")
   }
 }
+
+fn grouped(rows: Str) -> Pantry { read_pantry("Ingredient,Contains,Kind of\n{rows}") }
+
+const fishes = """
+  fish,nothing else,
+  white fish,nothing else,fish
+  cod,nothing else,white fish
+  salmon,nothing else,fish
+
+  """
+
+test "an ingredient holds its groups and all that they hold, but not their other members" {
+  pantry = grouped("{fishes}salt,nothing else,\ncured,salt,\nbacalao,nothing else,Cod; cured\n")
+  expect pantry.contents(["bacalao"]) == ["bacalao", "cod", "cured", "white fish", "salt", "fish"]
+}
+
+test "a group needs a row of its own" {
+  expect grouped("{fishes}hake,nothing else,fish; seafood\n") fails Problem { line: 6, .. }
+}
+
+test "an ingredient can't be a kind of itself, at any depth" {
+  expect grouped("fish,nothing else,fish\n") fails Problem { line: 2, .. }
+  circular = fishes.replace("fish,nothing else,\n", "fish,nothing else,cod\n")
+  expect grouped("hake,nothing else,fish\n{circular}") fails Problem { line: 3, .. }
+}
+
+test "only Contains can make an ingredient contain itself" {
+  expect grouped("gravy,stock,\nstock,gravy,\n") fails Problem { line: 2, .. }
+  pantry = grouped(each("nuts,nothing else,\nbrittle,nuts,nuts", "nuts,brittle,\nbrittle,,nuts"))
+  expect pantry.contents(["brittle"]) == ["brittle", "nuts"]
+}

@@ -14,28 +14,32 @@ pub fn Row.problem(self, message: Str) -> Problem { Problem { file: @file, line:
 // A name as it's shown, on one line.
 pub fn tidy(name: Str) -> Text { unicode.words(name).join(" ") }
 
-pub fn read(file: Str, bytes: [u8], columns: [Str]) -> List<Row> {
+// The cells of the `optional` columns come last, and are blank if the sheet has no such column.
+pub fn read(file: Str, bytes: [u8], columns: [Str], optional: [Str] = []) -> List<Row> {
   rows = all_rows(file, bytes)
   expected = "the first row must be {columns.join(",")}"
   header = rows.first() else fail Problem { file, line: 1, message: expected }
   headings = header.cells.map(cell => key(cell))
 
-  var positions = List<Size>()
+  var positions = List<Size?>()
   for column in columns {
     at = headings.find(key(column))
       else fail header.problem("there's no {column} column: {expected}")
     positions.push(at)
   }
 
+  for column in optional { positions.push(headings.find(key(column))) }
+  present = positions.filter_map(at => at)
+
   for row in rows {
     for at, cell in row.cells {
-      if not positions.has(at) and not tidy(cell).is_empty() {
-        fail row.problem("\"{tidy(cell)}\" is outside the columns {columns.join(",")}")
+      if not present.has(at) and not tidy(cell).is_empty() {
+        fail row.problem("\"{tidy(cell)}\" is outside the columns {(columns + optional).join(",")}")
       }
     }
 
-    if positions.any(at => at >= row.cells.size) {
-      fail row.problem("this row needs {columns.size} cells, even if some are blank")
+    if present.any(at => at >= row.cells.size) {
+      fail row.problem("this row needs {present.size} cells, even if some are blank")
     }
 
     // Even a blank that's pushed off the end means that the cells before it have moved along.
@@ -46,7 +50,10 @@ pub fn read(file: Str, bytes: [u8], columns: [Str]) -> List<Row> {
     }
   }
 
-  rows[1..].map(row => Row { ..row, cells: positions.map(at => row.cells[at]) })
+  rows[1..].map(row => Row {
+    ..row,
+    cells: positions.map(position => if position is some(at) { row.cells[at] } else { "" }),
+  })
 }
 
 // Leaves out rows that are blank.

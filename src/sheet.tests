@@ -23,6 +23,16 @@ test "nothing that's out of place is skipped" {
   expect refusal(concat(["Resident,Avoids\nRen", [0xe9], ",\n"])).starts_with("2: this isn't UTF-8")
 }
 
+fn with_room(text: Str) -> List<Text> {
+  read("a.csv", text, ["Resident"], optional: ["Room"])[0].cells
+}
+
+test "an optional column may be left out, but not from just some rows" {
+  expect with_room("Resident\nAnn\n") == ["Ann", ""]
+  expect with_room("ROOM,Resident\n7,Ann\n") == ["Ann", "7"]
+  expect with_room(each("Resident,Room\nAnn\n", "Resident,\nAnn,7\n")) fails Problem { line: 2, .. }
+}
+
 test "a comma separates names, or is part of one, or both" {
   known = Names.new(["ham", "egg", "ham, egg", "ham, egg and chips"])
   expect keys_in(" Milk;; Egg,ham\nmilk ", known) == ["milk", "egg", "ham"]
