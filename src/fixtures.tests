@@ -3,8 +3,10 @@ import system { FakeDisk }
 import ./cycle { Meal, Sitting }
 import ./home { Dish, DishId, Home, Resident }
 import ./menu { Menu }
+import ./menu_sheet
 import ./pantry { Makeup, Pantry }
 import ./plan { Plan }
+import ./records
 
 pub const omelette = DishId(0)
 pub const fish_pie = DishId(1)
@@ -49,6 +51,23 @@ pub fn plan_of(offers: List<(Sitting, List<DishId>)>) -> Plan {
   var menu = Menu.new()
   for (sitting, offer) in offers { menu.set(sitting, offer) }
   Plan.new(Frozen.of(small_home()), menu)
+}
+
+// Reads a home from its sheets, of which only the first has its headings. Every dish is served at
+// the first sitting, unless there are rows for a menu.
+pub fn plan_from(
+  ingredients: Str,
+  dish_rows: Str,
+  resident_rows: Str,
+  menu_rows: Str = "",
+) -> Plan {
+  pantry = records.read_pantry(ingredients)
+  var dishes = records.read_dishes("Dish,Meals,Ingredients\n{dish_rows}", pantry)
+  foods = records.food_names(pantry, dishes)
+  residents = records.read_residents("Resident,Likes,Dislikes,Avoids\n{resident_rows}", foods)
+  var menu = menu_sheet.read_menu("Week,Day,Meal,Dish\n{menu_rows}", edit dishes)
+  if menu.is_empty() { menu.set(0, List.filled_by(dishes.size, at => DishId(at))) }
+  Plan.new(Frozen.of(Home.new(pantry, dishes, residents)), menu)
 }
 
 pub const grouped_ingredients = """

@@ -1,4 +1,4 @@
-import ./fixtures { fish_pie, mystery, omelette, plan_of, soup }
+import ./fixtures { fish_pie, grouped_ingredients, mystery, omelette, plan_from, plan_of, soup }
 import ./home { Dish, Resident }
 import ./menu { Menu }
 import ./pantry { Pantry }
@@ -76,4 +76,68 @@ test "a name with no spaces stays in its own column, and none of it is lost" {
   expect monday[0][34..].starts_with("* Pie")
   expect monday.map(line => Text(line.pad_end(34)[13..34].trim())).join("") == name
   expect Paper.kitchen.render(plan).lines().all(line => line.size <= page_width)
+}
+
+// The kitchen's lines for the first day's dishes, without their indents.
+fn monday(plan: Plan) -> List<Text> {
+  page = Paper.kitchen.render(plan).cut('\x0c').0
+  page.lines()[2..]
+    .map(line => line.words().list().join(" "))
+    .filter(line => not ["", "BREAKFAST", "LUNCH", "SUPPER", "Make Least Most"].has(line))
+}
+
+fn cakes(more_ingredients: Str) -> Plan {
+  plan_from(
+    grouped_ingredients + more_ingredients,
+    "Tea cake,,flour; nuts\nCoffee cake,,flour; walnut\nTruffle,,praline\nScone,,flour",
+    "Ann,,,almond\nBob,,,nuts",
+  )
+}
+
+test "a cake of nuts is never for someone who avoids almond, but one of walnut is fine" {
+  plan = cakes(each("", "brittle,nuts; flour,nuts"))
+  expect monday(plan)[..8] == [
+    "0 0 0 Tea cake",
+    "Never for: Ann, Bob",
+    "1 0 1 Coffee cake",
+    "Never for: Bob",
+    "0 0 0 Truffle",
+    "Never for: Ann, Bob",
+    "1 1 2 Scone",
+    "Keep for: Bob",
+  ]
+  expect plan.standing(0, 0) == :choice and plan.options(1, 0) == :only(DishId(3))
+}
+
+test "a group with an unknown member is unknown, but its other members aren't" {
+  expect monday(cakes("pecan,,nuts"))[..9] == [
+    "0 0 0 Tea cake",
+    "FOR NOBODY: we don't know what's in pecan (in nuts)",
+    "Never for: Ann, Bob",
+    "1 0 1 Coffee cake",
+    "Never for: Bob",
+    "0 0 0 Truffle",
+    "FOR NOBODY: we don't know what's in pecan (in",
+    "praline)",
+    "Never for: Ann, Bob",
+  ]
+}
+
+test "a group names its members through any depth of groups" {
+  plan = plan_from(
+    grouped_ingredients,
+    "Kedgeree,,fish\nGoujons,,white fish; flour\nMousse,,salmon",
+    "Cy,,,cod\nDi,,,salmon\nEd,,,fish\nFlo,,cod,",
+  )
+  expect monday(plan)[..9] == [
+    "0 0 0 Kedgeree",
+    "Never for: Cy, Di, Ed",
+    "1 1 1 Goujons",
+    "Keep for: Di",
+    "Never for: Cy, Ed",
+    "2 2 2 Mousse",
+    "Keep for: Cy, Flo",
+    "Never for: Di, Ed",
+    "NO OPTION for 1: Ed",
+  ]
 }
