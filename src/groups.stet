@@ -2,6 +2,11 @@
 
 pub type Groups { by_member: Map<Text, List<Text>> }
 
+// The member's own row names the group.
+pub spec fn is_kind_of(groups: Groups, member: Text, group: Text) -> Bool {
+  groups.by_member.get(member) is some(above) and above.has(group)
+}
+
 pub fn Groups.new() -> Groups { Groups { by_member: Map() } }
 
 pub fn Groups.add(edit self, member: Str, group: Str) {

@@ -1,5 +1,6 @@
 // The home's dishes and residents, and whether each dish is an option for each resident.
 import ./cycle { Meal }
+import ./groups { is_kind_of }
 import ./pantry { Pantry, is_complete, is_grounded, key, parts }
 
 // `ingredients` holds keys. If it's empty, nobody has said what's in the dish.
@@ -199,15 +200,27 @@ pub fn Home.resident_names(self, residents: [Size]) -> Text {
   residents.map(resident => @residents[resident].name).join(", ")
 }
 
-// Start at one of a dish's ingredients, or at an ingredient that has its name, and go inward by any
-// row of either sheet, as in trifle, custard, milk.
+// Start at one of a dish's ingredients, or at an ingredient that has its name. Go inward by any row
+// of either sheet, as in trifle, custard, milk, or up to a group, as in walnut, nuts. From a group
+// that's named you may also go to any member, as in praline, nuts, almond.
 spec fn leads_into(home: Home, dish: Dish, trail: [Text]) -> Bool {
   trail.size > 0
     and (dish.ingredients.has(trail[0])
       or (trail[0] == key(dish.name) and home.pantry.makeups.has(trail[0])))
     and every step in 1..trail.size {
       is_listed_in(home.pantry, home.dishes, trail[step - 1], trail[step])
+        or is_kind_of(home.pantry.groups, trail[step - 1], trail[step])
+        or is_named(home, trail[..step + 1])
     }
+}
+
+// The trail's last food is where it starts, or another food lists it, or it's a member of a group
+// that's named.
+spec fn is_named(home: Home, trail: [Text]) -> Bool {
+  if trail.size < 2 { return true }
+  (before, last) = (trail[trail.size - 2], trail[trail.size - 1])
+  (last != before and is_listed_in(home.pantry, home.dishes, before, last))
+    or (is_kind_of(home.pantry.groups, last, before) and is_named(home, trail[..trail.size - 1]))
 }
 
 // However far you follow a trail into an option, you find nothing that's avoided or unknown.
@@ -247,6 +260,21 @@ pub proof fn the_kitchen_is_warned(home: Home, resident: Size, dish: DishId, tra
   }
 
   no_depth_hides_a_food(home, dish, trail)
+}
+
+// If a dish lists a group, or lists a sauce that does, then take any member, a member of that or a
+// part of one, and so on. Someone who must avoid it is never counted for the dish.
+pub proof fn a_group_hides_no_member(home: Home, resident: Size, dish: DishId, trail: [Text]) {
+  require resident < home.residents.size, Int(dish) < home.dishes.size
+  require trail.size > 0, home.dishes[dish].ingredients.has(trail[0])
+  require every step in 1..trail.size {
+    is_kind_of(home.pantry.groups, trail[step], trail[step - 1])
+      or is_listed_in(home.pantry, home.dishes, trail[step - 1], trail[step])
+  }
+
+  claim if home.residents[resident].avoids.has(trail[trail.size - 1]) {
+    not can_have(home, resident, dish)
+  }
 }
 
 proof fn no_depth_hides_a_food(home: Home, dish: DishId, trail: [Text]) {

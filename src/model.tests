@@ -21,6 +21,7 @@ data Person { likes: List<Text>, dislikes: List<Text>, avoids: List<Text> }
 data Model {
   // A plain ingredient has an empty list, and an unknown one has no entry.
   ingredients: Map<Text, List<Text>> = Map(),
+  kind_of: Map<Text, List<Text>> = Map(),
   dishes: Map<Text, List<Text>> = Map(),
   residents: List<Person> = [],
   menu: List<List<Text>> = [],
@@ -39,6 +40,14 @@ fn Model.new(seed: u64) -> Model {
   var rng = random.new(seed), model = Model {}
   for at, food in foods {
     if rng.below(12) > 0 { model.ingredients[food] = some_of(edit rng, foods[..at], 6) }
+  }
+
+  // A group may come before or after its members, so it may contain them, or they may contain it.
+  // Some homes have no groups, and their sheet has two columns.
+  if rng.below(4) > 0 {
+    var order = copy foods
+    rng.shuffle(edit order)
+    for at, food in order { model.kind_of[food] = some_of(edit rng, order[..at], 7) }
   }
 
   for name in dish_names { model.dishes[name] = some_of(edit rng, foods, 5) }
@@ -60,14 +69,17 @@ fn Model.new(seed: u64) -> Model {
 }
 
 fn Model.write_sheets(self) {
-  var ingredients = "Ingredient,Contains\n", dishes = "Dish,Meals,Ingredients\n"
+  var ingredients = "Ingredient,Contains{if @kind_of.is_empty() { "" } else { ",Kind of" }}\n"
+  var dishes = "Dish,Meals,Ingredients\n"
   for food in foods {
     cell: Text = match @ingredients.get(food) {
       none => ""
       some(parts) => if parts.is_empty() { "nothing else" } else { parts.join("; ") }
     }
 
-    ingredients.add("{food.upper_ascii()},{cell}\n")
+    ingredients.add("{food.upper_ascii()},{cell}")
+    if @kind_of.get(food) is some(groups) { ingredients.add(",{groups.join(";")}") }
+    ingredients.add("\n")
   }
 
   for name, parts in @dishes { dishes.add("{name},,\"{parts.join(", ")}\"\n") }
@@ -90,15 +102,37 @@ fn Model.write_sheets(self) {
   Fs.files["home/menu.csv"] = menu.into_bytes()
 }
 
-fn Model.can_have(self, person: Person, dish: Text) -> Bool {
-  var inside = Set.of([dish])
-  for _ in foods {
-    for food in inside.keys() {
-      if @ingredients.get(food) is some(parts) { inside.extend(parts) }
-      if @dishes.get(food) is some(parts) { inside.extend(parts) }
+// To name these foods is to name all of their members too.
+fn Model.with_members(self, names: [Text]) -> List<Text> {
+  var all = Set.of(names), size_before = 0
+  while all.size > size_before {
+    size_before = all.size
+    for food, groups in @kind_of {
+      if groups.any(group => all.has(group)) { all.add(food) }
     }
   }
 
+  all.keys()
+}
+
+fn Model.inside(self, name: Text) -> Set<Text> {
+  var inside = Set.of(@with_members([name])), size_before = 0
+  while inside.size > size_before {
+    size_before = inside.size
+    for food in inside.keys() {
+      if @kind_of.get(food) is some(groups) { inside.extend(groups) }
+      if @ingredients.get(food) is some(parts) { inside.extend(@with_members(parts)) }
+      if @dishes.get(food) is some(parts) {
+        inside.extend(@with_members(parts.filter(part => part != food)))
+      }
+    }
+  }
+
+  inside
+}
+
+fn Model.can_have(self, person: Person, dish: Text) -> Bool {
+  inside = @inside(dish)
   is_known = not @dishes[dish].is_empty()
     and inside.all(food => @ingredients.has(food) or not foods.has(food))
   is_disliked = person.dislikes.has(dish)
