@@ -3,6 +3,7 @@ import text_search
 import unicode
 import ./explain
 import ./home { DishId, Home }
+import ./pantry { foods_of }
 import ./records { dishes_file, food_names }
 
 // The most serious come first.
@@ -89,11 +90,13 @@ fn namesakes(home: Home) -> List<Text> {
     name = home.analyses[at].key
     if dish.ingredients.is_empty() or not home.pantry.is_known(name) { continue }
 
+    // If it's a group, each member gains what the dish lists, even if that's another member.
+    as_group = foods_of(home.pantry.search([name], are_named: false))
     as_dish = home.pantry.contents(dish.ingredients)
-    as_ingredient = home.pantry.contents([name])
-    disputed = (as_dish + as_ingredient).filter(
-      food => food != name and as_dish.has(food) != as_ingredient.has(food)
-    )
+    from_dish = home.pantry.contents(dish.ingredients.filter(food => food != name))
+      .filter(food => not as_group.has(food))
+    from_ingredient = home.pantry.contents([name]).filter(food => not as_dish.has(food))
+    disputed = (from_dish + from_ingredient).filter(food => food != name)
     if disputed.is_empty() { continue }
     doubt = "{dish.name} is both a dish and an ingredient, but only one has {disputed.join(", ")}"
     found.push("{doubt}. Both are taken to, until they agree or one is renamed.")

@@ -1,3 +1,4 @@
+import ./fixtures { grouped_ingredients, plan_from }
 import ./home { Dish, Resident }
 import ./pantry { Makeup, Pantry }
 
@@ -84,4 +85,13 @@ test "a dish and an ingredient with one name are doubted only if they disagree" 
   expect doubts_of_custard(["egg", "milk"], ["egg"]) == [doubt]
   expect doubts_of_custard(["egg", "milk"], ["milk", "egg"]) == []
   expect doubts_of_custard(["egg", "milk"], ["custard"]) == []
+}
+
+test "a dish with a group's name is doubted if it changes the members, or gains some" {
+  (listed, disputed) =
+    each(("almond; walnut", "almond, walnut"), ("flour", "flour, almond, walnut"))
+  [doubt] = doubts(plan_from(grouped_ingredients, "Nuts,,{listed}", "").home.value)
+    else panic("there's one doubt")
+  expect doubt.starts_with("Nuts is both a dish and an ingredient, but only one has {disputed}.")
+  expect doubts(plan_from(grouped_ingredients, "Nuts,,nuts", "").home.value) == []
 }

@@ -1,27 +1,46 @@
 // Which ingredients are kinds of which, as cod is of fish. They're known by their keys.
 
-pub type Groups { by_member: Map<Text, List<Text>> }
+pub type Groups { by_member: Map<Text, List<Text>>, by_group: Map<Text, List<Text>> }
+  claim every member: Text {
+    every group: Text {
+      is_under(@by_member, member, group) == is_under(@by_group, group, member)
+    }
+  }
+
+spec fn is_under(index: Map<Text, List<Text>>, heading: Text, food: Text) -> Bool {
+  index.get(heading) is some(foods) and foods.has(food)
+}
 
 // The member's own row names the group.
 pub spec fn is_kind_of(groups: Groups, member: Text, group: Text) -> Bool {
-  groups.by_member.get(member) is some(above) and above.has(group)
+  is_under(groups.by_member, member, group)
 }
 
-pub fn Groups.new() -> Groups { Groups { by_member: Map() } }
+pub fn Groups.new() -> Groups { Groups { by_member: Map(), by_group: Map() } }
 
 pub fn Groups.add(edit self, member: Str, group: Str) {
   @by_member.get_or_insert(member, []).push(group)
+  @by_group.get_or_insert(group, []).push(member)
 }
 
 // The groups that a food's own row names.
-pub fn Groups.above(self, food: Str) -> [Text] {
+pub fn Groups.above(self, food: Text) -> [Text] {
   from self
+  claim every group: Text { result.has(group) == is_kind_of(self, food, group) }
 
   @by_member.get(food) else []
 }
 
+// The foods whose own rows name this one as a group.
+pub fn Groups.below(self, food: Text) -> [Text] {
+  from self
+  claim every member: Text { result.has(member) == is_kind_of(self, member, food) }
+
+  @by_group.get(food) else []
+}
+
 // Through any depth of groups.
-pub fn Groups.is_kind_of_itself(self, food: Str) -> Bool {
+pub fn Groups.is_kind_of_itself(self, food: Text) -> Bool {
   var found = Set.of(@above(food)), opened = 0
   while opened < found.size {
     found.extend(@above(found.key_at(opened)))

@@ -1,7 +1,7 @@
 // The home's dishes and residents, and whether each dish is an option for each resident.
 import ./cycle { Meal }
 import ./groups { is_kind_of }
-import ./pantry { Pantry, is_complete, is_grounded, key, parts }
+import ./pantry { Find, Pantry, are_foods_of, foods_of, is_complete, is_grounded, key, parts }
 
 // `ingredients` holds keys. If it's empty, nobody has said what's in the dish.
 pub data Dish { name: Text, meals: List<Meal> = [], ingredients: List<Text> = [] }
@@ -31,13 +31,15 @@ pub spec fn is_listed_in(pantry: Pantry, dishes: [Dish], whole: Text, part: Text
     or any dish in dishes { key(dish.name) == whole and dish.ingredients.has(part) }
 }
 
-// The same foods are known, and every food has both sheets' parts.
+// The groups are the same, the same foods are known, and every food has both sheets' parts.
 spec fn is_linked(linked: Pantry, pantry: Pantry, dishes: [Dish]) -> Bool {
-  (every food: Text { linked.is_known(food) == pantry.is_known(food) }) and every whole: Text {
-    every part: Text {
-      parts(linked, whole).has(part) == is_listed_in(pantry, dishes, whole, part)
+  identical(linked.groups, pantry.groups)
+    and (every food: Text { linked.is_known(food) == pantry.is_known(food) })
+    and every whole: Text {
+      every part: Text {
+        parts(linked, whole).has(part) == is_listed_in(pantry, dishes, whole, part)
+      }
     }
-  }
 }
 
 // A name that's both a dish and an ingredient is one food, which holds all that either sheet says.
@@ -52,7 +54,13 @@ fn link(pantry: Pantry, dishes: [Dish]) -> Pantry {
 
 // All that's in a dish, which is worked out once for every resident. `sources` is where the search
 // for `contents` starts: the dish's ingredients, and any ingredient that has the dish's name.
-pub data Analysis { key: Text, sources: List<Text>, contents: List<Text>, is_known: Bool }
+pub data Analysis {
+  key: Text,
+  sources: List<Text>,
+  finds: List<Find>,
+  contents: List<Text>,
+  is_known: Bool,
+}
 
 pub spec fn describes(analysis: Analysis, pantry: Pantry, linked: Pantry, dish: Dish) -> Bool {
   analysis.sources
@@ -61,8 +69,9 @@ pub spec fn describes(analysis: Analysis, pantry: Pantry, linked: Pantry, dish: 
       } else {
         dish.ingredients
       })
-    and is_complete(linked, analysis.sources, analysis.contents)
-    and is_grounded(linked, analysis.sources, analysis.contents)
+    and is_complete(linked, analysis.sources, analysis.finds)
+    and is_grounded(linked, analysis.sources, analysis.finds)
+    and are_foods_of(analysis.contents, analysis.finds)
     and analysis.is_known
       == (dish.ingredients.size > 0 and every food in analysis.contents { pantry.is_known(food) })
 }
@@ -73,9 +82,10 @@ fn analyze(pantry: Pantry, linked: Pantry, dish: Dish) -> Analysis {
   name = key(dish.name)
   var sources = copy dish.ingredients
   if pantry.makeups.has(name) { sources.push(name) }
-  contents = linked.contents(sources)
+  finds = linked.search(sources)
+  contents = foods_of(finds)
   is_known = not dish.ingredients.is_empty() and contents.all(food => pantry.is_known(food))
-  Analysis { key: name, sources, contents, is_known }
+  Analysis { key: name, sources, finds, contents, is_known }
 }
 
 // What's said of a dish by name comes before what's said of its ingredients, so someone who
@@ -234,9 +244,7 @@ pub proof fn an_option_is_safe(home: Home, resident: Size, dish: DishId, trail: 
       and home.pantry.is_known(food)
   }
 
-  if trail.size > 1 {
-    an_option_is_safe(home, resident, dish, trail[..trail.size - 1])
-  }
+  no_depth_hides_a_food(home, dish, trail)
 }
 
 // Nor is anyone counted for a dish that they refuse by name, or whose ingredients aren't listed.
@@ -262,18 +270,32 @@ pub proof fn the_kitchen_is_warned(home: Home, resident: Size, dish: DishId, tra
   no_depth_hides_a_food(home, dish, trail)
 }
 
-// If a dish lists a group, or lists a sauce that does, then take any member, a member of that or a
-// part of one, and so on. Someone who must avoid it is never counted for the dish.
-pub proof fn a_group_hides_no_member(home: Home, resident: Size, dish: DishId, trail: [Text]) {
-  require resident < home.residents.size, Int(dish) < home.dishes.size
-  require trail.size > 0, home.dishes[dish].ingredients.has(trail[0])
-  require every step in 1..trail.size {
+// Start at one of a dish's ingredients, and go to any member or part of it, and so on.
+spec fn leads_down(home: Home, dish: Dish, trail: [Text]) -> Bool {
+  trail.size > 0 and dish.ingredients.has(trail[0]) and every step in 1..trail.size {
     is_kind_of(home.pantry.groups, trail[step], trail[step - 1])
       or is_listed_in(home.pantry, home.dishes, trail[step - 1], trail[step])
   }
+}
 
+// A dish that names a group is never for someone who must avoid a member, or anything in one.
+pub proof fn a_group_hides_no_member(home: Home, resident: Size, dish: DishId, trail: [Text]) {
+  require resident < home.residents.size, Int(dish) < home.dishes.size
+  require leads_down(home, home.dishes[dish], trail)
   claim if home.residents[resident].avoids.has(trail[trail.size - 1]) {
     not can_have(home, resident, dish)
+  }
+
+  each_member_is_named(home, dish, trail)
+}
+
+proof fn each_member_is_named(home: Home, dish: DishId, trail: [Text]) {
+  require Int(dish) < home.dishes.size, leads_down(home, home.dishes[dish], trail)
+  claim was_found(home, dish, trail[trail.size - 1], true)
+
+  if trail.size > 1 {
+    each_member_is_named(home, dish, trail[..trail.size - 1])
+    one_step(home, dish, trail[trail.size - 2], true, trail[trail.size - 1])
   }
 }
 
@@ -281,5 +303,39 @@ proof fn no_depth_hides_a_food(home: Home, dish: DishId, trail: [Text]) {
   require Int(dish) < home.dishes.size, leads_into(home, home.dishes[dish], trail)
   claim home.analyses[Int(dish)].contents.has(trail[trail.size - 1])
 
-  if trail.size > 1 { no_depth_hides_a_food(home, dish, trail[..trail.size - 1]) }
+  each_food_is_found(home, dish, trail)
+}
+
+proof fn each_food_is_found(home: Home, dish: DishId, trail: [Text]) {
+  require Int(dish) < home.dishes.size, leads_into(home, home.dishes[dish], trail)
+  claim was_found(home, dish, trail[trail.size - 1], true)
+    or (not is_named(home, trail) and was_found(home, dish, trail[trail.size - 1], false))
+
+  if trail.size > 1 {
+    prove every step in 1..trail.size - 1 {
+      trail[..trail.size - 1][..step + 1] == trail[..step + 1]
+    }
+
+    prove trail[..trail.size] == trail
+    each_food_is_found(home, dish, trail[..trail.size - 1])
+    one_step(home, dish, trail[trail.size - 2], true, trail[trail.size - 1])
+    one_step(home, dish, trail[trail.size - 2], false, trail[trail.size - 1])
+  }
+}
+
+spec fn was_found(home: Home, dish: DishId, food: Text, is_named: Bool) -> Bool {
+  home.analyses.get(Int(dish)) is some(analysis) and analysis.finds.has(Find { food, is_named })
+}
+
+proof fn one_step(home: Home, dish: DishId, food: Text, as_named: Bool, other: Text) {
+  require Int(dish) < home.dishes.size
+  claim if was_found(home, dish, food, as_named) {
+    (if other != food and is_listed_in(home.pantry, home.dishes, food, other) {
+      was_found(home, dish, other, true)
+    })
+      and (if as_named and is_kind_of(home.pantry.groups, other, food) {
+        was_found(home, dish, other, true)
+      })
+      and (if is_kind_of(home.pantry.groups, food, other) { was_found(home, dish, other, false) })
+  }
 }

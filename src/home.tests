@@ -1,3 +1,4 @@
+import ./fixtures { grouped_ingredients, plan_from }
 import ./pantry { Makeup }
 
 const larder = Pantry {
@@ -85,4 +86,38 @@ test "what a dish lists counts in another dish, even if the ingredients' sheet d
   home = Home.new(larder, dishes, [Resident { ..ann, avoids: ["milk"] }, Resident { name: "Bob" }])
   expect home.who(DishId(1), :avoided) == [0] and home.who(DishId(1), :unknown) == [1]
   expect home.verdict(1, DishId(0)) == :fine
+}
+
+// How one resident fares with each dish.
+fn verdicts_with_groups(more_ingredients: Str, dishes: Str, resident: Str) -> List<Verdict> {
+  home = plan_from(grouped_ingredients + more_ingredients, dishes, resident).home.value
+  List.filled_by(home.dishes.size, dish => home.verdict(0, DishId(dish)))
+}
+
+test "a group's members count for likes and dislikes, and so do a member's groups" {
+  dishes = "Kedgeree,,fish\nMousse,,salmon"
+  expect verdicts_with_groups("", dishes, "Ann,cod,,") == [:liked, :fine]
+  expect verdicts_with_groups("", dishes, "Ann,,cod,") == [:disliked, :fine]
+  expect verdicts_with_groups("", dishes, "Ann,,fish,") == [:disliked, :disliked]
+}
+
+test "a group that's reached from a member still counts in full where it's named" {
+  dishes = "Cake,,walnut; praline\nTart,,praline; walnut"
+  expect verdicts_with_groups("", dishes, "Ann,,,almond") == [:avoided, :avoided]
+}
+
+test "a member brings its other groups, but not their members" {
+  more = "pulses,nothing else,\npeanut,nothing else,nuts; pulses\npea,nothing else,pulses"
+  expect verdicts_with_groups(more, "Cake,,nuts", "Ann,,,pulses") == [:avoided]
+  expect verdicts_with_groups(more, "Cake,,nuts", "Ann,,,pea") == [:fine]
+}
+
+test "a member of an unknown group is unknown" {
+  expect verdicts_with_groups("seeds,,\nflax,nothing else,seeds", "Bun,,flax", "Ann,,,")
+    == [:unknown]
+}
+
+test "a dish with a group's name has every member, and doesn't make almond of walnut" {
+  dishes = "Nuts,,{each("nuts", "flour")}\nCake,,walnut"
+  expect verdicts_with_groups("", dishes, "Ann,,,almond") == [:avoided, :fine]
 }

@@ -1,7 +1,7 @@
 // What each ingredient is made of, and everything that a list of ingredients holds once its sauces
-// are opened up. Ingredients are known by their `key`.
+// and groups are opened up. Ingredients are known by their `key`.
 import unicode
-import ./groups { Groups }
+import ./groups { Groups, is_kind_of }
 
 // Names that differ only in case or spacing are the same name.
 pub fn key(name: Str) -> Text { unicode.words(unicode.name_key(name)).join(" ") }
@@ -30,6 +30,7 @@ pub spec fn parts(pantry: Pantry, whole: Text) -> [Text] {
 
 // Adds to what's in a food. One that's unknown, or isn't listed, stays unknown.
 pub fn Pantry.add_parts(edit self, whole: Text, more: [Text]) {
+  claim identical(@groups, old @groups)
   claim every food: Text { @is_known(food) == (old self).is_known(food) }
   claim every food: Text {
     parts(self, food)
@@ -45,47 +46,99 @@ pub fn Pantry.add_parts(edit self, whole: Text, more: [Text]) {
   }
 }
 
+// A food that's named stands for all of its members too. One that's only there as another's group
+// doesn't, so almond isn't walnut.
+pub data Find { food: Text, is_named: Bool }
+
+// A dish that lists its own name, as "Nuts" may list nuts, says nothing new about that food.
+pub spec fn brings(pantry: Pantry, find: Find, other: Find) -> Bool {
+  if other.is_named {
+    (other.food != find.food and parts(pantry, find.food).has(other.food))
+      or (find.is_named and is_kind_of(pantry.groups, other.food, find.food))
+  } else {
+    is_kind_of(pantry.groups, find.food, other.food)
+  }
+}
+
+fn Pantry.brought_by(self, find: Find) -> List<Find> {
+  claim every other: Find { result.has(other) == brings(self, find, other) }
+
+  var others = List<Find>()
+  if @makeups.get(find.food) is some(:made_of(inner) | :at_least(inner)) {
+    others.append(finds_of(inner.filter(part => part != find.food), is_named: true))
+  }
+
+  if find.is_named {
+    others.append(finds_of(@groups.below(find.food), is_named: true))
+  }
+
+  others + finds_of(@groups.above(find.food), is_named: false)
+}
+
+fn finds_of(foods: [Text], is_named: Bool) -> List<Find> {
+  claim every find: Find {
+    result.has(find) == (find.is_named == is_named and foods.has(find.food))
+  }
+
+  foods.map(food => Find { food, is_named })
+}
+
 // Nothing is missed.
-pub spec fn is_complete(pantry: Pantry, ingredients: [Text], found: [Text]) -> Bool {
-  (every food in ingredients { found.has(food) }) and every whole in found {
-    every part in parts(pantry, whole) { found.has(part) }
+pub spec fn is_complete(pantry: Pantry, ingredients: [Text], found: [Find]) -> Bool {
+  (every food in ingredients { found.has(Find { food, is_named: true }) }) and every find in found {
+    every other: Find { not brings(pantry, find, other) or found.has(other) }
   }
 }
 
 // Nothing is made up.
-pub spec fn is_grounded(pantry: Pantry, ingredients: [Text], found: [Text]) -> Bool {
-  every at, food in found {
-    ingredients.has(food) or any earlier in 0..at { parts(pantry, found[earlier]).has(food) }
+pub spec fn is_grounded(pantry: Pantry, ingredients: [Text], found: [Find]) -> Bool {
+  every at, find in found {
+    (find.is_named and ingredients.has(find.food))
+      or any earlier in 0..at { brings(pantry, found[earlier], find) }
   }
 }
 
-// Returns the ingredients, their parts, their groups, those of these and so on, each once.
-pub fn Pantry.contents(self, ingredients: [Text]) -> List<Text> {
-  claim is_complete(self, ingredients, result) and is_grounded(self, ingredients, result)
+// Returns the ingredients, all that they bring, all that those bring and so on, each once.
+pub fn Pantry.search(self, ingredients: [Text], are_named: Bool = true) -> List<Find> {
+  claim if are_named {
+    is_complete(self, ingredients, result) and is_grounded(self, ingredients, result)
+  }
 
-  var found = List<Text>(), opened = 0
-  add_new(edit found, ingredients)
+  var found = List<Find>(), opened = 0
+  add_new(edit found, finds_of(ingredients, are_named))
   while opened < found.size {
-    // The foods before `opened` have had their parts added.
-    invariant every whole in found[..opened] {
-      every part in parts(self, whole) { found.has(part) }
+    // All that the finds before `opened` bring has been added.
+    invariant every find in found[..opened] {
+      every other: Find { not brings(self, find, other) or found.has(other) }
     }
 
-    if @makeups.get(found[opened]) is some(:made_of(inner) | :at_least(inner)) {
-      add_new(edit found, inner)
-    }
-
-    add_new(edit found, @groups.above(found[opened]))
+    add_new(edit found, @brought_by(found[opened]))
     opened += 1
   }
 
   found
 }
 
-fn add_new(edit found: List<Text>, foods: [Text]) {
+fn add_new(edit found: List<Find>, finds: [Find]) {
   claim found.size >= (old found).size and found[..(old found).size] == old found
-  claim every food in foods { found.has(food) }
-  claim every at in (old found).size..found.size { foods.has(found[at]) }
+  claim every find in finds { found.has(find) }
+  claim every at in (old found).size..found.size { finds.has(found[at]) }
 
-  for food in foods { found.push_unique(food) }
+  for find in finds { found.push_unique(find) }
 }
+
+pub spec fn are_foods_of(foods: [Text], found: [Find]) -> Bool {
+  (every find in found { foods.has(find.food) }) and every food in foods {
+    any find in found { find.food == food }
+  }
+}
+
+// Each once, though a group may have been found both ways.
+pub fn foods_of(found: [Find]) -> List<Text> {
+  claim are_foods_of(result, found)
+
+  Set.of(found.map(find => find.food)).into_list()
+}
+
+// All the foods that these ingredients hold or stand for.
+pub fn Pantry.contents(self, ingredients: [Text]) -> List<Text> { foods_of(@search(ingredients)) }

@@ -110,15 +110,14 @@ test "a cake of nuts is never for someone who avoids almond, but one of walnut i
 }
 
 test "a group with an unknown member is unknown, but its other members aren't" {
-  expect monday(cakes("pecan,,nuts"))[..9] == [
+  expect monday(cakes("pecan,,nuts"))[..8] == [
     "0 0 0 Tea cake",
     "FOR NOBODY: we don't know what's in pecan (in nuts)",
     "Never for: Ann, Bob",
     "1 0 1 Coffee cake",
     "Never for: Bob",
     "0 0 0 Truffle",
-    "FOR NOBODY: we don't know what's in pecan (in",
-    "praline)",
+    "FOR NOBODY: we don't know what's in pecan (in praline)",
     "Never for: Ann, Bob",
   ]
 }

@@ -27,6 +27,13 @@ for n in range(0, 30, 5):
 for n in range(2, 30, 10):
     dishes[f"dish {n + 1:04}"].append(f"dish {n:04}")
 only_dishes = {f"dish {n:04}" for n in range(2, 30, 10)}
+# Groups nest. Dishes and sauces name some, and one of them has an unknown member.
+groups = plain[:40]
+kind_of = {food: rng.sample(groups, rng.randrange(2)) for food in plain[40:] + list(parts)[:40]}
+kind_of |= {group: rng.sample(groups[:10], 1) for group in groups[10:]}
+kind_of["blank"] = [groups[-1]]
+for n in range(0, 30, 3):
+    dishes[f"dish {n:04}"].append(rng.choice(groups))
 residents = {
     f"R{n}": {
         "likes": rng.sample(foods, 5) + rng.sample(list(dishes), 50),
@@ -41,7 +48,7 @@ menu = {sitting: rng.sample(list(dishes)[:30], rng.randrange(6)) for sitting in 
 
 def write(name, header, rows):
     with open(f"home/{name}.csv", "w", newline="", encoding="utf-8-sig") as file:
-        csv.writer(file).writerows([header.split(), *rows])
+        csv.writer(file).writerows([header.split(","), *rows])
 
 
 def cell(names):
@@ -49,25 +56,36 @@ def cell(names):
 
 
 os.mkdir("home")
+ingredients = {food: "nothing else" for food in plain}
+ingredients |= {sauce: cell(inner) for sauce, inner in parts.items()} | {"blank": ""}
 write(
     "ingredients",
-    "Ingredient Contains",
-    [[food, "nothing else"] for food in plain]
-    + [[sauce, cell(inner)] for sauce, inner in parts.items()]
-    + [["blank", ""]],
+    "Ingredient,Contains,Kind of",
+    [[food, contains, cell(kind_of.get(food, []))] for food, contains in ingredients.items()],
 )
-write("dishes", "Dish Meals Ingredients", [[dish, "", cell(inner)] for dish, inner in dishes.items()])
+write("dishes", "Dish,Meals,Ingredients", [[dish, "", cell(inner)] for dish, inner in dishes.items()])
 write(
     "residents",
-    "Resident Likes Dislikes Avoids",
+    "Resident,Likes,Dislikes,Avoids",
     [[name, *map(cell, tastes.values())] for name, tastes in residents.items()],
 )
-write("menu", "Week Day Meal Dish", [[*at, dish] for at, offer in menu.items() for dish in offer])
+write("menu", "Week,Day,Meal,Dish", [[*at, dish] for at, offer in menu.items() for dish in offer])
+
+
+@functools.cache
+def with_members(name):
+    return {name}.union(*(with_members(food) for food in kind_of if name in kind_of[food]))
 
 
 @functools.cache
 def inside(name):
-    return {name}.union(*map(inside, dishes.get(name, []) + parts.get(name, [])))
+    found, fresh = set(), with_members(name)
+    while fresh:
+        found |= fresh
+        listed = [part for food in fresh for part in dishes.get(food, []) + parts.get(food, [])]
+        above = {group for food in fresh for group in kind_of.get(food, [])}
+        fresh = above.union(*map(with_members, listed)) - found
+    return found
 
 
 def avoids(resident, dish):
