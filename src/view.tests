@@ -391,3 +391,9 @@ test "while nobody touches the sheets, every change can be undone, whichever dis
   _ = meeting.press("u".repeat(keys.size))
   expect Fs.files["home/menu.csv"] == original
 }
+
+test "in the example, fish and nuts stand for their members" {
+  edit_sheet("residents.csv", "prunes,milk", "prunes,cod; almond")
+  edit_sheet("dishes.csv", "oats; milk", "oats; {each("fish", "nuts")}")
+  expect screen_after("4").lines().any(line => line.contains("Avoided by  Doris, "))
+}
