@@ -140,3 +140,64 @@ test "a group names its members through any depth of groups" {
     "NO OPTION for 1: Ed",
   ]
 }
+
+const wok_ingredients = """
+  Ingredient,Contains
+  peanuts,nothing else
+  peanut oil,nothing else
+  rice,nothing else
+  milk,nothing else
+  wok sauce,peanut oil
+
+  """
+
+fn rice_dishes(ingredients: Str, supper: Str = "") -> Plan {
+  plan_from(
+    ingredients,
+    "Fried rice,,rice; wok sauce\nRice pudding,,rice; milk\nPeanut biscuit,,milk",
+    "Ann,,,peanuts; milk\nBob,,,\nCy,,,peanuts; rice",
+    "1,Monday,breakfast,Fried rice\n1,Monday,breakfast,Rice pudding\n"
+      + "1,Monday,lunch,Fried rice\n1,Monday,lunch,Rice pudding\n{supper}",
+  )
+}
+
+test "a doubt about a sauce is printed under the dish, each time that it's served" {
+  plan = rice_dishes(wok_ingredients)
+  sitting: List<Text> = [
+    "1 1 2 Fried rice",
+    "Keep for: Ann",
+    "Never for: Cy",
+    `CHECK for Ann: does "peanut oil" contain "peanuts"?`,
+    "1 0 1 Rice pudding",
+    "Never for: Ann, Cy",
+    "NO OPTION for 1: Cy",
+  ]
+
+  expect monday(plan) == sitting + sitting + ["NO OPTION for 3: Ann, Bob, Cy"]
+  expect ["Ann", "Bob", "Cy", "CHECK"].all(word => not Paper.menus.render(plan).contains(word))
+}
+
+test "a doubt that's been settled isn't printed" {
+  plan = rice_dishes(wok_ingredients.replace("peanut oil,nothing else", "peanut oil,peanuts"))
+  expect monday(plan)[..2] == ["1 0 1 Fried rice", "Never for: Ann, Cy"]
+  expect not Paper.kitchen.render(plan).contains("CHECK")
+}
+
+test "a doubt about a dish's name is printed, for those who might be given it" {
+  expect monday(rice_dishes(wok_ingredients, "1,Monday,supper,Peanut biscuit")).last_items(5) == [
+    "2 2 2 Peanut biscuit",
+    "Keep for: Bob, Cy",
+    "Never for: Ann",
+    `CHECK for Cy: does "peanut biscuit" contain "peanuts"?`,
+    "NO OPTION for 1: Ann",
+  ]
+}
+
+test "a name with a comma that may be two foods is doubted in the kitchen" {
+  plan = plan_from(
+    "{wok_ingredients}\"milk, coconut\",nothing else",
+    "Curry,,\"milk, coconut\"",
+    "Ann,,,milk",
+  )
+  expect monday(plan).has(`CHECK for Ann: does "milk, coconut" contain "milk"?`)
+}
