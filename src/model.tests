@@ -1,5 +1,6 @@
 // Small random homes go from their sheets to the screen, and are compared with a plain model. The
-// model shares no code with the program. Its dishes and ingredients often share a name.
+// model shares no code with the program. Its dishes and ingredients often share a name, and some
+// sound like another food.
 import random
 import system { FakeDisk, FakeLog }
 import extra/term_ui as ui
@@ -10,8 +11,11 @@ import ./view
 
 with Fs, Disk, FileInfo, FileControl = FakeDisk.new(), Log = FakeLog.new()
 
-const foods: List<Text> = ["egg", "milk", "rice", "leek", "sauce", "custard", "mash", "gravy"]
-const dish_names: List<Text> = ["custard", "mash", "gravy", "pie", "soup", "stew"]
+const foods: List<Text> = [
+  "egg", "milk", "rice", "buttermilk", "sauce", "custard", "eggnog", "gravy",
+]
+
+const dish_names: List<Text> = ["custard", "eggnog", "gravy", "ricecake", "soup", "stew"]
 const people: List<Text> = ["Ann", "Bob", "Cy"]
 const days = ["Monday", "Tuesday", "Wednesday", "Thursday", "Friday", "Saturday", "Sunday"]
 const meals = ["Breakfast", "Lunch", "Supper"]
@@ -334,4 +338,52 @@ test "the wall menus have each dish under its own week, day and meal" (seed: u64
   }
 
   expect printed == model.menu
+}
+
+// Of the model's names, these are all that sound like another.
+const alike: List<(Text, Text)> = [("buttermilk", "milk"), ("eggnog", "egg"), ("ricecake", "rice")]
+
+fn Model.who_avoids(self, is_avoided: fn(Text) -> Bool) -> List<Text> {
+  var names = List<Text>()
+  for at, person in @residents {
+    if person.avoids.any(food => is_avoided(food)) { names.push(people[at]) }
+  }
+
+  names
+}
+
+// What the kitchen is told under a dish about who mustn't have it, or perhaps mustn't.
+fn Model.warnings(self, dish: Text) -> List<Text> {
+  inside = @inside(dish)
+  barred = @who_avoids(food => inside.has(food))
+  var lines = List<Text>()
+  if not barred.is_empty() { lines.push("Never for: {barred.join(", ")}") }
+  for (food, avoided) in alike {
+    at_risk = @who_avoids(each => each == avoided).filter(name => not barred.has(name))
+    if inside.has(food) and not @inside(food).has(avoided) and not at_risk.is_empty() {
+      lines.push("CHECK for {at_risk.join(", ")}: does \"{food}\" contain \"{avoided}\"?")
+    }
+  }
+
+  lines.sorted()
+}
+
+test "wherever a dish is served, the kitchen is told who is or may be at risk" (seed: u64) {
+  set_time_limit(120s)
+  var model = Model.new(seed), rng = random.new(seed)
+  for edit person in model.residents {
+    for food in some_of(edit rng, foods[..3], 3) { person.avoids.push_unique(food) }
+  }
+
+  var printed = List<(Text, List<Text>)>()
+  for line in Paper.kitchen.render(model.open().plan.value).lines() {
+    note = line.trim()
+    if line.size > 20 and dish_names.has(line[20..]) { printed.push((line[20..], [])) }
+    if note.starts_with("Never for") or note.starts_with("CHECK") {
+      printed[printed.size - 1].1.push(note)
+    }
+  }
+
+  expect printed.map(((dish, notes)) => (copy dish, notes.sorted()))
+    == model.menu.flat_map(offer => offer.map(dish => (copy dish, model.warnings(dish))))
 }
