@@ -8,25 +8,29 @@ import ./records { dishes_file, food_names }
 
 // The most serious come first.
 pub fn doubts(home: Home) -> List<Text> {
-  lookalikes(home) + namesakes(home) + unknown_dishes(home) + unlisted_tastes(home)
+  unlinked_names(home) + namesakes(home) + unknown_dishes(home) + unlisted_tastes(home)
 }
+
+fn unlinked_names(home: Home) -> List<Text> {
+  lookalikes(home, home.pantry.makeups.keys() + home.analyses.map(dish => dish.key)).map(doubt => {
+    question =
+      "Does \"{doubt.food}\" contain \"{doubt.avoided}\"? The sheets don't say that it does"
+    "{question}, and it's avoided by {home.resident_names(home.who_avoids(doubt.avoided))}."
+  })
+}
+
+pub data Lookalike { food: Text, avoided: Text }
 
 // Only the sheets say what contains what. If they list "peanut oil" as plain, it isn't ruled out
 // for someone who avoids "peanuts", but the names suggest that it should be.
-fn lookalikes(home: Home) -> List<Text> {
-  var avoiders = Map<Text, List<Size>>(), found = List<Text>()
-  for at, resident in home.residents {
-    for food in resident.avoids { avoiders.get_or_insert(food, []).push(at) }
-  }
-
-  foods = home.pantry.makeups.keys().map(name => Food.new(name, home.linked.contents([name])))
-    + home.analyses.map(dish => Food.new(dish.key, dish.contents))
-  for avoided, residents in avoiders {
+pub fn lookalikes(home: Home, names: [Text]) -> List<Lookalike> {
+  foods = names.map(name => Food.new(name, home.linked.contents([name])))
+  var found = List<Lookalike>()
+  for avoided in Set.of(home.residents.flat_map(resident => resident.avoids)) {
     stems = words_of(avoided).map(word => Word { ..word, text: singular(word.text) })
     for food in foods {
-      if food.name != avoided and food.sounds_like(stems) and not food.contents.has(avoided) {
-        question = "Does \"{food.name}\" contain \"{avoided}\"? The sheets don't say that it does"
-        found.push("{question}, and it's avoided by {home.resident_names(residents)}.")
+      if food.sounds_like(stems) and not food.contents.has(avoided) {
+        found.push(Lookalike { food: food.name, avoided })
       }
     }
   }

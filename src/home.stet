@@ -193,6 +193,18 @@ pub fn Home.who(self, dish: DishId, verdict: Verdict) -> List<Size> {
   found
 }
 
+// The residents whose own row has this food under Avoids.
+pub fn Home.who_avoids(self, food: Text) -> List<Size> {
+  claim every resident, person in @residents { result.has(resident) == person.avoids.has(food) }
+
+  var found = List<Size>()
+  for resident, person in @residents {
+    if person.avoids.has(food) { found.push(resident) }
+  }
+
+  found
+}
+
 pub fn Home.count_suited(self, dish: DishId) -> Size {
   require Int(dish) < @dishes.size
   claim result == range_list(0, @residents.size).count(resident => can_have(self, resident, dish))

@@ -1,6 +1,8 @@
-// Forecasts who will have which dish at a sitting.
+// Forecasts who will have which dish at a sitting, and finds for whom a dish has to be checked.
+import ./checks { Lookalike }
 import ./home { DishId, Home, can_have }
-import ./plan { has_nothing }
+import ./pantry { key }
+import ./plan { Plan, has_nothing }
 
 // `diners` has the residents who are counted for each dish of the offer. `unserved` has the rest.
 pub data Count { diners: List<List<Size>>, unserved: List<Size> }
@@ -48,4 +50,34 @@ pub fn count(home: Home, offer: [DishId]) -> Count {
   }
 
   Count { diners, unserved }
+}
+
+// The doubts about the names of the menu's dishes and of all that's in them, each once.
+pub fn doubts_on_menu(plan: Plan) -> List<Lookalike> {
+  var foods = Set<Text>()
+  for offer in plan.menu.offers {
+    for dish in offer {
+      analysis = plan.home.analyses[Int(dish)]
+      foods.add(analysis.key)
+      foods.extend(analysis.contents)
+    }
+  }
+
+  checks.lookalikes(plan.home.value, foods.keys())
+}
+
+// Returns those whom the doubt puts at risk from this dish, unless it's never for them anyway.
+pub fn at_risk(home: Home, dish: DishId, doubt: Lookalike) -> List<Size> {
+  require Int(dish) < home.dishes.size
+  claim every resident, person in home.residents {
+    result.has(resident)
+      == ((doubt.food == key(home.dishes[dish].name)
+          or home.analyses[Int(dish)].contents.has(doubt.food))
+        and person.avoids.has(doubt.avoided)
+        and not home.who(dish, :avoided).has(resident))
+  }
+
+  analysis = home.analyses[Int(dish)]
+  if doubt.food != analysis.key and not analysis.contents.has(doubt.food) { return [] }
+  home.who_avoids(doubt.avoided).filter(resident => home.verdict(resident, dish) is not :avoided)
 }

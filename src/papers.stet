@@ -2,6 +2,7 @@
 import printf
 import unicode
 import extra/tui { Run }
+import ./checks { Lookalike }
 import ./cycle { Meal, Sitting, Week, Weekday, days, meals_in_day, sitting_at, weeks }
 import ./explain
 import ./home { DishId, Home }
@@ -17,7 +18,10 @@ pub type Paper = menus | kitchen
 pub fn Paper.render(self, plan: Plan) -> Text {
   pages = match self {
     :menus => List.filled_by(weeks, week => week_page(plan, week + 1))
-    :kitchen => List.filled_by(days, day => kitchen_page(plan, day * meals_in_day))
+    :kitchen => {
+      doubts = kitchen.doubts_on_menu(plan)
+      List.filled_by(days, day => kitchen_page(plan, day * meals_in_day, doubts))
+    }
   }
 
   pages
@@ -75,7 +79,7 @@ fn menu_line(day: Str, cells: [Text]) -> Text {
     + cells.map(cell => unicode.pad_end("{cell} ", meal_width)).join("")
 }
 
-fn kitchen_page(plan: Plan, breakfast: Sitting) -> List<Text> {
+fn kitchen_page(plan: Plan, breakfast: Sitting, doubts: [Lookalike]) -> List<Text> {
   diners = plan.home.residents.size.with_noun("resident", "residents")
   day = "week {cycle.week_of(breakfast)}, {cycle.weekday_of(breakfast).title}"
   var lines: List<Text> = [
@@ -84,13 +88,13 @@ fn kitchen_page(plan: Plan, breakfast: Sitting) -> List<Text> {
   ]
 
   for sitting in breakfast..breakfast + meals_in_day {
-    lines.append(kitchen_sitting(plan, sitting))
+    lines.append(kitchen_sitting(plan, sitting, doubts))
   }
 
   lines
 }
 
-fn kitchen_sitting(plan: Plan, sitting: Sitting) -> List<Text> {
+fn kitchen_sitting(plan: Plan, sitting: Sitting, doubts: [Lookalike]) -> List<Text> {
   home = plan.home.value
   offer = plan.offer(sitting)
   count = kitchen.count(home, offer)
@@ -102,9 +106,9 @@ fn kitchen_sitting(plan: Plan, sitting: Sitting) -> List<Text> {
     stuck = diners.filter(resident => plan.options(resident, sitting) == :only(dish))
     numbers = figures("{diners.size}", "{stuck.size}", "{home.count_suited(dish)}")
     lines.append(hanging(numbers, home.dishes[dish].name, page_width))
-    for (heading, text) in dish_notes(home, dish, stuck) {
+    for (heading, text) in dish_notes(home, dish, stuck) + dish_checks(home, dish, doubts) {
       if not text.is_empty() {
-        lines.append(hanging("{figures("", "", "")}  {heading}: ", text, page_width))
+        lines.append(hanging("{figures("", "", "")}  {heading} ", text, page_width))
       }
     }
   }
@@ -128,8 +132,17 @@ fn figures(make: Str, least: Str, most: Str) -> Text {
 
 fn dish_notes(home: Home, dish: DishId, stuck: [Size]) -> List<(Text, Text)> {
   [
-    ("FOR NOBODY", explain.what_is_unknown(home, dish) else ""),
-    ("Keep for", home.resident_names(stuck)),
-    ("Never for", home.resident_names(home.who(dish, :avoided))),
+    ("FOR NOBODY:", explain.what_is_unknown(home, dish) else ""),
+    ("Keep for:", home.resident_names(stuck)),
+    ("Never for:", home.resident_names(home.who(dish, :avoided))),
   ]
+}
+
+fn dish_checks(home: Home, dish: DishId, doubts: [Lookalike]) -> List<(Text, Text)> {
+  doubts.filter_map(doubt => {
+    residents = kitchen.at_risk(home, dish, doubt)
+    if residents.is_empty() { return none }
+    question = "does \"{doubt.food}\" contain \"{doubt.avoided}\"?"
+    (Text("CHECK for"), "{home.resident_names(residents)}: {question}")
+  })
 }

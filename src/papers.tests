@@ -201,3 +201,28 @@ test "a name with a comma that may be two foods is doubted in the kitchen" {
   )
   expect monday(plan).has(`CHECK for Ann: does "milk, coconut" contain "milk"?`)
 }
+
+test "each pair of foods has one line, which is wrapped if it's long" {
+  names = ["Zoe Whitaker-Thompson", "Abigail Okafor", "Margaret Bell"]
+  plan = plan_from(
+    "{wok_ingredients}peanut milk,nothing else",
+    "Peanut milk,,peanut milk",
+    "{names[0]},,,peanuts\n{names[1]},,,peanuts\n{names[2]},,,peanuts; milk",
+  )
+  expect monday(plan).join(" ").split_text("CHECK for ").list()[1..].map(text => text.cut('?').0)
+    == [
+      "{names.join(", ")}: does \"peanut milk\" contain \"peanuts\"",
+      `Margaret Bell: does "peanut milk" contain "milk"`,
+    ]
+  expect Paper.kitchen.render(plan).lines().all(line => line.size <= page_width)
+}
+
+test "a doubt is printed about a group's member, a member's group or a food that isn't listed" {
+  (listed, doubted) =
+    each(("oils", "peanut oil"), ("satay", "peanut dips"), ("peanut dust", "peanut dust"))
+  ingredients = "{grouped_ingredients}peanuts,nothing else,\noils,nothing else,\n"
+    + "peanut oil,nothing else,oils\npeanut dips,nothing else,\nsatay,flour,peanut dips"
+  expect monday(plan_from(ingredients, "Noodles,,{listed}", "Ann,,,peanuts"))
+      .filter(line => line.starts_with("CHECK"))
+    == ["CHECK for Ann: does \"{doubted}\" contain \"peanuts\"?"]
+}

@@ -34,6 +34,10 @@ kind_of |= {group: rng.sample(groups[:10], 1) for group in groups[10:]}
 kind_of["blank"] = [groups[-1]]
 for n in range(0, 30, 3):
     dishes[f"dish {n:04}"].append(rng.choice(groups))
+# Some names sound like a food that they aren't said to contain.
+sounds_like = {f"{food} oil": food for food in plain[40:100]}
+for oil in sounds_like:
+    rng.choice([dishes[f"dish {rng.randrange(30):04}"], rng.choice(list(parts.values()))]).append(oil)
 residents = {
     f"R{n}": {
         "likes": rng.sample(foods, 5) + rng.sample(list(dishes), 50),
@@ -56,7 +60,7 @@ def cell(names):
 
 
 os.mkdir("home")
-ingredients = {food: "nothing else" for food in plain}
+ingredients = {food: "nothing else" for food in plain + list(sounds_like)}
 ingredients |= {sauce: cell(inner) for sauce, inner in parts.items()} | {"blank": ""}
 write(
     "ingredients",
@@ -103,6 +107,14 @@ def can_have(resident, dish):
     return dish in tastes["likes"] or not inside(dish) & set(tastes["dislikes"])
 
 
+def expected_checks(dish):
+    for oil in inside(dish) & set(sounds_like):
+        food = sounds_like[oil]
+        at_risk = [who for who in residents if food in residents[who]["avoids"] and not avoids(who, dish)]
+        if at_risk:
+            yield ", ".join(at_risk), oil, food
+
+
 def named(heading, text):
     found = re.search(heading + r": ((?:R\d+,?\s*)+)", text)
     return re.findall(r"R\d+", found[1]) if found else []
@@ -123,5 +135,7 @@ for offer, section in zip(menu.values(), sections, strict=True):
         assert dish in block and least == len(stuck) and named("Keep for", block) == stuck, block
         assert least <= make <= most == sum(dish in options[who] for who in residents), block
         assert named("Never for", block) == [who for who in residents if avoids(who, dish)], block
+        checks = re.findall(r'CHECK for (.*?): does "(.*?)" contain "(.*?)"\?', " ".join(block.split()))
+        assert sorted(checks) == sorted(expected_checks(dish)), block
         total += make
     assert total + len(unserved) == len(residents), section
