@@ -397,3 +397,59 @@ test "in the example, fish and nuts stand for their members" {
   edit_sheet("dishes.csv", "oats; milk", "oats; {each("fish", "nuts")}")
   expect screen_after("4").lines().any(line => line.contains("Avoided by  Doris, "))
 }
+
+const tab = "\t"
+const surnames = ["Thompson", "Whitaker", "Okafor", "Bell"]
+
+// Lists the example's ten residents four times over.
+fn admit_forty() {
+  rows = (Fs.files["home/residents.csv"].utf8() else panic("it's text")).lines()
+  var sheet = "{rows[0]}\n"
+  for surname in surnames {
+    for row in rows[1..] {
+      (name, rest) = row.cut(',')
+      sheet.add("{name} {surname},{rest else panic("a row has cells")}\n")
+    }
+  }
+
+  Fs.files["home/residents.csv"] = sheet.into_bytes()
+}
+
+fn with_surnames(names: [Str]) -> Text {
+  surnames.map(surname => names.map(name => "{name} {surname}").join(", ")).join(", ")
+}
+
+// Reads the lowest panel, pressing Tab for as long as the screen offers it. Returns the text beside
+// each heading, with a line break wherever the screen has one.
+fn Meeting.read_panel(edit self) -> Map<Text, Text> {
+  var facts = Map<Text, Text>(), screen = @press("")
+  loop {
+    lines = screen.lines()
+    top = lines.find_last_where(line => line.starts_with("╭")) else panic("there's no panel")
+    var heading = ""
+    for line in lines[top + 1..] {
+      row = line.strip_prefix("│ ") else break
+      if row.contains("Tab") { continue }
+      if not row[..12].is_blank() { heading = row[..12].trim() }
+      text = row[12..].trim_suffix("│").trim()
+      if not text.is_empty() { facts.get_or_insert(heading, "").add("{text}\n") }
+    }
+
+    if not screen.contains("Tab for more") { return facts }
+    screen = @press(tab)
+  }
+}
+
+fn unwrapped(lines: Str) -> Text { lines.lines().join(" ") }
+
+test "with forty residents, all whom a replacement helps can be read before it's put in" {
+  admit_forty()
+  var meeting = Meeting.new()
+  first_row = meeting.press("n\r\r").lines()[5]
+  facts = meeting.read_panel()
+  expect unwrapped(facts["Helps"])
+    == "{with_surnames(["Beryl", "Doris", "Edna", "Ivor"])} (a choice)"
+  expect unwrapped(facts["Not for"]) == with_surnames(["Alf", "Cyril"])
+  expect first_row.words().list()[1..8] == ["Lentil", "dal", "0", "0", "0", "0", "16"]
+  expect meeting.press("\r").contains("Put in Lentil dal.")
+}
