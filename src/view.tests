@@ -453,3 +453,60 @@ test "with forty residents, all whom a replacement helps can be read before it's
   expect first_row.words().list()[1..8] == ["Lentil", "dal", "0", "0", "0", "0", "16"]
   expect meeting.press("\r").contains("Put in Lentil dal.")
 }
+
+const name_endings = ["", " Bell", " van der Berg-Whitaker", ", Mrs", " 田中花子"]
+
+// Soup suits those who avoid beef, and the pie that it would replace suits those who avoid leeks.
+type Diet = anything | no_beef | no_leek | neither
+data Guest { diet: Diet, ending: u8, is_too_long_for_a_line: Bool }
+
+// Returns their names.
+fn admit(guests: [Guest]) -> List<Text> {
+  var names = List<Text>(), sheet = "Resident,Likes,Dislikes,Avoids\n"
+  for at, guest in guests {
+    extra = if guest.is_too_long_for_a_line and at % 8 == 0 { 70 } else { 0 }
+    names.push("R{at}{"o".repeat(extra)}{name_endings[guest.ending % name_endings.size]}")
+    sheet.add("\"{names[at]}\",leek,,{["", "beef", "leek", "beef; leek"][Int(guest.diet)]}\n")
+  }
+
+  Fs.files["home/residents.csv"] = sheet.into_bytes()
+  Fs.files["home/dishes.csv"] = copy "Dish,Meals,Ingredients\nSoup,,leek\nPie,,beef".bytes
+  Fs.files["home/menu.csv"] = copy "Week,Day,Meal,Dish\n1,Monday,breakfast,Pie".bytes
+  names
+}
+
+test "whoever lives there, each list in a panel can be read in full at 80 by 24" (
+  drawn: [Guest; 60],
+  size: u8,
+) {
+  set_time_limit(120s)
+  guests = drawn[size % 60..]
+  names = admit(guests)
+  var meeting = Meeting.new()
+  _ = meeting.press("\r\r")
+  ranking = meeting.read_panel()
+  _ = meeting.press("{escape}4")
+  dishes = meeting.read_panel()
+
+  lists: List<(Text?, List<Diet>, Text)> = [
+    (ranking.get("No option"), [:no_leek, :neither], ""),
+    (ranking.get("Hurts"), [:no_leek], "(no option)"),
+    (ranking.get("Helps"), [:no_beef], "(one option)"),
+    (ranking.get("Liked by"), [:anything, :no_beef], ""),
+    (ranking.get("Not for"), [:no_leek, :neither], ""),
+    (dishes.get("Avoided by"), [:no_leek, :neither], ""),
+    (dishes.get("Liked by"), [:anything, :no_beef], ""),
+  ]
+
+  for (shown, diets, outcome) in lists {
+    var meant = List<Text>()
+    for at, guest in guests {
+      if diets.has(guest.diet) { meant.push(names[at]) }
+    }
+
+    expect shown.map(text => unspaced(text))
+      == if meant.is_empty() { none } else { some(unspaced(meant.join(",") + outcome)) }
+  }
+}
+
+fn unspaced(text: Str) -> Text { text.words().list().join("") }
