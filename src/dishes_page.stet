@@ -1,9 +1,10 @@
 // Every dish, with all that's in it and whom it suits.
 import extra/term_ui as ui
 import ./app { App }
+import ./details { Fact }
 import ./explain
 import ./home { DishId, Home }
-import ./looks { fact, style_of }
+import ./looks { style_of }
 import ./plan { Plan }
 
 const columns = [
@@ -21,7 +22,7 @@ pub fn show(edit state: App) {
     })
   })
 
-  if state.row < count { details(state.plan.home.value, DishId(state.row)) }
+  if state.row < count { show_details(state.plan.home.value, DishId(state.row)) }
 }
 
 fn cell(plan: Plan, dish: DishId, column: Size) -> Text {
@@ -33,18 +34,17 @@ fn cell(plan: Plan, dish: DishId, column: Size) -> Text {
   }
 }
 
-fn details(home: Home, dish: DishId) {
+fn show_details(home: Home, dish: DishId) {
   ingredients = home.dishes[dish].ingredients
   hidden = home.analyses[Int(dish)].contents.filter(food => not ingredients.has(food))
-  ui.panel(home.dishes[dish].name, height: :percent(40), padding: (1, 0), () => {
-    if explain.what_is_unknown(home, dish) is some(doubt) {
-      fact("For nobody", doubt, style_of(:no_option))
-    }
-
-    fact("Ingredients", ingredients.join(", "))
-    fact("Within them", hidden.join(", "))
-    fact("Avoided by", home.resident_names(home.who(dish, :avoided)), style_of(:no_option))
-    fact("Disliked by", home.resident_names(home.who(dish, :disliked)))
-    fact("Liked by", home.resident_names(home.who(dish, :liked)))
-  })
+  doubt = explain.what_is_unknown(home, dish) else ""
+  avoiders = home.resident_names(home.who(dish, :avoided))
+  details.show(home.dishes[dish].name, :percent(40), [
+    Fact { heading: "For nobody", text: doubt, style: style_of(:no_option) },
+    Fact { heading: "Ingredients", text: ingredients.join(", ") },
+    Fact { heading: "Within them", text: hidden.join(", ") },
+    Fact { heading: "Avoided by", text: avoiders, style: style_of(:no_option) },
+    Fact { heading: "Disliked by", text: home.resident_names(home.who(dish, :disliked)) },
+    Fact { heading: "Liked by", text: home.resident_names(home.who(dish, :liked)) },
+  ])
 }

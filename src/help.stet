@@ -14,6 +14,7 @@ const keys = [
   ("u", "undo (every change is saved as it's made)"),
   ("r", "read the sheets again, after editing them"),
   ("p", "write the menus and kitchen counts, ready to print"),
+  ("Tab", "read more of the lower panel, if it doesn't all fit"),
   ("1 to 5", "turn to another page"),
   ("Esc  q", "go back; quit"),
 ]

@@ -38,11 +38,17 @@ pub fn badge(plan: Plan, sitting: Sitting) -> Run {
   Run { text, style: style_of(worst) }
 }
 
+pub fn wrap(text: Str, width: Size) -> List<Text> {
+  tui.wrap([Run { text }], width).map(row => Text(row.map(run => run.text).join("").trim_end()))
+}
+
+pub const heading_width = 12
+
 // A heading with its text beside it, or nothing if there's no text.
 pub fn fact(heading: Str, text: Str, style: Style = muted) {
   if text.is_empty() { return }
   ui.row(() => {
-    ui.label(heading, style: style, width: :fixed(12))
+    ui.label(heading, style: style, width: :fixed(heading_width))
     ui.text(text, width: :fill)
   })
 }

@@ -303,7 +303,9 @@ test "each replacement on the screen does what it would do to the model" (
     counts = worst_to_best.map(word => who(after, sitting, word).size)
     hurt = moved_up(after, before, sitting)
     helped = moved_up(before, after, sitting)
-    expect row.starts_with("{dish} {counts[0]} {counts[1]} {counts[2]} {hurt.size}")
+    expect "{row} ".starts_with(
+      "{dish} {counts[..3].map(count => "{count}").join(" ")} {hurt.size} {helped.size} "
+    )
     expect named_in(row) == helped
     left_with_nothing.push(counts[0])
 

@@ -1,12 +1,12 @@
 // What's printed, as plain text that's 80 columns wide, with a form feed between pages.
 import printf
 import unicode
-import extra/tui { Run }
 import ./checks { Lookalike }
 import ./cycle { Meal, Sitting, Week, Weekday, days, meals_in_day, sitting_at, weeks }
 import ./explain
 import ./home { DishId, Home }
 import ./kitchen
+import ./looks { wrap }
 import ./plan { Plan }
 
 const page_width = 80
@@ -32,8 +32,7 @@ pub fn Paper.render(self, plan: Plan) -> Text {
 // Wraps the text to a width, with `first` before its first line and as many spaces before the rest.
 fn hanging(first: Str, text: Str, width: Int) -> List<Text> {
   indent = unicode.display_width(first)
-  var lines = tui.wrap([Run { text }], width - indent)
-    .map(row => Text(row.map(run => run.text).join("").trim_end()))
+  var lines = wrap(text, width - indent)
   for at, edit line in lines {
     line.insert(0, if at == 0 { first } else { " ".repeat(indent) })
   }

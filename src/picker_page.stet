@@ -1,9 +1,10 @@
 // The dishes that could go into a sitting, the most helpful first.
 import extra/term_ui as ui
 import ./app { App, Picker }
+import ./details { Fact }
 import ./explain
 import ./home { Home }
-import ./looks { count_cell, fact, muted, style_of }
+import ./looks { count_cell, muted, style_of }
 import ./plan { Standing }
 import ./ranking { Suggestion }
 import ./cycle
@@ -13,8 +14,9 @@ const columns = [
   ui.TableColumn { title: "None", width: :fixed(4), align: :right },
   ui.TableColumn { title: "Same", width: :fixed(4), align: :right },
   ui.TableColumn { title: "One", width: :fixed(4), align: :right },
-  ui.TableColumn { title: "Hurts", width: :fixed(6), align: :right },
-  ui.TableColumn { title: "Helps" },
+  ui.TableColumn { title: "Hurts", width: :fixed(5), align: :right },
+  ui.TableColumn { title: "Helps", width: :fixed(5), align: :right },
+  ui.TableColumn { title: "Who is helped" },
 ]
 
 pub fn show(edit state: App, home_folder: Path) {
@@ -48,7 +50,7 @@ pub fn show(edit state: App, home_folder: Path) {
 
   if chosen is some(at) {
     suggestion = copy picker.ranked.value[at]
-    details(plan.home.value, picker, suggestion)
+    show_details(plan.home.value, picker, suggestion)
     if is_entered { state.accept(home_folder, suggestion) }
   } else {
     ui.label("No dish for {cycle.meal_of(state.cursor).name} is left to choose by that name.")
@@ -71,22 +73,24 @@ fn cell(home: Home, picker: Picker, suggestion: Suggestion, column: Size) {
     2 => count_cell(suggestion.count(:repeat), :repeat)
     3 => count_cell(suggestion.count(:one_option), :one_option)
     4 => count_cell(picker.hurt_by(suggestion).size, :no_option)
+    5 => count_cell(picker.helped_by(suggestion).size, :choice)
     _ if not home.is_known(suggestion.dish) => ui.label("(unknown ingredients)", style: muted)
     else => ui.label(home.resident_names(picker.helped_by(suggestion)))
   }
 }
 
-fn details(home: Home, picker: Picker, suggestion: Suggestion) {
+fn show_details(home: Home, picker: Picker, suggestion: Suggestion) {
   title = "{home.dishes[suggestion.dish].name}, now served {suggestion.times_served.with_noun("time", "times")} in the cycle"
-  ui.panel(title, height: :percent(30), padding: (1, 0), () => {
-    hurt = picker.hurt_by(suggestion)
-    helped = picker.helped_by(suggestion)
-    fact("No option", home.resident_names(suggestion.who(:no_option)), style_of(:no_option))
-    fact("Hurts", outcomes(home, hurt, suggestion), style_of(:no_option))
-    fact("Helps", outcomes(home, helped, suggestion), style_of(:choice))
-    fact("Liked by", home.resident_names(home.who(suggestion.dish, :liked)))
-    fact("Not for", explain.not_for(home, suggestion.dish))
-  })
+  hurt = picker.hurt_by(suggestion)
+  helped = picker.helped_by(suggestion)
+  left_out = home.resident_names(suggestion.who(:no_option))
+  details.show(title, :percent(30), [
+    Fact { heading: "No option", text: left_out, style: style_of(:no_option) },
+    Fact { heading: "Hurts", text: outcomes(home, hurt, suggestion), style: style_of(:no_option) },
+    Fact { heading: "Helps", text: outcomes(home, helped, suggestion), style: style_of(:choice) },
+    Fact { heading: "Liked by", text: home.resident_names(home.who(suggestion.dish, :liked)) },
+    Fact { heading: "Not for", text: explain.not_for(home, suggestion.dish) },
+  ])
 }
 
 // Groups the residents by how they would stand, as in "Ann, Bob (a choice)".

@@ -2,8 +2,9 @@
 import extra/term_ui as ui
 import ./app { App }
 import ./cycle
+import ./details { Fact }
 import ./home { Home }
-import ./looks { count_cell, fact, style_of }
+import ./looks { count_cell, style_of }
 import ./tally { Fallback, Tally }
 
 const columns = [
@@ -23,7 +24,7 @@ pub fn show(edit state: App) {
   })
 
   selected = tallies.get(state.row) else return
-  details(state.plan.home.value, selected)
+  show_details(state.plan.home.value, selected)
   if ui.is_pressed(:enter, help: "their next problem") {
     state.open_next_problem_of(selected.resident)
   }
@@ -41,16 +42,23 @@ fn cell(home: Home, counts: Tally, column: Size) {
   }
 }
 
-fn details(home: Home, counts: Tally) {
+fn show_details(home: Home, counts: Tally) {
   resident = home.residents[counts.resident]
-  ui.panel(resident.name, height: :percent(40), padding: (1, 0), () => {
-    fact("Avoids", resident.avoids.join(", "))
-    fact("Dislikes", resident.dislikes.join(", "))
-    fact("Likes", resident.likes.join(", "))
-    for fallback in counts.fallbacks {
-      fact("Same again", repeats(home, fallback), style_of(:repeat))
-    }
-  })
+  var facts: List<Fact> = [
+    Fact { heading: "Avoids", text: resident.avoids.join(", ") },
+    Fact { heading: "Dislikes", text: resident.dislikes.join(", ") },
+    Fact { heading: "Likes", text: resident.likes.join(", ") },
+  ]
+
+  for fallback in counts.fallbacks {
+    facts.push(Fact {
+      heading: "Same again",
+      text: repeats(home, fallback),
+      style: style_of(:repeat),
+    })
+  }
+
+  details.show(resident.name, :percent(40), facts)
 }
 
 fn repeats(home: Home, fallback: Fallback) -> Text {

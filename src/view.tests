@@ -135,7 +135,9 @@ test "a copy is forgotten if the dishes have moved" {
 test "replacements are ranked, and say whom they help and hurt" {
   screen = screen_after("n\r{down}\r")
   expect screen.contains("Replace Fish pie")
-  expect screen.contains("Lentil dal                 0    0    0      0 Beryl, Doris, Edna, Ivor")
+  expect screen.contains(
+    "Lentil dal                 0    0    0     0     4 Beryl, Doris, Edna, Ivor"
+  )
   expect screen_after("n\r{down}\r{down}").contains("Hurts       George (one option)")
 }
 
@@ -450,8 +452,29 @@ test "with forty residents, all whom a replacement helps can be read before it's
   expect unwrapped(facts["Helps"])
     == "{with_surnames(["Beryl", "Doris", "Edna", "Ivor"])} (a choice)"
   expect unwrapped(facts["Not for"]) == with_surnames(["Alf", "Cyril"])
+  expect facts["Helps"].contains("Ivor Bell") and facts["Not for"].contains("Cyril Bell")
   expect first_row.words().list()[1..8] == ["Lentil", "dal", "0", "0", "0", "0", "16"]
   expect meeting.press("\r").contains("Put in Lentil dal.")
+}
+
+test "reading a panel leaves the ranking's keys alone, and another dish starts at its top" {
+  admit_forty()
+  var meeting = Meeting.new()
+  first = meeting.press("n\r\r")
+  expect first.contains("Page 1 of 2 · Tab for more")
+  expect meeting.press(tab.repeat(3)).contains("Page 2 of 2 · Shift-Tab to go back")
+  expect meeting.press("\x1b[Z") == first
+
+  keys = each(down, "\x1b[6~", "hotp")
+  expect meeting.press(tab + keys) == screen_after("n\r\r{keys}")
+}
+
+test "all of a resident's repeats can be read" {
+  Fs.files["home/residents.csv"] =
+    copy "Resident,Likes,Dislikes,Avoids\nAnn,oats,leek,milk; egg".bytes
+  var meeting = Meeting.new()
+  expect meeting.press("3").contains("Tab for more")
+  expect meeting.read_panel()["Same again"].count("breakfast") == 28
 }
 
 const name_endings = ["", " Bell", " van der Berg-Whitaker", ", Mrs", " 田中花子"]
