@@ -1,39 +1,14 @@
 # Notes
 
 ## Open questions
-SPEC.md is a short brief. These were decided without the owner.
+These were decided without the owner.
 
-- **How soon is a repeat?** The same dish as someone's only option at two sittings that are seven
-  days apart or less, at any meal. So "omelette every Friday" counts, and so does daily porridge.
-- **Is a disliked dish a choice?** No. A real choice is two dishes that a resident can eat and
-  doesn't dislike.
-- **When is an ingredient unknown?** Whenever the home hasn't said what's in it. A name that isn't
-  on the ingredient list could be a sauce, so it's never taken to be plain. Such a dish is an option
-  for nobody, even a resident who avoids nothing.
-- **Are a dish and an ingredient with one name the same food?** Yes, since that's the safe reading.
-  Each holds all that either row lists, and a doubt is raised if the rows disagree. So the dish
-  `Rice,,rice; butter` puts butter in everything with rice, until it's renamed "Buttered rice". If
-  the ingredient is unknown, so is the dish. A dish with no ingredients adds nothing to its
-  namesake.
-- **Should a group rule out someone who avoids one of its members?** It doesn't. With `almond,nuts`
-  and `nuts,nothing else`, as in example/, a cake that lists just "nuts" is an option for someone
-  who avoids almond, and no doubt is raised. The alternative is to count a group as all of its
-  members, but the sheets write `almond,nuts` just as they write `butter,milk`, so that needs a new
-  column.
-- **Is "milk, coconut" one name or two?** If it's listed, and fills the cell or stands between
-  semicolons, it's one name unless "milk" and "coconut" are both listed too. So someone who meant
-  both gets no milk in the dish, only a doubt. Among other commas its pieces always count, so
-  avoiding "Ham, egg and chips, milk" is refused until a semicolon is used. The alternative is to
-  allow no commas in names.
-- **Should a doubt reach the kitchen?** A dish with "peanut oil" that's listed as plain is counted
-  for someone who avoids peanuts. The doubt is on page 5, but not in kitchen.txt. The alternative is
-  to print it there, or to count the dish as unknown until the doubt is settled.
-- **What if a spreadsheet saves a stale menu.csv after the meeting?** The program keeps no record
-  between runs, so the next run takes that file as agreed, or starts empty if it's gone. The
-  alternative is to leave a copy at the end of every meeting.
-- **Which sittings are there?** Breakfast, lunch and supper, with one course each.
-- **What's a kitchen count, when nobody has ordered yet?** A forecast of one portion for each
-  resident, beside the fewest and the most that could be asked for.
+- **Does a dish that's called by a group's name stand for every member?** Yes, since that's the safe
+  reading. `Fish,,cod; batter` is never for someone who avoids salmon. The dish and the group are
+  one food, so salmon holds cod and batter too. A doubt says so, until the dish is renamed.
+- **Should a name that sounds like a member of an avoided group be doubted?** It isn't. "Almond
+  essence" that's listed as plain is doubted for someone who avoids almond, but not for someone who
+  avoids nuts.
 
 ## Rules that must always hold
 1. A dish with something that I must avoid, even deep in its sauce, is never counted as my option.
@@ -43,8 +18,24 @@ SPEC.md is a short brief. These were decided without the owner.
 5. The replacement at the top leaves the fewest of us with nothing, and really helps whom it names.
 6. The kitchen counts each of us once, for a dish that we can have, or names us as having none.
 7. The menu that we agreed is never lost or silently written over.
+8. A dish that names a group is never my option if I must avoid any member of it, or anything in
+   one.
+9. If the program doubts that a dish is free of something that I avoid, the kitchen's sheet names me
+   under it every time it's served.
 
 ## Other rules
+- The sittings are breakfast, lunch and supper, with one course each.
+- A repeat is the same dish as someone's only option at two sittings that are seven days apart or
+  less, at any meal. So "omelette every Friday" counts, and so does daily porridge.
+- A real choice is two dishes that a resident can eat and doesn't dislike.
+- A dish with an unknown ingredient is an option for nobody, even a resident who avoids nothing.
+- The dish `Rice,,rice; butter` puts butter in everything with rice, until it's renamed "Buttered
+  rice", and a doubt is raised since the rows disagree. If the ingredient is unknown, so is the
+  dish. A dish that lists no ingredients, or only its own name, adds nothing to its namesake.
+- A group that's named counts as its members for likes, dislikes and unknown ingredients too. One
+  unknown member makes a dish that names the group unknown, but not a dish of another member.
+- A member of a group whose Contains is blank is unknown. If a group's Contains lists some of its
+  members, every member holds those.
 - A dish that's named among another's ingredients is unknown there, unless it's also in
   ingredients.csv. What it lists still counts against the other, for "Never for".
 - A dislike reaches into sauces, as an avoided food does. Liking a dish by name outweighs disliking
@@ -54,22 +45,35 @@ SPEC.md is a short brief. These were decided without the owner.
 - A replacement helps someone who moves up that order, and hurts someone who moves down it.
 - Tied replacements go by how many like the dish, then how many it suits, then which is served
   least.
-- The kitchen's forecast gives a resident a dish that they like if there is one, and otherwise the
-  option that has the fewest portions so far.
+- A kitchen count is a forecast of one portion for each resident, beside the fewest and the most
+  that could be asked for. It gives a resident a dish that they like if there is one, and otherwise
+  the option that has the fewest portions so far.
 - The wall menus name no resident, and star a dish whose ingredients aren't all known.
 - A sheet is refused, with its line, for a missing or extra column, a short row, a row with more
   cells than the first, a name that's listed twice, or an ingredient that contains itself. A failed
   reload keeps what was on the screen.
+- It's also refused for a group with no row of its own, or an ingredient that's a kind of itself at
+  any depth. Only Contains counts toward containing itself, so `brittle,nuts; flour,nuts` is fine.
 - If the commas in a cell could be part of a listed name, as "stock, chicken" is in "stock, chicken,
-  rice", the cell is read both ways, except as the question on "milk, coconut" says.
+  rice", the cell is read both ways. So avoiding "Ham, egg and chips, milk" is refused until a
+  semicolon is used.
+- A listed name such as "milk, coconut" that fills a cell or stands between semicolons is one name,
+  unless "milk" and "coconut" are both listed too. Someone who meant both gets only a doubt.
 - Semicolons and line breaks always separate names. An ingredient whose own name has one is refused,
   and a dish whose name has one is read as two names when it's copied into a cell.
 - A name that sounds like an avoided food, as "peanut oil" does like "peanuts", is raised as a doubt
   if the sheets don't link them. It doesn't rule the dish out. Accents are ignored for this, and
   "egg-free" doesn't sound like egg, though "egg, free range" does.
+- Under a dish, the kitchen has one CHECK line for each such pair of foods, about the dish's name or
+  anything in it, even a food that has no row. It names those who avoid the second food, in the
+  sheet's order, except those under "Never for". If that leaves nobody, there's no line.
+- Each replacement gives the numbers hurt and helped. The panel under the ranking, the residents or
+  the dishes has further pages if it needs them, and starts at the first for each row.
 - A dish that's on the menu but no longer in dishes.csv stays there, and suits nobody.
 - A change that can't be saved isn't made. That includes when menu.csv has changed on disk since it
   was read.
+- The program keeps no record between runs, so a menu.csv that's changed between meetings is taken
+  as agreed.
 - If menu.csv goes missing during a meeting, then `r`, `p` or quitting puts it back and says so. To
   start again from an empty menu, remove it while the program isn't running.
 - Printing with `p` reloads the sheets first, and prints nothing if they can't be read, if the menu

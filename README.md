@@ -26,6 +26,7 @@ and prints the menus and the kitchen's counts.
 | Enter | Open a sitting. On one of its dishes, rank the replacements |
 | `a`, `x` | Add a dish, or remove one from an open sitting |
 | `c`, `v`, `f` | Copy a sitting, paste it, or fill every empty sitting of its meal from it |
+| Tab, Shift-Tab | Turn the pages of the panel under the ranking, the residents or the dishes |
 | `1` to `5` | The grid, the full menu, the residents, the dishes, and doubts about the sheets |
 | `u`, `r` | Undo, or read the sheets again after editing them |
 | `p` | Write printed/menus.txt and printed/kitchen.txt in the home's folder |
@@ -35,6 +36,9 @@ Each change is saved in the folder's menu.csv as it's made. If that file goes mi
 meeting, it's put back. If something else writes over it, `r` or quitting keeps the menu that was on
 the screen in a new file, such as menu-kept-1.csv. Rename that to menu.csv to go back to it.
 
+**Don't leave menu.csv open in a spreadsheet.** If that saves its old copy after the meeting has
+ended, the program can't tell, and takes the old menu as agreed.
+
 ## The home's sheets
 
 Keep three sheets in one folder, saved as "CSV UTF-8". example/ has a set to start from. Separate the
@@ -42,14 +46,21 @@ names in a cell with semicolons, commas or line breaks. Case doesn't matter.
 
 | File | Columns | A row |
 |-|-|-|
-| ingredients.csv | Ingredient, Contains | `white sauce,butter; flour; milk` |
+| ingredients.csv | Ingredient, Contains, and optionally Kind of | `white sauce,butter; flour; milk,` |
 | dishes.csv | Dish, Meals, Ingredients | `Fish pie,lunch; supper,haddock; white sauce; mash` |
 | residents.csv | Resident, Likes, Dislikes, Avoids | `Doris,chicken,prunes,milk` |
 
 - **List every ingredient.** A plain one says so: `milk,nothing else`. One that's missing, or whose
   Contains is blank, is unknown, and a dish that has it suits nobody.
-- **The program knows only what the sheets say.** For someone who avoids fish to be kept from cod,
-  write `cod,fish`. For a mixture, list all that it may hold: `mixed nuts,almond; peanut`.
+- **The program knows only what the sheets say.** For a mixture, list all that it may hold. If a
+  name sounds like a food that someone avoids, page 5 asks about it, and so does the kitchen's sheet
+  under each dish that has it: `CHECK for Ann: does "peanut oil" contain "peanuts"?`. That doesn't
+  rule the dish out.
+- **"Kind of" names an ingredient's groups,** as in `almond,nothing else,nuts`, and may be blank. A
+  group needs its own row, and may belong to other groups. Avoiding nuts then rules out almond. A
+  dish or a sauce that lists "nuts" counts as having every kind, but almond isn't walnut.
+- **Only "Kind of" makes a group.** With just `almond,nuts` under Contains, a cake that lists "nuts"
+  is still an option for someone who avoids almond, and nothing warns of it.
 - Likes, dislikes and foods to avoid can name ingredients or whole dishes. A food to avoid that
   isn't listed is refused, since a misspelling would match nothing.
 - A dish and an ingredient with the same name are one food, which holds all that either row lists.
@@ -66,9 +77,15 @@ call that crashes, and they take on trust which spellings are the same name.
   Where a dish and an ingredient share a name, that goes for what either row lists. It's nobody's
   option if any ingredient is unknown, or if it lists none. Otherwise it is an option, unless the
   resident avoids or dislikes it by name, or dislikes something in it and doesn't like it by name.
+- In all of that, an ingredient holds its groups and all that they hold, and a group that's named
+  counts as every member, at any depth. So a dish that names a group is never an option for someone
+  who avoids a member, or anything in one. Belonging to a group doesn't bring in its other members.
 - The residents who are found for the kitchen's "Never for" are exactly those who avoid the dish or
-  something that either sheet lists in it, at any depth. Its "Most" is the number for whom the dish
-  is an option.
+  something in it, by either sheet or by a group, at any depth. Its "Most" is the number for whom
+  the dish is an option.
+- Given a doubt about a dish's name or something in it, the residents who are found for its CHECK
+  line are exactly those who avoid that food and aren't under "Never for". Finding the doubts, and
+  printing each under its dish, are only tested.
 - A resident is rated as having no option, one option or a choice exactly when that's so. A choice
   is two different dishes. Their totals for the cycle count each rating correctly.
 - Their one option is rated a repeat exactly when it's also their only one at another sitting within
@@ -92,12 +109,14 @@ call that crashes, and they take on trust which spellings are the same name.
 
 ## What's only tested
 
-- **Reading the sheets,** and matching names.
+- **Reading the sheets,** including their groups, and matching names.
 - **The screen and the printed pages:** that the proved answers are drawn in the right places, and
-  that each key does its job. The grid, an open sitting, the residents' totals, the replacements and
-  the wall menus are compared with a separate model, on small random homes. The printed kitchen
-  counts are compared with another, for 500 residents and 1,000 dishes. At that size, loading or
-  printing takes a second or two, and other keys about 50 ms or less.
+  that each key does its job. The grid, an open sitting, the residents' totals, the replacements, the
+  wall menus and the kitchen's warnings are compared with a separate model, on small random homes.
+  The printed kitchen counts and warnings are compared with another, for 500 residents and 1,000
+  dishes. At that size, loading or printing takes a second or two, and other keys about 50 ms or
+  less. The lists of names under the ranking and the dishes are read back at 80 by 24, for up to 60
+  residents.
 - **Saving,** and putting back a menu.csv that has gone missing. Both are tried against crashes,
   failing disks and two meetings at once. Each save checks first that the file hasn't changed.
 - **Undo,** and that `r` and `p` take in what has changed in the sheets.
