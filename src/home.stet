@@ -54,6 +54,7 @@ fn link(pantry: Pantry, dishes: [Dish]) -> Pantry {
 
 // All that's in a dish, which is worked out once for every resident. `sources` is where the search
 // for `contents` starts: the dish's ingredients, and any ingredient that has the dish's name.
+// `finds` is what it found, which says how each food got there.
 pub data Analysis {
   key: Text,
   sources: List<Text>,
@@ -305,10 +306,7 @@ proof fn each_member_is_named(home: Home, dish: DishId, trail: [Text]) {
   require Int(dish) < home.dishes.size, leads_down(home, home.dishes[dish], trail)
   claim was_found(home, dish, trail[trail.size - 1], true)
 
-  if trail.size > 1 {
-    each_member_is_named(home, dish, trail[..trail.size - 1])
-    one_step(home, dish, trail[trail.size - 2], true, trail[trail.size - 1])
-  }
+  if trail.size > 1 { each_member_is_named(home, dish, trail[..trail.size - 1]) }
 }
 
 proof fn no_depth_hides_a_food(home: Home, dish: DishId, trail: [Text]) {
@@ -323,31 +321,9 @@ proof fn each_food_is_found(home: Home, dish: DishId, trail: [Text]) {
   claim was_found(home, dish, trail[trail.size - 1], true)
     or (not is_named(home, trail) and was_found(home, dish, trail[trail.size - 1], false))
 
-  if trail.size > 1 {
-    prove every step in 1..trail.size - 1 {
-      trail[..trail.size - 1][..step + 1] == trail[..step + 1]
-    }
-
-    prove trail[..trail.size] == trail
-    each_food_is_found(home, dish, trail[..trail.size - 1])
-    one_step(home, dish, trail[trail.size - 2], true, trail[trail.size - 1])
-    one_step(home, dish, trail[trail.size - 2], false, trail[trail.size - 1])
-  }
+  if trail.size > 1 { each_food_is_found(home, dish, trail[..trail.size - 1]) }
 }
 
 spec fn was_found(home: Home, dish: DishId, food: Text, is_named: Bool) -> Bool {
   home.analyses.get(Int(dish)) is some(analysis) and analysis.finds.has(Find { food, is_named })
-}
-
-proof fn one_step(home: Home, dish: DishId, food: Text, as_named: Bool, other: Text) {
-  require Int(dish) < home.dishes.size
-  claim if was_found(home, dish, food, as_named) {
-    (if other != food and is_listed_in(home.pantry, home.dishes, food, other) {
-      was_found(home, dish, other, true)
-    })
-      and (if as_named and is_kind_of(home.pantry.groups, other, food) {
-        was_found(home, dish, other, true)
-      })
-      and (if is_kind_of(home.pantry.groups, food, other) { was_found(home, dish, other, false) })
-  }
 }
