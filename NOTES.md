@@ -7,8 +7,8 @@ These were decided without the owner.
   reading. `Fish,,cod; batter` is never for someone who avoids salmon. The dish and the group are
   one food, so salmon holds cod and batter too. A doubt says so, until the dish is renamed.
 - **Should a name that sounds like a member of an avoided group be doubted?** It isn't. "Almond
-  essence" that's listed as plain is doubted for someone who avoids almond, but not for someone who
-  avoids nuts.
+  essence" that's listed as plain is doubted for someone whose Avoids has almond. Someone who avoids
+  just nuts isn't named, on page 5 or in the CHECK line, unless almond is added to their row.
 
 ## Rules that must always hold
 1. A dish with something that I must avoid, even deep in its sauce, is never counted as my option.
