@@ -3,12 +3,13 @@
 ## Open questions
 These were decided without the owner.
 
-- **Does a dish that's called by a group's name stand for every member?** Yes, since that's the safe
-  reading. `Fish,,cod; batter` is never for someone who avoids salmon. The dish and the group are
-  one food, so salmon holds cod and batter too. A doubt says so, until the dish is renamed.
-- **Should a name that sounds like a member of an avoided group be doubted?** It isn't. "Almond
-  essence" that's listed as plain is doubted for someone whose Avoids has almond. Someone who avoids
-  just nuts isn't named, on page 5 or in the CHECK line, unless almond is added to their row.
+- **Who is left out of a sound-alike doubt on page 5?** Only someone who comes into it by a group,
+  and avoids the doubted food or something that it holds. Someone whose own Avoids has the very
+  food is always named. A doubted food that's just unknown doesn't count as ruled out, and nor does
+  a doubted group with one avoided member, since its other members can still be served.
+- **Should a dish that's "FOR NOBODY" have texture lines and marks?** It has them, with "make 0", if
+  its cell allows the texture and the additions are known. Its own unknown ingredient puts nobody
+  under "Never for", and everyone who needs a texture has to be named somewhere.
 
 ## Rules that must always hold
 1. A dish with something that I must avoid, even deep in its sauce, is never counted as my option.
@@ -22,6 +23,10 @@ These were decided without the owner.
    one.
 9. If the program doubts that a dish is free of something that I avoid, the kitchen's sheet names me
    under it every time it's served.
+10. A dish is never my option unless it can be made in my texture, with nothing added that I must
+    avoid or that nobody can vouch for.
+11. If I need a texture, the kitchen's sheet names me under every dish that's served: on my
+    texture's line or under "Never for", and never both.
 
 ## Other rules
 - The sittings are breakfast, lunch and supper, with one course each.
@@ -32,6 +37,9 @@ These were decided without the owner.
 - The dish `Rice,,rice; butter` puts butter in everything with rice, until it's renamed "Buttered
   rice", and a doubt is raised since the rows disagree. If the ingredient is unknown, so is the
   dish. A dish that lists no ingredients, or only its own name, adds nothing to its namesake.
+- A dish that's called by a group's name stands for every member. `Fish,,cod; batter` is never for
+  someone who avoids salmon, and salmon holds cod and batter too. A doubt says so, until the dish is
+  renamed.
 - A group that's named counts as its members for likes, dislikes and unknown ingredients too. One
   unknown member makes a dish that names the group unknown, but not a dish of another member.
 - A member of a group whose Contains is blank is unknown. If a group's Contains lists some of its
@@ -40,6 +48,17 @@ These were decided without the owner.
   ingredients.csv. What it lists still counts against the other, for "Never for".
 - A dislike reaches into sauces, as an avoided food does. Liking a dish by name outweighs disliking
   one of its ingredients, but never an avoided or unknown one.
+- A resident's texture is regular, soft, minced or pureed, and no texture stands in for another.
+  Every dish can be made regular. It can be made in another texture if its cell says "yes", or lists
+  additions that are all known, at any depth. A cell with nothing but separators is blank, and in
+  "yes; gravy" the "yes" is an unknown addition.
+- Additions count as a dish's ingredients for residents of that texture alone: for avoiding, groups,
+  likes, dislikes and CHECK lines. They never reach another dish that has this one as an ingredient,
+  and don't make up for a dish that lists no ingredients.
+- Page 5 names the dish, the texture and the ingredient for each unknown addition, even if nobody
+  needs that texture.
+- An open sitting says if a dish can't be made in a resident's texture, even when they avoid it too.
+  It blames an addition only for a food that isn't in the dish already.
 - An empty sitting leaves everyone with no option, and counts that way in a resident's totals.
 - Each sitting on the grid shows only its worst case: none, then same again, then one option.
 - A replacement helps someone who moves up that order, and hurts someone who moves down it.
@@ -48,10 +67,17 @@ These were decided without the owner.
 - A kitchen count is a forecast of one portion for each resident, beside the fewest and the most
   that could be asked for. It gives a resident a dish that they like if there is one, and otherwise
   the option that has the fewest portions so far.
-- The wall menus name no resident, and star a dish whose ingredients aren't all known.
+- A dish's Make, Least and Most cover all textures. "Never for" names those who avoid the dish,
+  something in it or something that's added for their texture, and those whose texture it can't be
+  made in.
+- Then comes a line for each of soft, minced and pureed. It names everyone of that texture who isn't
+  under "Never for", in the sheet's order, even if they dislike the dish. It has their share of the
+  forecast, and the additions in the cell's order. If it would name nobody, there's no line.
+- The wall menus name no resident, and star a dish whose own ingredients aren't all known. They mark
+  the textures that a dish can be made in, as in `Mash (S M P)`, and a page with marks has a key.
 - A sheet is refused, with its line, for a missing or extra column, a short row, a row with more
-  cells than the first, a name that's listed twice, or an ingredient that contains itself. A failed
-  reload keeps what was on the screen.
+  cells than the first, a name that's listed twice, an ingredient that contains itself, or a Texture
+  that isn't one of the four. A failed reload keeps what was on the screen.
 - It's also refused for a group with no row of its own, or an ingredient that's a kind of itself at
   any depth. Only Contains counts toward containing itself, so `brittle,nuts; flour,nuts` is fine.
 - If the commas in a cell could be part of a listed name, as "stock, chicken" is in "stock, chicken,
@@ -64,9 +90,12 @@ These were decided without the owner.
 - A name that sounds like an avoided food, as "peanut oil" does like "peanuts", is raised as a doubt
   if the sheets don't link them. It doesn't rule the dish out. Accents are ignored for this, and
   "egg-free" doesn't sound like egg, though "egg, free range" does.
+- In such a doubt, someone who avoids a group counts as avoiding each member, at any depth, unless
+  the sheets already rule the doubted food out for them.
 - Under a dish, the kitchen has one CHECK line for each such pair of foods, about the dish's name or
-  anything in it, even a food that has no row. It names those who avoid the second food, in the
-  sheet's order, except those under "Never for". If that leaves nobody, there's no line.
+  anything in it or added to it, even a food that has no row. It names those who avoid the second
+  food and would be given the first, in the sheet's order, except those under "Never for". If that
+  leaves nobody, there's no line.
 - Each replacement gives the numbers hurt and helped. The panel under the ranking, the residents or
   the dishes has further pages if it needs them, and starts at the first for each row.
 - A dish that's on the menu but no longer in dishes.csv stays there, and suits nobody.
