@@ -2,9 +2,18 @@
 import ./cycle { Meal }
 import ./groups { is_kind_of }
 import ./pantry { Find, Pantry, are_foods_of, foods_of, is_complete, is_grounded, key, parts }
+import ./texture { Texture }
 
 // `ingredients` holds keys. If it's empty, nobody has said what's in the dish.
-pub data Dish { name: Text, meals: List<Meal> = [], ingredients: List<Text> = [] }
+pub data Dish {
+  name: Text,
+  meals: List<Meal> = [],
+  ingredients: List<Text> = [],
+  // The keys of what's added to make it so, or none if it isn't made that way.
+  soft: List<Text>? = none,
+  minced: List<Text>? = none,
+  pureed: List<Text>? = none,
+}
 
 // A dish that's on the menu but has no row in the dishes' sheet isn't for any meal.
 pub fn Dish.is_listed(self) -> Bool { not @meals.is_empty() }
@@ -15,6 +24,7 @@ pub data Resident {
   likes: List<Text> = [],
   dislikes: List<Text> = [],
   avoids: List<Text> = [],
+  texture: Texture = :regular,
 }
 
 pub table Verdict | is_option: Bool {

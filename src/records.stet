@@ -4,6 +4,7 @@ import ./groups { Groups }
 import ./home { Dish, Resident }
 import ./pantry { Makeup, Pantry, key }
 import ./sheet { Names, Row, keys_in, phrases_of, tidy }
+import ./texture { Texture }
 
 pub const ingredients_file = "ingredients.csv"
 pub const dishes_file = "dishes.csv"
@@ -78,7 +79,9 @@ fn makeup_of(take parts: List<Text>) -> Makeup {
 }
 
 pub fn read_dishes(bytes: [u8], pantry: Pantry) -> List<Dish> {
-  rows = sheet.read(dishes_file, bytes, ["Dish", "Meals", "Ingredients"])
+  rows = sheet.read(dishes_file, bytes, ["Dish", "Meals", "Ingredients"], optional: [
+    "Soft", "Minced", "Pureed",
+  ])
   _ = names_of(rows)
   known = Names.new(pantry.makeups.keys())
   rows.map(row => {
@@ -87,8 +90,17 @@ pub fn read_dishes(bytes: [u8], pantry: Pantry) -> List<Dish> {
       name: tidy(row.cells[0]),
       meals: if meals.is_empty() { copy Meal.all } else { meals },
       ingredients: keys_in(row.cells[2], known),
+      soft: additions_of(keys_in(row.cells[3], known)),
+      minced: additions_of(keys_in(row.cells[4], known)),
+      pureed: additions_of(keys_in(row.cells[5], known)),
     }
   })
+}
+
+// A cell with only a stray semicolon names nothing, and mustn't pass for "yes".
+fn additions_of(take words: List<Text>) -> List<Text>? {
+  if words.is_empty() or words == ["no"] { return none }
+  if words == ["yes"] { List<Text>() } else { words }
 }
 
 pub fn read_meal(row: Row, name: Str) -> Meal {
@@ -101,7 +113,9 @@ pub fn food_names(pantry: Pantry, dishes: [Dish]) -> Names {
 }
 
 pub fn read_residents(bytes: [u8], foods: Names) -> List<Resident> {
-  rows = sheet.read(residents_file, bytes, ["Resident", "Likes", "Dislikes", "Avoids"])
+  rows = sheet.read(residents_file, bytes, ["Resident", "Likes", "Dislikes", "Avoids"], optional: [
+    "Texture",
+  ])
   _ = names_of(rows)
   rows.map(row => {
     name = tidy(row.cells[0])
@@ -115,6 +129,15 @@ pub fn read_residents(bytes: [u8], foods: Names) -> List<Resident> {
     }
 
     likes = keys_in(row.cells[1], foods)
-    Resident { name, likes, dislikes: keys_in(row.cells[2], foods), avoids }
+    texture = read_texture(row, row.cells[4])
+    Resident { name, likes, dislikes: keys_in(row.cells[2], foods), avoids, texture }
   })
+}
+
+fn read_texture(row: Row, cell: Str) -> Texture {
+  word = key(cell)
+  if word.is_empty() { return :regular }
+  if word == "puréed" { return :pureed }
+  Texture.from_name(word)
+    else fail row.problem("\"{tidy(cell)}\" isn't regular, soft, minced or pureed")
 }

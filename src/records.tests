@@ -105,3 +105,32 @@ test "only Contains can make an ingredient contain itself" {
   pantry = grouped(each("nuts,nothing else,\nbrittle,nuts,nuts", "nuts,brittle,\nbrittle,,nuts"))
   expect pantry.contents(["brittle"]) == ["brittle", "nuts"]
 }
+
+fn texture_of(cell: Str) -> Texture {
+  sheet = "Resident,Texture,Likes,Dislikes,Avoids\nAnn,,,,\nBob,{cell},,,"
+  read_residents(sheet, Names.new([]))[1].texture
+}
+
+test "a resident has one texture, in any case, and a blank is regular" {
+  expect ["", " ", "Regular", "soft ", "MINCED"].map(cell => texture_of(cell))
+    == [:regular, :regular, :regular, :soft, :minced]
+  expect texture_of(each("pureed", "Puréed", "PURÉED", "pure\u{301}ed")) == :pureed
+  expect texture_of(each("liquid", "soft; minced", "puree", "no", ";")) fails Problem {
+    line: 3,
+    ..,
+  }
+}
+
+test "a texture's cell says no, yes or what's added" {
+  (cell, added) = each<(Str, List<Text>?)>(
+    ("", none),
+    (" No", none),
+    (";", none),
+    ("YES", List<Text>()),
+    ("Gravy; cream", ["gravy", "cream"]),
+    ("\"yes, gravy\"", ["yes", "gravy"]),
+  )
+  [dish] = read_dishes("Pureed,Dish,Meals,Ingredients,Soft\n{cell},Pie,,beef,milk", Pantry {})
+    else panic("there's one dish")
+  expect dish.pureed == added and dish.soft == ["milk"] and dish.minced is none
+}
