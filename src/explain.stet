@@ -1,22 +1,33 @@
 // Puts into words why a dish isn't an option.
-import ./home { DishId, Home }
+import ./home { DishId, Home, Version }
+import ./texture { Texture }
 
-// Names each of these foods that's in the dish, and the ingredient that hides it, if one does.
-fn traces(home: Home, dish: DishId, foods: [Text]) -> Text {
+// Names each of these foods that's in the dish as it's served in this texture, and the ingredient
+// that hides it, if one does. An addition is blamed only for what isn't in the dish already.
+fn traces(home: Home, dish: DishId, texture: Texture, foods: [Text]) -> Text {
   analysis = home.analyses[Int(dish)]
+  version = analysis.version(texture)
   foods
     .filter_map(food => {
       if analysis.sources.has(food) { return copy food }
       if analysis.contents.has(food) {
-        carrier = analysis.sources.first_where(
-          ingredient => home.linked.contents([ingredient]).has(food)
-        ) else panic("all that's in a dish comes from its ingredients")
-        return "{food} (in {carrier})"
+        return "{food} (in {carrier(home, analysis.sources, food)})"
       }
 
-      if food == analysis.key { "this dish" } else { none }
+      if food == analysis.key { return "this dish" }
+      if version.contents.has(food) { trace_addition(home, version, food) } else { none }
     })
     .join(", ")
+}
+
+fn trace_addition(home: Home, version: Version, food: Text) -> Text {
+  if version.additions.has(food) { return "the {food} that's added" }
+  "{food} (in the {carrier(home, version.additions, food)} that's added)"
+}
+
+fn carrier(home: Home, ingredients: [Text], food: Text) -> Text {
+  ingredients.first_where(ingredient => home.linked.contents([ingredient]).has(food))
+    else panic("all that's in a dish comes from its ingredients")
 }
 
 // Returns none if everything in the dish is known.
@@ -26,16 +37,39 @@ pub fn what_is_unknown(home: Home, dish: DishId) -> Text? {
   if home.dishes[dish].ingredients.is_empty() { return "its ingredients aren't listed" }
 
   unknown = analysis.contents.filter(food => not home.pantry.is_known(food))
-  "we don't know what's in {traces(home, dish, unknown)}"
+  "we don't know what's in {traces(home, dish, :regular, unknown)}"
+}
+
+// Returns none if all that's added for this texture is known.
+pub fn unknown_additions(home: Home, dish: DishId, texture: Texture) -> Text? {
+  version = home.analyses[Int(dish)].version(texture)
+  unknown = version.contents.filter(food => not home.pantry.is_known(food))
+  if unknown.is_empty() { return none }
+  "we don't know what's in {unknown.map(food => trace_addition(home, version, food)).join(", ")}"
+}
+
+// Returns none if the dish can be made in this texture.
+pub fn why_not_made(home: Home, dish: DishId, texture: Texture) -> Text? {
+  if home.analyses[Int(dish)].version(texture).can_be_made { return none }
+  refusal = "can't be made {texture.name}"
+  if unknown_additions(home, dish, texture) is some(doubt) {
+    "{refusal}, as {doubt}"
+  } else {
+    refusal
+  }
 }
 
 // Returns none if the dish is an option for the resident.
 pub fn objection(home: Home, resident: Size, dish: DishId) -> Text? {
   person = home.residents[resident]
   match home.verdict(resident, dish) {
-    :avoided => "avoids {traces(home, dish, person.avoids)}"
+    :avoided => {
+      avoids = "avoids {traces(home, dish, person.texture, person.avoids)}"
+      if why_not_made(home, dish, person.texture) is some(why) { "{why}; {avoids}" } else { avoids }
+    }
+    :wrong_texture => why_not_made(home, dish, person.texture)
     :unknown => what_is_unknown(home, dish)
-    :disliked => "dislikes {traces(home, dish, person.dislikes)}"
+    :disliked => "dislikes {traces(home, dish, person.texture, person.dislikes)}"
     :fine | :liked => none
   }
 }
@@ -43,5 +77,5 @@ pub fn objection(home: Home, resident: Size, dish: DishId) -> Text? {
 // Names those for whom the dish isn't an option.
 pub fn not_for(home: Home, dish: DishId) -> Text {
   if what_is_unknown(home, dish) is some(doubt) { return "Anyone: {doubt}" }
-  home.resident_names((home.who(dish, :avoided) + home.who(dish, :disliked)).sorted())
+  home.resident_names((home.never_for(dish) + home.who(dish, :disliked)).sorted())
 }

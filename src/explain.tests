@@ -1,4 +1,4 @@
-import ./fixtures { ann, bob, cy, fish_pie, mystery, omelette, small_home, soup }
+import ./fixtures { ann, bob, cy, fish_pie, mystery, omelette, small_home, soup, textured }
 import ./home { Dish, Resident }
 import ./pantry { Makeup, Pantry }
 
@@ -32,4 +32,23 @@ test "a food that comes by a shared name is traced to that name" {
   home = Home.new(pantry, dishes, [Resident { name: "Ann", avoids: ["milk", "egg"] }])
   expect objection(home, 0, DishId(0)) == "avoids milk (in custard), egg"
   expect objection(home, 0, DishId(1)) == "avoids milk (in custard), egg (in custard)"
+}
+
+test "an objection says if it's the texture, or something that's added for it" {
+  home = textured().changing("Cy,,,", "Cy,,gravy; potato,").plan().home.value
+  expect List.filled_by(5, dish => objection(home, 0, DishId(dish)) else "") == [
+    "",
+    "avoids milk (in the cream that's added)",
+    "can't be made pureed",
+    "",
+    "can't be made pureed, as we don't know what's in the thickener that's added",
+  ]
+  expect objection(home, 2, DishId(0)) == "dislikes the gravy that's added, potato"
+  expect objection(home, 3, DishId(2)) == "can't be made minced; avoids flour"
+  expect not_for(home, DishId(2)) == "Ann, Cy, Di"
+}
+
+test "an addition isn't blamed for what's in the dish already" {
+  home = textured().changing("chicken; potato", "chicken; milk").plan().home.value
+  expect objection(home, 0, DishId(1)) == "avoids milk"
 }

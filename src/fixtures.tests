@@ -61,13 +61,71 @@ pub fn plan_from(
   resident_rows: Str,
   menu_rows: Str = "",
 ) -> Plan {
-  pantry = records.read_pantry(ingredients)
-  var dishes = records.read_dishes("Dish,Meals,Ingredients\n{dish_rows}", pantry)
-  foods = records.food_names(pantry, dishes)
-  residents = records.read_residents("Resident,Likes,Dislikes,Avoids\n{resident_rows}", foods)
-  var menu = menu_sheet.read_menu("Week,Day,Meal,Dish\n{menu_rows}", edit dishes)
+  Sheets {
+    ingredients,
+    dishes: "Dish,Meals,Ingredients\n{dish_rows}",
+    residents: "Resident,Likes,Dislikes,Avoids\n{resident_rows}",
+    menu: "Week,Day,Meal,Dish\n{menu_rows}",
+  }.plan()
+}
+
+pub data Sheets { ingredients: Text, dishes: Text, residents: Text, menu: Text }
+
+pub fn Sheets.plan(self) -> Plan {
+  pantry = records.read_pantry(@ingredients)
+  var dishes = records.read_dishes(@dishes, pantry)
+  residents = records.read_residents(@residents, records.food_names(pantry, dishes))
+  var menu = menu_sheet.read_menu(@menu, edit dishes)
   if menu.is_empty() { menu.set(0, List.filled_by(dishes.size, at => DishId(at))) }
   Plan.new(Frozen.of(Home.new(pantry, dishes, residents)), menu)
+}
+
+// Changes the one place in the ingredients, the dishes or the residents that has this text.
+pub fn Sheets.changing(self, before: Str, after: Str) -> Sheets {
+  require (@ingredients + @dishes + @residents).count(before) == 1
+
+  Sheets {
+    ingredients: @ingredients.replace(before, after),
+    dishes: @dishes.replace(before, after),
+    residents: @residents.replace(before, after),
+    menu: @menu,
+  }
+}
+
+// A home in which three residents need a texture. The dishes are served at the first lunch.
+pub fn textured(lunch: [Str] = ["Cottage pie", "Roast chicken", "Toast"]) -> Sheets {
+  Sheets {
+    ingredients: """
+      Ingredient,Contains,Kind of
+      beef,nothing else,
+      chicken,nothing else,
+      potato,nothing else,
+      flour,nothing else,
+      milk,nothing else,
+      nuts,nothing else,
+      almond essence,nothing else,
+      almond,nothing else,nuts
+      gravy,flour,
+      cream,milk,
+      thickener,,
+      """,
+    dishes: """
+      Dish,Meals,Ingredients,Soft,Minced,Pureed
+      Cottage pie,lunch,beef; potato,yes,gravy,gravy
+      Roast chicken,lunch,chicken; potato,yes,gravy,cream
+      Toast,lunch,flour,,no,
+      Mash,lunch,potato,yes,Yes,yes
+      Soup,lunch,potato,,yes,thickener
+      """,
+    residents: """
+      Resident,Likes,Dislikes,Avoids,Texture
+      Ann,,,milk,pureed
+      Bob,,,milk,
+      Cy,,,,Puréed
+      Di,,,flour,minced
+      """,
+    menu: "Week,Day,Meal,Dish\n" + lunch.map(dish => "1,Monday,lunch,{dish}\n").join(""),
+  }
 }
 
 pub const grouped_ingredients = """

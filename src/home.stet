@@ -18,6 +18,16 @@ pub data Dish {
 // A dish that's on the menu but has no row in the dishes' sheet isn't for any meal.
 pub fn Dish.is_listed(self) -> Bool { not @meals.is_empty() }
 
+// Returns none if the dish's row doesn't offer that texture.
+pub fn Dish.additions(self, texture: Texture) -> List<Text>? {
+  match texture {
+    :regular => List<Text>()
+    :soft => @soft
+    :minced => @minced
+    :pureed => @pureed
+  }
+}
+
 // Each list holds the keys of ingredients and of whole dishes.
 pub data Resident {
   name: Text,
@@ -27,12 +37,14 @@ pub data Resident {
   texture: Texture = :regular,
 }
 
-pub table Verdict | is_option: Bool {
-  avoided         | false
-  unknown         | false
-  disliked        | false
-  fine            | true
-  liked           | true
+// A dish that's barred is one that the kitchen is told never to give them.
+pub table Verdict | is_option: Bool | is_barred: Bool {
+  avoided         | false           | true
+  wrong_texture   | false           | true
+  unknown         | false           | false
+  disliked        | false           | false
+  fine            | true            | false
+  liked           | true            | false
 }
 
 // A row of either sheet, for an ingredient or for a dish, has `part` in `whole`.
@@ -62,6 +74,34 @@ fn link(pantry: Pantry, dishes: [Dish]) -> Pantry {
   linked
 }
 
+// A dish as it's made in one texture. `contents` is all that its `additions` hold. They're never
+// linked under the dish's name, so they don't reach another dish that has this one in it.
+pub data Version {
+  additions: List<Text>,
+  finds: List<Find>,
+  contents: List<Text>,
+  can_be_made: Bool,
+}
+
+spec fn is_version(version: Version, pantry: Pantry, linked: Pantry, cell: List<Text>?) -> Bool {
+  version.additions == (cell else [])
+    and is_complete(linked, version.additions, version.finds)
+    and is_grounded(linked, version.additions, version.finds)
+    and are_foods_of(version.contents, version.finds)
+    and version.can_be_made
+      == (cell is not none and every food in version.contents { pantry.is_known(food) })
+}
+
+fn Version.new(pantry: Pantry, linked: Pantry, cell: List<Text>?) -> Version {
+  claim is_version(result, pantry, linked, cell)
+
+  additions = cell else []
+  finds = linked.search(additions)
+  contents = foods_of(finds)
+  can_be_made = cell is not none and contents.all(food => pantry.is_known(food))
+  Version { additions, finds, contents, can_be_made }
+}
+
 // All that's in a dish, which is worked out once for every resident. `sources` is where the search
 // for `contents` starts: the dish's ingredients, and any ingredient that has the dish's name.
 // `finds` is what it found, which says how each food got there.
@@ -71,6 +111,15 @@ pub data Analysis {
   finds: List<Find>,
   contents: List<Text>,
   is_known: Bool,
+  // In the order of Texture.
+  versions: [Version; 4],
+}
+
+pub fn Analysis.version(self, texture: Texture) -> read Version { @versions[Int(texture)] }
+
+// Whether the food is in the dish, as it's served in this texture.
+pub fn Analysis.holds(self, texture: Texture, food: Text) -> Bool {
+  @contents.has(food) or @version(texture).contents.has(food)
 }
 
 pub spec fn describes(analysis: Analysis, pantry: Pantry, linked: Pantry, dish: Dish) -> Bool {
@@ -85,6 +134,9 @@ pub spec fn describes(analysis: Analysis, pantry: Pantry, linked: Pantry, dish: 
     and are_foods_of(analysis.contents, analysis.finds)
     and analysis.is_known
       == (dish.ingredients.size > 0 and every food in analysis.contents { pantry.is_known(food) })
+    and every texture: Texture {
+      is_version(analysis.version(texture), pantry, linked, dish.additions(texture))
+    }
 }
 
 fn analyze(pantry: Pantry, linked: Pantry, dish: Dish) -> Analysis {
@@ -96,7 +148,14 @@ fn analyze(pantry: Pantry, linked: Pantry, dish: Dish) -> Analysis {
   finds = linked.search(sources)
   contents = foods_of(finds)
   is_known = not dish.ingredients.is_empty() and contents.all(food => pantry.is_known(food))
-  Analysis { key: name, sources, finds, contents, is_known }
+  versions = [
+    Version.new(pantry, linked, dish.additions(:regular)),
+    Version.new(pantry, linked, dish.additions(:soft)),
+    Version.new(pantry, linked, dish.additions(:minced)),
+    Version.new(pantry, linked, dish.additions(:pureed)),
+  ]
+
+  Analysis { key: name, sources, finds, contents, is_known, versions }
 }
 
 // What's said of a dish by name comes before what's said of its ingredients, so someone who
@@ -104,34 +163,44 @@ fn analyze(pantry: Pantry, linked: Pantry, dish: Dish) -> Analysis {
 fn judge(resident: Resident, dish: Analysis) -> Verdict {
   claim is_fair(result, resident, dish)
 
-  if resident.avoids.any(food => food == dish.key or dish.contents.has(food)) { return :avoided }
+  texture = resident.texture
+  if resident.avoids.any(food => food == dish.key or dish.holds(texture, food)) { return :avoided }
+  if not dish.version(texture).can_be_made { return :wrong_texture }
   if not dish.is_known { return :unknown }
   if resident.dislikes.has(dish.key) { return :disliked }
   if resident.likes.has(dish.key) { return :liked }
-  if resident.dislikes.any(food => dish.contents.has(food)) { return :disliked }
-  if resident.likes.any(food => dish.contents.has(food)) { :liked } else { :fine }
+  if resident.dislikes.any(food => dish.holds(texture, food)) { return :disliked }
+  if resident.likes.any(food => dish.holds(texture, food)) { :liked } else { :fine }
 }
 
 pub spec fn is_wanted_and_safe(resident: Resident, dish: Analysis) -> Bool {
   dish.is_known
-    and (every food in dish.contents { not resident.avoids.has(food) })
-    and not resident.avoids.has(dish.key)
+    and not is_never_for(resident, dish)
     and not resident.dislikes.has(dish.key)
-    and (resident.likes.has(dish.key)
-      or every food in dish.contents { not resident.dislikes.has(food) })
+    and (resident.likes.has(dish.key) or not is_among(resident.dislikes, dish, resident.texture))
 }
 
-// The dish is on this list of foods, or something in it is.
-spec fn is_among(foods: [Text], dish: Analysis) -> Bool {
-  foods.has(dish.key) or any food in dish.contents { foods.has(food) }
+pub spec fn is_never_for(resident: Resident, dish: Analysis) -> Bool {
+  is_among(resident.avoids, dish, resident.texture)
+    or not dish.versions[Int(resident.texture)].can_be_made
 }
 
-// Exactly one verdict is fair. Someone who must avoid a dish is said to, even if it's also unknown.
+// The dish is on this list of foods, or something in it is, or in what's added for this texture.
+spec fn is_among(foods: [Text], dish: Analysis, texture: Texture) -> Bool {
+  foods.has(dish.key)
+    or (any food in dish.contents { foods.has(food) })
+    or any food in dish.versions[Int(texture)].contents { foods.has(food) }
+}
+
+// Exactly one verdict is fair. Someone who must avoid a dish is said to, even if it's also unknown
+// or can't be made in their texture.
 spec fn is_fair(verdict: Verdict, resident: Resident, dish: Analysis) -> Bool {
   verdict.is_option == is_wanted_and_safe(resident, dish)
-    and (verdict is :avoided) == is_among(resident.avoids, dish)
-    and (verdict is :unknown) == (not dish.is_known and not is_among(resident.avoids, dish))
-    and (verdict is :liked) == (verdict.is_option and is_among(resident.likes, dish))
+    and verdict.is_barred == is_never_for(resident, dish)
+    and (verdict is :avoided) == is_among(resident.avoids, dish, resident.texture)
+    and (verdict is :unknown) == (not dish.is_known and not is_never_for(resident, dish))
+    and (verdict is :liked)
+      == (verdict.is_option and is_among(resident.likes, dish, resident.texture))
 }
 
 pub type DishId = index of Home.dishes
@@ -199,6 +268,20 @@ pub fn Home.who(self, dish: DishId, verdict: Verdict) -> List<Size> {
   var found = List<Size>()
   for resident in 0..@residents.size {
     if @verdict(resident, dish) == verdict { found.push(resident) }
+  }
+
+  found
+}
+
+pub fn Home.never_for(self, dish: DishId) -> List<Size> {
+  require Int(dish) < @dishes.size
+  claim every resident, person in @residents {
+    result.has(resident) == is_never_for(person, @analyses[Int(dish)])
+  }
+
+  var found = List<Size>()
+  for resident in 0..@residents.size {
+    if @verdict(resident, dish).is_barred { found.push(resident) }
   }
 
   found
@@ -287,7 +370,7 @@ pub proof fn the_kitchen_is_warned(home: Home, resident: Size, dish: DishId, tra
   require resident < home.residents.size, Int(dish) < home.dishes.size
   require leads_into(home, home.dishes[dish], trail)
   claim if home.residents[resident].avoids.has(trail[trail.size - 1]) {
-    home.who(dish, :avoided).has(resident)
+    home.who(dish, :avoided).has(resident) and home.never_for(dish).has(resident)
   }
 
   no_depth_hides_a_food(home, dish, trail)

@@ -1,4 +1,4 @@
-import ./fixtures { grouped_ingredients, plan_from }
+import ./fixtures { Sheets, grouped_ingredients, plan_from, textured }
 import ./pantry { Makeup }
 
 const larder = Pantry {
@@ -120,4 +120,62 @@ test "a member of an unknown group is unknown" {
 test "a dish with a group's name has every member, and doesn't make almond of walnut" {
   dishes = "Nuts,,{each("nuts", "flour")}\nCake,,walnut"
   expect verdicts_with_groups("", dishes, "Ann,,,almond") == [:avoided, :fine]
+}
+
+// What each of Ann, Bob, Cy and Di can have at the first lunch.
+fn options(sheets: Sheets) -> List<Text> {
+  plan = sheets.plan()
+  List.filled_by(4, resident => {
+    plan.home.dish_names(plan.offer(1).filter(dish => plan.home.verdict(resident, dish).is_option))
+  })
+}
+
+test "a dish is an option only in one's own texture, with nothing added that one avoids" {
+  expect options(textured())
+    == ["Cottage pie", "Cottage pie · Roast chicken · Toast", "Cottage pie · Roast chicken", ""]
+}
+
+test "no texture stands in for another" {
+  dishes = "Dish,Meals,Ingredients,Soft,Pureed\nMash,lunch,potato,yes,yes"
+  expect options(Sheets { ..textured(["Mash"]), dishes }) == ["Mash", "Mash", "Mash", ""]
+}
+
+test "an unknown addition, at any depth, rules out only its own texture" {
+  sheets = textured(["Soup"])
+    .changing("thickener,,", "thickener,,\nliquor,milk; thickener,")
+    .changing("yes,thickener", "yes,{each("thickener", "beef; liquor", "unlisted", "toast")}")
+  expect options(sheets) == ["", "Soup", "", "Soup"]
+}
+
+test "an addition that's a group stands for its members, in that texture alone" {
+  sheets = textured(["Mash"])
+    .changing("Bob,,,milk", "Bob,,,almond")
+    .changing("Cy,,,", "Cy,,,almond")
+    .changing("Yes,yes", "Yes,nuts")
+  expect options(sheets) == ["Mash", "Mash", "", "Mash"]
+}
+
+test "an addition doesn't reach a dish that has this one as an ingredient" {
+  sheets = textured(["Cottage pie", "Mash"])
+    .changing("gravy,flour,", "gravy,flour,\nmash,potato,")
+    .changing("beef; potato", "beef; mash")
+    .changing("Yes,yes", "Yes,cream")
+  expect options(sheets)[..2] == ["Cottage pie", "Cottage pie · Mash"]
+  expect sheets.plan().home.never_for(DishId(3)) == [0]
+}
+
+test "additions don't make up for a dish that lists no ingredients" {
+  expect options(textured(["Cottage pie"]).changing("beef; potato", "")) == ["", "", "", ""]
+}
+
+test "an addition is liked or disliked as an ingredient is, in that texture alone" {
+  (tastes, pureed, regular) = each<(Str, Verdict, Verdict)>(
+    ("milk,", :liked, :fine),
+    (",milk", :disliked, :fine),
+    ("chicken,milk", :disliked, :liked),
+    ("Roast chicken,milk", :liked, :liked),
+  )
+  sheets = textured().changing("Cy,,", "Cy,{tastes}").changing("Bob,,,milk", "Bob,{tastes},")
+  home = sheets.plan().home.value
+  expect home.verdict(2, DishId(1)) == pureed and home.verdict(1, DishId(1)) == regular
 }

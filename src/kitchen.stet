@@ -74,10 +74,10 @@ pub fn at_risk(home: Home, dish: DishId, doubt: Lookalike) -> List<Size> {
       == ((doubt.food == key(home.dishes[dish].name)
           or home.analyses[Int(dish)].contents.has(doubt.food))
         and person.avoids.has(doubt.avoided)
-        and not home.who(dish, :avoided).has(resident))
+        and not home.never_for(dish).has(resident))
   }
 
   analysis = home.analyses[Int(dish)]
   if doubt.food != analysis.key and not analysis.contents.has(doubt.food) { return [] }
-  home.who_avoids(doubt.avoided).filter(resident => home.verdict(resident, dish) is not :avoided)
+  home.who_avoids(doubt.avoided).filter(resident => not home.verdict(resident, dish).is_barred)
 }

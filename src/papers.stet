@@ -133,7 +133,7 @@ fn dish_notes(home: Home, dish: DishId, stuck: [Size]) -> List<(Text, Text)> {
   [
     ("FOR NOBODY:", explain.what_is_unknown(home, dish) else ""),
     ("Keep for:", home.resident_names(stuck)),
-    ("Never for:", home.resident_names(home.who(dish, :avoided))),
+    ("Never for:", home.resident_names(home.never_for(dish))),
   ]
 }
 
