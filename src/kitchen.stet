@@ -1,8 +1,9 @@
 // Forecasts who will have which dish at a sitting, and finds for whom a dish has to be checked.
 import ./checks { Lookalike }
-import ./home { DishId, Home, can_have }
+import ./home { DishId, Home, can_have, is_never_for }
 import ./pantry { key }
 import ./plan { Plan, has_nothing }
+import ./texture { Texture }
 
 // `diners` has the residents who are counted for each dish of the offer. `unserved` has the rest.
 pub data Count { diners: List<List<Size>>, unserved: List<Size> }
@@ -52,7 +53,25 @@ pub fn count(home: Home, offer: [DishId]) -> Count {
   Count { diners, unserved }
 }
 
-// The doubts about the names of the menu's dishes and of all that's in them, each once.
+// Those who may be given the dish in this texture, whether or not they'd want it.
+pub fn served_as(home: Home, dish: DishId, texture: Texture) -> List<Size> {
+  require Int(dish) < home.dishes.size
+  claim every resident, person in home.residents {
+    result.has(resident)
+      == (person.texture == texture and not is_never_for(person, home.analyses[Int(dish)]))
+  }
+
+  var found = List<Size>()
+  for resident, person in home.residents {
+    if person.texture == texture and not home.verdict(resident, dish).is_barred {
+      found.push(resident)
+    }
+  }
+
+  found
+}
+
+// The doubts about the names of the menu's dishes and of all that's in them or added, each once.
 pub fn doubts_on_menu(plan: Plan) -> List<Lookalike> {
   var foods = Set<Text>()
   for offer in plan.menu.offers {
@@ -60,6 +79,7 @@ pub fn doubts_on_menu(plan: Plan) -> List<Lookalike> {
       analysis = plan.home.analyses[Int(dish)]
       foods.add(analysis.key)
       foods.extend(analysis.contents)
+      for version in analysis.versions { foods.extend(version.contents) }
     }
   }
 
@@ -72,12 +92,16 @@ pub fn at_risk(home: Home, dish: DishId, doubt: Lookalike) -> List<Size> {
   claim every resident, person in home.residents {
     result.has(resident)
       == ((doubt.food == key(home.dishes[dish].name)
-          or home.analyses[Int(dish)].contents.has(doubt.food))
+          or home.analyses[Int(dish)].holds(person.texture, doubt.food))
         and person.avoids.has(doubt.avoided)
         and not home.never_for(dish).has(resident))
   }
 
   analysis = home.analyses[Int(dish)]
-  if doubt.food != analysis.key and not analysis.contents.has(doubt.food) { return [] }
-  home.who_avoids(doubt.avoided).filter(resident => not home.verdict(resident, dish).is_barred)
+  textures =
+    Texture.all.filter(texture => doubt.food == analysis.key or analysis.holds(texture, doubt.food))
+  if textures.is_empty() { return [] }
+  home.who_avoids(doubt.avoided).filter(resident => {
+    textures.has(home.residents[resident].texture) and not home.verdict(resident, dish).is_barred
+  })
 }

@@ -8,6 +8,7 @@ import ./home { DishId, Home }
 import ./kitchen
 import ./looks { wrap }
 import ./plan { Plan }
+import ./texture { special_textures }
 
 const page_width = 80
 const day_width = 11
@@ -105,7 +106,10 @@ fn kitchen_sitting(plan: Plan, sitting: Sitting, doubts: [Lookalike]) -> List<Te
     stuck = diners.filter(resident => plan.options(resident, sitting) == :only(dish))
     numbers = figures("{diners.size}", "{stuck.size}", "{home.count_suited(dish)}")
     lines.append(hanging(numbers, home.dishes[dish].name, page_width))
-    for (heading, text) in dish_notes(home, dish, stuck) + dish_checks(home, dish, doubts) {
+    notes = dish_notes(home, dish, stuck)
+      + dish_textures(home, dish, diners)
+      + dish_checks(home, dish, doubts)
+    for (heading, text) in notes {
       if not text.is_empty() {
         lines.append(hanging("{figures("", "", "")}  {heading} ", text, page_width))
       }
@@ -135,6 +139,18 @@ fn dish_notes(home: Home, dish: DishId, stuck: [Size]) -> List<(Text, Text)> {
     ("Keep for:", home.resident_names(stuck)),
     ("Never for:", home.resident_names(home.never_for(dish))),
   ]
+}
+
+fn dish_textures(home: Home, dish: DishId, diners: [Size]) -> List<(Text, Text)> {
+  special_textures.filter_map(texture => {
+    residents = kitchen.served_as(home, dish, texture)
+    if residents.is_empty() { return none }
+    portions = diners.count(resident => home.residents[resident].texture == texture)
+    additions = home.analyses[Int(dish)].version(texture).additions
+    var text = "{home.resident_names(residents)}: make {portions}"
+    if not additions.is_empty() { text.add(", adding {additions.join(", ")}") }
+    (Text("{texture.name.upper_ascii()} for"), text)
+  })
 }
 
 fn dish_checks(home: Home, dish: DishId, doubts: [Lookalike]) -> List<(Text, Text)> {

@@ -1,4 +1,6 @@
-import ./fixtures { fish_pie, grouped_ingredients, mystery, omelette, plan_from, plan_of, soup }
+import ./fixtures {
+  fish_pie, grouped_ingredients, mystery, omelette, plan_from, plan_of, soup, Sheets, textured,
+}
 import ./home { Dish, Resident }
 import ./menu { Menu }
 import ./pantry { Pantry }
@@ -225,4 +227,102 @@ test "a doubt is printed about a group's member, a member's group or a food that
   expect monday(plan_from(ingredients, "Noodles,,{listed}", "Ann,,,peanuts"))
       .filter(line => line.starts_with("CHECK"))
     == ["CHECK for Ann: does \"{doubted}\" contain \"peanuts\"?"]
+}
+
+// The kitchen's lines for the first lunch, when nothing else is served that day.
+fn lunch(sheets: Sheets) -> List<Text> {
+  lines = monday(sheets.plan())
+  copy lines[1..lines.size - 1]
+}
+
+test "under a dish, everyone who needs a texture is on its line or is never to have it" {
+  expect lunch(textured()) == [
+    "2 1 3 Cottage pie",
+    "Keep for: Ann",
+    "Never for: Di",
+    "PUREED for Ann, Cy: make 2, adding gravy",
+    "1 0 2 Roast chicken",
+    "Never for: Ann, Di",
+    "PUREED for Cy: make 0, adding cream",
+    "0 0 1 Toast",
+    "Never for: Ann, Cy, Di",
+    "NO OPTION for 1: Di",
+  ]
+}
+
+test "a dish with an unknown addition is still made in its other textures" {
+  expect lunch(textured(["Soup", "Mash"])) == [
+    "2 0 2 Soup",
+    "Never for: Ann, Cy",
+    "MINCED for Di: make 1",
+    "2 2 4 Mash",
+    "Keep for: Ann, Cy",
+    "MINCED for Di: make 0",
+    "PUREED for Ann, Cy: make 2",
+  ]
+}
+
+test "someone who dislikes an addition stays on their texture's line" {
+  (tastes, figures, portions) = each((",milk", "1 0 1", 0), ("Roast chicken,milk", "2 0 2", 1))
+  lines = lunch(textured().changing("Cy,,", "Cy,{tastes}"))
+  expect lines[1] == if portions == 0 { "Keep for: Ann, Cy" } else { "Keep for: Ann" }
+  expect lines[4..7] == [
+    "{figures} Roast chicken",
+    "Never for: Ann, Di",
+    "PUREED for Cy: make {portions}, adding cream",
+  ]
+}
+
+test "a dish that's for nobody, or no longer listed, still names all who need a texture" {
+  expect lunch(textured(["Mash", "Stew"]).changing("potato,yes,Yes,yes", "spud,yes,,yes")) == [
+    "0 0 0 Mash",
+    "FOR NOBODY: we don't know what's in spud",
+    "Never for: Di",
+    "PUREED for Ann, Cy: make 0",
+    "0 0 0 Stew",
+    "FOR NOBODY: its ingredients aren't listed",
+    "Never for: Ann, Cy, Di",
+    "NO OPTION for 4: Ann, Bob, Cy, Di",
+  ]
+}
+
+test "a texture's line is wrapped, and has the additions in the cell's order" {
+  name = "Cynthia Whitaker-Thompson of the Garden Wing"
+  sheets = textured(["Mash"]).changing("Cy,", "{name},").changing("Yes,yes", "no,nuts; gravy; beef")
+  expect lunch(sheets)
+    .join(" ")
+    .contains("PUREED for Ann, {name}: make 2, adding nuts, gravy, beef")
+  expect Paper.kitchen.render(sheets.plan()).lines().all(line => line.size <= page_width)
+}
+
+// Mash is served alone, and is pureed with almond essence. Bob and Cy avoid just this food.
+fn almond_mash(avoided: Str) -> Sheets {
+  textured(["Mash"])
+    .changing("Bob,,,milk", "Bob,,,{avoided}")
+    .changing("Cy,,,", "Cy,,,{avoided}")
+    .changing("Yes,yes", "Yes,almond essence")
+}
+
+fn check_lines(sheets: Sheets) -> List<Text> {
+  monday(sheets.plan()).filter(line => line.starts_with("CHECK"))
+}
+
+test "a doubt about an addition is only for those of its texture" {
+  sheets = almond_mash("almond")
+  question = `does "almond essence" contain "almond"?`
+  expect check_lines(sheets) == ["CHECK for Cy: {question}"]
+  expect check_lines(sheets.changing("Mash,lunch,potato", "Mash,lunch,potato; almond essence"))
+    == ["CHECK for Bob, Cy: {question}"]
+  expect check_lines(sheets.changing("Yes,almond essence", "Yes,almond essence; thickener")) == []
+}
+
+test "a group that's added is never for someone of that texture who avoids a member" {
+  expect lunch(almond_mash("almond").changing("Yes,almond essence", "Yes,nuts")) == [
+    "3 3 3 Mash",
+    "Keep for: Ann, Bob, Di",
+    "Never for: Cy",
+    "MINCED for Di: make 1",
+    "PUREED for Ann: make 1, adding nuts",
+    "NO OPTION for 1: Cy",
+  ]
 }

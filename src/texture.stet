@@ -6,3 +6,6 @@ pub table Texture | title: Str {
   minced          | "Minced"
   pureed          | "Pureed"
 }
+
+// Those that a dish has to be specially made in.
+pub const special_textures: List<Texture> = [:soft, :minced, :pureed]
