@@ -2,7 +2,7 @@
 import ./cycle { Meal }
 import ./groups { is_kind_of }
 import ./pantry { Find, Pantry, are_foods_of, foods_of, is_complete, is_grounded, key, parts }
-import ./texture { Texture }
+import ./texture { Texture, special_textures }
 
 // `ingredients` holds keys. If it's empty, nobody has said what's in the dish.
 pub data Dish {
@@ -255,6 +255,11 @@ pub fn Home.verdict(self, resident: Size, dish: DishId) -> Verdict {
 }
 
 pub fn Home.is_known(self, dish: DishId) -> Bool { @analyses[Int(dish)].is_known }
+
+// The textures that the dish can be made in, besides regular.
+pub fn Home.textures(self, dish: DishId) -> List<Texture> {
+  special_textures.filter(texture => @analyses[Int(dish)].version(texture).can_be_made)
+}
 
 // The residents on whom the dish gets this verdict.
 pub fn Home.who(self, dish: DishId, verdict: Verdict) -> List<Size> {

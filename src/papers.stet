@@ -49,11 +49,13 @@ fn week_page(plan: Plan, week: Week) -> List<Text> {
     "",
     menu_line("", Meal.all.map(meal => Text(meal.title))),
   ]
-  var has_unknown = false
+  var has_unknown = false, has_marks = false
   for weekday in Weekday.all {
     offers = Meal.all.map(meal => copy plan.offer(sitting_at(week, weekday, meal)))
     has_unknown =
       has_unknown or offers.any(offer => offer.any(dish => not plan.home.is_known(dish)))
+    has_marks =
+      has_marks or offers.any(offer => offer.any(dish => not plan.home.textures(dish).is_empty()))
     cells = offers.map(offer => menu_cell(plan.home.value, offer))
     lines.push(rule)
     for row in 0..(cells.map(cell => cell.size).max() else panic("a day has meals")) {
@@ -64,14 +66,34 @@ fn week_page(plan: Plan, week: Week) -> List<Text> {
 
   lines.push(rule)
   if has_unknown { lines.push("* We don't know all that's in this dish.") }
+  if has_marks {
+    marks = special_textures.map(texture => "{texture.mark} = {texture.name}")
+    lines.push("Can also be made: {marks.join(", ")}.")
+  }
+
   lines
 }
 
 fn menu_cell(home: Home, offer: [DishId]) -> List<Text> {
   if offer.is_empty() { return ["(not planned)"] }
-  offer.flat_map(dish => {
-    hanging(if home.is_known(dish) { "- " } else { "* " }, home.dishes[dish].name, meal_width - 1)
-  })
+  offer.flat_map(dish => menu_entry(home, dish))
+}
+
+fn menu_entry(home: Home, dish: DishId) -> List<Text> {
+  width = meal_width - 1
+  var lines = hanging(if home.is_known(dish) { "- " } else { "* " }, home.dishes[dish].name, width)
+  textures = home.textures(dish)
+  if textures.is_empty() { return lines }
+
+  // The marks stay together, so that none is overlooked on a line of its own.
+  marks = "({textures.map(texture => texture.mark).join(" ")})"
+  if edit lines.last() is some(line) and unicode.display_width("{line} {marks}") <= width {
+    line.add(" {marks}")
+  } else {
+    lines.push("  {marks}")
+  }
+
+  lines
 }
 
 fn menu_line(day: Str, cells: [Text]) -> Text {

@@ -326,3 +326,20 @@ test "a group that's added is never for someone of that texture who avoids a mem
     "NO OPTION for 1: Cy",
   ]
 }
+
+test "the wall marks each dish's textures, with a key on just the pages that have marks" {
+  var sheets = textured(["Soup", "Mash", "Roast chicken", "Toast"])
+  sheets.menu.add("2,Monday,lunch,Toast\n4,Sunday,lunch,Soup\n")
+  wall = Paper.menus.render(sheets.plan())
+  expect wall.lines()[4..9].map(line => line[34..].cut_text("   ").0) == [
+    "- Soup (M)",
+    "- Mash (S M P)",
+    "- Roast chicken",
+    "  (S M P)",
+    "- Toast",
+  ]
+
+  key = "\nCan also be made: S = soft, M = minced, P = pureed.\n"
+  expect wall.split('\x0c').map(page => page.ends_with(key)) == [true, false, false, true]
+  expect ["Ann", "Bob", "Cy", "Di", "*"].all(word => not wall.contains(word))
+}
