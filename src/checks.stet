@@ -5,10 +5,15 @@ import ./explain
 import ./home { DishId, Home }
 import ./pantry { foods_of }
 import ./records { dishes_file, food_names }
+import ./texture { special_textures }
 
 // The most serious come first.
 pub fn doubts(home: Home) -> List<Text> {
-  unlinked_names(home) + namesakes(home) + unknown_dishes(home) + unlisted_tastes(home)
+  unlinked_names(home)
+    + namesakes(home)
+    + unknown_dishes(home)
+    + unknown_versions(home)
+    + unlisted_tastes(home)
 }
 
 fn unlinked_names(home: Home) -> List<Text> {
@@ -120,6 +125,18 @@ fn unknown_dishes(home: Home) -> List<Text> {
         "{dish.name} suits nobody: it's on the menu, but not in {dishes_file}."
       }
     )
+  }
+
+  found
+}
+
+fn unknown_versions(home: Home) -> List<Text> {
+  var found = List<Text>()
+  for at, dish in home.dishes {
+    for texture in special_textures {
+      doubt = explain.unknown_additions(home, DishId(at), texture) else continue
+      found.push("{dish.name} can't be made {texture.name}: {doubt}.")
+    }
   }
 
   found

@@ -1,4 +1,4 @@
-import ./fixtures { grouped_ingredients, plan_from }
+import ./fixtures { grouped_ingredients, plan_from, textured }
 import ./home { Dish, Resident }
 import ./pantry { Makeup, Pantry }
 
@@ -94,4 +94,14 @@ test "a dish with a group's name is doubted if it changes the members, or gains 
     else panic("there's one doubt")
   expect doubt.starts_with("Nuts is both a dish and an ingredient, but only one has {disputed}.")
   expect doubts(plan_from(grouped_ingredients, "Nuts,,nuts", "").home.value) == []
+}
+
+test "an unknown addition is named with its dish and texture, however deep it is" {
+  sheets = textured()
+    .changing("thickener,,", "thickener,,\nliquor,milk; thickener,")
+    .changing("Toast,lunch,flour,", "Toast,lunch,flour,milk; liquor")
+  expect doubts(sheets.plan().home.value) == [
+    "Toast can't be made soft: we don't know what's in thickener (in the liquor that's added).",
+    "Soup can't be made pureed: we don't know what's in the thickener that's added.",
+  ]
 }

@@ -6,6 +6,7 @@ import ./explain
 import ./home { DishId, Home }
 import ./looks { style_of }
 import ./plan { Plan }
+import ./texture { special_textures }
 
 const columns = [
   ui.TableColumn { title: "Dish", width: :at_most(36) },
@@ -43,8 +44,29 @@ fn show_details(home: Home, dish: DishId) {
     Fact { heading: "For nobody", text: doubt, style: style_of(:no_option) },
     Fact { heading: "Ingredients", text: ingredients.join(", ") },
     Fact { heading: "Within them", text: hidden.join(", ") },
+    Fact { heading: "Textures", text: textures(home, dish) },
+    Fact { heading: "Can't be", text: unknown_textures(home, dish), style: style_of(:no_option) },
     Fact { heading: "Avoided by", text: avoiders, style: style_of(:no_option) },
     Fact { heading: "Disliked by", text: home.resident_names(home.who(dish, :disliked)) },
     Fact { heading: "Liked by", text: home.resident_names(home.who(dish, :liked)) },
   ])
+}
+
+// As in "regular, soft, minced (adding gravy)".
+fn textures(home: Home, dish: DishId) -> Text {
+  var text = "regular"
+  for texture in home.textures(dish) {
+    additions = home.analyses[Int(dish)].version(texture).additions
+    text.add(", {texture.name}")
+    if not additions.is_empty() { text.add(" (adding {additions.join(", ")})") }
+  }
+
+  text
+}
+
+// Those that the dish's row offers, but with an addition that nobody can vouch for.
+fn unknown_textures(home: Home, dish: DishId) -> Text {
+  special_textures
+    .filter_map(texture => "{texture.name}: {try explain.unknown_additions(home, dish, texture)}")
+    .join("; ")
 }

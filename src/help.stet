@@ -30,7 +30,7 @@ pub fn show(edit state: App) {
     fact("2 one", "two have just one option", style_of(:one_option))
     fact("ok", "everyone has a real choice", style_of(:choice))
     ui.text("Each sitting on the grid shows its worst case.")
-    ui.text("A dish that's avoided, disliked or not fully known is never an option.")
+    ui.text("An option is never avoided, disliked, unknown or in the wrong texture.")
     ui.separator()
     for (key, action) in keys { fact(key, action, strong) }
 

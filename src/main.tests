@@ -3,7 +3,7 @@ import sockets { FakeSignals }
 import system { FakeEnv, FakeLog, FakeStdin, FakeStdout }
 import tasks
 import unix { FakeTerminal }
-import ./fixtures { example_disk, grouped_ingredients }
+import ./fixtures { example_disk, grouped_ingredients, textured }
 
 with Env = FakeEnv { vars: Map(), arguments: ["home"] },
   Fs, Disk, FileInfo, FileControl = example_disk(),
@@ -168,6 +168,16 @@ test "--print refuses a group that has no row, or that's a kind of itself" {
   Env.arguments = ["home", "--print", "kitchen"]
   expect main() == 1 and Stdout.out.is_empty()
   expect Log.lines == ["menucycle: ingredients.csv, {message}"]
+}
+
+test "--print refuses a texture that isn't just one of the four" {
+  run_as_written()
+  texture = each("liquid", "soft; minced")
+  Fs.files["home/residents.csv"] = textured().residents.replace("minced", texture).into_bytes()
+  Env.arguments = ["home", "--print", "kitchen"]
+  expect main() == 1 and Stdout.out.is_empty()
+  expect Log.lines
+    == ["menucycle: residents.csv, line 5: \"{texture}\" isn't regular, soft, minced or pureed"]
 }
 
 test "--print needs no terminal, and warns of what's doubtful" {

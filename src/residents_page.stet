@@ -45,6 +45,7 @@ fn cell(home: Home, counts: Tally, column: Size) {
 fn show_details(home: Home, counts: Tally) {
   resident = home.residents[counts.resident]
   var facts: List<Fact> = [
+    Fact { heading: "Texture", text: resident.texture.name },
     Fact { heading: "Avoids", text: resident.avoids.join(", ") },
     Fact { heading: "Dislikes", text: resident.dislikes.join(", ") },
     Fact { heading: "Likes", text: resident.likes.join(", ") },

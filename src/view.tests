@@ -1,7 +1,7 @@
 // A Session runs the view with no terminal, on the example home.
 import system { FakeLog }
 import ./cycle { Sitting }
-import ./fixtures { example_disk }
+import ./fixtures { Sheets, example_disk, textured }
 import ./folder
 
 with Fs, Disk, FileInfo, FileControl = example_disk(), Log = FakeLog.new()
@@ -533,3 +533,92 @@ test "whoever lives there, each list in a panel can be read in full at 80 by 24"
 }
 
 fn unspaced(text: Str) -> Text { text.words().list().join("") }
+
+fn meeting_on(sheets: Sheets) -> Meeting {
+  Fs.files["home/ingredients.csv"] = copy sheets.ingredients.bytes
+  Fs.files["home/dishes.csv"] = copy sheets.dishes.bytes
+  Fs.files["home/residents.csv"] = copy sheets.residents.bytes
+  Fs.files["home/menu.csv"] = copy sheets.menu.bytes
+  Meeting.new()
+}
+
+// The screen's words, without its borders, scroll bars or line breaks.
+fn words_on(screen: Str) -> Text {
+  screen.replace("│", " ").replace("┃", " ").words().list().join(" ")
+}
+
+test "a sitting says when the trouble is someone's texture, or what's added for it" {
+  var meeting = meeting_on(textured())
+  expect meeting.press("").contains("Lunch      1 none   empty")
+  screen = meeting.press("{down}\r")
+  expect words_on(screen).contains(
+    "Ann One option Only Cottage pie Roast chicken: avoids milk (in the cream that's added)"
+      + " Toast: can't be made pureed Bob A choice"
+  )
+  expect words_on(screen).contains("Toast 1 Ann, Cy, Di")
+}
+
+test "every reason can be scrolled to, even if one resident's are more than the screen holds" {
+  var sheets = textured([])
+  for at in 0..9 {
+    sheets.dishes.add("\nStew {at},lunch,beef,,gravy,cream; thickener")
+    sheets.menu.add("1,Monday,lunch,Stew {at}\n")
+  }
+
+  var meeting = meeting_on(sheets), seen = words_on(meeting.press("{down}\r{tab}"))
+  for _ in 0..70 { seen.add(words_on(meeting.press(down))) }
+  unmade = "can't be made pureed, as we don't know what's in the thickener that's added"
+  for at in 0..9 {
+    expect seen.contains("Stew {at}: {unmade}; avoids milk (in the cream that's added)")
+    expect seen.contains("Stew {at}: avoids flour (in the gravy that's added)")
+  }
+}
+
+test "replacements are ranked by the options in each resident's texture" {
+  var meeting = meeting_on(textured())
+  rows = meeting.press("{down}\r{down}{down}\r").lines()
+  expect rows[1].contains("Replace Toast")
+  expect rows[5..7].map(row => words_on(row)) == ["Mash 0 0 1 0 2 Ann, Di", "Soup 0 0 2 0 1 Di"]
+}
+
+test "a dish that's left as the only one in a texture is a repeat, across the join" {
+  var sheets = textured(["Soup", "Mash"])
+  sheets.menu.add("4,Sunday,lunch,Soup\n4,Sunday,lunch,Mash\n")
+  var meeting = meeting_on(sheets)
+  screen = meeting.press(down)
+  expect screen.count("2 same") == 2 and screen.contains("Same again  Ann, Cy (Mash)")
+  expect words_on(meeting.press("5"))
+    .contains("Soup can't be made pureed: we don't know what's in the thickener that's added.")
+}
+
+test "a resident's texture is shown, and so are a dish's, with their additions" {
+  var meeting = meeting_on(textured().changing("gravy,cream", "gravy,cream; beef; nuts; potato"))
+  for (keys, texture) in [("3", "minced"), (down, "pureed"), (down, "regular")] {
+    expect meeting.press(keys).contains("│ Texture     {texture} ")
+  }
+
+  _ = meeting.press("4{down}")
+  expect unwrapped(meeting.read_panel()["Textures"])
+    == "regular, soft, minced (adding gravy), pureed (adding cream, beef, nuts, potato)"
+  _ = meeting.press(down)
+  expect meeting.read_panel()["Textures"] == "regular\n"
+  _ = meeting.press(down + down)
+  soup = meeting.read_panel()
+  expect soup["Textures"] == "regular, minced\n"
+  expect soup["Can't be"] == "pureed: we don't know what's in the thickener that's added\n"
+}
+
+test "a texture that's changed during the meeting is in what's printed" {
+  var meeting = meeting_on(textured(["Cottage pie", "Roast chicken", "Toast", "Soup"]))
+  edit_sheet("residents.csv", "Bob,,,milk,", "Bob,,,milk,soft")
+  expect meeting.press("p").contains("Wrote menus.txt and kitchen.txt")
+  printed = words_on(Fs.files["home/printed/kitchen.txt"].utf8() else panic("it's text"))
+  for part in [
+    "Cottage pie Keep for: Ann Never for: Di SOFT for Bob: make 0 PUREED",
+    "Roast chicken Never for: Ann, Di SOFT for Bob: make 1 PUREED",
+    "Toast Never for: Ann, Bob, Cy, Di ",
+    "Soup Keep for: Di Never for: Ann, Bob, Cy MINCED",
+  ] {
+    expect printed.contains(part)
+  }
+}
