@@ -17,10 +17,23 @@ pub fn doubts(home: Home) -> List<Text> {
 }
 
 fn unlinked_names(home: Home) -> List<Text> {
-  lookalikes(home, home.pantry.makeups.keys() + home.analyses.map(dish => dish.key)).map(doubt => {
+  names = home.pantry.makeups.keys() + home.analyses.map(dish => dish.key)
+  lookalikes(home, names).filter_map(doubt => {
+    residents = concerned(home, doubt)
+    if residents.is_empty() { return none }
     question =
       "Does \"{doubt.food}\" contain \"{doubt.avoided}\"? The sheets don't say that it does"
-    "{question}, and it's avoided by {home.resident_names(home.who_avoids(doubt.avoided))}."
+    "{question}, and it's avoided by {home.resident_names(residents)}."
+  })
+}
+
+// Someone who avoids just a group is left out if the doubted food is ruled out for them anyway. If
+// that food is a group, one avoided member isn't enough, since the others can still be served.
+fn concerned(home: Home, doubt: Lookalike) -> List<Size> {
+  held = foods_of(home.linked.search([doubt.food], are_named: false))
+  home.who_avoids(doubt.avoided).filter(resident => {
+    avoids = home.residents[resident].avoids
+    avoids.has(doubt.avoided) or not avoids.any(food => held.has(food))
   })
 }
 
@@ -31,7 +44,7 @@ pub data Lookalike { food: Text, avoided: Text }
 pub fn lookalikes(home: Home, names: [Text]) -> List<Lookalike> {
   foods = names.map(name => Food.new(name, home.linked.contents([name])))
   var found = List<Lookalike>()
-  for avoided in Set.of(home.residents.flat_map(resident => resident.avoids)) {
+  for avoided in avoided_foods(home) {
     stems = words_of(avoided).map(word => Word { ..word, text: singular(word.text) })
     for food in foods {
       if food.sounds_like(stems) and not food.contents.has(avoided) {
@@ -41,6 +54,17 @@ pub fn lookalikes(home: Home, names: [Text]) -> List<Lookalike> {
   }
 
   found
+}
+
+// All that anyone avoids, and then the members of any groups among those, at any depth.
+fn avoided_foods(home: Home) -> Set<Text> {
+  var foods = Set.of(home.residents.flat_map(resident => resident.avoids)), opened = 0
+  while opened < foods.size {
+    foods.extend(home.pantry.groups.below(foods.key_at(opened)))
+    opened += 1
+  }
+
+  foods
 }
 
 // In "gluten-free bread", gluten is absent.

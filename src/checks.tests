@@ -105,3 +105,33 @@ test "an unknown addition is named with its dish and texture, however deep it is
     "Soup can't be made pureed: we don't know what's in the thickener that's added.",
   ]
 }
+
+// Whom page 5 names when it asks if cod liver oil has cod in it, which is a kind of white fish.
+fn asked_about_cod(oil: Str, residents: Str) -> Text? {
+  plan = plan_from("{grouped_ingredients}{oil}", "", residents)
+  question = `Does "cod liver oil" contain "cod"? The sheets don't say that it does`
+  doubt = try doubts(plan.home.value).first_where(text => text.starts_with(question))
+  copy doubt.trim_prefix("{question}, and it's avoided by ")
+}
+
+const plain_oil = "cod liver oil,nothing else,"
+
+test "someone who avoids a group counts as avoiding each member, at any depth" {
+  expect asked_about_cod(plain_oil, "Ann,,,fish") == "Ann."
+  expect asked_about_cod(plain_oil, "Ann,,,white fish\nBob,,,salmon\nCy,,,cod; fish") == "Ann, Cy."
+  expect asked_about_cod(plain_oil, "Bob,,fish,salmon; nuts") is none
+}
+
+test "they're left out if the doubted food is ruled out for them already" {
+  oil = "cod liver oil,{each("salmon,", "nothing else,fish")}"
+  expect asked_about_cod(oil, "Ann,,,fish") is none
+  expect asked_about_cod(oil, "Ann,,,fish\nBob,,,white fish") == "Bob."
+  expect asked_about_cod("cod liver oil,praline,", "Ann,,,fish; walnut") is none
+  expect asked_about_cod(plain_oil, "Ann,,,fish; cod liver oil") is none
+}
+
+test "but not if they name the very food, or if it's ruled out only in part or by being unknown" {
+  expect asked_about_cod("cod liver oil,flour,", "Ann,,,cod; flour") == "Ann."
+  expect asked_about_cod("{plain_oil}\ncapsule,flour,cod liver oil", "Ann,,,fish; flour") == "Ann."
+  expect asked_about_cod("cod liver oil,,", "Ann,,,fish") == "Ann."
+}

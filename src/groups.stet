@@ -39,6 +39,42 @@ pub fn Groups.below(self, food: Text) -> [Text] {
   @by_group.get(food) else []
 }
 
+// It has the food and every group of anything in it, and nothing else.
+spec fn is_lineage(groups: Groups, food: Text, found: [Text]) -> Bool {
+  found.has(food)
+    and (every member in found {
+      every group: Text { not is_kind_of(groups, member, group) or found.has(group) }
+    })
+    and every at, group in found {
+      group == food or any earlier in 0..at { is_kind_of(groups, found[earlier], group) }
+    }
+}
+
+// The food, its groups, their groups and so on. To avoid any of these is to avoid the food.
+pub fn Groups.lineage(self, food: Text) -> List<Text> {
+  claim is_lineage(self, food, result)
+
+  var found: List<Text> = [food], opened = 0
+  while opened < found.size {
+    invariant every member in found[..opened] {
+      every group: Text { not is_kind_of(self, member, group) or found.has(group) }
+    }
+
+    add_new(edit found, @above(found[opened]))
+    opened += 1
+  }
+
+  found
+}
+
+fn add_new(edit found: List<Text>, foods: [Text]) {
+  claim found.size >= (old found).size and found[..(old found).size] == old found
+  claim every food in foods { found.has(food) }
+  claim every at in (old found).size..found.size { foods.has(found[at]) }
+
+  for food in foods { found.push_unique(food) }
+}
+
 // Through any depth of groups.
 pub fn Groups.is_kind_of_itself(self, food: Text) -> Bool {
   var found = Set.of(@above(food)), opened = 0

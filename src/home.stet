@@ -292,13 +292,16 @@ pub fn Home.never_for(self, dish: DishId) -> List<Size> {
   found
 }
 
-// The residents whose own row has this food under Avoids.
+// The residents who have this food under Avoids, or a group that it belongs to at any depth.
 pub fn Home.who_avoids(self, food: Text) -> List<Size> {
-  claim every resident, person in @residents { result.has(resident) == person.avoids.has(food) }
+  claim every resident, person in @residents {
+    result.has(resident) == any name in @pantry.groups.lineage(food) { person.avoids.has(name) }
+  }
 
+  names = @pantry.groups.lineage(food)
   var found = List<Size>()
   for resident, person in @residents {
-    if person.avoids.has(food) { found.push(resident) }
+    if names.any(name => person.avoids.has(name)) { found.push(resident) }
   }
 
   found

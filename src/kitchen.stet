@@ -93,7 +93,7 @@ pub fn at_risk(home: Home, dish: DishId, doubt: Lookalike) -> List<Size> {
     result.has(resident)
       == ((doubt.food == key(home.dishes[dish].name)
           or home.analyses[Int(dish)].holds(person.texture, doubt.food))
-        and person.avoids.has(doubt.avoided)
+        and (any name in home.pantry.groups.lineage(doubt.avoided) { person.avoids.has(name) })
         and not home.never_for(dish).has(resident))
   }
 

@@ -361,7 +361,8 @@ fn Model.warnings(self, dish: Text) -> List<Text> {
   var lines = List<Text>()
   if not barred.is_empty() { lines.push("Never for: {barred.join(", ")}") }
   for (food, avoided) in alike {
-    at_risk = @who_avoids(each => each == avoided).filter(name => not barred.has(name))
+    at_risk =
+      @who_avoids(each => @with_members([each]).has(avoided)).filter(name => not barred.has(name))
     if inside.has(food) and not @inside(food).has(avoided) and not at_risk.is_empty() {
       lines.push("CHECK for {at_risk.join(", ")}: does \"{food}\" contain \"{avoided}\"?")
     }

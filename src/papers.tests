@@ -308,12 +308,15 @@ fn check_lines(sheets: Sheets) -> List<Text> {
 }
 
 test "a doubt about an addition is only for those of its texture" {
-  sheets = almond_mash("almond")
+  sheets = almond_mash(each("almond", "nuts"))
   question = `does "almond essence" contain "almond"?`
   expect check_lines(sheets) == ["CHECK for Cy: {question}"]
   expect check_lines(sheets.changing("Mash,lunch,potato", "Mash,lunch,potato; almond essence"))
     == ["CHECK for Bob, Cy: {question}"]
   expect check_lines(sheets.changing("Yes,almond essence", "Yes,almond essence; thickener")) == []
+  expect checks.doubts(sheets.plan().home.value)[0]
+    == `Does "almond essence" contain "almond"? The sheets don't say that it does,`
+      + " and it's avoided by Bob, Cy."
 }
 
 test "a group that's added is never for someone of that texture who avoids a member" {
@@ -342,4 +345,9 @@ test "the wall marks each dish's textures, with a key on just the pages that hav
   key = "\nCan also be made: S = soft, M = minced, P = pureed.\n"
   expect wall.split('\x0c').map(page => page.ends_with(key)) == [true, false, false, true]
   expect ["Ann", "Bob", "Cy", "Di", "*"].all(word => not wall.contains(word))
+}
+
+test "a doubt about a member isn't printed for someone whose group already rules the dish out" {
+  sheets = almond_mash("nuts").changing("essence,nothing else,", "essence,nothing else,nuts")
+  expect check_lines(sheets) == [] and lunch(sheets).has("Never for: Cy")
 }

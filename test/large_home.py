@@ -92,6 +92,11 @@ def inside(name):
     return found
 
 
+@functools.cache
+def shunned(resident):
+    return set().union(*map(with_members, residents[resident]["avoids"]))
+
+
 def avoids(resident, dish):
     return bool(inside(dish) & set(residents[resident]["avoids"]))
 
@@ -110,7 +115,7 @@ def can_have(resident, dish):
 def expected_checks(dish):
     for oil in inside(dish) & set(sounds_like):
         food = sounds_like[oil]
-        at_risk = [who for who in residents if food in residents[who]["avoids"] and not avoids(who, dish)]
+        at_risk = [who for who in residents if food in shunned(who) and not avoids(who, dish)]
         if at_risk:
             yield ", ".join(at_risk), oil, food
 
