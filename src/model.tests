@@ -20,13 +20,18 @@ const people: List<Text> = ["Ann", "Bob", "Cy"]
 const days = ["Monday", "Tuesday", "Wednesday", "Thursday", "Friday", "Saturday", "Sunday"]
 const meals = ["Breakfast", "Lunch", "Supper"]
 
-data Person { likes: List<Text>, dislikes: List<Text>, avoids: List<Text> }
+const textures: List<Text> = ["soft", "minced", "pureed"]
+
+// The texture is blank if it's regular.
+data Person { likes: List<Text>, dislikes: List<Text>, avoids: List<Text>, texture: Text = "" }
 
 data Model {
   // A plain ingredient has an empty list, and an unknown one has no entry.
   ingredients: Map<Text, List<Text>> = Map(),
   kind_of: Map<Text, List<Text>> = Map(),
   dishes: Map<Text, List<Text>> = Map(),
+  // By dish and texture. There's no entry if the dish isn't made that way.
+  additions: Map<(Text, Text), List<Text>> = Map(),
   residents: List<Person> = [],
   menu: List<List<Text>> = [],
 }
@@ -69,12 +74,33 @@ fn Model.new(seed: u64) -> Model {
     model.menu.push(if rng.below(one_in) == 0 { some_of(edit rng, dish_names, 2) } else { [] })
   }
 
+  // Some homes have no textures, and their sheets have no columns for them.
+  if rng.below(3) > 0 { model.add_textures(edit rng) }
   model
+}
+
+fn Model.add_textures(edit self, edit rng: random.Rng) {
+  for dish in dish_names {
+    for texture in textures {
+      if rng.below(5) == 0 { continue }
+      var added = some_of(edit rng, foods, 7) + some_of(edit rng, ["soup"], 20)
+      rng.shuffle(edit added)
+      @additions[(dish, texture)] = added
+    }
+  }
+
+  for edit person in @residents { person.texture = textures.get(rng.below(4)) else "" }
+}
+
+fn Model.texture_cell(self, dish: Text, texture: Text) -> Text {
+  added = @additions.get((dish, texture)) else return if texture == "soft" { "" } else { "No" }
+  if added.is_empty() { "yes" } else { added.join("; ") }
 }
 
 fn Model.write_sheets(self) {
   var ingredients = "Ingredient,Contains{if @kind_of.is_empty() { "" } else { ",Kind of" }}\n"
-  var dishes = "Dish,Meals,Ingredients\n"
+  has_textures = not @additions.is_empty()
+  var dishes = "Dish,Meals,Ingredients{if has_textures { ",Pureed,Minced,Soft" } else { "" }}\n"
   for food in foods {
     cell: Text = match @ingredients.get(food) {
       none => ""
@@ -86,12 +112,21 @@ fn Model.write_sheets(self) {
     ingredients.add("\n")
   }
 
-  for name, parts in @dishes { dishes.add("{name},,\"{parts.join(", ")}\"\n") }
+  for name, parts in @dishes {
+    dishes.add("{name},,\"{parts.join(", ")}\"")
+    if has_textures {
+      for texture in reverse textures { dishes.add(",{@texture_cell(name, texture)}") }
+    }
 
-  var residents = "Resident,Avoids,Likes,Dislikes\n", menu = "Week,Day,Meal,Dish\n"
+    dishes.add("\n")
+  }
+
+  var residents = "Resident,Avoids,Likes,Dislikes{if has_textures { ",Texture" } else { "" }}\n"
+  var menu = "Week,Day,Meal,Dish\n"
   for at, person in @residents {
     cells = [person.avoids.join(";"), person.likes.join(";"), person.dislikes.join(";")]
-    residents.add("{people[at]},{cells.join(",")}\n")
+    residents.add("{people[at]},{cells.join(",")}")
+    residents.add(if has_textures { ",{person.texture}\n" } else { "\n" })
   }
 
   for at, offer in @menu {
@@ -135,13 +170,34 @@ fn Model.inside(self, name: Text) -> Set<Text> {
   inside
 }
 
+fn Model.can_be_made(self, dish: Text, texture: Text) -> Bool {
+  if texture == "" { return true }
+  added = @additions.get((dish, texture)) else return false
+  added.all(addition => @inside(addition).all(food => @ingredients.has(food)))
+}
+
+// All that's on this person's plate.
+fn Model.plate(self, person: Person, dish: Text) -> Set<Text> {
+  var inside = @inside(dish)
+  if @additions.get((dish, person.texture)) is some(added) {
+    for addition in added { inside.add_all(@inside(addition)) }
+  }
+
+  inside
+}
+
+fn Model.is_barred(self, person: Person, dish: Text) -> Bool {
+  inside = @plate(person, dish)
+  not @can_be_made(dish, person.texture) or person.avoids.any(food => inside.has(food))
+}
+
 fn Model.can_have(self, person: Person, dish: Text) -> Bool {
-  inside = @inside(dish)
+  inside = @plate(person, dish)
   is_known = not @dishes[dish].is_empty()
-    and inside.all(food => @ingredients.has(food) or not foods.has(food))
+    and @inside(dish).all(food => @ingredients.has(food) or not foods.has(food))
   is_disliked = person.dislikes.has(dish)
     or (not person.likes.has(dish) and person.dislikes.any(food => inside.has(food)))
-  is_known and not is_disliked and not person.avoids.any(food => inside.has(food))
+  is_known and not is_disliked and not @is_barred(person, dish)
 }
 
 // The grid's word for how this person fares at each sitting.
@@ -322,7 +378,7 @@ test "each replacement on the screen does what it would do to the model" (
   expect left_with_nothing.is_sorted()
 }
 
-test "the wall menus have each dish under its own week, day and meal" (seed: u64) {
+test "the wall menus have each dish under its own week, day and meal, with its marks" (seed: u64) {
   model = Model.new(seed)
   var printed = List.filled(84, List<Text>())
   for week, page in Paper.menus.render(model.open().plan.value).split('\x0c').list() {
@@ -339,32 +395,51 @@ test "the wall menus have each dish under its own week, day and meal" (seed: u64
     }
   }
 
-  expect printed == model.menu
+  expect printed == model.menu.map(offer => offer.map(dish => model.marked(dish)))
+}
+
+fn Model.marked(self, dish: Text) -> Text {
+  marks = textures
+    .filter(texture => @can_be_made(dish, texture))
+    .map(texture => texture[..1].upper_ascii())
+  if marks.is_empty() { dish } else { "{dish} ({marks.join(" ")})" }
 }
 
 // Of the model's names, these are all that sound like another.
 const alike: List<(Text, Text)> = [("buttermilk", "milk"), ("eggnog", "egg"), ("ricecake", "rice")]
 
-fn Model.who_avoids(self, is_avoided: fn(Text) -> Bool) -> List<Text> {
+fn Model.names_where(self, is_meant: fn(Person) -> Bool) -> Text {
   var names = List<Text>()
   for at, person in @residents {
-    if person.avoids.any(food => is_avoided(food)) { names.push(people[at]) }
+    if is_meant(person) { names.push(people[at]) }
   }
 
-  names
+  names.join(", ")
 }
 
-// What the kitchen is told under a dish about who mustn't have it, or perhaps mustn't.
+// What the kitchen is told under a dish about who mustn't have it, or perhaps mustn't, and whose
+// has to be specially made. The forecasts are left out.
 fn Model.warnings(self, dish: Text) -> List<Text> {
-  inside = @inside(dish)
-  barred = @who_avoids(food => inside.has(food))
+  barred = @names_where(person => @is_barred(person, dish))
   var lines = List<Text>()
-  if not barred.is_empty() { lines.push("Never for: {barred.join(", ")}") }
+  if not barred.is_empty() { lines.push("Never for: {barred}") }
+  for texture in textures {
+    served = @names_where(person => person.texture == texture and not @is_barred(person, dish))
+    if served.is_empty() { continue }
+    added = @additions[(dish, texture)]
+    adding: Text = if added.is_empty() { "" } else { ", adding {added.join(", ")}" }
+    lines.push("{texture.upper_ascii()} for {served}{adding}")
+  }
+
   for (food, avoided) in alike {
-    at_risk =
-      @who_avoids(each => @with_members([each]).has(avoided)).filter(name => not barred.has(name))
-    if inside.has(food) and not @inside(food).has(avoided) and not at_risk.is_empty() {
-      lines.push("CHECK for {at_risk.join(", ")}: does \"{food}\" contain \"{avoided}\"?")
+    at_risk = @names_where(person => {
+      @plate(person, dish).has(food)
+        and @with_members(person.avoids).has(avoided)
+        and not @is_barred(person, dish)
+    })
+
+    if not @inside(food).has(avoided) and not at_risk.is_empty() {
+      lines.push("CHECK for {at_risk}: does \"{food}\" contain \"{avoided}\"?")
     }
   }
 
@@ -379,14 +454,23 @@ test "wherever a dish is served, the kitchen is told who is or may be at risk" (
   }
 
   var printed = List<(Text, List<Text>)>()
-  for line in Paper.kitchen.render(model.open().plan.value).lines() {
+
+  // Only a long list of additions is wrapped, and the rest of it is indented furthest.
+  var sheet = Paper.kitchen.render(model.open().plan.value)
+  for indent in [33, 31] { sheet = sheet.replace("\n{" ".repeat(indent)}", " ") }
+  for line in sheet.lines() {
     note = line.trim()
     if line.size > 20 and dish_names.has(line[20..]) { printed.push((line[20..], [])) }
     if note.starts_with("Never for") or note.starts_with("CHECK") {
       printed[printed.size - 1].1.push(note)
     }
+
+    if note.cut_text(": make ") is (names, some(rest)) {
+      printed[printed.size - 1].1.push("{names}{rest[1..]}")
+    }
   }
 
+  warnings = Map.of(dish_names, dish => (copy dish, model.warnings(dish)))
   expect printed.map(((dish, notes)) => (copy dish, notes.sorted()))
-    == model.menu.flat_map(offer => offer.map(dish => (copy dish, model.warnings(dish))))
+    == model.menu.flat_map(offer => offer.map(dish => (copy dish, copy warnings[dish])))
 }

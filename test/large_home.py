@@ -9,6 +9,7 @@ import subprocess
 
 DAYS = "Monday Tuesday Wednesday Thursday Friday Saturday Sunday".split()
 MEALS = ["breakfast", "lunch", "supper"]
+TEXTURES = ["soft", "minced", "pureed"]
 rng = random.Random(1)
 
 # Each sauce is made of earlier foods, so sauces nest deeply. A few foods are unknown.
@@ -48,6 +49,15 @@ residents = {
 }
 sittings = [(week, day, meal) for week in range(1, 5) for day in DAYS for meal in MEALS]
 menu = {sitting: rng.sample(list(dishes)[:30], rng.randrange(6)) for sitting in sittings}
+# Half of the residents need a texture. What's added may be a sauce, a group, a dish or unknown.
+texture_of = {who: rng.choice(TEXTURES + ["regular"] * 3) for who in residents}
+addable = foods + groups * 5 + list(sounds_like) * 5 + list(dishes)[:30] * 3
+additions = {
+    (dish, texture): list(dict.fromkeys(rng.sample(addable, rng.randrange(4))))
+    for dish in dishes
+    for texture in TEXTURES
+    if rng.randrange(5)
+}
 
 
 def write(name, header, rows):
@@ -59,6 +69,12 @@ def cell(names):
     return rng.choice([", ", ";"]).join(rng.choice([name, name.upper()]) for name in names)
 
 
+def texture_cell(dish, texture):
+    if (dish, texture) not in additions:
+        return rng.choice(["", "no"])
+    return cell(additions[dish, texture]) or "yes"
+
+
 os.mkdir("home")
 ingredients = {food: "nothing else" for food in plain + list(sounds_like)}
 ingredients |= {sauce: cell(inner) for sauce, inner in parts.items()} | {"blank": ""}
@@ -67,11 +83,15 @@ write(
     "Ingredient,Contains,Kind of",
     [[food, contains, cell(kind_of.get(food, []))] for food, contains in ingredients.items()],
 )
-write("dishes", "Dish,Meals,Ingredients", [[dish, "", cell(inner)] for dish, inner in dishes.items()])
+write(
+    "dishes",
+    "Dish,Meals,Ingredients,Soft,Minced,Pureed",
+    [[dish, "", cell(dishes[dish]), *(texture_cell(dish, each) for each in TEXTURES)] for dish in dishes],
+)
 write(
     "residents",
-    "Resident,Likes,Dislikes,Avoids",
-    [[name, *map(cell, tastes.values())] for name, tastes in residents.items()],
+    "Resident,Likes,Dislikes,Avoids,Texture",
+    [[name, *map(cell, tastes.values()), texture_of[name]] for name, tastes in residents.items()],
 )
 write("menu", "Week,Day,Meal,Dish", [[*at, dish] for at, offer in menu.items() for dish in offer])
 
@@ -97,27 +117,52 @@ def shunned(resident):
     return set().union(*map(with_members, residents[resident]["avoids"]))
 
 
-def avoids(resident, dish):
-    return bool(inside(dish) & set(residents[resident]["avoids"]))
+@functools.cache
+def added(dish, texture):
+    return set().union(*map(inside, additions.get((dish, texture), [])))
+
+
+@functools.cache
+def can_be_made(dish, texture):
+    is_known = all(ingredients.get(food) for food in added(dish, texture))
+    return texture == "regular" or ((dish, texture) in additions and is_known)
+
+
+@functools.cache
+def plate(resident, dish):
+    return inside(dish) | added(dish, texture_of[resident])
+
+
+@functools.cache
+def is_barred(resident, dish):
+    is_avoided = bool(plate(resident, dish) & set(residents[resident]["avoids"]))
+    return is_avoided or not can_be_made(dish, texture_of[resident])
 
 
 def can_have(resident, dish):
     tastes = residents[resident]
-    if not dishes[dish] or inside(dish) & {"blank", "unlisted"} or avoids(resident, dish):
+    if not dishes[dish] or inside(dish) & {"blank", "unlisted"} or is_barred(resident, dish):
         return False
     if (inside(dish) - {dish}) & only_dishes:
         return False
     if dish in tastes["dislikes"]:
         return False
-    return dish in tastes["likes"] or not inside(dish) & set(tastes["dislikes"])
+    return dish in tastes["likes"] or not plate(resident, dish) & set(tastes["dislikes"])
 
 
 def expected_checks(dish):
-    for oil in inside(dish) & set(sounds_like):
-        food = sounds_like[oil]
-        at_risk = [who for who in residents if food in shunned(who) and not avoids(who, dish)]
+    served = [who for who in residents if not is_barred(who, dish)]
+    for oil, food in sounds_like.items():
+        at_risk = [who for who in served if oil in plate(who, dish) and food in shunned(who)]
         if at_risk:
             yield ", ".join(at_risk), oil, food
+
+
+def expected_textures(dish):
+    for texture in TEXTURES:
+        served = [who for who in residents if texture_of[who] == texture and not is_barred(who, dish)]
+        if served:
+            yield texture, ", ".join(served), ", ".join(additions[dish, texture])
 
 
 def named(heading, text):
@@ -134,13 +179,25 @@ for offer, section in zip(menu.values(), sections, strict=True):
     assert named(r"NO OPTION for \d+", section) == unserved, section
 
     total = 0
+    portions = dict.fromkeys(TEXTURES, 0)
     for dish, block in zip(offer, re.split(r"\n(?= +\d+ +\d+ +\d+  dish)", section)[1:], strict=True):
         make, least, most = map(int, block.split()[:3])
         stuck = [who for who in residents if options[who] == [dish]]
         assert dish in block and least == len(stuck) and named("Keep for", block) == stuck, block
         assert least <= make <= most == sum(dish in options[who] for who in residents), block
-        assert named("Never for", block) == [who for who in residents if avoids(who, dish)], block
-        checks = re.findall(r'CHECK for (.*?): does "(.*?)" contain "(.*?)"\?', " ".join(block.split()))
+        assert named("Never for", block) == [who for who in residents if is_barred(who, dish)], block
+        text = " ".join(block.split())
+        checks = re.findall(r'CHECK for (.*?): does "(.*?)" contain "(.*?)"\?', text)
         assert sorted(checks) == sorted(expected_checks(dish)), block
+        lines = re.findall(r"(SOFT|MINCED|PUREED) for (.*?): make (\d+)(?:, adding ([^A-Z]*[^A-Z ]))?", text)
+        assert [(line[0].lower(), line[1], line[3]) for line in lines] == list(expected_textures(dish)), block
+        for texture, served, count, _ in lines:
+            served = served.split(", ")
+            assert sum(who in stuck for who in served) <= int(count), block
+            assert int(count) <= sum(dish in options[who] for who in served), block
+            portions[texture.lower()] += int(count)
+        assert sum(int(line[2]) for line in lines) <= make, block
         total += make
+    for texture, count in portions.items():
+        assert count == sum(texture_of[who] == texture for who in residents if options[who]), section
     assert total + len(unserved) == len(residents), section
