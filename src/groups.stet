@@ -67,6 +67,14 @@ pub fn Groups.lineage(self, food: Text) -> List<Text> {
   found
 }
 
+pub proof fn each_group_is_found(groups: Groups, kinds: [Text]) {
+  require kinds.size > 0
+  require every step in 1..kinds.size { is_kind_of(groups, kinds[step - 1], kinds[step]) }
+  claim groups.lineage(kinds[0]).has(kinds[kinds.size - 1])
+
+  if kinds.size > 1 { each_group_is_found(groups, kinds[..kinds.size - 1]) }
+}
+
 fn add_new(edit found: List<Text>, foods: [Text]) {
   claim found.size >= (old found).size and found[..(old found).size] == old found
   claim every food in foods { found.has(food) }

@@ -258,6 +258,12 @@ pub fn Home.is_known(self, dish: DishId) -> Bool { @analyses[Int(dish)].is_known
 
 // The textures that the dish can be made in, besides regular.
 pub fn Home.textures(self, dish: DishId) -> List<Texture> {
+  require Int(dish) < @dishes.size
+  claim every texture: Texture {
+    result.has(texture)
+      == (texture is not :regular and @analyses[Int(dish)].versions[Int(texture)].can_be_made)
+  }
+
   special_textures.filter(texture => @analyses[Int(dish)].version(texture).can_be_made)
 }
 
@@ -324,18 +330,23 @@ pub fn Home.resident_names(self, residents: [Size]) -> Text {
   residents.map(resident => @residents[resident].name).join(", ")
 }
 
-// Start at one of a dish's ingredients, or at an ingredient that has its name. Go inward by any row
-// of either sheet, as in trifle, custard, milk, or up to a group, as in walnut, nuts. From a group
-// that's named you may also go to any member, as in praline, nuts, almond.
+// The trail starts at one of a dish's ingredients, or at an ingredient that has its name.
 spec fn leads_into(home: Home, dish: Dish, trail: [Text]) -> Bool {
   trail.size > 0
     and (dish.ingredients.has(trail[0])
       or (trail[0] == key(dish.name) and home.pantry.makeups.has(trail[0])))
-    and every step in 1..trail.size {
-      is_listed_in(home.pantry, home.dishes, trail[step - 1], trail[step])
-        or is_kind_of(home.pantry.groups, trail[step - 1], trail[step])
-        or is_named(home, trail[..step + 1])
-    }
+    and is_trail(home, trail)
+}
+
+// Go inward by any row of either sheet, as in trifle, custard, milk, or up to a group, as in
+// walnut, nuts. From a group that's named you may also go to any member, as in praline, nuts,
+// almond.
+spec fn is_trail(home: Home, trail: [Text]) -> Bool {
+  every step in 1..trail.size {
+    is_listed_in(home.pantry, home.dishes, trail[step - 1], trail[step])
+      or is_kind_of(home.pantry.groups, trail[step - 1], trail[step])
+      or is_named(home, trail[..step + 1])
+  }
 }
 
 // The trail's last food is where it starts, or another food lists it, or it's a member of a group
@@ -384,6 +395,56 @@ pub proof fn the_kitchen_is_warned(home: Home, resident: Size, dish: DishId, tra
   no_depth_hides_a_food(home, dish, trail)
 }
 
+// Nobody is counted for a dish whose row doesn't offer their own texture, and the kitchen is told.
+pub proof fn no_texture_stands_in(home: Home, resident: Size, dish: DishId) {
+  require resident < home.residents.size, Int(dish) < home.dishes.size
+  claim if can_have(home, resident, dish) or not home.never_for(dish).has(resident) {
+    match home.residents[resident].texture {
+      :regular => true
+      :soft => home.dishes[dish].soft is not none
+      :minced => home.dishes[dish].minced is not none
+      :pureed => home.dishes[dish].pureed is not none
+    }
+  }
+}
+
+// However far you follow a trail into what's added for someone's texture, anything that they avoid
+// or that's unknown rules the dish out for them, and the kitchen is told.
+pub proof fn no_addition_does_harm(home: Home, resident: Size, dish: DishId, trail: [Text]) {
+  require resident < home.residents.size, Int(dish) < home.dishes.size
+  require trail.size > 0, is_trail(home, trail)
+  require home.dishes[dish].additions(home.residents[resident].texture) is some(added)
+    and added.has(trail[0])
+  claim if can_have(home, resident, dish) or not home.never_for(dish).has(resident) {
+    food = trail[trail.size - 1]
+    not home.residents[resident].avoids.has(food) and home.pantry.is_known(food)
+  }
+
+  version = home.analyses[Int(dish)].versions[Int(home.residents[resident].texture)]
+  prove is_version(
+    version,
+    home.pantry,
+    home.linked,
+    home.dishes[dish].additions(home.residents[resident].texture),
+  )
+  each_food_is_found(home, version.additions, version.finds, trail)
+  prove version.contents.has(trail[trail.size - 1])
+}
+
+// Every dish can be made regular, and nothing is added to it then.
+pub proof fn regular_is_as_listed(home: Home, dish: DishId) {
+  require Int(dish) < home.dishes.size
+  claim home.analyses[Int(dish)].version(:regular).can_be_made
+  claim home.analyses[Int(dish)].version(:regular).contents.is_empty()
+
+  version = home.analyses[Int(dish)].version(:regular)
+  prove is_version(version, home.pantry, home.linked, home.dishes[dish].additions(:regular))
+  prove version.additions.size == 0
+  prove if version.finds.size > 0 { version.additions.has(version.finds[0].food) }
+  prove version.finds.size == 0
+  prove if version.contents.size > 0 { version.contents.has(version.contents[0]) }
+}
+
 // Start at one of a dish's ingredients, and go to any member or part of it, and so on.
 spec fn leads_down(home: Home, dish: Dish, trail: [Text]) -> Bool {
   trail.size > 0 and dish.ingredients.has(trail[0]) and every step in 1..trail.size {
@@ -414,15 +475,20 @@ proof fn no_depth_hides_a_food(home: Home, dish: DishId, trail: [Text]) {
   require Int(dish) < home.dishes.size, leads_into(home, home.dishes[dish], trail)
   claim home.analyses[Int(dish)].contents.has(trail[trail.size - 1])
 
-  each_food_is_found(home, dish, trail)
+  analysis = home.analyses[Int(dish)]
+  each_food_is_found(home, analysis.sources, analysis.finds, trail)
 }
 
-proof fn each_food_is_found(home: Home, dish: DishId, trail: [Text]) {
-  require Int(dish) < home.dishes.size, leads_into(home, home.dishes[dish], trail)
-  claim was_found(home, dish, trail[trail.size - 1], true)
-    or (not is_named(home, trail) and was_found(home, dish, trail[trail.size - 1], false))
+proof fn each_food_is_found(home: Home, sources: [Text], finds: [Find], trail: [Text]) {
+  require is_complete(home.linked, sources, finds)
+  require trail.size > 0, sources.has(trail[0]), is_trail(home, trail)
+  claim finds.has(Find { food: trail[trail.size - 1], is_named: true })
+    or (not is_named(home, trail)
+      and finds.has(Find { food: trail[trail.size - 1], is_named: false }))
 
-  if trail.size > 1 { each_food_is_found(home, dish, trail[..trail.size - 1]) }
+  if trail.size > 1 {
+    each_food_is_found(home, sources, finds, trail[..trail.size - 1])
+  }
 }
 
 spec fn was_found(home: Home, dish: DishId, food: Text, is_named: Bool) -> Bool {

@@ -1,5 +1,6 @@
 // Forecasts who will have which dish at a sitting, and finds for whom a dish has to be checked.
 import ./checks { Lookalike }
+import ./groups { is_kind_of }
 import ./home { DishId, Home, can_have, is_never_for }
 import ./pantry { key }
 import ./plan { Plan, has_nothing }
@@ -71,6 +72,19 @@ pub fn served_as(home: Home, dish: DishId, texture: Texture) -> List<Size> {
   found
 }
 
+// Under any dish, everyone is on their own texture's line or under "Never for". They're never in
+// both places, nor on another line, and nobody is counted for a portion without being on their
+// line.
+pub proof fn everyone_is_named_once(home: Home, dish: DishId, resident: Size, other: Texture) {
+  require resident < home.residents.size, Int(dish) < home.dishes.size
+  claim served_as(home, dish, home.residents[resident].texture).has(resident)
+    != home.never_for(dish).has(resident)
+  claim if served_as(home, dish, other).has(resident) { other == home.residents[resident].texture }
+  claim if can_have(home, resident, dish) {
+    served_as(home, dish, home.residents[resident].texture).has(resident)
+  }
+}
+
 // The doubts about the names of the menu's dishes and of all that's in them or added, each once.
 pub fn doubts_on_menu(plan: Plan) -> List<Lookalike> {
   var foods = Set<Text>()
@@ -104,4 +118,30 @@ pub fn at_risk(home: Home, dish: DishId, doubt: Lookalike) -> List<Size> {
   home.who_avoids(doubt.avoided).filter(resident => {
     textures.has(home.residents[resident].texture) and not home.verdict(resident, dish).is_barred
   })
+}
+
+// Go from a food up to one of its groups, and so on, as in cod, white fish, fish. If something on a
+// resident's plate sounds like the first and they avoid the last, the kitchen is warned about them.
+pub proof fn no_group_hides_a_doubt(
+  home: Home,
+  dish: DishId,
+  resident: Size,
+  doubt: Lookalike,
+  kinds: [Text],
+) {
+  require resident < home.residents.size, Int(dish) < home.dishes.size
+  require kinds.size > 0, kinds[0] == doubt.avoided
+  require every step in 1..kinds.size {
+    is_kind_of(home.pantry.groups, kinds[step - 1], kinds[step])
+  }
+
+  require home.residents[resident].avoids.has(kinds[kinds.size - 1])
+  require home.analyses[Int(dish)].holds(home.residents[resident].texture, doubt.food)
+  claim if at_risk(home, dish, doubt) returns named
+      and home.pantry.groups.lineage(doubt.avoided) returns _
+      and key(home.dishes[dish].name) returns _ {
+    named.has(resident) or home.never_for(dish).has(resident)
+  }
+
+  groups.each_group_is_found(home.pantry.groups, kinds)
 }
