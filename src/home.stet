@@ -421,12 +421,6 @@ pub proof fn no_addition_does_harm(home: Home, resident: Size, dish: DishId, tra
   }
 
   version = home.analyses[Int(dish)].versions[Int(home.residents[resident].texture)]
-  prove is_version(
-    version,
-    home.pantry,
-    home.linked,
-    home.dishes[dish].additions(home.residents[resident].texture),
-  )
   each_food_is_found(home, version.additions, version.finds, trail)
   prove version.contents.has(trail[trail.size - 1])
 }
@@ -438,11 +432,7 @@ pub proof fn regular_is_as_listed(home: Home, dish: DishId) {
   claim home.analyses[Int(dish)].version(:regular).contents.is_empty()
 
   version = home.analyses[Int(dish)].version(:regular)
-  prove is_version(version, home.pantry, home.linked, home.dishes[dish].additions(:regular))
-  prove version.additions.size == 0
   prove if version.finds.size > 0 { version.additions.has(version.finds[0].food) }
-  prove version.finds.size == 0
-  prove if version.contents.size > 0 { version.contents.has(version.contents[0]) }
 }
 
 // Start at one of a dish's ingredients, and go to any member or part of it, and so on.
