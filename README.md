@@ -47,15 +47,15 @@ names in a cell with semicolons, commas or line breaks. Case doesn't matter.
 | File | Columns | A row |
 |-|-|-|
 | ingredients.csv | Ingredient, Contains, and optionally Kind of | `white sauce,butter; flour; milk,` |
-| dishes.csv | Dish, Meals, Ingredients | `Fish pie,lunch; supper,haddock; white sauce; mash` |
-| residents.csv | Resident, Likes, Dislikes, Avoids | `Doris,chicken,prunes,milk` |
+| dishes.csv | Dish, Meals, Ingredients, and optionally Soft, Minced, Pureed | `Fish pie,lunch; supper,haddock; mash,yes,no,cream` |
+| residents.csv | Resident, Likes, Dislikes, Avoids, and optionally Texture | `Doris,chicken,prunes,milk,soft` |
 
 - **List every ingredient.** A plain one says so: `milk,nothing else`. One that's missing, or whose
   Contains is blank, is unknown, and a dish that has it suits nobody.
 - **The program knows only what the sheets say.** For a mixture, list all that it may hold. If a
   name sounds like a food that someone avoids, page 5 asks about it, and so does the kitchen's sheet
   under each dish that has it: `CHECK for Ann: does "peanut oil" contain "peanuts"?`. That doesn't
-  rule the dish out.
+  rule the dish out. Someone who avoids a group is asked about for each of its members too.
 - **"Kind of" names an ingredient's groups,** as in `almond,nothing else,nuts`, and may be blank. A
   group needs its own row, and may belong to other groups. Avoiding nuts then rules out almond. A
   dish or a sauce that lists "nuts" counts as having every kind, but almond isn't walnut.
@@ -68,6 +68,29 @@ names in a cell with semicolons, commas or line breaks. Case doesn't matter.
 - In a text editor, put quotes round a cell that has commas.
 - A dish whose Meals is blank is suggested for any meal.
 
+## Textures
+
+A resident's Texture is regular, soft, minced or pureed, and a blank means regular. A dish is their
+option only if it can be made in that very texture. example-textures/ is a small home that has them,
+with its first Monday planned.
+
+| A dish's Soft, Minced or Pureed cell | What it means |
+|-|-|
+| blank, `no`, or no such column | It can't be made that way |
+| `yes` | It can, with nothing added |
+| `gravy; cream` | It can, by adding these |
+
+Additions count as ingredients for residents of that texture alone. If one is unknown, the dish
+can't be made that way, and page 5 says so. Page 3 shows a resident's texture, and page 4 a dish's.
+The wall menus mark them, as in `Roast chicken (S M P)`. The kitchen's sheet has a line for each,
+whose portions are part of the dish's Make:
+
+      Make Least  Most
+         2     0     4  Roast chicken
+                          Never for: Ann, Di
+                          SOFT for Ed: make 0
+                          PUREED for Cy: make 1, adding gravy, cream
+
 ## What's proved
 
 These hold for the ingredients, dishes, residents and menu as they were read. They say nothing of a
@@ -75,17 +98,26 @@ call that crashes, and they take on trust which spellings are the same name.
 
 - A dish is never an option for someone who avoids one of its ingredients, however deep in a sauce.
   Where a dish and an ingredient share a name, that goes for what either row lists. It's nobody's
-  option if any ingredient is unknown, or if it lists none. Otherwise it is an option, unless the
-  resident avoids or dislikes it by name, or dislikes something in it and doesn't like it by name.
+  option if any ingredient is unknown, or if it lists none. Otherwise it is an option, unless it
+  can't be made in the resident's texture, or they avoid or dislike it by name, or they dislike
+  something in it and don't like it by name.
+- A dish can be made in a texture exactly when its row offers that texture and all that's added is
+  known, at any depth. Every dish can be made regular, with nothing added. Additions count as
+  ingredients for residents of that texture and no others, and don't reach another dish. So a dish
+  is never an option for someone who avoids anything that's added for them.
 - In all of that, an ingredient holds its groups and all that they hold, and a group that's named
   counts as every member, at any depth. So a dish that names a group is never an option for someone
   who avoids a member, or anything in one. Belonging to a group doesn't bring in its other members.
-- The residents who are found for the kitchen's "Never for" are exactly those who avoid the dish or
-  something in it, by either sheet or by a group, at any depth. Its "Most" is the number for whom
-  the dish is an option.
-- Given a doubt about a dish's name or something in it, the residents who are found for its CHECK
-  line are exactly those who avoid that food and aren't under "Never for". Finding the doubts, and
-  printing each under its dish, are only tested.
+- The residents who are found for the kitchen's "Never for" are exactly those whose texture the dish
+  can't be made in, and those who avoid the dish, something in it or something that's added for
+  them, by either sheet or by a group, at any depth. Its "Most" is the number for whom the dish is
+  an option.
+- Everyone is found either for their own texture's line or for "Never for", never for both, and for
+  no other texture's line. Printing those lines, with their numbers and additions, is only tested.
+- Given a doubt about a dish's name, something in it or an addition, the residents who are found for
+  its CHECK line are exactly those who'd be given the doubted food, avoid what it sounds like or a
+  group of that at any depth, and aren't under "Never for". Finding the doubts, and printing each
+  under its dish, are only tested.
 - A resident is rated as having no option, one option or a choice exactly when that's so. A choice
   is two different dishes. Their totals for the cycle count each rating correctly.
 - Their one option is rated a repeat exactly when it's also their only one at another sitting within
@@ -109,14 +141,15 @@ call that crashes, and they take on trust which spellings are the same name.
 
 ## What's only tested
 
-- **Reading the sheets,** including their groups, and matching names.
+- **Reading the sheets,** including their groups and textures, and matching names.
 - **The screen and the printed pages:** that the proved answers are drawn in the right places, and
   that each key does its job. The grid, an open sitting, the residents' totals, the replacements, the
-  wall menus and the kitchen's warnings are compared with a separate model, on small random homes.
-  The printed kitchen counts and warnings are compared with another, for 500 residents and 1,000
-  dishes. At that size, loading or printing takes a second or two, and other keys about 50 ms or
-  less. The lists of names under the ranking and the dishes are read back at 80 by 24, for up to 60
-  residents.
+  wall menus with their marks, and the kitchen's warnings and texture lines are compared with a
+  separate model, on small random homes. The printed kitchen counts, warnings and texture lines are
+  compared with another, for 500 residents and 1,000 dishes. At that size, loading or printing takes
+  a second or two, and other keys about 50 ms or less. The lists of names under the ranking and the
+  dishes are read back at 80 by 24, for up to 60 residents. The textures on pages 3 and 4, and the
+  reasons in an open sitting, are read back for a small home.
 - **Saving,** and putting back a menu.csv that has gone missing. Both are tried against crashes,
   failing disks and two meetings at once. Each save checks first that the file hasn't changed.
 - **Undo,** and that `r` and `p` take in what has changed in the sheets.

@@ -187,3 +187,19 @@ test "--print needs no terminal, and warns of what's doubtful" {
   expect main() == 0 and Stdout.out.starts_with("KITCHEN COUNTS for week 1, Monday: 10 residents")
   expect Log.lines[0].starts_with("menucycle: Chicken casserole suits nobody")
 }
+
+const textured_files = embed "../example-textures/"
+
+test "the example with textures prints what the README shows" {
+  run_as_written()
+  for (name, bytes) in textured_files { Fs.files["home/{name}"] = copy bytes }
+  Env.arguments = ["home", "--print", "kitchen"]
+  sample = """
+    2     0     4  Roast chicken
+                     Never for: Ann, Di
+                     SOFT for Ed: make 0
+                     PUREED for Cy: make 1, adding gravy, cream
+    """
+
+  expect main() == 0 and Stdout.out.contains(sample.replace("\n", "\n     "))
+}
