@@ -3,13 +3,11 @@
 ## Open questions
 These were decided without the owner.
 
-- **Who is left out of a sound-alike doubt on page 5?** Only someone who comes into it by a group,
-  and avoids the doubted food or something that it holds. Someone whose own Avoids has the very
-  food is always named. A doubted food that's just unknown doesn't count as ruled out, and nor does
-  a doubted group with one avoided member, since its other members can still be served.
-- **Should a dish that's "FOR NOBODY" have texture lines and marks?** It has them, with "make 0", if
-  its cell allows the texture and the additions are known. Its own unknown ingredient puts nobody
-  under "Never for", and everyone who needs a texture has to be named somewhere.
+- **Should a side that someone must avoid, or that's unknown, be left off too?** It isn't: only a
+  dislike leaves a side off. The ticket says any side that "doesn't suit" a resident, but SPEC.md and
+  rules 1, 2 and 8 say that such a dish is never an option, and the ticket doesn't lift them. So
+  someone who avoids flour is still under "Never for" when it's only in the gravy jug, and an unknown
+  side still makes a dish "FOR NOBODY". To change that, those rules have to be reworded first.
 
 ## Rules that must always hold
 1. A dish with something that I must avoid, even deep in its sauce, is never counted as my option.
@@ -27,6 +25,8 @@ These were decided without the owner.
     avoid or that nobody can vouch for.
 11. If I need a texture, the kitchen's sheet names me under every dish that's served: on my
     texture's line or under "Never for", and never both.
+12. If a side is left off one of my options, the kitchen's sheet names me on that side's line every
+    time the dish is served.
 
 ## Other rules
 - The sittings are breakfast, lunch and supper, with one course each.
@@ -48,6 +48,13 @@ These were decided without the owner.
   ingredients.csv. What it lists still counts against the other, for "Never for".
 - A dislike reaches into sauces, as an avoided food does. Liking a dish by name outweighs disliking
   one of its ingredients, but never an avoided or unknown one.
+- A side is left off for someone who dislikes it or anything in it, at any depth or by a group. That
+  goes even if they like the side, or the dish by name, or the same food is in the rest of the dish.
+  Their likes and dislikes are then judged on the rest, the other sides and their texture's additions.
+- Nothing is left off a dish where it's an ingredient of another food, or an addition.
+- If a dish shares its name with an ingredient whose row lists one of its sides, that's the same side,
+  and can be left off. Whatever else that row lists stays in. A dish that's called by a group's name
+  puts its sides in every member, so leaving them off doesn't help until it's renamed.
 - A resident's texture is regular, soft, minced or pureed, and no texture stands in for another.
   Every dish can be made regular. It can be made in another texture if its cell says "yes", or lists
   additions that are all known, at any depth. A cell with nothing but separators is blank, and in
@@ -58,7 +65,8 @@ These were decided without the owner.
 - Page 5 names the dish, the texture and the ingredient for each unknown addition, even if nobody
   needs that texture.
 - An open sitting says if a dish can't be made in a resident's texture, even when they avoid it too.
-  It blames an addition only for a food that isn't in the dish already.
+  It blames an addition only for a food that isn't in the dish already, and never blames a dislike on
+  a side. It names the sides that are left off an option in the cell's order.
 - An empty sitting leaves everyone with no option, and counts that way in a resident's totals.
 - Each sitting on the grid shows only its worst case: none, then same again, then one option.
 - A replacement helps someone who moves up that order, and hurts someone who moves down it.
@@ -73,6 +81,11 @@ These were decided without the owner.
 - Then comes a line for each of soft, minced and pureed. It names everyone of that texture who isn't
   under "Never for", in the sheet's order, even if they dislike the dish. It has their share of the
   forecast, and the additions in the cell's order. If it would name nobody, there's no line.
+- A dish that's "FOR NOBODY" still has its texture lines, with "make 0", and its marks on the wall, if
+  its cell allows the texture and the additions are known.
+- After the texture lines, and before any CHECK line, comes a WITHOUT line for each side, in the
+  cell's order. It names everyone who has the dish as an option with that side left off, in the
+  sheet's order, whichever dish they're forecast to take. If that's nobody, there's no line.
 - The wall menus name no resident, and star a dish whose own ingredients aren't all known. They mark
   the textures that a dish can be made in, as in `Mash (S M P)`, and a page with marks has a key.
 - A sheet is refused, with its line, for a missing or extra column, a short row, a row with more
@@ -80,6 +93,8 @@ These were decided without the owner.
   that isn't one of the four. A failed reload keeps what was on the screen.
 - It's also refused for a group with no row of its own, or an ingredient that's a kind of itself at
   any depth. Only Contains counts toward containing itself, so `brittle,nuts; flour,nuts` is fine.
+- It's also refused if "On the side" names anything but the row's own Ingredients, or all of them. A
+  cell with nothing but separators is blank.
 - If the commas in a cell could be part of a listed name, as "stock, chicken" is in "stock, chicken,
   rice", the cell is read both ways. So avoiding "Ham, egg and chips, milk" is refused until a
   semicolon is used.
@@ -92,10 +107,13 @@ These were decided without the owner.
   "egg-free" doesn't sound like egg, though "egg, free range" does.
 - In such a doubt, someone who avoids a group counts as avoiding each member, at any depth, unless
   the sheets already rule the doubted food out for them.
+- Page 5 leaves someone out of such a doubt only if they come into it by a group, and avoid the
+  doubted food or something that it holds. A food that's just unknown doesn't count as ruled out, and
+  nor does a doubted group with one avoided member.
 - Under a dish, the kitchen has one CHECK line for each such pair of foods, about the dish's name or
   anything in it or added to it, even a food that has no row. It names those who avoid the second
   food and would be given the first, in the sheet's order, except those under "Never for". If that
-  leaves nobody, there's no line.
+  leaves nobody, there's no line. A side counts as given, even to someone for whom it's left off.
 - Each replacement gives the numbers hurt and helped. The panel under the ranking, the residents or
   the dishes has further pages if it needs them, and starts at the first for each row.
 - A dish that's on the menu but no longer in dishes.csv stays there, and suits nobody.
