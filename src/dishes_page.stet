@@ -43,6 +43,7 @@ fn show_details(home: Home, dish: DishId) {
   details.show(home.dishes[dish].name, :percent(40), [
     Fact { heading: "For nobody", text: doubt, style: style_of(:no_option) },
     Fact { heading: "Ingredients", text: ingredients.join(", ") },
+    Fact { heading: "On the side", text: home.dishes[dish].sides.join(", ") },
     Fact { heading: "Within them", text: hidden.join(", ") },
     Fact { heading: "Textures", text: textures(home, dish) },
     Fact { heading: "Can't be", text: unknown_textures(home, dish), style: style_of(:no_option) },

@@ -128,6 +128,37 @@ pub fn textured(lunch: [Str] = ["Cottage pie", "Roast chicken", "Toast"]) -> She
   }
 }
 
+// A home in which three residents dislike the onion in the gravy, which is served on the side.
+pub fn with_sides(lunch: [Str] = ["Roast beef", "Hotpot"]) -> Sheets {
+  Sheets {
+    ingredients: """
+      Ingredient,Contains,Kind of
+      beef,nothing else,
+      chicken,nothing else,
+      potato,nothing else,
+      peas,nothing else,
+      onion,nothing else,
+      flour,nothing else,
+      gravy,onion; flour,
+      """,
+    dishes: """
+      Dish,Meals,Ingredients,Pureed,On the side
+      Roast beef,lunch,beef; potato; peas; gravy,yes,peas; gravy
+      Hotpot,lunch,beef; onion; gravy,yes,gravy
+      Roast chicken,lunch,chicken; potato; gravy,gravy,Gravy
+      Mash,lunch,potato,yes,
+      """,
+    residents: """
+      Resident,Likes,Dislikes,Avoids,Texture
+      Ann,,onion,,
+      Bob,,onion; peas,,
+      Cy,,onion,,pureed
+      Di,,,,
+      """,
+    menu: "Week,Day,Meal,Dish\n" + lunch.map(dish => "1,Monday,lunch,{dish}\n").join(""),
+  }
+}
+
 pub const grouped_ingredients = """
   Ingredient,Contains,Kind of
   flour,nothing else,

@@ -9,6 +9,8 @@ pub data Dish {
   name: Text,
   meals: List<Meal> = [],
   ingredients: List<Text> = [],
+  // Those of the ingredients that are served separately.
+  sides: List<Text> = [],
   // The keys of what's added to make it so, or none if it isn't made that way.
   soft: List<Text>? = none,
   minced: List<Text>? = none,

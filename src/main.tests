@@ -3,7 +3,7 @@ import sockets { FakeSignals }
 import system { FakeEnv, FakeLog, FakeStdin, FakeStdout }
 import tasks
 import unix { FakeTerminal }
-import ./fixtures { example_disk, grouped_ingredients, textured }
+import ./fixtures { example_disk, grouped_ingredients, textured, with_sides }
 
 with Env = FakeEnv { vars: Map(), arguments: ["home"] },
   Fs, Disk, FileInfo, FileControl = example_disk(),
@@ -178,6 +178,28 @@ test "--print refuses a texture that isn't just one of the four" {
   expect main() == 1 and Stdout.out.is_empty()
   expect Log.lines
     == ["menucycle: residents.csv, line 5: \"{texture}\" isn't regular, soft, minced or pureed"]
+}
+
+test "--print refuses a side that isn't one of the row's ingredients, or is all of them" {
+  run_as_written()
+  (before, after, message) = each(
+    (
+      "yes,peas; gravy",
+      "yes,onion",
+      `line 2: "onion" is on the side, but isn't one of this row's Ingredients`,
+    ),
+    (
+      "potato,yes,",
+      "potato,yes,potato",
+      "line 5: all of this row's Ingredients are on the side: at least one must stay on",
+    ),
+  )
+  sheets = with_sides().changing(before, after)
+  Fs.files["home/ingredients.csv"] = copy sheets.ingredients.bytes
+  Fs.files["home/dishes.csv"] = copy sheets.dishes.bytes
+  Env.arguments = ["home", "--print", "kitchen"]
+  expect main() == 1 and Stdout.out.is_empty()
+  expect Log.lines == ["menucycle: dishes.csv, {message}"]
 }
 
 test "--print needs no terminal, and warns of what's doubtful" {

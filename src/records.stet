@@ -80,21 +80,36 @@ fn makeup_of(take parts: List<Text>) -> Makeup {
 
 pub fn read_dishes(bytes: [u8], pantry: Pantry) -> List<Dish> {
   rows = sheet.read(dishes_file, bytes, ["Dish", "Meals", "Ingredients"], optional: [
-    "Soft", "Minced", "Pureed",
+    "Soft", "Minced", "Pureed", "On the side",
   ])
   _ = names_of(rows)
   known = Names.new(pantry.makeups.keys())
   rows.map(row => {
     meals = keys_in(row.cells[1], Names.new([])).map(name => read_meal(row, name))
+    ingredients = keys_in(row.cells[2], known)
     Dish {
       name: tidy(row.cells[0]),
       meals: if meals.is_empty() { copy Meal.all } else { meals },
-      ingredients: keys_in(row.cells[2], known),
+      ingredients,
+      sides: read_sides(row, row.cells[6], ingredients),
       soft: additions_of(keys_in(row.cells[3], known)),
       minced: additions_of(keys_in(row.cells[4], known)),
       pureed: additions_of(keys_in(row.cells[5], known)),
     }
   })
+}
+
+fn read_sides(row: Row, cell: Str, ingredients: [Text]) -> List<Text> {
+  sides = keys_in(cell, Names.new(ingredients))
+  if sides.first_where(side => not ingredients.has(side)) is some(side) {
+    fail row.problem("\"{side}\" is on the side, but isn't one of this row's Ingredients")
+  }
+
+  if not sides.is_empty() and ingredients.all(food => sides.has(food)) {
+    fail row.problem("all of this row's Ingredients are on the side: at least one must stay on")
+  }
+
+  sides
 }
 
 // A cell with only a stray semicolon names nothing, and mustn't pass for "yes".

@@ -134,3 +134,28 @@ test "a texture's cell says no, yes or what's added" {
     else panic("there's one dish")
   expect dish.pureed == added and dish.soft == ["milk"] and dish.minced is none
 }
+
+fn sides_of(ingredients: Str, cell: Str) -> List<Text> {
+  pantry = pantry_of("\"stock, chicken\",nothing else\n\"peas, mint\",nothing else")
+  sheet = "On the side,Dish,Meals,Ingredients\n,Toast,,\n\"{cell}\",Roast,,\"{ingredients}\""
+  copy read_dishes(sheet, pantry)[1].sides
+}
+
+test "the sides are some of a row's ingredients, in the cell's order" {
+  expect sides_of("beef; peas; gravy", "Gravy, PEAS; gravy") == ["gravy", "peas"]
+  expect sides_of(each("", "beef"), each("", " ; ")) == []
+}
+
+test "a comma in the sides is read by the row's own ingredients" {
+  expect sides_of("rice; stock, chicken", "stock, chicken") == ["stock, chicken"]
+  expect sides_of("lamb; peas; mint", "peas, mint") == ["peas", "mint"]
+}
+
+test "the sides can't be anything else, or all of the ingredients" {
+  expect sides_of("beef; gravy", each("onion", "gravy; roast", "no", "gravy; Beef")) fails Problem {
+    line: 3,
+    ..,
+  }
+
+  expect sides_of(each("", "gravy", "gravy; Gravy"), "gravy") fails Problem { line: 3, .. }
+}

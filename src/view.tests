@@ -1,7 +1,7 @@
 // A Session runs the view with no terminal, on the example home.
 import system { FakeLog }
 import ./cycle { Sitting }
-import ./fixtures { Sheets, example_disk, textured }
+import ./fixtures { Sheets, example_disk, textured, with_sides }
 import ./folder
 
 with Fs, Disk, FileInfo, FileControl = example_disk(), Log = FakeLog.new()
@@ -621,4 +621,10 @@ test "a texture that's changed during the meeting is in what's printed" {
   ] {
     expect printed.contains(part)
   }
+}
+
+test "a dish's sides are shown, if it has any" {
+  var meeting = meeting_on(with_sides())
+  expect meeting.press("4").contains("│ On the side peas, gravy ")
+  expect not meeting.press(down.repeat(3)).contains("On the side")
 }
