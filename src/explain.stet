@@ -4,16 +4,21 @@ import ./texture { Texture }
 
 // Names each of these foods that's in the dish as it's served in this texture, and the ingredient
 // that hides it, if one does. An addition is blamed only for what isn't in the dish already.
-fn traces(home: Home, dish: DishId, texture: Texture, foods: [Text]) -> Text {
+fn traces(
+  home: Home,
+  dish: DishId,
+  texture: Texture,
+  foods: [Text],
+  with_sides: Bool = true,
+) -> Text {
   analysis = home.analyses[Int(dish)]
+  sources = if with_sides { analysis.sources[..] } else { analysis.rest.sources[..] }
+  contents = if with_sides { analysis.contents[..] } else { analysis.rest.contents[..] }
   version = analysis.version(texture)
   foods
     .filter_map(food => {
-      if analysis.sources.has(food) { return copy food }
-      if analysis.contents.has(food) {
-        return "{food} (in {carrier(home, analysis.sources, food)})"
-      }
-
+      if sources.has(food) { return copy food }
+      if contents.has(food) { return "{food} (in {carrier(home, sources, food)})" }
       if food == analysis.key { return "this dish" }
       if version.contents.has(food) { trace_addition(home, version, food) } else { none }
     })
@@ -69,7 +74,8 @@ pub fn objection(home: Home, resident: Size, dish: DishId) -> Text? {
     }
     :wrong_texture => why_not_made(home, dish, person.texture)
     :unknown => what_is_unknown(home, dish)
-    :disliked => "dislikes {traces(home, dish, person.texture, person.dislikes)}"
+    // A side with anything that they dislike is left off, so it's never the reason.
+    :disliked => "dislikes {traces(home, dish, person.texture, person.dislikes, with_sides: false)}"
     :fine | :liked => none
   }
 }

@@ -1,4 +1,6 @@
-import ./fixtures { ann, bob, cy, fish_pie, mystery, omelette, small_home, soup, textured }
+import ./fixtures {
+  ann, bob, cy, fish_pie, mystery, omelette, small_home, soup, textured, with_sides,
+}
 import ./home { Dish, Resident }
 import ./pantry { Makeup, Pantry }
 
@@ -51,4 +53,17 @@ test "an objection says if it's the texture, or something that's added for it" {
 test "an addition isn't blamed for what's in the dish already" {
   home = textured().changing("chicken; potato", "chicken; milk").plan().home.value
   expect objection(home, 0, DishId(1)) == "avoids milk"
+}
+
+test "a side is blamed for what's avoided, but not for what's disliked" {
+  home = with_sides()
+    .changing("Bob,,onion; peas", "Bob,,Roast beef; peas")
+    .changing("Di,,,", "Di,,onion,flour")
+    .changing("beef; onion; gravy", "beef; gravy; stock")
+    .changing("flour,nothing else,", "flour,nothing else,\nstock,onion,")
+    .plan().home.value
+  expect objection(home, 0, DishId(1)) == "dislikes onion (in stock)"
+  expect objection(home, 1, DishId(0)) == "dislikes this dish"
+  expect objection(home, 2, DishId(2)) == "dislikes onion (in the gravy that's added)"
+  expect objection(home, 3, DishId(0)) == "avoids flour (in gravy)"
 }

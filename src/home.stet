@@ -1,6 +1,7 @@
 // The home's dishes and residents, and whether each dish is an option for each resident.
 import ./cycle { Meal }
 import ./groups { is_kind_of }
+import ./helping { Helping, is_helping }
 import ./pantry { Find, Pantry, are_foods_of, foods_of, is_complete, is_grounded, key, parts }
 import ./texture { Texture, special_textures }
 
@@ -115,6 +116,10 @@ pub data Analysis {
   is_known: Bool,
   // In the order of Texture.
   versions: [Version; 4],
+  // One for each of the dish's sides, in their order.
+  sides: List<Helping>,
+  // What's left with every side off.
+  rest: Helping,
 }
 
 pub fn Analysis.version(self, texture: Texture) -> read Version { @versions[Int(texture)] }
@@ -122,6 +127,13 @@ pub fn Analysis.version(self, texture: Texture) -> read Version { @versions[Int(
 // Whether the food is in the dish, as it's served in this texture.
 pub fn Analysis.holds(self, texture: Texture, food: Text) -> Bool {
   @contents.has(food) or @version(texture).contents.has(food)
+}
+
+// Whether the food is in what this resident would be given, once any sides are left off.
+fn Analysis.serves(self, resident: Resident, food: Text) -> Bool {
+  @rest.contents.has(food)
+    or @version(resident.texture).contents.has(food)
+    or @sides.any(side => side.contents.has(food) and not side.has_any(resident.dislikes))
 }
 
 pub spec fn describes(analysis: Analysis, pantry: Pantry, linked: Pantry, dish: Dish) -> Bool {
@@ -141,8 +153,23 @@ pub spec fn describes(analysis: Analysis, pantry: Pantry, linked: Pantry, dish: 
     }
 }
 
+spec fn is_divided(analysis: Analysis, pantry: Pantry, linked: Pantry, dish: Dish) -> Bool {
+  analysis.sides.size == dish.sides.size
+    and (every at, side in analysis.sides {
+      side.sources == [dish.sides[at]]
+        and is_helping(side, pantry, linked, analysis.key, dish.sides)
+    })
+    and analysis.rest.sources == analysis.sources.filter(food => not dish.sides.has(food))
+    and if dish.sides.is_empty() {
+      analysis.rest.finds == analysis.finds and analysis.rest.contents == analysis.contents
+    } else {
+      is_helping(analysis.rest, pantry, linked, analysis.key, dish.sides)
+    }
+}
+
 fn analyze(pantry: Pantry, linked: Pantry, dish: Dish) -> Analysis {
   claim result.key == key(dish.name) and describes(result, pantry, linked, dish)
+  claim is_divided(result, pantry, linked, dish)
 
   name = key(dish.name)
   var sources = copy dish.ingredients
@@ -157,11 +184,20 @@ fn analyze(pantry: Pantry, linked: Pantry, dish: Dish) -> Analysis {
     Version.new(pantry, linked, dish.additions(:pureed)),
   ]
 
-  Analysis { key: name, sources, finds, contents, is_known, versions }
+  sides = dish.sides.map(side => Helping.new(pantry, linked, name, dish.sides, [side]))
+  kept = sources.filter(food => not dish.sides.has(food))
+  rest = if dish.sides.is_empty() {
+    Helping { sources: kept, finds, contents }
+  } else {
+    Helping.new(pantry, linked, name, dish.sides, kept)
+  }
+
+  Analysis { key: name, sources, finds, contents, is_known, versions, sides, rest }
 }
 
 // What's said of a dish by name comes before what's said of its ingredients, so someone who
-// dislikes onion can still like cottage pie. No liking comes before safety.
+// dislikes onion can still like cottage pie. No liking comes before safety, and safety is judged
+// on the whole dish, even a side that would be left off.
 fn judge(resident: Resident, dish: Analysis) -> Verdict {
   claim is_fair(result, resident, dish)
 
@@ -171,15 +207,15 @@ fn judge(resident: Resident, dish: Analysis) -> Verdict {
   if not dish.is_known { return :unknown }
   if resident.dislikes.has(dish.key) { return :disliked }
   if resident.likes.has(dish.key) { return :liked }
-  if resident.dislikes.any(food => dish.holds(texture, food)) { return :disliked }
-  if resident.likes.any(food => dish.holds(texture, food)) { :liked } else { :fine }
+  if resident.dislikes.any(food => dish.serves(resident, food)) { return :disliked }
+  if resident.likes.any(food => dish.serves(resident, food)) { :liked } else { :fine }
 }
 
 pub spec fn is_wanted_and_safe(resident: Resident, dish: Analysis) -> Bool {
   dish.is_known
     and not is_never_for(resident, dish)
     and not resident.dislikes.has(dish.key)
-    and (resident.likes.has(dish.key) or not is_among(resident.dislikes, dish, resident.texture))
+    and (resident.likes.has(dish.key) or not is_on_plate(resident.dislikes, dish, resident))
 }
 
 pub spec fn is_never_for(resident: Resident, dish: Analysis) -> Bool {
@@ -194,6 +230,20 @@ spec fn is_among(foods: [Text], dish: Analysis, texture: Texture) -> Bool {
     or any food in dish.versions[Int(texture)].contents { foods.has(food) }
 }
 
+pub spec fn is_left_off(side: Helping, resident: Resident) -> Bool {
+  any food in side.contents { resident.dislikes.has(food) }
+}
+
+// The same as is_among, but for just what remains once this resident's sides are left off.
+spec fn is_on_plate(foods: [Text], dish: Analysis, resident: Resident) -> Bool {
+  foods.has(dish.key)
+    or (any food in dish.rest.contents { foods.has(food) })
+    or (any food in dish.versions[Int(resident.texture)].contents { foods.has(food) })
+    or any side in dish.sides {
+      not is_left_off(side, resident) and any food in side.contents { foods.has(food) }
+    }
+}
+
 // Exactly one verdict is fair. Someone who must avoid a dish is said to, even if it's also unknown
 // or can't be made in their texture.
 spec fn is_fair(verdict: Verdict, resident: Resident, dish: Analysis) -> Bool {
@@ -201,8 +251,7 @@ spec fn is_fair(verdict: Verdict, resident: Resident, dish: Analysis) -> Bool {
     and verdict.is_barred == is_never_for(resident, dish)
     and (verdict is :avoided) == is_among(resident.avoids, dish, resident.texture)
     and (verdict is :unknown) == (not dish.is_known and not is_never_for(resident, dish))
-    and (verdict is :liked)
-      == (verdict.is_option and is_among(resident.likes, dish, resident.texture))
+    and (verdict is :liked) == (verdict.is_option and is_on_plate(resident.likes, dish, resident))
 }
 
 pub type DishId = index of Home.dishes
@@ -222,6 +271,7 @@ pub type Home {
   claim is_linked(@linked, @pantry, @dishes)
   claim every at, analysis in @analyses { analysis.key == key(@dishes[at].name) }
   claim every at, analysis in @analyses { describes(analysis, @pantry, @linked, @dishes[at]) }
+  claim every at, analysis in @analyses { is_divided(analysis, @pantry, @linked, @dishes[at]) }
   claim every at, row in @verdicts { is_judged(row, @residents, @analyses[at]) }
 
 spec fn is_judged(row: [Verdict], residents: [Resident], dish: Analysis) -> Bool {

@@ -1,4 +1,4 @@
-import ./fixtures { Sheets, grouped_ingredients, plan_from, textured }
+import ./fixtures { Sheets, grouped_ingredients, plan_from, textured, with_sides }
 import ./pantry { Makeup }
 
 const larder = Pantry {
@@ -178,4 +178,71 @@ test "an addition is liked or disliked as an ingredient is, in that texture alon
   sheets = textured().changing("Cy,,", "Cy,{tastes}").changing("Bob,,,milk", "Bob,{tastes},")
   home = sheets.plan().home.value
   expect home.verdict(2, DishId(1)) == pureed and home.verdict(1, DishId(1)) == regular
+}
+
+test "a dish is judged without the sides that someone dislikes" {
+  expect options(with_sides()) == ["Roast beef", "Roast beef", "Roast beef", "Roast beef · Hotpot"]
+}
+
+test "what's added for a texture stays on, though the same food is a side" {
+  expect options(with_sides(["Roast chicken"]))
+    == ["Roast chicken", "Roast chicken", "", "Roast chicken"]
+}
+
+fn ann_on_roast_beef(sheets: Sheets, tastes: Str) -> Verdict {
+  sheets.changing("Ann,,onion,", "Ann,{tastes}").plan().home.verdict(0, DishId(0))
+}
+
+test "a like counts only if it's in what stays on the plate" {
+  (tastes, verdict) = each<(Str, Verdict)>(
+    ("flour,,", :liked),
+    ("flour,onion,", :fine),
+    ("gravy,onion,", :fine),
+    ("peas,onion,", :liked),
+    ("beef,gravy; peas,", :liked),
+    ("peas,beef,", :disliked),
+    (",Roast beef; peas,", :disliked),
+  )
+  expect ann_on_roast_beef(with_sides(), tastes) == verdict
+}
+
+test "a side that's avoided or unknown rules the dish out, even if it would be left off" {
+  dislikes = each("", "onion")
+  expect ann_on_roast_beef(with_sides(), ",{dislikes},{each("gravy", "flour")}") == :avoided
+  expect ann_on_roast_beef(with_sides().changing("flour,nothing else", "flour,"), ",{dislikes},")
+    == :unknown
+}
+
+test "a side's groups and members count, for dislikes and for foods to avoid" {
+  sheets = with_sides().changing(
+    "peas,nothing else,",
+    "peas,nothing else,veg\nveg,nothing else,\nkale,nothing else,veg",
+  )
+  named = sheets.changing("peas; gravy,yes,peas; gravy", "veg,yes,veg")
+  expect ann_on_roast_beef(sheets, "peas,veg,") == :fine
+  expect ann_on_roast_beef(sheets, "peas,kale,") == :liked
+  expect ann_on_roast_beef(named, "peas,kale,") == :fine
+  expect ann_on_roast_beef(named, ",kale,kale") == :avoided
+}
+
+// Roast chicken is an ingredient too, of Chicken pie.
+fn with_pie(roast_chicken: Str) -> Sheets {
+  with_sides(["Chicken pie", "Roast chicken"])
+    .changing("gravy,onion; flour,", "gravy,onion; flour,\nroast chicken,{roast_chicken},")
+    .changing("Mash,", "Chicken pie,lunch,roast chicken; flour,yes,\nMash,")
+}
+
+test "nothing is left off a dish inside another, but it still is when it's served itself" {
+  sheets = with_pie(each("chicken", "chicken; gravy"))
+    .changing("chicken; potato", each("chicken; potato", "roast chicken; potato"))
+  expect options(sheets) == ["Roast chicken", "Roast chicken", "", "Chicken pie · Roast chicken"]
+}
+
+test "what else a dish's namesake lists stays in the dish" {
+  expect options(with_pie("chicken; onion")) == ["", "", "", "Chicken pie · Roast chicken"]
+}
+
+test "a side that has the dish's own name can be left off" {
+  sheets = with_sides(["Gravy"]).changing("Mash,", "Gravy,lunch,potato; gravy,yes,gravy\nMash,")
+  expect options(sheets) == ["Gravy", "Gravy", "Gravy", "Gravy"]
 }

@@ -60,7 +60,7 @@ pub spec fn brings(pantry: Pantry, find: Find, other: Find) -> Bool {
   }
 }
 
-fn Pantry.brought_by(self, find: Find) -> List<Find> {
+pub fn Pantry.brought_by(self, find: Find) -> List<Find> {
   claim every other: Find { result.has(other) == brings(self, find, other) }
 
   var others = List<Find>()
@@ -75,7 +75,7 @@ fn Pantry.brought_by(self, find: Find) -> List<Find> {
   others + finds_of(@groups.above(find.food), is_named: false)
 }
 
-fn finds_of(foods: [Text], is_named: Bool) -> List<Find> {
+pub fn finds_of(foods: [Text], is_named: Bool) -> List<Find> {
   claim every find: Find {
     result.has(find) == (find.is_named == is_named and foods.has(find.food))
   }
@@ -85,7 +85,12 @@ fn finds_of(foods: [Text], is_named: Bool) -> List<Find> {
 
 // Nothing is missed.
 pub spec fn is_complete(pantry: Pantry, ingredients: [Text], found: [Find]) -> Bool {
-  (every food in ingredients { found.has(Find { food, is_named: true }) }) and every find in found {
+  (every food in ingredients { found.has(Find { food, is_named: true }) })
+    and is_closed(pantry, found)
+}
+
+pub spec fn is_closed(pantry: Pantry, found: [Find]) -> Bool {
+  every find in found {
     every other: Find { not brings(pantry, find, other) or found.has(other) }
   }
 }
@@ -104,8 +109,17 @@ pub fn Pantry.search(self, ingredients: [Text], are_named: Bool = true) -> List<
     is_complete(self, ingredients, result) and is_grounded(self, ingredients, result)
   }
 
+  @search_from(finds_of(ingredients, are_named))
+}
+
+pub fn Pantry.search_from(self, starts: [Find]) -> List<Find> {
+  claim (every find in starts { result.has(find) }) and is_closed(self, result)
+  claim every at, find in result {
+    starts.has(find) or any earlier in 0..at { brings(self, result[earlier], find) }
+  }
+
   var found = List<Find>(), opened = 0
-  add_new(edit found, finds_of(ingredients, are_named))
+  add_new(edit found, starts)
   while opened < found.size {
     // All that the finds before `opened` bring has been added.
     invariant every find in found[..opened] {

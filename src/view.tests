@@ -628,3 +628,24 @@ test "a dish's sides are shown, if it has any" {
   expect meeting.press("4").contains("│ On the side peas, gravy ")
   expect not meeting.press(down.repeat(3)).contains("On the side")
 }
+
+test "replacements are ranked by the options once sides are left off" {
+  var meeting = meeting_on(with_sides())
+  expect meeting.press("").contains("Lunch      3 one    empty")
+  rows = meeting.press("{down}\r{down}\r").lines()
+  expect rows[1].contains("Replace Hotpot")
+  expect rows[5..7].map(row => words_on(row))
+    == ["Mash 0 0 0 0 3 Ann, Bob, Cy", "Roast chicken 0 0 1 0 2 Ann, Bob"]
+}
+
+fn roasts_across_the_join() -> Sheets {
+  var sheets = with_sides(["Roast beef", "Roast chicken"])
+  sheets.menu.add("4,Sunday,lunch,Roast beef\n4,Sunday,lunch,Roast chicken\n")
+  sheets
+}
+
+test "a dish with a side left off can be a repeat, across the join" {
+  var meeting = meeting_on(roasts_across_the_join())
+  screen = meeting.press(down)
+  expect screen.count("1 same") == 2 and screen.contains("Same again  Cy (Roast beef)")
+}
