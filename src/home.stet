@@ -306,6 +306,18 @@ pub fn Home.verdict(self, resident: Size, dish: DishId) -> Verdict {
   @verdicts[Int(dish)][resident]
 }
 
+// Whether the dish is an option for the resident with this side left off. `side` is a position in
+// the dish's sides.
+pub fn Home.goes_without(self, resident: Size, dish: DishId, side: Size) -> Bool {
+  require resident < @residents.size, Int(dish) < @dishes.size, side < @dishes[dish].sides.size
+  claim result
+    == (can_have(self, resident, dish)
+      and is_left_off(@analyses[Int(dish)].sides[side], @residents[resident]))
+
+  @verdict(resident, dish).is_option
+    and @analyses[Int(dish)].sides[side].has_any(@residents[resident].dislikes)
+}
+
 pub fn Home.is_known(self, dish: DishId) -> Bool { @analyses[Int(dish)].is_known }
 
 // The textures that the dish can be made in, besides regular.

@@ -1,7 +1,7 @@
 // Forecasts who will have which dish at a sitting, and finds for whom a dish has to be checked.
 import ./checks { Lookalike }
 import ./groups { is_kind_of }
-import ./home { DishId, Home, can_have, is_never_for }
+import ./home { DishId, Home, can_have, is_left_off, is_never_for }
 import ./pantry { key }
 import ./plan { Plan, has_nothing }
 import ./texture { Texture }
@@ -83,6 +83,23 @@ pub proof fn everyone_is_named_once(home: Home, dish: DishId, resident: Size, ot
   claim if can_have(home, resident, dish) {
     served_as(home, dish, home.residents[resident].texture).has(resident)
   }
+}
+
+// Those who have the dish as an option with this side left off, whichever dish they may take.
+pub fn served_without(home: Home, dish: DishId, side: Size) -> List<Size> {
+  require Int(dish) < home.dishes.size, side < home.dishes[dish].sides.size
+  claim every resident, person in home.residents {
+    result.has(resident)
+      == (can_have(home, resident, dish)
+        and is_left_off(home.analyses[Int(dish)].sides[side], person))
+  }
+
+  var found = List<Size>()
+  for resident in 0..home.residents.size {
+    if home.goes_without(resident, dish, side) { found.push(resident) }
+  }
+
+  found
 }
 
 // The doubts about the names of the menu's dishes and of all that's in them or added, each once.

@@ -130,6 +130,7 @@ fn kitchen_sitting(plan: Plan, sitting: Sitting, doubts: [Lookalike]) -> List<Te
     lines.append(hanging(numbers, home.dishes[dish].name, page_width))
     notes = dish_notes(home, dish, stuck)
       + dish_textures(home, dish, diners)
+      + dish_sides(home, dish)
       + dish_checks(home, dish, doubts)
     for (heading, text) in notes {
       if not text.is_empty() {
@@ -173,6 +174,17 @@ fn dish_textures(home: Home, dish: DishId, diners: [Size]) -> List<(Text, Text)>
     if not additions.is_empty() { text.add(", adding {additions.join(", ")}") }
     (Text("{texture.name.upper_ascii()} for"), text)
   })
+}
+
+fn dish_sides(home: Home, dish: DishId) -> List<(Text, Text)> {
+  var lines = List<(Text, Text)>()
+  for at, side in home.dishes[dish].sides {
+    residents = kitchen.served_without(home, dish, at)
+    if residents.is_empty() { continue }
+    lines.push(("WITHOUT", "{side} for {home.resident_names(residents)}"))
+  }
+
+  lines
 }
 
 fn dish_checks(home: Home, dish: DishId, doubts: [Lookalike]) -> List<(Text, Text)> {

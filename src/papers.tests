@@ -1,5 +1,6 @@
 import ./fixtures {
   fish_pie, grouped_ingredients, mystery, omelette, plan_from, plan_of, soup, Sheets, textured,
+  with_sides,
 }
 import ./home { Dish, Resident }
 import ./menu { Menu }
@@ -350,4 +351,104 @@ test "the wall marks each dish's textures, with a key on just the pages that hav
 test "a doubt about a member isn't printed for someone whose group already rules the dish out" {
   sheets = almond_mash("nuts").changing("essence,nothing else,", "essence,nothing else,nuts")
   expect check_lines(sheets) == [] and lunch(sheets).has("Never for: Cy")
+}
+
+test "after its textures, a dish has a line for each side that's left off" {
+  expect lunch(with_sides()) == [
+    "3 3 4 Roast beef",
+    "Keep for: Ann, Bob, Cy",
+    "PUREED for Cy: make 1",
+    "WITHOUT peas for Bob",
+    "WITHOUT gravy for Ann, Bob, Cy",
+    "1 0 1 Hotpot",
+    "PUREED for Cy: make 0",
+  ]
+}
+
+test "a side's line is there each time, and names those who are forecast to take another dish" {
+  var sheets = with_sides(["Roast beef", "Roast chicken"])
+  sheets.menu.add("4,Sunday,lunch,Roast beef\n4,Sunday,lunch,Roast chicken\n")
+  page = Paper.kitchen.render(sheets.plan()).split('\x0c').list()[each(0, 27)]
+  expect page.words()
+    .list()
+    .join(" ")
+    .contains(
+      "2 0 3 Roast chicken PUREED for Cy: make 0, adding gravy WITHOUT gravy for Ann, Bob SUPPER"
+    )
+}
+
+test "a side is left off a dish that's liked by name, but not off one that isn't an option" {
+  sheets = with_sides()
+    .changing("Ann,,", "Ann,Hotpot,")
+    .changing("Bob,,onion; peas", "Bob,,Roast beef; peas")
+  expect looks.badge(sheets.plan(), 1).text == "2 one"
+  expect lunch(sheets) == [
+    "2 1 3 Roast beef",
+    "Keep for: Cy",
+    "PUREED for Cy: make 1",
+    "WITHOUT gravy for Ann, Cy",
+    "2 1 3 Hotpot",
+    "Keep for: Bob",
+    "PUREED for Cy: make 0",
+    "WITHOUT gravy for Ann",
+  ]
+}
+
+test "the forecast goes by a like only if it stays on the plate" {
+  (liked, mash, beef) = each(("flour", 1, 0), ("peas", 0, 1))
+  expect lunch(with_sides(["Mash", "Roast beef"]).changing("Cy,,", "Cy,{liked},"))[..4] == [
+    "2 0 4 Mash",
+    "PUREED for Cy: make {mash}",
+    "2 0 4 Roast beef",
+    "PUREED for Cy: make {beef}",
+  ]
+}
+
+test "a dish has no line for the side of a dish that's in it" {
+  sheets = with_sides(["Chicken pie", "Mash"])
+    .changing("gravy,onion; flour,", "gravy,onion; flour,\nroast chicken,chicken,")
+    .changing("Mash,", "Chicken pie,lunch,roast chicken; flour,yes,\nMash,")
+  expect looks.badge(sheets.plan(), 1).text == "3 one"
+  expect lunch(sheets) == [
+    "1 0 1 Chicken pie",
+    "PUREED for Cy: make 0",
+    "3 3 4 Mash",
+    "Keep for: Ann, Bob, Cy",
+    "PUREED for Cy: make 1",
+  ]
+}
+
+test "a side that's avoided means never, and one that's doubted is checked even if it's left off" {
+  sheets = with_sides(["Roast chicken"])
+    .changing(
+      "gravy,onion; flour,",
+      "gravy,onion; flour; nut oil,\nnut oil,nothing else,\nnut,peas,",
+    )
+    .changing("Ann,,onion,", "Ann,,onion,nut")
+    .changing("Bob,,onion; peas,", "Bob,,onion,flour")
+  expect lunch(sheets) == [
+    "2 2 2 Roast chicken",
+    "Keep for: Ann, Di",
+    "Never for: Bob",
+    "PUREED for Cy: make 0, adding gravy",
+    "WITHOUT gravy for Ann",
+    `CHECK for Ann: does "nut oil" contain "nut"?`,
+    "NO OPTION for 2: Bob, Cy",
+  ]
+}
+
+test "a side's line is wrapped, however long its name, and the wall doesn't change" {
+  side = "slow-cooked red onion and thyme gravy, made from the roasting juices"
+  name = "Annabel Whitaker-Thompson of the Garden Wing"
+  sheets = with_sides(["Roast beef"])
+    .changing("gravy,onion; flour,", "gravy,onion; flour,\n\"{side}\",onion,")
+    .changing("peas; gravy,yes,peas; gravy", "peas; gravy,yes,gravy; peas")
+    .changing("Ann,", "{name},")
+  long =
+    sheets.changing("beef; potato; peas; gravy,yes,gravy; peas", "\"beef; {side}\",yes,\"{side}\"")
+  expect lunch(sheets).last() == "WITHOUT peas for Bob"
+  expect lunch(long).join(" ").ends_with("WITHOUT {side} for {name}, Bob, Cy")
+  expect Paper.kitchen.render(long.plan()).lines().all(line => line.size <= page_width)
+  expect Paper.menus.render(sheets.plan())
+    == Paper.menus.render(sheets.changing("yes,gravy; peas", "yes,").plan())
 }

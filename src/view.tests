@@ -649,3 +649,11 @@ test "a dish with a side left off can be a repeat, across the join" {
   screen = meeting.press(down)
   expect screen.count("1 same") == 2 and screen.contains("Same again  Cy (Roast beef)")
 }
+
+test "a side that's put back on during the meeting is in what's printed" {
+  var meeting = meeting_on(with_sides())
+  edit_sheet("dishes.csv", "yes,peas; gravy", "yes,")
+  expect meeting.press("p").contains("Lunch      3 none   empty")
+  printed = Fs.files["home/printed/kitchen.txt"]
+  expect printed.contains("NO OPTION for 3: Ann, Bob, Cy") and not printed.contains("WITHOUT")
+}
