@@ -77,9 +77,22 @@ fn resident(plan: Plan, sitting: Sitting, who: Size) {
 }
 
 fn their_options(plan: Plan, sitting: Sitting, who: Size) -> Text {
-  names =
-    plan.home.dish_names(plan.offer(sitting).filter(dish => plan.home.verdict(who, dish).is_option))
+  names = plan.offer(sitting)
+    .filter(dish => plan.home.verdict(who, dish).is_option)
+    .map(dish => as_served(plan.home.value, who, dish))
+    .join(" · ")
   :only(dish) = plan.options(who, sitting) else return names
   others = plan.repeats(who, sitting, dish).map(other => cycle.short_title(other))
   if others.is_empty() { "Only {names}" } else { "Only {names}, as at {others.join(", ")}" }
+}
+
+// As in "Roast beef (without peas, gravy)".
+fn as_served(home: Home, who: Size, dish: DishId) -> Text {
+  var left_off = List<Text>()
+  for at, side in home.dishes[dish].sides {
+    if home.goes_without(who, dish, at) { left_off.push(side) }
+  }
+
+  name = home.dishes[dish].name
+  if left_off.is_empty() { name } else { "{name} (without {left_off.join(", ")})" }
 }

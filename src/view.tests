@@ -657,3 +657,29 @@ test "a side that's put back on during the meeting is in what's printed" {
   printed = Fs.files["home/printed/kitchen.txt"]
   expect printed.contains("NO OPTION for 3: Ann, Bob, Cy") and not printed.contains("WITHOUT")
 }
+
+test "an open sitting says what's left off each resident's options" {
+  var meeting = meeting_on(with_sides())
+  screen = words_on(meeting.press("{down}\r"))
+  for part in [
+    "Ann One option Only Roast beef (without gravy) Hotpot: dislikes onion Bob",
+    "Bob One option Only Roast beef (without peas, gravy) Hotpot: dislikes onion Cy",
+    "Di A choice Roast beef · Hotpot ╰",
+  ] {
+    expect screen.contains(part)
+  }
+}
+
+test "however many sides a dish has, they can all be read at 80 by 24" {
+  sides = List.filled_by(40, at => "onion relish number {at}")
+  var sheets = with_sides(["Mash", "Platter"])
+  for side in sides { sheets.ingredients.add("\n{side},onion,") }
+  sheets.dishes.add("\nPlatter,lunch,beef; {sides.join("; ")},yes,{sides.join("; ")}")
+  var meeting = meeting_on(sheets), seen = words_on(meeting.press("{down}\r{tab}"))
+  expect seen.contains("Ann A choice Mash · Platter (without {sides[..20].join(", ")}")
+  for _ in 0..15 { seen.add(words_on(meeting.press(down))) }
+  expect seen.contains("{sides[20..].join(", ")}) Bob A choice")
+
+  _ = meeting.press("4{down.repeat(4)}")
+  expect unwrapped(meeting.read_panel()["On the side"]) == sides.join(", ")
+}
