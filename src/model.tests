@@ -32,6 +32,7 @@ data Model {
   dishes: Map<Text, List<Text>> = Map(),
   // By dish and texture. There's no entry if the dish isn't made that way.
   additions: Map<(Text, Text), List<Text>> = Map(),
+  sides: Map<Text, List<Text>> = Map(),
   residents: List<Person> = [],
   menu: List<List<Text>> = [],
 }
@@ -76,6 +77,7 @@ fn Model.new(seed: u64) -> Model {
 
   // Some homes have no textures, and their sheets have no columns for them.
   if rng.below(3) > 0 { model.add_textures(edit rng) }
+  if rng.below(3) > 0 { model.add_sides(edit rng) }
   model
 }
 
@@ -92,6 +94,20 @@ fn Model.add_textures(edit self, edit rng: random.Rng) {
   for edit person in @residents { person.texture = textures.get(rng.below(4)) else "" }
 }
 
+fn Model.add_sides(edit self, edit rng: random.Rng) {
+  for dish in dish_names {
+    var sides = some_of(edit rng, foods[..5], 4) + some_of(edit rng, foods[5..], 10)
+    rng.shuffle(edit sides)
+    if @dishes[dish].all(food => sides.has(food)) { sides.clear() }
+    for side in sides { @dishes[dish].push_unique(side) }
+    @sides[dish] = sides
+  }
+
+  for edit person in @residents { person.dislikes.append(some_of(edit rng, foods[..5], 4)) }
+}
+
+fn Model.sides_of(self, dish: Text) -> List<Text> { @sides.get(dish) else [] }
+
 fn Model.texture_cell(self, dish: Text, texture: Text) -> Text {
   added = @additions.get((dish, texture)) else return if texture == "soft" { "" } else { "No" }
   if added.is_empty() { "yes" } else { added.join("; ") }
@@ -100,7 +116,8 @@ fn Model.texture_cell(self, dish: Text, texture: Text) -> Text {
 fn Model.write_sheets(self) {
   var ingredients = "Ingredient,Contains{if @kind_of.is_empty() { "" } else { ",Kind of" }}\n"
   has_textures = not @additions.is_empty()
-  var dishes = "Dish,Meals,Ingredients{if has_textures { ",Pureed,Minced,Soft" } else { "" }}\n"
+  var dishes = "Dish,Meals,Ingredients{if has_textures { ",Pureed,Minced,Soft" } else { "" }}"
+  dishes.add(if @sides.is_empty() { "\n" } else { ",On the side\n" })
   for food in foods {
     cell: Text = match @ingredients.get(food) {
       none => ""
@@ -118,6 +135,7 @@ fn Model.write_sheets(self) {
       for texture in reverse textures { dishes.add(",{@texture_cell(name, texture)}") }
     }
 
+    if @sides.get(name) is some(sides) { dishes.add(",{sides.join("; ")}") }
     dishes.add("\n")
   }
 
@@ -154,8 +172,10 @@ fn Model.with_members(self, names: [Text]) -> List<Text> {
   all.keys()
 }
 
-fn Model.inside(self, name: Text) -> Set<Text> {
-  var inside = Set.of(@with_members([name])), size_before = 0
+fn Model.inside(self, name: Text) -> Set<Text> { @opened(@with_members([name])) }
+
+fn Model.opened(self, names: [Text]) -> Set<Text> {
+  var inside = Set.of(names), size_before = 0
   while inside.size > size_before {
     size_before = inside.size
     for food in inside.keys() {
@@ -176,9 +196,37 @@ fn Model.can_be_made(self, dish: Text, texture: Text) -> Bool {
   added.all(addition => @inside(addition).all(food => @ingredients.has(food)))
 }
 
-// All that's on this person's plate.
+// What one of a dish's ingredients puts on the plate. Its own name brings what the ingredients'
+// sheet says of that, but not the sides over again.
+fn Model.portion(self, dish: Text, food: Text) -> Set<Text> {
+  if food != dish { return @inside(food) }
+  members = foods.filter(member => @kind_of.get(member) is some(groups) and groups.has(dish))
+  parts: List<Text> = @ingredients.get(dish) else []
+  groups: List<Text> = @kind_of.get(dish) else []
+  @opened(@with_members((parts + members).filter(part => not @sides_of(dish).has(part))) + groups)
+}
+
+fn Model.left_off(self, person: Person, dish: Text) -> List<Text> {
+  @sides_of(dish).filter(side => @portion(dish, side).any(food => person.dislikes.has(food)))
+}
+
+// What's on this person's plate once their sides are left off.
+fn Model.remains(self, person: Person, dish: Text) -> Set<Text> {
+  left_off = @left_off(person, dish)
+  var inside = Set<Text>()
+  for food in @dishes[dish] + [dish] {
+    if not left_off.has(food) { inside.add_all(@portion(dish, food)) }
+  }
+
+  @with_additions(inside, person, dish)
+}
+
+// All that's on this person's plate, if nothing is left off.
 fn Model.plate(self, person: Person, dish: Text) -> Set<Text> {
-  var inside = @inside(dish)
+  @with_additions(@inside(dish), person, dish)
+}
+
+fn Model.with_additions(self, take inside: Set<Text>, person: Person, dish: Text) -> Set<Text> {
   if @additions.get((dish, person.texture)) is some(added) {
     for addition in added { inside.add_all(@inside(addition)) }
   }
@@ -192,7 +240,7 @@ fn Model.is_barred(self, person: Person, dish: Text) -> Bool {
 }
 
 fn Model.can_have(self, person: Person, dish: Text) -> Bool {
-  inside = @plate(person, dish)
+  inside = @remains(person, dish)
   is_known = not @dishes[dish].is_empty()
     and @inside(dish).all(food => @ingredients.has(food) or not foods.has(food))
   is_disliked = person.dislikes.has(dish)
@@ -245,8 +293,8 @@ fn Model.open(self) -> App {
 }
 
 // The lines of the screen, with no borders and with one space between words.
-fn lines_of(edit state: App) -> List<Text> {
-  var session = ui.Session.new((100, 40))
+fn lines_of(edit state: App, columns: Int = 100) -> List<Text> {
+  var session = ui.Session.new((columns, 40))
   screen = session
     .render((edit provider) => with ui.View = edit provider { view.show(edit state, "home") })
     .text()
@@ -283,20 +331,26 @@ test "the grid, its summary and the residents' totals agree with a model" (seed:
   }
 }
 
+fn Model.as_served(self, person: Person, dish: Text) -> Text {
+  left_off = @left_off(person, dish)
+  if left_off.is_empty() { dish } else { "{dish} (without {left_off.join(", ")})" }
+}
+
 test "an open sitting gives each resident's options, as the model does" (seed: u64) {
   set_time_limit(120s)
   model = Model.new(seed)
   var state = model.open()
   state.open_sitting()
-  lines = lines_of(edit state)
+  lines = lines_of(edit state, columns: 400)  // So that nobody's options are wrapped.
   offer = model.menu[state.cursor]
   for at, person in model.residents {
     options = offer.filter(dish => model.can_have(person, dish))
     line = lines.first_where(each => each.starts_with(people[at])) else panic("no such resident")
-    match options[..] {
+    served = options.map(dish => model.as_served(person, dish))
+    match served[..] {
       [] => expect line.starts_with("{people[at]} No option")
-      [dish] => expect line.cut(',').0.ends_with(" Only {dish}")
-      else => expect line == "{people[at]} A choice {options.join(" · ")}"
+      [dish] => expect line.cut_text(", as at ").0.ends_with(" Only {dish}")
+      else => expect line == "{people[at]} A choice {served.join(" · ")}"
     }
 
     for dish in offer {
@@ -418,7 +472,7 @@ fn Model.names_where(self, is_meant: fn(Person) -> Bool) -> Text {
 }
 
 // What the kitchen is told under a dish about who mustn't have it, or perhaps mustn't, and whose
-// has to be specially made. The forecasts are left out.
+// has to be specially made or go without a side. The forecasts are left out.
 fn Model.warnings(self, dish: Text) -> List<Text> {
   barred = @names_where(person => @is_barred(person, dish))
   var lines = List<Text>()
@@ -429,6 +483,11 @@ fn Model.warnings(self, dish: Text) -> List<Text> {
     added = @additions[(dish, texture)]
     adding: Text = if added.is_empty() { "" } else { ", adding {added.join(", ")}" }
     lines.push("{texture.upper_ascii()} for {served}{adding}")
+  }
+
+  for side in @sides_of(dish) {
+    names = @names_where(person => @can_have(person, dish) and @left_off(person, dish).has(side))
+    if not names.is_empty() { lines.push("WITHOUT {side} for {names}") }
   }
 
   for (food, avoided) in alike {
@@ -461,7 +520,7 @@ test "wherever a dish is served, the kitchen is told who is or may be at risk" (
   for line in sheet.lines() {
     note = line.trim()
     if line.size > 20 and dish_names.has(line[20..]) { printed.push((line[20..], [])) }
-    if note.starts_with("Never for") or note.starts_with("CHECK") {
+    if ["Never for", "WITHOUT", "CHECK"].any(heading => note.starts_with(heading)) {
       printed[printed.size - 1].1.push(note)
     }
 

@@ -58,6 +58,8 @@ additions = {
     for texture in TEXTURES
     if rng.randrange(5)
 }
+# Most dishes have sides, though never all of their ingredients.
+sides = {dish: rng.sample(sorted(set(listed)), rng.randrange(len(set(listed)) or 1)) for dish, listed in dishes.items()}
 
 
 def write(name, header, rows):
@@ -85,8 +87,11 @@ write(
 )
 write(
     "dishes",
-    "Dish,Meals,Ingredients,Soft,Minced,Pureed",
-    [[dish, "", cell(dishes[dish]), *(texture_cell(dish, each) for each in TEXTURES)] for dish in dishes],
+    "Dish,Meals,Ingredients,Soft,Minced,Pureed,On the side",
+    [
+        [dish, "", cell(dishes[dish]), *(texture_cell(dish, each) for each in TEXTURES), cell(sides[dish])]
+        for dish in dishes
+    ],
 )
 write(
     "residents",
@@ -139,6 +144,17 @@ def is_barred(resident, dish):
     return is_avoided or not can_be_made(dish, texture_of[resident])
 
 
+@functools.cache
+def left_off(resident, dish):
+    return [side for side in sides[dish] if inside(side) & set(residents[resident]["dislikes"])]
+
+
+def remains(resident, dish):
+    kept = [food for food in dishes[dish] + parts.get(dish, []) if food not in left_off(resident, dish)]
+    return added(dish, texture_of[resident]).union(*map(inside, kept))
+
+
+@functools.cache
 def can_have(resident, dish):
     tastes = residents[resident]
     if not dishes[dish] or inside(dish) & {"blank", "unlisted"} or is_barred(resident, dish):
@@ -147,7 +163,7 @@ def can_have(resident, dish):
         return False
     if dish in tastes["dislikes"]:
         return False
-    return dish in tastes["likes"] or not plate(resident, dish) & set(tastes["dislikes"])
+    return dish in tastes["likes"] or not remains(resident, dish) & set(tastes["dislikes"])
 
 
 def expected_checks(dish):
@@ -163,6 +179,13 @@ def expected_textures(dish):
         served = [who for who in residents if texture_of[who] == texture and not is_barred(who, dish)]
         if served:
             yield texture, ", ".join(served), ", ".join(additions[dish, texture])
+
+
+def expected_sides(dish):
+    for side in sides[dish]:
+        served = [who for who in residents if can_have(who, dish) and side in left_off(who, dish)]
+        if served:
+            yield side, ", ".join(served)
 
 
 def named(heading, text):
@@ -189,6 +212,7 @@ for offer, section in zip(menu.values(), sections, strict=True):
         text = " ".join(block.split())
         checks = re.findall(r'CHECK for (.*?): does "(.*?)" contain "(.*?)"\?', text)
         assert sorted(checks) == sorted(expected_checks(dish)), block
+        assert re.findall(r"WITHOUT (.*?) for (R\d+(?:, R\d+)*)", text) == list(expected_sides(dish)), block
         lines = re.findall(r"(SOFT|MINCED|PUREED) for (.*?): make (\d+)(?:, adding ([^A-Z]*[^A-Z ]))?", text)
         assert [(line[0].lower(), line[1], line[3]) for line in lines] == list(expected_textures(dish)), block
         for texture, served, count, _ in lines:
