@@ -393,7 +393,9 @@ test "each replacement on the screen does what it would do to the model" (
     line => line.starts_with("Now: {now[0]} none, {now[1]} same again, {now[2]} one ")
   )
 
-  rows = lines.filter(line => dish_names.has(line.cut(' ').0))
+  // In the panel below, a line that's wrapped may begin with a dish's name too.
+  table_end = lines.find_where(line => line.starts_with("╰")) else panic("there's no panel")
+  rows = lines[..table_end].filter(line => dish_names.has(line.cut(' ').0))
   expect rows.map(row => Text(row.cut(' ').0)).sorted()
     == dish_names
       .filter(dish => dish.contains(search) and not model.menu[sitting].has(dish))
