@@ -53,3 +53,17 @@ pub fn Helping.new(
   contents = foods_of(finds)
   Helping { sources, finds, contents }
 }
+
+pub proof fn each_source_is_found(
+  helping: Helping,
+  pantry: Pantry,
+  linked: Pantry,
+  name: Text,
+  sides: [Text],
+  food: Text,
+) {
+  require is_helping(helping, pantry, linked, name, sides), helping.sources.has(food), food != name
+  claim helping.finds.has(Find { food, is_named: true })
+
+  prove is_start(pantry, name, sides, helping.sources, Find { food, is_named: true })
+}

@@ -1,8 +1,10 @@
 // The home's dishes and residents, and whether each dish is an option for each resident.
 import ./cycle { Meal }
 import ./groups { is_kind_of }
-import ./helping { Helping, is_helping }
-import ./pantry { Find, Pantry, are_foods_of, foods_of, is_complete, is_grounded, key, parts }
+import ./helping { Helping, each_source_is_found, is_helping }
+import ./pantry {
+  Find, Pantry, are_foods_of, foods_of, is_closed, is_complete, is_grounded, key, parts,
+}
 import ./texture { Texture, special_textures }
 
 // `ingredients` holds keys. If it's empty, nobody has said what's in the dish.
@@ -489,6 +491,64 @@ pub proof fn no_addition_does_harm(home: Home, resident: Size, dish: DishId, tra
   prove version.contents.has(trail[trail.size - 1])
 }
 
+// However far you follow a trail into a side, anything that a resident dislikes takes it off their
+// option.
+pub proof fn no_side_hides_a_dislike(
+  home: Home,
+  resident: Size,
+  dish: DishId,
+  side: Size,
+  trail: [Text],
+) {
+  require resident < home.residents.size, Int(dish) < home.dishes.size
+  require side < home.dishes[dish].sides.size, trail.size > 0, is_trail(home, trail)
+  require trail[0] == home.dishes[dish].sides[side], trail[0] != home.analyses[Int(dish)].key
+  claim if can_have(home, resident, dish)
+      and home.residents[resident].dislikes.has(trail[trail.size - 1]) {
+    home.goes_without(resident, dish, side)
+  }
+
+  analysis = home.analyses[Int(dish)]
+  helping = analysis.sides[side]
+  each_source_is_found(
+    helping,
+    home.pantry,
+    home.linked,
+    analysis.key,
+    home.dishes[dish].sides,
+    trail[0],
+  )
+  no_helping_hides_a_food(home, helping, trail)
+}
+
+// Leaving sides off excuses nothing in the other ingredients, even the very food that's in a side.
+pub proof fn no_dislike_stays_on(home: Home, resident: Size, dish: DishId, trail: [Text]) {
+  require resident < home.residents.size, Int(dish) < home.dishes.size
+  require trail.size > 0, is_trail(home, trail), trail[0] != home.analyses[Int(dish)].key
+  require home.dishes[dish].ingredients.has(trail[0]), not home.dishes[dish].sides.has(trail[0])
+  claim if can_have(home, resident, dish)
+      and home.residents[resident].dislikes.has(trail[trail.size - 1]) {
+    home.residents[resident].likes.has(home.analyses[Int(dish)].key)
+  }
+
+  analysis = home.analyses[Int(dish)]
+  if home.dishes[dish].sides.is_empty() {
+    no_depth_hides_a_food(home, dish, trail)
+  } else {
+    each_source_is_found(
+      analysis.rest,
+      home.pantry,
+      home.linked,
+      analysis.key,
+      home.dishes[dish].sides,
+      trail[0],
+    )
+    no_helping_hides_a_food(home, analysis.rest, trail)
+  }
+
+  prove analysis.rest.contents.has(trail[trail.size - 1])
+}
+
 // Every dish can be made regular, and nothing is added to it then.
 pub proof fn regular_is_as_listed(home: Home, dish: DishId) {
   require Int(dish) < home.dishes.size
@@ -531,6 +591,15 @@ proof fn no_depth_hides_a_food(home: Home, dish: DishId, trail: [Text]) {
 
   analysis = home.analyses[Int(dish)]
   each_food_is_found(home, analysis.sources, analysis.finds, trail)
+}
+
+proof fn no_helping_hides_a_food(home: Home, helping: Helping, trail: [Text]) {
+  require is_closed(home.linked, helping.finds), are_foods_of(helping.contents, helping.finds)
+  require trail.size > 0, is_trail(home, trail)
+  require helping.finds.has(Find { food: trail[0], is_named: true })
+  claim helping.contents.has(trail[trail.size - 1])
+
+  each_food_is_found(home, trail[..1], helping.finds, trail)
 }
 
 proof fn each_food_is_found(home: Home, sources: [Text], finds: [Find], trail: [Text]) {
