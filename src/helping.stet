@@ -64,6 +64,4 @@ pub proof fn each_source_is_found(
 ) {
   require is_helping(helping, pantry, linked, name, sides), helping.sources.has(food), food != name
   claim helping.finds.has(Find { food, is_named: true })
-
-  prove is_start(pantry, name, sides, helping.sources, Find { food, is_named: true })
 }

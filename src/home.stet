@@ -535,18 +535,8 @@ pub proof fn no_dislike_stays_on(home: Home, resident: Size, dish: DishId, trail
   if home.dishes[dish].sides.is_empty() {
     no_depth_hides_a_food(home, dish, trail)
   } else {
-    each_source_is_found(
-      analysis.rest,
-      home.pantry,
-      home.linked,
-      analysis.key,
-      home.dishes[dish].sides,
-      trail[0],
-    )
     no_helping_hides_a_food(home, analysis.rest, trail)
   }
-
-  prove analysis.rest.contents.has(trail[trail.size - 1])
 }
 
 // Every dish can be made regular, and nothing is added to it then.
