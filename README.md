@@ -47,7 +47,7 @@ names in a cell with semicolons, commas or line breaks. Case doesn't matter.
 | File | Columns | A row |
 |-|-|-|
 | ingredients.csv | Ingredient, Contains, and optionally Kind of | `white sauce,butter; flour; milk,` |
-| dishes.csv | Dish, Meals, Ingredients, and optionally Soft, Minced, Pureed | `Fish pie,lunch; supper,haddock; mash,yes,no,cream` |
+| dishes.csv | Dish, Meals, Ingredients, and optionally Soft, Minced, Pureed, On the side | `Fish pie,lunch; supper,haddock; mash; peas,yes,no,cream,peas` |
 | residents.csv | Resident, Likes, Dislikes, Avoids, and optionally Texture | `Doris,chicken,prunes,milk,soft` |
 
 - **List every ingredient.** A plain one says so: `milk,nothing else`. One that's missing, or whose
@@ -91,16 +91,41 @@ whose portions are part of the dish's Make:
                           SOFT for Ed: make 0
                           PUREED for Cy: make 1, adding gravy, cream
 
+## On the side
+
+A dish's "On the side" cell lists those of its Ingredients that are served separately, and may be
+blank. The sheet is refused if it names anything else, or all of them.
+
+A side is left off for a resident who dislikes it, or anything in it at any depth. The dish is then
+judged on what remains, for their likes too. Other sides stay on, and so does whatever is added for
+their texture. Nothing is left off a dish where it's an ingredient of another.
+
+**Only a dislike leaves a side off.** A side with something that a resident must avoid still rules out
+the whole dish for them, and one with an unknown ingredient rules it out for everyone.
+
+In example/, Cyril dislikes the onion in the gravy. An open sitting shows his option as `Sausage and
+mash (without gravy)`, and page 4 shows a dish's sides. The kitchen's sheet has a line for each side,
+which names everyone who'd have the dish without it, whichever dish they're forecast to take:
+
+      Make Least  Most
+         3     0     5  Sausage and mash
+                          Never for: Beryl, Doris, Edna, Farida, Ivor
+                          WITHOUT gravy for Cyril
+
 ## What's proved
 
 These hold for the ingredients, dishes, residents and menu as they were read. They say nothing of a
 call that crashes, and they take on trust which spellings are the same name.
 
-- A dish is never an option for someone who avoids one of its ingredients, however deep in a sauce.
-  Where a dish and an ingredient share a name, that goes for what either row lists. It's nobody's
-  option if any ingredient is unknown, or if it lists none. Otherwise it is an option, unless it
-  can't be made in the resident's texture, or they avoid or dislike it by name, or they dislike
-  something in it and don't like it by name.
+- A dish is never an option for someone who avoids one of its ingredients, however deep in a sauce,
+  and even on the side. Where a dish and an ingredient share a name, that goes for what either row
+  lists. It's nobody's option if any ingredient is unknown, or if it lists none. Otherwise it is an
+  option, unless it can't be made in the resident's texture, or they avoid or dislike it by name, or
+  they dislike something that stays on their plate and don't like it by name.
+- A side is left off an option exactly when the resident dislikes it or something in it, at any
+  depth. The rest of the dish, its other sides and their additions stay on the plate. The residents
+  who are found for a side's WITHOUT line are exactly those who have the dish as an option with that
+  side left off. Printing that line each time the dish is served is only tested.
 - A dish can be made in a texture exactly when its row offers that texture and all that's added is
   known, at any depth. Every dish can be made regular, with nothing added. Additions count as
   ingredients for residents of that texture and no others, and don't reach another dish. So a dish
@@ -141,15 +166,15 @@ call that crashes, and they take on trust which spellings are the same name.
 
 ## What's only tested
 
-- **Reading the sheets,** including their groups and textures, and matching names.
+- **Reading the sheets,** including their groups, textures and sides, and matching names.
 - **The screen and the printed pages:** that the proved answers are drawn in the right places, and
-  that each key does its job. The grid, an open sitting, the residents' totals, the replacements, the
-  wall menus with their marks, and the kitchen's warnings and texture lines are compared with a
-  separate model, on small random homes. The printed kitchen counts, warnings and texture lines are
-  compared with another, for 500 residents and 1,000 dishes. At that size, loading or printing takes
-  a second or two, and other keys about 50 ms or less. The lists of names under the ranking and the
-  dishes are read back at 80 by 24, for up to 60 residents. The textures on pages 3 and 4, and the
-  reasons in an open sitting, are read back for a small home.
+  that each key does its job. The grid, an open sitting, the residents' totals, the replacements,
+  the wall menus with their marks, and the kitchen's warnings, texture lines and WITHOUT lines are
+  compared with a separate model, on small random homes. The printed kitchen counts and those lines
+  are compared with another, for 500 residents and 1,000 dishes. At that size, loading or printing
+  takes a second or two, and other keys about 50 ms or less. The lists of names under the ranking
+  and the dishes are read back at 80 by 24, for up to 60 residents. The textures and sides on pages
+  3 and 4, and the reasons in an open sitting, are read back for a small home.
 - **Saving,** and putting back a menu.csv that has gone missing. Both are tried against crashes,
   failing disks and two meetings at once. Each save checks first that the file hasn't changed.
 - **Undo,** and that `r` and `p` take in what has changed in the sheets.

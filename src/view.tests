@@ -128,7 +128,7 @@ test "a reload takes in a new food to avoid, or says what's wrong" {
 test "a copy is forgotten if the dishes have moved" {
   var meeting = Meeting.new()
   _ = meeting.press("c")
-  edit_sheet("dishes.csv", "Porridge,", "Kippers,,fish\nPorridge,")
+  edit_sheet("dishes.csv", "Porridge,", "Kippers,,fish,\nPorridge,")
   expect meeting.press("r{right}v").contains("Press c to copy")
 }
 
@@ -269,7 +269,7 @@ test "a menu that was changed on disk isn't printed unseen" {
 test "the same menu is printed, however its sheets were saved again" {
   var meeting = Meeting.new()
   edit_sheet("menu.csv", "Porridge\n", "PORRIDGE\r\n")
-  edit_sheet("dishes.csv", "Porridge,", "Kippers,,fish\nporridge,")
+  edit_sheet("dishes.csv", "Porridge,", "Kippers,,fish,\nporridge,")
   expect meeting.press("p").contains("Wrote menus.txt")
   expect meeting.press("r").contains("Reloaded. ") and not Fs.files.has("home/menu-kept-1.csv")
 }
@@ -682,4 +682,12 @@ test "however many sides a dish has, they can all be read at 80 by 24" {
 
   _ = meeting.press("4{down.repeat(4)}")
   expect unwrapped(meeting.read_panel()["On the side"]) == sides.join(", ")
+}
+
+test "in the example, Cyril has Sausage and mash without gravy" {
+  expect screen_after("p").contains("Wrote menus.txt and kitchen.txt")
+  printed = words_on(Fs.files["home/printed/kitchen.txt"].utf8() else panic("it's text"))
+  expect printed.contains(
+    "Sausage and mash Never for: Beryl, Doris, Edna, Farida, Ivor WITHOUT gravy for Cyril"
+  )
 }
