@@ -114,55 +114,68 @@ which names everyone who'd have the dish without it, whichever dish they're fore
 
 ## What's proved
 
-These hold for the ingredients, dishes, residents and menu as they were read. They say nothing of a
-call that crashes, and they take on trust which spellings are the same name.
+These rules hold for the sheets as the program read them. They take on trust which spellings are the
+same name, and say nothing of a crash. What's proved is the answer that's worked out, such as who
+belongs on a line of the kitchen's sheet. **Reading the sheets, and putting each answer on the screen
+or on paper, are only tested.**
 
-- A dish is never an option for someone who avoids one of its ingredients, however deep in a sauce,
-  and even on the side. Where a dish and an ingredient share a name, that goes for what either row
-  lists. It's nobody's option if any ingredient is unknown, or if it lists none. Otherwise it is an
-  option, unless it can't be made in the resident's texture, or they avoid or dislike it by name, or
-  they dislike something that stays on their plate and don't like it by name.
-- A side is left off an option exactly when the resident dislikes it or something in it, at any
-  depth. The rest of the dish, its other sides and their additions stay on the plate. The residents
-  who are found for a side's WITHOUT line are exactly those who have the dish as an option with that
-  side left off. Printing that line each time the dish is served is only tested.
-- A dish can be made in a texture exactly when its row offers that texture and all that's added is
-  known, at any depth. Every dish can be made regular, with nothing added. Additions count as
-  ingredients for residents of that texture and no others, and don't reach another dish. So a dish
-  is never an option for someone who avoids anything that's added for them.
-- In all of that, an ingredient holds its groups and all that they hold, and a group that's named
-  counts as every member, at any depth. So a dish that names a group is never an option for someone
-  who avoids a member, or anything in one. Belonging to a group doesn't bring in its other members.
-- The residents who are found for the kitchen's "Never for" are exactly those whose texture the dish
-  can't be made in, and those who avoid the dish, something in it or something that's added for
-  them, by either sheet or by a group, at any depth. Its "Most" is the number for whom the dish is
-  an option.
-- Everyone is found either for their own texture's line or for "Never for", never for both, and for
-  no other texture's line. Printing those lines, with their numbers and additions, is only tested.
-- Given a doubt about a dish's name, something in it or an addition, the residents who are found for
-  its CHECK line are exactly those who'd be given the doubted food, avoid what it sounds like or a
-  group of that at any depth, and aren't under "Never for". Finding the doubts, and printing each
-  under its dish, are only tested.
+**What's in a dish**
+
+- A dish holds its ingredients and all that's in them, however deep in a sauce, and even on the side.
+  A dish and an ingredient that share a name hold what either row lists.
+- An ingredient also holds its groups and all that they contain, but not their other members. A group
+  that a dish or a sauce names counts as every member, at any depth.
+- Every dish can be made regular, with nothing added. It can be made in another texture exactly when
+  its row offers that texture and all that's added is known.
+- Additions count as part of the dish for residents of that texture alone. They don't reach another
+  dish that has this one in it.
+
+**Who can have it**
+
+- A dish is never an option for someone who avoids it or anything in it, or if it can't be made in
+  their texture. It's nobody's option if any ingredient is unknown, or if it lists none.
+- Otherwise only a dislike rules it out: of the dish by name, or of something that stays on their
+  plate. Liking the dish by name outweighs the second, but not the first.
+- A side is left off an option exactly when the resident dislikes it or something in it. All else
+  stays on the plate, so the same food may still be in another ingredient, or added for their texture.
+
+**The kitchen's sheet**
+
+- The forecast counts each resident once, for a dish that they can have, or else lists them as having
+  nothing. A dish's "Most" is the number for whom it's an option.
+- "Never for" has exactly those who avoid the dish or something in it, and those whose texture it
+  can't be made in.
+- Someone who needs a texture is on that texture's line or under "Never for". They're never in both
+  places, nor on another texture's line.
+- A side's WITHOUT line has exactly those who have the dish as an option with that side left off.
+- A CHECK line asks whether one food contains another. It has exactly those who avoid the second food
+  or one of its groups, unless they're under "Never for". If the first food is only an addition, it
+  has just those for whom that's added. A side counts even when it's left off. **Noticing that a CHECK
+  line is needed is only tested,** so a dish without one may still hold something that the sheets miss.
+
+**Ratings and replacements**
+
 - A resident is rated as having no option, one option or a choice exactly when that's so. A choice
-  is two different dishes. Their totals for the cycle count each rating correctly.
+  is two different dishes. Their totals for the cycle are counted correctly.
 - Their one option is rated a repeat exactly when it's also their only one at another sitting within
-  seven days, including across the join between the last week and the first. The list of those other
-  sittings has every one of them, once, and no others.
-- A sitting's cell says "ok", and it's counted as ok, exactly when it has a dish and everyone has a
-  choice. Its worst rating, and how many residents have that, are worked out correctly. The search
-  that `n` makes stops at the next sitting that isn't ok, if there is one.
+  seven days, even across the join between the last week and the first. Each of those sittings is
+  listed once, and no other is.
+- A sitting is "ok" exactly when it has a dish and everyone has a choice. Its worst rating, and how
+  many residents have that, are correct. The search that `n` makes stops at the next sitting that
+  isn't ok, if there is one.
 - The ranking has each dish for the meal that the sitting doesn't already offer, once, and no other.
-  The order is: fewest left with nothing, then most with a choice, then fewest repeats. Each
-  forecast is how the residents would then stand at that sitting, and those whom it helps or hurts
-  are exactly those whose rating would rise or fall.
-- The kitchen's forecast counts each resident once, for a dish that they can have, or else lists
-  them as having nothing.
-- `p` leaves the menu on the screen as it is, and prints no other menu, nor an empty one. A reload
-  changes the menu only once its copy of the old one has been saved, and that copy is always a new
-  file. The step that makes a change shows it only if the save succeeded.
-- When a meeting ends, the program looks for the screen's menu in menu.csv, unless it's empty. If it
-  doesn't find it there, it saves a copy or reports a failure. That look, and what any save leaves
-  on the disk, are only tested.
+  The order is: fewest left with nothing, then most with a choice, then fewest repeats.
+- Each replacement gives the ratings that the residents would then have at that sitting. It helps or
+  hurts exactly those whose rating there would rise or fall. Ratings at other sittings aren't counted.
+
+**Keeping the menu**
+
+- `p` leaves the menu on the screen as it is, and prints no other menu, nor an empty one.
+- The step that makes a change shows it only if the save succeeded. A reload changes the menu only
+  once a copy of the old one has been saved, always as a new file.
+- When a meeting ends, the program looks for the screen's menu in menu.csv, unless that menu is empty.
+  If it doesn't find it, it saves a copy or reports a failure. Whether it looks correctly, and what any
+  save leaves on the disk, are only tested.
 
 ## What's only tested
 
@@ -179,5 +192,5 @@ call that crashes, and they take on trust which spellings are the same name.
   failing disks and two meetings at once. Each save checks first that the file hasn't changed.
 - **Undo,** and that `r` and `p` take in what has changed in the sheets.
 - The order of tied replacements, which of their options a resident is forecast to take, the
-  kitchen's "Least" and "Keep for", the dishes that a resident is "left with", and the doubts on
-  page 5.
+  kitchen's "Least" and "Keep for", the portions and additions on its texture lines, the dishes that
+  a resident is "left with", and the doubts on page 5.
