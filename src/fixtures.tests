@@ -92,6 +92,16 @@ pub fn Sheets.changing(self, before: Str, after: Str) -> Sheets {
   }
 }
 
+// The menu's sheet, with these dishes at the first lunch and nothing else.
+pub fn menu_of(lunch: [Str]) -> Text {
+  "Week,Day,Meal,Dish\n" + lunch.map(dish => "1,Monday,lunch,\"{dish}\"\n").join("")
+}
+
+// The ingredients' sheet, with a row for each of these that says it's plain.
+pub fn all_plain(foods: [Str]) -> Text {
+  "Ingredient,Contains\n" + foods.map(food => "\"{food}\",nothing else\n").join("")
+}
+
 // A home in which three residents need a texture. The dishes are served at the first lunch.
 pub fn textured(lunch: [Str] = ["Cottage pie", "Roast chicken", "Toast"]) -> Sheets {
   Sheets {
@@ -124,7 +134,7 @@ pub fn textured(lunch: [Str] = ["Cottage pie", "Roast chicken", "Toast"]) -> She
       Cy,,,,Puréed
       Di,,,flour,minced
       """,
-    menu: "Week,Day,Meal,Dish\n" + lunch.map(dish => "1,Monday,lunch,{dish}\n").join(""),
+    menu: menu_of(lunch),
   }
 }
 
@@ -155,7 +165,7 @@ pub fn with_sides(lunch: [Str] = ["Roast beef", "Hotpot"]) -> Sheets {
       Cy,,onion,,pureed
       Di,,,,
       """,
-    menu: "Week,Day,Meal,Dish\n" + lunch.map(dish => "1,Monday,lunch,{dish}\n").join(""),
+    menu: menu_of(lunch),
   }
 }
 

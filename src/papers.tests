@@ -1,6 +1,6 @@
 import ./fixtures {
   fish_pie, grouped_ingredients, mystery, omelette, plan_from, plan_of, soup, Sheets, textured,
-  with_sides,
+  with_sides, all_plain, menu_of,
 }
 import ./home { Dish, Resident }
 import ./menu { Menu }
@@ -451,4 +451,66 @@ test "a side's line is wrapped, however long its name, and the wall doesn't chan
   expect Paper.kitchen.render(long.plan()).lines().all(line => line.size <= page_width)
   expect Paper.menus.render(sheets.plan())
     == Paper.menus.render(sheets.changing("yes,gravy; peas", "yes,").plan())
+}
+
+// Jerk chicken lists a dish that has coconut, which Ann avoids.
+fn jerk_chicken(served: [Str] = ["Rice, peas", "Jerk chicken"]) -> Sheets {
+  Sheets {
+    ingredients: all_plain(["rice", "peas", "coconut", "chicken", "ham", "egg"]),
+    dishes: """
+      Dish,Meals,Ingredients,Pureed
+      "Rice, peas",,rice; peas; coconut,
+      Jerk chicken,,"chicken; Rice, peas",
+      "Ham, egg",,"ham, egg",
+      """,
+    residents: "Resident,Likes,Dislikes,Avoids,Texture\nAnn,,,coconut,\nBob,,,,",
+    menu: menu_of(served),
+  }
+}
+
+fn page_5(sheets: Sheets) -> List<Text> { checks.doubts(sheets.plan().home.value) }
+
+test "a comma in a dish's name hides nothing from a dish that lists it" {
+  expect lunch(jerk_chicken()) == [
+    "1 1 1 Rice, peas",
+    "Keep for: Bob",
+    "Never for: Ann",
+    "0 0 0 Jerk chicken",
+    "FOR NOBODY: we don't know what's in rice, peas",
+    "Never for: Ann",
+    "NO OPTION for 1: Ann",
+  ]
+  expect page_5(jerk_chicken())
+    == ["Jerk chicken suits nobody: we don't know what's in rice, peas."]
+}
+
+test "nor does it hide an unknown ingredient" {
+  lines = lunch(jerk_chicken().changing("peas; coconut", "peas; stock cube"))
+  expect lines[..3]
+    == ["0 0 0 Rice, peas", "FOR NOBODY: we don't know what's in stock cube", "0 0 0 Jerk chicken"]
+  expect lines[3].starts_with("FOR NOBODY: we don't know what's in rice, peas, stock cube")
+}
+
+test "a dish's name counts in an ingredient's Contains" {
+  var sheets = jerk_chicken(["Jerk chicken"]).changing("chicken; Rice, peas", "chicken; stuffing")
+  sheets.ingredients.add("stuffing,\"Rice, peas\"")
+  expect lunch(sheets) == [
+    "0 0 0 Jerk chicken",
+    "FOR NOBODY: we don't know what's in rice, peas (in stuffing)",
+    "Never for: Ann",
+    "NO OPTION for 2: Ann, Bob",
+  ]
+}
+
+test "a dish's name counts in a texture's cell" {
+  sheets = jerk_chicken(["Jerk chicken"])
+    .changing(`"chicken; Rice, peas",`, `chicken,"Rice, peas"`)
+    .changing("Ann,,,coconut,", "Ann,,,coconut,pureed")
+  expect lunch(sheets)
+    == ["1 1 1 Jerk chicken", "Keep for: Bob", "Never for: Ann", "NO OPTION for 1: Ann"]
+}
+
+test "a dish isn't named by its pieces with a semicolon between them, or in its own row" {
+  sheets = jerk_chicken(["Jerk chicken", "Ham, egg"]).changing("; Rice, peas", "; rice; peas")
+  expect lunch(sheets) == ["1 0 2 Jerk chicken", "1 0 2 Ham, egg"]
 }
