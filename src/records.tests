@@ -1,3 +1,5 @@
+import ./fixtures { Sheets, all_plain, menu_of }
+import ./home { DishId }
 import ./sheet { Problem }
 
 fn pantry_of(rows: Str) -> Pantry { read_pantry("Ingredient,Contains\n{rows}") }
@@ -73,6 +75,65 @@ test "an ingredient that's accepted is found wherever its name is copied" (
     dishes = read_dishes("Dish,Meals,Ingredients\nStew,,\"{cell}\"", pantry)
     expect pantry.contents(dishes[0].ingredients).has("soya")
   }
+}
+
+// Rice and peas have rows as ingredients, and mashed has none.
+type Piece = rice | peas | mashed
+type Pieces = List<Piece> where 1 <= it.size <= 3
+type Cell = ingredients | soft | minced | pureed | contains
+
+table Comma | text: Str {
+  spaced    | ", "
+  tight     | ","
+  loose     | " , "
+  doubled   | ",, "
+}
+
+table Setting | pattern: Str {
+  alone       | "#"
+  semicolons  | "beef; #; beef"
+  own_line    | "beef\n#"
+  first       | "#, beef"
+  last        | "beef, #"
+}
+
+// Stew lists the other dish in this cell, and that dish has coconut, which only Ann avoids.
+fn stew_with(dish: Str, cell: Cell, written: Str, more_ingredients: [Str]) -> Sheets {
+  row = match cell {
+    :ingredients => "\"{written}\",yes,yes,yes"
+    :soft => "beef,\"{written}\",,"
+    :minced => "beef,,\"{written}\","
+    :pureed => "beef,,,\"{written}\""
+    :contains => "stuffing,yes,yes,yes"
+  }
+
+  texture = if cell is :ingredients | :contains { "" } else { cell.name }
+  Sheets {
+    ingredients: all_plain(["rice", "peas", "beef", "coconut"] + more_ingredients)
+      + "stuffing,\"{written}\"",
+    dishes: "Dish,Meals,Ingredients,Soft,Minced,Pureed\nStew,,{row}\n\"{dish}\",,coconut,,,",
+    residents: "Resident,Likes,Dislikes,Avoids,Texture\nAnn,,,coconut,{texture}\nBob,,,,{texture}",
+    menu: menu_of(["Stew"]),
+  }
+}
+
+test "a dish is found wherever its name is written, whatever commas are in it or round it" (
+  pieces: Pieces,
+  commas: [Comma; 2],
+  cell: Cell,
+  setting: Setting,
+  is_whole_cell_an_ingredient: Bool,
+) {
+  words = pieces.map(piece => piece.name)
+  written = setting.pattern.replace("#", words.join(commas[0].text).upper_ascii())
+  has_row = is_whole_cell_an_ingredient and setting is :first | :last
+  sheets =
+    stew_with(words.join(commas[1].text), cell, written, if has_row { [written] } else { [] })
+  home = sheets.plan().home
+  expect home.verdict(0, DishId(0)) == :avoided
+
+  // A dish in another is unknown, unless it has a row as an ingredient too.
+  expect home.verdict(1, DishId(0)).is_option == (pieces is [:rice | :peas])
 }
 
 fn grouped(rows: Str) -> Pantry { read_pantry("Ingredient,Contains,Kind of\n{rows}") }

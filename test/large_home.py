@@ -60,6 +60,13 @@ additions = {
 }
 # Most dishes have sides, though never all of their ingredients.
 sides = {dish: rng.sample(sorted(set(listed)), rng.randrange(len(set(listed)) or 1)) for dish, listed in dishes.items()}
+# Some dishes are called by two foods and a comma. A cell that has such a name is read both ways.
+for n in range(100, 300, 2):
+    dishes[f"{plain[n]}, {plain[n + 1]}"] = [plain[n], plain[n + 1], plain[n - 50]]
+    sides[f"{plain[n]}, {plain[n + 1]}"] = []
+for dish, inner in [("dish 0007", "food 0100, food 0101"), ("dish 0019", "food 0102, food 0103")]:
+    dishes[dish].append(inner)
+    only_dishes.add(inner)
 
 
 def write(name, header, rows):
