@@ -10,7 +10,8 @@ These were decided without the owner.
   side still makes a dish "FOR NOBODY". To change that, those rules have to be reworded first.
 
 ## Rules that must always hold
-1. A dish with something that I must avoid, even deep in its sauce, is never counted as my option.
+1. A dish with something that I must avoid, even deep in its sauce, is never counted as my option,
+   whatever commas are in its parts' names.
 2. A dish with an ingredient that nobody can vouch for is never counted as anyone's option.
 3. If I'm left with one option or none, the screen says so. One dish listed twice isn't a choice.
 4. If my only option keeps coming round, it's noticed, even from the last week into the first.
@@ -98,6 +99,9 @@ These were decided without the owner.
 - If the commas in a cell could be part of a listed name, as "stock, chicken" is in "stock, chicken,
   rice", the cell is read both ways. So avoiding "Ham, egg and chips, milk" is refused until a
   semicolon is used.
+- A dish's name is a listed one in another dish's Ingredients and texture cells, in an ingredient's
+  Contains and in a resident's cells. It isn't under "Kind of", or in the dish's own row, unless an
+  ingredient has that name too.
 - A listed name such as "milk, coconut" that fills a cell or stands between semicolons is one name,
   unless "milk" and "coconut" are both listed too. Someone who meant both gets only a doubt.
 - Semicolons and line breaks always separate names. An ingredient whose own name has one is refused,

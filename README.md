@@ -65,6 +65,9 @@ names in a cell with semicolons, commas or line breaks. Case doesn't matter.
   isn't listed is refused, since a misspelling would match nothing.
 - A dish and an ingredient with the same name are one food, which holds all that either row lists.
   Give them different names if they differ.
+- A dish's name counts in another dish's row and in an ingredient's Contains, commas or not. If
+  there's a dish "Rice, peas", then `rice, peas` there names it, and what has it suits nobody unless
+  it has a row in ingredients.csv too. Write `rice; peas` for just the two foods.
 - In a text editor, put quotes round a cell that has commas.
 - A dish whose Meals is blank is suggested for any meal.
 

@@ -72,7 +72,7 @@ pub fn plan_from(
 pub data Sheets { ingredients: Text, dishes: Text, residents: Text, menu: Text }
 
 pub fn Sheets.plan(self) -> Plan {
-  pantry = records.read_pantry(@ingredients)
+  pantry = records.read_pantry(@ingredients, @dishes)
   var dishes = records.read_dishes(@dishes, pantry)
   residents = records.read_residents(@residents, records.food_names(pantry, dishes))
   var menu = menu_sheet.read_menu(@menu, edit dishes)

@@ -70,8 +70,10 @@ fn put_menu_back(folder: Path, seen: Seen) -> Bool {
 }
 
 fn read_sheets(folder: Path) -> Loaded {
-  pantry = records.read_pantry(io.read("{folder}/{ingredients_file}"))
-  var dishes = records.read_dishes(io.read("{folder}/{dishes_file}"), pantry)
+  ingredients_bytes = io.read("{folder}/{ingredients_file}")
+  dishes_bytes = io.read("{folder}/{dishes_file}")
+  pantry = records.read_pantry(ingredients_bytes, dishes_bytes)
+  var dishes = records.read_dishes(dishes_bytes, pantry)
   foods = records.food_names(pantry, dishes)
   residents = records.read_residents(io.read("{folder}/{residents_file}"), foods)
 

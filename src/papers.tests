@@ -496,7 +496,8 @@ test "a dish's name counts in an ingredient's Contains" {
   sheets.ingredients.add("stuffing,\"Rice, peas\"")
   expect lunch(sheets) == [
     "0 0 0 Jerk chicken",
-    "FOR NOBODY: we don't know what's in rice, peas (in stuffing)",
+    "FOR NOBODY: we don't know what's in rice, peas (in",
+    "stuffing)",
     "Never for: Ann",
     "NO OPTION for 2: Ann, Bob",
   ]

@@ -25,9 +25,11 @@ fn names_of(rows: [Row]) -> Set<Text> {
   names
 }
 
-pub fn read_pantry(bytes: [u8]) -> Pantry {
+// An ingredient may contain a dish, so this needs the names in the dishes' sheet too.
+pub fn read_pantry(bytes: [u8], dishes_bytes: [u8]) -> Pantry {
   rows = sheet.read(ingredients_file, bytes, ["Ingredient", "Contains"], optional: ["Kind of"])
-  names = Names.new(names_of(rows).keys())
+  names = names_of(rows).keys()
+  foods = Names.new(names + names_of(dish_rows(dishes_bytes)).keys())
   var pantry = Pantry {}
   for row in rows {
     name = key(row.cells[0])
@@ -37,7 +39,7 @@ pub fn read_pantry(bytes: [u8]) -> Pantry {
       fail row.problem("\"{name}\" has a semicolon or a line break in it, which separate names")
     }
 
-    pantry.makeups[name] = makeup_of(keys_in(row.cells[1], names))
+    pantry.makeups[name] = makeup_of(keys_in(row.cells[1], foods))
   }
 
   // "Gravy contains gravy" says nothing about what's in it, and mustn't pass for an answer. This
@@ -49,7 +51,7 @@ pub fn read_pantry(bytes: [u8]) -> Pantry {
     }
   }
 
-  pantry.groups = groups_of(rows, names)
+  pantry.groups = groups_of(rows, Names.new(names))
   pantry
 }
 
@@ -78,23 +80,31 @@ fn makeup_of(take parts: List<Text>) -> Makeup {
   if parts.is_empty() { :unknown } else if parts == [plain_mark] { :plain } else { :made_of(parts) }
 }
 
-pub fn read_dishes(bytes: [u8], pantry: Pantry) -> List<Dish> {
-  rows = sheet.read(dishes_file, bytes, ["Dish", "Meals", "Ingredients"], optional: [
+fn dish_rows(bytes: [u8]) -> List<Row> {
+  sheet.read(dishes_file, bytes, ["Dish", "Meals", "Ingredients"], optional: [
     "Soft", "Minced", "Pureed", "On the side",
   ])
-  _ = names_of(rows)
-  known = Names.new(pantry.makeups.keys())
+}
+
+pub fn read_dishes(bytes: [u8], pantry: Pantry) -> List<Dish> {
+  rows = dish_rows(bytes)
+  foods = Names.new(pantry.makeups.keys() + names_of(rows).keys())
   rows.map(row => {
     meals = keys_in(row.cells[1], Names.new([])).map(name => read_meal(row, name))
-    ingredients = keys_in(row.cells[2], known)
+
+    // "Ham, egg" may be made of "ham, egg". In its own row, its name counts only as an
+    // ingredient's.
+    own_name = key(row.cells[0])
+    except = if pantry.makeups.has(own_name) { none } else { some(own_name[..]) }
+    ingredients = keys_in(row.cells[2], foods, except)
     Dish {
       name: tidy(row.cells[0]),
       meals: if meals.is_empty() { copy Meal.all } else { meals },
       ingredients,
       sides: read_sides(row, row.cells[6], ingredients),
-      soft: additions_of(keys_in(row.cells[3], known)),
-      minced: additions_of(keys_in(row.cells[4], known)),
-      pureed: additions_of(keys_in(row.cells[5], known)),
+      soft: additions_of(keys_in(row.cells[3], foods, except)),
+      minced: additions_of(keys_in(row.cells[4], foods, except)),
+      pureed: additions_of(keys_in(row.cells[5], foods, except)),
     }
   })
 }

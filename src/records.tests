@@ -2,7 +2,9 @@ import ./fixtures { Sheets, all_plain, menu_of }
 import ./home { DishId }
 import ./sheet { Problem }
 
-fn pantry_of(rows: Str) -> Pantry { read_pantry("Ingredient,Contains\n{rows}") }
+const no_dishes = "Dish,Meals,Ingredients"
+
+fn pantry_of(rows: Str) -> Pantry { read_pantry("Ingredient,Contains\n{rows}", no_dishes) }
 fn dishes_of(rows: Str) -> List<Dish> { read_dishes("Dish,Meals,Ingredients\n{rows}", Pantry {}) }
 
 fn residents_of(rows: Str) -> List<Resident> {
@@ -136,7 +138,21 @@ test "a dish is found wherever its name is written, whatever commas are in it or
   expect home.verdict(1, DishId(0)).is_option == (pieces is [:rice | :peas])
 }
 
-fn grouped(rows: Str) -> Pantry { read_pantry("Ingredient,Contains,Kind of\n{rows}") }
+test "in its own row, a dish's name counts only if it's an ingredient's too" {
+  sheet = "Dish,Meals,Ingredients,Soft\n\"Ham, egg\",,\"ham, egg\",\"Ham,egg\""
+  dish = read_dishes(sheet, Pantry {})[0]
+  expect dish.ingredients == ["ham", "egg"] and dish.soft == ["ham", "egg"]
+  expect read_dishes(sheet, pantry_of("\"ham, egg\",pork"))[0].ingredients == ["ham, egg"]
+
+  pantry = pantry_of("milk,nothing else\n\"milk, coconut\",nothing else")
+  dishes = "{no_dishes}\nCoconut,,\"milk, coconut\"\nCurry,,\"milk, coconut\""
+  expect read_dishes(dishes, pantry).map(each => each.ingredients.join("; "))
+    == ["milk, coconut", "milk, coconut; milk; coconut"]
+}
+
+fn grouped(rows: Str) -> Pantry {
+  read_pantry("Ingredient,Contains,Kind of\n{rows}", no_dishes)
+}
 
 const fishes = """
   fish,nothing else,

@@ -85,7 +85,9 @@ pub fn Names.new(keys: [Text]) -> Names {
   Names { keys: Set.of(keys), with_commas }
 }
 
-pub fn Names.has(self, name: Str) -> Bool { @keys.has(name) }
+pub fn Names.has(self, name: Str, except: Str? = none) -> Bool {
+  name != except and @keys.has(name)
+}
 
 // The parts of a cell that no name can run across.
 pub fn phrases_of(cell: Str) -> List<Str> {
@@ -107,20 +109,20 @@ fn has_run(pieces: [Text], run: [Text]) -> Bool {
 
 // Returns the keys of the names in a cell, which are separated by semicolons, line breaks or
 // commas. A comma may also be part of a known name, as in "Ham, egg and chips". If it can be
-// read either way it's read both ways, so that no food is missed.
-pub fn keys_in(cell: Str, known: Names) -> List<Text> {
+// read either way it's read both ways, so that no food is missed. `except` doesn't count as known.
+pub fn keys_in(cell: Str, known: Names, except: Str? = none) -> List<Text> {
   var keys = List<Text>()
   for phrase in phrases_of(cell) {
     pieces = pieces_of(phrase)
-    is_one_name = known.has(key(phrase))
+    is_one_name = known.has(key(phrase), except)
     if is_one_name { keys.push_unique(key(phrase)) }
-    if not is_one_name or pieces.all(piece => known.has(piece)) {
+    if not is_one_name or pieces.all(piece => known.has(piece, except)) {
       for piece in pieces { keys.push_unique(piece) }
     }
 
     // "stock, chicken, rice" may be "stock, chicken" and rice.
     for (name, run) in known.with_commas {
-      if has_run(pieces, run) { keys.push_unique(name) }
+      if has_run(pieces, run) and name != except { keys.push_unique(name) }
     }
   }
 
