@@ -515,3 +515,50 @@ test "a dish isn't named by its pieces with a semicolon between them, or in its 
   sheets = jerk_chicken(["Jerk chicken", "Ham, egg"]).changing("; Rice, peas", "; rice; peas")
   expect lunch(sheets) == ["1 0 2 Jerk chicken", "1 0 2 Ham, egg"]
 }
+
+// Ann's cell may mean two foods, but coconut has no row, and an ingredient has the whole name.
+fn milk_puddings() -> Sheets {
+  Sheets {
+    ingredients: all_plain(["milk", "oats", "milk, coconut"]) + "cheese,milk",
+    dishes: """
+      Dish,Meals,Ingredients
+      Porridge,,oats; milk
+      Cheese board,,cheese
+      Flapjack,,oats
+      Oat pudding,,"milk; milk, coconut"
+      """,
+    residents: "Resident,Likes,Dislikes,Avoids\nAnn,,,\"milk, coconut\"",
+    menu: menu_of(["Porridge", "Cheese board", "Flapjack", "Oat pudding"]),
+  }
+}
+
+test "someone whose Avoids was read as one name is asked about its pieces" {
+  expect lunch(milk_puddings()) == [
+    "1 0 1 Porridge",
+    `CHECK for Ann: is "milk" avoided too?`,
+    "0 0 1 Cheese board",
+    `CHECK for Ann: is "milk" avoided too?`,
+    "0 0 1 Flapjack",
+    "0 0 0 Oat pudding",
+    "Never for: Ann",
+  ]
+  expect page_5(milk_puddings())
+    == [`Does Ann avoid "milk" too? "milk, coconut" was read as one name.`]
+}
+
+test "they aren't asked about a piece that their Avoids names" {
+  (before, after) =
+    each((`Ann,,,"`, `Ann,,,"milk; `), ("cheese,milk", "cheese,milk\ncoconut,nothing else"))
+  sheets = milk_puddings().changing(before, after)
+  expect lunch(sheets) == [
+    "0 0 0 Porridge",
+    "Never for: Ann",
+    "0 0 0 Cheese board",
+    "Never for: Ann",
+    "1 1 1 Flapjack",
+    "Keep for: Ann",
+    "0 0 0 Oat pudding",
+    "Never for: Ann",
+  ]
+  expect page_5(sheets).all(doubt => not doubt.contains("too?"))
+}
