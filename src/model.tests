@@ -22,8 +22,22 @@ const meals = ["Breakfast", "Lunch", "Supper"]
 
 const textures: List<Text> = ["soft", "minced", "pureed"]
 
-// The texture is blank if it's regular.
-data Person { likes: List<Text>, dislikes: List<Text>, avoids: List<Text>, texture: Text = "" }
+data Person {
+  likes: List<Text>,
+  dislikes: List<Text>,
+  avoids: List<Text>,
+  // More that they avoid: plain ingredients that are in no dish, and have names such as "egg, stew,
+  // fresh". These are the pieces before "fresh", which isn't listed.
+  avoids_as_one: List<List<Text>> = [],
+  // It's blank if it's regular.
+  texture: Text = "",
+}
+
+fn as_one(pieces: [Text]) -> Text { "{pieces.join(", ")}, fresh" }
+
+fn Person.may_avoid(self, food: Text) -> Bool {
+  @avoids_as_one.any(pieces => pieces.has(food)) and not @avoids.has(food)
+}
 
 data Model {
   // A plain ingredient has an empty list, and an unknown one has no entry.
@@ -78,6 +92,13 @@ fn Model.new(seed: u64) -> Model {
   // Some homes have no textures, and their sheets have no columns for them.
   if rng.below(3) > 0 { model.add_textures(edit rng) }
   if rng.below(3) > 0 { model.add_sides(edit rng) }
+  for edit person in model.residents {
+    for _ in 0..rng.below(3) {
+      pieces = some_of(edit rng, foods + dish_names[3..], 6)
+      if not pieces.is_empty() { person.avoids_as_one.push(pieces) }
+    }
+  }
+
   model
 }
 
@@ -129,6 +150,12 @@ fn Model.write_sheets(self) {
     ingredients.add("\n")
   }
 
+  for pieces in Set.of(@residents.flat_map(person => person.avoids_as_one)) {
+    ingredients.add(
+      "\"{as_one(pieces)}\",nothing else{if @kind_of.is_empty() { "" } else { "," }}\n"
+    )
+  }
+
   for name, parts in @dishes {
     dishes.add("{name},,\"{parts.join(", ")}\"")
     if has_textures {
@@ -142,7 +169,8 @@ fn Model.write_sheets(self) {
   var residents = "Resident,Avoids,Likes,Dislikes{if has_textures { ",Texture" } else { "" }}\n"
   var menu = "Week,Day,Meal,Dish\n"
   for at, person in @residents {
-    cells = [person.avoids.join(";"), person.likes.join(";"), person.dislikes.join(";")]
+    avoids = person.avoids_as_one.map(pieces => as_one(pieces)) + person.avoids
+    cells = ["\"{avoids.join(";")}\"", person.likes.join(";"), person.dislikes.join(";")]
     residents.add("{people[at]},{cells.join(",")}")
     residents.add(if has_textures { ",{person.texture}\n" } else { "\n" })
   }
@@ -504,6 +532,18 @@ fn Model.warnings(self, dish: Text) -> List<Text> {
     }
   }
 
+  for piece in foods + dish_names[3..] {
+    unsure = @names_where(person => {
+      person.may_avoid(piece)
+        and @is_barred(Person { ..person, avoids: [piece] }, dish)
+        and not @is_barred(person, dish)
+    })
+
+    if not unsure.is_empty() {
+      lines.push("CHECK for {unsure}: is \"{piece}\" avoided too?")
+    }
+  }
+
   lines.sorted()
 }
 
@@ -534,4 +574,18 @@ test "wherever a dish is served, the kitchen is told who is or may be at risk" (
   warnings = Map.of(dish_names, dish => (copy dish, model.warnings(dish)))
   expect printed.map(((dish, notes)) => (copy dish, notes.sorted()))
     == model.menu.flat_map(offer => offer.map(dish => (copy dish, copy warnings[dish])))
+}
+
+test "page 5 asks each resident once about each piece that they may have meant" (seed: u64) {
+  model = Model.new(seed)
+  var questions = List<Text>()
+  for at, person in model.residents {
+    for piece in (foods + dish_names[3..]).filter(food => person.may_avoid(food)) {
+      name = as_one(person.avoids_as_one.filter(pieces => pieces.has(piece))[0])
+      questions.push("Does {people[at]} avoid \"{piece}\" too? \"{name}\" was read as one name.")
+    }
+  }
+
+  expect model.open().doubts.value.filter(doubt => doubt.contains("too?")).sorted()
+    == questions.sorted()
 }

@@ -67,6 +67,8 @@ for n in range(100, 300, 2):
 for dish, inner in [("dish 0007", "food 0100, food 0101"), ("dish 0019", "food 0102, food 0103")]:
     dishes[dish].append(inner)
     only_dishes.add(inner)
+# Each resident also avoids two names with a comma, of which only the first piece is listed.
+tinned = {who: rng.sample(plain + list(dishes)[:30], 2) for who in residents}
 
 
 def write(name, header, rows):
@@ -78,6 +80,11 @@ def cell(names):
     return rng.choice([", ", ";"]).join(rng.choice([name, name.upper()]) for name in names)
 
 
+def tastes_cells(who):
+    likes, dislikes, avoids = map(cell, residents[who].values())
+    return likes, dislikes, "; ".join([avoids, *(f"{food}, tinned" for food in tinned[who])])
+
+
 def texture_cell(dish, texture):
     if (dish, texture) not in additions:
         return rng.choice(["", "no"])
@@ -87,6 +94,7 @@ def texture_cell(dish, texture):
 os.mkdir("home")
 ingredients = {food: "nothing else" for food in plain + list(sounds_like)}
 ingredients |= {sauce: cell(inner) for sauce, inner in parts.items()} | {"blank": ""}
+ingredients |= {f"{food}, tinned": "nothing else" for pieces in tinned.values() for food in pieces}
 write(
     "ingredients",
     "Ingredient,Contains,Kind of",
@@ -103,7 +111,7 @@ write(
 write(
     "residents",
     "Resident,Likes,Dislikes,Avoids,Texture",
-    [[name, *map(cell, tastes.values()), texture_of[name]] for name, tastes in residents.items()],
+    [[who, *tastes_cells(who), texture_of[who]] for who in residents],
 )
 write("menu", "Week,Day,Meal,Dish", [[*at, dish] for at, offer in menu.items() for dish in offer])
 
@@ -181,6 +189,15 @@ def expected_checks(dish):
             yield ", ".join(at_risk), oil, food
 
 
+def expected_pieces(dish):
+    unsure = {}
+    for who in residents:
+        for food in tinned[who]:
+            if food in plate(who, dish) and not is_barred(who, dish):
+                unsure.setdefault(food, []).append(who)
+    return [(", ".join(names), food) for food, names in unsure.items()]
+
+
 def expected_textures(dish):
     for texture in TEXTURES:
         served = [who for who in residents if texture_of[who] == texture and not is_barred(who, dish)]
@@ -217,6 +234,8 @@ for offer, section in zip(menu.values(), sections, strict=True):
         assert least <= make <= most == sum(dish in options[who] for who in residents), block
         assert named("Never for", block) == [who for who in residents if is_barred(who, dish)], block
         text = " ".join(block.split())
+        pieces = re.findall(r'CHECK for ([^:]*): is "(.*?)" avoided too\?', text)
+        assert sorted(pieces) == sorted(expected_pieces(dish)), block
         checks = re.findall(r'CHECK for (.*?): does "(.*?)" contain "(.*?)"\?', text)
         assert sorted(checks) == sorted(expected_checks(dish)), block
         assert re.findall(r"WITHOUT (.*?) for (R\d+(?:, R\d+)*)", text) == list(expected_sides(dish)), block
