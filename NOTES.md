@@ -103,7 +103,13 @@ These were decided without the owner.
   Contains and in a resident's cells. It isn't under "Kind of", or in the dish's own row, unless an
   ingredient has that name too.
 - A listed name such as "milk, coconut" that fills a cell or stands between semicolons is one name,
-  unless "milk" and "coconut" are both listed too. Someone who meant both gets only a doubt.
+  unless "milk" and "coconut" are both listed too.
+- Under Avoids, each listed piece of such a name raises a doubt, unless the cell names that very piece
+  too. Naming its group isn't enough. Page 5 asks once for each resident and piece, and quotes the
+  first of their names that has it.
+- After a dish's other CHECK lines comes one for each such piece, in the order that residents.csv first
+  raises them. It names those whom avoiding the piece would put under "Never for", and who aren't
+  there already, in the sheet's order, even if the dish isn't their option.
 - Semicolons and line breaks always separate names. An ingredient whose own name has one is refused,
   and a dish whose name has one is read as two names when it's copied into a cell.
 - A name that sounds like an avoided food, as "peanut oil" does like "peanuts", is raised as a doubt

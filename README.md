@@ -63,6 +63,11 @@ names in a cell with semicolons, commas or line breaks. Case doesn't matter.
   is still an option for someone who avoids almond, and nothing warns of it.
 - Likes, dislikes and foods to avoid can name ingredients or whole dishes. A food to avoid that
   isn't listed is refused, since a misspelling would match nothing.
+- **The sheets can't say whether "milk, coconut" is one food or two.** If that name is listed and one
+  of its pieces isn't, it's read as one name, so someone who avoids it **can still be given milk.**
+  Page 5 asks about each piece that's listed, and so does the kitchen's sheet under each dish that the
+  piece would rule out: `CHECK for Ann: is "milk" avoided too?`. A semicolon settles it, as in `milk;
+  coconut`, and so does a name without a comma, such as "coconut milk".
 - A dish and an ingredient with the same name are one food, which holds all that either row lists.
   Give them different names if they differ.
 - A dish's name counts in another dish's row and in an ingredient's Contains, commas or not. If

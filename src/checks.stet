@@ -5,11 +5,13 @@ import ./explain
 import ./home { DishId, Home }
 import ./pantry { foods_of }
 import ./records { dishes_file, food_names }
+import ./sheet { pieces_of }
 import ./texture { special_textures }
 
 // The most serious come first.
 pub fn doubts(home: Home) -> List<Text> {
   unlinked_names(home)
+    + one_name_or_two(home)
     + namesakes(home)
     + unknown_dishes(home)
     + unknown_versions(home)
@@ -113,6 +115,33 @@ fn singular(word: Str) -> Text {
   }
 
   word
+}
+
+fn one_name_or_two(home: Home) -> List<Text> {
+  unnamed_pieces(home).map(piece => {
+    question = "Does {home.residents[piece.resident].name} avoid \"{piece.food}\" too?"
+    "{question} \"{piece.whole}\" was read as one name."
+  })
+}
+
+// A resident avoids `whole`, and may have meant `food`, which stands between its commas.
+pub data Piece { resident: Size, food: Text, whole: Text }
+
+// "milk, coconut" may be two foods, even if only milk is listed. Returns each listed piece that a
+// resident's Avoids doesn't name, once for that resident, in the sheet's order.
+pub fn unnamed_pieces(home: Home) -> List<Piece> {
+  foods = food_names(home.pantry, home.listed_dishes())
+  var found = List<Piece>()
+  for resident, person in home.residents {
+    var named = Set.of(person.avoids)
+    for whole in person.avoids.filter(name => name.has(',')) {
+      for food in pieces_of(whole) {
+        if foods.has(food) and named.add(food) { found.push(Piece { resident, food, whole }) }
+      }
+    }
+  }
+
+  found
 }
 
 // A dish and an ingredient with one name are taken to be one food. If their rows disagree, either

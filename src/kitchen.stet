@@ -1,7 +1,7 @@
 // Forecasts who will have which dish at a sitting, and finds for whom a dish has to be checked.
 import ./checks { Lookalike }
 import ./groups { is_kind_of }
-import ./home { DishId, Home, can_have, is_left_off, is_never_for }
+import ./home { Analysis, DishId, Home, Resident, can_have, is_left_off, is_never_for }
 import ./pantry { key }
 import ./plan { Plan, has_nothing }
 import ./texture { Texture }
@@ -102,8 +102,14 @@ pub fn served_without(home: Home, dish: DishId, side: Size) -> List<Size> {
   found
 }
 
-// The doubts about the names of the menu's dishes and of all that's in them or added, each once.
-pub fn doubts_on_menu(plan: Plan) -> List<Lookalike> {
+pub data Doubts {
+  // About the names of the menu's dishes and of all that's in them or added, each once.
+  lookalikes: List<Lookalike>,
+  // Those of the same foods that someone may have meant to avoid, with who they are.
+  pieces: Map<Text, List<Size>>,
+}
+
+pub fn doubts_on_menu(plan: Plan) -> Doubts {
   var foods = Set<Text>()
   for offer in plan.menu.offers {
     for dish in offer {
@@ -114,7 +120,17 @@ pub fn doubts_on_menu(plan: Plan) -> List<Lookalike> {
     }
   }
 
-  checks.lookalikes(plan.home.value, foods.keys())
+  var pieces = Map<Text, List<Size>>()
+  for piece in checks.unnamed_pieces(plan.home.value) {
+    if foods.has(piece.food) { pieces.get_or_insert(piece.food, []).push(piece.resident) }
+  }
+
+  Doubts { lookalikes: checks.lookalikes(plan.home.value, foods.keys()), pieces }
+}
+
+// The textures in which the dish is this food, or has it.
+fn textures_with(dish: Analysis, food: Text) -> List<Texture> {
+  Texture.all.filter(texture => food == dish.key or dish.holds(texture, food))
 }
 
 // Returns those whom the doubt puts at risk from this dish, unless it's never for them anyway.
@@ -128,11 +144,26 @@ pub fn at_risk(home: Home, dish: DishId, doubt: Lookalike) -> List<Size> {
         and not home.never_for(dish).has(resident))
   }
 
-  analysis = home.analyses[Int(dish)]
-  textures =
-    Texture.all.filter(texture => doubt.food == analysis.key or analysis.holds(texture, doubt.food))
+  textures = textures_with(home.analyses[Int(dish)], doubt.food)
   if textures.is_empty() { return [] }
   home.who_avoids(doubt.avoided).filter(resident => {
+    textures.has(home.residents[resident].texture) and not home.verdict(resident, dish).is_barred
+  })
+}
+
+// Returns those of these residents for whom avoiding the food would rule the dish out, unless it's
+// never for them anyway.
+pub fn at_risk_if_avoided(home: Home, dish: DishId, food: Text, residents: [Size]) -> List<Size> {
+  require Int(dish) < home.dishes.size
+  claim every resident, person in home.residents {
+    result.has(resident)
+      == (residents.has(resident)
+        and is_never_for(Resident { ..person, avoids: [food] }, home.analyses[Int(dish)])
+        and not is_never_for(person, home.analyses[Int(dish)]))
+  }
+
+  textures = textures_with(home.analyses[Int(dish)], food)
+  residents.filter(resident => {
     textures.has(home.residents[resident].texture) and not home.verdict(resident, dish).is_barred
   })
 }

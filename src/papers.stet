@@ -5,7 +5,7 @@ import ./checks { Lookalike }
 import ./cycle { Meal, Sitting, Week, Weekday, days, meals_in_day, sitting_at, weeks }
 import ./explain
 import ./home { DishId, Home }
-import ./kitchen
+import ./kitchen { Doubts }
 import ./looks { wrap }
 import ./plan { Plan }
 import ./texture { special_textures }
@@ -101,7 +101,7 @@ fn menu_line(day: Str, cells: [Text]) -> Text {
     + cells.map(cell => unicode.pad_end("{cell} ", meal_width)).join("")
 }
 
-fn kitchen_page(plan: Plan, breakfast: Sitting, doubts: [Lookalike]) -> List<Text> {
+fn kitchen_page(plan: Plan, breakfast: Sitting, doubts: Doubts) -> List<Text> {
   diners = plan.home.residents.size.with_noun("resident", "residents")
   day = "week {cycle.week_of(breakfast)}, {cycle.weekday_of(breakfast).title}"
   var lines: List<Text> = [
@@ -116,7 +116,7 @@ fn kitchen_page(plan: Plan, breakfast: Sitting, doubts: [Lookalike]) -> List<Tex
   lines
 }
 
-fn kitchen_sitting(plan: Plan, sitting: Sitting, doubts: [Lookalike]) -> List<Text> {
+fn kitchen_sitting(plan: Plan, sitting: Sitting, doubts: Doubts) -> List<Text> {
   home = plan.home.value
   offer = plan.offer(sitting)
   count = kitchen.count(home, offer)
@@ -131,7 +131,8 @@ fn kitchen_sitting(plan: Plan, sitting: Sitting, doubts: [Lookalike]) -> List<Te
     notes = dish_notes(home, dish, stuck)
       + dish_textures(home, dish, diners)
       + dish_sides(home, dish)
-      + dish_checks(home, dish, doubts)
+      + dish_checks(home, dish, doubts.lookalikes)
+      + dish_pieces(home, dish, doubts.pieces)
     for (heading, text) in notes {
       if not text.is_empty() {
         lines.append(hanging("{figures("", "", "")}  {heading} ", text, page_width))
@@ -193,5 +194,13 @@ fn dish_checks(home: Home, dish: DishId, doubts: [Lookalike]) -> List<(Text, Tex
     if residents.is_empty() { return none }
     question = "does \"{doubt.food}\" contain \"{doubt.avoided}\"?"
     (Text("CHECK for"), "{home.resident_names(residents)}: {question}")
+  })
+}
+
+fn dish_pieces(home: Home, dish: DishId, pieces: Map<Text, List<Size>>) -> List<(Text, Text)> {
+  pieces.filter_map((food, unsure) => {
+    residents = kitchen.at_risk_if_avoided(home, dish, food, unsure)
+    if residents.is_empty() { return none }
+    (Text("CHECK for"), "{home.resident_names(residents)}: is \"{food}\" avoided too?")
   })
 }

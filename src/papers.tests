@@ -562,3 +562,21 @@ test "they aren't asked about a piece that their Avoids names" {
   ]
   expect page_5(sheets).all(doubt => not doubt.contains("too?"))
 }
+
+test "each piece has one line, after the other CHECK lines, and a dish off the sheets is no piece" {
+  var sheets = milk_puddings()
+    .changing("cheese,milk", "cheese,milk\n\"oats, milk, stew\",oats\nsoya,oats\nsoya oil,oats")
+    .changing("Porridge,,oats; milk", "Porridge,,oats; milk; soya oil")
+    .changing("Ann,,,", "Zoe,,,\"oats, milk, stew; milk, coconut\"\nBob,,,soya\nAnn,,,")
+  sheets.menu = menu_of(["Porridge", "Stew"])
+  expect check_lines(sheets) == [
+    `CHECK for Bob: does "soya oil" contain "soya"?`,
+    `CHECK for Zoe: is "oats" avoided too?`,
+    `CHECK for Zoe, Ann: is "milk" avoided too?`,
+  ]
+  expect page_5(sheets).filter(doubt => doubt.contains("too?")) == [
+    `Does Zoe avoid "oats" too? "oats, milk, stew" was read as one name.`,
+    `Does Zoe avoid "milk" too? "oats, milk, stew" was read as one name.`,
+    `Does Ann avoid "milk" too? "milk, coconut" was read as one name.`,
+  ]
+}

@@ -94,7 +94,8 @@ pub fn phrases_of(cell: Str) -> List<Str> {
   unicode.split_where(cell, char => char is ';' | '\n' | '\r')
 }
 
-fn pieces_of(phrase: Str) -> List<Text> {
+// The keys of what stands between its commas.
+pub fn pieces_of(phrase: Str) -> List<Text> {
   phrase.split(',').map(piece => key(piece)).filter(piece => not piece.is_empty())
 }
 
