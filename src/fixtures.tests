@@ -169,6 +169,24 @@ pub fn with_sides(lunch: [Str] = ["Roast beef", "Hotpot"]) -> Sheets {
   }
 }
 
+// Gravy is on the side, and is also what's added to puree the dish. Everyone dislikes its onion.
+pub fn gravy_both_ways() -> Sheets {
+  Sheets {
+    ingredients: all_plain(["chicken", "onion", "peas"]) + "gravy,onion",
+    dishes: """
+      Dish,Meals,Ingredients,Pureed,On the side
+      Roast chicken,,chicken; peas; gravy,gravy,peas; gravy
+      """,
+    residents: """
+      Resident,Likes,Dislikes,Avoids,Texture
+      Cy,Roast chicken,onion; peas,,pureed
+      Di,,onion,,
+      Ed,,onion,,pureed
+      """,
+    menu: menu_of(["Roast chicken"]),
+  }
+}
+
 pub const grouped_ingredients = """
   Ingredient,Contains,Kind of
   flour,nothing else,

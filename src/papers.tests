@@ -1,6 +1,6 @@
 import ./fixtures {
   fish_pie, grouped_ingredients, mystery, omelette, plan_from, plan_of, soup, Sheets, textured,
-  with_sides, all_plain, menu_of,
+  with_sides, all_plain, gravy_both_ways, menu_of,
 }
 import ./home { Dish, Resident }
 import ./menu { Menu }
@@ -578,5 +578,16 @@ test "each piece has one line, after the other CHECK lines, and a dish off the s
     `Does Zoe avoid "oats" too? "oats, milk, stew" was read as one name.`,
     `Does Zoe avoid "milk" too? "oats, milk, stew" was read as one name.`,
     `Does Ann avoid "milk" too? "milk, coconut" was read as one name.`,
+  ]
+}
+
+test "a side that's added for someone's texture isn't left off for them" {
+  expect lunch(gravy_both_ways()) == [
+    "2 2 2 Roast chicken",
+    "Keep for: Cy, Di",
+    "PUREED for Cy, Ed: make 1, adding gravy",
+    "WITHOUT peas for Cy",
+    "WITHOUT gravy for Di",
+    "NO OPTION for 1: Ed",
   ]
 }

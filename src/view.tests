@@ -1,7 +1,7 @@
 // A Session runs the view with no terminal, on the example home.
 import system { FakeLog }
 import ./cycle { Sitting }
-import ./fixtures { Sheets, example_disk, textured, with_sides }
+import ./fixtures { Sheets, example_disk, gravy_both_ways, textured, with_sides }
 import ./folder
 
 with Fs, Disk, FileInfo, FileControl = example_disk(), Log = FakeLog.new()
@@ -690,4 +690,16 @@ test "in the example, Cyril has Sausage and mash without gravy" {
   expect printed.contains(
     "Sausage and mash Never for: Beryl, Doris, Edna, Farida, Ivor WITHOUT gravy for Cyril"
   )
+}
+
+test "an open sitting doesn't leave off a side that's added for someone's texture" {
+  var meeting = meeting_on(gravy_both_ways())
+  screen = words_on(meeting.press("{down}\r"))
+  for part in [
+    "Ed No option Roast chicken: dislikes onion (in the gravy that's added) Cy",
+    "Cy One option Only Roast chicken (without peas) Di",
+    "Di One option Only Roast chicken (without gravy) ╰",
+  ] {
+    expect screen.contains(part)
+  }
 }
