@@ -102,6 +102,21 @@ pub fn served_without(home: Home, dish: DishId, side: Size) -> List<Size> {
   found
 }
 
+// Nobody is on a texture's line that adds a food, and on the WITHOUT line for that same food.
+pub proof fn nothing_added_is_left_off(
+  home: Home,
+  dish: DishId,
+  resident: Size,
+  texture: Texture,
+  side: Size,
+) {
+  require resident < home.residents.size, Int(dish) < home.dishes.size
+  require side < home.dishes[dish].sides.size
+  require home.analyses[Int(dish)].version(texture).additions.has(home.dishes[dish].sides[side])
+  claim not served_as(home, dish, texture).has(resident)
+    or not served_without(home, dish, side).has(resident)
+}
+
 pub data Doubts {
   // About the names of the menu's dishes and of all that's in them or added, each once.
   lookalikes: List<Lookalike>,
