@@ -28,6 +28,7 @@ These were decided without the owner.
     texture's line or under "Never for", and never both.
 12. If a side is left off one of my options, the kitchen's sheet names me on that side's line every
     time the dish is served.
+13. The kitchen is never told both to add something for me and to leave it off.
 
 ## Other rules
 - The sittings are breakfast, lunch and supper, with one course each.
@@ -53,6 +54,8 @@ These were decided without the owner.
   goes even if they like the side, or the dish by name, or the same food is in the rest of the dish.
   Their likes and dislikes are then judged on the rest, the other sides and their texture's additions.
 - Nothing is left off a dish where it's an ingredient of another food, or an addition.
+- A side that the dish's cell for a resident's texture names too isn't left off for them, so a dislike
+  of it counts against the dish. A side that's only inside an addition, or in its group, is left off.
 - If a dish shares its name with an ingredient whose row lists one of its sides, that's the same side,
   and can be left off. Whatever else that row lists stays in. A dish that's called by a group's name
   puts its sides in every member, so leaving them off doesn't help until it's renamed.

@@ -106,7 +106,8 @@ blank. The sheet is refused if it names anything else, or all of them.
 
 A side is left off for a resident who dislikes it, or anything in it at any depth. The dish is then
 judged on what remains, for their likes too. Other sides stay on, and so does whatever is added for
-their texture. Nothing is left off a dish where it's an ingredient of another.
+their texture, even if it's that very side. Nothing is left off a dish where it's an ingredient of
+another.
 
 **Only a dislike leaves a side off.** A side with something that a resident must avoid still rules out
 the whole dish for them, and one with an unknown ingredient rules it out for everyone.
@@ -144,8 +145,9 @@ or on paper, are only tested.**
   their texture. It's nobody's option if any ingredient is unknown, or if it lists none.
 - Otherwise only a dislike rules it out: of the dish by name, or of something that stays on their
   plate. Liking the dish by name outweighs the second, but not the first.
-- A side is left off an option exactly when the resident dislikes it or something in it. All else
-  stays on the plate, so the same food may still be in another ingredient, or added for their texture.
+- A side is left off an option exactly when the resident dislikes it or something in it, and it isn't
+  named as an addition for their texture. All else stays on the plate, so the same food may still be
+  inside another ingredient or an addition.
 
 **The kitchen's sheet**
 
@@ -155,7 +157,8 @@ or on paper, are only tested.**
   can't be made in.
 - Someone who needs a texture is on that texture's line or under "Never for". They're never in both
   places, nor on another texture's line.
-- A side's WITHOUT line has exactly those who have the dish as an option with that side left off.
+- A side's WITHOUT line has exactly those who have the dish as an option with that side left off. Nobody
+  is on it whose texture's line adds that same food by name.
 - A CHECK line asks whether one food contains another. It has exactly those who avoid the second food
   or one of its groups, unless they're under "Never for". If the first food is only an addition, it
   has just those for whom that's added. A side counts even when it's left off. **Noticing that a CHECK

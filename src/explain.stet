@@ -74,7 +74,7 @@ pub fn objection(home: Home, resident: Size, dish: DishId) -> Text? {
     }
     :wrong_texture => why_not_made(home, dish, person.texture)
     :unknown => what_is_unknown(home, dish)
-    // A side with anything that they dislike is left off, so it's never the reason.
+    // A side with anything that they dislike is left off, or else is blamed as an addition.
     :disliked => "dislikes {traces(home, dish, person.texture, person.dislikes, with_sides: false)}"
     :fine | :liked => none
   }

@@ -232,17 +232,23 @@ spec fn is_among(foods: [Text], dish: Analysis, texture: Texture) -> Bool {
     or any food in dish.versions[Int(texture)].contents { foods.has(food) }
 }
 
-pub spec fn is_left_off(side: Helping, resident: Resident) -> Bool {
+spec fn is_unwanted(side: Helping, resident: Resident) -> Bool {
   any food in side.contents { resident.dislikes.has(food) }
 }
 
-// The same as is_among, but for just what remains once this resident's sides are left off.
+pub spec fn is_left_off(side: Helping, dish: Analysis, resident: Resident) -> Bool {
+  is_unwanted(side, resident)
+    and not any food in side.sources { dish.versions[Int(resident.texture)].additions.has(food) }
+}
+
+// The same as is_among, but for just what remains once this resident's sides are left off. An
+// unwanted side that stays on is there as an addition.
 spec fn is_on_plate(foods: [Text], dish: Analysis, resident: Resident) -> Bool {
   foods.has(dish.key)
     or (any food in dish.rest.contents { foods.has(food) })
     or (any food in dish.versions[Int(resident.texture)].contents { foods.has(food) })
     or any side in dish.sides {
-      not is_left_off(side, resident) and any food in side.contents { foods.has(food) }
+      not is_unwanted(side, resident) and any food in side.contents { foods.has(food) }
     }
 }
 
@@ -309,15 +315,19 @@ pub fn Home.verdict(self, resident: Size, dish: DishId) -> Verdict {
 }
 
 // Whether the dish is an option for the resident with this side left off. `side` is a position in
-// the dish's sides.
+// the dish's sides. One that's also added for their texture stays, since they may need it to
+// swallow.
 pub fn Home.goes_without(self, resident: Size, dish: DishId, side: Size) -> Bool {
   require resident < @residents.size, Int(dish) < @dishes.size, side < @dishes[dish].sides.size
   claim result
     == (can_have(self, resident, dish)
-      and is_left_off(@analyses[Int(dish)].sides[side], @residents[resident]))
+      and is_left_off(@analyses[Int(dish)].sides[side], @analyses[Int(dish)], @residents[resident]))
 
+  person = @residents[resident]
+  analysis = @analyses[Int(dish)]
   @verdict(resident, dish).is_option
-    and @analyses[Int(dish)].sides[side].has_any(@residents[resident].dislikes)
+    and analysis.sides[side].has_any(person.dislikes)
+    and not analysis.version(person.texture).additions.has(@dishes[dish].sides[side])
 }
 
 pub fn Home.is_known(self, dish: DishId) -> Bool { @analyses[Int(dish)].is_known }
@@ -492,7 +502,7 @@ pub proof fn no_addition_does_harm(home: Home, resident: Size, dish: DishId, tra
 }
 
 // However far you follow a trail into a side, anything that a resident dislikes takes it off their
-// option.
+// option, unless that side is added for their texture.
 pub proof fn no_side_hides_a_dislike(
   home: Home,
   resident: Size,
@@ -506,6 +516,8 @@ pub proof fn no_side_hides_a_dislike(
   claim if can_have(home, resident, dish)
       and home.residents[resident].dislikes.has(trail[trail.size - 1]) {
     home.goes_without(resident, dish, side)
+      or (home.dishes[dish].additions(home.residents[resident].texture) is some(added)
+        and added.has(trail[0]))
   }
 
   analysis = home.analyses[Int(dish)]
@@ -537,6 +549,22 @@ pub proof fn no_dislike_stays_on(home: Home, resident: Size, dish: DishId, trail
   } else {
     no_helping_hides_a_food(home, analysis.rest, trail)
   }
+}
+
+// Nor does it excuse anything in what's added for their texture, even if that's a side too.
+pub proof fn no_dislike_is_added(home: Home, resident: Size, dish: DishId, trail: [Text]) {
+  require resident < home.residents.size, Int(dish) < home.dishes.size
+  require trail.size > 0, is_trail(home, trail)
+  require home.dishes[dish].additions(home.residents[resident].texture) is some(added)
+    and added.has(trail[0])
+  claim if can_have(home, resident, dish)
+      and home.residents[resident].dislikes.has(trail[trail.size - 1]) {
+    home.residents[resident].likes.has(home.analyses[Int(dish)].key)
+  }
+
+  version = home.analyses[Int(dish)].versions[Int(home.residents[resident].texture)]
+  each_food_is_found(home, version.additions, version.finds, trail)
+  prove version.contents.has(trail[trail.size - 1])
 }
 
 // Every dish can be made regular, and nothing is added to it then.

@@ -91,7 +91,7 @@ pub fn served_without(home: Home, dish: DishId, side: Size) -> List<Size> {
   claim every resident, person in home.residents {
     result.has(resident)
       == (can_have(home, resident, dish)
-        and is_left_off(home.analyses[Int(dish)].sides[side], person))
+        and is_left_off(home.analyses[Int(dish)].sides[side], home.analyses[Int(dish)], person))
   }
 
   var found = List<Size>()

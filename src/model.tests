@@ -235,7 +235,10 @@ fn Model.portion(self, dish: Text, food: Text) -> Set<Text> {
 }
 
 fn Model.left_off(self, person: Person, dish: Text) -> List<Text> {
-  @sides_of(dish).filter(side => @portion(dish, side).any(food => person.dislikes.has(food)))
+  added: List<Text> = @additions.get((dish, person.texture)) else []
+  @sides_of(dish).filter(side => {
+    not added.has(side) and @portion(dish, side).any(food => person.dislikes.has(food))
+  })
 }
 
 // What's on this person's plate once their sides are left off.

@@ -161,7 +161,8 @@ def is_barred(resident, dish):
 
 @functools.cache
 def left_off(resident, dish):
-    return [side for side in sides[dish] if inside(side) & set(residents[resident]["dislikes"])]
+    optional = [side for side in sides[dish] if side not in additions.get((dish, texture_of[resident]), [])]
+    return [side for side in optional if inside(side) & set(residents[resident]["dislikes"])]
 
 
 def remains(resident, dish):
