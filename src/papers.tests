@@ -591,3 +591,62 @@ test "a side that's added for someone's texture isn't left off for them" {
     "NO OPTION for 1: Ed",
   ]
 }
+
+fn pilau_and_buttered_rice() -> Sheets {
+  Sheets {
+    ingredients: """
+      Ingredient,Contains,Kind of
+      rice,nothing else,
+      milk,nothing else,
+      milk products,nothing else,
+      ghee,nothing else,milk products
+      butter,milk,milk products
+      """,
+    dishes: "Dish,Meals,Ingredients\nPilau,,rice; ghee\nButtered rice,,rice; butter",
+    residents: "Resident,Likes,Dislikes,Avoids\nDoris,,,milk",
+    menu: menu_of(["Pilau", "Buttered rice"]),
+  }
+}
+
+test "what one member contains doesn't answer a doubt about its group" {
+  expect lunch(pilau_and_buttered_rice()) == [
+    "1 1 1 Pilau",
+    "Keep for: Doris",
+    `CHECK for Doris: does "milk products" contain "milk"?`,
+    "0 0 0 Buttered rice",
+    "Never for: Doris",
+  ]
+  expect page_5(pilau_and_buttered_rice()) == [
+    `Does "milk products" contain "milk"? The sheets don't say that it does,`
+      + " and it's avoided by Doris.",
+  ]
+}
+
+test "what the group itself contains does answer it" {
+  sheets = pilau_and_buttered_rice().changing("products,nothing else", "products,milk")
+  expect lunch(sheets) == [
+    "0 0 0 Pilau",
+    "Never for: Doris",
+    "0 0 0 Buttered rice",
+    "Never for: Doris",
+    "NO OPTION for 1: Doris",
+  ]
+  expect page_5(sheets) == []
+}
+
+test "a group isn't doubted for sounding like one of its members, at any depth" {
+  sheets = Sheets {
+    ingredients: """
+      Ingredient,Contains,Kind of
+      peas and beans,nothing else,
+      greens,nothing else,peas and beans
+      peas,nothing else,{each("peas and beans", "greens")}
+      beans,nothing else,peas and beans
+      """,
+    dishes: "Dish,Meals,Ingredients\nBean stew,,beans",
+    residents: "Resident,Likes,Dislikes,Avoids\nAnn,,,peas",
+    menu: menu_of(["Bean stew"]),
+  }
+
+  expect lunch(sheets) == ["1 1 1 Bean stew", "Keep for: Ann"] and page_5(sheets) == []
+}
