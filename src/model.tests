@@ -523,6 +523,8 @@ fn Model.warnings(self, dish: Text) -> List<Text> {
     if not names.is_empty() { lines.push("WITHOUT {side} for {names}") }
   }
 
+  // Sheets that answer a doubt bar the dish. So anyone who's still served is asked about, unless
+  // the name is just a group's that mentions a member.
   for (food, avoided) in alike {
     at_risk = @names_where(person => {
       @plate(person, dish).has(food)
@@ -530,7 +532,7 @@ fn Model.warnings(self, dish: Text) -> List<Text> {
         and not @is_barred(person, dish)
     })
 
-    if not @inside(food).has(avoided) and not at_risk.is_empty() {
+    if not @with_members([food]).has(avoided) and not at_risk.is_empty() {
       lines.push("CHECK for {at_risk}: does \"{food}\" contain \"{avoided}\"?")
     }
   }
@@ -550,13 +552,7 @@ fn Model.warnings(self, dish: Text) -> List<Text> {
   lines.sorted()
 }
 
-test "wherever a dish is served, the kitchen is told who is or may be at risk" (seed: u64) {
-  set_time_limit(120s)
-  var model = Model.new(seed), rng = random.new(seed)
-  for edit person in model.residents {
-    for food in some_of(edit rng, foods[..3], 3) { person.avoids.push_unique(food) }
-  }
-
+fn expect_warnings(model: Model) {
   var printed = List<(Text, List<Text>)>()
 
   // Only a long list of additions is wrapped, and the rest of it is indented furthest.
@@ -577,6 +573,40 @@ test "wherever a dish is served, the kitchen is told who is or may be at risk" (
   warnings = Map.of(dish_names, dish => (copy dish, model.warnings(dish)))
   expect printed.map(((dish, notes)) => (copy dish, notes.sorted()))
     == model.menu.flat_map(offer => offer.map(dish => (copy dish, copy warnings[dish])))
+}
+
+test "wherever a dish is served, the kitchen is told who is or may be at risk" (seed: u64) {
+  set_time_limit(120s)
+  var model = Model.new(seed), rng = random.new(seed)
+  for edit person in model.residents {
+    for food in some_of(edit rng, foods[..3], 3) { person.avoids.push_unique(food) }
+  }
+
+  expect_warnings(model)
+}
+
+type Link = unlinked | contains | is_kind_of | has_member
+
+test "however a doubted group and its members are linked to milk, the kitchen is told" {
+  var model = Model { menu: [["soup", "stew"]] }
+  for food in foods { (model.ingredients[food], model.kind_of[food]) = ([], []) }
+  for dish in dish_names { model.dishes[dish] = [] }
+  model.dishes["soup"] = ["rice"]
+  model.dishes["stew"] = ["buttermilk"]
+  model.residents = [Person { likes: [], dislikes: [], avoids: ["milk"] }]
+  for (member, group) in [("rice", "buttermilk"), ("sauce", "buttermilk"), ("egg", "sauce")] {
+    model.kind_of[member].push(group)
+  }
+
+  linked = each("buttermilk", "rice", "sauce", "egg")
+  match each(Link.all) {
+    :unlinked => {}
+    :contains => model.ingredients[linked].push("milk")
+    :is_kind_of => model.kind_of[linked].push("milk")
+    :has_member => model.kind_of["milk"].push(linked)
+  }
+
+  expect_warnings(model)
 }
 
 test "page 5 asks each resident once about each piece that they may have meant" (seed: u64) {

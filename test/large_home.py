@@ -39,6 +39,11 @@ for n in range(0, 30, 3):
 sounds_like = {f"{food} oil": food for food in plain[40:100]}
 for oil in sounds_like:
     rng.choice([dishes[f"dish {rng.randrange(30):04}"], rng.choice(list(parts.values()))]).append(oil)
+# A few of those are groups, with one member that does contain the food and one that doesn't.
+for n, (oil, food) in enumerate(list(sounds_like.items())[:10]):
+    parts[f"blend {n}"] = [food]
+    kind_of |= {f"blend {n}": [oil], plain[200 + n]: [oil]}
+    dishes[f"dish {3 * n + 1:04}"].append(plain[200 + n])
 residents = {
     f"R{n}": {
         "likes": rng.sample(foods, 5) + rng.sample(list(dishes), 50),
