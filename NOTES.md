@@ -118,6 +118,8 @@ These were decided without the owner.
 - A name that sounds like an avoided food, as "peanut oil" does like "peanuts", is raised as a doubt
   if the sheets don't link them. It doesn't rule the dish out. Accents are ignored for this, and
   "egg-free" doesn't sound like egg, though "egg, free range" does.
+- There's no such doubt about a group that holds the avoided food itself, or has it as a member at any
+  depth. What a member contains, or is also a kind of, doesn't answer it, even if that goes for them all.
 - In such a doubt, someone who avoids a group counts as avoiding each member, at any depth, unless
   the sheets already rule the doubted food out for them.
 - Page 5 leaves someone out of such a doubt only if they come into it by a group, and avoid the

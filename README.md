@@ -55,7 +55,8 @@ names in a cell with semicolons, commas or line breaks. Case doesn't matter.
 - **The program knows only what the sheets say.** For a mixture, list all that it may hold. If a
   name sounds like a food that someone avoids, page 5 asks about it, and so does the kitchen's sheet
   under each dish that has it: `CHECK for Ann: does "peanut oil" contain "peanuts"?`. That doesn't
-  rule the dish out. Someone who avoids a group is asked about for each of its members too.
+  rule the dish out. Someone who avoids a group is asked about for each of its members too. If the
+  name is a group's, as "milk products" is, what a member contains doesn't answer the question.
 - **"Kind of" names an ingredient's groups,** as in `almond,nothing else,nuts`, and may be blank. A
   group needs its own row, and may belong to other groups. Avoiding nuts then rules out almond. A
   dish or a sauce that lists "nuts" counts as having every kind, but almond isn't walnut.

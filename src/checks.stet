@@ -29,10 +29,16 @@ fn unlinked_names(home: Home) -> List<Text> {
   })
 }
 
+// What's sure to be in a food. A group doesn't count as its members here, since a dish of ghee has
+// "milk products" in it, but no butter.
+fn held_by(home: Home, food: Text) -> List<Text> {
+  foods_of(home.linked.search([food], are_named: false))
+}
+
 // Someone who avoids just a group is left out if the doubted food is ruled out for them anyway. If
 // that food is a group, one avoided member isn't enough, since the others can still be served.
 fn concerned(home: Home, doubt: Lookalike) -> List<Size> {
-  held = foods_of(home.linked.search([doubt.food], are_named: false))
+  held = held_by(home, doubt.food)
   home.who_avoids(doubt.avoided).filter(resident => {
     avoids = home.residents[resident].avoids
     avoids.has(doubt.avoided) or not avoids.any(food => held.has(food))
@@ -42,14 +48,16 @@ fn concerned(home: Home, doubt: Lookalike) -> List<Size> {
 pub data Lookalike { food: Text, avoided: Text }
 
 // Only the sheets say what contains what. If they list "peanut oil" as plain, it isn't ruled out
-// for someone who avoids "peanuts", but the names suggest that it should be.
+// for someone who avoids "peanuts", but the names suggest that it should be. A group such as "peas
+// and beans" may sound like its own member.
 pub fn lookalikes(home: Home, names: [Text]) -> List<Lookalike> {
-  foods = names.map(name => Food.new(name, home.linked.contents([name])))
+  foods = names.map(name => Food.new(name, held_by(home, name)))
   var found = List<Lookalike>()
   for avoided in avoided_foods(home) {
     stems = words_of(avoided).map(word => Word { ..word, text: singular(word.text) })
+    lineage = home.pantry.groups.lineage(avoided)
     for food in foods {
-      if food.sounds_like(stems) and not food.contents.has(avoided) {
+      if food.sounds_like(stems) and not food.contents.has(avoided) and not lineage.has(food.name) {
         found.push(Lookalike { food: food.name, avoided })
       }
     }
