@@ -1,7 +1,9 @@
 // A Session runs the view with no terminal, on the example home.
 import system { FakeLog }
 import ./cycle { Sitting }
-import ./fixtures { Sheets, example_disk, gravy_both_ways, textured, with_sides }
+import ./fixtures {
+  Sheets, all_plain, example_disk, gravy_both_ways, menu_of, textured, with_sides,
+}
 import ./folder
 
 with Fs, Disk, FileInfo, FileControl = example_disk(), Log = FakeLog.new()
@@ -702,4 +704,31 @@ test "an open sitting doesn't leave off a side that's added for someone's textur
   ] {
     expect screen.contains(part)
   }
+}
+
+// What page 5 would show now. The meeting stays on the page that it's on.
+fn Meeting.page_5(self) -> List<Text> {
+  var reader = Meeting { state: copy @state, session: ui.Session.new((160, 30)) }
+  reader.press("5").lines().filter_map(line => words_on(try line.cut_text("•").1))
+}
+
+test "a dislike of a renamed dish is reported from the start, and page 5 follows the menu" {
+  var meeting = meeting_on(Sheets {
+    ingredients: all_plain(["lamb", "rice"]),
+    dishes: "Dish,Meals,Ingredients\nLamb hotpot,,lamb\nRisotto,,rice",
+    residents: "Resident,Likes,Dislikes,Avoids\nAnn,,Hotpot,",
+    menu: menu_of(["Hotpot", "Risotto"]),
+  })
+
+  both: List<Text> = [
+    "Hotpot suits nobody: it's on the menu, but not in dishes.csv.",
+    `Ann likes or dislikes "hotpot", but no ingredient or dish has that name.`,
+  ]
+
+  expect meeting.page_5() == both
+  expect meeting.press("{down}\r\r\r").contains("Put in Lamb hotpot.")
+  expect meeting.page_5() == both[1..]
+  expect meeting.press("5r").contains("Press 5 for 1 thing to check")
+  expect meeting.page_5() == both[1..]
+  expect meeting.press("u").contains(both[0]) and meeting.page_5() == both
 }
