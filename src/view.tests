@@ -732,3 +732,58 @@ test "a dislike of a renamed dish is reported from the start, and page 5 follows
   expect meeting.page_5() == both[1..]
   expect meeting.press("u").contains(both[0]) and meeting.page_5() == both
 }
+
+const old_names = ["Pie", "Beef tea", "Beef olives", "Leek"]
+
+// Each of the old names raises a doubt besides its own: as a piece, a lookalike or a dislike. The
+// menu's rows are out of order.
+fn renamed(is_listed: [Bool; 4]) -> Sheets {
+  var dishes = "Dish,Meals,Ingredients\nLeek soup,,beef\n"
+  for at, name in old_names {
+    if is_listed[at] { dishes.add("{name},,beef\n") }
+  }
+
+  Sheets {
+    ingredients: all_plain(["beef", "leek", "pie, cold"]),
+    dishes,
+    residents: "Resident,Likes,Dislikes,Avoids\nAnn,,Pie,beef; leek\nBob,Beef tea,,\"pie, cold\"",
+    menu: """
+      Week,Day,Meal,Dish
+      1,Monday,supper,Beef olives
+      1,Monday,supper,Pie
+      1,Monday,breakfast,PIE
+      1,Monday,breakfast,Beef tea
+      1,Monday,lunch,Leek
+
+      """,
+  }
+}
+
+test "whatever is done, page 5 says just what it would after a fresh start" (
+  is_listed: [Bool; 4],
+  keys: Keys,
+) {
+  set_time_limit(120s)
+  var meeting = meeting_on(renamed(is_listed))
+  _ = meeting.press("\r")
+  for key in keys {
+    if changing_keys.get(key % (changing_keys.size + 1)) is some(typed) {
+      _ = meeting.press(typed)
+      if meeting.state.picker is not none { _ = meeting.press(escape) }
+    } else {
+      edit_sheet("menu.csv", "Beef tea", "BEEF TEA")
+      _ = meeting.press("r")
+    }
+
+    page = meeting.page_5()
+    expect page == Meeting.new().page_5()
+
+    // Being on the menu doesn't make a name a listed one, and leaving it ends that doubt.
+    expect page.any(line => line.starts_with(`Ann likes or dislikes "pie"`)) == not is_listed[0]
+    saved = Fs.files["home/menu.csv"].lower_ascii()
+    for at, name in old_names {
+      expect page.any(line => line.lower_ascii().starts_with("{name.lower_ascii()} suits nobody"))
+        == (not is_listed[at] and saved.contains(",{name.lower_ascii()}\n"))
+    }
+  }
+}
