@@ -29,6 +29,7 @@ These were decided without the owner.
 12. If a side is left off one of my options, the kitchen's sheet names me on that side's line every
     time the dish is served.
 13. The kitchen is never told both to add something for me and to leave it off.
+14. Page 5 says just what it would after a fresh start with the same sheets and menu.
 
 ## Other rules
 - The sittings are breakfast, lunch and supper, with one course each.
@@ -131,7 +132,9 @@ These were decided without the owner.
   leaves nobody, there's no line. A side counts as given, even to someone for whom it's left off.
 - Each replacement gives the numbers hurt and helped. The panel under the ranking, the residents or
   the dishes has further pages if it needs them, and starts at the first for each row.
-- A dish that's on the menu but no longer in dishes.csv stays there, and suits nobody.
+- A dish that's on the menu but no longer in dishes.csv stays there, and suits nobody. Its name isn't
+  a listed one, so page 5 reports a like or dislike of it. The doubts about such dishes come after the
+  others of their kind, in the menu's order, and follow each change or undo.
 - A change that can't be saved isn't made. That includes when menu.csv has changed on disk since it
   was read.
 - The program keeps no record between runs, so a menu.csv that's changed between meetings is taken

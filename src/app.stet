@@ -1,6 +1,6 @@
 // The state of the interface, and what the user can do to it.
 import text_search
-import ./checks
+import ./checks { SheetDoubts }
 import ./cycle { Sitting, days_in_week, meals_in_day, sittings, step }
 import ./folder { Loaded, Seen }
 import ./home { DishId, Home }
@@ -34,6 +34,8 @@ pub data App {
   // The state is copied for every key, so the plan is shared.
   plan: Frozen<Plan>,
   seen: Frozen<Seen>,
+  sheet_doubts: Frozen<SheetDoubts>,
+  // Those, and the ones about the menu as it stands.
   doubts: Frozen<List<Text>>,
   history: List<Earlier> = [],
   copied: List<DishId>? = none,
@@ -52,9 +54,10 @@ pub data App {
 }
 
 pub fn App.new(take loaded: Loaded) -> App {
-  doubts = Frozen.of(checks.doubts(loaded.plan.home.value))
+  sheet_doubts = Frozen.of(SheetDoubts.new(loaded.plan.home.value))
+  doubts = Frozen.of(sheet_doubts.with_menu(loaded.plan))
   notice = doubts_notice(doubts.value)
-  App { plan: Frozen.of(loaded.plan), seen: Frozen.of(loaded.seen), doubts, notice }
+  App { plan: Frozen.of(loaded.plan), seen: Frozen.of(loaded.seen), sheet_doubts, doubts, notice }
 }
 
 fn doubts_notice(doubts: [Text]) -> Text {
@@ -144,6 +147,7 @@ fn App.adopt(edit self, home_folder: Path, take menu: Menu) -> Bool {
     return false
   }
 
+  @doubts = Frozen.of(@sheet_doubts.with_menu(plan))
   @plan = Frozen.of(plan)
   @seen = Frozen.of(seen)
   true
@@ -289,7 +293,8 @@ fn App.take_in(edit self, take loaded: Loaded) {
   claim is_same_menu(@plan.value, loaded.plan)
 
   Loaded { plan, seen } = take loaded
-  @doubts = Frozen.of(checks.doubts(plan.home.value))
+  @sheet_doubts = Frozen.of(SheetDoubts.new(plan.home.value))
+  @doubts = Frozen.of(@sheet_doubts.with_menu(plan))
   @seen = Frozen.of(seen)
 
   if plan.home.listed_dishes() != @plan.home.listed_dishes()

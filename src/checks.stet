@@ -3,23 +3,50 @@ import text_search
 import unicode
 import ./explain
 import ./home { DishId, Home }
-import ./pantry { foods_of }
+import ./pantry { foods_of, key }
+import ./plan { Plan }
 import ./records { dishes_file, food_names }
 import ./sheet { pieces_of }
 import ./texture { special_textures }
 
-// The most serious come first.
-pub fn doubts(home: Home) -> List<Text> {
-  unlinked_names(home)
-    + one_name_or_two(home)
-    + namesakes(home)
-    + unknown_dishes(home)
-    + unknown_versions(home)
-    + unlisted_tastes(home)
+pub fn doubts(plan: Plan) -> List<Text> { SheetDoubts.new(plan.home.value).with_menu(plan) }
+
+// The doubts that don't depend on the menu, which in a large home are too slow to find at every
+// change. They ignore unlisted dishes, since a home keeps those after they've left the menu.
+pub type SheetDoubts { unlinked: List<Text>, serious: List<Text>, lesser: List<Text> }
+
+pub fn SheetDoubts.new(home: Home) -> SheetDoubts {
+  names = home.pantry.makeups.keys() + home.listed_dishes().map(dish => key(dish.name))
+  SheetDoubts {
+    unlinked: unlinked_names(home, names),
+    serious: one_name_or_two(home) + namesakes(home) + unknown_dishes(home),
+    lesser: unknown_versions(home) + unlisted_tastes(home),
+  }
 }
 
-fn unlinked_names(home: Home) -> List<Text> {
-  names = home.pantry.makeups.keys() + home.analyses.map(dish => dish.key)
+// Adds those about the dishes that are only on the menu. The most serious come first.
+pub fn SheetDoubts.with_menu(self, plan: Plan) -> List<Text> {
+  unlisted = unlisted_dishes(plan)
+  @unlinked
+    + unlinked_names(plan.home.value, unlisted.map(name => key(name)))
+    + @serious
+    + unlisted.map(name => "{name} suits nobody: it's on the menu, but not in {dishes_file}.")
+    + @lesser
+}
+
+// Returns their names in the menu's order, since their ids depend on how menu.csv was first read.
+fn unlisted_dishes(plan: Plan) -> List<Text> {
+  var names = Set<Text>()
+  for offer in plan.menu.offers {
+    for dish in offer {
+      if not plan.home.dishes[dish].is_listed() { names.add(plan.home.dishes[dish].name) }
+    }
+  }
+
+  names.into_list()
+}
+
+fn unlinked_names(home: Home, names: [Text]) -> List<Text> {
   lookalikes(home, names).filter_map(doubt => {
     residents = concerned(home, doubt)
     if residents.is_empty() { return none }
@@ -138,7 +165,7 @@ pub data Piece { resident: Size, food: Text, whole: Text }
 // "milk, coconut" may be two foods, even if only milk is listed. Returns each listed piece that a
 // resident's Avoids doesn't name, once for that resident, in the sheet's order.
 pub fn unnamed_pieces(home: Home) -> List<Piece> {
-  foods = food_names(home.pantry, home.listed_dishes())
+  foods = food_names(home.pantry, home.dishes)
   var found = List<Piece>()
   for resident, person in home.residents {
     var named = Set.of(person.avoids)
@@ -178,14 +205,9 @@ fn namesakes(home: Home) -> List<Text> {
 fn unknown_dishes(home: Home) -> List<Text> {
   var found = List<Text>()
   for at, dish in home.dishes {
+    if not dish.is_listed() { continue }
     doubt = explain.what_is_unknown(home, DishId(at)) else continue
-    found.push(
-      if dish.is_listed() {
-        "{dish.name} suits nobody: {doubt}."
-      } else {
-        "{dish.name} suits nobody: it's on the menu, but not in {dishes_file}."
-      }
-    )
+    found.push("{dish.name} suits nobody: {doubt}.")
   }
 
   found

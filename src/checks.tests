@@ -1,6 +1,14 @@
 import ./fixtures { grouped_ingredients, plan_from, textured }
 import ./home { Dish, Resident }
+import ./menu { Menu }
 import ./pantry { Makeup, Pantry }
+
+// With every dish on the menu.
+fn doubts_of(take home: Home) -> List<Text> {
+  var menu = Menu.new()
+  menu.set(0, List.filled_by(home.dishes.size, at => DishId(at)))
+  doubts(Plan.new(Frozen.of(home), menu))
+}
 
 // Whether a plain ingredient is doubted when someone avoids another.
 fn is_doubted(name: Str, avoided: Str) -> Bool {
@@ -8,7 +16,7 @@ fn is_doubted(name: Str, avoided: Str) -> Bool {
     makeups: Map.of_pairs([(Text(name), Makeup.plain), (Text(avoided), Makeup.plain)]),
   }
 
-  not doubts(Home.new(pantry, [], [Resident { name: "Ann", avoids: [avoided] }])).is_empty()
+  not doubts_of(Home.new(pantry, [], [Resident { name: "Ann", avoids: [avoided] }])).is_empty()
 }
 
 expect is_doubted("peanut oil", "peanuts") and is_doubted("walnuts", "nut")
@@ -55,7 +63,7 @@ test "each kind of doubt is put into words" {
     Dish { name: "Stew" },
   ]
 
-  expect doubts(Home.new(pantry, dishes, [
+  expect doubts_of(Home.new(pantry, dishes, [
     Resident { name: "Ann", avoids: ["egg"], dislikes: ["bred"] },
   ]))
     == [
@@ -75,7 +83,9 @@ fn doubts_of_custard(as_ingredient: List<Text>, as_dish: List<Text>) -> List<Tex
     ]),
   }
 
-  doubts(Home.new(pantry, [Dish { name: "Custard", meals: [:supper], ingredients: as_dish }], []))
+  doubts_of(
+    Home.new(pantry, [Dish { name: "Custard", meals: [:supper], ingredients: as_dish }], [])
+  )
 }
 
 test "a dish and an ingredient with one name are doubted only if they disagree" {
@@ -90,17 +100,17 @@ test "a dish and an ingredient with one name are doubted only if they disagree" 
 test "a dish with a group's name is doubted if it changes the members, or gains some" {
   (listed, disputed) =
     each(("almond; walnut", "almond, walnut"), ("flour", "flour, almond, walnut"))
-  [doubt] = doubts(plan_from(grouped_ingredients, "Nuts,,{listed}", "").home.value)
-    else panic("there's one doubt")
+  [doubt] =
+    doubts(plan_from(grouped_ingredients, "Nuts,,{listed}", "")) else panic("there's one doubt")
   expect doubt.starts_with("Nuts is both a dish and an ingredient, but only one has {disputed}.")
-  expect doubts(plan_from(grouped_ingredients, "Nuts,,nuts", "").home.value) == []
+  expect doubts(plan_from(grouped_ingredients, "Nuts,,nuts", "")) == []
 }
 
 test "an unknown addition is named with its dish and texture, however deep it is" {
   sheets = textured()
     .changing("thickener,,", "thickener,,\nliquor,milk; thickener,")
     .changing("Toast,lunch,flour,", "Toast,lunch,flour,milk; liquor")
-  expect doubts(sheets.plan().home.value) == [
+  expect doubts(sheets.plan()) == [
     "Toast can't be made soft: we don't know what's in thickener (in the liquor that's added).",
     "Soup can't be made pureed: we don't know what's in the thickener that's added.",
   ]
@@ -110,7 +120,7 @@ test "an unknown addition is named with its dish and texture, however deep it is
 fn asked_about_cod(oil: Str, residents: Str) -> Text? {
   plan = plan_from("{grouped_ingredients}{oil}", "", residents)
   question = `Does "cod liver oil" contain "cod"? The sheets don't say that it does`
-  doubt = try doubts(plan.home.value).first_where(text => text.starts_with(question))
+  doubt = try doubts(plan).first_where(text => text.starts_with(question))
   copy doubt.trim_prefix("{question}, and it's avoided by ")
 }
 

@@ -315,7 +315,7 @@ test "a doubt about an addition is only for those of its texture" {
   expect check_lines(sheets.changing("Mash,lunch,potato", "Mash,lunch,potato; almond essence"))
     == ["CHECK for Bob, Cy: {question}"]
   expect check_lines(sheets.changing("Yes,almond essence", "Yes,almond essence; thickener")) == []
-  expect checks.doubts(sheets.plan().home.value)[0]
+  expect checks.doubts(sheets.plan())[0]
     == `Does "almond essence" contain "almond"? The sheets don't say that it does,`
       + " and it's avoided by Bob, Cy."
 }
@@ -468,7 +468,7 @@ fn jerk_chicken(served: [Str] = ["Rice, peas", "Jerk chicken"]) -> Sheets {
   }
 }
 
-fn page_5(sheets: Sheets) -> List<Text> { checks.doubts(sheets.plan().home.value) }
+fn page_5(sheets: Sheets) -> List<Text> { checks.doubts(sheets.plan()) }
 
 test "a comma in a dish's name hides nothing from a dish that lists it" {
   expect lunch(jerk_chicken()) == [

@@ -132,9 +132,11 @@ pub fn read_meal(row: Row, name: Str) -> Meal {
   Meal.from_name(key(name)) else fail row.problem("\"{name}\" isn't breakfast, lunch or supper")
 }
 
-// The keys of everything that a resident can like, dislike or avoid.
+// The keys of everything that a resident can like, dislike or avoid. A dish that's only on the menu
+// isn't among them.
 pub fn food_names(pantry: Pantry, dishes: [Dish]) -> Names {
-  Names.new(pantry.makeups.keys() + dishes.map(dish => key(dish.name)))
+  listed = dishes.filter(dish => dish.is_listed())
+  Names.new(pantry.makeups.keys() + listed.map(dish => key(dish.name)))
 }
 
 pub fn read_residents(bytes: [u8], foods: Names) -> List<Resident> {
