@@ -592,6 +592,17 @@ test "a side that's added for someone's texture isn't left off for them" {
   ]
 }
 
+test "a side that's only inside an addition is still left off" {
+  sheets = gravy_both_ways()
+    .changing("gravy,onion", "gravy,onion\nsauce,gravy")
+    .changing("gravy,gravy,", "gravy,sauce,")
+  expect lunch(sheets)[2..5] == [
+    "PUREED for Cy, Ed: make 1, adding sauce",
+    "WITHOUT peas for Cy",
+    "WITHOUT gravy for Cy, Di",
+  ]
+}
+
 fn pilau_and_buttered_rice() -> Sheets {
   Sheets {
     ingredients: """
