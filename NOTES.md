@@ -1,13 +1,7 @@
 # Notes
 
 ## Open questions
-These were decided without the owner.
-
-- **Should a side that someone must avoid, or that's unknown, be left off too?** It isn't: only a
-  dislike leaves a side off. The ticket says any side that "doesn't suit" a resident, but SPEC.md and
-  rules 1, 2 and 8 say that such a dish is never an option, and the ticket doesn't lift them. So
-  someone who avoids flour is still under "Never for" when it's only in the gravy jug, and an unknown
-  side still makes a dish "FOR NOBODY". To change that, those rules have to be reworded first.
+None.
 
 ## Rules that must always hold
 1. A dish with something that I must avoid, even deep in its sauce, is never counted as my option,
@@ -120,7 +114,7 @@ These were decided without the owner.
   if the sheets don't link them. It doesn't rule the dish out. Accents are ignored for this, and
   "egg-free" doesn't sound like egg, though "egg, free range" does.
 - There's no such doubt about a group that holds the avoided food itself, or has it as a member at any
-  depth. What a member contains, or is also a kind of, doesn't answer it, even if that goes for them all.
+  depth. What a member contains, or is also a kind of, doesn't answer it, even if all do.
 - In such a doubt, someone who avoids a group counts as avoiding each member, at any depth, unless
   the sheets already rule the doubted food out for them.
 - Page 5 leaves someone out of such a doubt only if they come into it by a group, and avoid the

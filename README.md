@@ -72,8 +72,10 @@ names in a cell with semicolons, commas or line breaks. Case doesn't matter.
 - A dish and an ingredient with the same name are one food, which holds all that either row lists.
   Give them different names if they differ.
 - A dish's name counts in another dish's row and in an ingredient's Contains, commas or not. If
-  there's a dish "Rice, peas", then `rice, peas` there names it, and what has it suits nobody unless
+  there's a dish "Rice, peas", then `rice, peas` there names it, and is an unknown ingredient unless
   it has a row in ingredients.csv too. Write `rice; peas` for just the two foods.
+- If you rename a dish, rename it in residents.csv too. Page 5 reports a like or dislike of the old
+  name, even while that's still on the menu.
 - In a text editor, put quotes round a cell that has commas.
 - A dish whose Meals is blank is suggested for any meal.
 
@@ -158,9 +160,12 @@ or on paper, are only tested.**
   can't be made in.
 - Someone who needs a texture is on that texture's line or under "Never for". They're never in both
   places, nor on another texture's line.
-- A side's WITHOUT line has exactly those who have the dish as an option with that side left off. Nobody
-  is on it whose texture's line adds that same food by name.
-- A CHECK line asks whether one food contains another. It has exactly those who avoid the second food
+- A side's WITHOUT line has exactly those who have the dish as an option with that side left off.
+  Nobody is on it whose texture's line adds that same food by name.
+- A CHECK line that asks whether a food is avoided too has exactly those in doubt about it whom
+  avoiding it would put under "Never for", and who aren't there already. Finding who's in doubt is
+  only tested.
+- A CHECK line that asks whether one food contains another has exactly those who avoid the second food
   or one of its groups, unless they're under "Never for". If the first food is only an addition, it
   has just those for whom that's added. A side counts even when it's left off. **Noticing that a CHECK
   line is needed is only tested,** so a dish without one may still hold something that the sheets miss.
@@ -191,7 +196,8 @@ or on paper, are only tested.**
 
 ## What's only tested
 
-- **Reading the sheets,** including their groups, textures and sides, and matching names.
+- **Reading the sheets,** including their groups, textures and sides, and matching names. That a
+  dish is found wherever it's named is tried on random names, commas and cells.
 - **The screen and the printed pages:** that the proved answers are drawn in the right places, and
   that each key does its job. The grid, an open sitting, the residents' totals, the replacements,
   the wall menus with their marks, and the kitchen's warnings, texture lines and WITHOUT lines are
@@ -202,7 +208,8 @@ or on paper, are only tested.**
   3 and 4, and the reasons in an open sitting, are read back for a small home.
 - **Saving,** and putting back a menu.csv that has gone missing. Both are tried against crashes,
   failing disks and two meetings at once. Each save checks first that the file hasn't changed.
-- **Undo,** and that `r` and `p` take in what has changed in the sheets.
+- **Undo,** and that `r` and `p` take in what has changed in the sheets. After random changes, undos
+  and reloads, page 5 is compared with what a fresh start shows.
 - The order of tied replacements, which of their options a resident is forecast to take, the
   kitchen's "Least" and "Keep for", the portions and additions on its texture lines, the dishes that
   a resident is "left with", and the doubts on page 5.
