@@ -96,6 +96,11 @@ pub fn served_without(home: Home, dish: DishId, side: Size) -> List<Size> {
 
   var found = List<Size>()
   for resident in 0..home.residents.size {
+    invariant every other in found { other < resident }
+    invariant every other in 0..resident {
+      found.has(other) == home.goes_without(other, dish, side)
+    }
+
     if home.goes_without(resident, dish, side) { found.push(resident) }
   }
 
