@@ -1,4 +1,4 @@
-import ./fixtures { grouped_ingredients, plan_from, textured }
+import ./fixtures { textured, with_groups }
 import ./home { Dish, Resident }
 import ./menu { Menu }
 import ./pantry { Makeup, Pantry }
@@ -101,9 +101,9 @@ test "a dish with a group's name is doubted if it changes the members, or gains 
   (listed, disputed) =
     each(("almond; walnut", "almond, walnut"), ("flour", "flour, almond, walnut"))
   [doubt] =
-    doubts(plan_from(grouped_ingredients, "Nuts,,{listed}", "")) else panic("there's one doubt")
+    doubts(with_groups().adding_dishes("Nuts,,{listed}").plan()) else panic("there's one doubt")
   expect doubt.starts_with("Nuts is both a dish and an ingredient, but only one has {disputed}.")
-  expect doubts(plan_from(grouped_ingredients, "Nuts,,nuts", "")) == []
+  expect doubts(with_groups().adding_dishes("Nuts,,nuts").plan()) == []
 }
 
 test "an unknown addition is named with its dish and texture, however deep it is" {
@@ -118,7 +118,7 @@ test "an unknown addition is named with its dish and texture, however deep it is
 
 // Whom page 5 names when it asks if cod liver oil has cod in it, which is a kind of white fish.
 fn asked_about_cod(oil: Str, residents: Str) -> Text? {
-  plan = plan_from("{grouped_ingredients}{oil}", "", residents)
+  plan = with_groups().adding_ingredients(oil).adding_residents(residents).plan()
   question = `Does "cod liver oil" contain "cod"? The sheets don't say that it does`
   doubt = try doubts(plan).first_where(text => text.starts_with(question))
   copy doubt.trim_prefix("{question}, and it's avoided by ")

@@ -1,12 +1,11 @@
-// A small home for the tests of other modules.
+// The homes that the tests of several modules share.
 import system { FakeDisk }
 import ./cycle { Meal, Sitting }
 import ./home { Dish, DishId, Home, Resident }
 import ./menu { Menu }
-import ./menu_sheet
 import ./pantry { Makeup, Pantry }
 import ./plan { Plan }
-import ./records
+import ./sheets { Sheets, all_plain, last_lunch }
 
 pub const omelette = DishId(0)
 pub const fish_pie = DishId(1)
@@ -53,55 +52,6 @@ pub fn plan_of(offers: List<(Sitting, List<DishId>)>) -> Plan {
   Plan.new(Frozen.of(small_home()), menu)
 }
 
-// Reads a home from its sheets, of which only the first has its headings. Every dish is served at
-// the first sitting, unless there are rows for a menu.
-pub fn plan_from(
-  ingredients: Str,
-  dish_rows: Str,
-  resident_rows: Str,
-  menu_rows: Str = "",
-) -> Plan {
-  Sheets {
-    ingredients,
-    dishes: "Dish,Meals,Ingredients\n{dish_rows}",
-    residents: "Resident,Likes,Dislikes,Avoids\n{resident_rows}",
-    menu: "Week,Day,Meal,Dish\n{menu_rows}",
-  }.plan()
-}
-
-pub data Sheets { ingredients: Text, dishes: Text, residents: Text, menu: Text }
-
-pub fn Sheets.plan(self) -> Plan {
-  pantry = records.read_pantry(@ingredients, @dishes)
-  var dishes = records.read_dishes(@dishes, pantry)
-  residents = records.read_residents(@residents, records.food_names(pantry, dishes))
-  var menu = menu_sheet.read_menu(@menu, edit dishes)
-  if menu.is_empty() { menu.set(0, List.filled_by(dishes.size, at => DishId(at))) }
-  Plan.new(Frozen.of(Home.new(pantry, dishes, residents)), menu)
-}
-
-// Changes the one place in the ingredients, the dishes or the residents that has this text.
-pub fn Sheets.changing(self, before: Str, after: Str) -> Sheets {
-  require (@ingredients + @dishes + @residents).count(before) == 1
-
-  Sheets {
-    ingredients: @ingredients.replace(before, after),
-    dishes: @dishes.replace(before, after),
-    residents: @residents.replace(before, after),
-    menu: @menu,
-  }
-}
-
-// The menu's sheet, with these dishes at the first lunch and nothing else.
-pub fn menu_of(lunch: [Str]) -> Text {
-  "Week,Day,Meal,Dish\n" + lunch.map(dish => "1,Monday,lunch,\"{dish}\"\n").join("")
-}
-
-// The ingredients' sheet, with a row for each of these that says it's plain.
-pub fn all_plain(foods: [Str]) -> Text {
-  "Ingredient,Contains\n" + foods.map(food => "\"{food}\",nothing else\n").join("")
-}
-
 // A home in which three residents need a texture. The dishes are served at the first lunch.
 pub fn textured(lunch: [Str] = ["Cottage pie", "Roast chicken", "Toast"]) -> Sheets {
   Sheets {
@@ -134,8 +84,7 @@ pub fn textured(lunch: [Str] = ["Cottage pie", "Roast chicken", "Toast"]) -> She
       Cy,,,,Puréed
       Di,,,flour,minced
       """,
-    menu: menu_of(lunch),
-  }
+  }.serving(lunch)
 }
 
 // A home in which three residents dislike the onion in the gravy, which is served on the side.
@@ -165,14 +114,26 @@ pub fn with_sides(lunch: [Str] = ["Roast beef", "Hotpot"]) -> Sheets {
       Cy,,onion,,pureed
       Di,,,,
       """,
-    menu: menu_of(lunch),
-  }
+  }.serving(lunch)
+}
+
+// The same home, with both roasts at the first lunch and at the last.
+pub fn roasts_across_the_join() -> Sheets {
+  roasts = ["Roast beef", "Roast chicken"]
+  with_sides(roasts).serving(roasts, at: last_lunch)
+}
+
+// The same home, in which Roast chicken is an ingredient too, of Chicken pie.
+pub fn with_pie(roast_chicken: Str, lunch: [Str] = ["Chicken pie", "Roast chicken"]) -> Sheets {
+  with_sides(lunch)
+    .adding_ingredients("roast chicken,{roast_chicken},")
+    .adding_dishes("Chicken pie,lunch,roast chicken; flour,yes,")
 }
 
 // Gravy is on the side, and is also what's added to puree the dish. Everyone dislikes its onion.
 pub fn gravy_both_ways() -> Sheets {
   Sheets {
-    ingredients: all_plain(["chicken", "onion", "peas"]) + "gravy,onion",
+    ..all_plain(["chicken", "onion", "peas"]).adding_ingredients("gravy,onion"),
     dishes: """
       Dish,Meals,Ingredients,Pureed,On the side
       Roast chicken,,chicken; peas; gravy,gravy,peas; gravy
@@ -183,23 +144,26 @@ pub fn gravy_both_ways() -> Sheets {
       Di,,onion,,
       Ed,,onion,,pureed
       """,
-    menu: menu_of(["Roast chicken"]),
-  }
+  }.serving(["Roast chicken"])
 }
 
-pub const grouped_ingredients = """
-  Ingredient,Contains,Kind of
-  flour,nothing else,
-  nuts,nothing else,
-  almond,nothing else,nuts
-  walnut,nothing else,nuts
-  praline,nuts,
-  fish,nothing else,
-  white fish,nothing else,fish
-  cod,nothing else,white fish
-  salmon,nothing else,fish
-
-  """
+// Nuts and fish are groups, and so is white fish, within fish. There are no dishes or residents.
+pub fn with_groups() -> Sheets {
+  Sheets {
+    ingredients: """
+      Ingredient,Contains,Kind of
+      flour,nothing else,
+      nuts,nothing else,
+      almond,nothing else,nuts
+      walnut,nothing else,nuts
+      praline,nuts,
+      fish,nothing else,
+      white fish,nothing else,fish
+      cod,nothing else,white fish
+      salmon,nothing else,fish
+      """,
+  }
+}
 
 const example_files = embed "../example/"
 

@@ -3,6 +3,7 @@ import system { FakeLog }
 import tasks
 import ./fixtures { example_disk }
 import ./home { DishId }
+import ./sheets { Sheets }
 
 with Fs, Disk, FileInfo, FileControl = example_disk(), Log = FakeLog.new()
 
@@ -47,10 +48,7 @@ test "of two meetings that save at once, one is told that it didn't" {
 
 // A simulation loads the sheets for every fault, so with short ones it has time for more faults.
 fn load_a_tiny_home() -> Loaded {
-  Fs.files["home/ingredients.csv"] = copy "Ingredient,Contains".bytes
-  Fs.files["home/dishes.csv"] = copy "Dish,Meals,Ingredients\nPorridge,,\nToast,,".bytes
-  Fs.files["home/residents.csv"] = copy "Resident,Likes,Dislikes,Avoids".bytes
-  Fs.files["home/menu.csv"] = copy "Week,Day,Meal,Dish\n1,Monday,lunch,Porridge".bytes
+  Sheets {}.adding_dishes("Porridge,,\nToast,,").serving(["Porridge"]).save()
   load("home")
 }
 

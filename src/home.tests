@@ -1,5 +1,6 @@
-import ./fixtures { Sheets, grouped_ingredients, plan_from, textured, with_sides }
+import ./fixtures { textured, with_groups, with_pie, with_sides }
 import ./pantry { Makeup }
+import ./sheets { Sheets }
 
 const larder = Pantry {
   makeups: Map.of_pairs([
@@ -90,7 +91,8 @@ test "what a dish lists counts in another dish, even if the ingredients' sheet d
 
 // How one resident fares with each dish.
 fn verdicts_with_groups(more_ingredients: Str, dishes: Str, resident: Str) -> List<Verdict> {
-  home = plan_from(grouped_ingredients + more_ingredients, dishes, resident).home.value
+  sheets = with_groups().adding_ingredients(more_ingredients).adding_dishes(dishes)
+  home = sheets.adding_residents(resident).plan().home.value
   List.filled_by(home.dishes.size, dish => home.verdict(0, DishId(dish)))
 }
 
@@ -223,13 +225,6 @@ test "a side's groups and members count, for dislikes and for foods to avoid" {
   expect ann_on_roast_beef(sheets, "peas,kale,") == :liked
   expect ann_on_roast_beef(named, "peas,kale,") == :fine
   expect ann_on_roast_beef(named, ",kale,kale") == :avoided
-}
-
-// Roast chicken is an ingredient too, of Chicken pie.
-fn with_pie(roast_chicken: Str) -> Sheets {
-  with_sides(["Chicken pie", "Roast chicken"])
-    .changing("gravy,onion; flour,", "gravy,onion; flour,\nroast chicken,{roast_chicken},")
-    .changing("Mash,", "Chicken pie,lunch,roast chicken; flour,yes,\nMash,")
 }
 
 test "nothing is left off a dish inside another, but it still is when it's served itself" {

@@ -3,7 +3,8 @@ import sockets { FakeSignals }
 import system { FakeEnv, FakeLog, FakeStdin, FakeStdout }
 import tasks
 import unix { FakeTerminal }
-import ./fixtures { example_disk, grouped_ingredients, textured, with_sides }
+import ./fixtures { example_disk, textured, with_groups, with_sides }
+import ./sheets { all_plain }
 
 with Env = FakeEnv { vars: Map(), arguments: ["home"] },
   Fs, Disk, FileInfo, FileControl = example_disk(),
@@ -147,24 +148,24 @@ test "it says so if there's no terminal" {
 
 test "it doesn't start if someone avoids a food that can't be checked" {
   run_as_written()
-  Fs.files["home/residents.csv"] = copy "Resident,Likes,Dislikes,Avoids\nAnn,,,peenuts\n".bytes
+  all_plain(["peanuts"]).adding_residents("Ann,,,peenuts").save()
   expect main() == 1
   expect Log.lines[0].starts_with(`menucycle: residents.csv, line 2: Ann avoids "peenuts"`)
 }
 
 test "--print refuses a group that has no row, or that's a kind of itself" {
   run_as_written()
-  (sheet, message) = each(
+  (sheets, message) = each(
     (
-      "{grouped_ingredients}hake,nothing else,seafood\n",
+      with_groups().adding_ingredients("hake,nothing else,seafood"),
       `line 11: "hake" is a kind of "seafood", which has no row of its own`,
     ),
     (
-      grouped_ingredients.replace("\nfish,nothing else,", "\nfish,nothing else,cod"),
+      with_groups().changing("\nfish,nothing else,", "\nfish,nothing else,cod"),
       `line 7: "fish" is a kind of itself`,
     ),
   )
-  Fs.files["home/ingredients.csv"] = copy sheet.bytes
+  sheets.save()
   Env.arguments = ["home", "--print", "kitchen"]
   expect main() == 1 and Stdout.out.is_empty()
   expect Log.lines == ["menucycle: ingredients.csv, {message}"]
@@ -173,7 +174,7 @@ test "--print refuses a group that has no row, or that's a kind of itself" {
 test "--print refuses a texture that isn't just one of the four" {
   run_as_written()
   texture = each("liquid", "soft; minced")
-  Fs.files["home/residents.csv"] = textured().residents.replace("minced", texture).into_bytes()
+  textured().changing("minced", texture).save()
   Env.arguments = ["home", "--print", "kitchen"]
   expect main() == 1 and Stdout.out.is_empty()
   expect Log.lines
@@ -194,9 +195,7 @@ test "--print refuses a side that isn't one of the row's ingredients, or is all 
       "line 5: all of this row's Ingredients are on the side: at least one must stay on",
     ),
   )
-  sheets = with_sides().changing(before, after)
-  Fs.files["home/ingredients.csv"] = copy sheets.ingredients.bytes
-  Fs.files["home/dishes.csv"] = copy sheets.dishes.bytes
+  with_sides().changing(before, after).save()
   Env.arguments = ["home", "--print", "kitchen"]
   expect main() == 1 and Stdout.out.is_empty()
   expect Log.lines == ["menucycle: dishes.csv, {message}"]

@@ -7,6 +7,7 @@ import extra/term_ui as ui
 import ./app { App }
 import ./folder
 import ./papers { Paper }
+import ./sheets { Sheets }
 import ./view
 
 with Fs, Disk, FileInfo, FileControl = FakeDisk.new(), Log = FakeLog.new()
@@ -134,7 +135,7 @@ fn Model.texture_cell(self, dish: Text, texture: Text) -> Text {
   if added.is_empty() { "yes" } else { added.join("; ") }
 }
 
-fn Model.write_sheets(self) {
+fn Model.sheets(self) -> Sheets {
   var ingredients = "Ingredient,Contains{if @kind_of.is_empty() { "" } else { ",Kind of" }}\n"
   has_textures = not @additions.is_empty()
   var dishes = "Dish,Meals,Ingredients{if has_textures { ",Pureed,Minced,Soft" } else { "" }}"
@@ -181,10 +182,7 @@ fn Model.write_sheets(self) {
     }
   }
 
-  Fs.files["home/ingredients.csv"] = ingredients.into_bytes()
-  Fs.files["home/dishes.csv"] = dishes.into_bytes()
-  Fs.files["home/residents.csv"] = residents.into_bytes()
-  Fs.files["home/menu.csv"] = menu.into_bytes()
+  Sheets { ingredients, dishes, residents, menu }
 }
 
 // To name these foods is to name all of their members too.
@@ -317,7 +315,7 @@ fn badge(model: Model, ratings: [List<Text>], sitting: Size) -> Text {
 
 // Starts the program on the model's sheets, at the first sitting that has a dish.
 fn Model.open(self) -> App {
-  @write_sheets()
+  @sheets().save()
   var state = App.new(folder.load("home"))
   state.cursor = @menu.find_where(offer => not offer.is_empty()) else 0
   state

@@ -1,10 +1,11 @@
 import ./fixtures {
-  fish_pie, grouped_ingredients, mystery, omelette, plan_from, plan_of, soup, Sheets, textured,
-  with_sides, all_plain, gravy_both_ways, menu_of,
+  fish_pie, gravy_both_ways, mystery, omelette, plan_of, roasts_across_the_join, soup, textured,
+  with_groups, with_pie, with_sides,
 }
 import ./home { Dish, Resident }
 import ./menu { Menu }
 import ./pantry { Pantry }
+import ./sheets { Sheets, all_plain, first_breakfast, first_lunch, first_supper, last_lunch }
 
 fn sample() -> Plan {
   plan_of([(0, [omelette]), (1, [fish_pie, mystery]), (2, [soup, omelette]), (83, [soup])])
@@ -89,17 +90,18 @@ fn monday(plan: Plan) -> List<Text> {
     .filter(line => not ["", "BREAKFAST", "LUNCH", "SUPPER", "Make Least Most"].has(line))
 }
 
-fn cakes(more_ingredients: Str) -> Plan {
-  plan_from(
-    grouped_ingredients + more_ingredients,
-    "Tea cake,,flour; nuts\nCoffee cake,,flour; walnut\nTruffle,,praline\nScone,,flour",
-    "Ann,,,almond\nBob,,,nuts",
-  )
+fn cakes(more_ingredients: Str) -> Sheets {
+  with_groups()
+    .adding_ingredients(more_ingredients)
+    .adding_dishes("Tea cake,,flour; nuts\nCoffee cake,,flour; walnut")
+    .adding_dishes("Truffle,,praline\nScone,,flour")
+    .adding_residents("Ann,,,almond\nBob,,,nuts")
+    .serving(["Tea cake", "Coffee cake", "Truffle", "Scone"])
 }
 
 test "a cake of nuts is never for someone who avoids almond, but one of walnut is fine" {
-  plan = cakes(each("", "brittle,nuts; flour,nuts"))
-  expect monday(plan)[..8] == [
+  sheets = cakes(each("", "brittle,nuts; flour,nuts"))
+  expect lunch(sheets)[..8] == [
     "0 0 0 Tea cake",
     "Never for: Ann, Bob",
     "1 0 1 Coffee cake",
@@ -109,11 +111,14 @@ test "a cake of nuts is never for someone who avoids almond, but one of walnut i
     "1 1 2 Scone",
     "Keep for: Bob",
   ]
-  expect plan.standing(0, 0) == :choice and plan.options(1, 0) == :only(DishId(3))
+
+  plan = sheets.plan()
+  expect plan.standing(0, first_lunch) == :choice
+  expect plan.options(1, first_lunch) == :only(DishId(3))
 }
 
 test "a group with an unknown member is unknown, but its other members aren't" {
-  expect monday(cakes("pecan,,nuts"))[..8] == [
+  expect lunch(cakes("pecan,,nuts"))[..8] == [
     "0 0 0 Tea cake",
     "FOR NOBODY: we don't know what's in pecan (in nuts)",
     "Never for: Ann, Bob",
@@ -126,12 +131,11 @@ test "a group with an unknown member is unknown, but its other members aren't" {
 }
 
 test "a group names its members through any depth of groups" {
-  plan = plan_from(
-    grouped_ingredients,
-    "Kedgeree,,fish\nGoujons,,white fish; flour\nMousse,,salmon",
-    "Cy,,,cod\nDi,,,salmon\nEd,,,fish\nFlo,,cod,",
-  )
-  expect monday(plan)[..9] == [
+  sheets = with_groups()
+    .adding_dishes("Kedgeree,,fish\nGoujons,,white fish; flour\nMousse,,salmon")
+    .adding_residents("Cy,,,cod\nDi,,,salmon\nEd,,,fish\nFlo,,cod,")
+    .serving(["Kedgeree", "Goujons", "Mousse"])
+  expect lunch(sheets)[..9] == [
     "0 0 0 Kedgeree",
     "Never for: Cy, Di, Ed",
     "1 1 1 Goujons",
@@ -144,28 +148,20 @@ test "a group names its members through any depth of groups" {
   ]
 }
 
-const wok_ingredients = """
-  Ingredient,Contains
-  peanuts,nothing else
-  peanut oil,nothing else
-  rice,nothing else
-  milk,nothing else
-  wok sauce,peanut oil
+fn wok() -> Sheets {
+  all_plain(["peanuts", "peanut oil", "rice", "milk"]).adding_ingredients("wok sauce,peanut oil")
+}
 
-  """
-
-fn rice_dishes(ingredients: Str, supper: Str = "") -> Plan {
-  plan_from(
-    ingredients,
-    "Fried rice,,rice; wok sauce\nRice pudding,,rice; milk\nPeanut biscuit,,milk",
-    "Ann,,,peanuts; milk\nBob,,,\nCy,,,peanuts; rice",
-    "1,Monday,breakfast,Fried rice\n1,Monday,breakfast,Rice pudding\n"
-      + "1,Monday,lunch,Fried rice\n1,Monday,lunch,Rice pudding\n{supper}",
-  )
+fn rice_dishes() -> Sheets {
+  wok()
+    .adding_dishes("Fried rice,,rice; wok sauce\nRice pudding,,rice; milk\nPeanut biscuit,,milk")
+    .adding_residents("Ann,,,peanuts; milk\nBob,,,\nCy,,,peanuts; rice")
+    .serving(["Fried rice", "Rice pudding"], at: first_breakfast)
+    .serving(["Fried rice", "Rice pudding"], at: first_lunch)
 }
 
 test "a doubt about a sauce is printed under the dish, each time that it's served" {
-  plan = rice_dishes(wok_ingredients)
+  plan = rice_dishes().plan()
   sitting: List<Text> = [
     "1 1 2 Fried rice",
     "Keep for: Ann",
@@ -181,13 +177,14 @@ test "a doubt about a sauce is printed under the dish, each time that it's serve
 }
 
 test "a doubt that's been settled isn't printed" {
-  plan = rice_dishes(wok_ingredients.replace("peanut oil,nothing else", "peanut oil,peanuts"))
+  plan = rice_dishes().changing("peanut oil,nothing else", "peanut oil,peanuts").plan()
   expect monday(plan)[..2] == ["1 0 1 Fried rice", "Never for: Ann, Cy"]
   expect not Paper.kitchen.render(plan).contains("CHECK")
 }
 
 test "a doubt about a dish's name is printed, for those who might be given it" {
-  expect monday(rice_dishes(wok_ingredients, "1,Monday,supper,Peanut biscuit")).last_items(5) == [
+  plan = rice_dishes().serving(["Peanut biscuit"], at: first_supper).plan()
+  expect monday(plan).last_items(5) == [
     "2 2 2 Peanut biscuit",
     "Keep for: Bob, Cy",
     "Never for: Ann",
@@ -197,21 +194,23 @@ test "a doubt about a dish's name is printed, for those who might be given it" {
 }
 
 test "a name with a comma that may be two foods is doubted in the kitchen" {
-  plan = plan_from(
-    "{wok_ingredients}\"milk, coconut\",nothing else",
-    "Curry,,\"milk, coconut\"",
-    "Ann,,,milk",
-  )
+  plan = wok()
+    .adding_ingredients(`"milk, coconut",nothing else`)
+    .adding_dishes(`Curry,,"milk, coconut"`)
+    .adding_residents("Ann,,,milk")
+    .serving(["Curry"])
+    .plan()
   expect monday(plan).has(`CHECK for Ann: does "milk, coconut" contain "milk"?`)
 }
 
 test "each pair of foods has one line, which is wrapped if it's long" {
   names = ["Zoe Whitaker-Thompson", "Abigail Okafor", "Margaret Bell"]
-  plan = plan_from(
-    "{wok_ingredients}peanut milk,nothing else",
-    "Peanut milk,,peanut milk",
-    "{names[0]},,,peanuts\n{names[1]},,,peanuts\n{names[2]},,,peanuts; milk",
-  )
+  plan = wok()
+    .adding_ingredients("peanut milk,nothing else")
+    .adding_dishes("Peanut milk,,peanut milk")
+    .adding_residents("{names[0]},,,peanuts\n{names[1]},,,peanuts\n{names[2]},,,peanuts; milk")
+    .serving(["Peanut milk"])
+    .plan()
   expect monday(plan).join(" ").split_text("CHECK for ").list()[1..].map(text => text.cut('?').0)
     == [
       "{names.join(", ")}: does \"peanut milk\" contain \"peanuts\"",
@@ -223,11 +222,13 @@ test "each pair of foods has one line, which is wrapped if it's long" {
 test "a doubt is printed about a group's member, a member's group or a food that isn't listed" {
   (listed, doubted) =
     each(("oils", "peanut oil"), ("satay", "peanut dips"), ("peanut dust", "peanut dust"))
-  ingredients = "{grouped_ingredients}peanuts,nothing else,\noils,nothing else,\n"
-    + "peanut oil,nothing else,oils\npeanut dips,nothing else,\nsatay,flour,peanut dips"
-  expect monday(plan_from(ingredients, "Noodles,,{listed}", "Ann,,,peanuts"))
-      .filter(line => line.starts_with("CHECK"))
-    == ["CHECK for Ann: does \"{doubted}\" contain \"peanuts\"?"]
+  sheets = with_groups()
+    .adding_ingredients("peanuts,nothing else,\noils,nothing else,\npeanut oil,nothing else,oils")
+    .adding_ingredients("peanut dips,nothing else,\nsatay,flour,peanut dips")
+    .adding_dishes("Noodles,,{listed}")
+    .adding_residents("Ann,,,peanuts")
+    .serving(["Noodles"])
+  expect check_lines(sheets) == ["CHECK for Ann: does \"{doubted}\" contain \"peanuts\"?"]
 }
 
 // The kitchen's lines for the first lunch, when nothing else is served that day.
@@ -332,8 +333,9 @@ test "a group that's added is never for someone of that texture who avoids a mem
 }
 
 test "the wall marks each dish's textures, with a key on just the pages that have marks" {
-  var sheets = textured(["Soup", "Mash", "Roast chicken", "Toast"])
-  sheets.menu.add("2,Monday,lunch,Toast\n4,Sunday,lunch,Soup\n")
+  sheets = textured(["Soup", "Mash", "Roast chicken", "Toast"])
+    .serving(["Toast"], at: sitting_at(2, :monday, :lunch))
+    .serving(["Soup"], at: last_lunch)
   wall = Paper.menus.render(sheets.plan())
   expect wall.lines()[4..9].map(line => line[34..].cut_text("   ").0) == [
     "- Soup (M)",
@@ -366,9 +368,7 @@ test "after its textures, a dish has a line for each side that's left off" {
 }
 
 test "a side's line is there each time, and names those who are forecast to take another dish" {
-  var sheets = with_sides(["Roast beef", "Roast chicken"])
-  sheets.menu.add("4,Sunday,lunch,Roast beef\n4,Sunday,lunch,Roast chicken\n")
-  page = Paper.kitchen.render(sheets.plan()).split('\x0c').list()[each(0, 27)]
+  page = Paper.kitchen.render(roasts_across_the_join().plan()).split('\x0c').list()[each(0, 27)]
   expect page.words()
     .list()
     .join(" ")
@@ -405,9 +405,7 @@ test "the forecast goes by a like only if it stays on the plate" {
 }
 
 test "a dish has no line for the side of a dish that's in it" {
-  sheets = with_sides(["Chicken pie", "Mash"])
-    .changing("gravy,onion; flour,", "gravy,onion; flour,\nroast chicken,chicken,")
-    .changing("Mash,", "Chicken pie,lunch,roast chicken; flour,yes,\nMash,")
+  sheets = with_pie("chicken", ["Chicken pie", "Mash"])
   expect looks.badge(sheets.plan(), 1).text == "3 one"
   expect lunch(sheets) == [
     "1 0 1 Chicken pie",
@@ -456,7 +454,7 @@ test "a side's line is wrapped, however long its name, and the wall doesn't chan
 // Jerk chicken lists a dish that has coconut, which Ann avoids.
 fn jerk_chicken(served: [Str] = ["Rice, peas", "Jerk chicken"]) -> Sheets {
   Sheets {
-    ingredients: all_plain(["rice", "peas", "coconut", "chicken", "ham", "egg"]),
+    ..all_plain(["rice", "peas", "coconut", "chicken", "ham", "egg"]),
     dishes: """
       Dish,Meals,Ingredients,Pureed
       "Rice, peas",,rice; peas; coconut,
@@ -464,8 +462,7 @@ fn jerk_chicken(served: [Str] = ["Rice, peas", "Jerk chicken"]) -> Sheets {
       "Ham, egg",,"ham, egg",
       """,
     residents: "Resident,Likes,Dislikes,Avoids,Texture\nAnn,,,coconut,\nBob,,,,",
-    menu: menu_of(served),
-  }
+  }.serving(served)
 }
 
 fn page_5(sheets: Sheets) -> List<Text> { checks.doubts(sheets.plan()) }
@@ -492,8 +489,9 @@ test "nor does it hide an unknown ingredient" {
 }
 
 test "a dish's name counts in an ingredient's Contains" {
-  var sheets = jerk_chicken(["Jerk chicken"]).changing("chicken; Rice, peas", "chicken; stuffing")
-  sheets.ingredients.add("stuffing,\"Rice, peas\"")
+  sheets = jerk_chicken(["Jerk chicken"])
+    .changing("chicken; Rice, peas", "chicken; stuffing")
+    .adding_ingredients(`stuffing,"Rice, peas"`)
   expect lunch(sheets) == [
     "0 0 0 Jerk chicken",
     "FOR NOBODY: we don't know what's in rice, peas (in",
@@ -517,9 +515,11 @@ test "a dish isn't named by its pieces with a semicolon between them, or in its 
 }
 
 // Ann's cell may mean two foods, but coconut has no row, and an ingredient has the whole name.
-fn milk_puddings() -> Sheets {
+fn milk_puddings(
+  served: [Str] = ["Porridge", "Cheese board", "Flapjack", "Oat pudding"],
+) -> Sheets {
   Sheets {
-    ingredients: all_plain(["milk", "oats", "milk, coconut"]) + "cheese,milk",
+    ..all_plain(["milk", "oats", "milk, coconut"]).adding_ingredients("cheese,milk"),
     dishes: """
       Dish,Meals,Ingredients
       Porridge,,oats; milk
@@ -528,8 +528,7 @@ fn milk_puddings() -> Sheets {
       Oat pudding,,"milk; milk, coconut"
       """,
     residents: "Resident,Likes,Dislikes,Avoids\nAnn,,,\"milk, coconut\"",
-    menu: menu_of(["Porridge", "Cheese board", "Flapjack", "Oat pudding"]),
-  }
+  }.serving(served)
 }
 
 test "someone whose Avoids was read as one name is asked about its pieces" {
@@ -564,11 +563,10 @@ test "they aren't asked about a piece that their Avoids names" {
 }
 
 test "each piece has one line, after the other CHECK lines, and a dish off the sheets is no piece" {
-  var sheets = milk_puddings()
+  sheets = milk_puddings(["Porridge", "Stew"])
     .changing("cheese,milk", "cheese,milk\n\"oats, milk, stew\",oats\nsoya,oats\nsoya oil,oats")
     .changing("Porridge,,oats; milk", "Porridge,,oats; milk; soya oil")
     .changing("Ann,,,", "Zoe,,,\"oats, milk, stew; milk, coconut\"\nBob,,,soya\nAnn,,,")
-  sheets.menu = menu_of(["Porridge", "Stew"])
   expect check_lines(sheets) == [
     `CHECK for Bob: does "soya oil" contain "soya"?`,
     `CHECK for Zoe: is "oats" avoided too?`,
@@ -615,8 +613,7 @@ fn pilau_and_buttered_rice() -> Sheets {
       """,
     dishes: "Dish,Meals,Ingredients\nPilau,,rice; ghee\nButtered rice,,rice; butter",
     residents: "Resident,Likes,Dislikes,Avoids\nDoris,,,milk",
-    menu: menu_of(["Pilau", "Buttered rice"]),
-  }
+  }.serving(["Pilau", "Buttered rice"])
 }
 
 test "what one member contains doesn't answer a doubt about its group" {
@@ -656,8 +653,7 @@ test "a group isn't doubted for sounding like one of its members, at any depth" 
       """,
     dishes: "Dish,Meals,Ingredients\nBean stew,,beans",
     residents: "Resident,Likes,Dislikes,Avoids\nAnn,,,peas",
-    menu: menu_of(["Bean stew"]),
-  }
+  }.serving(["Bean stew"])
 
   expect lunch(sheets) == ["1 1 1 Bean stew", "Keep for: Ann"] and page_5(sheets) == []
 }

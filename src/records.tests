@@ -1,6 +1,7 @@
-import ./fixtures { Sheets, all_plain, menu_of }
+import ./fixtures { with_groups }
 import ./home { DishId }
 import ./sheet { Problem }
+import ./sheets { Sheets, all_plain }
 
 const no_dishes = "Dish,Meals,Ingredients"
 
@@ -111,12 +112,10 @@ fn stew_with(dish: Str, cell: Cell, written: Str, more_ingredients: [Str]) -> Sh
 
   texture = if cell is :ingredients | :contains { "" } else { cell.name }
   Sheets {
-    ingredients: all_plain(["rice", "peas", "beef", "coconut"] + more_ingredients)
-      + "stuffing,\"{written}\"",
+    ..all_plain(["rice", "peas", "beef", "coconut"] + more_ingredients),
     dishes: "Dish,Meals,Ingredients,Soft,Minced,Pureed\nStew,,{row}\n\"{dish}\",,coconut,,,",
     residents: "Resident,Likes,Dislikes,Avoids,Texture\nAnn,,,coconut,{texture}\nBob,,,,{texture}",
-    menu: menu_of(["Stew"]),
-  }
+  }.adding_ingredients("stuffing,\"{written}\"").serving(["Stew"])
 }
 
 test "a dish is found wherever its name is written, whatever commas are in it or round it" (
@@ -150,31 +149,31 @@ test "in its own row, a dish's name counts only if it's an ingredient's too" {
     == ["milk, coconut", "milk, coconut; milk; coconut"]
 }
 
+fn pantry_in(sheets: Sheets) -> Pantry { read_pantry(sheets.ingredients, sheets.dishes) }
+
 fn grouped(rows: Str) -> Pantry {
-  read_pantry("Ingredient,Contains,Kind of\n{rows}", no_dishes)
+  pantry_in(Sheets { ingredients: "Ingredient,Contains,Kind of\n{rows}" })
 }
 
-const fishes = """
-  fish,nothing else,
-  white fish,nothing else,fish
-  cod,nothing else,white fish
-  salmon,nothing else,fish
-
-  """
-
 test "an ingredient holds its groups and all that they hold, but not their other members" {
-  pantry = grouped("{fishes}salt,nothing else,\ncured,salt,\nbacalao,nothing else,Cod; cured\n")
-  expect pantry.contents(["bacalao"]) == ["bacalao", "cod", "cured", "white fish", "salt", "fish"]
+  more = "salt,nothing else,\ncured,salt,\nbacalao,nothing else,Cod; cured"
+  expect pantry_in(with_groups().adding_ingredients(more)).contents(["bacalao"])
+    == ["bacalao", "cod", "cured", "white fish", "salt", "fish"]
 }
 
 test "a group needs a row of its own" {
-  expect grouped("{fishes}hake,nothing else,fish; seafood\n") fails Problem { line: 6, .. }
+  sheets = with_groups().adding_ingredients("hake,nothing else,fish; seafood")
+  expect pantry_in(sheets) fails Problem { line: 11, .. }
 }
 
 test "an ingredient can't be a kind of itself, at any depth" {
   expect grouped("fish,nothing else,fish\n") fails Problem { line: 2, .. }
-  circular = fishes.replace("fish,nothing else,\n", "fish,nothing else,cod\n")
-  expect grouped("hake,nothing else,fish\n{circular}") fails Problem { line: 3, .. }
+
+  // Flour, on line 2, leads into the circle but isn't part of it.
+  circular = with_groups()
+    .changing("\nfish,nothing else,", "\nfish,nothing else,cod")
+    .changing("flour,nothing else,", "flour,nothing else,fish")
+  expect pantry_in(circular) fails Problem { line: 7, .. }
 }
 
 test "only Contains can make an ingredient contain itself" {

@@ -1,10 +1,9 @@
 // A Session runs the view with no terminal, on the example home.
 import system { FakeLog }
 import ./cycle { Sitting }
-import ./fixtures {
-  Sheets, all_plain, example_disk, gravy_both_ways, menu_of, textured, with_sides,
-}
+import ./fixtures { example_disk, gravy_both_ways, roasts_across_the_join, textured, with_sides }
 import ./folder
+import ./sheets { Sheets, all_plain, first_breakfast, first_supper, last_lunch }
 
 with Fs, Disk, FileInfo, FileControl = example_disk(), Log = FakeLog.new()
 
@@ -361,8 +360,7 @@ test "whatever is pressed on any screen, the menu is saved and can be undone" (
 }
 
 test "a home with no residents or dishes can be looked around" {
-  Fs.files["home/residents.csv"] = copy "Resident,Likes,Dislikes,Avoids".bytes
-  Fs.files["home/dishes.csv"] = copy "Dish,Meals,Ingredients".bytes
+  all_plain(["milk"]).save()
   _ = Fs.files.swap_remove("home/menu.csv")
   expect screen_after("n\rx\r\r{escape}fp2\r3{down}\r4{down}5").contains("Nothing.")
 }
@@ -374,18 +372,16 @@ test "while nobody touches the sheets, every change can be undone, whichever dis
   keys: Keys,
 ) {
   set_time_limit(120s)
-  var dishes = "Dish,Meals,Ingredients\nToast,,bread\n"
-  for at, name in ["Pie", "Soup", "Stew"] {
-    if is_listed[at] { dishes.add("{name},,beef\n") }
-  }
-
   original = "Week,Day,Meal,Dish\n1,Monday,breakfast,Pie\n1,Monday,breakfast,Soup\n"
     + "1,Monday,lunch,Stew\n1,Monday,supper,Pie\n"
-  Fs.files["home/dishes.csv"] = dishes.into_bytes()
-  Fs.files["home/residents.csv"] = copy "Resident,Likes,Dislikes,Avoids\nAnn,,,beef".bytes
-  Fs.files["home/menu.csv"] = copy original.bytes
+  var sheets = Sheets { ..all_plain(["beef", "bread"]), menu: original }.adding_dishes(
+    "Toast,,bread"
+  ).adding_residents("Ann,,,beef")
+  for at, name in ["Pie", "Soup", "Stew"] {
+    if is_listed[at] { sheets = sheets.adding_dishes("{name},,beef") }
+  }
 
-  var meeting = Meeting.new()
+  var meeting = meeting_on(sheets)
   _ = meeting.press("\r")
   for key in keys {
     _ = meeting.press(changing_keys[key % changing_keys.size])
@@ -485,19 +481,23 @@ const name_endings = ["", " Bell", " van der Berg-Whitaker", ", Mrs", " 田中�
 type Diet = anything | no_beef | no_leek | neither
 data Guest { diet: Diet, ending: u8, is_too_long_for_a_line: Bool }
 
-// Returns their names.
-fn admit(guests: [Guest]) -> List<Text> {
-  var names = List<Text>(), sheet = "Resident,Likes,Dislikes,Avoids\n"
-  for at, guest in guests {
-    extra = if guest.is_too_long_for_a_line and at % 8 == 0 { 70 } else { 0 }
-    names.push("R{at}{"o".repeat(extra)}{name_endings[guest.ending % name_endings.size]}")
-    sheet.add("\"{names[at]}\",leek,,{["", "beef", "leek", "beef; leek"][Int(guest.diet)]}\n")
+fn names_of(guests: [Guest]) -> List<Text> {
+  List.filled_by(guests.size, at => {
+    extra = if guests[at].is_too_long_for_a_line and at % 8 == 0 { 70 } else { 0 }
+    "R{at}{"o".repeat(extra)}{name_endings[guests[at].ending % name_endings.size]}"
+  })
+}
+
+fn home_for(guests: [Guest]) -> Sheets {
+  var sheets = all_plain(["beef", "leek"])
+    .adding_dishes("Soup,,leek\nPie,,beef")
+    .serving(["Pie"], at: first_breakfast)
+  for at, name in names_of(guests) {
+    avoids = ["", "beef", "leek", "beef; leek"][Int(guests[at].diet)]
+    sheets = sheets.adding_residents("\"{name}\",leek,,{avoids}")
   }
 
-  Fs.files["home/residents.csv"] = sheet.into_bytes()
-  Fs.files["home/dishes.csv"] = copy "Dish,Meals,Ingredients\nSoup,,leek\nPie,,beef".bytes
-  Fs.files["home/menu.csv"] = copy "Week,Day,Meal,Dish\n1,Monday,breakfast,Pie".bytes
-  names
+  sheets
 }
 
 test "whoever lives there, each list in a panel can be read in full at 80 by 24" (
@@ -506,8 +506,8 @@ test "whoever lives there, each list in a panel can be read in full at 80 by 24"
 ) {
   set_time_limit(120s)
   guests = drawn[size % 60..]
-  names = admit(guests)
-  var meeting = Meeting.new()
+  names = names_of(guests)
+  var meeting = meeting_on(home_for(guests))
   _ = meeting.press("\r\r")
   ranking = meeting.read_panel()
   _ = meeting.press("{escape}4")
@@ -537,10 +537,7 @@ test "whoever lives there, each list in a panel can be read in full at 80 by 24"
 fn unspaced(text: Str) -> Text { text.words().list().join("") }
 
 fn meeting_on(sheets: Sheets) -> Meeting {
-  Fs.files["home/ingredients.csv"] = copy sheets.ingredients.bytes
-  Fs.files["home/dishes.csv"] = copy sheets.dishes.bytes
-  Fs.files["home/residents.csv"] = copy sheets.residents.bytes
-  Fs.files["home/menu.csv"] = copy sheets.menu.bytes
+  sheets.save()
   Meeting.new()
 }
 
@@ -563,8 +560,8 @@ test "a sitting says when the trouble is someone's texture, or what's added for 
 test "every reason can be scrolled to, even if one resident's are more than the screen holds" {
   var sheets = textured([])
   for at in 0..9 {
-    sheets.dishes.add("\nStew {at},lunch,beef,,gravy,cream; thickener")
-    sheets.menu.add("1,Monday,lunch,Stew {at}\n")
+    sheets =
+      sheets.adding_dishes("Stew {at},lunch,beef,,gravy,cream; thickener").serving(["Stew {at}"])
   }
 
   var meeting = meeting_on(sheets), seen = words_on(meeting.press("{down}\r{tab}"))
@@ -584,9 +581,7 @@ test "replacements are ranked by the options in each resident's texture" {
 }
 
 test "a dish that's left as the only one in a texture is a repeat, across the join" {
-  var sheets = textured(["Soup", "Mash"])
-  sheets.menu.add("4,Sunday,lunch,Soup\n4,Sunday,lunch,Mash\n")
-  var meeting = meeting_on(sheets)
+  var meeting = meeting_on(textured(["Soup", "Mash"]).serving(["Soup", "Mash"], at: last_lunch))
   screen = meeting.press(down)
   expect screen.count("2 same") == 2 and screen.contains("Same again  Ann, Cy (Mash)")
   expect words_on(meeting.press("5"))
@@ -640,12 +635,6 @@ test "replacements are ranked by the options once sides are left off" {
     == ["Mash 0 0 0 0 3 Ann, Bob, Cy", "Roast chicken 0 0 1 0 2 Ann, Bob"]
 }
 
-fn roasts_across_the_join() -> Sheets {
-  var sheets = with_sides(["Roast beef", "Roast chicken"])
-  sheets.menu.add("4,Sunday,lunch,Roast beef\n4,Sunday,lunch,Roast chicken\n")
-  sheets
-}
-
 test "a dish with a side left off can be a repeat, across the join" {
   var meeting = meeting_on(roasts_across_the_join())
   screen = meeting.press(down)
@@ -675,8 +664,8 @@ test "an open sitting says what's left off each resident's options" {
 test "however many sides a dish has, they can all be read at 80 by 24" {
   sides = List.filled_by(40, at => "onion relish number {at}")
   var sheets = with_sides(["Mash", "Platter"])
-  for side in sides { sheets.ingredients.add("\n{side},onion,") }
-  sheets.dishes.add("\nPlatter,lunch,beef; {sides.join("; ")},yes,{sides.join("; ")}")
+  for side in sides { sheets = sheets.adding_ingredients("{side},onion,") }
+  sheets = sheets.adding_dishes("Platter,lunch,beef; {sides.join("; ")},yes,{sides.join("; ")}")
   var meeting = meeting_on(sheets), seen = words_on(meeting.press("{down}\r{tab}"))
   expect seen.contains("Ann A choice Mash · Platter (without {sides[..20].join(", ")}")
   for _ in 0..15 { seen.add(words_on(meeting.press(down))) }
@@ -713,12 +702,12 @@ fn Meeting.page_5(self) -> List<Text> {
 }
 
 test "a dislike of a renamed dish is reported from the start, and page 5 follows the menu" {
-  var meeting = meeting_on(Sheets {
-    ingredients: all_plain(["lamb", "rice"]),
-    dishes: "Dish,Meals,Ingredients\nLamb hotpot,,lamb\nRisotto,,rice",
-    residents: "Resident,Likes,Dislikes,Avoids\nAnn,,Hotpot,",
-    menu: menu_of(["Hotpot", "Risotto"]),
-  })
+  var meeting = meeting_on(
+    all_plain(["lamb", "rice"])
+      .adding_dishes("Lamb hotpot,,lamb\nRisotto,,rice")
+      .adding_residents("Ann,,Hotpot,")
+      .serving(["Hotpot", "Risotto"])
+  )
 
   both: List<Text> = [
     "Hotpot suits nobody: it's on the menu, but not in dishes.csv.",
@@ -738,25 +727,15 @@ const old_names = ["Pie", "Beef tea", "Beef olives", "Leek"]
 // Each of the old names raises a doubt besides its own: as a piece, a lookalike or a dislike. The
 // menu's rows are out of order.
 fn renamed(is_listed: [Bool; 4]) -> Sheets {
-  var dishes = "Dish,Meals,Ingredients\nLeek soup,,beef\n"
+  var sheets = all_plain(["beef", "leek", "pie, cold"]).adding_dishes("Leek soup,,beef")
   for at, name in old_names {
-    if is_listed[at] { dishes.add("{name},,beef\n") }
+    if is_listed[at] { sheets = sheets.adding_dishes("{name},,beef") }
   }
 
-  Sheets {
-    ingredients: all_plain(["beef", "leek", "pie, cold"]),
-    dishes,
-    residents: "Resident,Likes,Dislikes,Avoids\nAnn,,Pie,beef; leek\nBob,Beef tea,,\"pie, cold\"",
-    menu: """
-      Week,Day,Meal,Dish
-      1,Monday,supper,Beef olives
-      1,Monday,supper,Pie
-      1,Monday,breakfast,PIE
-      1,Monday,breakfast,Beef tea
-      1,Monday,lunch,Leek
-
-      """,
-  }
+  sheets.adding_residents("Ann,,Pie,beef; leek\nBob,Beef tea,,\"pie, cold\"")
+    .serving(["Beef olives", "Pie"], at: first_supper)
+    .serving(["PIE", "Beef tea"], at: first_breakfast)
+    .serving(["Leek"])
 }
 
 test "whatever is done, page 5 says just what it would after a fresh start" (
