@@ -108,8 +108,8 @@ test "a dish with a group's name is doubted if it changes the members, or gains 
 
 test "an unknown addition is named with its dish and texture, however deep it is" {
   sheets = textured()
-    .changing("thickener,,", "thickener,,\nliquor,milk; thickener,")
-    .changing("Toast,lunch,flour,", "Toast,lunch,flour,milk; liquor")
+    .adding_ingredients("liquor,milk; thickener,")
+    .changing_dish("Toast", "Soft", "milk; liquor")
   expect doubts(sheets.plan()) == [
     "Toast can't be made soft: we don't know what's in thickener (in the liquor that's added).",
     "Soup can't be made pureed: we don't know what's in the thickener that's added.",

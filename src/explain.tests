@@ -37,7 +37,7 @@ test "a food that comes by a shared name is traced to that name" {
 }
 
 test "an objection says if it's the texture, or something that's added for it" {
-  home = textured().changing("Cy,,,", "Cy,,gravy; potato,").plan().home.value
+  home = textured().changing_resident("Cy", "Dislikes", "gravy; potato").plan().home.value
   expect List.filled_by(5, dish => objection(home, 0, DishId(dish)) else "") == [
     "",
     "avoids milk (in the cream that's added)",
@@ -51,16 +51,17 @@ test "an objection says if it's the texture, or something that's added for it" {
 }
 
 test "an addition isn't blamed for what's in the dish already" {
-  home = textured().changing("chicken; potato", "chicken; milk").plan().home.value
+  home = textured().changing_dish("Roast chicken", "Ingredients", "chicken; milk").plan().home.value
   expect objection(home, 0, DishId(1)) == "avoids milk"
 }
 
 test "a side is blamed for what's avoided, but not for what's disliked" {
   home = with_sides()
-    .changing("Bob,,onion; peas", "Bob,,Roast beef; peas")
-    .changing("Di,,,", "Di,,onion,flour")
-    .changing("beef; onion; gravy", "beef; gravy; stock")
-    .changing("flour,nothing else,", "flour,nothing else,\nstock,onion,")
+    .changing_resident("Bob", "Dislikes", "Roast beef; peas")
+    .changing_resident("Di", "Dislikes", "onion")
+    .changing_resident("Di", "Avoids", "flour")
+    .changing_dish("Hotpot", "Ingredients", "beef; gravy; stock")
+    .adding_ingredients("stock,onion,")
     .plan().home.value
   expect objection(home, 0, DishId(1)) == "dislikes onion (in stock)"
   expect objection(home, 1, DishId(0)) == "dislikes this dish"

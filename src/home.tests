@@ -144,40 +144,44 @@ test "no texture stands in for another" {
 
 test "an unknown addition, at any depth, rules out only its own texture" {
   sheets = textured(["Soup"])
-    .changing("thickener,,", "thickener,,\nliquor,milk; thickener,")
-    .changing("yes,thickener", "yes,{each("thickener", "beef; liquor", "unlisted", "toast")}")
+    .adding_ingredients("liquor,milk; thickener,")
+    .changing_dish("Soup", "Pureed", each("thickener", "beef; liquor", "unlisted", "toast"))
   expect options(sheets) == ["", "Soup", "", "Soup"]
 }
 
 test "an addition that's a group stands for its members, in that texture alone" {
   sheets = textured(["Mash"])
-    .changing("Bob,,,milk", "Bob,,,almond")
-    .changing("Cy,,,", "Cy,,,almond")
-    .changing("Yes,yes", "Yes,nuts")
+    .changing_resident("Bob", "Avoids", "almond")
+    .changing_resident("Cy", "Avoids", "almond")
+    .changing_dish("Mash", "Pureed", "nuts")
   expect options(sheets) == ["Mash", "Mash", "", "Mash"]
 }
 
 test "an addition doesn't reach a dish that has this one as an ingredient" {
   sheets = textured(["Cottage pie", "Mash"])
-    .changing("gravy,flour,", "gravy,flour,\nmash,potato,")
-    .changing("beef; potato", "beef; mash")
-    .changing("Yes,yes", "Yes,cream")
+    .adding_ingredients("mash,potato,")
+    .changing_dish("Cottage pie", "Ingredients", "beef; mash")
+    .changing_dish("Mash", "Pureed", "cream")
   expect options(sheets)[..2] == ["Cottage pie", "Cottage pie · Mash"]
   expect sheets.plan().home.never_for(DishId(3)) == [0]
 }
 
 test "additions don't make up for a dish that lists no ingredients" {
-  expect options(textured(["Cottage pie"]).changing("beef; potato", "")) == ["", "", "", ""]
+  sheets = textured(["Cottage pie"]).changing_dish("Cottage pie", "Ingredients", "")
+  expect options(sheets) == ["", "", "", ""]
 }
 
 test "an addition is liked or disliked as an ingredient is, in that texture alone" {
-  (tastes, pureed, regular) = each<(Str, Verdict, Verdict)>(
-    ("milk,", :liked, :fine),
-    (",milk", :disliked, :fine),
-    ("chicken,milk", :disliked, :liked),
-    ("Roast chicken,milk", :liked, :liked),
+  (likes, dislikes, pureed, regular) = each<(Str, Str, Verdict, Verdict)>(
+    ("milk", "", :liked, :fine),
+    ("", "milk", :disliked, :fine),
+    ("chicken", "milk", :disliked, :liked),
+    ("Roast chicken", "milk", :liked, :liked),
   )
-  sheets = textured().changing("Cy,,", "Cy,{tastes}").changing("Bob,,,milk", "Bob,{tastes},")
+  sheets = textured()
+    .changing_tastes("Cy", likes, dislikes)
+    .changing_tastes("Bob", likes, dislikes)
+    .changing_resident("Bob", "Avoids", "")
   home = sheets.plan().home.value
   expect home.verdict(2, DishId(1)) == pureed and home.verdict(1, DishId(1)) == regular
 }
@@ -191,45 +195,56 @@ test "what's added for a texture stays on, though the same food is a side" {
     == ["Roast chicken", "Roast chicken", "", "Roast chicken"]
 }
 
-fn ann_on_roast_beef(sheets: Sheets, tastes: Str) -> Verdict {
-  sheets.changing("Ann,,onion,", "Ann,{tastes}").plan().home.verdict(0, DishId(0))
+fn ann_on_roast_beef(
+  sheets: Sheets,
+  likes: Str = "",
+  dislikes: Str = "",
+  avoids: Str = "",
+) -> Verdict {
+  changed =
+    sheets.changing_tastes("Ann", likes, dislikes).changing_resident("Ann", "Avoids", avoids)
+  changed.plan().home.verdict(0, DishId(0))
 }
 
 test "a like counts only if it's in what stays on the plate" {
-  (tastes, verdict) = each<(Str, Verdict)>(
-    ("flour,,", :liked),
-    ("flour,onion,", :fine),
-    ("gravy,onion,", :fine),
-    ("peas,onion,", :liked),
-    ("beef,gravy; peas,", :liked),
-    ("peas,beef,", :disliked),
-    (",Roast beef; peas,", :disliked),
+  (likes, dislikes, verdict) = each<(Str, Str, Verdict)>(
+    ("flour", "", :liked),
+    ("flour", "onion", :fine),
+    ("gravy", "onion", :fine),
+    ("peas", "onion", :liked),
+    ("beef", "gravy; peas", :liked),
+    ("peas", "beef", :disliked),
+    ("", "Roast beef; peas", :disliked),
   )
-  expect ann_on_roast_beef(with_sides(), tastes) == verdict
+  expect ann_on_roast_beef(with_sides(), likes, dislikes) == verdict
 }
 
 test "a side that's avoided or unknown rules the dish out, even if it would be left off" {
-  dislikes = each("", "onion")
-  expect ann_on_roast_beef(with_sides(), ",{dislikes},{each("gravy", "flour")}") == :avoided
-  expect ann_on_roast_beef(with_sides().changing("flour,nothing else", "flour,"), ",{dislikes},")
-    == :unknown
+  disliked = each("", "onion")
+  expect ann_on_roast_beef(with_sides(), dislikes: disliked, avoids: each("gravy", "flour"))
+    == :avoided
+
+  unknown_flour = with_sides().changing_ingredient("flour", "Contains", "")
+  expect ann_on_roast_beef(unknown_flour, dislikes: disliked) == :unknown
 }
 
 test "a side's groups and members count, for dislikes and for foods to avoid" {
-  sheets = with_sides().changing(
-    "peas,nothing else,",
-    "peas,nothing else,veg\nveg,nothing else,\nkale,nothing else,veg",
-  )
-  named = sheets.changing("peas; gravy,yes,peas; gravy", "veg,yes,veg")
-  expect ann_on_roast_beef(sheets, "peas,veg,") == :fine
-  expect ann_on_roast_beef(sheets, "peas,kale,") == :liked
-  expect ann_on_roast_beef(named, "peas,kale,") == :fine
-  expect ann_on_roast_beef(named, ",kale,kale") == :avoided
+  sheets = with_sides()
+    .changing_ingredient("peas", "Kind of", "veg")
+    .adding_ingredients("veg,nothing else,\nkale,nothing else,veg")
+  named = sheets
+    .changing_dish("Roast beef", "Ingredients", "beef; potato; veg")
+    .changing_dish("Roast beef", "On the side", "veg")
+  expect ann_on_roast_beef(sheets, likes: "peas", dislikes: "veg") == :fine
+  expect ann_on_roast_beef(sheets, likes: "peas", dislikes: "kale") == :liked
+  expect ann_on_roast_beef(named, likes: "peas", dislikes: "kale") == :fine
+  expect ann_on_roast_beef(named, dislikes: "kale", avoids: "kale") == :avoided
 }
 
 test "nothing is left off a dish inside another, but it still is when it's served itself" {
+  meat = each("chicken", "roast chicken")
   sheets = with_pie(each("chicken", "chicken; gravy"))
-    .changing("chicken; potato", each("chicken; potato", "roast chicken; potato"))
+    .changing_dish("Roast chicken", "Ingredients", "{meat}; potato; gravy")
   expect options(sheets) == ["Roast chicken", "Roast chicken", "", "Chicken pie · Roast chicken"]
 }
 
@@ -238,6 +253,6 @@ test "what else a dish's namesake lists stays in the dish" {
 }
 
 test "a side that has the dish's own name can be left off" {
-  sheets = with_sides(["Gravy"]).changing("Mash,", "Gravy,lunch,potato; gravy,yes,gravy\nMash,")
+  sheets = with_sides(["Gravy"]).adding_dishes("Gravy,lunch,potato; gravy,yes,gravy")
   expect options(sheets) == ["Gravy", "Gravy", "Gravy", "Gravy"]
 }

@@ -161,7 +161,7 @@ test "--print refuses a group that has no row, or that's a kind of itself" {
       `line 11: "hake" is a kind of "seafood", which has no row of its own`,
     ),
     (
-      with_groups().changing("\nfish,nothing else,", "\nfish,nothing else,cod"),
+      with_groups().changing_ingredient("fish", "Kind of", "cod"),
       `line 7: "fish" is a kind of itself`,
     ),
   )
@@ -174,7 +174,7 @@ test "--print refuses a group that has no row, or that's a kind of itself" {
 test "--print refuses a texture that isn't just one of the four" {
   run_as_written()
   texture = each("liquid", "soft; minced")
-  textured().changing("minced", texture).save()
+  textured().changing_resident("Di", "Texture", texture).save()
   Env.arguments = ["home", "--print", "kitchen"]
   expect main() == 1 and Stdout.out.is_empty()
   expect Log.lines
@@ -183,19 +183,19 @@ test "--print refuses a texture that isn't just one of the four" {
 
 test "--print refuses a side that isn't one of the row's ingredients, or is all of them" {
   run_as_written()
-  (before, after, message) = each(
+  (dish, sides, message) = each(
     (
-      "yes,peas; gravy",
-      "yes,onion",
+      "Roast beef",
+      "onion",
       `line 2: "onion" is on the side, but isn't one of this row's Ingredients`,
     ),
     (
-      "potato,yes,",
-      "potato,yes,potato",
+      "Mash",
+      "potato",
       "line 5: all of this row's Ingredients are on the side: at least one must stay on",
     ),
   )
-  with_sides().changing(before, after).save()
+  with_sides().changing_dish(dish, "On the side", sides).save()
   Env.arguments = ["home", "--print", "kitchen"]
   expect main() == 1 and Stdout.out.is_empty()
   expect Log.lines == ["menucycle: dishes.csv, {message}"]

@@ -177,7 +177,7 @@ test "a doubt about a sauce is printed under the dish, each time that it's serve
 }
 
 test "a doubt that's been settled isn't printed" {
-  plan = rice_dishes().changing("peanut oil,nothing else", "peanut oil,peanuts").plan()
+  plan = rice_dishes().changing_ingredient("peanut oil", "Contains", "peanuts").plan()
   expect monday(plan)[..2] == ["1 0 1 Fried rice", "Never for: Ann, Cy"]
   expect not Paper.kitchen.render(plan).contains("CHECK")
 }
@@ -265,8 +265,8 @@ test "a dish with an unknown addition is still made in its other textures" {
 }
 
 test "someone who dislikes an addition stays on their texture's line" {
-  (tastes, figures, portions) = each((",milk", "1 0 1", 0), ("Roast chicken,milk", "2 0 2", 1))
-  lines = lunch(textured().changing("Cy,,", "Cy,{tastes}"))
+  (likes, figures, portions) = each(("", "1 0 1", 0), ("Roast chicken", "2 0 2", 1))
+  lines = lunch(textured().changing_tastes("Cy", likes, dislikes: "milk"))
   expect lines[1] == if portions == 0 { "Keep for: Ann, Cy" } else { "Keep for: Ann" }
   expect lines[4..7] == [
     "{figures} Roast chicken",
@@ -276,7 +276,10 @@ test "someone who dislikes an addition stays on their texture's line" {
 }
 
 test "a dish that's for nobody, or no longer listed, still names all who need a texture" {
-  expect lunch(textured(["Mash", "Stew"]).changing("potato,yes,Yes,yes", "spud,yes,,yes")) == [
+  sheets = textured(["Mash", "Stew"])
+    .changing_dish("Mash", "Ingredients", "spud")
+    .changing_dish("Mash", "Minced", "")
+  expect lunch(sheets) == [
     "0 0 0 Mash",
     "FOR NOBODY: we don't know what's in spud",
     "Never for: Di",
@@ -290,7 +293,10 @@ test "a dish that's for nobody, or no longer listed, still names all who need a 
 
 test "a texture's line is wrapped, and has the additions in the cell's order" {
   name = "Cynthia Whitaker-Thompson of the Garden Wing"
-  sheets = textured(["Mash"]).changing("Cy,", "{name},").changing("Yes,yes", "no,nuts; gravy; beef")
+  sheets = textured(["Mash"])
+    .changing_resident("Cy", "Resident", name)
+    .changing_dish("Mash", "Minced", "no")
+    .changing_dish("Mash", "Pureed", "nuts; gravy; beef")
   expect lunch(sheets)
     .join(" ")
     .contains("PUREED for Ann, {name}: make 2, adding nuts, gravy, beef")
@@ -300,9 +306,9 @@ test "a texture's line is wrapped, and has the additions in the cell's order" {
 // Mash is served alone, and is pureed with almond essence. Bob and Cy avoid just this food.
 fn almond_mash(avoided: Str) -> Sheets {
   textured(["Mash"])
-    .changing("Bob,,,milk", "Bob,,,{avoided}")
-    .changing("Cy,,,", "Cy,,,{avoided}")
-    .changing("Yes,yes", "Yes,almond essence")
+    .changing_resident("Bob", "Avoids", avoided)
+    .changing_resident("Cy", "Avoids", avoided)
+    .changing_dish("Mash", "Pureed", "almond essence")
 }
 
 fn check_lines(sheets: Sheets) -> List<Text> {
@@ -313,16 +319,16 @@ test "a doubt about an addition is only for those of its texture" {
   sheets = almond_mash(each("almond", "nuts"))
   question = `does "almond essence" contain "almond"?`
   expect check_lines(sheets) == ["CHECK for Cy: {question}"]
-  expect check_lines(sheets.changing("Mash,lunch,potato", "Mash,lunch,potato; almond essence"))
+  expect check_lines(sheets.changing_dish("Mash", "Ingredients", "potato; almond essence"))
     == ["CHECK for Bob, Cy: {question}"]
-  expect check_lines(sheets.changing("Yes,almond essence", "Yes,almond essence; thickener")) == []
+  expect check_lines(sheets.changing_dish("Mash", "Pureed", "almond essence; thickener")) == []
   expect checks.doubts(sheets.plan())[0]
     == `Does "almond essence" contain "almond"? The sheets don't say that it does,`
       + " and it's avoided by Bob, Cy."
 }
 
 test "a group that's added is never for someone of that texture who avoids a member" {
-  expect lunch(almond_mash("almond").changing("Yes,almond essence", "Yes,nuts")) == [
+  expect lunch(almond_mash("almond").changing_dish("Mash", "Pureed", "nuts")) == [
     "3 3 3 Mash",
     "Keep for: Ann, Bob, Di",
     "Never for: Cy",
@@ -351,7 +357,7 @@ test "the wall marks each dish's textures, with a key on just the pages that hav
 }
 
 test "a doubt about a member isn't printed for someone whose group already rules the dish out" {
-  sheets = almond_mash("nuts").changing("essence,nothing else,", "essence,nothing else,nuts")
+  sheets = almond_mash("nuts").changing_ingredient("almond essence", "Kind of", "nuts")
   expect check_lines(sheets) == [] and lunch(sheets).has("Never for: Cy")
 }
 
@@ -379,8 +385,8 @@ test "a side's line is there each time, and names those who are forecast to take
 
 test "a side is left off a dish that's liked by name, but not off one that isn't an option" {
   sheets = with_sides()
-    .changing("Ann,,", "Ann,Hotpot,")
-    .changing("Bob,,onion; peas", "Bob,,Roast beef; peas")
+    .changing_resident("Ann", "Likes", "Hotpot")
+    .changing_resident("Bob", "Dislikes", "Roast beef; peas")
   expect looks.badge(sheets.plan(), 1).text == "2 one"
   expect lunch(sheets) == [
     "2 1 3 Roast beef",
@@ -396,7 +402,8 @@ test "a side is left off a dish that's liked by name, but not off one that isn't
 
 test "the forecast goes by a like only if it stays on the plate" {
   (liked, mash, beef) = each(("flour", 1, 0), ("peas", 0, 1))
-  expect lunch(with_sides(["Mash", "Roast beef"]).changing("Cy,,", "Cy,{liked},"))[..4] == [
+  sheets = with_sides(["Mash", "Roast beef"]).changing_resident("Cy", "Likes", liked)
+  expect lunch(sheets)[..4] == [
     "2 0 4 Mash",
     "PUREED for Cy: make {mash}",
     "2 0 4 Roast beef",
@@ -418,12 +425,11 @@ test "a dish has no line for the side of a dish that's in it" {
 
 test "a side that's avoided means never, and one that's doubted is checked even if it's left off" {
   sheets = with_sides(["Roast chicken"])
-    .changing(
-      "gravy,onion; flour,",
-      "gravy,onion; flour; nut oil,\nnut oil,nothing else,\nnut,peas,",
-    )
-    .changing("Ann,,onion,", "Ann,,onion,nut")
-    .changing("Bob,,onion; peas,", "Bob,,onion,flour")
+    .changing_ingredient("gravy", "Contains", "onion; flour; nut oil")
+    .adding_ingredients("nut oil,nothing else,\nnut,peas,")
+    .changing_resident("Ann", "Avoids", "nut")
+    .changing_resident("Bob", "Dislikes", "onion")
+    .changing_resident("Bob", "Avoids", "flour")
   expect lunch(sheets) == [
     "2 2 2 Roast chicken",
     "Keep for: Ann, Di",
@@ -439,16 +445,17 @@ test "a side's line is wrapped, however long its name, and the wall doesn't chan
   side = "slow-cooked red onion and thyme gravy, made from the roasting juices"
   name = "Annabel Whitaker-Thompson of the Garden Wing"
   sheets = with_sides(["Roast beef"])
-    .changing("gravy,onion; flour,", "gravy,onion; flour,\n\"{side}\",onion,")
-    .changing("peas; gravy,yes,peas; gravy", "peas; gravy,yes,gravy; peas")
-    .changing("Ann,", "{name},")
-  long =
-    sheets.changing("beef; potato; peas; gravy,yes,gravy; peas", "\"beef; {side}\",yes,\"{side}\"")
+    .adding_ingredients("\"{side}\",onion,")
+    .changing_dish("Roast beef", "On the side", "gravy; peas")
+    .changing_resident("Ann", "Resident", name)
+  long = sheets
+    .changing_dish("Roast beef", "Ingredients", "beef; {side}")
+    .changing_dish("Roast beef", "On the side", side)
   expect lunch(sheets).last() == "WITHOUT peas for Bob"
   expect lunch(long).join(" ").ends_with("WITHOUT {side} for {name}, Bob, Cy")
   expect Paper.kitchen.render(long.plan()).lines().all(line => line.size <= page_width)
   expect Paper.menus.render(sheets.plan())
-    == Paper.menus.render(sheets.changing("yes,gravy; peas", "yes,").plan())
+    == Paper.menus.render(sheets.changing_dish("Roast beef", "On the side", "").plan())
 }
 
 // Jerk chicken lists a dish that has coconut, which Ann avoids.
@@ -482,7 +489,7 @@ test "a comma in a dish's name hides nothing from a dish that lists it" {
 }
 
 test "nor does it hide an unknown ingredient" {
-  lines = lunch(jerk_chicken().changing("peas; coconut", "peas; stock cube"))
+  lines = lunch(jerk_chicken().changing_dish("Rice, peas", "Ingredients", "rice; peas; stock cube"))
   expect lines[..3]
     == ["0 0 0 Rice, peas", "FOR NOBODY: we don't know what's in stock cube", "0 0 0 Jerk chicken"]
   expect lines[3].starts_with("FOR NOBODY: we don't know what's in rice, peas, stock cube")
@@ -490,7 +497,7 @@ test "nor does it hide an unknown ingredient" {
 
 test "a dish's name counts in an ingredient's Contains" {
   sheets = jerk_chicken(["Jerk chicken"])
-    .changing("chicken; Rice, peas", "chicken; stuffing")
+    .changing_dish("Jerk chicken", "Ingredients", "chicken; stuffing")
     .adding_ingredients(`stuffing,"Rice, peas"`)
   expect lunch(sheets) == [
     "0 0 0 Jerk chicken",
@@ -503,14 +510,16 @@ test "a dish's name counts in an ingredient's Contains" {
 
 test "a dish's name counts in a texture's cell" {
   sheets = jerk_chicken(["Jerk chicken"])
-    .changing(`"chicken; Rice, peas",`, `chicken,"Rice, peas"`)
-    .changing("Ann,,,coconut,", "Ann,,,coconut,pureed")
+    .changing_dish("Jerk chicken", "Ingredients", "chicken")
+    .changing_dish("Jerk chicken", "Pureed", "Rice, peas")
+    .changing_resident("Ann", "Texture", "pureed")
   expect lunch(sheets)
     == ["1 1 1 Jerk chicken", "Keep for: Bob", "Never for: Ann", "NO OPTION for 1: Ann"]
 }
 
 test "a dish isn't named by its pieces with a semicolon between them, or in its own row" {
-  sheets = jerk_chicken(["Jerk chicken", "Ham, egg"]).changing("; Rice, peas", "; rice; peas")
+  sheets = jerk_chicken(["Jerk chicken", "Ham, egg"])
+    .changing_dish("Jerk chicken", "Ingredients", "chicken; rice; peas")
   expect lunch(sheets) == ["1 0 2 Jerk chicken", "1 0 2 Ham, egg"]
 }
 
@@ -546,9 +555,10 @@ test "someone whose Avoids was read as one name is asked about its pieces" {
 }
 
 test "they aren't asked about a piece that their Avoids names" {
-  (before, after) =
-    each((`Ann,,,"`, `Ann,,,"milk; `), ("cheese,milk", "cheese,milk\ncoconut,nothing else"))
-  sheets = milk_puddings().changing(before, after)
+  sheets = each(
+    milk_puddings().changing_resident("Ann", "Avoids", "milk; milk, coconut"),
+    milk_puddings().adding_ingredients("coconut,nothing else"),
+  )
   expect lunch(sheets) == [
     "0 0 0 Porridge",
     "Never for: Ann",
@@ -563,10 +573,16 @@ test "they aren't asked about a piece that their Avoids names" {
 }
 
 test "each piece has one line, after the other CHECK lines, and a dish off the sheets is no piece" {
-  sheets = milk_puddings(["Porridge", "Stew"])
-    .changing("cheese,milk", "cheese,milk\n\"oats, milk, stew\",oats\nsoya,oats\nsoya oil,oats")
-    .changing("Porridge,,oats; milk", "Porridge,,oats; milk; soya oil")
-    .changing("Ann,,,", "Zoe,,,\"oats, milk, stew; milk, coconut\"\nBob,,,soya\nAnn,,,")
+  residents = """
+    Resident,Likes,Dislikes,Avoids
+    Zoe,,,"oats, milk, stew; milk, coconut"
+    Bob,,,soya
+    Ann,,,"milk, coconut"
+    """
+
+  sheets = Sheets { ..milk_puddings(["Porridge", "Stew"]), residents }.adding_ingredients(
+    "\"oats, milk, stew\",oats\nsoya,oats\nsoya oil,oats"
+  ).changing_dish("Porridge", "Ingredients", "oats; milk; soya oil")
   expect check_lines(sheets) == [
     `CHECK for Bob: does "soya oil" contain "soya"?`,
     `CHECK for Zoe: is "oats" avoided too?`,
@@ -592,8 +608,8 @@ test "a side that's added for someone's texture isn't left off for them" {
 
 test "a side that's only inside an addition is still left off" {
   sheets = gravy_both_ways()
-    .changing("gravy,onion", "gravy,onion\nsauce,gravy")
-    .changing("gravy,gravy,", "gravy,sauce,")
+    .adding_ingredients("sauce,gravy")
+    .changing_dish("Roast chicken", "Pureed", "sauce")
   expect lunch(sheets)[2..5] == [
     "PUREED for Cy, Ed: make 1, adding sauce",
     "WITHOUT peas for Cy",
@@ -631,7 +647,7 @@ test "what one member contains doesn't answer a doubt about its group" {
 }
 
 test "what the group itself contains does answer it" {
-  sheets = pilau_and_buttered_rice().changing("products,nothing else", "products,milk")
+  sheets = pilau_and_buttered_rice().changing_ingredient("milk products", "Contains", "milk")
   expect lunch(sheets) == [
     "0 0 0 Pilau",
     "Never for: Doris",

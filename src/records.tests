@@ -171,8 +171,8 @@ test "an ingredient can't be a kind of itself, at any depth" {
 
   // Flour, on line 2, leads into the circle but isn't part of it.
   circular = with_groups()
-    .changing("\nfish,nothing else,", "\nfish,nothing else,cod")
-    .changing("flour,nothing else,", "flour,nothing else,fish")
+    .changing_ingredient("fish", "Kind of", "cod")
+    .changing_ingredient("flour", "Kind of", "fish")
   expect pantry_in(circular) fails Problem { line: 7, .. }
 }
 

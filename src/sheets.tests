@@ -49,16 +49,28 @@ fn as_csv(rows: [List<Text>]) -> Text {
   writer.take_text()
 }
 
-// Changes the one place in the ingredients, the dishes or the residents that has this text.
-pub fn Sheets.changing(self, before: Str, after: Str) -> Sheets {
-  require (@ingredients + @dishes + @residents).count(before) == 1
+pub fn Sheets.changing_ingredient(self, name: Str, column: Str, cell: Str) -> Sheets {
+  Sheets { ..self, ingredients: with_cell(@ingredients, name, column, cell) }
+}
 
-  Sheets {
-    ingredients: @ingredients.replace(before, after),
-    dishes: @dishes.replace(before, after),
-    residents: @residents.replace(before, after),
-    menu: @menu,
-  }
+pub fn Sheets.changing_dish(self, name: Str, column: Str, cell: Str) -> Sheets {
+  Sheets { ..self, dishes: with_cell(@dishes, name, column, cell) }
+}
+
+pub fn Sheets.changing_resident(self, name: Str, column: Str, cell: Str) -> Sheets {
+  Sheets { ..self, residents: with_cell(@residents, name, column, cell) }
+}
+
+pub fn Sheets.changing_tastes(self, resident: Str, likes: Str, dislikes: Str) -> Sheets {
+  @changing_resident(resident, "Likes", likes).changing_resident(resident, "Dislikes", dislikes)
+}
+
+fn with_cell(sheet: Str, name: Str, column: Str, cell: Str) -> Text {
+  var rows = csv.rows(sheet, ',') catch e { panic("{e}") }
+  row = rows.find_where(cells => cells[0] == name) else panic("{name} has no row")
+  at = rows[0].find(column) else panic("there's no {column} column")
+  rows[row][at] = cell
+  as_csv(rows)
 }
 
 // Saves them in the folder "home", on the test's disk.
@@ -79,3 +91,13 @@ pub fn Sheets.load(self) -> Loaded {
 }
 
 pub fn Sheets.plan(self) -> Plan { @load().plan }
+
+// Changes one cell of a sheet that's been saved, as someone might during a meeting.
+pub fn edit_cell(file: Str, name: Str, column: Str, cell: Str) {
+  io.save("home/{file}", with_cell(io.read_text("home/{file}"), name, column, cell))
+}
+
+// For an edit that isn't to one cell of a named row. It changes every place that has this text.
+pub fn edit_text(file: Str, before: Str, after: Str) {
+  io.save("home/{file}", io.read_text("home/{file}").replace(before, after))
+}

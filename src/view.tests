@@ -3,7 +3,9 @@ import system { FakeLog }
 import ./cycle { Sitting }
 import ./fixtures { example_disk, gravy_both_ways, roasts_across_the_join, textured, with_sides }
 import ./folder
-import ./sheets { Sheets, all_plain, first_breakfast, first_supper, last_lunch }
+import ./sheets {
+  Sheets, all_plain, edit_cell, edit_text, first_breakfast, first_supper, last_lunch,
+}
 
 with Fs, Disk, FileInfo, FileControl = example_disk(), Log = FakeLog.new()
 
@@ -35,10 +37,6 @@ fn screen_after(keys: Str) -> Text {
 fn saved_dishes(sitting: Sitting) -> Text {
   plan = folder.load("home").plan
   plan.home.dish_names(plan.offer(sitting))
-}
-
-fn edit_sheet(name: Str, before: Str, after: Str) {
-  Fs.files["home/{name}"] = Fs.files["home/{name}"].replace(before, after)
 }
 
 test "the grid shows who is left short" {
@@ -120,16 +118,16 @@ test "a second meeting can't write over the first's changes" {
 
 test "a reload takes in a new food to avoid, or says what's wrong" {
   var meeting = Meeting.new()
-  edit_sheet("residents.csv", "prunes,milk", "prunes,milk; eggs")
+  edit_cell("residents.csv", "Doris", "Avoids", "milk; eggs")
   expect meeting.press("nr").contains("Couldn't reload")
-  edit_sheet("residents.csv", "eggs", "egg")
+  edit_cell("residents.csv", "Doris", "Avoids", "milk; egg")
   expect meeting.press("r").contains("No option   Doris")
 }
 
 test "a copy is forgotten if the dishes have moved" {
   var meeting = Meeting.new()
   _ = meeting.press("c")
-  edit_sheet("dishes.csv", "Porridge,", "Kippers,,fish,\nPorridge,")
+  edit_text("dishes.csv", "Porridge,", "Kippers,,fish,\nPorridge,")
   expect meeting.press("r{right}v").contains("Press c to copy")
 }
 
@@ -184,11 +182,11 @@ test "doubts about the sheets are pointed out at the start" {
 
 test "what's printed follows the sheets as they are now" {
   var meeting = Meeting.new()
-  edit_sheet("residents.csv", "prunes,milk", "prunes,milk; eggs")
+  edit_cell("residents.csv", "Doris", "Avoids", "milk; eggs")
   expect meeting.press("p").contains("Nothing was printed.")
   expect not Fs.files.has("home/printed/kitchen.txt")
 
-  edit_sheet("residents.csv", "eggs", "egg")
+  edit_cell("residents.csv", "Doris", "Avoids", "milk; egg")
   expect meeting.press("p").contains("Wrote menus.txt and kitchen.txt")
   expect Fs.files["home/printed/kitchen.txt"].contains("NO OPTION for 1: Doris")
   expect Fs.files["home/printed/menus.txt"].starts_with("MENU FOR WEEK 1")
@@ -203,17 +201,17 @@ test "printing doesn't stop a change from being undone" {
 }
 
 test "nor does it when the change took off a dish that's no longer listed" {
-  edit_sheet("menu.csv", "1,Monday,lunch,Cottage pie", "1,Monday,lunch,Shepherd's pie")
+  edit_text("menu.csv", "1,Monday,lunch,Cottage pie", "1,Monday,lunch,Shepherd's pie")
   expect screen_after("n\rxpu").contains("Undone.")
   expect saved_dishes(1) == "Shepherd's pie · Fish pie · Omelette"
 }
 
 test "a new food to avoid is taken in after an unlisted dish has left the menu" {
-  edit_sheet("menu.csv", "1,Monday,lunch,Cottage pie", "1,Monday,lunch,Shepherd's pie")
+  edit_text("menu.csv", "1,Monday,lunch,Cottage pie", "1,Monday,lunch,Shepherd's pie")
   var meeting = Meeting.new()
   _ = meeting.press("n\rx{escape}")
-  edit_sheet("residents.csv", "prunes,milk", "prunes,milk; lettuce")
-  edit_sheet("ingredients.csv", "vegetable oil,nothing else", "vegetable oil,lettuce")
+  edit_cell("residents.csv", "Doris", "Avoids", "milk; lettuce")
+  edit_cell("ingredients.csv", "vegetable oil", "Contains", "lettuce")
   expect meeting.press("r").contains("No option   Doris")
 }
 
@@ -235,7 +233,7 @@ test "a missing menu is put back even while another sheet has a mistake" {
   var meeting = Meeting.new()
   agreed = copy Fs.files["home/menu.csv"]
   _ = Fs.files.swap_remove("home/menu.csv")
-  edit_sheet("residents.csv", "prunes,milk", "prunes,mlik")
+  edit_cell("residents.csv", "Doris", "Avoids", "mlik")
   screen = meeting.press(each("r", "p"))
   expect Fs.files.get("home/menu.csv") == agreed
   expect screen.contains("menu.csv had gone missing") and screen.contains("mlik")
@@ -269,8 +267,8 @@ test "a menu that was changed on disk isn't printed unseen" {
 
 test "the same menu is printed, however its sheets were saved again" {
   var meeting = Meeting.new()
-  edit_sheet("menu.csv", "Porridge\n", "PORRIDGE\r\n")
-  edit_sheet("dishes.csv", "Porridge,", "Kippers,,fish,\nporridge,")
+  edit_text("menu.csv", "Porridge\n", "PORRIDGE\r\n")
+  edit_text("dishes.csv", "Porridge,", "Kippers,,fish,\nporridge,")
   expect meeting.press("p").contains("Wrote menus.txt")
   expect meeting.press("r").contains("Reloaded. ") and not Fs.files.has("home/menu-kept-1.csv")
 }
@@ -308,7 +306,7 @@ test "a spreadsheet that saves twice doesn't lose the meeting's menu either" {
   agreed = copy Fs.files["home/menu.csv"]
   Fs.files["home/menu.csv"] = stale
   _ = meeting.press("r")
-  edit_sheet("menu.csv", "Porridge", "Toast")
+  edit_text("menu.csv", "Porridge", "Toast")
   expect meeting.press("r").contains("The one before is in menu-kept-2.csv.")
   expect Fs.files["home/menu-kept-1.csv"] == agreed
 }
@@ -393,8 +391,8 @@ test "while nobody touches the sheets, every change can be undone, whichever dis
 }
 
 test "in the example, fish and nuts stand for their members" {
-  edit_sheet("residents.csv", "prunes,milk", "prunes,cod; almond")
-  edit_sheet("dishes.csv", "oats; milk", "oats; {each("fish", "nuts")}")
+  edit_cell("residents.csv", "Doris", "Avoids", "cod; almond")
+  edit_cell("dishes.csv", "Porridge", "Ingredients", "oats; {each("fish", "nuts")}")
   expect screen_after("4").lines().any(line => line.contains("Avoided by  Doris, "))
 }
 
@@ -589,7 +587,8 @@ test "a dish that's left as the only one in a texture is a repeat, across the jo
 }
 
 test "a resident's texture is shown, and so are a dish's, with their additions" {
-  var meeting = meeting_on(textured().changing("gravy,cream", "gravy,cream; beef; nuts; potato"))
+  sheets = textured().changing_dish("Roast chicken", "Pureed", "cream; beef; nuts; potato")
+  var meeting = meeting_on(sheets)
   for (keys, texture) in [("3", "minced"), (down, "pureed"), (down, "regular")] {
     expect meeting.press(keys).contains("│ Texture     {texture} ")
   }
@@ -607,7 +606,7 @@ test "a resident's texture is shown, and so are a dish's, with their additions" 
 
 test "a texture that's changed during the meeting is in what's printed" {
   var meeting = meeting_on(textured(["Cottage pie", "Roast chicken", "Toast", "Soup"]))
-  edit_sheet("residents.csv", "Bob,,,milk,", "Bob,,,milk,soft")
+  edit_cell("residents.csv", "Bob", "Texture", "soft")
   expect meeting.press("p").contains("Wrote menus.txt and kitchen.txt")
   printed = words_on(Fs.files["home/printed/kitchen.txt"].utf8() else panic("it's text"))
   for part in [
@@ -643,7 +642,7 @@ test "a dish with a side left off can be a repeat, across the join" {
 
 test "a side that's put back on during the meeting is in what's printed" {
   var meeting = meeting_on(with_sides())
-  edit_sheet("dishes.csv", "yes,peas; gravy", "yes,")
+  edit_cell("dishes.csv", "Roast beef", "On the side", "")
   expect meeting.press("p").contains("Lunch      3 none   empty")
   printed = Fs.files["home/printed/kitchen.txt"]
   expect printed.contains("NO OPTION for 3: Ann, Bob, Cy") and not printed.contains("WITHOUT")
@@ -750,7 +749,7 @@ test "whatever is done, page 5 says just what it would after a fresh start" (
       _ = meeting.press(typed)
       if meeting.state.picker is not none { _ = meeting.press(escape) }
     } else {
-      edit_sheet("menu.csv", "Beef tea", "BEEF TEA")
+      edit_text("menu.csv", "Beef tea", "BEEF TEA")
       _ = meeting.press("r")
     }
 
