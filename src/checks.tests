@@ -1,7 +1,13 @@
-import ./fixtures { textured, with_groups }
+import system { FakeLog }
+import extra/term_ui as ui
+import ./fixtures { example_disk, textured, with_groups }
 import ./home { Dish, Resident }
+import ./meeting { Keys, Meeting, changing_keys, down, escape, meeting_on, screen_after, words_on }
 import ./menu { Menu }
 import ./pantry { Makeup, Pantry }
+import ./sheets { Sheets, all_plain, edit_text, first_breakfast, first_supper }
+
+with Fs, Disk, FileInfo, FileControl = example_disk(), Log = FakeLog.new()
 
 // With every dish on the menu.
 fn doubts_of(take home: Home) -> List<Text> {
@@ -144,4 +150,82 @@ test "but not if they name the very food, or if it's ruled out only in part or b
   expect asked_about_cod("cod liver oil,flour,", "Ann,,,cod; flour") == "Ann."
   expect asked_about_cod("{plain_oil}\ncapsule,flour,cod liver oil", "Ann,,,fish; flour") == "Ann."
   expect asked_about_cod("cod liver oil,,", "Ann,,,fish") == "Ann."
+}
+
+test "doubts about the sheets are pointed out at the start" {
+  expect screen_after("").contains("Press 5 for 2 things to check")
+  expect screen_after("5")
+    .contains("Chicken casserole suits nobody: we don't know what's in soup powder.")
+}
+
+// What page 5 would show now. The meeting stays on the page that it's on.
+fn Meeting.page_5(self) -> List<Text> {
+  var reader = Meeting { state: copy @state, session: ui.Session.new((160, 30)) }
+  reader.press("5").lines().filter_map(line => words_on(try line.cut_text("•").1))
+}
+
+test "a dislike of a renamed dish is reported from the start, and page 5 follows the menu" {
+  var meeting = meeting_on(
+    all_plain(["lamb", "rice"])
+      .adding_dishes("Lamb hotpot,,lamb\nRisotto,,rice")
+      .adding_residents("Ann,,Hotpot,")
+      .serving(["Hotpot", "Risotto"])
+  )
+
+  both: List<Text> = [
+    "Hotpot suits nobody: it's on the menu, but not in dishes.csv.",
+    `Ann likes or dislikes "hotpot", but no ingredient or dish has that name.`,
+  ]
+
+  expect meeting.page_5() == both
+  expect meeting.press("{down}\r\r\r").contains("Put in Lamb hotpot.")
+  expect meeting.page_5() == both[1..]
+  expect meeting.press("5r").contains("Press 5 for 1 thing to check")
+  expect meeting.page_5() == both[1..]
+  expect meeting.press("u").contains(both[0]) and meeting.page_5() == both
+}
+
+const old_names = ["Pie", "Beef tea", "Beef olives", "Leek"]
+
+// Each of the old names raises a doubt besides its own: as a piece, a lookalike or a dislike. The
+// menu's rows are out of order.
+fn renamed(is_listed: [Bool; 4]) -> Sheets {
+  var sheets = all_plain(["beef", "leek", "pie, cold"]).adding_dishes("Leek soup,,beef")
+  for at, name in old_names {
+    if is_listed[at] { sheets = sheets.adding_dishes("{name},,beef") }
+  }
+
+  sheets.adding_residents("Ann,,Pie,beef; leek\nBob,Beef tea,,\"pie, cold\"")
+    .serving(["Beef olives", "Pie"], at: first_supper)
+    .serving(["PIE", "Beef tea"], at: first_breakfast)
+    .serving(["Leek"])
+}
+
+test "whatever is done, page 5 says just what it would after a fresh start" (
+  is_listed: [Bool; 4],
+  keys: Keys,
+) {
+  set_time_limit(120s)
+  var meeting = meeting_on(renamed(is_listed))
+  _ = meeting.press("\r")
+  for key in keys {
+    if changing_keys.get(key % (changing_keys.size + 1)) is some(typed) {
+      _ = meeting.press(typed)
+      if meeting.state.picker is not none { _ = meeting.press(escape) }
+    } else {
+      edit_text("menu.csv", "Beef tea", "BEEF TEA")
+      _ = meeting.press("r")
+    }
+
+    page = meeting.page_5()
+    expect page == Meeting.new().page_5()
+
+    // Being on the menu doesn't make a name a listed one, and leaving it ends that doubt.
+    expect page.any(line => line.starts_with(`Ann likes or dislikes "pie"`)) == not is_listed[0]
+    saved = Fs.files["home/menu.csv"].lower_ascii()
+    for at, name in old_names {
+      expect page.any(line => line.lower_ascii().starts_with("{name.lower_ascii()} suits nobody"))
+        == (not is_listed[at] and saved.contains(",{name.lower_ascii()}\n"))
+    }
+  }
 }

@@ -167,6 +167,16 @@ pub fn with_groups() -> Sheets {
 
 const example_files = embed "../example/"
 
+pub fn example() -> Sheets {
+  files = Map.of(example_files, ((name, bytes)) => (Text(name), Text(bytes.utf8_lossy())))
+  Sheets {
+    ingredients: files["ingredients.csv"],
+    dishes: files["dishes.csv"],
+    residents: files["residents.csv"],
+    menu: files["menu.csv"],
+  }
+}
+
 // A disk that has the example in the folder "home".
 pub fn example_disk() -> FakeDisk {
   var disk = FakeDisk.new()
