@@ -1,28 +1,20 @@
+// What page 5 says of a home, and that it stays true during a meeting.
 import system { FakeLog }
 import extra/term_ui as ui
-import ./fixtures { example_disk, textured, with_groups }
-import ./home { Dish, Resident }
+import ./fixtures {
+  almond_mash, bean_stew, example_disk, jerk_chicken, milk_puddings, pilau_and_buttered_rice,
+  textured, with_groups, with_several_pieces,
+}
 import ./meeting { Keys, Meeting, changing_keys, down, escape, meeting_on, screen_after, words_on }
-import ./menu { Menu }
-import ./pantry { Makeup, Pantry }
 import ./sheets { Sheets, all_plain, edit_text, first_breakfast, first_supper }
 
 with Fs, Disk, FileInfo, FileControl = example_disk(), Log = FakeLog.new()
 
-// With every dish on the menu.
-fn doubts_of(take home: Home) -> List<Text> {
-  var menu = Menu.new()
-  menu.set(0, List.filled_by(home.dishes.size, at => DishId(at)))
-  doubts(Plan.new(Frozen.of(home), menu))
-}
+fn page_5(sheets: Sheets) -> List<Text> { doubts(sheets.plan()) }
 
 // Whether a plain ingredient is doubted when someone avoids another.
 fn is_doubted(name: Str, avoided: Str) -> Bool {
-  pantry = Pantry {
-    makeups: Map.of_pairs([(Text(name), Makeup.plain), (Text(avoided), Makeup.plain)]),
-  }
-
-  not doubts_of(Home.new(pantry, [], [Resident { name: "Ann", avoids: [avoided] }])).is_empty()
+  not page_5(all_plain([name, avoided]).adding_residents("Ann,,,{avoided}")).is_empty()
 }
 
 expect is_doubted("peanut oil", "peanuts") and is_doubted("walnuts", "nut")
@@ -61,37 +53,23 @@ test "a food is doubted however a supplier describes it, unless it's said to be 
 }
 
 test "each kind of doubt is put into words" {
-  pantry = Pantry { makeups: Map.of_pairs([("egg", Makeup.plain), ("bread", Makeup.plain)]) }
-  dishes: List<Dish> = [
-    Dish { name: "Egg sandwich", meals: [:supper], ingredients: ["bread"] },
-    Dish { name: "Boiled eggs", meals: [:supper], ingredients: ["egg"] },
-    Dish { name: "Pasty", meals: [:supper] },
-    Dish { name: "Stew" },
+  sheets = all_plain(["egg", "bread"])
+    .adding_dishes("Egg sandwich,supper,bread\nBoiled eggs,supper,egg\nPasty,supper,")
+    .adding_residents("Ann,,bred,egg")
+    .serving(["Egg sandwich", "Boiled eggs", "Pasty", "Stew"])
+  expect page_5(sheets) == [
+    `Does "egg sandwich" contain "egg"? The sheets don't say that it does, and it's avoided by Ann.`,
+    "Pasty suits nobody: its ingredients aren't listed.",
+    "Stew suits nobody: it's on the menu, but not in dishes.csv.",
+    `Ann likes or dislikes "bred", but no ingredient or dish has that name.`,
   ]
-
-  expect doubts_of(Home.new(pantry, dishes, [
-    Resident { name: "Ann", avoids: ["egg"], dislikes: ["bred"] },
-  ]))
-    == [
-      `Does "egg sandwich" contain "egg"? The sheets don't say that it does, and it's avoided by Ann.`,
-      "Pasty suits nobody: its ingredients aren't listed.",
-      "Stew suits nobody: it's on the menu, but not in dishes.csv.",
-      `Ann likes or dislikes "bred", but no ingredient or dish has that name.`,
-    ]
 }
 
 fn doubts_of_custard(as_ingredient: List<Text>, as_dish: List<Text>) -> List<Text> {
-  pantry = Pantry {
-    makeups: Map.of_pairs([
-      ("egg", Makeup.plain),
-      ("milk", Makeup.plain),
-      ("custard", Makeup.made_of(as_ingredient)),
-    ]),
-  }
-
-  doubts_of(
-    Home.new(pantry, [Dish { name: "Custard", meals: [:supper], ingredients: as_dish }], [])
-  )
+  sheets = all_plain(["egg", "milk"])
+    .adding_ingredients("custard,{as_ingredient.join("; ")}")
+    .adding_dishes("Custard,supper,{as_dish.join("; ")}")
+  page_5(sheets.serving(["Custard"]))
 }
 
 test "a dish and an ingredient with one name are doubted only if they disagree" {
@@ -106,17 +84,21 @@ test "a dish and an ingredient with one name are doubted only if they disagree" 
 test "a dish with a group's name is doubted if it changes the members, or gains some" {
   (listed, disputed) =
     each(("almond; walnut", "almond, walnut"), ("flour", "flour, almond, walnut"))
-  [doubt] =
-    doubts(with_groups().adding_dishes("Nuts,,{listed}").plan()) else panic("there's one doubt")
+  [doubt] = page_5(with_groups().adding_dishes("Nuts,,{listed}")) else panic("there's one doubt")
   expect doubt.starts_with("Nuts is both a dish and an ingredient, but only one has {disputed}.")
-  expect doubts(with_groups().adding_dishes("Nuts,,nuts").plan()) == []
+  expect page_5(with_groups().adding_dishes("Nuts,,nuts")) == []
+}
+
+test "a dish that lists another is unknown, even if that one's name has a comma" {
+  expect page_5(jerk_chicken())
+    == ["Jerk chicken suits nobody: we don't know what's in rice, peas."]
 }
 
 test "an unknown addition is named with its dish and texture, however deep it is" {
   sheets = textured()
     .adding_ingredients("liquor,milk; thickener,")
     .changing_dish("Toast", "Soft", "milk; liquor")
-  expect doubts(sheets.plan()) == [
+  expect page_5(sheets) == [
     "Toast can't be made soft: we don't know what's in thickener (in the liquor that's added).",
     "Soup can't be made pureed: we don't know what's in the thickener that's added.",
   ]
@@ -124,9 +106,9 @@ test "an unknown addition is named with its dish and texture, however deep it is
 
 // Whom page 5 names when it asks if cod liver oil has cod in it, which is a kind of white fish.
 fn asked_about_cod(oil: Str, residents: Str) -> Text? {
-  plan = with_groups().adding_ingredients(oil).adding_residents(residents).plan()
+  page = page_5(with_groups().adding_ingredients(oil).adding_residents(residents))
   question = `Does "cod liver oil" contain "cod"? The sheets don't say that it does`
-  doubt = try doubts(plan).first_where(text => text.starts_with(question))
+  doubt = try page.first_where(text => text.starts_with(question))
   copy doubt.trim_prefix("{question}, and it's avoided by ")
 }
 
@@ -150,6 +132,47 @@ test "but not if they name the very food, or if it's ruled out only in part or b
   expect asked_about_cod("cod liver oil,flour,", "Ann,,,cod; flour") == "Ann."
   expect asked_about_cod("{plain_oil}\ncapsule,flour,cod liver oil", "Ann,,,fish; flour") == "Ann."
   expect asked_about_cod("cod liver oil,,", "Ann,,,fish") == "Ann."
+}
+
+test "a doubt about a group is answered by what it contains, and not by what a member does" {
+  expect page_5(pilau_and_buttered_rice()) == [
+    `Does "milk products" contain "milk"? The sheets don't say that it does,`
+      + " and it's avoided by Doris.",
+  ]
+  expect page_5(pilau_and_buttered_rice().changing_ingredient("milk products", "Contains", "milk"))
+    == []
+}
+
+test "a group isn't doubted for sounding like one of its members, at any depth" {
+  expect page_5(bean_stew(each("peas and beans", "greens"))) == []
+}
+
+test "a doubt about an addition names all who avoid the food, whatever their texture" {
+  sheets = almond_mash(each("almond", "nuts"))
+  expect page_5(sheets)[0]
+    == `Does "almond essence" contain "almond"? The sheets don't say that it does,`
+      + " and it's avoided by Bob, Cy."
+}
+
+test "someone whose Avoids was read as one name is asked about its pieces" {
+  expect page_5(milk_puddings())
+    == [`Does Ann avoid "milk" too? "milk, coconut" was read as one name.`]
+}
+
+test "they aren't asked about a piece that their Avoids names" {
+  sheets = each(
+    milk_puddings().changing_resident("Ann", "Avoids", "milk; milk, coconut"),
+    milk_puddings().adding_ingredients("coconut,nothing else"),
+  )
+  expect page_5(sheets).all(doubt => not doubt.contains("too?"))
+}
+
+test "each resident is asked once about a piece, and a dish off the sheets is no piece" {
+  expect page_5(with_several_pieces()).filter(doubt => doubt.contains("too?")) == [
+    `Does Zoe avoid "oats" too? "oats, milk, stew" was read as one name.`,
+    `Does Zoe avoid "milk" too? "oats, milk, stew" was read as one name.`,
+    `Does Ann avoid "milk" too? "milk, coconut" was read as one name.`,
+  ]
 }
 
 test "doubts about the sheets are pointed out at the start" {

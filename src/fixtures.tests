@@ -165,6 +165,90 @@ pub fn with_groups() -> Sheets {
   }
 }
 
+// Mash is served alone, and is pureed with almond essence. Bob and Cy avoid just this food.
+pub fn almond_mash(avoided: Str) -> Sheets {
+  textured(["Mash"])
+    .changing_resident("Bob", "Avoids", avoided)
+    .changing_resident("Cy", "Avoids", avoided)
+    .changing_dish("Mash", "Pureed", "almond essence")
+}
+
+// Jerk chicken lists a dish that has coconut, which Ann avoids.
+pub fn jerk_chicken(served: [Str] = ["Rice, peas", "Jerk chicken"]) -> Sheets {
+  Sheets {
+    ..all_plain(["rice", "peas", "coconut", "chicken", "ham", "egg"]),
+    dishes: """
+      Dish,Meals,Ingredients,Pureed
+      "Rice, peas",,rice; peas; coconut,
+      Jerk chicken,,"chicken; Rice, peas",
+      "Ham, egg",,"ham, egg",
+      """,
+    residents: "Resident,Likes,Dislikes,Avoids,Texture\nAnn,,,coconut,\nBob,,,,",
+  }.serving(served)
+}
+
+// Ann's cell may mean two foods, but coconut has no row, and an ingredient has the whole name.
+pub fn milk_puddings(
+  served: [Str] = ["Porridge", "Cheese board", "Flapjack", "Oat pudding"],
+) -> Sheets {
+  Sheets {
+    ..all_plain(["milk", "oats", "milk, coconut"]).adding_ingredients("cheese,milk"),
+    dishes: """
+      Dish,Meals,Ingredients
+      Porridge,,oats; milk
+      Cheese board,,cheese
+      Flapjack,,oats
+      Oat pudding,,"milk; milk, coconut"
+      """,
+    residents: "Resident,Likes,Dislikes,Avoids\nAnn,,,\"milk, coconut\"",
+  }.serving(served)
+}
+
+// The same home, in which two residents may have meant milk. Stew is only on the menu.
+pub fn with_several_pieces() -> Sheets {
+  residents = """
+    Resident,Likes,Dislikes,Avoids
+    Zoe,,,"oats, milk, stew; milk, coconut"
+    Bob,,,soya
+    Ann,,,"milk, coconut"
+    """
+
+  Sheets { ..milk_puddings(["Porridge", "Stew"]), residents }.adding_ingredients(
+    "\"oats, milk, stew\",oats\nsoya,oats\nsoya oil,oats"
+  ).changing_dish("Porridge", "Ingredients", "oats; milk; soya oil")
+}
+
+// Doris avoids milk. Ghee and butter are "milk products", but only butter is said to contain milk.
+pub fn pilau_and_buttered_rice() -> Sheets {
+  Sheets {
+    ingredients: """
+      Ingredient,Contains,Kind of
+      rice,nothing else,
+      milk,nothing else,
+      milk products,nothing else,
+      ghee,nothing else,milk products
+      butter,milk,milk products
+      """,
+    dishes: "Dish,Meals,Ingredients\nPilau,,rice; ghee\nButtered rice,,rice; butter",
+    residents: "Resident,Likes,Dislikes,Avoids\nDoris,,,milk",
+  }.serving(["Pilau", "Buttered rice"])
+}
+
+// Ann avoids peas, which are in this group. Her stew's beans are a kind of "peas and beans".
+pub fn bean_stew(group_of_peas: Str) -> Sheets {
+  Sheets {
+    ingredients: """
+      Ingredient,Contains,Kind of
+      peas and beans,nothing else,
+      greens,nothing else,peas and beans
+      peas,nothing else,{group_of_peas}
+      beans,nothing else,peas and beans
+      """,
+    dishes: "Dish,Meals,Ingredients\nBean stew,,beans",
+    residents: "Resident,Likes,Dislikes,Avoids\nAnn,,,peas",
+  }.serving(["Bean stew"])
+}
+
 const example_files = embed "../example/"
 
 pub fn example() -> Sheets {
