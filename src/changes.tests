@@ -1,7 +1,7 @@
 // Changing the menu from the screen: each change is saved, and can be undone.
 import system { FakeLog }
 import ./cycle
-import ./fixtures { example_disk }
+import ./fixtures { example_disk, pilau_and_risotto }
 import ./meeting {
   Keys, Meeting, changing_keys, down, escape, meeting_on, right, saved_dishes, screen_after,
 }
@@ -29,6 +29,16 @@ test "a sitting is pasted over another, or into all the empty ones of its meal" 
   expect saved_dishes(cycle.sitting_at(4, :thursday, :lunch)) == saved_dishes(1)
   expect saved_dishes(cycle.sitting_at(4, :thursday, :supper)) == ""
     and saved_dishes(7) == untouched
+}
+
+test "a fill is one change, and a second fill is none" {
+  var meeting = meeting_on(pilau_and_risotto().serving(["Pilau", "Risotto"]))
+  screen = meeting.press("{down}f")
+  expect screen.contains("Filled every empty lunch with these dishes. Press u to undo.")
+  expect screen.contains(" 28 of 84 sittings ok")
+  expect meeting.press("f").contains("That changes nothing.")
+  expect meeting.press("u").contains(" 1 of 84 sittings ok")
+  expect meeting.press("u").contains("There's nothing to undo.")
 }
 
 test "a change that can't be saved isn't shown as made" {

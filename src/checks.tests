@@ -1,9 +1,8 @@
 // What page 5 says of a home, and that it stays true during a meeting.
 import system { FakeLog }
-import extra/term_ui as ui
 import ./fixtures {
-  almond_mash, bean_stew, example_disk, jerk_chicken, milk_puddings, pilau_and_buttered_rice,
-  textured, with_groups, with_several_pieces,
+  almond_mash, bean_stew, dairy_porridge, example_disk, jerk_chicken, milk_puddings,
+  pilau_and_buttered_rice, textured, with_every_doubt, with_groups, with_several_pieces,
 }
 import ./meeting { Keys, Meeting, changing_keys, down, escape, meeting_on, screen_after, words_on }
 import ./sheets { Sheets, all_plain, edit_text, first_breakfast, first_supper }
@@ -62,6 +61,20 @@ test "each kind of doubt is put into words" {
     "Pasty suits nobody: its ingredients aren't listed.",
     "Stew suits nobody: it's on the menu, but not in dishes.csv.",
     `Ann likes or dislikes "bred", but no ingredient or dish has that name.`,
+  ]
+}
+
+test "the most serious come first, and those about the menu's own dishes are last of their kind" {
+  expect page_5(with_every_doubt()) == [
+    `Does "peanut oil" contain "peanuts"? The sheets don't say that it does, and it's avoided by Ann.`,
+    `Does "peanut stew" contain "peanuts"? The sheets don't say that it does, and it's avoided by Ann.`,
+    `Does Ann avoid "milk" too? "milk, coconut" was read as one name.`,
+    "Rice is both a dish and an ingredient, but only one has milk."
+      + " Both are taken to, until they agree or one is renamed.",
+    "Pasty suits nobody: its ingredients aren't listed.",
+    "Peanut stew suits nobody: it's on the menu, but not in dishes.csv.",
+    "Hot milk can't be made pureed: we don't know what's in the thickener that's added.",
+    `Ann likes or dislikes "sprouts", but no ingredient or dish has that name.`,
   ]
 }
 
@@ -167,6 +180,11 @@ test "they aren't asked about a piece that their Avoids names" {
   expect page_5(sheets).all(doubt => not doubt.contains("too?"))
 }
 
+test "but they are if it names only the piece's group" {
+  expect page_5(dairy_porridge())
+    == [`Does Ann avoid "milk" too? "milk, coconut" was read as one name.`]
+}
+
 test "each resident is asked once about a piece, and a dish off the sheets is no piece" {
   expect page_5(with_several_pieces()).filter(doubt => doubt.contains("too?")) == [
     `Does Zoe avoid "oats" too? "oats, milk, stew" was read as one name.`,
@@ -179,12 +197,6 @@ test "doubts about the sheets are pointed out at the start" {
   expect screen_after("").contains("Press 5 for 2 things to check")
   expect screen_after("5")
     .contains("Chicken casserole suits nobody: we don't know what's in soup powder.")
-}
-
-// What page 5 would show now. The meeting stays on the page that it's on.
-fn Meeting.page_5(self) -> List<Text> {
-  var reader = Meeting { state: copy @state, session: ui.Session.new((160, 30)) }
-  reader.press("5").lines().filter_map(line => words_on(try line.cut_text("•").1))
 }
 
 test "a dislike of a renamed dish is reported from the start, and page 5 follows the menu" {

@@ -1,6 +1,6 @@
 import system { FakeLog }
-import ./fixtures { example_disk, textured, with_sides }
-import ./meeting { down, meeting_on, screen_after, unwrapped }
+import ./fixtures { example_disk, pilau_and_risotto, textured, with_sides }
+import ./meeting { down, meeting_on, screen_after, unwrapped, words_on }
 import ./sheets { edit_cell }
 
 with Fs, Disk, FileInfo, FileControl = example_disk(), Log = FakeLog.new()
@@ -35,4 +35,14 @@ test "a dish's sides are shown, if it has any" {
   var meeting = meeting_on(with_sides())
   expect meeting.press("4").contains("│ On the side peas, gravy ")
   expect not meeting.press(down.repeat(3)).contains("On the side")
+}
+
+test "a dish that's only on the menu comes last, suits nobody and has no meals" {
+  var meeting = meeting_on(pilau_and_risotto().serving(["Hotpot", "Risotto"]))
+  expect meeting.press("4").lines()[3..7].map(row => words_on(row)) == [
+    "Pilau 1 0 breakfast, lunch, supper",
+    "Risotto 1 1 breakfast, lunch, supper",
+    "Hotpot 0 1",
+    "",
+  ]
 }

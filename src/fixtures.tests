@@ -249,6 +249,40 @@ pub fn bean_stew(group_of_peas: Str) -> Sheets {
   }.serving(["Bean stew"])
 }
 
+// Ann avoids dairy, which rules milk out already. She may have meant milk by "milk, coconut" too.
+pub fn dairy_porridge() -> Sheets {
+  Sheets {
+    ingredients: """
+      Ingredient,Contains,Kind of
+      oats,nothing else,
+      dairy,nothing else,
+      "milk, coconut",nothing else,
+      milk,nothing else,dairy
+      """,
+    dishes: "Dish,Meals,Ingredients\nPorridge,,oats; milk",
+    residents: "Resident,Likes,Dislikes,Avoids\nAnn,,,\"dairy; milk, coconut\"",
+  }.serving(["Porridge"])
+}
+
+// Peanut stew is only on the menu.
+pub fn with_every_doubt() -> Sheets {
+  Sheets {
+    ..all_plain(["rice", "milk", "peanuts", "peanut oil", "milk, coconut"]),
+    dishes: """
+      Dish,Meals,Ingredients,Pureed
+      Rice,,rice; milk,
+      Pasty,,,
+      Hot milk,,milk,thickener
+      """,
+    residents: "Resident,Likes,Dislikes,Avoids\nAnn,,sprouts,\"peanuts; milk, coconut\"",
+  }.serving(["Peanut stew"])
+}
+
+// Both suit Ann, who is the only resident. Nothing is served.
+pub fn pilau_and_risotto() -> Sheets {
+  all_plain(["rice"]).adding_dishes("Pilau,,rice\nRisotto,,rice").adding_residents("Ann,,,")
+}
+
 const example_files = embed "../example/"
 
 pub fn example() -> Sheets {

@@ -1,6 +1,7 @@
 // The CHECK lines on the kitchen's sheet.
 import ./fixtures {
-  almond_mash, bean_stew, milk_puddings, pilau_and_buttered_rice, with_groups, with_several_pieces,
+  almond_mash, bean_stew, dairy_porridge, milk_puddings, pilau_and_buttered_rice, with_groups,
+  with_several_pieces,
 }
 import ./kitchen_reader { check_lines, fits_the_page, lunch, monday }
 import ./papers { Paper }
@@ -164,4 +165,8 @@ test "each piece has one line, after the other CHECK lines, and a dish off the s
     `CHECK for Zoe: is "oats" avoided too?`,
     `CHECK for Zoe, Ann: is "milk" avoided too?`,
   ]
+}
+
+test "nobody is asked about a piece whose group already rules the dish out for them" {
+  expect lunch(dairy_porridge()) == ["0 0 0 Porridge", "Never for: Ann", "NO OPTION for 1: Ann"]
 }

@@ -3,8 +3,9 @@ import sockets { FakeSignals }
 import system { FakeEnv, FakeLog, FakeStdin, FakeStdout }
 import tasks
 import unix { FakeTerminal }
-import ./fixtures { example_disk, textured, with_groups, with_sides }
-import ./sheets { all_plain }
+import ./fixtures { example_disk, textured, with_every_doubt, with_groups, with_sides }
+import ./meeting { meeting_on }
+import ./sheets { Sheets, all_plain }
 
 with Env = FakeEnv { vars: Map(), arguments: ["home"] },
   Fs, Disk, FileInfo, FileControl = example_disk(),
@@ -171,6 +172,21 @@ test "--print refuses a group that has no row, or that's a kind of itself" {
   expect Log.lines == ["menucycle: ingredients.csv, {message}"]
 }
 
+test "a dish isn't a group, and one that's listed twice is reported before that" {
+  run_as_written()
+  (dishes, message) = each(
+    (
+      "Pilau,,rice",
+      `ingredients.csv, line 3: "basmati" is a kind of "pilau", which has no row of its own`,
+    ),
+    ("Pilau,,rice\nPILAU,,rice", `dishes.csv, line 3: "PILAU" is listed twice`),
+  )
+  ingredients = "Ingredient,Contains,Kind of\nrice,nothing else,\nbasmati,nothing else,Pilau"
+  Sheets { ingredients }.adding_dishes(dishes).save()
+  Env.arguments = ["home", "--print", "kitchen"]
+  expect main() == 1 and Stdout.out.is_empty() and Log.lines == ["menucycle: {message}"]
+}
+
 test "--print refuses a texture that isn't just one of the four" {
   run_as_written()
   texture = each("liquid", "soft; minced")
@@ -207,6 +223,13 @@ test "--print needs no terminal, and warns of what's doubtful" {
   Env.arguments = ["home", "--print", "kitchen"]
   expect main() == 0 and Stdout.out.starts_with("KITCHEN COUNTS for week 1, Monday: 10 residents")
   expect Log.lines[0].starts_with("menucycle: Chicken casserole suits nobody")
+}
+
+test "its warnings are just what page 5 shows" {
+  run_as_written()
+  page = meeting_on(with_every_doubt()).page_5()
+  Env.arguments = ["home", "--print", "kitchen"]
+  expect main() == 0 and page.size == 8 and Log.lines == page.map(doubt => "menucycle: {doubt}")
 }
 
 const textured_files = embed "../example-textures/"

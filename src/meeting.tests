@@ -74,3 +74,9 @@ pub fn Meeting.read_panel(edit self) -> Map<Text, Text> {
 }
 
 pub fn unwrapped(lines: Str) -> Text { lines.lines().join(" ") }
+
+// What page 5 would show now. The meeting stays on the page that it's on.
+pub fn Meeting.page_5(self) -> List<Text> {
+  var reader = Meeting { state: copy @state, session: ui.Session.new((160, 30)) }
+  reader.press("5").lines().filter_map(line => words_on(try line.cut_text("•").1))
+}

@@ -1,10 +1,10 @@
 // How the papers are laid out. The notes under the kitchen's dishes are in the kitchen_ tests.
 import ./fixtures { fish_pie, mystery, omelette, plan_of, soup, textured }
 import ./home { Dish, Resident }
-import ./kitchen_reader { fits_the_page }
+import ./kitchen_reader { fits_the_page, lunch }
 import ./menu { Menu }
 import ./pantry { Pantry }
-import ./sheets { last_lunch }
+import ./sheets { Sheets, all_plain, last_lunch }
 
 fn sample() -> Plan {
   plan_of([(0, [omelette]), (1, [fish_pie, mystery]), (2, [soup, omelette]), (83, [soup])])
@@ -75,6 +75,35 @@ test "the kitchen has a page for each day" {
 
     """
   expect pages(:kitchen)[27].contains("BREAKFAST\n  NO OPTION for 3: Ann, Bob, Cy\n")
+}
+
+test "under a dish come its names, its textures, its sides and then its checks" {
+  sheets = Sheets {
+    ..all_plain(["beef", "onion", "milk", "peanuts", "peanut oil", "milk, coconut"]),
+    dishes: """
+      Dish,Meals,Ingredients,Soft,Pureed,On the side
+      Roast beef,,beef; peanut oil; gravy,yes,milk,gravy
+      """,
+    residents: """
+      Resident,Likes,Dislikes,Avoids,Texture
+      Ann,,onion,"milk, coconut",pureed
+      Bob,,,peanuts,soft
+      Cy,,,,minced
+      Di,,,"milk, coconut",
+      """,
+  }
+
+  expect lunch(sheets.adding_ingredients("gravy,onion").serving(["Roast beef"])) == [
+    "3 3 3 Roast beef",
+    "Keep for: Ann, Bob, Di",
+    "Never for: Cy",
+    "SOFT for Bob: make 1",
+    "PUREED for Ann: make 1, adding milk",
+    "WITHOUT gravy for Ann",
+    `CHECK for Bob: does "peanut oil" contain "peanuts"?`,
+    `CHECK for Ann: is "milk" avoided too?`,
+    "NO OPTION for 1: Cy",
+  ]
 }
 
 test "a long name is wrapped, and can't send codes to the printer" {

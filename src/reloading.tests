@@ -1,7 +1,7 @@
 // Reading the sheets again during a meeting, without losing its menu.
 import system { FakeLog }
-import ./fixtures { example_disk }
-import ./meeting { Meeting, escape, right, saved_dishes }
+import ./fixtures { example_disk, pilau_and_risotto }
+import ./meeting { Meeting, down, escape, meeting_on, right, saved_dishes }
 import ./sheets { edit_cell, edit_text }
 
 with Fs, Disk, FileInfo, FileControl = example_disk(), Log = FakeLog.new()
@@ -28,6 +28,21 @@ test "a copy is forgotten if the dishes have moved" {
   _ = meeting.press("c")
   edit_text("dishes.csv", "Porridge,", "Kippers,,fish,\nPorridge,")
   expect meeting.press("r{right}v").contains("Press c to copy")
+}
+
+test "a copy outlasts a reload, even of a dish that was only on the menu and has left it" {
+  var meeting = meeting_on(pilau_and_risotto().serving(["Hotpot", "Risotto"]))
+  ranking = meeting.press("{down}c\rxa")
+  expect ["Pilau", "Risotto", "Hotpot"].filter(dish => ranking.contains(dish)) == ["Pilau"]
+
+  _ = meeting.press("{escape}r{right}v")
+  expect Fs.files["home/menu.csv"] == """
+    Week,Day,Meal,Dish
+    1,Monday,lunch,Risotto
+    1,Monday,supper,Hotpot
+    1,Monday,supper,Risotto
+
+    """
 }
 
 test "a menu whose file goes missing is put back, and can still be printed and undone" {

@@ -1,7 +1,7 @@
 import system { FakeLog }
-import ./fixtures { example_disk }
+import ./fixtures { example_disk, pilau_and_risotto }
 import ./folder
-import ./meeting { Keys, Meeting, down, escape, left, right, screen_after, up }
+import ./meeting { Keys, Meeting, down, escape, left, meeting_on, right, screen_after, up }
 import ./sheets { all_plain }
 
 with Fs, Disk, FileInfo, FileControl = example_disk(), Log = FakeLog.new()
@@ -9,6 +9,14 @@ with Fs, Disk, FileInfo, FileControl = example_disk(), Log = FakeLog.new()
 test "help explains the grid, and takes every key until it's closed" {
   expect screen_after("?n").contains("everyone has a real choice")
   expect screen_after("?n{escape}").contains("Week 1 Monday breakfast")
+}
+
+test "a search for the next problem says so if there's none" {
+  var sheets = pilau_and_risotto()
+  for sitting in 0..sittings { sheets = sheets.serving(["Pilau", "Risotto"], at: sitting) }
+  var meeting = meeting_on(sheets)
+  expect meeting.press("n").contains("Everyone has a choice at every sitting.")
+  expect meeting.press("3\r").contains("Ann has a choice at every sitting.")
 }
 
 test "a home with no residents or dishes can be looked around" {
