@@ -3,7 +3,7 @@ import text_search
 import unicode
 import ./explain
 import ./home { DishId, Home }
-import ./pantry { foods_of, key }
+import ./pantry { key }
 import ./plan { Plan }
 import ./records { dishes_file, food_names }
 import ./sheet { pieces_of }
@@ -56,16 +56,10 @@ fn unlinked_names(home: Home, names: [Text]) -> List<Text> {
   })
 }
 
-// What's sure to be in a food. A group doesn't count as its members here, since a dish of ghee has
-// "milk products" in it, but no butter.
-fn held_by(home: Home, food: Text) -> List<Text> {
-  foods_of(home.linked.search([food], are_named: false))
-}
-
 // Someone who avoids just a group is left out if the doubted food is ruled out for them anyway. If
 // that food is a group, one avoided member isn't enough, since the others can still be served.
 fn concerned(home: Home, doubt: Lookalike) -> List<Size> {
-  held = held_by(home, doubt.food)
+  held = home.linked.held_by(doubt.food)
   home.who_avoids(doubt.avoided).filter(resident => {
     avoids = home.residents[resident].avoids
     avoids.has(doubt.avoided) or not avoids.any(food => held.has(food))
@@ -78,9 +72,10 @@ pub data Lookalike { food: Text, avoided: Text }
 // for someone who avoids "peanuts", but the names suggest that it should be. A group such as "peas
 // and beans" may sound like its own member.
 pub fn lookalikes(home: Home, names: [Text]) -> List<Lookalike> {
-  foods = names.map(name => Food.new(name, held_by(home, name)))
+  foods = names.map(name => Food.new(name, home.linked.held_by(name)))
   var found = List<Lookalike>()
-  for avoided in avoided_foods(home) {
+  avoids = home.residents.flat_map(resident => resident.avoids)
+  for avoided in home.pantry.groups.with_members(avoids) {
     stems = words_of(avoided).map(word => Word { ..word, text: singular(word.text) })
     lineage = home.pantry.groups.lineage(avoided)
     for food in foods {
@@ -91,17 +86,6 @@ pub fn lookalikes(home: Home, names: [Text]) -> List<Lookalike> {
   }
 
   found
-}
-
-// All that anyone avoids, and then the members of any groups among those, at any depth.
-fn avoided_foods(home: Home) -> Set<Text> {
-  var foods = Set.of(home.residents.flat_map(resident => resident.avoids)), opened = 0
-  while opened < foods.size {
-    foods.extend(home.pantry.groups.below(foods.key_at(opened)))
-    opened += 1
-  }
-
-  foods
 }
 
 // In "gluten-free bread", gluten is absent.
@@ -188,7 +172,7 @@ fn namesakes(home: Home) -> List<Text> {
     if dish.ingredients.is_empty() or not home.pantry.is_known(name) { continue }
 
     // If it's a group, each member gains what the dish lists, even if that's another member.
-    as_group = foods_of(home.pantry.search([name], are_named: false))
+    as_group = home.pantry.held_by(name)
     as_dish = home.pantry.contents(dish.ingredients)
     from_dish = home.pantry.contents(dish.ingredients.filter(food => food != name))
       .filter(food => not as_group.has(food))

@@ -1,4 +1,5 @@
 // Which ingredients are kinds of which, as cod is of fish. They're known by their keys.
+import graph
 
 pub type Groups { by_member: Map<Text, List<Text>>, by_group: Map<Text, List<Text>> }
   claim every member: Text {
@@ -54,17 +55,20 @@ spec fn is_lineage(groups: Groups, food: Text, found: [Text]) -> Bool {
 pub fn Groups.lineage(self, food: Text) -> List<Text> {
   claim is_lineage(self, food, result)
 
-  var found: List<Text> = [food], opened = 0
-  while opened < found.size {
-    invariant every member in found[..opened] {
-      every group: Text { not is_kind_of(self, member, group) or found.has(group) }
-    }
-
-    add_new(edit found, @above(found[opened]))
-    opened += 1
+  found = graph.reachable([food], member => copy @above(member))
+  prove every member in found.keys() {
+    every group in @above(member) { found.has(group) }
   }
 
-  found
+  prove every member in found.keys() {
+    every group: Text { @above(member).has(group) == is_kind_of(self, member, group) }
+  }
+
+  prove every member in found.keys() {
+    every group: Text { not is_kind_of(self, member, group) or found.has(group) }
+  }
+
+  found.keys()
 }
 
 pub proof fn each_group_is_found(groups: Groups, kinds: [Text]) {
@@ -75,21 +79,12 @@ pub proof fn each_group_is_found(groups: Groups, kinds: [Text]) {
   if kinds.size > 1 { each_group_is_found(groups, kinds[..kinds.size - 1]) }
 }
 
-fn add_new(edit found: List<Text>, foods: [Text]) {
-  claim found.size >= (old found).size and found[..(old found).size] == old found
-  claim every food in foods { found.has(food) }
-  claim every at in (old found).size..found.size { foods.has(found[at]) }
-
-  for food in foods { found.push_unique(food) }
-}
-
 // Through any depth of groups.
 pub fn Groups.is_kind_of_itself(self, food: Text) -> Bool {
-  var found = Set.of(@above(food)), opened = 0
-  while opened < found.size {
-    found.extend(@above(found.key_at(opened)))
-    opened += 1
-  }
+  @lineage(food).any(member => @above(member).has(food))
+}
 
-  found.has(food)
+// These foods, and then the members of any groups among them, at any depth.
+pub fn Groups.with_members(self, foods: [Text]) -> List<Text> {
+  graph.reachable(foods, group => copy @below(group)).into_list()
 }

@@ -104,14 +104,14 @@ pub spec fn is_grounded(pantry: Pantry, ingredients: [Text], found: [Find]) -> B
 }
 
 // Returns the ingredients, all that they bring, all that those bring and so on, each once.
-pub fn Pantry.search(self, ingredients: [Text], are_named: Bool = true) -> List<Find> {
-  claim if are_named {
-    is_complete(self, ingredients, result) and is_grounded(self, ingredients, result)
-  }
+pub fn Pantry.search(self, ingredients: [Text]) -> List<Find> {
+  claim is_complete(self, ingredients, result) and is_grounded(self, ingredients, result)
 
-  @search_from(finds_of(ingredients, are_named))
+  @search_from(finds_of(ingredients, is_named: true))
 }
 
+// This has a loop of its own, since with `graph.reachable` it can't be proved to miss nothing: that
+// doesn't claim that each call of `brought_by` returned.
 pub fn Pantry.search_from(self, starts: [Find]) -> List<Find> {
   claim (every find in starts { result.has(find) }) and is_closed(self, result)
   claim every at, find in result {
@@ -156,3 +156,9 @@ pub fn foods_of(found: [Find]) -> List<Text> {
 
 // All the foods that these ingredients hold or stand for.
 pub fn Pantry.contents(self, ingredients: [Text]) -> List<Text> { foods_of(@search(ingredients)) }
+
+// What's sure to be in a food. A group doesn't count as its members here, since a dish of ghee has
+// "milk products" in it, but no butter.
+pub fn Pantry.held_by(self, food: Text) -> List<Text> {
+  foods_of(@search_from([Find { food, is_named: false }]))
+}
