@@ -3,10 +3,9 @@ import text_search
 import unicode
 import ./explain
 import ./home { DishId, Home }
-import ./pantry { key }
+import ./names { key, pieces_of }
 import ./plan { Plan }
 import ./records { dishes_file, food_names }
-import ./sheet { pieces_of }
 import ./texture { special_textures }
 
 pub fn doubts(plan: Plan) -> List<Text> { SheetDoubts.new(plan.home.value).with_menu(plan) }

@@ -2,9 +2,8 @@
 import ./cycle { Meal }
 import ./groups { is_kind_of }
 import ./helping { Helping, each_source_is_found, is_helping }
-import ./pantry {
-  Find, Pantry, are_foods_of, foods_of, is_closed, is_complete, is_grounded, key, parts,
-}
+import ./names { key }
+import ./pantry { Find, Pantry, are_foods_of, foods_of, is_closed, is_complete, is_grounded, parts }
 import ./texture { Texture, special_textures }
 
 // `ingredients` holds keys. If it's empty, nobody has said what's in the dish.

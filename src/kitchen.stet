@@ -2,7 +2,7 @@
 import ./checks { Lookalike }
 import ./groups { is_kind_of }
 import ./home { Analysis, DishId, Home, Resident, can_have, is_left_off, is_never_for }
-import ./pantry { key }
+import ./names { key }
 import ./plan { Plan, has_nothing }
 import ./texture { Texture }
 

@@ -3,9 +3,9 @@ import csv
 import ./cycle { Week, Weekday, meal_of, sitting_at, sittings, week_of, weekday_of }
 import ./home { Dish, DishId }
 import ./menu { Menu }
-import ./pantry { key }
+import ./names { key, tidy }
 import ./records { read_meal }
-import ./sheet { tidy }
+import ./sheet
 
 pub const menu_file = "menu.csv"
 

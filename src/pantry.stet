@@ -1,10 +1,6 @@
 // What each ingredient is made of, and everything that a list of ingredients holds once its sauces
-// and groups are opened up. Ingredients are known by their `key`.
-import unicode
+// and groups are opened up. Ingredients are known by their keys.
 import ./groups { Groups, is_kind_of }
-
-// Names that differ only in case or spacing are the same name.
-pub fn key(name: Str) -> Text { unicode.words(unicode.name_key(name)).join(" ") }
 
 pub type Makeup =
   | plain                 // It has nothing else in it, as a potato hasn't.

@@ -9,9 +9,6 @@ const pantry = Pantry {
   ]),
 }
 
-expect key("  White\u{a0} SAUCE ") == "white sauce"
-expect key("Cre\u{300}me") == key("crème")
-
 test "a sauce is opened all the way down" {
   expect pantry.contents(["white sauce"]) == ["white sauce", "butter", "flour", "milk"]
 }

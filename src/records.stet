@@ -2,8 +2,9 @@
 import ./cycle { Meal }
 import ./groups { Groups }
 import ./home { Dish, Resident }
-import ./pantry { Makeup, Pantry, key }
-import ./sheet { Names, Row, keys_in, phrases_of, tidy }
+import ./names { Names, key, keys_in, phrases_of, tidy }
+import ./pantry { Makeup, Pantry }
+import ./sheet { Row }
 import ./texture { Texture }
 
 pub const ingredients_file = "ingredients.csv"
