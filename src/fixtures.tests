@@ -1,9 +1,8 @@
 // The homes that the tests of several modules share.
 import system { FakeDisk }
-import ./cycle { Meal, Sitting }
-import ./home { Dish, DishId, Home, Resident }
+import ./cycle { Sitting }
+import ./home { DishId, Home }
 import ./menu { Menu }
-import ./pantry { Makeup, Pantry }
 import ./plan { Plan }
 import ./sheets { Sheets, all_plain, last_lunch }
 
@@ -19,31 +18,15 @@ pub const bob = 1
 pub const cy = 2
 
 pub fn small_home() -> Home {
-  pantry = Pantry {
-    makeups: Map.of_pairs([
-      ("egg", Makeup.plain),
-      ("fish", Makeup.plain),
-      ("leek", Makeup.plain),
-      ("lettuce", Makeup.plain),
-      ("milk", Makeup.plain),
-      ("white sauce", Makeup.made_of(["milk"])),
-    ]),
-  }
-
-  meals: List<Meal> = [:lunch, :supper]
-  dishes: List<Dish> = [
-    Dish { name: "Omelette", meals: copy Meal.all, ingredients: ["egg"] },
-    Dish { name: "Fish pie", meals, ingredients: ["fish", "white sauce"] },
-    Dish { name: "Soup", meals, ingredients: ["leek"] },
-    Dish { name: "Mystery bake", meals, ingredients: ["egg", "packet mix"] },
-    Dish { name: "Salad", meals, ingredients: ["lettuce"] },
-  ]
-
-  Home.new(pantry, dishes, [
-    Resident { name: "Ann", avoids: ["milk"] },
-    Resident { name: "Bob", avoids: ["fish"] },
-    Resident { name: "Cy", likes: ["egg"], dislikes: ["leek"] },
-  ])
+  all_plain(["egg", "fish", "leek", "lettuce", "milk"])
+    .adding_ingredients("white sauce,milk")
+    .adding_dishes("Omelette,,egg")
+    .adding_dishes("Fish pie,lunch; supper,fish; white sauce")
+    .adding_dishes("Soup,lunch; supper,leek")
+    .adding_dishes("Mystery bake,lunch; supper,egg; packet mix")
+    .adding_dishes("Salad,lunch; supper,lettuce")
+    .adding_residents("Ann,,,milk\nBob,,,fish\nCy,egg,leek,")
+    .home()
 }
 
 pub fn plan_of(offers: List<(Sitting, List<DishId>)>) -> Plan {

@@ -1,90 +1,77 @@
 import ./fixtures { textured, with_groups, with_pie, with_sides }
-import ./pantry { Makeup }
-import ./sheets { Sheets }
+import ./sheets { Sheets, all_plain }
 
-const larder = Pantry {
-  makeups: Map.of_pairs([
-    ("milk", Makeup.plain),
-    ("onion", Makeup.plain),
-    ("cod", Makeup.plain),
-    ("butter", Makeup.made_of(["milk"])),
-    ("white sauce", Makeup.made_of(["butter", "onion"])),
-    ("stock cube", Makeup.unknown),
-    ("gravy", Makeup.made_of(["onion", "stock cube"])),
-  ]),
+fn larder() -> Sheets {
+  all_plain(["milk", "onion", "cod", "egg"])
+    .adding_ingredients("butter,milk\nwhite sauce,butter; onion")
+    .adding_ingredients("stock cube,\ngravy,onion; stock cube")
 }
 
-fn verdict_on(ingredients: List<Text>, resident: Resident) -> Verdict {
-  Home.new(larder, [Dish { name: "Fish Pie", ingredients }], [resident]).verdict(0, DishId(0))
+fn verdict_on(ingredients: Str, likes: Str = "", dislikes: Str = "", avoids: Str = "") -> Verdict {
+  sheets = larder()
+    .adding_dishes("Fish Pie,,{ingredients}")
+    .adding_residents("Ann,{likes},{dislikes},{avoids}")
+  sheets.home().verdict(0, DishId(0))
 }
 
-const pie: List<Text> = ["cod", "white sauce"]
-const ann = Resident { name: "Ann" }
+const pie = "cod; white sauce"
 
 test "an avoided food in the butter of a sauce rules a dish out, however much it's liked" {
-  expect verdict_on(pie, ann) == :fine
-  expect verdict_on(pie, Resident { ..ann, avoids: ["milk"] }) == :avoided
-  expect verdict_on(pie, Resident { ..ann, avoids: ["milk"], likes: ["fish pie"] }) == :avoided
+  expect verdict_on(pie) == :fine
+  expect verdict_on(pie, avoids: "milk") == :avoided
+  expect verdict_on(pie, likes: "fish pie", avoids: "milk") == :avoided
 }
 
 test "a sauce or a whole dish can be avoided, without avoiding its parts" {
-  expect verdict_on(pie, Resident { ..ann, avoids: ["white sauce"] }) == :avoided
-  expect verdict_on(pie, Resident { ..ann, avoids: ["fish pie"] }) == :avoided
-  expect verdict_on(["milk"], Resident { ..ann, avoids: ["white sauce"] }) == :fine
+  expect verdict_on(pie, avoids: "white sauce") == :avoided
+  expect verdict_on(pie, avoids: "fish pie") == :avoided
+  expect verdict_on("milk", avoids: "white sauce") == :fine
 }
 
 test "a dish with anything unknown in it suits nobody" {
-  fan = Resident { ..ann, likes: ["fish pie"] }
-  expect verdict_on([], fan) == :unknown
-  expect verdict_on(["cod", "custard"], fan) == :unknown
-  expect verdict_on(["cod", "gravy"], fan) == :unknown
+  expect verdict_on("", likes: "fish pie") == :unknown
+  expect verdict_on("cod; custard", likes: "fish pie") == :unknown
+  expect verdict_on("cod; gravy", likes: "fish pie") == :unknown
 }
 
 test "what's said of the dish comes before what's said of its ingredients" {
-  expect verdict_on(pie, Resident { ..ann, likes: ["cod"] }) == :liked
-  expect verdict_on(pie, Resident { ..ann, likes: ["cod"], dislikes: ["onion"] }) == :disliked
-  expect verdict_on(pie, Resident { ..ann, likes: ["fish pie"], dislikes: ["onion"] }) == :liked
-  expect verdict_on(pie, Resident { ..ann, likes: ["fish pie"], dislikes: ["fish pie"] })
-    == :disliked
+  expect verdict_on(pie, likes: "cod") == :liked
+  expect verdict_on(pie, likes: "cod", dislikes: "onion") == :disliked
+  expect verdict_on(pie, likes: "fish pie", dislikes: "onion") == :liked
+  expect verdict_on(pie, likes: "fish pie", dislikes: "fish pie") == :disliked
 }
 
 // How someone who avoids milk fares with Custard, and with a Trifle that has custard in it.
-fn custard_and_trifle(as_ingredient: Makeup, as_dish: List<Text>) -> List<Verdict> {
-  var pantry = copy larder
-  pantry.makeups["egg"] = :plain
-  pantry.makeups["custard"] = as_ingredient
-  dishes: List<Dish> = [
-    Dish { name: "Custard", ingredients: as_dish },
-    Dish { name: "Trifle", ingredients: ["custard"] },
-  ]
-
-  home = Home.new(pantry, dishes, [Resident { ..ann, avoids: ["milk"] }])
+fn custard_and_trifle(as_ingredient: Str, as_dish: Str) -> List<Verdict> {
+  home = larder()
+    .adding_ingredients("custard,{as_ingredient}")
+    .adding_dishes("Custard,,{as_dish}\nTrifle,,custard")
+    .adding_residents("Ann,,,milk")
+    .home()
   [0, 1].map(dish => home.verdict(0, DishId(dish)))
 }
 
 test "a name that's both a dish and an ingredient holds what either row says" {
-  expect custard_and_trifle(:made_of(["egg"]), ["milk", "egg"]) == [:avoided, :avoided]
-  expect custard_and_trifle(:made_of(["egg", "milk"]), ["egg"]) == [:avoided, :avoided]
-  expect custard_and_trifle(:plain, ["custard", "butter"]) == [:avoided, :avoided]
-  expect custard_and_trifle(:made_of(["egg"]), ["egg"]) == [:fine, :fine]
-  expect custard_and_trifle(:plain, ["custard"]) == [:fine, :fine]
+  expect custard_and_trifle("egg", "milk; egg") == [:avoided, :avoided]
+  expect custard_and_trifle("egg; milk", "egg") == [:avoided, :avoided]
+  expect custard_and_trifle("nothing else", "custard; butter") == [:avoided, :avoided]
+  expect custard_and_trifle("egg", "egg") == [:fine, :fine]
+  expect custard_and_trifle("nothing else", "custard") == [:fine, :fine]
 }
 
 test "sharing a name makes nothing known that wasn't" {
-  expect custard_and_trifle(:unknown, ["egg"]) == [:unknown, :unknown]
-  expect custard_and_trifle(:made_of(["egg"]), ["gravy"]) == [:unknown, :unknown]
-  expect custard_and_trifle(:made_of(["egg"]), []) == [:unknown, :fine]
+  expect custard_and_trifle("", "egg") == [:unknown, :unknown]
+  expect custard_and_trifle("egg", "gravy") == [:unknown, :unknown]
+  expect custard_and_trifle("egg", "") == [:unknown, :fine]
 }
 
 test "what a dish lists counts in another dish, even if the ingredients' sheet doesn't know it" {
-  expect custard_and_trifle(:unknown, ["butter"]) == [:avoided, :avoided]
+  expect custard_and_trifle("", "butter") == [:avoided, :avoided]
 
-  dishes: List<Dish> = [
-    Dish { name: "Custard", ingredients: ["butter"] },
-    Dish { name: "Trifle", ingredients: ["custard"] },
-  ]
-
-  home = Home.new(larder, dishes, [Resident { ..ann, avoids: ["milk"] }, Resident { name: "Bob" }])
+  home = larder()
+    .adding_dishes("Custard,,butter\nTrifle,,custard")
+    .adding_residents("Ann,,,milk\nBob,,,")
+    .home()
   expect home.who(DishId(1), :avoided) == [0] and home.who(DishId(1), :unknown) == [1]
   expect home.verdict(1, DishId(0)) == :fine
 }
@@ -92,7 +79,7 @@ test "what a dish lists counts in another dish, even if the ingredients' sheet d
 // How one resident fares with each dish.
 fn verdicts_with_groups(more_ingredients: Str, dishes: Str, resident: Str) -> List<Verdict> {
   sheets = with_groups().adding_ingredients(more_ingredients).adding_dishes(dishes)
-  home = sheets.adding_residents(resident).plan().home.value
+  home = sheets.adding_residents(resident).home()
   List.filled_by(home.dishes.size, dish => home.verdict(0, DishId(dish)))
 }
 
@@ -163,7 +150,7 @@ test "an addition doesn't reach a dish that has this one as an ingredient" {
     .changing_dish("Cottage pie", "Ingredients", "beef; mash")
     .changing_dish("Mash", "Pureed", "cream")
   expect options(sheets)[..2] == ["Cottage pie", "Cottage pie · Mash"]
-  expect sheets.plan().home.never_for(DishId(3)) == [0]
+  expect sheets.home().never_for(DishId(3)) == [0]
 }
 
 test "additions don't make up for a dish that lists no ingredients" {
@@ -182,7 +169,7 @@ test "an addition is liked or disliked as an ingredient is, in that texture alon
     .changing_tastes("Cy", likes, dislikes)
     .changing_tastes("Bob", likes, dislikes)
     .changing_resident("Bob", "Avoids", "")
-  home = sheets.plan().home.value
+  home = sheets.home()
   expect home.verdict(2, DishId(1)) == pureed and home.verdict(1, DishId(1)) == regular
 }
 
@@ -203,7 +190,7 @@ fn ann_on_roast_beef(
 ) -> Verdict {
   changed =
     sheets.changing_tastes("Ann", likes, dislikes).changing_resident("Ann", "Avoids", avoids)
-  changed.plan().home.verdict(0, DishId(0))
+  changed.home().verdict(0, DishId(0))
 }
 
 test "a like counts only if it's in what stays on the plate" {

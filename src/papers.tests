@@ -1,10 +1,7 @@
 // How the papers are laid out. The notes under the kitchen's dishes are in the kitchen_ tests.
 import ./fixtures { fish_pie, mystery, omelette, plan_of, soup, textured }
-import ./home { Dish, Resident }
 import ./kitchen_reader { fits_the_page, lunch }
-import ./menu { Menu }
-import ./pantry { Pantry }
-import ./sheets { Sheets, all_plain, last_lunch }
+import ./sheets { Sheets, all_plain, first_breakfast, first_supper, last_lunch }
 
 fn sample() -> Plan {
   plan_of([(0, [omelette]), (1, [fish_pie, mystery]), (2, [soup, omelette]), (83, [soup])])
@@ -108,20 +105,16 @@ test "under a dish come its names, its textures, its sides and then its checks" 
 
 test "a long name is wrapped, and can't send codes to the printer" {
   name = "Slow-cooked lamb with \x1b[2J rosemary and redcurrant gravy, served with seasonal greens"
-  var menu = Menu.new()
-  menu.set(2, [DishId(0)])
-  home = Home.new(Pantry {}, [Dish { name }], [Resident { name }])
-  text = each(Paper.all).render(Plan.new(Frozen.of(home), menu))
+  sheets = Sheets {}.adding_dishes("\"{name}\",,").adding_residents("\"{name}\",,,")
+  text = each(Paper.all).render(sheets.serving([name], at: first_supper).plan())
   expect text.contains("greens") and not text.contains("\x1b")
   expect text.lines().all(line => line.char_count() <= page_width)
 }
 
 test "a name with no spaces stays in its own column, and none of it is lost" {
   name = each("Porridge/cornflakes/muesli/bran/granola/grapefruit", "Z".repeat(90))
-  var menu = Menu.new()
-  menu.set(0, [DishId(0)])
-  menu.set(1, [DishId(1)])
-  plan = Plan.new(Frozen.of(Home.new(Pantry {}, [Dish { name }, Dish { name: "Pie" }], [])), menu)
+  sheets = Sheets {}.adding_dishes("{name},,\nPie,,")
+  plan = sheets.serving([name], at: first_breakfast).serving(["Pie"]).plan()
   monday = Paper.menus.render(plan).split_text("-".repeat(80) + "\n").list()[1].lines()
   expect monday[0][34..].starts_with("* Pie")
   expect monday.map(line => Text(line.pad_end(34)[13..34].trim())).join("") == name

@@ -1,6 +1,5 @@
-import ./fixtures { ann, bob, cy, fish_pie, mystery, omelette, plan_of, salad, small_home, soup }
-import ./home { Dish, Home, Resident }
-import ./menu { Menu }
+import ./fixtures { ann, bob, cy, fish_pie, mystery, omelette, plan_of, salad, soup }
+import ./sheets { all_plain }
 
 const lunch = 1
 
@@ -28,17 +27,13 @@ test "a replacement can help some and hurt others" {
 
 test "ties go by how many like a dish, then how many it suits, then which is served least" {
   names = ["a", "b", "suits fewer", "served", "unserved", "liked"]
-  dishes = names.map(name => Dish { name, meals: [:lunch], ingredients: ["egg"] })
-  home = Home.new(small_home().pantry, dishes, [
-    Resident { name: "Ann", dislikes: ["suits fewer", "liked"] },
-    Resident { name: "Bob", likes: ["liked"] },
-  ])
+  sheets = all_plain(["egg"])
+    .adding_dishes(names.map(name => "{name},lunch,egg").join("\n"))
+    .adding_residents("Ann,,suits fewer; liked,\nBob,liked,,")
 
   // Everyone already has a choice, so no dish helps more than another.
-  var menu = Menu.new()
-  menu.set(lunch, [DishId(0), DishId(1)])
-  menu.set(40, [DishId(3)])
-  expect order(Plan.new(Frozen.of(home), menu), lunch, 2).map(dish => names[Int(dish)])
+  plan = sheets.serving(["a", "b"], at: lunch).serving(["served"], at: 40).plan()
+  expect order(plan, lunch, 2).map(dish => names[Int(dish)])
     == ["liked", "unserved", "served", "suits fewer"]
 }
 

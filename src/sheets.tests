@@ -4,6 +4,7 @@ import io
 import system { FakeDisk }
 import ./cycle { Sitting, meal_of, week_of, weekday_of }
 import ./folder { Loaded }
+import ./home { Home }
 import ./plan { Plan }
 
 pub const first_breakfast: Sitting = 0
@@ -89,6 +90,8 @@ pub fn Sheets.load(self) -> Loaded {
     folder.load("home")
   }
 }
+
+pub fn Sheets.home(self) -> Home { @plan().home.value }
 
 pub fn Sheets.plan(self) -> Plan { @load().plan }
 
