@@ -3,7 +3,7 @@ import text_search
 import ./checks { SheetDoubts }
 import ./cycle { Sitting, days_in_week, meals_in_day, sittings, step }
 import ./folder { Loaded, Seen }
-import ./home { DishId, Home }
+import ./home { DishId, Foods, Home }
 import ./menu { Menu }
 import ./menu_sheet { menu_file }
 import ./plan { Plan, Standing, is_same_menu, is_settled }
@@ -304,7 +304,13 @@ fn App.take_in(edit self, take loaded: Loaded) {
     @copied = none
   } else if plan.home.dishes != @plan.home.dishes {
     // The unlisted dishes have moved or left the menu, but an undo or a paste needs their ids.
-    home = Home.new(plan.home.pantry, @plan.home.dishes, plan.home.residents)
+    foods = Foods {
+      pantry: plan.home.pantry,
+      dishes: @plan.home.dishes,
+      names: plan.home.food_names,
+    }
+
+    home = Home.new(foods, plan.home.residents)
     @plan = Frozen.of(Plan.new(Frozen.of(home), copy @plan.menu))
     return
   }

@@ -5,7 +5,7 @@ import ./explain
 import ./home { DishId, Home }
 import ./names { key, pieces_of }
 import ./plan { Plan }
-import ./records { dishes_file, food_names }
+import ./records { dishes_file }
 import ./texture { special_textures }
 
 pub fn doubts(plan: Plan) -> List<Text> { SheetDoubts.new(plan.home.value).with_menu(plan) }
@@ -15,9 +15,8 @@ pub fn doubts(plan: Plan) -> List<Text> { SheetDoubts.new(plan.home.value).with_
 pub type SheetDoubts { unlinked: List<Text>, serious: List<Text>, lesser: List<Text> }
 
 pub fn SheetDoubts.new(home: Home) -> SheetDoubts {
-  names = home.pantry.makeups.keys() + home.listed_dishes().map(dish => key(dish.name))
   SheetDoubts {
-    unlinked: unlinked_names(home, names),
+    unlinked: unlinked_names(home, home.food_names.list()),
     serious: one_name_or_two(home) + namesakes(home) + unknown_dishes(home),
     lesser: unknown_versions(home) + unlisted_tastes(home),
   }
@@ -148,13 +147,14 @@ pub data Piece { resident: Size, food: Text, whole: Text }
 // "milk, coconut" may be two foods, even if only milk is listed. Returns each listed piece that a
 // resident's Avoids doesn't name, once for that resident, in the sheet's order.
 pub fn unnamed_pieces(home: Home) -> List<Piece> {
-  foods = food_names(home.pantry, home.dishes)
   var found = List<Piece>()
   for resident, person in home.residents {
     var named = Set.of(person.avoids)
     for whole in person.avoids.filter(name => name.has(',')) {
       for food in pieces_of(whole) {
-        if foods.has(food) and named.add(food) { found.push(Piece { resident, food, whole }) }
+        if home.food_names.has(food) and named.add(food) {
+          found.push(Piece { resident, food, whole })
+        }
       }
     }
   }
@@ -209,9 +209,8 @@ fn unknown_versions(home: Home) -> List<Text> {
 }
 
 fn unlisted_tastes(home: Home) -> List<Text> {
-  foods = food_names(home.pantry, home.dishes)
   home.residents.flat_map(resident => {
-    (resident.dislikes + resident.likes).filter(food => not foods.has(food)).map(food => {
+    (resident.dislikes + resident.likes).filter(food => not home.food_names.has(food)).map(food => {
       "{resident.name} likes or dislikes \"{food}\", but no ingredient or dish has that name."
     })
   })

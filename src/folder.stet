@@ -70,19 +70,13 @@ fn put_menu_back(folder: Path, seen: Seen) -> Bool {
 }
 
 fn read_sheets(folder: Path) -> Loaded {
-  ingredients_bytes = io.read("{folder}/{ingredients_file}")
-  dishes_bytes = io.read("{folder}/{dishes_file}")
-  pantry = records.read_pantry(ingredients_bytes, dishes_bytes)
-  var dishes = records.read_dishes(dishes_bytes, pantry)
-  foods = records.food_names(pantry, dishes)
-  residents = records.read_residents(io.read("{folder}/{residents_file}"), foods)
+  var foods =
+    records.read_foods(io.read("{folder}/{ingredients_file}"), io.read("{folder}/{dishes_file}"))
+  residents = records.read_residents(io.read("{folder}/{residents_file}"), foods.names)
 
   bytes = read_if_there("{folder}/{menu_file}")
-  menu = if bytes is some(saved) { read_menu(saved, edit dishes) } else { Menu.new() }
-  Loaded {
-    plan: Plan.new(Frozen.of(Home.new(pantry, dishes, residents)), menu),
-    seen: Seen { bytes },
-  }
+  menu = if bytes is some(saved) { read_menu(saved, edit foods.dishes) } else { Menu.new() }
+  Loaded { plan: Plan.new(Frozen.of(Home.new(foods, residents)), menu), seen: Seen { bytes } }
 }
 
 fn read_if_there(path: Path) -> List<u8>? {

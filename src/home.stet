@@ -2,7 +2,7 @@
 import ./cycle { Meal }
 import ./groups { is_kind_of }
 import ./helping { Helping, each_source_is_found, is_helping }
-import ./names { key }
+import ./names { Names, key }
 import ./pantry { Find, Pantry, are_foods_of, foods_of, is_closed, is_complete, is_grounded, parts }
 import ./texture { Texture, special_textures }
 
@@ -261,6 +261,9 @@ spec fn is_fair(verdict: Verdict, resident: Resident, dish: Analysis) -> Bool {
     and (verdict is :liked) == (verdict.is_option and is_on_plate(resident.likes, dish, resident))
 }
 
+// `names` has the key of every ingredient, and then of every dish.
+pub data Foods { pantry: Pantry, dishes: List<Dish>, names: Names }
+
 pub type DishId = index of Home.dishes
 
 // A resident is known by their position in `residents`.
@@ -269,6 +272,7 @@ pub type Home {
   // The pantry, with what each dish lists added under its name.
   pub readonly linked: Pantry,
   pub readonly dishes: List<Dish>,
+  pub readonly food_names: Names,
   pub readonly residents: List<Resident>,
   pub readonly analyses: List<Analysis>,
   // A row for each dish, with a verdict for each resident.
@@ -285,18 +289,15 @@ spec fn is_judged(row: [Verdict], residents: [Resident], dish: Analysis) -> Bool
   row.size == residents.size and every at, verdict in row { is_fair(verdict, residents[at], dish) }
 }
 
-pub fn Home.new(
-  take pantry: Pantry,
-  take dishes: List<Dish>,
-  take residents: List<Resident>,
-) -> Home {
-  claim identical(result.pantry, pantry) and result.dishes == dishes
+pub fn Home.new(take foods: Foods, take residents: List<Resident>) -> Home {
+  claim identical(result.pantry, foods.pantry) and result.dishes == foods.dishes
   claim result.residents == residents
 
+  Foods { pantry, dishes, names } = take foods
   linked = link(pantry, dishes)
   analyses = dishes.map(dish => analyze(pantry, linked, dish))
   verdicts = analyses.map(dish => residents.map(resident => judge(resident, dish)))
-  Home { pantry, linked, dishes, residents, analyses, verdicts }
+  Home { pantry, linked, dishes, food_names: names, residents, analyses, verdicts }
 }
 
 pub spec fn can_have(home: Home, resident: Int, dish: DishId) -> Bool {

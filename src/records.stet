@@ -1,7 +1,7 @@
 // Reads the three sheets that the home keeps: its ingredients, dishes and residents.
 import ./cycle { Meal }
 import ./groups { Groups }
-import ./home { Dish, Resident }
+import ./home { Dish, Foods, Resident }
 import ./names { Names, key, keys_in, phrases_of, tidy }
 import ./pantry { Makeup, Pantry }
 import ./sheet { Row }
@@ -14,23 +14,39 @@ pub const residents_file = "residents.csv"
 // A plain ingredient has to say so, since a blank may only mean that nobody has read the packet.
 pub const plain_mark = "nothing else"
 
-// Returns the keys of the first column, in which every row needs a name of its own.
-fn names_of(rows: [Row]) -> Set<Text> {
-  var names = Set<Text>()
+// Reads a sheet in which each row needs a name of its own, in the first column.
+fn read_named_rows(file: Str, bytes: [u8], columns: [Str], optional: [Str]) -> List<Row> {
+  rows = sheet.read(file, bytes, columns, optional)
+  var seen = Set<Text>()
   for row in rows {
     name = tidy(row.cells[0])
     if name.is_empty() { fail row.problem("this row has no name") }
-    if not names.add(key(name)) { fail row.problem("\"{name}\" is listed twice") }
+    if not seen.add(key(name)) { fail row.problem("\"{name}\" is listed twice") }
   }
 
-  names
+  rows
 }
 
-// An ingredient may contain a dish, so this needs the names in the dishes' sheet too.
-pub fn read_pantry(bytes: [u8], dishes_bytes: [u8]) -> Pantry {
-  rows = sheet.read(ingredients_file, bytes, ["Ingredient", "Contains"], optional: ["Kind of"])
-  names = names_of(rows).keys()
-  foods = Names.new(names + names_of(dish_rows(dishes_bytes)).keys())
+fn keys_of(rows: [Row]) -> List<Text> { rows.map(row => key(row.cells[0])) }
+
+// The two sheets are read together, since a cell in either may name a row of the other.
+pub fn read_foods(ingredients: [u8], dishes: [u8]) -> Foods {
+  ingredient_rows = read_named_rows(
+    ingredients_file,
+    ingredients,
+    ["Ingredient", "Contains"],
+    optional: ["Kind of"],
+  )
+  dish_rows = read_named_rows(dishes_file, dishes, ["Dish", "Meals", "Ingredients"], optional: [
+    "Soft", "Minced", "Pureed", "On the side",
+  ])
+
+  names = Names.new(keys_of(ingredient_rows) + keys_of(dish_rows))
+  pantry = read_pantry(ingredient_rows, names)
+  Foods { dishes: dish_rows.map(row => read_dish(row, pantry, names)), pantry, names }
+}
+
+fn read_pantry(rows: [Row], foods: Names) -> Pantry {
   var pantry = Pantry {}
   for row in rows {
     name = key(row.cells[0])
@@ -52,16 +68,17 @@ pub fn read_pantry(bytes: [u8], dishes_bytes: [u8]) -> Pantry {
     }
   }
 
-  pantry.groups = groups_of(rows, Names.new(names))
+  pantry.groups = read_groups(rows)
   pantry
 }
 
-fn groups_of(rows: [Row], names: Names) -> Groups {
+fn read_groups(rows: [Row]) -> Groups {
+  ingredients = Names.new(keys_of(rows))  // A dish can't be a group.
   var groups = Groups.new()
   for row in rows {
     name = key(row.cells[0])
-    for group in keys_in(row.cells[2], names) {
-      if not names.has(group) {
+    for group in keys_in(row.cells[2], ingredients) {
+      if not ingredients.has(group) {
         fail row.problem("\"{name}\" is a kind of \"{group}\", which has no row of its own")
       }
 
@@ -81,33 +98,22 @@ fn makeup_of(take parts: List<Text>) -> Makeup {
   if parts.is_empty() { :unknown } else if parts == [plain_mark] { :plain } else { :made_of(parts) }
 }
 
-fn dish_rows(bytes: [u8]) -> List<Row> {
-  sheet.read(dishes_file, bytes, ["Dish", "Meals", "Ingredients"], optional: [
-    "Soft", "Minced", "Pureed", "On the side",
-  ])
-}
+fn read_dish(row: Row, pantry: Pantry, foods: Names) -> Dish {
+  meals = keys_in(row.cells[1], Names.new([])).map(name => read_meal(row, name))
 
-pub fn read_dishes(bytes: [u8], pantry: Pantry) -> List<Dish> {
-  rows = dish_rows(bytes)
-  foods = Names.new(pantry.makeups.keys() + names_of(rows).keys())
-  rows.map(row => {
-    meals = keys_in(row.cells[1], Names.new([])).map(name => read_meal(row, name))
-
-    // "Ham, egg" may be made of "ham, egg". In its own row, its name counts only as an
-    // ingredient's.
-    own_name = key(row.cells[0])
-    except = if pantry.makeups.has(own_name) { none } else { some(own_name[..]) }
-    ingredients = keys_in(row.cells[2], foods, except)
-    Dish {
-      name: tidy(row.cells[0]),
-      meals: if meals.is_empty() { copy Meal.all } else { meals },
-      ingredients,
-      sides: read_sides(row, row.cells[6], ingredients),
-      soft: additions_of(keys_in(row.cells[3], foods, except)),
-      minced: additions_of(keys_in(row.cells[4], foods, except)),
-      pureed: additions_of(keys_in(row.cells[5], foods, except)),
-    }
-  })
+  // "Ham, egg" may be made of "ham, egg". In its own row, its name counts only as an ingredient's.
+  own_name = key(row.cells[0])
+  known = if pantry.makeups.has(own_name) { foods } else { foods.without(own_name) }
+  ingredients = keys_in(row.cells[2], known)
+  Dish {
+    name: tidy(row.cells[0]),
+    meals: if meals.is_empty() { copy Meal.all } else { meals },
+    ingredients,
+    sides: read_sides(row, row.cells[6], ingredients),
+    soft: additions_of(keys_in(row.cells[3], known)),
+    minced: additions_of(keys_in(row.cells[4], known)),
+    pureed: additions_of(keys_in(row.cells[5], known)),
+  }
 }
 
 fn read_sides(row: Row, cell: Str, ingredients: [Text]) -> List<Text> {
@@ -133,18 +139,13 @@ pub fn read_meal(row: Row, name: Str) -> Meal {
   Meal.from_name(key(name)) else fail row.problem("\"{name}\" isn't breakfast, lunch or supper")
 }
 
-// The keys of everything that a resident can like, dislike or avoid. A dish that's only on the menu
-// isn't among them.
-pub fn food_names(pantry: Pantry, dishes: [Dish]) -> Names {
-  listed = dishes.filter(dish => dish.is_listed())
-  Names.new(pantry.makeups.keys() + listed.map(dish => key(dish.name)))
-}
-
 pub fn read_residents(bytes: [u8], foods: Names) -> List<Resident> {
-  rows = sheet.read(residents_file, bytes, ["Resident", "Likes", "Dislikes", "Avoids"], optional: [
-    "Texture",
-  ])
-  _ = names_of(rows)
+  rows = read_named_rows(
+    residents_file,
+    bytes,
+    ["Resident", "Likes", "Dislikes", "Avoids"],
+    optional: ["Texture"],
+  )
   rows.map(row => {
     name = tidy(row.cells[0])
     avoids = keys_in(row.cells[3], foods)

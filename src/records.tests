@@ -3,10 +3,9 @@ import ./home { DishId }
 import ./sheet { Problem }
 import ./sheets { Sheets, all_plain }
 
-const no_dishes = "Dish,Meals,Ingredients"
-
-fn pantry_of(rows: Str) -> Pantry { read_pantry("Ingredient,Contains\n{rows}", no_dishes) }
-fn dishes_of(rows: Str) -> List<Dish> { read_dishes("Dish,Meals,Ingredients\n{rows}", Pantry {}) }
+fn foods_in(sheets: Sheets) -> Foods { read_foods(sheets.ingredients, sheets.dishes) }
+fn pantry_of(rows: Str) -> Pantry { foods_in(Sheets {}.adding_ingredients(rows)).pantry }
+fn dishes_of(rows: Str) -> List<Dish> { foods_in(Sheets {}.adding_dishes(rows)).dishes }
 
 fn residents_of(rows: Str) -> List<Resident> {
   read_residents("Resident,Likes,Dislikes,Avoids\n{rows}", Names.new(["egg", "milk"]))
@@ -69,13 +68,14 @@ test "an ingredient that's accepted is found wherever its name is copied" (
   after: Joints,
 ) {
   name = "{joined_by(before)}Butter{joined_by(between)}beans{joined_by(after)}"
-  pantry = pantry_of("butter,nothing else\nbeans,nothing else\n\"{name}\",soya\n") catch e {
+  sheets = all_plain(["butter", "beans"]).adding_ingredients("\"{name}\",soya")
+  pantry = (foods_in(sheets).pantry) catch e {
     expect e.line == 4 and (name.has(';') or name.trim().has('\n'))
     return
   }
 
   for cell in [name, "beans; {name}", "beans, {name}, butter", "{name}\nbutter"] {
-    dishes = read_dishes("Dish,Meals,Ingredients\nStew,,\"{cell}\"", pantry)
+    dishes = foods_in(sheets.adding_dishes("Stew,,\"{cell}\"")).dishes
     expect pantry.contents(dishes[0].ingredients).has("soya")
   }
 }
@@ -138,32 +138,30 @@ test "a dish is found wherever its name is written, whatever commas are in it or
 }
 
 test "in its own row, a dish's name counts only if it's an ingredient's too" {
-  sheet = "Dish,Meals,Ingredients,Soft\n\"Ham, egg\",,\"ham, egg\",\"Ham,egg\""
-  dish = read_dishes(sheet, Pantry {})[0]
+  ham = Sheets { dishes: "Dish,Meals,Ingredients,Soft\n\"Ham, egg\",,\"ham, egg\",\"Ham,egg\"" }
+  dish = foods_in(ham).dishes[0]
   expect dish.ingredients == ["ham", "egg"] and dish.soft == ["ham", "egg"]
-  expect read_dishes(sheet, pantry_of("\"ham, egg\",pork"))[0].ingredients == ["ham, egg"]
+  expect foods_in(ham.adding_ingredients(`"ham, egg",pork`)).dishes[0].ingredients == ["ham, egg"]
 
-  pantry = pantry_of("milk,nothing else\n\"milk, coconut\",nothing else")
-  dishes = "{no_dishes}\nCoconut,,\"milk, coconut\"\nCurry,,\"milk, coconut\""
-  expect read_dishes(dishes, pantry).map(each => each.ingredients.join("; "))
+  curry = all_plain(["milk", "milk, coconut"])
+    .adding_dishes("Coconut,,\"milk, coconut\"\nCurry,,\"milk, coconut\"")
+  expect foods_in(curry).dishes.map(each => each.ingredients.join("; "))
     == ["milk, coconut", "milk, coconut; milk; coconut"]
 }
 
-fn pantry_in(sheets: Sheets) -> Pantry { read_pantry(sheets.ingredients, sheets.dishes) }
-
 fn grouped(rows: Str) -> Pantry {
-  pantry_in(Sheets { ingredients: "Ingredient,Contains,Kind of\n{rows}" })
+  foods_in(Sheets { ingredients: "Ingredient,Contains,Kind of\n{rows}" }).pantry
 }
 
 test "an ingredient holds its groups and all that they hold, but not their other members" {
   more = "salt,nothing else,\ncured,salt,\nbacalao,nothing else,Cod; cured"
-  expect pantry_in(with_groups().adding_ingredients(more)).contents(["bacalao"])
+  expect foods_in(with_groups().adding_ingredients(more)).pantry.contents(["bacalao"])
     == ["bacalao", "cod", "cured", "white fish", "salt", "fish"]
 }
 
 test "a group needs a row of its own" {
   sheets = with_groups().adding_ingredients("hake,nothing else,fish; seafood")
-  expect pantry_in(sheets) fails Problem { line: 11, .. }
+  expect foods_in(sheets) fails Problem { line: 11, .. }
 }
 
 test "an ingredient can't be a kind of itself, at any depth" {
@@ -173,7 +171,7 @@ test "an ingredient can't be a kind of itself, at any depth" {
   circular = with_groups()
     .changing_ingredient("fish", "Kind of", "cod")
     .changing_ingredient("flour", "Kind of", "fish")
-  expect pantry_in(circular) fails Problem { line: 7, .. }
+  expect foods_in(circular) fails Problem { line: 7, .. }
 }
 
 test "only Contains can make an ingredient contain itself" {
@@ -206,15 +204,14 @@ test "a texture's cell says no, yes or what's added" {
     ("Gravy; cream", ["gravy", "cream"]),
     ("\"yes, gravy\"", ["yes", "gravy"]),
   )
-  [dish] = read_dishes("Pureed,Dish,Meals,Ingredients,Soft\n{cell},Pie,,beef,milk", Pantry {})
-    else panic("there's one dish")
+  dishes = "Pureed,Dish,Meals,Ingredients,Soft\n{cell},Pie,,beef,milk"
+  [dish] = foods_in(Sheets { dishes }).dishes else panic("there's one dish")
   expect dish.pureed == added and dish.soft == ["milk"] and dish.minced is none
 }
 
 fn sides_of(ingredients: Str, cell: Str) -> List<Text> {
-  pantry = pantry_of("\"stock, chicken\",nothing else\n\"peas, mint\",nothing else")
-  sheet = "On the side,Dish,Meals,Ingredients\n,Toast,,\n\"{cell}\",Roast,,\"{ingredients}\""
-  copy read_dishes(sheet, pantry)[1].sides
+  dishes = "On the side,Dish,Meals,Ingredients\n,Toast,,\n\"{cell}\",Roast,,\"{ingredients}\""
+  copy foods_in(Sheets { ..all_plain(["stock, chicken", "peas, mint"]), dishes }).dishes[1].sides
 }
 
 test "the sides are some of a row's ingredients, in the cell's order" {
