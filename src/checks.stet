@@ -3,6 +3,7 @@ import text_search
 import unicode
 import ./explain
 import ./home { DishId, Home }
+import ./labels { resident_names }
 import ./names { key, pieces_of }
 import ./plan { Plan }
 import ./records { dishes_file }
@@ -50,7 +51,7 @@ fn unlinked_names(home: Home, names: [Text]) -> List<Text> {
     if residents.is_empty() { return none }
     question =
       "Does \"{doubt.food}\" contain \"{doubt.avoided}\"? The sheets don't say that it does"
-    "{question}, and it's avoided by {home.resident_names(residents)}."
+    "{question}, and it's avoided by {resident_names(home, residents)}."
   })
 }
 

@@ -6,6 +6,7 @@ import ./app { App }
 import ./cycle {
   Meal, Sitting, Weekday, days_in_week, meal_of, meals_in_day, sitting_at, week_of, weeks,
 }
+import ./labels { dish_names, resident_names }
 import ./looks { badge, fact, heading_of, muted, strong, style_of }
 import ./plan { Plan, Standing }
 
@@ -63,7 +64,7 @@ fn cell(state: App, sitting: Sitting, width: Int) -> List<Run> {
   mark = badge(state.plan.value, sitting)
   reverse_video = sitting == state.cursor
   mark_width = if width >= wide_cell { unicode.display_width(mark.text) + 2 } else { width }
-  dishes = state.plan.home.dish_names(state.plan.offer(sitting))
+  dishes = dish_names(state.plan.home.value, state.plan.offer(sitting))
   [
     Run {
       text: unicode.fit(" {mark.text}", mark_width),
@@ -78,7 +79,7 @@ fn summary(plan: Plan, sitting: Sitting) {
     offer = plan.offer(sitting)
     if offer.is_empty() { return ui.text("No dishes yet, so nobody has an option.") }
 
-    ui.text(plan.home.dish_names(offer), style: strong)
+    ui.text(dish_names(plan.home.value, offer), style: strong)
     for standing in Standing.all {
       residents = plan.who(sitting, standing)
       fact(heading_of(standing), roll_call(plan, sitting, standing, residents), style_of(standing))
@@ -88,12 +89,12 @@ fn summary(plan: Plan, sitting: Sitting) {
 
 fn roll_call(plan: Plan, sitting: Sitting, standing: Standing, residents: [Size]) -> Text {
   match standing {
-    :no_option => plan.home.resident_names(residents)
+    :no_option => resident_names(plan.home.value, residents)
     :repeat | :one_option => plan.offer(sitting)
       .filter_map(dish => {
         stuck = residents.filter(resident => plan.options(resident, sitting) == :only(dish))
         if stuck.is_empty() { return none }
-        "{plan.home.resident_names(stuck)} ({plan.home.dishes[dish].name})"
+        "{resident_names(plan.home.value, stuck)} ({plan.home.dishes[dish].name})"
       })
       .join(", ")
     :choice => "{residents.size} of {plan.home.residents.size.with_noun("resident", "residents")}"

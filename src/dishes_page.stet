@@ -4,6 +4,7 @@ import ./app { App }
 import ./details { Fact }
 import ./explain
 import ./home { DishId, Home }
+import ./labels { resident_names }
 import ./looks { style_of }
 import ./plan { Plan }
 import ./texture { special_textures }
@@ -39,7 +40,7 @@ fn show_details(home: Home, dish: DishId) {
   ingredients = home.dishes[dish].ingredients
   hidden = home.analyses[Int(dish)].contents.filter(food => not ingredients.has(food))
   doubt = explain.what_is_unknown(home, dish) else ""
-  avoiders = home.resident_names(home.who(dish, :avoided))
+  avoiders = resident_names(home, home.who(dish, :avoided))
   details.show(home.dishes[dish].name, :percent(40), [
     Fact { heading: "For nobody", text: doubt, style: style_of(:no_option) },
     Fact { heading: "Ingredients", text: ingredients.join(", ") },
@@ -48,8 +49,8 @@ fn show_details(home: Home, dish: DishId) {
     Fact { heading: "Textures", text: textures(home, dish) },
     Fact { heading: "Can't be", text: unknown_textures(home, dish), style: style_of(:no_option) },
     Fact { heading: "Avoided by", text: avoiders, style: style_of(:no_option) },
-    Fact { heading: "Disliked by", text: home.resident_names(home.who(dish, :disliked)) },
-    Fact { heading: "Liked by", text: home.resident_names(home.who(dish, :liked)) },
+    Fact { heading: "Disliked by", text: resident_names(home, home.who(dish, :disliked)) },
+    Fact { heading: "Liked by", text: resident_names(home, home.who(dish, :liked)) },
   ])
 }
 

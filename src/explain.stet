@@ -1,5 +1,6 @@
 // Puts into words why a dish isn't an option.
 import ./home { DishId, Home, Version }
+import ./labels { resident_names }
 import ./texture { Texture }
 
 // Names each of these foods that's in the dish as it's served in this texture, and the ingredient
@@ -83,5 +84,5 @@ pub fn objection(home: Home, resident: Size, dish: DishId) -> Text? {
 // Names those for whom the dish isn't an option.
 pub fn not_for(home: Home, dish: DishId) -> Text {
   if what_is_unknown(home, dish) is some(doubt) { return "Anyone: {doubt}" }
-  home.resident_names((home.never_for(dish) + home.who(dish, :disliked)).sorted())
+  resident_names(home, (home.never_for(dish) + home.who(dish, :disliked)).sorted())
 }

@@ -1,4 +1,5 @@
 import ./fixtures { textured, with_groups, with_pie, with_sides }
+import ./labels { dish_names }
 import ./sheets { Sheets, all_plain }
 
 fn larder() -> Sheets {
@@ -115,7 +116,10 @@ test "a dish with a group's name has every member, and doesn't make almond of wa
 fn options(sheets: Sheets) -> List<Text> {
   plan = sheets.plan()
   List.filled_by(4, resident => {
-    plan.home.dish_names(plan.offer(1).filter(dish => plan.home.verdict(resident, dish).is_option))
+    dish_names(
+      plan.home.value,
+      plan.offer(1).filter(dish => plan.home.verdict(resident, dish).is_option),
+    )
   })
 }
 

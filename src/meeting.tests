@@ -3,6 +3,7 @@ import extra/term_ui as ui
 import ./app { App }
 import ./cycle { Sitting }
 import ./folder
+import ./labels { dish_names }
 import ./sheets { Sheets }
 import ./view
 
@@ -44,7 +45,7 @@ pub fn screen_after(keys: Str) -> Text {
 
 pub fn saved_dishes(sitting: Sitting) -> Text {
   plan = folder.load("home").plan
-  plan.home.dish_names(plan.offer(sitting))
+  dish_names(plan.home.value, plan.offer(sitting))
 }
 
 // The screen's words, without its borders, scroll bars or line breaks.

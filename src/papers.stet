@@ -6,6 +6,7 @@ import ./cycle { Meal, Sitting, Week, Weekday, days, meals_in_day, sitting_at, w
 import ./explain
 import ./home { DishId, Home }
 import ./kitchen { Doubts }
+import ./labels { resident_names }
 import ./looks { wrap }
 import ./plan { Plan }
 import ./texture { special_textures }
@@ -144,7 +145,7 @@ fn kitchen_sitting(plan: Plan, sitting: Sitting, doubts: Doubts) -> List<Text> {
     lines.append(
       hanging(
         "  NO OPTION for {count.unserved.size}: ",
-        home.resident_names(count.unserved),
+        resident_names(home, count.unserved),
         page_width,
       )
     )
@@ -160,8 +161,8 @@ fn figures(make: Str, least: Str, most: Str) -> Text {
 fn dish_notes(home: Home, dish: DishId, stuck: [Size]) -> List<(Text, Text)> {
   [
     ("FOR NOBODY:", explain.what_is_unknown(home, dish) else ""),
-    ("Keep for:", home.resident_names(stuck)),
-    ("Never for:", home.resident_names(home.never_for(dish))),
+    ("Keep for:", resident_names(home, stuck)),
+    ("Never for:", resident_names(home, home.never_for(dish))),
   ]
 }
 
@@ -171,7 +172,7 @@ fn dish_textures(home: Home, dish: DishId, diners: [Size]) -> List<(Text, Text)>
     if residents.is_empty() { return none }
     portions = diners.count(resident => home.residents[resident].texture == texture)
     additions = home.analyses[Int(dish)].version(texture).additions
-    var text = "{home.resident_names(residents)}: make {portions}"
+    var text = "{resident_names(home, residents)}: make {portions}"
     if not additions.is_empty() { text.add(", adding {additions.join(", ")}") }
     (Text("{texture.name.upper_ascii()} for"), text)
   })
@@ -182,7 +183,7 @@ fn dish_sides(home: Home, dish: DishId) -> List<(Text, Text)> {
   for at, side in home.dishes[dish].sides {
     residents = kitchen.served_without(home, dish, at)
     if residents.is_empty() { continue }
-    lines.push(("WITHOUT", "{side} for {home.resident_names(residents)}"))
+    lines.push(("WITHOUT", "{side} for {resident_names(home, residents)}"))
   }
 
   lines
@@ -193,7 +194,7 @@ fn dish_checks(home: Home, dish: DishId, doubts: [Lookalike]) -> List<(Text, Tex
     residents = kitchen.at_risk(home, dish, doubt)
     if residents.is_empty() { return none }
     question = "does \"{doubt.food}\" contain \"{doubt.avoided}\"?"
-    (Text("CHECK for"), "{home.resident_names(residents)}: {question}")
+    (Text("CHECK for"), "{resident_names(home, residents)}: {question}")
   })
 }
 
@@ -201,6 +202,6 @@ fn dish_pieces(home: Home, dish: DishId, pieces: Map<Text, List<Size>>) -> List<
   pieces.filter_map((food, unsure) => {
     residents = kitchen.at_risk_if_avoided(home, dish, food, unsure)
     if residents.is_empty() { return none }
-    (Text("CHECK for"), "{home.resident_names(residents)}: is \"{food}\" avoided too?")
+    (Text("CHECK for"), "{resident_names(home, residents)}: is \"{food}\" avoided too?")
   })
 }

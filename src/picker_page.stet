@@ -4,6 +4,7 @@ import ./app { App, Picker }
 import ./details { Fact }
 import ./explain
 import ./home { Home }
+import ./labels { resident_names }
 import ./looks { count_cell, muted, style_of }
 import ./plan { Standing }
 import ./ranking { Suggestion }
@@ -75,7 +76,7 @@ fn cell(home: Home, picker: Picker, suggestion: Suggestion, column: Size) {
     4 => count_cell(picker.hurt_by(suggestion).size, :no_option)
     5 => count_cell(picker.helped_by(suggestion).size, :choice)
     _ if not home.is_known(suggestion.dish) => ui.label("(unknown ingredients)", style: muted)
-    else => ui.label(home.resident_names(picker.helped_by(suggestion)))
+    else => ui.label(resident_names(home, picker.helped_by(suggestion)))
   }
 }
 
@@ -83,12 +84,12 @@ fn show_details(home: Home, picker: Picker, suggestion: Suggestion) {
   title = "{home.dishes[suggestion.dish].name}, now served {suggestion.times_served.with_noun("time", "times")} in the cycle"
   hurt = picker.hurt_by(suggestion)
   helped = picker.helped_by(suggestion)
-  left_out = home.resident_names(suggestion.who(:no_option))
+  left_out = resident_names(home, suggestion.who(:no_option))
   details.show(title, :percent(30), [
     Fact { heading: "No option", text: left_out, style: style_of(:no_option) },
     Fact { heading: "Hurts", text: outcomes(home, hurt, suggestion), style: style_of(:no_option) },
     Fact { heading: "Helps", text: outcomes(home, helped, suggestion), style: style_of(:choice) },
-    Fact { heading: "Liked by", text: home.resident_names(home.who(suggestion.dish, :liked)) },
+    Fact { heading: "Liked by", text: resident_names(home, home.who(suggestion.dish, :liked)) },
     Fact { heading: "Not for", text: explain.not_for(home, suggestion.dish) },
   ])
 }
@@ -99,7 +100,7 @@ fn outcomes(home: Home, residents: [Size], suggestion: Suggestion) -> Text {
     .filter_map(standing => {
       group = residents.filter(resident => suggestion.standings[resident] == standing)
       if group.is_empty() { return none }
-      "{home.resident_names(group)} ({looks.heading_of(standing).lower_ascii()})"
+      "{resident_names(home, group)} ({looks.heading_of(standing).lower_ascii()})"
     })
     .join(", ")
 }
