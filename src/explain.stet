@@ -1,5 +1,6 @@
 // Puts into words why a dish isn't an option.
-import ./home { DishId, Home, Version }
+import ./analysis { Version }
+import ./home { DishId, Home }
 import ./labels { resident_names }
 import ./texture { Texture }
 

@@ -1,10 +1,13 @@
 // Forecasts who will have which dish at a sitting, and finds for whom a dish has to be checked.
+import ./analysis { Analysis }
 import ./checks { Lookalike }
 import ./groups { is_kind_of }
-import ./home { Analysis, DishId, Home, Resident, can_have, is_left_off, is_never_for }
+import ./home { DishId, Home, can_have }
 import ./names { key }
 import ./plan { Plan, has_nothing }
+import ./resident { Resident }
 import ./texture { Texture }
+import ./verdict { is_left_off, is_never_for }
 
 // `diners` has the residents who are counted for each dish of the offer. `unserved` has the rest.
 pub data Count { diners: List<List<Size>>, unserved: List<Size> }

@@ -1,7 +1,8 @@
 // The menu as a sheet, with a row for each dish at each sitting.
 import csv
 import ./cycle { Week, Weekday, meal_of, sitting_at, sittings, week_of, weekday_of }
-import ./home { Dish, DishId }
+import ./dish { Dish }
+import ./home { DishId }
 import ./menu { Menu }
 import ./names { key, tidy }
 import ./records { read_meal }

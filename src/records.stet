@@ -1,9 +1,11 @@
 // Reads the three sheets that the home keeps: its ingredients, dishes and residents.
 import ./cycle { Meal }
+import ./dish { Dish }
 import ./groups { Groups }
-import ./home { Dish, Foods, Resident }
+import ./home { Foods }
 import ./names { Names, key, keys_in, phrases_of, tidy }
 import ./pantry { Makeup, Pantry }
+import ./resident { Resident }
 import ./sheet { Row }
 import ./texture { Texture }
 

@@ -1,8 +1,10 @@
 // Proofs of the harm that a home's verdicts never do. Most follow a trail of foods into a dish,
 // going by the sheets' own rows and not by the search that the verdicts use.
+import ./analysis { is_listed_in }
+import ./dish { Dish }
 import ./groups { is_kind_of }
 import ./helping { Helping, each_source_is_found }
-import ./home { Dish, DishId, Home, can_have, is_listed_in }
+import ./home { DishId, Home, can_have }
 import ./names { key }
 import ./pantry { Find, are_foods_of, is_closed, is_complete }
 

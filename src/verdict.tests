@@ -1,4 +1,5 @@
 import ./fixtures { textured, with_groups, with_pie, with_sides }
+import ./home { DishId }
 import ./labels { dish_names }
 import ./sheets { Sheets, all_plain }
 
