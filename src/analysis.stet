@@ -1,8 +1,8 @@
 // All that's in a dish: in the whole of it, in each side, and in what's added for each texture.
 import ./dish { Dish }
-import ./helping { Helping, is_helping }
+import ./helping { Helping, is_helping, is_part_of_dish }
 import ./names { key }
-import ./pantry { Find, Pantry, are_foods_of, foods_of, is_complete, is_grounded, parts }
+import ./pantry { Pantry, parts }
 import ./texture { Texture }
 
 // A row of either sheet, for an ingredient or for a dish, has `part` in `whole`.
@@ -32,42 +32,30 @@ pub fn link(pantry: Pantry, dishes: [Dish]) -> Pantry {
   linked
 }
 
-// A dish as it's made in one texture. `contents` is all that its `additions` hold. They're never
-// linked under the dish's name, so they don't reach another dish that has this one in it.
-pub data Version {
-  additions: List<Text>,
-  finds: List<Find>,
-  contents: List<Text>,
-  can_be_made: Bool,
-}
+// A dish as it's made in one texture. What's `added` is never linked under the dish's name, so it
+// doesn't reach another dish that has this one in it.
+pub data Version { added: Helping, can_be_made: Bool }
 
 spec fn is_version(version: Version, pantry: Pantry, linked: Pantry, cell: List<Text>?) -> Bool {
-  version.additions == (cell else [])
-    and is_complete(linked, version.additions, version.finds)
-    and is_grounded(linked, version.additions, version.finds)
-    and are_foods_of(version.contents, version.finds)
+  version.added.sources == (cell else [])
+    and is_helping(version.added, linked)
     and version.can_be_made
-      == (cell is not none and every food in version.contents { pantry.is_known(food) })
+      == (cell is not none and every food in version.added.contents { pantry.is_known(food) })
 }
 
 fn Version.new(pantry: Pantry, linked: Pantry, cell: List<Text>?) -> Version {
   claim is_version(result, pantry, linked, cell)
 
-  additions = cell else []
-  finds = linked.search(additions)
-  contents = foods_of(finds)
-  can_be_made = cell is not none and contents.all(food => pantry.is_known(food))
-  Version { additions, finds, contents, can_be_made }
+  added = Helping.new(linked, cell else [])
+  can_be_made = cell is not none and added.contents.all(food => pantry.is_known(food))
+  Version { added, can_be_made }
 }
 
-// All that's in a dish, which is worked out once for every resident. `sources` is where the search
-// for `contents` starts: the dish's ingredients, and any ingredient that has the dish's name.
-// `finds` is what it found, which says how each food got there.
+// This is worked out once, and used for every resident.
 pub data Analysis {
   key: Text,
-  sources: List<Text>,
-  finds: List<Find>,
-  contents: List<Text>,
+  // Its sources are the dish's ingredients, and any ingredient that has the dish's name.
+  whole: Helping,
   is_known: Bool,
   // In the order of Texture.
   versions: [Version; 4],
@@ -81,21 +69,20 @@ pub fn Analysis.version(self, texture: Texture) -> read Version { @versions[Int(
 
 // Whether the food is in the dish, as it's served in this texture.
 pub fn Analysis.holds(self, texture: Texture, food: Text) -> Bool {
-  @contents.has(food) or @version(texture).contents.has(food)
+  @whole.contents.has(food) or @version(texture).added.contents.has(food)
 }
 
 pub spec fn describes(analysis: Analysis, pantry: Pantry, linked: Pantry, dish: Dish) -> Bool {
-  analysis.sources
+  analysis.whole.sources
       == (if pantry.makeups.has(analysis.key) {
         dish.ingredients + [analysis.key]
       } else {
         dish.ingredients
       })
-    and is_complete(linked, analysis.sources, analysis.finds)
-    and is_grounded(linked, analysis.sources, analysis.finds)
-    and are_foods_of(analysis.contents, analysis.finds)
+    and is_helping(analysis.whole, linked)
     and analysis.is_known
-      == (dish.ingredients.size > 0 and every food in analysis.contents { pantry.is_known(food) })
+      == (dish.ingredients.size > 0
+        and every food in analysis.whole.contents { pantry.is_known(food) })
     and every texture: Texture {
       is_version(analysis.version(texture), pantry, linked, dish.additions(texture))
     }
@@ -105,13 +92,13 @@ pub spec fn is_divided(analysis: Analysis, pantry: Pantry, linked: Pantry, dish:
   analysis.sides.size == dish.sides.size
     and (every at, side in analysis.sides {
       side.sources == [dish.sides[at]]
-        and is_helping(side, pantry, linked, analysis.key, dish.sides)
+        and is_part_of_dish(side, pantry, linked, analysis.key, dish.sides)
     })
-    and analysis.rest.sources == analysis.sources.filter(food => not dish.sides.has(food))
+    and analysis.rest.sources == analysis.whole.sources.filter(food => not dish.sides.has(food))
     and if dish.sides.is_empty() {
-      analysis.rest.finds == analysis.finds and analysis.rest.contents == analysis.contents
+      analysis.rest == analysis.whole
     } else {
-      is_helping(analysis.rest, pantry, linked, analysis.key, dish.sides)
+      is_part_of_dish(analysis.rest, pantry, linked, analysis.key, dish.sides)
     }
 }
 
@@ -122,9 +109,8 @@ pub fn analyze(pantry: Pantry, linked: Pantry, dish: Dish) -> Analysis {
   name = key(dish.name)
   var sources = copy dish.ingredients
   if pantry.makeups.has(name) { sources.push(name) }
-  finds = linked.search(sources)
-  contents = foods_of(finds)
-  is_known = not dish.ingredients.is_empty() and contents.all(food => pantry.is_known(food))
+  whole = Helping.new(linked, sources)
+  is_known = not dish.ingredients.is_empty() and whole.contents.all(food => pantry.is_known(food))
   versions = [
     Version.new(pantry, linked, dish.additions(:regular)),
     Version.new(pantry, linked, dish.additions(:soft)),
@@ -132,13 +118,14 @@ pub fn analyze(pantry: Pantry, linked: Pantry, dish: Dish) -> Analysis {
     Version.new(pantry, linked, dish.additions(:pureed)),
   ]
 
-  sides = dish.sides.map(side => Helping.new(pantry, linked, name, dish.sides, [side]))
-  kept = sources.filter(food => not dish.sides.has(food))
+  sides = dish.sides.map(side => Helping.part_of_dish(pantry, linked, name, dish.sides, [side]))
   rest = if dish.sides.is_empty() {
-    Helping { sources: kept, finds, contents }
+    // Nothing can be left off most dishes, so this saves searching them a second time.
+    whole
   } else {
-    Helping.new(pantry, linked, name, dish.sides, kept)
+    kept = whole.sources.filter(food => not dish.sides.has(food))
+    Helping.part_of_dish(pantry, linked, name, dish.sides, kept)
   }
 
-  Analysis { key: name, sources, finds, contents, is_known, versions, sides, rest }
+  Analysis { key: name, whole, is_known, versions, sides, rest }
 }

@@ -38,7 +38,7 @@ fn cell(plan: Plan, dish: DishId, column: Size) -> Text {
 
 fn show_details(home: Home, dish: DishId) {
   ingredients = home.dishes[dish].ingredients
-  hidden = home.analyses[Int(dish)].contents.filter(food => not ingredients.has(food))
+  hidden = home.analyses[Int(dish)].whole.contents.filter(food => not ingredients.has(food))
   doubt = explain.what_is_unknown(home, dish) else ""
   avoiders = resident_names(home, home.who(dish, :avoided))
   details.show(home.dishes[dish].name, :percent(40), [
@@ -58,7 +58,7 @@ fn show_details(home: Home, dish: DishId) {
 fn textures(home: Home, dish: DishId) -> Text {
   var text = "regular"
   for texture in home.textures(dish) {
-    additions = home.analyses[Int(dish)].version(texture).additions
+    additions = home.analyses[Int(dish)].version(texture).added.sources
     text.add(", {texture.name}")
     if not additions.is_empty() { text.add(" (adding {additions.join(", ")})") }
   }

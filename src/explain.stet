@@ -1,5 +1,5 @@
 // Puts into words why a dish isn't an option.
-import ./analysis { Version }
+import ./helping { Helping }
 import ./home { DishId, Home }
 import ./labels { resident_names }
 import ./texture { Texture }
@@ -14,27 +14,26 @@ fn traces(
   with_sides: Bool = true,
 ) -> Text {
   analysis = home.analyses[Int(dish)]
-  sources = if with_sides { analysis.sources[..] } else { analysis.rest.sources[..] }
-  contents = if with_sides { analysis.contents[..] } else { analysis.rest.contents[..] }
-  version = analysis.version(texture)
+  helping = if with_sides { analysis.whole } else { analysis.rest }
+  added = analysis.version(texture).added
   foods
     .filter_map(food => {
-      if sources.has(food) { return copy food }
-      if contents.has(food) { return "{food} (in {carrier(home, sources, food)})" }
+      if helping.sources.has(food) { return copy food }
+      if helping.contents.has(food) { return "{food} (in {carrier(home, helping, food)})" }
       if food == analysis.key { return "this dish" }
-      if version.contents.has(food) { trace_addition(home, version, food) } else { none }
+      if added.contents.has(food) { trace_addition(home, added, food) } else { none }
     })
     .join(", ")
 }
 
-fn trace_addition(home: Home, version: Version, food: Text) -> Text {
-  if version.additions.has(food) { return "the {food} that's added" }
-  "{food} (in the {carrier(home, version.additions, food)} that's added)"
+fn trace_addition(home: Home, added: Helping, food: Text) -> Text {
+  if added.sources.has(food) { return "the {food} that's added" }
+  "{food} (in the {carrier(home, added, food)} that's added)"
 }
 
-fn carrier(home: Home, ingredients: [Text], food: Text) -> Text {
-  ingredients.first_where(ingredient => home.linked.contents([ingredient]).has(food))
-    else panic("all that's in a dish comes from its ingredients")
+fn carrier(home: Home, helping: Helping, food: Text) -> Text {
+  helping.sources.first_where(source => home.linked.contents([source]).has(food))
+    else panic("all that's in a helping comes from its sources")
 }
 
 // Returns none if everything in the dish is known.
@@ -43,16 +42,16 @@ pub fn what_is_unknown(home: Home, dish: DishId) -> Text? {
   if analysis.is_known { return none }
   if home.dishes[dish].ingredients.is_empty() { return "its ingredients aren't listed" }
 
-  unknown = analysis.contents.filter(food => not home.pantry.is_known(food))
+  unknown = analysis.whole.contents.filter(food => not home.pantry.is_known(food))
   "we don't know what's in {traces(home, dish, :regular, unknown)}"
 }
 
 // Returns none if all that's added for this texture is known.
 pub fn unknown_additions(home: Home, dish: DishId, texture: Texture) -> Text? {
-  version = home.analyses[Int(dish)].version(texture)
-  unknown = version.contents.filter(food => not home.pantry.is_known(food))
+  added = home.analyses[Int(dish)].version(texture).added
+  unknown = added.contents.filter(food => not home.pantry.is_known(food))
   if unknown.is_empty() { return none }
-  "we don't know what's in {unknown.map(food => trace_addition(home, version, food)).join(", ")}"
+  "we don't know what's in {unknown.map(food => trace_addition(home, added, food)).join(", ")}"
 }
 
 // Returns none if the dish can be made in this texture.

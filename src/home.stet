@@ -73,7 +73,7 @@ pub fn Home.goes_without(self, resident: Size, dish: DishId, side: Size) -> Bool
   analysis = @analyses[Int(dish)]
   @verdict(resident, dish).is_option
     and analysis.sides[side].has_any(person.dislikes)
-    and not analysis.version(person.texture).additions.has(@dishes[dish].sides[side])
+    and not analysis.version(person.texture).added.sources.has(@dishes[dish].sides[side])
 }
 
 pub fn Home.is_known(self, dish: DishId) -> Bool { @analyses[Int(dish)].is_known }

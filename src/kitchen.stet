@@ -120,7 +120,7 @@ pub proof fn nothing_added_is_left_off(
 ) {
   require resident < home.residents.size, Int(dish) < home.dishes.size
   require side < home.dishes[dish].sides.size
-  require home.analyses[Int(dish)].version(texture).additions.has(home.dishes[dish].sides[side])
+  require home.analyses[Int(dish)].version(texture).added.sources.has(home.dishes[dish].sides[side])
   claim not served_as(home, dish, texture).has(resident)
     or not served_without(home, dish, side).has(resident)
 }
@@ -138,8 +138,8 @@ pub fn doubts_on_menu(plan: Plan) -> Doubts {
     for dish in offer {
       analysis = plan.home.analyses[Int(dish)]
       foods.add(analysis.key)
-      foods.extend(analysis.contents)
-      for version in analysis.versions { foods.extend(version.contents) }
+      foods.extend(analysis.whole.contents)
+      for version in analysis.versions { foods.extend(version.added.contents) }
     }
   }
 

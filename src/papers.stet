@@ -171,7 +171,7 @@ fn dish_textures(home: Home, dish: DishId, diners: [Size]) -> List<(Text, Text)>
     residents = kitchen.served_as(home, dish, texture)
     if residents.is_empty() { return none }
     portions = diners.count(resident => home.residents[resident].texture == texture)
-    additions = home.analyses[Int(dish)].version(texture).additions
+    additions = home.analyses[Int(dish)].version(texture).added.sources
     var text = "{resident_names(home, residents)}: make {portions}"
     if not additions.is_empty() { text.add(", adding {additions.join(", ")}") }
     (Text("{texture.name.upper_ascii()} for"), text)

@@ -42,7 +42,7 @@ pub proof fn an_option_is_safe(home: Home, resident: Size, dish: DishId, trail: 
   require leads_into(home, home.dishes[dish], trail)
   claim if can_have(home, resident, dish) {
     food = trail[trail.size - 1]
-    home.analyses[Int(dish)].contents.has(food)
+    home.analyses[Int(dish)].whole.contents.has(food)
       and not home.residents[resident].avoids.has(food)
       and home.pantry.is_known(food)
   }
@@ -98,9 +98,9 @@ pub proof fn no_addition_does_harm(home: Home, resident: Size, dish: DishId, tra
     not home.residents[resident].avoids.has(food) and home.pantry.is_known(food)
   }
 
-  version = home.analyses[Int(dish)].versions[Int(home.residents[resident].texture)]
-  each_food_is_found(home, version.additions, version.finds, trail)
-  prove version.contents.has(trail[trail.size - 1])
+  helping = home.analyses[Int(dish)].versions[Int(home.residents[resident].texture)].added
+  each_food_is_found(home, helping.sources, helping.finds, trail)
+  prove helping.contents.has(trail[trail.size - 1])
 }
 
 // However far you follow a trail into a side, anything that a resident dislikes takes it off their
@@ -164,19 +164,19 @@ pub proof fn no_dislike_is_added(home: Home, resident: Size, dish: DishId, trail
     home.residents[resident].likes.has(home.analyses[Int(dish)].key)
   }
 
-  version = home.analyses[Int(dish)].versions[Int(home.residents[resident].texture)]
-  each_food_is_found(home, version.additions, version.finds, trail)
-  prove version.contents.has(trail[trail.size - 1])
+  helping = home.analyses[Int(dish)].versions[Int(home.residents[resident].texture)].added
+  each_food_is_found(home, helping.sources, helping.finds, trail)
+  prove helping.contents.has(trail[trail.size - 1])
 }
 
 // Every dish can be made regular, and nothing is added to it then.
 pub proof fn regular_is_as_listed(home: Home, dish: DishId) {
   require Int(dish) < home.dishes.size
   claim home.analyses[Int(dish)].version(:regular).can_be_made
-  claim home.analyses[Int(dish)].version(:regular).contents.is_empty()
+  claim home.analyses[Int(dish)].version(:regular).added.contents.is_empty()
 
   version = home.analyses[Int(dish)].version(:regular)
-  prove if version.finds.size > 0 { version.additions.has(version.finds[0].food) }
+  prove if version.added.finds.size > 0 { version.added.sources.has(version.added.finds[0].food) }
 }
 
 // Start at one of a dish's ingredients, and go to any member or part of it, and so on.
@@ -207,10 +207,10 @@ proof fn each_member_is_named(home: Home, dish: DishId, trail: [Text]) {
 
 proof fn no_depth_hides_a_food(home: Home, dish: DishId, trail: [Text]) {
   require Int(dish) < home.dishes.size, leads_into(home, home.dishes[dish], trail)
-  claim home.analyses[Int(dish)].contents.has(trail[trail.size - 1])
+  claim home.analyses[Int(dish)].whole.contents.has(trail[trail.size - 1])
 
   analysis = home.analyses[Int(dish)]
-  each_food_is_found(home, analysis.sources, analysis.finds, trail)
+  each_food_is_found(home, analysis.whole.sources, analysis.whole.finds, trail)
 }
 
 proof fn no_helping_hides_a_food(home: Home, helping: Helping, trail: [Text]) {
@@ -235,5 +235,6 @@ proof fn each_food_is_found(home: Home, sources: [Text], finds: [Find], trail: [
 }
 
 spec fn was_found(home: Home, dish: DishId, food: Text, is_named: Bool) -> Bool {
-  home.analyses.get(Int(dish)) is some(analysis) and analysis.finds.has(Find { food, is_named })
+  home.analyses.get(Int(dish)) is some(analysis)
+    and analysis.whole.finds.has(Find { food, is_named })
 }

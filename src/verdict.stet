@@ -33,7 +33,7 @@ pub fn judge(resident: Resident, dish: Analysis) -> Verdict {
 // Whether the food is in what this resident would be given, once any sides are left off.
 fn serves(dish: Analysis, resident: Resident, food: Text) -> Bool {
   dish.rest.contents.has(food)
-    or dish.version(resident.texture).contents.has(food)
+    or dish.version(resident.texture).added.contents.has(food)
     or dish.sides.any(side => side.contents.has(food) and not side.has_any(resident.dislikes))
 }
 
@@ -52,8 +52,8 @@ pub spec fn is_never_for(resident: Resident, dish: Analysis) -> Bool {
 // The dish is on this list of foods, or something in it is, or in what's added for this texture.
 spec fn is_among(foods: [Text], dish: Analysis, texture: Texture) -> Bool {
   foods.has(dish.key)
-    or (any food in dish.contents { foods.has(food) })
-    or any food in dish.versions[Int(texture)].contents { foods.has(food) }
+    or (any food in dish.whole.contents { foods.has(food) })
+    or any food in dish.versions[Int(texture)].added.contents { foods.has(food) }
 }
 
 spec fn is_unwanted(side: Helping, resident: Resident) -> Bool {
@@ -61,8 +61,9 @@ spec fn is_unwanted(side: Helping, resident: Resident) -> Bool {
 }
 
 pub spec fn is_left_off(side: Helping, dish: Analysis, resident: Resident) -> Bool {
-  is_unwanted(side, resident)
-    and not any food in side.sources { dish.versions[Int(resident.texture)].additions.has(food) }
+  is_unwanted(side, resident) and not any food in side.sources {
+    dish.versions[Int(resident.texture)].added.sources.has(food)
+  }
 }
 
 // The same as is_among, but for just what remains once this resident's sides are left off. An
@@ -70,7 +71,7 @@ pub spec fn is_left_off(side: Helping, dish: Analysis, resident: Resident) -> Bo
 spec fn is_on_plate(foods: [Text], dish: Analysis, resident: Resident) -> Bool {
   foods.has(dish.key)
     or (any food in dish.rest.contents { foods.has(food) })
-    or (any food in dish.versions[Int(resident.texture)].contents { foods.has(food) })
+    or (any food in dish.versions[Int(resident.texture)].added.contents { foods.has(food) })
     or any side in dish.sides {
       not is_unwanted(side, resident) and any food in side.contents { foods.has(food) }
     }
