@@ -5,7 +5,9 @@ import ./names { Names, key }
 import ./pantry { Pantry }
 import ./resident { Resident }
 import ./texture { Texture, special_textures }
-import ./verdict { Verdict, is_fair, is_left_off, is_never_for, is_wanted_and_safe, judge }
+import ./verdict {
+  Verdict, is_fair, is_left_off, is_never_for, is_wanted_and_safe, judge, leaves_off,
+}
 
 // `names` has the key of every ingredient, and then of every dish.
 pub data Foods { pantry: Pantry, dishes: List<Dish>, names: Names }
@@ -61,19 +63,16 @@ pub fn Home.verdict(self, resident: Size, dish: DishId) -> Verdict {
 }
 
 // Whether the dish is an option for the resident with this side left off. `side` is a position in
-// the dish's sides. One that's also added for their texture stays, since they may need it to
-// swallow.
+// the dish's sides.
 pub fn Home.goes_without(self, resident: Size, dish: DishId, side: Size) -> Bool {
   require resident < @residents.size, Int(dish) < @dishes.size, side < @dishes[dish].sides.size
   claim result
     == (can_have(self, resident, dish)
       and is_left_off(@analyses[Int(dish)].sides[side], @analyses[Int(dish)], @residents[resident]))
 
-  person = @residents[resident]
   analysis = @analyses[Int(dish)]
   @verdict(resident, dish).is_option
-    and analysis.sides[side].has_any(person.dislikes)
-    and not analysis.version(person.texture).added.sources.has(@dishes[dish].sides[side])
+    and leaves_off(analysis.sides[side], analysis, @residents[resident])
 }
 
 pub fn Home.is_known(self, dish: DishId) -> Bool { @analyses[Int(dish)].is_known }

@@ -34,7 +34,15 @@ pub fn judge(resident: Resident, dish: Analysis) -> Verdict {
 fn serves(dish: Analysis, resident: Resident, food: Text) -> Bool {
   dish.rest.contents.has(food)
     or dish.version(resident.texture).added.contents.has(food)
-    or dish.sides.any(side => side.contents.has(food) and not side.has_any(resident.dislikes))
+    or dish.sides.any(side => side.contents.has(food) and not leaves_off(side, dish, resident))
+}
+
+// A disliked side stays on if it's also added for their texture, since they may need it to swallow.
+pub fn leaves_off(side: Helping, dish: Analysis, resident: Resident) -> Bool {
+  claim result == is_left_off(side, dish, resident)
+
+  additions = dish.version(resident.texture).added.sources
+  side.has_any(resident.dislikes) and not side.sources.any(food => additions.has(food))
 }
 
 pub spec fn is_wanted_and_safe(resident: Resident, dish: Analysis) -> Bool {
@@ -56,24 +64,19 @@ spec fn is_among(foods: [Text], dish: Analysis, texture: Texture) -> Bool {
     or any food in dish.versions[Int(texture)].added.contents { foods.has(food) }
 }
 
-spec fn is_unwanted(side: Helping, resident: Resident) -> Bool {
-  any food in side.contents { resident.dislikes.has(food) }
-}
-
 pub spec fn is_left_off(side: Helping, dish: Analysis, resident: Resident) -> Bool {
-  is_unwanted(side, resident) and not any food in side.sources {
+  (any food in side.contents { resident.dislikes.has(food) }) and not any food in side.sources {
     dish.versions[Int(resident.texture)].added.sources.has(food)
   }
 }
 
-// The same as is_among, but for just what remains once this resident's sides are left off. An
-// unwanted side that stays on is there as an addition.
+// The same as is_among, but for just what remains once this resident's sides are left off.
 spec fn is_on_plate(foods: [Text], dish: Analysis, resident: Resident) -> Bool {
   foods.has(dish.key)
     or (any food in dish.rest.contents { foods.has(food) })
     or (any food in dish.versions[Int(resident.texture)].added.contents { foods.has(food) })
     or any side in dish.sides {
-      not is_unwanted(side, resident) and any food in side.contents { foods.has(food) }
+      not is_left_off(side, dish, resident) and any food in side.contents { foods.has(food) }
     }
 }
 
