@@ -1,6 +1,4 @@
 // Finds what's doubtful in the sheets, for someone to look into.
-import text_search
-import unicode
 import ./explain
 import ./home { DishId, Home }
 import ./labels { resident_names }
@@ -8,6 +6,7 @@ import ./names { key, pieces_of }
 import ./plan { Plan }
 import ./records { dishes_file }
 import ./texture { special_textures }
+import ./words { sounds_like, stems_of, words_of }
 
 pub fn doubts(plan: Plan) -> List<Text> { SheetDoubts.new(plan.home.value).with_menu(plan) }
 
@@ -71,68 +70,20 @@ pub data Lookalike { food: Text, avoided: Text }
 // for someone who avoids "peanuts", but the names suggest that it should be. A group such as "peas
 // and beans" may sound like its own member.
 pub fn lookalikes(home: Home, names: [Text]) -> List<Lookalike> {
-  foods = names.map(name => Food.new(name, home.linked.held_by(name)))
+  foods = names.map(name => (name[..], words_of(name), home.linked.held_by(name)))
   var found = List<Lookalike>()
   avoids = home.residents.flat_map(resident => resident.avoids)
   for avoided in home.pantry.groups.with_members(avoids) {
-    stems = words_of(avoided).map(word => Word { ..word, text: singular(word.text) })
+    stems = stems_of(avoided)
     lineage = home.pantry.groups.lineage(avoided)
-    for food in foods {
-      if food.sounds_like(stems) and not food.contents.has(avoided) and not lineage.has(food.name) {
-        found.push(Lookalike { food: food.name, avoided })
+    for (food, words, held) in foods {
+      if sounds_like(words, stems) and not held.has(avoided) and not lineage.has(food) {
+        found.push(Lookalike { food, avoided })
       }
     }
   }
 
   found
-}
-
-// In "gluten-free bread", gluten is absent.
-type Word { text: Text, is_absent: Bool }
-
-type Food { name: Text, words: List<Word>, contents: List<Text> }
-
-fn Food.new(name: Str, take contents: List<Text>) -> Food {
-  Food { name, words: words_of(name), contents }
-}
-
-// Fishcakes and buttermilk sound like fish and milk, but gluten-free bread doesn't sound like
-// gluten.
-fn Food.sounds_like(self, stems: [Word]) -> Bool {
-  not stems.is_empty() and stems.all(stem => @mentions(stem))
-}
-
-fn Food.mentions(self, stem: Word) -> Bool {
-  @words.any(word => {
-    is_alike = word.text.starts_with(stem.text) or singular(word.text).ends_with(stem.text)
-    is_alike and (stem.is_absent or not word.is_absent)
-  })
-}
-
-// Leaves out accents, since people often do.
-fn words_of(name: Str) -> List<Word> {
-  folded = text_search.fold(name)
-  words = unicode
-    .split_where(folded, char => not unicode.is_letter(char) and not unicode.is_digit(char))
-    .filter(word => not word.is_empty())
-  List.filled_by(words.size, at => {
-    text = words[at]
-
-    // There's egg in "egg, free run" and "egg free range", and milk in "milk free from lactose".
-    is_absent = words.get(at + 1) == "free"
-      and (folded.contains("{text}-free") or folded.contains("{text} free"))
-      and words.get(at + 2) is not some("range" | "from" | "of")
-    Word { text, is_absent }
-  })
-}
-
-// Drops the ending that a singular and its plural don't share, as in anchovy and anchovies.
-fn singular(word: Str) -> Text {
-  for ending in ["ies", "es", "s", "y"] {
-    if word.strip_suffix(ending) is some(stem) and stem.size >= 3 { return stem }
-  }
-
-  word
 }
 
 fn one_name_or_two(home: Home) -> List<Text> {
