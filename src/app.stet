@@ -1,6 +1,6 @@
 // The state of the interface, and what the user can do to it.
 import text_search
-import ./checks { SheetDoubts }
+import ./checks { SheetChecks }
 import ./cycle { Sitting, days_in_week, meals_in_day, sittings, step }
 import ./folder { Loaded, Seen }
 import ./home { DishId, Foods, Home }
@@ -34,7 +34,7 @@ pub data App {
   // The state is copied for every key, so the plan is shared.
   plan: Frozen<Plan>,
   seen: Frozen<Seen>,
-  sheet_doubts: Frozen<SheetDoubts>,
+  sheet_checks: Frozen<SheetChecks>,
   // Those, and the ones about the menu as it stands.
   doubts: Frozen<List<Text>>,
   history: List<Earlier> = [],
@@ -54,10 +54,10 @@ pub data App {
 }
 
 pub fn App.new(take loaded: Loaded) -> App {
-  sheet_doubts = Frozen.of(SheetDoubts.new(loaded.plan.home.value))
-  doubts = Frozen.of(sheet_doubts.with_menu(loaded.plan))
+  sheet_checks = Frozen.of(SheetChecks.new(loaded.plan.home.value))
+  doubts = Frozen.of(sheet_checks.with_menu(loaded.plan))
   notice = doubts_notice(doubts.value)
-  App { plan: Frozen.of(loaded.plan), seen: Frozen.of(loaded.seen), sheet_doubts, doubts, notice }
+  App { plan: Frozen.of(loaded.plan), seen: Frozen.of(loaded.seen), sheet_checks, doubts, notice }
 }
 
 fn doubts_notice(doubts: [Text]) -> Text {
@@ -147,7 +147,7 @@ fn App.adopt(edit self, home_folder: Path, take menu: Menu) -> Bool {
     return false
   }
 
-  @doubts = Frozen.of(@sheet_doubts.with_menu(plan))
+  @doubts = Frozen.of(@sheet_checks.with_menu(plan))
   @plan = Frozen.of(plan)
   @seen = Frozen.of(seen)
   true
@@ -293,8 +293,8 @@ fn App.take_in(edit self, take loaded: Loaded) {
   claim is_same_menu(@plan.value, loaded.plan)
 
   Loaded { plan, seen } = take loaded
-  @sheet_doubts = Frozen.of(SheetDoubts.new(plan.home.value))
-  @doubts = Frozen.of(@sheet_doubts.with_menu(plan))
+  @sheet_checks = Frozen.of(SheetChecks.new(plan.home.value))
+  @doubts = Frozen.of(@sheet_checks.with_menu(plan))
   @seen = Frozen.of(seen)
 
   if plan.home.listed_dishes() != @plan.home.listed_dishes()

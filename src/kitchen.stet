@@ -1,6 +1,6 @@
 // Forecasts who will have which dish at a sitting, and finds for whom a dish has to be checked.
 import ./analysis { Analysis }
-import ./checks { Lookalike }
+import ./doubts { Lookalike }
 import ./groups { is_kind_of }
 import ./home { DishId, Home, can_have }
 import ./names { key }
@@ -144,11 +144,11 @@ pub fn doubts_on_menu(plan: Plan) -> Doubts {
   }
 
   var pieces = Map<Text, List<Size>>()
-  for piece in checks.unnamed_pieces(plan.home.value) {
+  for piece in doubts.pieces(plan.home.value) {
     if foods.has(piece.food) { pieces.get_or_insert(piece.food, []).push(piece.resident) }
   }
 
-  Doubts { lookalikes: checks.lookalikes(plan.home.value, foods.keys()), pieces }
+  Doubts { lookalikes: doubts.lookalikes(plan.home.value, foods.keys()), pieces }
 }
 
 // The textures in which the dish is this food, or has it.

@@ -73,7 +73,7 @@ fn hold_meeting(edit app: App, home_folder: Path) -> u8 {
 }
 
 fn print_paper(paper: Paper, plan: Plan) -> u8 {
-  for doubt in checks.doubts(plan) { Log.line("menucycle: {system.unquoted_line(doubt)}") }
+  for doubt in checks.page_of(plan) { Log.line("menucycle: {system.unquoted_line(doubt)}") }
 
   io.write_stdout(paper.render(plan)) catch e { return io.report(1, "menucycle: can't print: {e}") }
   0

@@ -1,8 +1,8 @@
 // What's printed, as plain text that's 80 columns wide, with a form feed between pages.
 import printf
 import unicode
-import ./checks { Lookalike }
 import ./cycle { Meal, Sitting, Week, Weekday, days, meals_in_day, sitting_at, weeks }
+import ./doubts { Lookalike }
 import ./explain
 import ./home { DishId, Home }
 import ./kitchen { Doubts }
@@ -21,8 +21,8 @@ pub fn Paper.render(self, plan: Plan) -> Text {
   pages = match self {
     :menus => List.filled_by(weeks, week => week_page(plan, week + 1))
     :kitchen => {
-      doubts = kitchen.doubts_on_menu(plan)
-      List.filled_by(days, day => kitchen_page(plan, day * meals_in_day, doubts))
+      questions = kitchen.doubts_on_menu(plan)
+      List.filled_by(days, day => kitchen_page(plan, day * meals_in_day, questions))
     }
   }
 
@@ -102,7 +102,7 @@ fn menu_line(day: Str, cells: [Text]) -> Text {
     + cells.map(cell => unicode.pad_end("{cell} ", meal_width)).join("")
 }
 
-fn kitchen_page(plan: Plan, breakfast: Sitting, doubts: Doubts) -> List<Text> {
+fn kitchen_page(plan: Plan, breakfast: Sitting, questions: Doubts) -> List<Text> {
   diners = plan.home.residents.size.with_noun("resident", "residents")
   day = "week {cycle.week_of(breakfast)}, {cycle.weekday_of(breakfast).title}"
   var lines: List<Text> = [
@@ -111,13 +111,13 @@ fn kitchen_page(plan: Plan, breakfast: Sitting, doubts: Doubts) -> List<Text> {
   ]
 
   for sitting in breakfast..breakfast + meals_in_day {
-    lines.append(kitchen_sitting(plan, sitting, doubts))
+    lines.append(kitchen_sitting(plan, sitting, questions))
   }
 
   lines
 }
 
-fn kitchen_sitting(plan: Plan, sitting: Sitting, doubts: Doubts) -> List<Text> {
+fn kitchen_sitting(plan: Plan, sitting: Sitting, questions: Doubts) -> List<Text> {
   home = plan.home.value
   offer = plan.offer(sitting)
   count = kitchen.count(home, offer)
@@ -132,8 +132,8 @@ fn kitchen_sitting(plan: Plan, sitting: Sitting, doubts: Doubts) -> List<Text> {
     notes = dish_notes(home, dish, stuck)
       + dish_textures(home, dish, diners)
       + dish_sides(home, dish)
-      + dish_checks(home, dish, doubts.lookalikes)
-      + dish_pieces(home, dish, doubts.pieces)
+      + dish_checks(home, dish, questions.lookalikes)
+      + dish_pieces(home, dish, questions.pieces)
     for (heading, text) in notes {
       if not text.is_empty() {
         lines.append(hanging("{figures("", "", "")}  {heading} ", text, page_width))
@@ -189,8 +189,8 @@ fn dish_sides(home: Home, dish: DishId) -> List<(Text, Text)> {
   lines
 }
 
-fn dish_checks(home: Home, dish: DishId, doubts: [Lookalike]) -> List<(Text, Text)> {
-  doubts.filter_map(doubt => {
+fn dish_checks(home: Home, dish: DishId, questions: [Lookalike]) -> List<(Text, Text)> {
+  questions.filter_map(doubt => {
     residents = kitchen.at_risk(home, dish, doubt)
     if residents.is_empty() { return none }
     question = "does \"{doubt.food}\" contain \"{doubt.avoided}\"?"
