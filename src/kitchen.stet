@@ -125,14 +125,28 @@ pub proof fn nothing_added_is_left_off(
     or not served_without(home, dish, side).has(resident)
 }
 
-pub data Doubts {
-  // About the names of the menu's dishes and of all that's in them or added, each once.
-  lookalikes: List<Lookalike>,
-  // Those of the same foods that someone may have meant to avoid, with who they are.
-  pieces: Map<Text, List<Size>>,
+// What a CHECK line asks.
+pub type Question =
+  | lookalike(Lookalike)
+  | piece(food: Text, unsure: List<Size>)  // With all who may have meant to avoid it.
+
+// The question comes up under each dish that has this food.
+fn Question.food(self) -> read Text {
+  match self {
+    :lookalike(doubt) => doubt.food
+    :piece(food, _) => food
+  }
 }
 
-pub fn doubts_on_menu(plan: Plan) -> Doubts {
+fn Question.residents(self, home: Home) -> List<Size> {
+  match self {
+    :lookalike(doubt) => home.who_avoids(doubt.avoided)
+    :piece(_, unsure) => unsure
+  }
+}
+
+// Those about the names of the menu's dishes, and of all that's in them or added, each once.
+pub fn questions_on_menu(plan: Plan) -> List<Question> {
   var foods = Set<Text>()
   for offer in plan.menu.offers {
     for dish in offer {
@@ -148,7 +162,8 @@ pub fn doubts_on_menu(plan: Plan) -> Doubts {
     if foods.has(piece.food) { pieces.get_or_insert(piece.food, []).push(piece.resident) }
   }
 
-  Doubts { lookalikes: doubts.lookalikes(plan.home.value, foods.keys()), pieces }
+  doubts.lookalikes(plan.home.value, foods.keys()).map(doubt => Question.lookalike(doubt))
+    + pieces.map((food, unsure) => Question.piece(food, unsure))
 }
 
 // The textures in which the dish is this food, or has it.
@@ -156,37 +171,31 @@ fn textures_with(dish: Analysis, food: Text) -> List<Texture> {
   Texture.all.filter(texture => food == dish.key or dish.holds(texture, food))
 }
 
-// Returns those whom the doubt puts at risk from this dish, unless it's never for them anyway.
-pub fn at_risk(home: Home, dish: DishId, doubt: Lookalike) -> List<Size> {
+// Returns those whom the answer could keep from this dish, unless it's never for them anyway.
+pub fn at_risk(home: Home, dish: DishId, question: Question) -> List<Size> {
   require Int(dish) < home.dishes.size
-  claim every resident, person in home.residents {
-    result.has(resident)
-      == ((doubt.food == key(home.dishes[dish].name)
-          or home.analyses[Int(dish)].holds(person.texture, doubt.food))
-        and (any name in home.pantry.groups.lineage(doubt.avoided) { person.avoids.has(name) })
-        and not home.never_for(dish).has(resident))
+  claim if question is :lookalike(doubt) {
+    every resident, person in home.residents {
+      result.has(resident)
+        == ((doubt.food == key(home.dishes[dish].name)
+            or home.analyses[Int(dish)].holds(person.texture, doubt.food))
+          and (any name in home.pantry.groups.lineage(doubt.avoided) { person.avoids.has(name) })
+          and not home.never_for(dish).has(resident))
+    }
   }
 
-  textures = textures_with(home.analyses[Int(dish)], doubt.food)
+  claim if question is :piece(food, unsure) {
+    every resident, person in home.residents {
+      result.has(resident)
+        == (unsure.has(resident)
+          and is_never_for(Resident { ..person, avoids: [food] }, home.analyses[Int(dish)])
+          and not is_never_for(person, home.analyses[Int(dish)]))
+    }
+  }
+
+  textures = textures_with(home.analyses[Int(dish)], question.food())
   if textures.is_empty() { return [] }
-  home.who_avoids(doubt.avoided).filter(resident => {
-    textures.has(home.residents[resident].texture) and not home.verdict(resident, dish).is_barred
-  })
-}
-
-// Returns those of these residents for whom avoiding the food would rule the dish out, unless it's
-// never for them anyway.
-pub fn at_risk_if_avoided(home: Home, dish: DishId, food: Text, residents: [Size]) -> List<Size> {
-  require Int(dish) < home.dishes.size
-  claim every resident, person in home.residents {
-    result.has(resident)
-      == (residents.has(resident)
-        and is_never_for(Resident { ..person, avoids: [food] }, home.analyses[Int(dish)])
-        and not is_never_for(person, home.analyses[Int(dish)]))
-  }
-
-  textures = textures_with(home.analyses[Int(dish)], food)
-  residents.filter(resident => {
+  question.residents(home).filter(resident => {
     textures.has(home.residents[resident].texture) and not home.verdict(resident, dish).is_barred
   })
 }
@@ -208,7 +217,7 @@ pub proof fn no_group_hides_a_doubt(
 
   require home.residents[resident].avoids.has(kinds[kinds.size - 1])
   require home.analyses[Int(dish)].holds(home.residents[resident].texture, doubt.food)
-  claim if at_risk(home, dish, doubt) returns named
+  claim if at_risk(home, dish, :lookalike(doubt)) returns named
       and home.pantry.groups.lineage(doubt.avoided) returns _
       and key(home.dishes[dish].name) returns _ {
     named.has(resident) or home.never_for(dish).has(resident)

@@ -2,10 +2,9 @@
 import printf
 import unicode
 import ./cycle { Meal, Sitting, Week, Weekday, days, meals_in_day, sitting_at, weeks }
-import ./doubts { Lookalike }
 import ./explain
 import ./home { DishId, Home }
-import ./kitchen { Doubts }
+import ./kitchen { Question }
 import ./labels { resident_names }
 import ./looks { wrap }
 import ./plan { Plan }
@@ -21,7 +20,7 @@ pub fn Paper.render(self, plan: Plan) -> Text {
   pages = match self {
     :menus => List.filled_by(weeks, week => week_page(plan, week + 1))
     :kitchen => {
-      questions = kitchen.doubts_on_menu(plan)
+      questions = kitchen.questions_on_menu(plan)
       List.filled_by(days, day => kitchen_page(plan, day * meals_in_day, questions))
     }
   }
@@ -102,7 +101,7 @@ fn menu_line(day: Str, cells: [Text]) -> Text {
     + cells.map(cell => unicode.pad_end("{cell} ", meal_width)).join("")
 }
 
-fn kitchen_page(plan: Plan, breakfast: Sitting, questions: Doubts) -> List<Text> {
+fn kitchen_page(plan: Plan, breakfast: Sitting, questions: [Question]) -> List<Text> {
   diners = plan.home.residents.size.with_noun("resident", "residents")
   day = "week {cycle.week_of(breakfast)}, {cycle.weekday_of(breakfast).title}"
   var lines: List<Text> = [
@@ -117,7 +116,7 @@ fn kitchen_page(plan: Plan, breakfast: Sitting, questions: Doubts) -> List<Text>
   lines
 }
 
-fn kitchen_sitting(plan: Plan, sitting: Sitting, questions: Doubts) -> List<Text> {
+fn kitchen_sitting(plan: Plan, sitting: Sitting, questions: [Question]) -> List<Text> {
   home = plan.home.value
   offer = plan.offer(sitting)
   count = kitchen.count(home, offer)
@@ -132,8 +131,7 @@ fn kitchen_sitting(plan: Plan, sitting: Sitting, questions: Doubts) -> List<Text
     notes = dish_notes(home, dish, stuck)
       + dish_textures(home, dish, diners)
       + dish_sides(home, dish)
-      + dish_checks(home, dish, questions.lookalikes)
-      + dish_pieces(home, dish, questions.pieces)
+      + dish_checks(home, dish, questions)
     for (heading, text) in notes {
       if not text.is_empty() {
         lines.append(hanging("{figures("", "", "")}  {heading} ", text, page_width))
@@ -189,19 +187,15 @@ fn dish_sides(home: Home, dish: DishId) -> List<(Text, Text)> {
   lines
 }
 
-fn dish_checks(home: Home, dish: DishId, questions: [Lookalike]) -> List<(Text, Text)> {
-  questions.filter_map(doubt => {
-    residents = kitchen.at_risk(home, dish, doubt)
+fn dish_checks(home: Home, dish: DishId, questions: [Question]) -> List<(Text, Text)> {
+  questions.filter_map(question => {
+    residents = kitchen.at_risk(home, dish, question)
     if residents.is_empty() { return none }
-    question = "does \"{doubt.food}\" contain \"{doubt.avoided}\"?"
-    (Text("CHECK for"), "{resident_names(home, residents)}: {question}")
-  })
-}
+    asked: Text = match question {
+      :lookalike(doubt) => "does \"{doubt.food}\" contain \"{doubt.avoided}\"?"
+      :piece(food, _) => "is \"{food}\" avoided too?"
+    }
 
-fn dish_pieces(home: Home, dish: DishId, pieces: Map<Text, List<Size>>) -> List<(Text, Text)> {
-  pieces.filter_map((food, unsure) => {
-    residents = kitchen.at_risk_if_avoided(home, dish, food, unsure)
-    if residents.is_empty() { return none }
-    (Text("CHECK for"), "{resident_names(home, residents)}: is \"{food}\" avoided too?")
+    (Text("CHECK for"), "{resident_names(home, residents)}: {asked}")
   })
 }
