@@ -3,10 +3,10 @@ import text_search
 import ./checks { SheetChecks }
 import ./cycle { Sitting, days_in_week, meals_in_day, sittings, step }
 import ./folder { Loaded, Seen }
-import ./home { DishId, Foods, Home }
+import ./home { DishId }
 import ./menu { Menu }
 import ./menu_sheet { menu_file }
-import ./plan { Plan, Standing, is_same_menu, is_settled }
+import ./plan { Plan, Standing, is_same_menu, is_settled, offers_menu }
 import ./ranking { Suggestion, better_off, is_forecast, is_honest, is_no_worse }
 
 pub table Page | title: Str  | key: Char {
@@ -54,10 +54,12 @@ pub data App {
 }
 
 pub fn App.new(take loaded: Loaded) -> App {
-  sheet_checks = Frozen.of(SheetChecks.new(loaded.plan.home.value))
-  doubts = Frozen.of(sheet_checks.with_menu(loaded.plan))
+  Loaded { home, menu, seen } = take loaded
+  sheet_checks = Frozen.of(SheetChecks.new(home))
+  doubts = Frozen.of(sheet_checks.with_unlisted(home, menu.unlisted_on_offer(home.dishes)))
   notice = doubts_notice(doubts.value)
-  App { plan: Frozen.of(loaded.plan), seen: Frozen.of(loaded.seen), sheet_checks, doubts, notice }
+  plan = Frozen.of(Plan.with_stand_ins(home, menu))
+  App { plan, seen: Frozen.of(seen), sheet_checks, doubts, notice }
 }
 
 fn doubts_notice(doubts: [Text]) -> Text {
@@ -147,7 +149,8 @@ fn App.adopt(edit self, home_folder: Path, take menu: Menu) -> Bool {
     return false
   }
 
-  @doubts = Frozen.of(@sheet_checks.with_menu(plan))
+  unlisted = plan.menu.unlisted_on_offer(plan.listed_dishes())
+  @doubts = Frozen.of(@sheet_checks.with_unlisted(plan.home.value, unlisted))
   @plan = Frozen.of(plan)
   @seen = Frozen.of(seen)
   true
@@ -263,7 +266,7 @@ pub fn App.reload(edit self, home_folder: Path) {
     or any folder.keep_menu(_, kept) returned _ { identical(kept, old @plan.value) }
 
   loaded = @read_again(home_folder) else return
-  if loaded.plan.has_same_menu(@plan.value) {
+  if @plan.has_menu(loaded.home.dishes, loaded.menu) {
     @notice.add("Reloaded. ")
   } else {
     // A spreadsheet may have saved a stale menu, and then the screen has the only agreed one.
@@ -290,32 +293,23 @@ fn App.read_again(edit self, home_folder: Path) -> Loaded? {
 }
 
 fn App.take_in(edit self, take loaded: Loaded) {
-  claim is_same_menu(@plan.value, loaded.plan)
+  claim offers_menu(@plan.value, loaded.home.dishes, loaded.menu)
 
-  Loaded { plan, seen } = take loaded
-  @sheet_checks = Frozen.of(SheetChecks.new(plan.home.value))
-  @doubts = Frozen.of(@sheet_checks.with_menu(plan))
-  @seen = Frozen.of(seen)
-
-  if plan.home.listed_dishes() != @plan.home.listed_dishes()
-      or not plan.has_same_menu(@plan.value) {
+  Loaded { home, menu, seen } = take loaded
+  listed = @plan.listed_dishes()
+  is_unchanged = home.dishes == listed and menu.keys(listed) == @plan.menu.keys(listed)
+  if not is_unchanged {
     // An id may now stand for another dish, and an undo would take back someone else's changes.
     @history.clear()
     @copied = none
-  } else if plan.home.dishes != @plan.home.dishes {
-    // The unlisted dishes have moved or left the menu, but an undo or a paste needs their ids.
-    foods = Foods {
-      pantry: plan.home.pantry,
-      dishes: @plan.home.dishes,
-      names: plan.home.food_names,
-    }
-
-    home = Home.new(foods, plan.home.residents)
-    @plan = Frozen.of(Plan.new(Frozen.of(home), copy @plan.menu))
-    return
   }
 
-  @plan = Frozen.of(plan)
+  @sheet_checks = Frozen.of(SheetChecks.new(home))
+  @doubts = Frozen.of(@sheet_checks.with_unlisted(home, menu.unlisted_on_offer(home.dishes)))
+  @seen = Frozen.of(seen)
+
+  // An undo or a paste needs the ids that the screen's menu gave its unlisted dishes.
+  @plan = Frozen.of(Plan.with_stand_ins(home, if is_unchanged { copy @plan.menu } else { menu }))
 }
 
 // Reloads first, since a food to avoid may have been added to the sheets during the meeting.
@@ -326,12 +320,12 @@ pub fn App.print(edit self, home_folder: Path) {
   }
 
   loaded = @read_again(home_folder) else return @notice.insert(0, "Nothing was printed. ")
-  if not loaded.plan.has_same_menu(@plan.value) {
+  if not @plan.has_menu(loaded.home.dishes, loaded.menu) {
     return @notice.add("Nothing was printed. {menu_file} has changed on disk. Press r to reload.")
   }
 
   // The printed menus may be all that's left of a menu whose file was lost.
-  if loaded.plan.menu.is_empty() {
+  if loaded.menu.is_empty() {
     return @notice.add("Nothing was printed. The menu is empty.")
   }
 

@@ -3,7 +3,7 @@ import ./doubts { Doubt }
 import ./explain
 import ./home { Home }
 import ./labels { resident_names }
-import ./plan { Plan }
+import ./menu { Menu }
 import ./records { dishes_file }
 
 type Line { rank: Int, text: Text }
@@ -16,25 +16,14 @@ pub fn SheetChecks.new(home: Home) -> SheetChecks {
   SheetChecks { lines: lines_of(home, doubts.about_sheets(home)) }
 }
 
-pub fn page_of(plan: Plan) -> List<Text> { SheetChecks.new(plan.home.value).with_menu(plan) }
-
 // Returns the whole page. Those about the dishes that are only on the menu come last of their kind.
-pub fn SheetChecks.with_menu(self, plan: Plan) -> List<Text> {
-  home = plan.home.value
-  more = lines_of(home, doubts.about_unlisted(home, unlisted_dishes(plan)))
+pub fn SheetChecks.with_unlisted(self, home: Home, dishes: [Text]) -> List<Text> {
+  more = lines_of(home, doubts.about_unlisted(home, dishes))
   (@lines + more).sorted_by(line => line.rank).map(line => line.text)
 }
 
-// Returns their names in the menu's order, since their ids depend on how menu.csv was first read.
-fn unlisted_dishes(plan: Plan) -> List<Text> {
-  var names = Set<Text>()
-  for offer in plan.menu.offers {
-    for dish in offer {
-      if not plan.home.dishes[dish].is_listed() { names.add(plan.home.dishes[dish].name) }
-    }
-  }
-
-  names.into_list()
+pub fn page_of(home: Home, menu: Menu) -> List<Text> {
+  SheetChecks.new(home).with_unlisted(home, menu.unlisted_on_offer(home.dishes))
 }
 
 fn lines_of(home: Home, found: [Doubt]) -> List<Line> {

@@ -9,7 +9,10 @@ import ./sheets { Sheets, all_plain, edit_text, first_breakfast, first_supper }
 
 with Fs, Disk, FileInfo, FileControl = example_disk(), Log = FakeLog.new()
 
-fn page_5(sheets: Sheets) -> List<Text> { page_of(sheets.plan()) }
+fn page_5(sheets: Sheets) -> List<Text> {
+  loaded = sheets.load()
+  page_of(loaded.home, loaded.menu)
+}
 
 // Whether a plain ingredient is doubted when someone avoids another.
 fn is_doubted(name: Str, avoided: Str) -> Bool {

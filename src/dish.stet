@@ -15,9 +15,6 @@ pub data Dish {
   pureed: List<Text>? = none,
 }
 
-// A dish that's on the menu but has no row in the dishes' sheet isn't for any meal.
-pub fn Dish.is_listed(self) -> Bool { not @meals.is_empty() }
-
 // Returns none if the dish's row doesn't offer that texture.
 pub fn Dish.additions(self, texture: Texture) -> List<Text>? {
   match texture {

@@ -112,7 +112,6 @@ fn namesakes(home: Home) -> List<Doubt> {
 fn unknowns(home: Home) -> List<Doubt> {
   var found = List<Doubt>()
   for at, analysis in home.analyses {
-    if not home.dishes[at].is_listed() { continue }
     if not analysis.is_known { found.push(:unknown_dish(DishId(at))) }
     for texture in special_textures {
       if analysis.version(texture).added.contents.any(food => not home.pantry.is_known(food)) {

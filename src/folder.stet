@@ -18,7 +18,9 @@ pub data Failure { message: Text }
 // What the menu's file held when it was last read or written, or none if there was no such file.
 pub type Seen { bytes: List<u8>? }
 
-pub data Loaded { plan: Plan, seen: Seen }
+pub data Loaded { home: Home, menu: Menu, seen: Seen }
+
+pub fn Loaded.into_plan(take self) -> Plan { Plan.with_stand_ins(@home, @menu) }
 
 pub fn load(folder: Path) -> Loaded {
   read_sheets(folder) catch e {
@@ -70,13 +72,13 @@ fn put_menu_back(folder: Path, seen: Seen) -> Bool {
 }
 
 fn read_sheets(folder: Path) -> Loaded {
-  var foods =
+  foods =
     records.read_foods(io.read("{folder}/{ingredients_file}"), io.read("{folder}/{dishes_file}"))
   residents = records.read_residents(io.read("{folder}/{residents_file}"), foods.names)
 
   bytes = read_if_there("{folder}/{menu_file}")
-  menu = if bytes is some(saved) { read_menu(saved, edit foods.dishes) } else { Menu.new() }
-  Loaded { plan: Plan.new(Frozen.of(Home.new(foods, residents)), menu), seen: Seen { bytes } }
+  menu = if bytes is some(saved) { read_menu(saved, foods.dishes) } else { Menu.new() }
+  Loaded { home: Home.new(foods, residents), menu, seen: Seen { bytes } }
 }
 
 fn read_if_there(path: Path) -> List<u8>? {
@@ -85,7 +87,7 @@ fn read_if_there(path: Path) -> List<u8>? {
 
 // Refuses to write over a menu that a spreadsheet or another copy of the program has changed.
 pub fn save_menu(folder: Path, plan: Plan, edit seen: Seen) {
-  bytes = write_menu(plan.menu, plan.home.dishes).into_bytes()
+  bytes = write_menu(plan.menu, plan.listed_dishes()).into_bytes()
   io.update("{folder}/{menu_file}", wait: time_to_wait, current => {
     if current != seen.bytes { fail Failure { message: "{menu_file} has changed on disk" } }
     copy bytes
@@ -102,7 +104,7 @@ pub fn keep_menu(folder: Path, plan: Plan) -> Text {
   claim never uses files except [io.save_new]
   claim if succeeds { io.save_new returned _ }
 
-  text = write_menu(plan.menu, plan.home.dishes)
+  text = write_menu(plan.menu, plan.listed_dishes())
   var number = 0
   loop {
     number += 1
@@ -139,9 +141,9 @@ pub fn leave_menu(folder: Path, plan: Plan, seen: Seen) -> Text? {
 
 // Whether the menu's file can be read and has this menu, however it's been saved since.
 fn is_on_disk(folder: Path, plan: Plan) -> Bool {
-  var dishes = copy plan.home.dishes
-  saved = read_menu(io.read("{folder}/{menu_file}"), edit dishes) catch _ { return false }
-  saved == plan.menu
+  listed = plan.listed_dishes()
+  saved = read_menu(io.read("{folder}/{menu_file}"), listed) catch _ { return false }
+  plan.has_menu(listed, saved)
 }
 
 pub fn save_papers(folder: Path, plan: Plan) {

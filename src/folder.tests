@@ -16,16 +16,16 @@ fn with_first_offer(plan: Plan, dish: Size) -> Plan {
 // Returns whether it was saved.
 fn try_save(loaded: Loaded, dish: Size) -> Bool {
   var seen = copy loaded.seen
-  save_menu("home", with_first_offer(loaded.plan, dish), edit seen) catch _ { return false }
+  save_menu("home", with_first_offer(loaded.into_plan(), dish), edit seen) catch _ { return false }
   true
 }
 
 test "a home starts with an empty menu, which is saved again and again" {
   _ = Fs.files.swap_remove("home/menu.csv")
   var loaded = load("home")
-  expect loaded.plan.menu == Menu.new() and loaded.plan.home.residents.size == 10
+  expect loaded.menu == Menu.new() and loaded.into_plan().home.residents.size == 10
   for dish in 0..2 {
-    save_menu("home", with_first_offer(loaded.plan, dish), edit loaded.seen)
+    save_menu("home", with_first_offer(loaded.into_plan(), dish), edit loaded.seen)
   }
 
   expect Fs.files["home/menu.csv"] == "Week,Day,Meal,Dish\n1,Monday,breakfast,Toast\n"
@@ -43,7 +43,7 @@ test "of two meetings that save at once, one is told that it didn't" {
   loaded = load("home")
   saved = tasks.map([0, 1], dish => try_save(loaded, dish))
   expect saved[0] != saved[1]
-  expect load("home").plan.offer(0) == [DishId(if saved[0] { 0 } else { 1 })]
+  expect load("home").into_plan().offer(0) == [DishId(if saved[0] { 0 } else { 1 })]
 }
 
 // A simulation loads the sheets for every fault, so with short ones it has time for more faults.
@@ -57,9 +57,9 @@ test "whatever fails, the menu is the old one or the new, and the new if it was 
   is_saved = simulate(() => sim.with_crashes(() => try_save(loaded, 1)))
   Disk.restart(Sim.below(9))
 
-  menu = load("home").plan.menu
-  expect menu == with_first_offer(loaded.plan, 1).menu
-    or (not is_saved and menu == loaded.plan.menu)
+  menu = load("home").menu
+  expect menu == with_first_offer(loaded.into_plan(), 1).menu
+    or (not is_saved and menu == loaded.menu)
 }
 
 test "whatever fails, a missing menu is put back whole or not at all, and is never taken as empty" {
@@ -67,7 +67,7 @@ test "whatever fails, a missing menu is put back whole or not at all, and is nev
   io.remove("home/menu.csv")
   is_put_back = simulate(() => sim.with_crashes(() => {
     (again, is_said) = reload("home", loaded.seen) catch _ { return false }
-    expect again.plan.menu == loaded.plan.menu
+    expect again.menu == loaded.menu
     is_said
   }))
 
@@ -92,7 +92,7 @@ test "of two meetings that put a menu back at once, one does, and neither writes
 }
 
 test "two meetings that keep their menus at once each get a file of their own" {
-  plan = load_a_tiny_home().plan
+  plan = load_a_tiny_home().into_plan()
   plans = [with_first_offer(plan, 0), with_first_offer(plan, 1)]
   names = simulate(only: [], () => tasks.map(plans, each => keep_menu("home", each)))
   for at, name in names {
@@ -103,7 +103,7 @@ test "two meetings that keep their menus at once each get a file of their own" {
 test "no copy is left of a menu that was only saved again, or that's empty" {
   loaded = load_a_tiny_home()
   io.save("home/menu.csv", "\u{feff}Week,Day,Meal,Dish\r\n1,monday,Lunch,PORRIDGE\r\n")
-  plan = each(loaded.plan, Plan.new(loaded.plan.home, Menu.new()))
+  plan = each(loaded.into_plan(), Plan.new(loaded.into_plan().home, Menu.new()))
   expect leave_menu("home", plan, loaded.seen) is none and not io.exists("home/menu-kept-1.csv")
 }
 
@@ -111,12 +111,12 @@ test "whatever fails, a menu that's said to have been left is on the disk" {
   loaded = load_a_tiny_home()
   io.save("home/menu.csv", "Week,Day")
   is_left = simulate(() => sim.with_crashes(() => {
-    _ = leave_menu("home", loaded.plan, loaded.seen) catch _ { return false }
+    _ = leave_menu("home", loaded.into_plan(), loaded.seen) catch _ { return false }
     true
   }))
 
   Disk.restart(Sim.below(9))
-  agreed = write_menu(loaded.plan.menu, loaded.plan.home.dishes)
+  agreed = write_menu(loaded.menu, loaded.home.dishes)
   expect not is_left or Fs.files.any((_, bytes) => bytes == agreed)
 }
 
@@ -127,10 +127,10 @@ test "two meetings that end at once, with menu.csv missing, both keep their menu
   io.remove("home/menu.csv")
   _ = simulate(
     only: [],
-    () => tasks.map(meetings, each => leave_menu("home", each.plan, each.seen)),
+    () => tasks.map(meetings, each => leave_menu("home", each.into_plan(), each.seen)),
   )
   for meeting in meetings {
-    text = write_menu(meeting.plan.menu, meeting.plan.home.dishes)
+    text = write_menu(meeting.menu, meeting.home.dishes)
     expect Fs.files.any((_, bytes) => bytes.trim() == text.trim())
   }
 }

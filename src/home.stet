@@ -48,6 +48,17 @@ pub fn Home.new(take foods: Foods, take residents: List<Resident>) -> Home {
   Home { pantry, linked, dishes, food_names: names, residents, analyses, verdicts }
 }
 
+// A stand-in is a dish that has only a name. So it suits nobody, and is suggested for no meal.
+pub fn Home.add_stand_in(edit self, name: Str) {
+  claim @dishes == old @dishes + [Dish { name }]
+
+  dish = Dish { name }
+  analysis = analyze(@pantry, @linked, dish)
+  @verdicts.push(@residents.map(resident => judge(resident, analysis)))
+  @analyses.push(analysis)
+  @dishes.push(dish)
+}
+
 pub spec fn can_have(home: Home, resident: Int, dish: DishId) -> Bool {
   home.residents.get(resident) is some(person)
     and home.analyses.get(Int(dish)) is some(analysis)
@@ -140,5 +151,3 @@ pub fn Home.count_suited(self, dish: DishId) -> Size {
 
   @verdicts[Int(dish)].count(verdict => verdict.is_option)
 }
-
-pub fn Home.listed_dishes(self) -> List<Dish> { @dishes.filter(dish => dish.is_listed()) }

@@ -9,9 +9,8 @@ import terminal
 import extra/term_ui as ui
 import ./app { App }
 import ./checks
-import ./folder
+import ./folder { Loaded }
 import ./papers { Paper }
-import ./plan { Plan }
 import ./view
 
 // Nothing else can write to the home's folder.
@@ -72,10 +71,13 @@ fn hold_meeting(edit app: App, home_folder: Path) -> u8 {
   exit_code
 }
 
-fn print_paper(paper: Paper, plan: Plan) -> u8 {
-  for doubt in checks.page_of(plan) { Log.line("menucycle: {system.unquoted_line(doubt)}") }
+fn print_paper(paper: Paper, take loaded: Loaded) -> u8 {
+  for doubt in checks.page_of(loaded.home, loaded.menu) {
+    Log.line("menucycle: {system.unquoted_line(doubt)}")
+  }
 
-  io.write_stdout(paper.render(plan)) catch e { return io.report(1, "menucycle: can't print: {e}") }
+  text = paper.render(loaded.into_plan())
+  io.write_stdout(text) catch e { return io.report(1, "menucycle: can't print: {e}") }
   0
 }
 
@@ -86,7 +88,7 @@ fn main() -> u8 {
     return io.report(1, "menucycle: {system.unquoted_line(e.message)}")
   }
 
-  if options.print is some(paper) { return print_paper(paper, loaded.plan) }
+  if options.print is some(paper) { return print_paper(paper, loaded) }
 
   var app = App.new(loaded)
   hold_meeting(edit app, home_folder)

@@ -44,7 +44,7 @@ pub fn screen_after(keys: Str) -> Text {
 }
 
 pub fn saved_dishes(sitting: Sitting) -> Text {
-  plan = folder.load("home").plan
+  plan = folder.load("home").into_plan()
   dish_names(plan.home.value, plan.offer(sitting))
 }
 

@@ -10,11 +10,9 @@ import ./sheet
 
 pub const menu_file = "menu.csv"
 
-// A dish that's on the menu but not in `dishes` may have been renamed. It's added to them, with no
-// meals or ingredients, so that it stays in sight and suits nobody.
-pub fn read_menu(bytes: [u8], edit dishes: List<Dish>) -> Menu {
+pub fn read_menu(bytes: [u8], listed: [Dish]) -> Menu {
   var ids = Map<Text, DishId>(), menu = Menu.new()
-  for at, dish in dishes { ids[key(dish.name)] = DishId(at) }
+  for at, dish in listed { ids[key(dish.name)] = DishId(at) }
 
   for row in sheet.read(menu_file, bytes, ["Week", "Day", "Meal", "Dish"]) {
     [week_cell, day_cell, meal_cell, dish_cell] = row.cells else panic("there are four columns")
@@ -26,10 +24,7 @@ pub fn read_menu(bytes: [u8], edit dishes: List<Dish>) -> Menu {
 
     name = tidy(dish_cell)
     if name.is_empty() { fail row.problem("this row has no dish") }
-    if not ids.has(key(name)) {
-      ids[key(name)] = DishId(dishes.size)
-      dishes.push(Dish { name })
-    }
+    if not ids.has(key(name)) { ids[key(name)] = menu.add_unlisted(listed, name) }
 
     var offer = copy menu.offers[sitting]
     offer.push_unique(ids[key(name)])
@@ -39,7 +34,7 @@ pub fn read_menu(bytes: [u8], edit dishes: List<Dish>) -> Menu {
   menu
 }
 
-pub fn write_menu(menu: Menu, dishes: [Dish]) -> Text {
+pub fn write_menu(menu: Menu, listed: [Dish]) -> Text {
   var writer = csv.Writer.for_programs(',', line_ending: :lf)
   writer.write_row(["Week", "Day", "Meal", "Dish"])
   for sitting in 0..sittings {
@@ -48,7 +43,7 @@ pub fn write_menu(menu: Menu, dishes: [Dish]) -> Text {
         "{week_of(sitting)}",
         weekday_of(sitting).title,
         meal_of(sitting).name,
-        dishes[Int(dish)].name,
+        menu.name_of(listed, dish),
       ])
     }
   }

@@ -4,7 +4,7 @@ import ./sheet { Problem }
 const header = "Week,Day,Meal,Dish\n"
 
 test "a menu reads back as it was written" (name: Text, entries: List<(Sitting, Bool)>) {
-  var dishes: List<Dish> = [Dish { name: `Ham, egg and "chips"` }, Dish { name: tidy("={name}") }]
+  dishes: List<Dish> = [Dish { name: `Ham, egg and "chips"` }, Dish { name: tidy("={name}") }]
   var menu = Menu.new()
   for (sitting, is_first) in entries {
     var offer = copy menu.offers[sitting]
@@ -13,19 +13,19 @@ test "a menu reads back as it was written" (name: Text, entries: List<(Sitting, 
   }
 
   written = write_menu(menu, dishes)
-  expect read_menu(written, edit dishes) == menu and dishes.size == 2
+  expect read_menu(written, dishes) == menu and menu.unlisted.is_empty()
 }
 
 test "a dish that's no longer listed stays on the menu, once" {
-  var dishes: List<Dish> = [Dish { name: "Soup", meals: [:lunch] }]
+  dishes: List<Dish> = [Dish { name: "Soup", meals: [:lunch] }]
   text = "{header}1,monday,Lunch,Stew\n1,Monday,lunch,SOUP\n1,Monday,lunch,stew\n"
-  menu = read_menu(text, edit dishes)
-  expect dishes[1..] == [Dish { name: "Stew" }]
+  menu = read_menu(text, dishes)
+  expect menu.unlisted == ["Stew"]
   expect write_menu(menu, dishes) == "{header}1,Monday,lunch,Stew\n1,Monday,lunch,Soup\n"
 }
 
 test "a row that can't be placed is refused" {
-  var dishes = List<Dish>()
+  dishes = List<Dish>()
   row = each(
     "0,Monday,lunch,a",
     "5,Monday,lunch,a",
@@ -34,5 +34,5 @@ test "a row that can't be placed is refused" {
     "1,Monday,tea,a",
     "1,Monday,lunch,",
   )
-  expect read_menu("{header}{row}", edit dishes) fails Problem { file: "menu.csv", line: 2, .. }
+  expect read_menu("{header}{row}", dishes) fails Problem { file: "menu.csv", line: 2, .. }
 }

@@ -1,8 +1,9 @@
 // A menu set against a home's residents: who has a real choice at each sitting, and whose only
 // option keeps coming round.
 import ./cycle { Sitting, is_near, sittings, within_a_week }
+import ./dish { Dish }
 import ./home { DishId, Home, can_have }
-import ./menu { Menu }
+import ./menu { Menu, are_keys_of }
 
 // How a resident fares at a sitting, from worst to best. `repeat` is one option that's also their
 // only option at another sitting within a week.
@@ -76,6 +77,20 @@ pub fn Plan.new(home: Frozen<Home>, take menu: Menu) -> Plan {
 
   diaries = List.filled_by(home.residents.size, resident => diary_of(home.value, resident, menu))
   Plan { home, menu, diaries }
+}
+
+// Takes a home and a menu as they were read. The plan's home gains a stand-in for each of the
+// menu's unlisted dishes, so that those are shown, rated and printed like any other.
+pub fn Plan.with_stand_ins(take home: Home, take menu: Menu) -> Plan {
+  claim result.menu == menu and offers_menu(result, (old home).dishes, menu)
+  claim result.home.dishes == (old home).dishes + menu.unlisted.map(name => Dish { name })
+
+  for name in menu.unlisted { home.add_stand_in(name) }
+  Plan.new(Frozen.of(home), menu)
+}
+
+pub fn Plan.listed_dishes(self) -> [Dish] {
+  @home.dishes[..@home.dishes.size - @menu.unlisted.size]
 }
 
 pub fn Plan.offer(self, sitting: Sitting) -> [DishId] { @menu.offers[sitting] }
@@ -258,17 +273,22 @@ pub spec fn is_same_menu(first: Plan, second: Plan) -> Bool {
   every sitting in 0..sittings { offered(first, sitting) == offered(second, sitting) }
 }
 
+// The same, for a menu that was read against these dishes and is in no plan yet.
+pub spec fn offers_menu(plan: Plan, listed: [Dish], menu: Menu) -> Bool {
+  every sitting in 0..sittings { are_keys_of(offered(plan, sitting), menu, listed, sitting) }
+}
+
 fn Plan.offered_keys(self, sitting: Sitting) -> List<Text> {
   claim result == offered(self, sitting)
 
   @offer(sitting).map(dish => @home.analyses[Int(dish)].key)
 }
 
-pub fn Plan.has_same_menu(self, other: Plan) -> Bool {
-  claim result == is_same_menu(self, other)
+pub fn Plan.has_menu(self, listed: [Dish], menu: Menu) -> Bool {
+  claim result == offers_menu(self, listed, menu)
 
-  for sitting in 0..sittings {
-    if @offered_keys(sitting) != other.offered_keys(sitting) { return false }
+  for sitting, keys in menu.keys(listed) {
+    if @offered_keys(sitting) != keys { return false }
   }
 
   true

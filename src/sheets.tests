@@ -93,7 +93,7 @@ pub fn Sheets.load(self) -> Loaded {
 
 pub fn Sheets.home(self) -> Home { @plan().home.value }
 
-pub fn Sheets.plan(self) -> Plan { @load().plan }
+pub fn Sheets.plan(self) -> Plan { @load().into_plan() }
 
 // Changes one cell of a sheet that's been saved, as someone might during a meeting.
 pub fn edit_cell(file: Str, name: Str, column: Str, cell: Str) {

@@ -58,8 +58,8 @@ test "whatever is pressed on any screen, the menu is saved and can be undone" (
   var meeting = Meeting.new((Int(columns), Int(rows) % 50))
   original = copy meeting.state.plan.menu
   for key in keys { _ = meeting.press(any_keys[key % any_keys.size]) }
-  expect meeting.state.plan.menu == folder.load("home").plan.menu
+  expect meeting.state.plan.menu == folder.load("home").menu
 
   _ = meeting.press(escape + escape + "u".repeat(meeting.state.history.size))
-  expect folder.load("home").plan.menu == original
+  expect folder.load("home").menu == original
 }
