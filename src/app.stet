@@ -1,13 +1,13 @@
 // The state of the interface, and what the user can do to it.
 import text_search
-import ./checks { SheetChecks }
 import ./cycle { Sitting, days_in_week, meals_in_day, sittings, step }
-import ./folder { Loaded, Seen }
+import ./folder { Loaded }
 import ./home { DishId }
 import ./menu { Menu }
 import ./menu_sheet { menu_file }
 import ./plan { Plan, Standing, is_same_menu, is_settled, offers_menu }
 import ./ranking { Suggestion, better_off, is_forecast, is_honest, is_no_worse }
+import ./snapshot { Snapshot }
 
 pub table Page | title: Str  | key: Char {
   cycle        | "Cycle"     | '1'
@@ -31,12 +31,8 @@ pub data Picker {
 }
 
 pub data App {
-  // The state is copied for every key, so the plan is shared.
-  plan: Frozen<Plan>,
-  seen: Frozen<Seen>,
-  sheet_checks: Frozen<SheetChecks>,
-  // Those, and the ones about the menu as it stands.
-  doubts: Frozen<List<Text>>,
+  // The state is copied for every key, so this is shared.
+  current: Frozen<Snapshot>,
   history: List<Earlier> = [],
   copied: List<DishId>? = none,
   page: Page = :cycle,
@@ -54,17 +50,14 @@ pub data App {
 }
 
 pub fn App.new(take loaded: Loaded) -> App {
-  Loaded { home, menu, seen } = take loaded
-  sheet_checks = Frozen.of(SheetChecks.new(home))
-  doubts = Frozen.of(sheet_checks.with_unlisted(home, menu.unlisted_on_offer(home.dishes)))
-  notice = doubts_notice(doubts.value)
-  plan = Frozen.of(Plan.with_stand_ins(home, menu))
-  App { plan, seen: Frozen.of(seen), sheet_checks, doubts, notice }
+  menu = copy loaded.menu
+  current = Frozen.of(Snapshot.new(loaded, menu))
+  App { current, notice: checks_notice(current.checks) }
 }
 
-fn doubts_notice(doubts: [Text]) -> Text {
-  if doubts.is_empty() { return "" }
-  "Press {Page.checks.key} for {doubts.size.with_noun("thing", "things")} to check in the sheets."
+fn checks_notice(checks: [Text]) -> Text {
+  if checks.is_empty() { return "" }
+  "Press {Page.checks.key} for {checks.size.with_noun("thing", "things")} to check in the sheets."
 }
 
 pub fn App.turn_to(edit self, page: Page) {
@@ -101,22 +94,22 @@ spec fn steps_to(from: Int, to: Int) -> Int {
 
 pub fn App.move_to_next_problem(edit self) {
   // It stops at a sitting that needs work if there is one, and passes over none.
-  claim if any sitting in 0..sittings { not is_settled(old @plan.value, sitting) } {
-    not is_settled(old @plan.value, @cursor)
+  claim if any sitting in 0..sittings { not is_settled(old @current.plan, sitting) } {
+    not is_settled(old @current.plan, @cursor)
   }
 
   claim every sitting in 0..sittings {
     if steps_to(old @cursor, sitting) < steps_to(old @cursor, @cursor) {
-      is_settled(old @plan.value, sitting)
+      is_settled(old @current.plan, sitting)
     }
   }
 
   for steps in 1..sittings + 1 {
     invariant every sitting in 0..sittings {
-      if steps_to(@cursor, sitting) < steps { is_settled(@plan.value, sitting) }
+      if steps_to(@cursor, sitting) < steps { is_settled(@current.plan, sitting) }
     }
 
-    if @plan.needs_work(step(@cursor, steps)) { return @move(steps) }
+    if @current.plan.needs_work(step(@cursor, steps)) { return @move(steps) }
   }
 
   @notice = "Everyone has a choice at every sitting."
@@ -124,49 +117,47 @@ pub fn App.move_to_next_problem(edit self) {
 
 pub fn App.open_next_problem_of(edit self, resident: Size) {
   for steps in 1..=sittings {
-    if @plan.standing(resident, step(@cursor, steps)) is not :choice {
+    if @current.plan.standing(resident, step(@cursor, steps)) is not :choice {
       @move(steps)
       return @open_sitting()
     }
   }
 
-  @notice = "{@plan.home.residents[resident].name} has a choice at every sitting."
+  @notice = "{@current.plan.home.residents[resident].name} has a choice at every sitting."
 }
 
 // Every change to the menu comes through here. It's shown only once it's saved, so there's never
 // anything to lose by quitting. Returns whether it was saved.
 fn App.adopt(edit self, home_folder: Path, take menu: Menu) -> Bool {
   claim if result {
-    @plan.menu == menu and any folder.save_menu(_, saved, _) returned _ { saved.menu == menu }
+    @current.plan.menu == menu
+      and any folder.save_menu(_, saved, _) returned _ { saved.menu == menu }
   } else {
-    identical(@plan, old @plan) and identical(@seen, old @seen)
+    identical(@current, old @current)
   }
 
-  plan = Plan.new(@plan.home, menu)
-  var seen = @seen.value
+  plan = Plan.new(@current.plan.home, menu)
+  var seen = @current.seen
   folder.save_menu(home_folder, plan, edit seen) catch e {
     @notice = "Couldn't save that change: {e.message}. Press r to reload."
     return false
   }
 
-  unlisted = plan.menu.unlisted_on_offer(plan.listed_dishes())
-  @doubts = Frozen.of(@sheet_checks.with_unlisted(plan.home.value, unlisted))
-  @plan = Frozen.of(plan)
-  @seen = Frozen.of(seen)
+  @current = Frozen.of(@current.after_save(plan, seen))
   true
 }
 
 fn App.change(edit self, home_folder: Path, take menu: Menu, notice: Str) {
-  if menu == @plan.menu { return @notice.add("That changes nothing.") }
+  if menu == @current.plan.menu { return @notice.add("That changes nothing.") }
 
-  earlier = Earlier { menu: Frozen.of(@plan.menu), cursor: @cursor }
+  earlier = Earlier { menu: Frozen.of(@current.plan.menu), cursor: @cursor }
   if not @adopt(home_folder, menu) { return }
   @history.push(earlier)
   @notice = "{notice} Press u to undo."
 }
 
 fn App.change_offer(edit self, home_folder: Path, offer: [DishId], notice: Str) {
-  var menu = @plan.menu
+  var menu = @current.plan.menu
   menu.set(@cursor, offer)
   @change(home_folder, menu, notice)
 }
@@ -180,30 +171,35 @@ pub fn App.undo(edit self, home_folder: Path) {
 }
 
 pub fn App.remove_dish(edit self, home_folder: Path) {
-  var offer = copy @plan.offer(@cursor)
+  var offer = copy @current.plan.offer(@cursor)
   if @slot >= offer.size { return }
   removed = offer.remove(@slot)
-  @change_offer(home_folder, offer, "Removed {@plan.home.dishes[removed].name}.")
+  @change_offer(home_folder, offer, "Removed {@current.plan.home.dishes[removed].name}.")
 }
 
 pub fn App.open_picker(edit self, slot: Size) {
   // The picker is about the sitting at the cursor, as it stands now.
   claim @picker is some(picker)
-    and is_forecast(picker.standings_now, @plan.value, @cursor, @plan.menu.offers[@cursor])
+    and is_forecast(
+      picker.standings_now,
+      @current.plan,
+      @cursor,
+      @current.plan.menu.offers[@cursor],
+    )
     and every suggestion in picker.ranked.value {
-      is_honest(suggestion, @plan.value, @cursor, slot)
+      is_honest(suggestion, @current.plan, @cursor, slot)
         and is_no_worse(picker.ranked.value[picker.selected], suggestion)
     }
 
-  offer = @plan.offer(@cursor)
+  offer = @current.plan.offer(@cursor)
   @picker = Picker {
     replaces: offer.get(slot),
-    standings_now: ranking.standings_with(@plan.value, @cursor, offer),
-    ranked: Frozen.of(ranking.rank(@plan.value, @cursor, slot)),
+    standings_now: ranking.standings_with(@current.plan, @cursor, offer),
+    ranked: Frozen.of(ranking.rank(@current.plan, @cursor, slot)),
   }
 }
 
-pub fn App.open_picker_to_add(edit self) { @open_picker(@plan.offer(@cursor).size) }
+pub fn App.open_picker_to_add(edit self) { @open_picker(@current.plan.offer(@cursor).size) }
 
 pub fn Picker.helped_by(self, suggestion: Suggestion) -> List<Size> {
   claim every resident, now in @standings_now {
@@ -234,11 +230,15 @@ pub fn Picker.matches(self, plan: Plan) -> List<Size> {
 
 pub fn App.accept(edit self, home_folder: Path, suggestion: Suggestion) {
   @picker = none
-  @change_offer(home_folder, suggestion.offer, "Put in {@plan.home.dishes[suggestion.dish].name}.")
+  @change_offer(
+    home_folder,
+    suggestion.offer,
+    "Put in {@current.plan.home.dishes[suggestion.dish].name}.",
+  )
 }
 
 pub fn App.copy_sitting(edit self) {
-  @copied = copy @plan.offer(@cursor)
+  @copied = copy @current.plan.offer(@cursor)
   @notice = "Copied {cycle.title(@cursor)}. Press v to paste it."
 }
 
@@ -250,10 +250,10 @@ pub fn App.paste_sitting(edit self, home_folder: Path) {
 // Breakfast is often the same every day.
 pub fn App.fill_empty_sittings(edit self, home_folder: Path) {
   meal = cycle.meal_of(@cursor)
-  var menu = @plan.menu
+  var menu = @current.plan.menu
   for sitting in 0..sittings {
     if cycle.meal_of(sitting) == meal and menu.offers[sitting].is_empty() {
-      menu.set(sitting, @plan.offer(@cursor))
+      menu.set(sitting, @current.plan.offer(@cursor))
     }
   }
 
@@ -262,15 +262,15 @@ pub fn App.fill_empty_sittings(edit self, home_folder: Path) {
 
 pub fn App.reload(edit self, home_folder: Path) {
   // The menu on the screen stays, or else a copy of it has been saved.
-  claim is_same_menu(@plan.value, old @plan.value)
-    or any folder.keep_menu(_, kept) returned _ { identical(kept, old @plan.value) }
+  claim is_same_menu(@current.plan, old @current.plan)
+    or any folder.keep_menu(_, kept) returned _ { identical(kept, old @current.plan) }
 
   loaded = @read_again(home_folder) else return
-  if @plan.has_menu(loaded.home.dishes, loaded.menu) {
+  if @current.plan.has_menu(loaded.home.dishes, loaded.menu) {
     @notice.add("Reloaded. ")
   } else {
     // A spreadsheet may have saved a stale menu, and then the screen has the only agreed one.
-    kept_in = folder.keep_menu(home_folder, @plan.value) catch e {
+    kept_in = folder.keep_menu(home_folder, @current.plan) catch e {
       return @notice.add("Couldn't reload, as the menu on the screen can't be kept: {e.message}")
     }
 
@@ -278,12 +278,12 @@ pub fn App.reload(edit self, home_folder: Path) {
   }
 
   @take_in(loaded)
-  @notice.add(doubts_notice(@doubts.value))
+  @notice.add(checks_notice(@current.checks))
 }
 
 // Returns none, and says why, if the sheets can't be read.
 fn App.read_again(edit self, home_folder: Path) -> Loaded? {
-  (loaded, is_put_back) = folder.reload(home_folder, @seen.value) catch e {
+  (loaded, is_put_back) = folder.reload(home_folder, @current.seen) catch e {
     @notice = "Couldn't reload, so the screen may be out of date: {e.message}"
     return none
   }
@@ -293,34 +293,31 @@ fn App.read_again(edit self, home_folder: Path) -> Loaded? {
 }
 
 fn App.take_in(edit self, take loaded: Loaded) {
-  claim offers_menu(@plan.value, loaded.home.dishes, loaded.menu)
+  claim offers_menu(@current.plan, loaded.home.dishes, loaded.menu)
 
-  Loaded { home, menu, seen } = take loaded
-  listed = @plan.listed_dishes()
-  is_unchanged = home.dishes == listed and menu.keys(listed) == @plan.menu.keys(listed)
+  listed = loaded.home.dishes
+  is_unchanged = listed == @current.plan.listed_dishes()
+    and loaded.menu.keys(listed) == @current.plan.menu.keys(listed)
   if not is_unchanged {
     // An id may now stand for another dish, and an undo would take back someone else's changes.
     @history.clear()
     @copied = none
   }
 
-  @sheet_checks = Frozen.of(SheetChecks.new(home))
-  @doubts = Frozen.of(@sheet_checks.with_unlisted(home, menu.unlisted_on_offer(home.dishes)))
-  @seen = Frozen.of(seen)
-
   // An undo or a paste needs the ids that the screen's menu gave its unlisted dishes.
-  @plan = Frozen.of(Plan.with_stand_ins(home, if is_unchanged { copy @plan.menu } else { menu }))
+  menu = if is_unchanged { copy @current.plan.menu } else { copy loaded.menu }
+  @current = Frozen.of(Snapshot.new(loaded, menu))
 }
 
 // Reloads first, since a food to avoid may have been added to the sheets during the meeting.
 pub fn App.print(edit self, home_folder: Path) {
-  claim is_same_menu(@plan.value, old @plan.value)
+  claim is_same_menu(@current.plan, old @current.plan)
   claim before folder.save_papers(_, printed) {
-    is_same_menu(printed, old @plan.value) and any offer in printed.menu.offers { offer.size > 0 }
+    is_same_menu(printed, old @current.plan) and any offer in printed.menu.offers { offer.size > 0 }
   }
 
   loaded = @read_again(home_folder) else return @notice.insert(0, "Nothing was printed. ")
-  if not @plan.has_menu(loaded.home.dishes, loaded.menu) {
+  if not @current.plan.has_menu(loaded.home.dishes, loaded.menu) {
     return @notice.add("Nothing was printed. {menu_file} has changed on disk. Press r to reload.")
   }
 
@@ -330,11 +327,11 @@ pub fn App.print(edit self, home_folder: Path) {
   }
 
   @take_in(loaded)
-  folder.save_papers(home_folder, @plan.value) catch e {
+  folder.save_papers(home_folder, @current.plan) catch e {
     return @notice.add("Couldn't print: {e.message}")
   }
 
   @notice.add(
-    "Wrote menus.txt and kitchen.txt in {folder.printed_folder}/. {doubts_notice(@doubts.value)}"
+    "Wrote menus.txt and kitchen.txt in {folder.printed_folder}/. {checks_notice(@current.checks)}"
   )
 }

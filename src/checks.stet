@@ -18,8 +18,10 @@ pub fn SheetChecks.new(home: Home) -> SheetChecks {
 
 // Returns the whole page. Those about the dishes that are only on the menu come last of their kind.
 pub fn SheetChecks.with_unlisted(self, home: Home, dishes: [Text]) -> List<Text> {
-  more = lines_of(home, doubts.about_unlisted(home, dishes))
-  (@lines + more).sorted_by(line => line.rank).map(line => line.text)
+  var lines = copy @lines
+  lines.append(lines_of(home, doubts.about_unlisted(home, dishes)))
+  lines.sort_by(line => line.rank)
+  lines.map(line => copy line.text)
 }
 
 pub fn page_of(home: Home, menu: Menu) -> List<Text> {

@@ -22,7 +22,7 @@ pub fn show(edit state: App) {
     gap = if rows >= 2 * grid_rows { 1 } else { 0 }
     height = min(grid_rows + gap * weeks, rows * 2 / 3)
     ui.canvas(height: :fixed(height), (edit frame) => draw_grid(edit frame, state, gap))
-    summary(state.plan.value, state.cursor)
+    summary(state.current.plan, state.cursor)
   })
 
   if ui.is_pressed(:left) { state.move(-meals_in_day) }
@@ -61,10 +61,10 @@ fn row_of(sitting: Sitting, gap: Size) -> Int {
 }
 
 fn cell(state: App, sitting: Sitting, width: Int) -> List<Run> {
-  mark = badge(state.plan.value, sitting)
+  mark = badge(state.current.plan, sitting)
   reverse_video = sitting == state.cursor
   mark_width = if width >= wide_cell { unicode.display_width(mark.text) + 2 } else { width }
-  dishes = dish_names(state.plan.home.value, state.plan.offer(sitting))
+  dishes = dish_names(state.current.plan.home.value, state.current.plan.offer(sitting))
   [
     Run {
       text: unicode.fit(" {mark.text}", mark_width),

@@ -17,14 +17,16 @@ const columns = [
 ]
 
 pub fn show(edit state: App) {
-  count = state.plan.home.dishes.size
+  count = state.current.plan.home.dishes.size
   ui.panel("Dishes", padding: (1, 0), () => {
     state.row = ui.table_list("all dishes", columns, count, state.row, (row, column) => {
-      ui.label(cell(state.plan.value, DishId(row), column), align: columns[column].align)
+      ui.label(cell(state.current.plan, DishId(row), column), align: columns[column].align)
     })
   })
 
-  if state.row < count { show_details(state.plan.home.value, DishId(state.row)) }
+  if state.row < count {
+    show_details(state.current.plan.home.value, DishId(state.row))
+  }
 }
 
 fn cell(plan: Plan, dish: DishId, column: Size) -> Text {

@@ -52,7 +52,7 @@ fn hold_meeting(edit app: App, home_folder: Path) -> u8 {
   // However it ends, the menu on the screen is seen to, or else that's reported as a failure.
   claim folder.leave_menu called
   claim result == 1
-    or any folder.leave_menu(_, left, _) returned _ { identical(left, app.plan.value) }
+    or any folder.leave_menu(_, left, _) returned _ { identical(left, app.current.plan) }
 
   exit_code: u8 = {
     match run_on_screen(edit app, home_folder) {
@@ -63,7 +63,7 @@ fn hold_meeting(edit app: App, home_folder: Path) -> u8 {
     io.report(1, "menucycle: can't use the terminal: {e}")
   }
 
-  notice = folder.leave_menu(home_folder, app.plan.value, app.seen.value) catch e {
+  notice = folder.leave_menu(home_folder, app.current.plan, app.current.seen) catch e {
     return io.report(1, "menucycle: {system.unquoted_line(e.message)}")
   }
 

@@ -12,7 +12,7 @@ pub fn show(edit state: App) {
     sittings,
     state.cursor,
     meals_in_day,
-    sitting => tile(state.plan.value, sitting),
+    sitting => tile(state.current.plan, sitting),
   )
   if selected != state.cursor { state.move(selected - state.cursor) }
   if ui.is_pressed(:enter, help: "open") { state.open_sitting() }

@@ -466,7 +466,7 @@ test "each replacement on the screen does what it would do to the model" (
 test "the wall menus have each dish under its own week, day and meal, with its marks" (seed: u64) {
   model = Model.new(seed)
   var printed = List.filled(84, List<Text>())
-  for week, page in Paper.menus.render(model.open().plan.value).split('\x0c').list() {
+  for week, page in Paper.menus.render(model.open().current.plan).split('\x0c').list() {
     for day, block in page.split_text("-".repeat(80) + "\n").list()[1..8] {
       expect block.starts_with(days[day])
       for line in block.lines() {
@@ -554,7 +554,7 @@ fn expect_warnings(model: Model) {
   var printed = List<(Text, List<Text>)>()
 
   // Only a long list of additions is wrapped, and the rest of it is indented furthest.
-  var sheet = Paper.kitchen.render(model.open().plan.value)
+  var sheet = Paper.kitchen.render(model.open().current.plan)
   for indent in [33, 31] { sheet = sheet.replace("\n{" ".repeat(indent)}", " ") }
   for line in sheet.lines() {
     note = line.trim()
@@ -617,6 +617,6 @@ test "page 5 asks each resident once about each piece that they may have meant" 
     }
   }
 
-  expect model.open().doubts.value.filter(doubt => doubt.contains("too?")).sorted()
+  expect model.open().current.checks.filter(doubt => doubt.contains("too?")).sorted()
     == questions.sorted()
 }

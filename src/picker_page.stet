@@ -21,7 +21,8 @@ const columns = [
 ]
 
 pub fn show(edit state: App, home_folder: Path) {
-  plan = copy state.plan
+  current = copy state.current
+  plan = current.plan
   edit picker = state.picker else return
   action: Text = if picker.replaces is some(dish) {
     "Replace {plan.home.dishes[dish].name}"
@@ -35,7 +36,7 @@ pub fn show(edit state: App, home_folder: Path) {
     if ui.has_changed("search", picker.search) { picker.selected = 0 }
     ui.label(tally(picker.standings_now), style: muted)
 
-    matches = picker.matches(plan.value)
+    matches = picker.matches(plan)
     picker.selected = ui.table_list(
       "ranked",
       columns,

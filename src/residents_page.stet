@@ -16,15 +16,15 @@ const columns = [
 ]
 
 pub fn show(edit state: App) {
-  tallies = tally.worst_first(state.plan.value)
+  tallies = tally.worst_first(state.current.plan)
   ui.panel("Sittings without a choice", padding: (1, 0), () => {
     state.row = ui.table_list("tallies", columns, tallies.size, state.row, (row, column) => {
-      cell(state.plan.home.value, tallies[row], column)
+      cell(state.current.plan.home.value, tallies[row], column)
     })
   })
 
   selected = tallies.get(state.row) else return
-  show_details(state.plan.home.value, selected)
+  show_details(state.current.plan.home.value, selected)
   if ui.is_pressed(:enter, help: "their next problem") {
     state.open_next_problem_of(selected.resident)
   }

@@ -15,14 +15,14 @@ const dish_columns = [
 
 pub fn show(edit state: App, home_folder: Path) {
   dishes(edit state, home_folder)
-  ui.component("{state.cursor}", () => residents(state.plan.value, state.cursor))
+  ui.component("{state.cursor}", () => residents(state.current.plan, state.cursor))
   if ui.is_pressed(:left) { state.move(-1) }
   if ui.is_pressed(:right) { state.move(1) }
   if ui.is_pressed(:escape, help: "back") { state.is_sitting_open = false }
 }
 
 fn dishes(edit state: App, home_folder: Path) {
-  offer = copy state.plan.offer(state.cursor)
+  offer = copy state.current.plan.offer(state.cursor)
   height = ui.Length.fixed(min(offer.size, 6) + 4)
   ui.panel(cycle.title(state.cursor), height: height, padding: (1, 0), () => {
     state.slot = ui.table_list(
@@ -32,7 +32,10 @@ fn dishes(edit state: App, home_folder: Path) {
       state.slot,
       (row, column) => {
         dish = offer.get(row) else return ui.label(if column == 0 { "+ Add a dish" } else { "" })
-        ui.label(dish_cell(state.plan.home.value, dish, column), align: dish_columns[column].align)
+        ui.label(
+          dish_cell(state.current.plan.home.value, dish, column),
+          align: dish_columns[column].align,
+        )
       },
     )
 

@@ -2,6 +2,7 @@
 import extra/term_ui as ui
 import extra/tui { Style }
 import ./app { App, Page }
+import ./checks_page
 import ./cycle { sittings }
 import ./cycle_page
 import ./dishes_page
@@ -40,7 +41,7 @@ fn page(edit state: App, home_folder: Path) {
     :menus => menus_page.show(edit state)
     :residents => residents_page.show(edit state)
     :dishes => dishes_page.show(edit state)
-    :checks => checks_page(state.doubts.value)
+    :checks => checks_page.show(state.current.checks)
   }
 
   // These act on the sitting at the cursor, so they work only where that can be seen.
@@ -55,16 +56,6 @@ fn page(edit state: App, home_folder: Path) {
   if ui.is_pressed(:char('p'), help: "print") { state.print(home_folder) }
   if ui.is_pressed(:char('?'), help: "help") { state.is_help_open = true }
   if ui.is_pressed(:char('q'), help: "quit") { ui.quit() }
-}
-
-fn checks_page(doubts: [Text]) {
-  ui.panel("To check in the sheets (press r once they're mended)", padding: (1, 0), () => {
-    if doubts.is_empty() { ui.label("Nothing.") }
-    ui.scroll_list("doubts", doubts.size, at => ui.row(gap: 1, () => {
-      ui.label("•")
-      ui.text(doubts[at], width: :fill)
-    }))
-  })
 }
 
 fn menu_keys(edit state: App, home_folder: Path) {
@@ -82,6 +73,6 @@ fn title_bar(state: App) {
     }
 
     ui.spacer()
-    ui.label("{state.plan.count_settled()} of {sittings} sittings ok")
+    ui.label("{state.current.plan.count_settled()} of {sittings} sittings ok")
   })
 }

@@ -56,9 +56,9 @@ test "whatever is pressed on any screen, the menu is saved and can be undone" (
 ) {
   set_time_limit(120s)
   var meeting = Meeting.new((Int(columns), Int(rows) % 50))
-  original = copy meeting.state.plan.menu
+  original = copy meeting.state.current.plan.menu
   for key in keys { _ = meeting.press(any_keys[key % any_keys.size]) }
-  expect meeting.state.plan.menu == folder.load("home").menu
+  expect meeting.state.current.plan.menu == folder.load("home").menu
 
   _ = meeting.press(escape + escape + "u".repeat(meeting.state.history.size))
   expect folder.load("home").menu == original
