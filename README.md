@@ -1,8 +1,10 @@
 # Care Home Menu Cycle
 
-A four-week menu grid for the terminal. It shows who is left with one option or none at each
-sitting, and whose only option keeps repeating. It ranks replacement dishes by whom they would help,
-and prints the menus and the kitchen's counts.
+This terminal program helps a care home's cook to plan a four-week menu, at a meeting with the
+residents and their relatives. It reads the home's dishes and each resident's likes, dislikes and
+foods to avoid. It then shows who is left with one option or none at each sitting, and whose only
+option keeps repeating. It ranks replacement dishes by whom they would help, and it prints menus for
+the wall and counts for the kitchen.
 
                       Mon      Tue      Wed      Thu      Fri      Sat      Sun
     Week 2 Breakfast  ok       ok       ok       ok       ok       ok       ok
@@ -13,12 +15,40 @@ and prints the menus and the kitchen's counts.
     │ No option   Beryl, Doris, Ivor                                            │
     │ One option  Edna, Hilda, Joyce (Macaroni cheese)                          │
 
-## Running it
+A sitting is one day's breakfast, lunch or supper, and has one course. A dish is a resident's *option*
+if they can eat it and don't dislike it, and two options make a *choice*. Each sitting on the grid
+shows its worst case. "3 none" means that three residents have no option. "3 same" means that three
+have one option, which is also their only one at another sitting within seven days. "3 one" means that
+three have one option, and "ok" means that everyone has a choice.
 
-    stet build                          # writes tmp/main
+The rules that decide who can have a dish are [proved](#whats-proved). Reading the sheets, drawing the
+screen and laying out the papers are [only tested](#whats-only-tested).
+
+## Trying it
+
+Build the program, and open a copy of the example home. The terminal should be 80 by 24 or larger.
+
+    stet build
     cp -r example tmp/home
-    tmp/main tmp/home                   # best at 80 by 24 or larger
-    tmp/main tmp/home --print menus     # or kitchen, to standard output
+    tmp/main tmp/home
+
+The top line says `57 of 84 sittings ok`. These keys mend one of the others, and print the result.
+
+1. Press `n` to go to the next sitting that leaves someone short. At week 1 Monday lunch, Beryl, Doris,
+   Edna and Ivor have only the omelette again.
+2. Press Enter to open the sitting, which says why they can't have the other dishes.
+3. Press Down to reach Fish pie, and Enter to rank its replacements. Lentil dal comes first, and helps
+   all four.
+4. Press Enter to put it in. The change is saved, and the top line says `58 of 84 sittings ok`.
+5. Press `p` to print, and `q` to quit.
+
+The wall menus are now in tmp/home/printed/menus.txt, and the kitchen's counts are in
+tmp/home/printed/kitchen.txt. You can also send either to standard output, without opening the screen.
+
+    tmp/main tmp/home --print menus
+    tmp/main tmp/home --print kitchen
+
+## The keys
 
 | Key | What it does |
 |-|-|
@@ -39,10 +69,23 @@ the screen in a new file, such as menu-kept-1.csv. Rename that to menu.csv to go
 **Don't leave menu.csv open in a spreadsheet.** If that saves its old copy after the meeting has
 ended, the program can't tell, and takes the old menu as agreed.
 
+## Limits
+
+- The papers in printed/ go out of date, with no sign, if the menu changes after `p`. Print again
+  after the last change.
+- Avoiding a mixture doesn't avoid its parts. If dairy only contains milk, someone who avoids dairy is
+  still given milk. Make milk a "Kind of" dairy instead.
+- The doubts miss some close names, such as "sesame oil" for "sesame seeds", or "yoghurt" for "yogurt".
+- A texture's line on the kitchen's sheet can say "make 0" for a dish that's someone's option, since
+  it counts only those who are forecast to take that dish.
+- A residents.csv that has lost its last rows is taken as whole.
+- A menu.csv that's a link can't be saved.
+
 ## The home's sheets
 
 Keep three sheets in one folder, saved as "CSV UTF-8". example/ has a set to start from. Separate the
-names in a cell with semicolons, commas or line breaks. Case doesn't matter.
+names in a cell with semicolons, commas or line breaks. Case doesn't matter. If a name has a comma in
+it, or belongs to both a dish and an ingredient, see the [fine points](#fine-points-of-names-and-commas).
 
 | File | Columns | A row |
 |-|-|-|
@@ -64,18 +107,6 @@ names in a cell with semicolons, commas or line breaks. Case doesn't matter.
   is still an option for someone who avoids almond, and nothing warns of it.
 - Likes, dislikes and foods to avoid can name ingredients or whole dishes. A food to avoid that
   isn't listed is refused, since a misspelling would match nothing.
-- **The sheets can't say whether "milk, coconut" is one food or two.** If that name is listed and one
-  of its pieces isn't, it's read as one name, so someone who avoids it **can still be given milk.**
-  Page 5 asks about each piece that's listed, and so does the kitchen's sheet under each dish that the
-  piece would rule out: `CHECK for Ann: is "milk" avoided too?`. A semicolon settles it, as in `milk;
-  coconut`, and so does a name without a comma, such as "coconut milk".
-- A dish and an ingredient with the same name are one food, which holds all that either row lists.
-  Give them different names if they differ.
-- A dish's name counts in another dish's row and in an ingredient's Contains, commas or not. If
-  there's a dish "Rice, peas", then `rice, peas` there names it, and is an unknown ingredient unless
-  it has a row in ingredients.csv too. Write `rice; peas` for just the two foods.
-- If you rename a dish, rename it in residents.csv too. Page 5 reports a like or dislike of the old
-  name, even while that's still on the menu.
 - In a text editor, put quotes round a cell that has commas.
 - A dish whose Meals is blank is suggested for any meal.
 
@@ -196,20 +227,35 @@ or on paper, are only tested.**
 
 ## What's only tested
 
-- **Reading the sheets,** including their groups, textures and sides, and matching names. That a
-  dish is found wherever it's named is tried on random names, commas and cells.
-- **The screen and the printed pages:** that the proved answers are drawn in the right places, and
-  that each key does its job. The grid, an open sitting, the residents' totals, the replacements,
+- **Reading the sheets** is tested, with their groups, textures and sides, and so is matching names.
+  That a dish is found wherever it's named is tried on random names, commas and cells.
+- **The screen and the printed pages** are tested to show the proved answers in the right places, and
+  each key is tested to do its job. The grid, an open sitting, the residents' totals, the replacements,
   the wall menus with their marks, and the kitchen's warnings, texture lines and WITHOUT lines are
   compared with a separate model, on small random homes. The printed kitchen counts and those lines
   are compared with another, for 500 residents and 1,000 dishes. At that size, loading or printing
   takes a second or two, and other keys about 50 ms or less. The lists of names under the ranking
   and the dishes are read back at 80 by 24, for up to 60 residents. The textures and sides on pages
   3 and 4, and the reasons in an open sitting, are read back for a small home.
-- **Saving,** and putting back a menu.csv that has gone missing. Both are tried against crashes,
+- **Saving,** and putting back a menu.csv that has gone missing, are both tried against crashes,
   failing disks and two meetings at once. Each save checks first that the file hasn't changed.
-- **Undo,** and that `r` and `p` take in what has changed in the sheets. After random changes, undos
-  and reloads, page 5 is compared with what a fresh start shows.
-- The order of tied replacements, which of their options a resident is forecast to take, the
-  kitchen's "Least" and "Keep for", the portions and additions on its texture lines, the dishes that
-  a resident is "left with", and the doubts on page 5.
+- **Undo** is tested, and so is how `r` and `p` take in what has changed in the sheets. After random
+  changes, undos and reloads, page 5 is compared with what a fresh start shows.
+- **Some of the answers** are only tested too. They are the order of tied replacements, which option a
+  resident is forecast to take, the kitchen's "Least" and "Keep for", the portions and additions on
+  its texture lines, the dishes that a resident is "left with", and the doubts on page 5.
+
+## Fine points of names and commas
+
+- **The sheets can't say whether "milk, coconut" is one food or two.** If that name is listed and one
+  of its pieces isn't, it's read as one name, so someone who avoids it **can still be given milk.**
+  Page 5 asks about each piece that's listed, and so does the kitchen's sheet under each dish that the
+  piece would rule out: `CHECK for Ann: is "milk" avoided too?`. A semicolon settles it, as in `milk;
+  coconut`, and so does a name without a comma, such as "coconut milk".
+- A dish and an ingredient with the same name are one food, which holds all that either row lists.
+  Give them different names if they differ.
+- A dish's name counts in another dish's row and in an ingredient's Contains, commas or not. If
+  there's a dish "Rice, peas", then `rice, peas` there names it, and is an unknown ingredient unless
+  it has a row in ingredients.csv too. Write `rice; peas` for just the two foods.
+- If you rename a dish, rename it in residents.csv too. Page 5 reports a like or dislike of the old
+  name, even while that's still on the menu.

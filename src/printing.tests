@@ -1,7 +1,7 @@
 // What `p` writes in printed/, and when it refuses to.
 import system { FakeLog }
 import ./fixtures { example_disk, textured, with_sides }
-import ./meeting { Meeting, meeting_on, screen_after, words_on }
+import ./meeting { Meeting, down, meeting_on, screen_after, words_on }
 import ./sheets { edit_cell, edit_text }
 
 with Fs, Disk, FileInfo, FileControl = example_disk(), Log = FakeLog.new()
@@ -78,4 +78,16 @@ test "an empty menu isn't printed over the last one" {
   _ = Fs.files.swap_remove("home/menu.csv")
   expect screen_after("p").contains("Nothing was printed. The menu is empty.")
   expect Fs.files["home/printed/menus.txt"] == printed
+}
+
+test "the keys in README.md mend a sitting of the example, and print it" {
+  var meeting = Meeting.new()
+  expect meeting.press("n").contains("57 of 84 sittings ok")
+  expect meeting.press("\r{down}\r").contains("Week 1 Monday lunch: Replace Fish pie")
+  expect meeting.press("\r").contains("58 of 84 sittings ok")
+  _ = meeting.press("p")
+  for paper in ["menus", "kitchen"] {
+    monday = Fs.files["home/printed/{paper}.txt"].cut_bytes("Tuesday").0
+    expect monday.contains("Lentil dal") and not monday.contains("Fish pie")
+  }
 }
