@@ -1,8 +1,5 @@
 # Notes
 
-## Open questions
-None.
-
 ## Rules that must always hold
 1. A dish with something that I must avoid, even deep in its sauce, is never counted as my option,
    whatever commas are in its parts' names.
@@ -26,123 +23,89 @@ None.
 14. Page 5 says just what it would after a fresh start with the same sheets and menu.
 
 ## Other rules
-- The sittings are breakfast, lunch and supper, with one course each.
-- A repeat is the same dish as someone's only option at two sittings that are seven days apart or
-  less, at any meal. So "omelette every Friday" counts, and so does daily porridge.
-- A real choice is two dishes that a resident can eat and doesn't dislike.
-- A dish with an unknown ingredient is an option for nobody, even a resident who avoids nothing.
-- The dish `Rice,,rice; butter` puts butter in everything with rice, until it's renamed "Buttered
-  rice", and a doubt is raised since the rows disagree. If the ingredient is unknown, so is the
-  dish. A dish that lists no ingredients, or only its own name, adds nothing to its namesake.
-- A dish that's called by a group's name stands for every member. `Fish,,cod; batter` is never for
-  someone who avoids salmon, and salmon holds cod and batter too. A doubt says so, until the dish is
-  renamed.
-- A group that's named counts as its members for likes, dislikes and unknown ingredients too. One
-  unknown member makes a dish that names the group unknown, but not a dish of another member.
-- A member of a group whose Contains is blank is unknown. If a group's Contains lists some of its
-  members, every member holds those.
-- A dish that's named among another's ingredients is unknown there, unless it's also in
-  ingredients.csv. What it lists still counts against the other, for "Never for".
-- A dislike reaches into sauces, as an avoided food does. Liking a dish by name outweighs disliking
-  one of its ingredients, but never an avoided or unknown one.
-- A side is left off for someone who dislikes it or anything in it, at any depth or by a group. That
-  goes even if they like the side, or the dish by name, or the same food is in the rest of the dish.
-  Their likes and dislikes are then judged on the rest, the other sides and their texture's additions.
-- Nothing is left off a dish where it's an ingredient of another food, or an addition.
-- A side that the dish's cell for a resident's texture names too isn't left off for them, so a dislike
-  of it counts against the dish. A side that's only inside an addition, or in its group, is left off.
-- If a dish shares its name with an ingredient whose row lists one of its sides, that's the same side,
-  and can be left off. Whatever else that row lists stays in. A dish that's called by a group's name
-  puts its sides in every member, so leaving them off doesn't help until it's renamed.
-- A resident's texture is regular, soft, minced or pureed, and no texture stands in for another.
-  Every dish can be made regular. It can be made in another texture if its cell says "yes", or lists
-  additions that are all known, at any depth. A cell with nothing but separators is blank, and in
-  "yes; gravy" the "yes" is an unknown addition.
-- Additions count as a dish's ingredients for residents of that texture alone: for avoiding, groups,
-  likes, dislikes and CHECK lines. They never reach another dish that has this one as an ingredient,
-  and don't make up for a dish that lists no ingredients.
-- Page 5 names the dish, the texture and the ingredient for each unknown addition, even if nobody
-  needs that texture.
-- An open sitting says if a dish can't be made in a resident's texture, even when they avoid it too.
-  It blames an addition only for a food that isn't in the dish already, and never blames a dislike on
-  a side. It names the sides that are left off an option in the cell's order.
-- An empty sitting leaves everyone with no option, and counts that way in a resident's totals.
-- Each sitting on the grid shows only its worst case: none, then same again, then one option.
-- A replacement helps someone who moves up that order, and hurts someone who moves down it.
-- Tied replacements go by how many like the dish, then how many it suits, then which is served
-  least.
-- A kitchen count is a forecast of one portion for each resident, beside the fewest and the most
-  that could be asked for. It gives a resident a dish that they like if there is one, and otherwise
-  the option that has the fewest portions so far.
-- A dish's Make, Least and Most cover all textures. "Never for" names those who avoid the dish,
-  something in it or something that's added for their texture, and those whose texture it can't be
-  made in.
-- Then comes a line for each of soft, minced and pureed. It names everyone of that texture who isn't
-  under "Never for", in the sheet's order, even if they dislike the dish. It has their share of the
-  forecast, and the additions in the cell's order. If it would name nobody, there's no line.
-- A dish that's "FOR NOBODY" still has its texture lines, with "make 0", and its marks on the wall, if
-  its cell allows the texture and the additions are known.
-- After the texture lines, and before any CHECK line, comes a WITHOUT line for each side, in the
-  cell's order. It names everyone who has the dish as an option with that side left off, in the
-  sheet's order, whichever dish they're forecast to take. If that's nobody, there's no line.
-- The wall menus name no resident, and star a dish whose own ingredients aren't all known. They mark
-  the textures that a dish can be made in, as in `Mash (S M P)`, and a page with marks has a key.
-- A sheet is refused, with its line, for a missing or extra column, a short row, a row with more
-  cells than the first, a name that's listed twice, an ingredient that contains itself, or a Texture
-  that isn't one of the four. A failed reload keeps what was on the screen.
-- It's also refused for a group with no row of its own, or an ingredient that's a kind of itself at
-  any depth. Only Contains counts toward containing itself, so `brittle,nuts; flour,nuts` is fine.
-- It's also refused if "On the side" names anything but the row's own Ingredients, or all of them. A
-  cell with nothing but separators is blank.
-- If the commas in a cell could be part of a listed name, as "stock, chicken" is in "stock, chicken,
-  rice", the cell is read both ways. So avoiding "Ham, egg and chips, milk" is refused until a
-  semicolon is used.
-- A dish's name is a listed one in another dish's Ingredients and texture cells, in an ingredient's
-  Contains and in a resident's cells. It isn't under "Kind of", or in the dish's own row, unless an
-  ingredient has that name too.
-- A listed name such as "milk, coconut" that fills a cell or stands between semicolons is one name,
-  unless "milk" and "coconut" are both listed too.
-- Under Avoids, each listed piece of such a name raises a doubt, unless the cell names that very piece
-  too. Naming its group isn't enough. Page 5 asks once for each resident and piece, and quotes the
-  first of their names that has it.
-- After a dish's other CHECK lines comes one for each such piece, in the order that residents.csv first
-  raises them. It names those whom avoiding the piece would put under "Never for", and who aren't
-  there already, in the sheet's order, even if the dish isn't their option.
+These are the ones that neither SPEC.md nor README.md gives.
+
+### Reading the sheets
+- A sheet is refused, with its line, for a missing or extra column, a short row, a row with more cells
+  than the first, a name that's listed twice, or a Texture that isn't one of the four. So is an
+  ingredient that contains itself or is a kind of itself, at any depth. Only Contains counts toward
+  containing itself, so `brittle,nuts; flour,nuts` is fine.
+- A cell with nothing but separators is blank. In "yes; gravy", the "yes" is an unknown addition.
 - Semicolons and line breaks always separate names. An ingredient whose own name has one is refused,
   and a dish whose name has one is read as two names when it's copied into a cell.
-- A name that sounds like an avoided food, as "peanut oil" does like "peanuts", is raised as a doubt
-  if the sheets don't link them. It doesn't rule the dish out. Accents are ignored for this, and
-  "egg-free" doesn't sound like egg, though "egg, free range" does.
-- There's no such doubt about a group that holds the avoided food itself, or has it as a member at any
-  depth. What a member contains, or is also a kind of, doesn't answer it, even if all do.
-- In such a doubt, someone who avoids a group counts as avoiding each member, at any depth, unless
-  the sheets already rule the doubted food out for them.
+- A listed name with commas is read as just one name only where it fills a cell or stands between
+  semicolons. In a longer list, as "stock, chicken" is in "stock, chicken, rice", or if all its pieces
+  are listed, it's read both ways. So avoiding "Ham, egg and chips, milk" is refused until a semicolon
+  is used.
+- A dish's name is a listed one in another dish's texture cells too. It isn't under "Kind of", or in
+  the dish's own row, unless an ingredient has that name.
+
+### What's in a dish
+- A dish and an ingredient with one name raise a doubt if their rows disagree, and the dish is unknown
+  if the ingredient is. A dish that lists nothing, or only its own name, adds nothing to its namesake.
+- A dish that's called by a group's name stands for every member, and puts all that it lists in each,
+  even its sides. So `Fish,,cod; batter` is never for someone who avoids salmon, and salmon holds cod
+  and batter. A doubt says so, until the dish is renamed.
+- Groups and sauces count for likes, dislikes and unknown ingredients, as they do for avoiding. One
+  unknown member makes a dish that names the group unknown, but not a dish of another member. A group
+  whose Contains is blank makes all its members unknown.
+- What a dish lists counts for "Never for" in another dish that names it, even where it's unknown.
+- A disliked side is left off even for someone who likes that side, or the dish by name. One that's
+  only inside an addition, or in a group that's added, is still left off. Nothing is left off a dish
+  where it's an addition.
+- If a dish's namesake lists one of its sides, that's the same side, and can be left off. Whatever
+  else that row lists stays in.
+- A dish that's on the menu but not in dishes.csv stays there, and suits nobody.
+
+### Doubts
+- Accents are ignored when a name is compared with an avoided food. "egg-free" doesn't sound like
+  egg, though "egg, free range" does.
+- A group isn't doubted if it holds the avoided food itself, or has it as a member at any depth. What
+  its members contain, or are also kinds of, doesn't answer the doubt, even if all do.
 - Page 5 leaves someone out of such a doubt only if they come into it by a group, and avoid the
-  doubted food or something that it holds. A food that's just unknown doesn't count as ruled out, and
-  nor does a doubted group with one avoided member.
-- Under a dish, the kitchen has one CHECK line for each such pair of foods, about the dish's name or
-  anything in it or added to it, even a food that has no row. It names those who avoid the second
-  food and would be given the first, in the sheet's order, except those under "Never for". If that
-  leaves nobody, there's no line. A side counts as given, even to someone for whom it's left off.
-- Each replacement gives the numbers hurt and helped. The panel under the ranking, the residents or
-  the dishes has further pages if it needs them, and starts at the first for each row.
-- A dish that's on the menu but no longer in dishes.csv stays there, and suits nobody. Its name isn't
-  a listed one, so page 5 reports a like or dislike of it. The doubts about such dishes come after the
-  others of their kind, in the menu's order, and follow each change or undo.
+  doubted food or something that it holds. It isn't enough that the food is unknown, or is a group
+  with one avoided member.
+- A piece of an avoided name, such as the milk in "milk, coconut", isn't asked about if the cell names
+  that very piece too. Naming its group isn't enough. Page 5 asks once for each resident and piece,
+  and quotes the first of their names that has it.
+- Page 5 names the dish, the texture and the ingredient for each unknown addition, even if nobody
+  needs that texture.
+- The doubts about dishes that are only on the menu come last of their kind, in the menu's order.
+- A dish has one CHECK line for each pair of foods that sound alike, about its name or anything in it
+  or added to it, even a food that has no row. Then it has one for each piece, in the order that
+  residents.csv first raises them. Either may name someone for whom the dish isn't an option.
+
+### The screen
+- An empty sitting leaves everyone with no option, and counts that way in a resident's totals.
+- Ratings go from none to same again, one option and a choice. Tied replacements go by how many like
+  the dish, then how many it suits, then which is served least. Each gives the numbers hurt and helped.
+- An open sitting says if a dish can't be made in a resident's texture, even when they avoid it too.
+  It blames an addition only for a food that isn't in the dish already, and never blames a dislike on
+  a side. It names the sides that are left off in the cell's order.
+- The panel under the ranking, the residents or the dishes starts at its first page for each row.
+
+### The papers
+- Make is a forecast of one portion for each resident, and Least and Most are the fewest and the most
+  that could be asked for. All three cover every texture. The forecast gives a resident a dish that
+  they like if there is one, and otherwise the option that has the fewest portions so far.
+- After "Never for" come the lines for soft, minced and pureed, then the WITHOUT lines, and then the
+  CHECK lines. Residents are in their sheet's order, and additions and sides are in their cell's. A
+  line that would name nobody is left out.
+- A texture's line names even those who dislike the dish. A dish that's "FOR NOBODY" still has its
+  texture lines, with "make 0", and its marks on the wall.
+- The wall menus name no resident, and star a dish whose own ingredients aren't all known. A page with
+  texture marks has a key.
+
+### Saving, reloading and printing
 - A change that can't be saved isn't made. That includes when menu.csv has changed on disk since it
   was read.
-- The program keeps no record between runs, so a menu.csv that's changed between meetings is taken
-  as agreed.
-- If menu.csv goes missing during a meeting, then `r`, `p` or quitting puts it back and says so. To
-  start again from an empty menu, remove it while the program isn't running.
-- Printing with `p` reloads the sheets first, and prints nothing if they can't be read, if the menu
-  on disk isn't the one on the screen, or if the menu is empty. `--print` prints whatever
-  menu.csv holds, even nothing.
-- If `p` fails partway, it says so, and menus.txt may be newer than kitchen.txt.
-- Before `r` takes in a different menu, it saves the one on the screen as menu-kept-N.csv, with the
-  first number that's free. If that can't be saved, it doesn't reload. No copy is ever removed.
-- However a meeting ends, the menu on the screen is kept in the same way if menu.csv no longer holds
-  it or can't be read, unless it's empty. The program says so, and exits with 1 if it couldn't.
-- A reload that finds a change in dishes.csv, or a different menu, forgets the undo history and the
-  copied sitting.
+- It's `r`, `p` or quitting that puts back a missing menu.csv, and says so. To start again from an
+  empty menu, remove the file while the program isn't running.
+- A kept menu gets the first number that's free, and no copy is ever removed. The program says when it
+  keeps one. If it can't, `r` doesn't reload, and the end of a meeting exits with 1.
+- A failed reload keeps what was on the screen. One that finds a change in dishes.csv, or a different
+  menu, forgets the undo history and the copied sitting.
+- `p` reloads the sheets first, and prints nothing if they can't be read, or if the menu on disk isn't
+  the one on the screen. If it fails partway, it says so, and menus.txt may be newer than kitchen.txt.
+  `--print` prints whatever menu.csv holds, even nothing.
 - Quitting exits with 0, Ctrl-C with 130, a bad command line with 2, and any other failure with 1.

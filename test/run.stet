@@ -1,6 +1,6 @@
 // Types into the built program, PROGRAM, on a terminal of its own, and checks what it draws.
 //
-// It adds a dish, prints and quits. Whole screens are tested in src/view.tests.
+// It adds a dish, prints and quits. Whole screens are tested through src/meeting.tests.
 import exec
 import io
 import net
