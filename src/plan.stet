@@ -83,10 +83,33 @@ pub fn Plan.new(home: Frozen<Home>, take menu: Menu) -> Plan {
 // menu's unlisted dishes, so that those are shown, rated and printed like any other.
 pub fn Plan.with_stand_ins(take home: Home, take menu: Menu) -> Plan {
   claim result.menu == menu and offers_menu(result, (old home).dishes, menu)
-  claim result.home.dishes == (old home).dishes + menu.unlisted.map(name => Dish { name })
 
-  for name in menu.unlisted { home.add_stand_in(name) }
-  Plan.new(Frozen.of(home), menu)
+  spec listed = home.dishes
+  for at, name in menu.unlisted {
+    invariant has_stand_ins(home.dishes, listed, menu.unlisted[..at])
+
+    home.add_stand_in(name)
+  }
+
+  plan = Plan.new(Frozen.of(home), menu)
+  prove every sitting in 0..sittings {
+    are_keys_of(offered(plan, sitting), plan.menu, listed, sitting)
+  } by {
+    each_dish_keeps_its_key(plan, listed, sitting)
+  }
+
+  plan
+}
+
+spec fn has_stand_ins(dishes: [Dish], listed: [Dish], unlisted: [Text]) -> Bool {
+  dishes.size == listed.size + unlisted.size and every at, dish in dishes {
+    dish.name == if at < listed.size { listed[at].name } else { unlisted[at - listed.size] }
+  }
+}
+
+proof fn each_dish_keeps_its_key(plan: Plan, listed: [Dish], sitting: Sitting) {
+  require has_stand_ins(plan.home.dishes, listed, plan.menu.unlisted)
+  claim are_keys_of(offered(plan, sitting), plan.menu, listed, sitting)
 }
 
 pub fn Plan.listed_dishes(self) -> [Dish] {
