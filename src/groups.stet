@@ -56,6 +56,8 @@ pub fn Groups.lineage(self, food: Text) -> List<Text> {
   claim is_lineage(self, food, result)
 
   found = graph.reachable([food], member => copy @above(member))
+
+  // The search is closed under `above`, which is the same as being closed under `is_kind_of`.
   prove every member in found.keys() {
     every group in @above(member) { found.has(group) }
   }

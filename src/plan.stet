@@ -92,6 +92,8 @@ pub fn Plan.with_stand_ins(take home: Home, take menu: Menu) -> Plan {
   }
 
   plan = Plan.new(Frozen.of(home), menu)
+
+  // Each id names the same dish in the home as on the menu, so it has the same key in both.
   prove every sitting in 0..sittings {
     are_keys_of(offered(plan, sitting), plan.menu, listed, sitting)
   } by {
